@@ -1,0 +1,32 @@
+# Notes
+
+## Open questions
+The brief is silent on these. Each says what the program does today.
+
+- **May the bookkeeper correct someone else's line?** She may not, so a name on a line always means that this person wrote it. If its author has left, she can only add a line that offsets it.
+- **Who counts as "on duty"?** Whoever makes a count ticks who worked since the one before. Nothing checks that against a rota.
+- **Whose is a shortage when several people were on duty?** The report gives each of them both figures: the whole shortage, and an even share of it.
+- **What happens to a receipt that turns up after its month is closed?** It can't be entered, and a month can't be reopened.
+
+## Who may do what
+| | A visitor | Staff | The bookkeeper |
+|-|-|-|-|
+| Read the ledger, the summary and each month's figures | No | Yes | Yes |
+| Record takings, payouts, banking, added float and counts | No | Yes | Yes |
+| Correct or strike out a line | No | Their own | Her own |
+| See who was named as on duty at a count | No | At their own counts | Yes |
+| See shortages totaled by who was on duty | No | No | Yes |
+| Open the book, load the sample, and close a month | No | No | Yes |
+| Invite people, disable them, and see their email addresses | No | No | Yes |
+
+## Rules that must always hold
+1. A late entry dated before the latest count never changes what should be in the drawer now.
+2. A late entry changes the surplus or shortage of the stretch that it's dated in, by its own amount, and of no other.
+3. No money goes missing from the sums: what the drawer began with, plus what came in, less what went out, plus each surplus, less each shortage, is what should be there now.
+4. Nobody writes a line in someone else's name.
+5. Nobody corrects or strikes out someone else's line.
+6. A line is never erased or rewritten. A corrected one stays visible, struck through.
+7. Nothing is dated in the future.
+8. Only the bookkeeper sees shortages totaled by who was on duty.
+9. Only the bookkeeper closes a month, and only once it has ended.
+10. Nobody adds to a closed month, alters it or reopens it. That includes the bookkeeper.
