@@ -1,0 +1,44 @@
+import server/access_test { Customer }
+import server/scenarios { anonymous }
+import server/two_worlds
+import ./account { signed_in }
+import ./main { play }
+import ./people { invited }
+
+with scenarios
+
+// This finds each export by itself, and fails if staff can use one that's for the bookkeeper, or if
+// someone who has left can use any. What's `:shared` is meant for all the staff.
+test "each route keeps people apart" {
+  set_time_limit(5m)
+  access_test.run(play, set_up_users, [:shared("/_calls/reset/*")])
+}
+
+// This plays a scene twice, changing only a secret, and fails if any route then sends an outsider
+// something different.
+test "only the bookkeeper can tell what someone's email address is" {
+  set_time_limit(5m)
+  two_worlds.run(play, worlds => {
+    (beth, (bo, _)) = (signed_in("beth"), invited("Bo"))
+    _ = worlds.secretly_either(
+      owner: beth,
+      outsiders: [bo, anonymous()],
+      () => beth.post_call(Server.people.invite("Ann", "ann@example.com", :staff)),
+      () => beth.post_call(Server.people.invite("Ann", "amy@example.com", :staff)),
+    )
+  })
+}
+
+// This is called for each of two people, on one server.
+fn set_up_users(name: Str) -> Customer {
+  (user, signed_out, beth) = (invited(name).0, invited("old-{name}").0, signed_in("beth"))
+  expect signed_out.post("/_calls/sign_out", "").status() == 204
+  (leaver, leaver_id) = invited("left-{name}", :bookkeeper)
+  Customer {
+    people: [user],
+    staff: [copy beth],
+    staff_only: ["/_calls/people/*", "/_calls/book/open", "/_calls/book/time_zones"],
+    refused: [(signed_out, "/_calls/book/desk")],
+    leavers: [(leaver, beth.new_call(Server.people.set_disabled(leaver_id, true)))],
+  }
+}
