@@ -16,7 +16,7 @@
 }
 
 h1 { font-size: 1.9rem }
-h2 { font-size: 1.25rem }
+h2 { font: 600 1.25rem/1.3 var(--font-heading) }
 .columns { align-items: start }
 .short-form { max-width: 26rem }
 

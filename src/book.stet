@@ -39,5 +39,6 @@ export mutation open(bookkeeper: Bookkeeper, now: Now, edit db: State, name: Nam
   }
 
   db.book = Book { cafe, currency, zone, first_day }
+  db.open_from = clocks.start_of_day(first_day)
   db.names.put(bookkeeper.id, name)
 }

@@ -4,6 +4,7 @@ import server/members
 import server/saved_state
 import server/store
 import ../share/money { Currency }
+import ./line { Line }
 import ./roles { Role }
 
 // A form shows the message that follows each `where`.
@@ -13,9 +14,23 @@ pub type Name = Text
 // What the bookkeeper chose when she opened the book. `zone` is a name such as Europe/London.
 pub data Book { cafe: Name, currency: Currency, zone: Text, first_day: Date }
 
+// `order` has every line in the book's order, and `counts` has the counts that aren't struck out.
+pub data LineIndexes { order: store.Index<(Moment, Int)>, counts: store.Index<Moment> }
+
+pub LineIndexes is store.Indexes<Text, Line> {
+  fn add_keys(edit self, _id: Text, line: Line) {
+    @order.add(line.place())
+    if line.is_standing_count() { @counts.add(line.at) }
+  }
+}
+
 pub type State {
   pub names: store.Table<Text, Name> = store.Table(),  // by account id
   pub book: Book? = none,
+  pub lines: store.Table<Text, Line, store.InMemory, LineIndexes> = store.Table(),  // by id
+
+  // Whatever is dated before this is settled. It begins as the start of the book's first day.
+  pub open_from: Moment = Moment.epoch(),
 }
 
 pub State is store.Tables
@@ -40,7 +55,7 @@ pub State is saved_state.Stored {
   // also has `stet prove` show that no mutation tries to break that rule.
   fn rules(before: State, after: State, edit tx: saved_state.Tx) {
     // A new table won't compile until it's listed here.
-    State { names, book } = after
+    State { names, book, lines, open_from: _ } = after
     is_bookkeeper = tx.role >= Role.bookkeeper.rank()
 
     only_own_name = names.all_changes(before.names, (id, _, _) => id == tx.user_id)
@@ -49,5 +64,13 @@ pub State is saved_state.Stored {
     opened_once = book == before.book or (before.book is none and is_bookkeeper)
     kept_opened_once = tx.keeps_rule("only the bookkeeper opens the book, once", opened_once)
     proved require kept_opened_once
+
+    in_own_name = lines.all_new_values(before.lines, line => line.author_id, id => id == tx.user_id)
+    kept_in_own_name = tx.keeps_rule("nobody writes in someone else's name", in_own_name)
+    proved require kept_in_own_name
+
+    not_in_future = lines.all_new_values(before.lines, line => line.at, at => at <= tx.now)
+    kept_not_in_future = tx.keeps_rule("nothing is dated in the future", not_in_future)
+    proved require kept_not_in_future
   }
 }

@@ -6,7 +6,19 @@ fn a_book() -> Book {
   Book { cafe: "The Wren", currency: :pound, zone: "UTC", first_day: date("2027-01-01") }
 }
 
-fn open_state() -> State { State { book: a_book() } }
+fn line_by(author_id: Str, day: Str) -> Line {
+  at = date(day).start_of_day()
+  Line { id: day, kind: :takings, amount: 20, note: "", at, author_id, written_at: at }
+}
+
+fn put(edit db: State, line: Line) { db.lines.put(line.id, line) }
+
+// January is closed, and it's March 10. Ann has a line in January and one in February.
+fn open_state() -> State {
+  var db = State { book: a_book(), open_from: date("2027-02-01").start_of_day() }
+  for day in ["2027-01-31", "2027-02-01"] { put(edit db, line_by("ann", day)) }
+  db
+}
 
 // Returns whether the rules let this person make the edit. Beth is the bookkeeper.
 fn is_allowed(who: Str, before: State = open_state(), make_edit: fn(edit State)) -> Bool {
@@ -28,4 +40,14 @@ test "only the bookkeeper opens the book, once" {
   expect not is_allowed("ann", State {}, db => { db.book = a_book() })
   expect not is_allowed("beth", db => { db.book = Book { ..a_book(), zone: "Asia/Tokyo" } })
   expect not is_allowed("beth", db => { db.book = none })
+}
+
+test "nobody writes in someone else's name" {
+  expect is_allowed("ann", db => put(edit db, line_by("ann", "2027-03-01")))
+  expect not is_allowed(each("bo", "beth"), db => put(edit db, line_by("ann", "2027-03-01")))
+}
+
+test "nothing is dated in the future" {
+  expect is_allowed("ann", db => put(edit db, line_by("ann", "2027-03-10")))
+  expect not is_allowed("ann", db => put(edit db, line_by("ann", "2027-03-11")))
 }

@@ -18,6 +18,7 @@ view OpenBookForm() {
   live zones = Server.book.time_zones()
   var today = locale.local_date(Clock.now())
 
+  // allow(unchecked-edit): it only suggests today and this device's zone.
   <form class="card" on.submit={await Server.book.open(form)}>
     <h2>"Open your book"</h2>
     <Field label="Café's name" name="cafe" required autocomplete="organization"/>

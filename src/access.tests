@@ -2,6 +2,8 @@ import server/access_test { Customer }
 import server/scenarios { anonymous }
 import server/two_worlds
 import ./account { signed_in }
+import ./book { open_book }
+import ./entries { enter }
 import ./main { play }
 import ./people { invited }
 
@@ -11,7 +13,7 @@ with scenarios
 // someone who has left can use any. What's `:shared` is meant for all the staff.
 test "each route keeps people apart" {
   set_time_limit(5m)
-  access_test.run(play, set_up_users, [:shared("/_calls/reset/*")])
+  access_test.run(with_open_book, set_up_users, [:shared("/_calls/reset/*")])
 }
 
 // This plays a scene twice, changing only a secret, and fails if any route then sends an outsider
@@ -19,13 +21,21 @@ test "each route keeps people apart" {
 test "only the bookkeeper can tell what someone's email address is" {
   set_time_limit(5m)
   two_worlds.run(play, worlds => {
-    (beth, (bo, _)) = (signed_in("beth"), invited("Bo"))
+    (beth, bo) = (open_book(), invited("Bo").0)
     _ = worlds.secretly_either(
       owner: beth,
       outsiders: [bo, anonymous()],
       () => beth.post_call(Server.people.invite("Ann", "ann@example.com", :staff)),
       () => beth.post_call(Server.people.invite("Ann", "amy@example.com", :staff)),
     )
+    _ = enter(bo, "02-23 09:00", :takings, 5)
+  })
+}
+
+fn with_open_book(scene: fn()) {
+  play(() => {
+    _ = open_book()
+    scene()
   })
 }
 
@@ -33,6 +43,7 @@ test "only the bookkeeper can tell what someone's email address is" {
 fn set_up_users(name: Str) -> Customer {
   (user, signed_out, beth) = (invited(name).0, invited("old-{name}").0, signed_in("beth"))
   expect signed_out.post("/_calls/sign_out", "").status() == 204
+  _ = enter(user, "02-23 09:00", :takings, 5, "{name}'s takings")
   (leaver, leaver_id) = invited("left-{name}", :bookkeeper)
   Customer {
     people: [user],

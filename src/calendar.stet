@@ -1,0 +1,24 @@
+// The café's own clock. Lines are saved as moments, and are typed and shown in the book's zone,
+// whatever zone a person's device is in.
+import time { Date }
+import tzdata
+import zone { LocalTime, Zone }
+import ./state { Book }
+
+pub type Calendar { zone: Zone }
+
+pub fn Calendar.new(book: Book) -> Calendar {
+  Calendar { zone: tzdata.load(book.zone) else panic("the zone was checked when it was chosen") }
+}
+
+pub fn Calendar.local(self, at: Moment) -> LocalTime { @zone.to_local(at) }
+
+pub fn Calendar.start_of(self, day: Date) -> Moment { @zone.start_of_day(day) }
+
+// When the clocks change, a time that they repeat is taken the first time, and one that they skip
+// moves forward.
+pub fn Calendar.moment(self, local: LocalTime) -> Moment {
+  match @zone.to_moment(local) {
+    :unique(at) | :ambiguous(at, _) | :skipped(_, at) => at
+  }
+}

@@ -1,0 +1,61 @@
+// Writing in the book.
+import calls
+import zone { LocalTime }
+import server/backend { Tx }
+import ../share/kinds { Kind, Note }
+import ../share/money { Amount }
+import ./access
+import ./calendar { Calendar }
+import ./line { Line }
+import ./state { State }
+
+// What a person fills in. `when` is on the café's clock, and is none for "just now".
+pub data Entry { kind: Kind, amount: Amount, note: Note = "", when: LocalTime? = none }
+
+// Returns the new line's id.
+export mutation add(edit db: State, edit tx: Tx, entry: Entry) -> Text {
+  calendar = Calendar(access.book(db))
+  at = entry.when.map(local => calendar.moment(local)) else tx.now
+  write(edit db, edit tx, entry, at)
+}
+
+fn write(edit db: State, edit tx: Tx, entry: Entry, at: Moment) -> Text {
+  check_date(db, at, tx.now)
+  if entry.kind is :count {
+    check_no_count_at(db, at)
+  } else if entry.amount == 0 {
+    fail calls.invalid("Enter an amount above zero.", field: "amount")
+  }
+
+  id = tx.new_id()
+  line = Line {
+    id,
+    kind: entry.kind,
+    amount: entry.amount,
+    note: Note.of(entry.note.trim()) else panic("trimming doesn't lengthen it"),
+    at,
+    author_id: tx.user_id,
+    written_at: tx.now,
+  }
+
+  db.lines.insert(id, line)
+  id
+}
+
+fn check_date(db: State, at: Moment, now: Moment) {
+  // The rules would all hold if every date were refused, so this claims exactly which are accepted.
+  claim succeeds == (db.open_from <= at <= now)
+
+  if at > now {
+    fail calls.invalid("That time hasn't come yet. Check the day and the time.")
+  }
+
+  if at < db.open_from { fail calls.invalid("That's before the book's first day.") }
+}
+
+// Two counts at one moment would rule off a stretch with no time in it.
+fn check_no_count_at(db: State, at: Moment) {
+  if db.lines.all_with_key(it => it.counts, at).count() > 0 {
+    fail calls.invalid("The drawer was already counted at that time. Choose another minute.")
+  }
+}
