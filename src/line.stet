@@ -1,6 +1,6 @@
 // One line of the ledger.
 import ../share/kinds { Kind, Note }
-import ../share/money { Amount }
+import ../share/money { Amount, Cents }
 
 // A line is dated `at`, which is before `written_at` if it was entered late.
 pub data Line {
@@ -19,9 +19,35 @@ pub data Strike { at: Moment, reason: Note, is_replaced: Bool }
 
 pub fn Line.stands(self) -> Bool { @struck is none }
 
-pub fn Line.is_standing_count(self) -> Bool { @kind is :count and @stands() }
+pub fn Line.stood_at(self, then: Moment) -> Bool {
+  @written_at <= then and not (@struck is some(strike) and strike.at <= then)
+}
+
+pub fn Line.is_standing_count(self) -> Bool {
+  claim result == (@kind is :count and @struck is none)
+
+  @kind is :count and @stands()
+}
 
 // Where the line goes in the book. A count comes after whatever else is dated at the same moment.
 pub fn Line.place(self) -> (Moment, Int) {
   (@at, if @kind is :count { 1 } else { 0 })
+}
+
+// What a line of this kind puts into the drawer, which is negative if it takes money out.
+pub fn flow_of(kind: Kind, amount: Amount) -> Cents {
+  match kind {
+    :takings | :float_added => amount.units
+    :payout(_) | :banked => -amount.units
+    :count => 0
+  }
+}
+
+pub fn Line.flow(self) -> Cents {
+  // The sums and their claims both rest on this, so it has claims of its own.
+  claim if @struck is not none or @kind is :count { result == 0 }
+  claim if @struck is none and @kind is :takings | :float_added { result == @amount.units }
+  claim if @struck is none and @kind is :payout(_) | :banked { result == -@amount.units }
+
+  if @stands() { flow_of(@kind, @amount) } else { 0 }
 }

@@ -1,0 +1,62 @@
+// Reads part of the book, and rules it off into the stretches between its counts.
+import ../share/money { Cents }
+import ./drawer
+import ./line { Line }
+import ./state { State }
+
+// The time from one count to the next. `difference` is negative for a shortage, and
+// `first_difference` is what that would be without the changes made since `count` was written.
+pub data Stretch { since: Moment, count: Line, difference: Cents, first_difference: Cents }
+
+// A line, and what should be in the drawer after it. A count has the stretch that it ends, unless
+// it's struck out or is the book's first.
+pub data Row { line: Line, held: Cents, stretch: Stretch? }
+
+// `held_before` is what should have been in the drawer as the period began. `is_counted` says
+// whether there had been a count by then, since until there is, nobody knows what the drawer holds.
+pub data Period { held_before: Cents, is_counted: Bool, rows: List<Row> }
+
+// Reads what's dated from `start` up to `end`, or to the end of the book.
+pub fn read(db: State, start: Moment, end: Moment? = none) -> Period {
+  last_count = db.lines.all_by(it => it.counts).before(start).reversed().limit(1).values().first()
+  var walk = db.lines.all_by(it => it.order).before(end.map(at => (at, 0)))
+  if last_count is some(count) { walk = walk.from(count.place()) }
+  rows = rule_off(walk.values())
+  Period {
+    held_before: rows.last_where(row => row.line.at < start)?.held else 0,
+    is_counted: last_count is not none,
+    rows: rows.filter(row => row.line.at >= start),
+  }
+}
+
+pub fn Period.held_after(self) -> Cents { @rows.last()?.held else @held_before }
+
+pub fn Period.stretches(self) -> List<Stretch> { @rows.filter_map(row => copy row.stretch) }
+
+fn rule_off(lines: [Line]) -> List<Row> {
+  var rows = List<Row>(), last_count: Int? = none
+  for i, tally in drawer.tally(lines) {
+    line = lines[i]
+    var stretch: Stretch? = none
+    if line.is_standing_count() {
+      stretch = last_count.map(start => Stretch {
+        since: lines[start].at,
+        count: line,
+        difference: tally.difference,
+        first_difference: tally.difference + flow_since(line.written_at, lines[start..i]),
+      })
+
+      last_count = i
+    }
+
+    rows.push(Row { line, held: tally.held, stretch })
+  }
+
+  rows
+}
+
+// How much more these lines put in the drawer now than they did as the book stood `then`.
+fn flow_since(then: Moment, lines: [Line]) -> Cents {
+  stood = lines.filter(it => it.stood_at(then))
+  lines.sum(it => it.flow()) - stood.sum(it => line.flow_of(it.kind, it.amount))
+}
