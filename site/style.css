@@ -12,6 +12,9 @@
   --muted: light-dark(#f7f0dd, #2b271f);
   --border: light-dark(#e0d5b9, #3c372c);
   --binding: light-dark(#1f4634, #16291f);
+  --rule: light-dark(#d3dfe3, #333a3b);
+  --red-rule: light-dark(#e0a79b, #6b3f38);
+  --late-ink: light-dark(#27519b, #9ab8f0);
   --gilt: #f3e6c0;
 }
 

@@ -13,7 +13,9 @@ with scenarios
 // someone who has left can use any. What's `:shared` is meant for all the staff.
 test "each route keeps people apart" {
   set_time_limit(5m)
-  access_test.run(with_open_book, set_up_users, [:shared("/_calls/reset/*")])
+  access_test.run(with_open_book, set_up_users, [
+    :shared("/_calls/reset/*"), :shared("/_calls/ledger/*"),
+  ])
 }
 
 // This plays a scene twice, changing only a secret, and fails if any route then sends an outsider

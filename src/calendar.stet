@@ -22,3 +22,7 @@ pub fn Calendar.moment(self, local: LocalTime) -> Moment {
     :unique(at) | :ambiguous(at, _) | :skipped(_, at) => at
   }
 }
+
+pub fn days_after(day: Date, count: Int) -> Date {
+  day.plus_days(count) else panic("the book's days are far from the calendar's ends")
+}

@@ -50,8 +50,14 @@ pub proof fn a_count_rules_off_the_past(past: [Line], other_past: [Line], since:
 }
 
 // A late entry changes the next count's difference by its own amount, and no later count's.
-pub proof fn a_late_entry_moves_one_stretch(past: [Line], late: Line, between: [Line], count: Line) {
+pub proof fn a_late_entry_moves_one_stretch(
+  past: [Line],
+  late: Line,
+  between: [Line],
+  count: Line,
+) {
   require not late.is_standing_count() and count.is_standing_count()
+
   spec is_next_count = not between.any(line => line.is_standing_count())
   claim difference_at(past + [late] + between, count)
     == difference_at(past + between, count) - (if is_next_count { late.flow() } else { 0 })

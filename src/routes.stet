@@ -5,6 +5,7 @@ import ./account
 import ./account_mail
 import ./book
 import ./entries
+import ./ledger
 import ./people
 import ./reset
 import ./state { database }
@@ -20,6 +21,7 @@ pub fn add(edit router: backend.Router) {
   account.add_routes(edit router)
   book.add_routes(edit router)
   entries.add_routes(edit router)
+  ledger.add_routes(edit router)
   people.add_routes(edit router)
   reset.add_routes(edit router)
   backend.add_sign_out(edit router, database)

@@ -1,16 +1,54 @@
-// The first screen.
-import ../../src/book
+// The first screen, which is the ledger once the book has been opened.
+import icons { Icon }
+import locale
+import time { Date }
+import ../../src/book { Cover }
+import ../../src/ledger { Week }
 import ./layout { Shell }
+import ./ledger_day { DayPage }
 import ./opening { Opening }
 
-view HomeScreen() at "/" in Shell {
+// `to` is the last day that's shown.
+view HomeScreen(to: Date? = none) at "/" in Shell {
   live desk = await Server.book.desk()
+  live week = await Server.ledger.week(to)
 
-  if @desk.cover is some(cover) {
-    <h1>"The ledger of {cover.cafe}"</h1>
+  if @desk.cover is some(cover) and @week is some(week) {
+    <Ledger cover={cover} week={week}/>
   } else if @desk.role is :bookkeeper {
     <Opening/>
   } else {
     <p class="empty">"The bookkeeper hasn't opened the book yet."</p>
   }
+}
+
+view Ledger(cover: Cover, week: Week) {
+  <title>"Ledger"</title>
+  <h1 class="sr-only">"Ledger"</h1>
+  <div class="stack pages">
+    <WeekPicker week={week}/>
+    for day in week.days {
+      <DayPage day={day} today={week.today} currency={cover.currency}/>
+    }
+  </div>
+}
+
+view WeekPicker(week: Week) {
+  live last = week.days.first()?.date else week.today
+  live first = week.days.last()?.date else week.today
+
+  <nav class="row week" aria-label="Weeks">
+    <b>"{locale.date(@first, :month_and_day)} to {locale.date(@last)}"</b>
+    if week.earlier is some(day) {
+      <a class="button ghost small" href="/?to={day}"><Icon name={icons.chevron_left}/>"Earlier"</a>
+    }
+    if week.later is some(day) {
+      // The latest week has no day in its address, so that it moves on at midnight.
+      <a class="button ghost small" href={if day == week.today { "/" } else { "/?to={day}" }}>
+        "Later"
+        <Icon name={icons.chevron_right}/>
+      </a>
+      <a class="button ghost small" href="/">"Today"</a>
+    }
+  </nav>
 }

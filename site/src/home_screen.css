@@ -1,0 +1,2 @@
+.week { --gap: .25rem; min-height: 2rem }
+.week b { margin-inline-end: auto; font-weight: 600 }

@@ -1,0 +1,90 @@
+// One day's page of the ledger, which reads downward like a paper one.
+import locale
+import time { Date }
+import ../../share/money { Currency }
+import ../../src/gap { Gap }
+import ../../src/ledger { Day, LedgerLine }
+import ./wording
+
+pub view DayPage(day: Day, today: Date, currency: Currency) {
+  <div class="page" id="day-{day.date}">
+    <header>
+      <h2>
+        "{locale.date(day.date, :weekday)} "
+        <span>{locale.date(day.date, :month_and_day)}</span>
+      </h2>
+      if day.date == today { <span class="badge primary">"Today"</span> }
+    </header>
+    if day.lines.is_empty() {
+      <p class="blank">"Nothing is written for this day."</p>
+    } else {
+      <div class="line headings" aria-hidden="true">
+        <span class="what">
+          if day.brought_forward is some(held) { "Brought forward {currency.format(held)}" }
+        </span>
+        <span class="in">"In"</span>
+        <span class="out">"Out"</span>
+        <span class="held">"Drawer"</span>
+      </div>
+      <ol>
+        for line in day.lines { <LineRow line={line} currency={currency}/> }
+      </ol>
+    }
+  </div>
+}
+
+view LineRow(line: LedgerLine, currency: Currency) {
+  <li class="line" class.count={line.kind is :count} id="line-{line.id}" tabindex="-1">
+    <span class="time">{wording.clock(line.at)}</span>
+    <div class="what">
+      <p>
+        <b>{wording.title(line.kind)}</b>
+        if not line.note.is_empty() { " {line.note}" }
+      </p>
+      <small>
+        {line.author}
+        if line.entered_later is some(at) {
+          " · "
+          <em>"entered {wording.clock_on(line.at.date, at)}"</em>
+        }
+      </small>
+    </div>
+    if line.kind is :count {
+      <span class="held">{currency.format(line.amount.units)}</span>
+      <Verdict line={line} currency={currency}/>
+    } else {
+      <span class={if line.flow > 0 { "in" } else { "out" }}>
+        {currency.format(line.amount.units)}
+      </span>
+      if line.held is some(held) { <span class="held">{currency.format(held)}</span> }
+    }
+  </li>
+}
+
+// What a count found.
+view Verdict(line: LedgerLine, currency: Currency) {
+  <p class="verdict">
+    if line.gap is some(gap) {
+      <span>
+        "Since {wording.clock_on(line.at.date, gap.since)}, expected "
+        {currency.format(line.amount.units - gap.difference)}
+      </span>
+      <Stamp gap={gap} currency={currency}/>
+    } else {
+      <span>"The first count, which the sums start from"</span>
+    }
+  </p>
+}
+
+// A stretch's difference, after what it was before any late entries. It's drawn afresh, and so
+// stamped again, whenever it changes.
+pub view Stamp(gap: Gap, currency: Currency) {
+  <span class="stamps">
+    if gap.first_difference != gap.difference {
+      <s class="was">"was {wording.difference(currency, gap.first_difference)}"</s>
+    }
+    <b class="stamp {wording.tone(gap.difference)}" key={gap.difference}>
+      {wording.difference(currency, gap.difference)}
+    </b>
+  </span>
+}

@@ -1,0 +1,38 @@
+// How days, times and differences are put into words.
+import locale
+import time { Date }
+import zone { LocalTime }
+import ../../share/kinds { Kind }
+import ../../share/money { Cents, Currency }
+import ../../src/gap { Gap }
+
+pub fn short_day(day: Date) -> Text {
+  "{locale.date(day, :short_weekday)} {locale.date(day, :month_and_day)}"
+}
+
+pub fn clock(at: LocalTime) -> Text { locale.time(at.time) }
+
+pub fn day_and_clock(at: LocalTime) -> Text { "{short_day(at.date)}, {clock(at)}" }
+
+// Leaves out the day if it's the one that the reader is looking at.
+pub fn clock_on(day: Date, at: LocalTime) -> Text {
+  if at.date == day { clock(at) } else { day_and_clock(at) }
+}
+
+pub fn span(gap: Gap) -> Text {
+  "{day_and_clock(gap.since)} to {clock_on(gap.since.date, gap.until)}"
+}
+
+pub fn title(kind: Kind) -> Str {
+  if kind is :payout(category) { category.label } else { kind.label() }
+}
+
+pub fn difference(currency: Currency, cents: Cents) -> Text {
+  if cents == 0 { return "balanced" }
+  "{currency.format(cents.abs())} {if cents < 0 { "short" } else { "over" }}"
+}
+
+// The class that colors a difference.
+pub fn tone(cents: Cents) -> Literal {
+  if cents < 0 { "danger" } else if cents > 0 { "warning" } else { "success" }
+}

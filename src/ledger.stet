@@ -1,0 +1,74 @@
+// The ledger's pages, a week at a time.
+import time { Date }
+import zone { LocalTime }
+import server/backend { Now, User }
+import ../share/kinds { Kind, Note }
+import ../share/money { Amount, Cents }
+import ./account
+import ./calendar { Calendar, days_after }
+import ./gap { Gap }
+import ./line
+import ./state { State }
+import ./stretches { Row }
+
+// `held` is none until the drawer has been counted, and on a line that's struck out.
+pub data LedgerLine {
+  key id: Text,
+  kind: Kind,
+  amount: Amount,
+  note: Note,
+  at: LocalTime,
+  author: Text,
+  entered_later: LocalTime?,
+  flow: Cents,
+  held: Cents?,
+  gap: Gap?,
+}
+
+pub data Day { key date: Date, brought_forward: Cents?, lines: List<LedgerLine> }
+
+// `days` has the newest first. `earlier` and `later` are the last days of the weeks on either side.
+pub data Week { days: List<Day>, today: Date, earlier: Date?, later: Date? }
+
+// Gives the seven days that end on `last_day`, or today. It's none until the book is opened.
+export query week(_: User, now: Now, db: State, last_day: Date?) -> Week? {
+  book = try db.book
+  calendar = Calendar(book)
+  today = calendar.local(now).date
+  last = max(book.first_day, min(last_day else today, today))
+  first = max(book.first_day, days_after(last, -6))
+  Week {
+    days: first.through(last).reversed().map(date => day(db, calendar, date)),
+    today,
+    earlier: if first > book.first_day { days_after(first, -1) } else { none },
+    later: if last < today { min(days_after(last, 7), today) } else { none },
+  }
+}
+
+fn day(db: State, calendar: Calendar, date: Date) -> Day {
+  period = stretches.read(db, calendar.start_of(date), calendar.start_of(days_after(date, 1)))
+  var lines = List<LedgerLine>(), is_counted = period.is_counted
+  for row in period.rows {
+    if row.line.is_standing_count() { is_counted = true }
+    lines.push(shown(db, calendar, row, is_counted))
+  }
+
+  Day { date, brought_forward: if period.is_counted { period.held_before } else { none }, lines }
+}
+
+fn shown(db: State, calendar: Calendar, row: Row, is_counted: Bool) -> LedgerLine {
+  saved = row.line
+  is_late = saved.written_at - saved.at >= 1m
+  LedgerLine {
+    id: saved.id,
+    kind: saved.kind,
+    amount: saved.amount,
+    note: saved.note,
+    at: calendar.local(saved.at),
+    author: account.name_of(db, saved.author_id),
+    entered_later: if is_late { calendar.local(saved.written_at) } else { none },
+    flow: line.flow_of(saved.kind, saved.amount),
+    held: if is_counted and saved.stands() { row.held } else { none },
+    gap: row.stretch.map(stretch => Gap(stretch, calendar)),
+  }
+}
