@@ -1,4 +1,5 @@
 // The kinds of line, and what a payout can be for.
+import ./money { Amount, Cents }
 
 pub table Category | label: Str {
   milk             | "Milk and dairy"
@@ -19,6 +20,15 @@ pub table Kind.label(self) -> Str {
   :banked      => "Banked"
   :float_added => "Float added"
   :count       => "Count"
+}
+
+// What a line of this kind puts into the drawer, which is negative if it takes money out.
+pub fn flow_of(kind: Kind, amount: Amount) -> Cents {
+  match kind {
+    :takings | :float_added => amount.units
+    :payout(_) | :banked => -amount.units
+    :count => 0
+  }
 }
 
 pub type Note = Text where it.char_count() <= 200, "Keep this to 200 characters."

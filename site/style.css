@@ -34,6 +34,8 @@ h2 { font: 600 1.25rem/1.3 var(--font-heading) }
 .shell > header :focus-visible { outline-color: var(--gilt) }
 .me { display: flex; align-items: center; gap: .5rem; text-decoration: none }
 
+dialog.entry { width: 30rem }
+
 .doorway { padding-top: 10vh }
 .sign-in { width: 100%; max-width: 24rem; margin-inline: auto; border-inline-start: .75rem solid var(--binding) }
 .sign-in hgroup svg { width: 2.25rem; height: 2.25rem; color: var(--primary-text) }

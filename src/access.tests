@@ -14,7 +14,7 @@ with scenarios
 test "each route keeps people apart" {
   set_time_limit(5m)
   access_test.run(with_open_book, set_up_users, [
-    :shared("/_calls/reset/*"), :shared("/_calls/ledger/*"),
+    :shared("/_calls/reset/*"), :shared("/_calls/ledger/*"), :shared("/_calls/outlook/*"),
   ])
 }
 

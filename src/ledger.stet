@@ -7,7 +7,6 @@ import ../share/money { Amount, Cents }
 import ./account
 import ./calendar { Calendar, days_after }
 import ./gap { Gap }
-import ./line
 import ./state { State }
 import ./stretches { Row }
 
@@ -67,7 +66,7 @@ fn shown(db: State, calendar: Calendar, row: Row, is_counted: Bool) -> LedgerLin
     at: calendar.local(saved.at),
     author: account.name_of(db, saved.author_id),
     entered_later: if is_late { calendar.local(saved.written_at) } else { none },
-    flow: line.flow_of(saved.kind, saved.amount),
+    flow: kinds.flow_of(saved.kind, saved.amount),
     held: if is_counted and saved.stands() { row.held } else { none },
     gap: row.stretch.map(stretch => Gap(stretch, calendar)),
   }

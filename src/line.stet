@@ -34,20 +34,11 @@ pub fn Line.place(self) -> (Moment, Int) {
   (@at, if @kind is :count { 1 } else { 0 })
 }
 
-// What a line of this kind puts into the drawer, which is negative if it takes money out.
-pub fn flow_of(kind: Kind, amount: Amount) -> Cents {
-  match kind {
-    :takings | :float_added => amount.units
-    :payout(_) | :banked => -amount.units
-    :count => 0
-  }
-}
-
 pub fn Line.flow(self) -> Cents {
   // The sums and their claims both rest on this, so it has claims of its own.
   claim if @struck is not none or @kind is :count { result == 0 }
   claim if @struck is none and @kind is :takings | :float_added { result == @amount.units }
   claim if @struck is none and @kind is :payout(_) | :banked { result == -@amount.units }
 
-  if @stands() { flow_of(@kind, @amount) } else { 0 }
+  if @stands() { kinds.flow_of(@kind, @amount) } else { 0 }
 }

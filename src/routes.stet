@@ -6,6 +6,7 @@ import ./account_mail
 import ./book
 import ./entries
 import ./ledger
+import ./outlook
 import ./people
 import ./reset
 import ./state { database }
@@ -22,6 +23,7 @@ pub fn add(edit router: backend.Router) {
   book.add_routes(edit router)
   entries.add_routes(edit router)
   ledger.add_routes(edit router)
+  outlook.add_routes(edit router)
   people.add_routes(edit router)
   reset.add_routes(edit router)
   backend.add_sign_out(edit router, database)

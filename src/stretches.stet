@@ -1,4 +1,5 @@
 // Reads part of the book, and rules it off into the stretches between its counts.
+import ../share/kinds
 import ../share/money { Cents }
 import ./drawer
 import ./line { Line }
@@ -27,6 +28,12 @@ pub fn read(db: State, start: Moment, end: Moment? = none) -> Period {
     is_counted: last_count is not none,
     rows: rows.filter(row => row.line.at >= start),
   }
+}
+
+// Finds the stretch that a line would be in if it were dated `at`, once a count has ended that.
+pub fn around(db: State, at: Moment) -> Stretch? {
+  count = try db.lines.all_by(it => it.counts).from(at).limit(1).values().first()
+  read(db, count.at, count.at + 1us).stretches().first()
 }
 
 pub fn Period.held_after(self) -> Cents { @rows.last()?.held else @held_before }
@@ -58,5 +65,5 @@ fn rule_off(lines: [Line]) -> List<Row> {
 // How much more these lines put in the drawer now than they did as the book stood `then`.
 fn flow_since(then: Moment, lines: [Line]) -> Cents {
   stood = lines.filter(it => it.stood_at(then))
-  lines.sum(it => it.flow()) - stood.sum(it => line.flow_of(it.kind, it.amount))
+  lines.sum(it => it.flow()) - stood.sum(it => kinds.flow_of(it.kind, it.amount))
 }

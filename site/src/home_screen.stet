@@ -4,6 +4,7 @@ import locale
 import time { Date }
 import ../../src/book { Cover }
 import ../../src/ledger { Week }
+import ./entry_dialog { EntryDialog }
 import ./layout { Shell }
 import ./ledger_day { DayPage }
 import ./opening { Opening }
@@ -24,7 +25,22 @@ view HomeScreen(to: Date? = none) at "/" in Shell {
 
 view Ledger(cover: Cover, week: Week) {
   <title>"Ledger"</title>
-  <h1 class="sr-only">"Ledger"</h1>
+  <header class="top">
+    <h1>"Ledger"</h1>
+    <div class="row actions">
+      <button on.click={entry_dialog.begin(:takings)}>
+        <Icon name={icons.plus}/>"Add takings"
+      </button>
+      <button on.click={entry_dialog.begin(:payout)}>
+        <Icon name={icons.receipt_text}/>"Pay out"
+      </button>
+      <button class="primary" on.click={entry_dialog.begin(:count)}>
+        <Icon name={icons.coins}/>
+        "Count the drawer"
+      </button>
+    </div>
+  </header>
+  <EntryDialog currency={cover.currency} today={week.today}/>
   <div class="stack pages">
     <WeekPicker week={week}/>
     for day in week.days {

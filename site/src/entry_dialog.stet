@@ -1,0 +1,59 @@
+// The form for writing a line. Any part of the ledger's screen can open it.
+import editing { Draft }
+import time { Date }
+import zone { LocalTime }
+import widgets/dialog
+import widgets/toasts
+import ../../src/entries
+import ../../share/money { Currency }
+import ./outlook_note { OutlookNote }
+import ./slip { Heading, Slip, SlipFields }
+import ./wording
+
+// What the form starts with. `when` is none for "just now".
+data Start { heading: Heading, when: LocalTime? }
+
+var opened: Start? = none
+
+pub fn begin(heading: Heading, when: LocalTime? = none) { @opened = Start { heading, when } }
+
+pub view EntryDialog(currency: Currency, today: Date) {
+  if @opened is some(start) {
+    <dialog.AlertDialog aria-label="Write a line" class="entry" on.close={@opened = none}>
+      <EntryForm start={start} currency={currency} today={today} on.close={@opened = none}/>
+    </dialog.AlertDialog>
+  }
+}
+
+view EntryForm(start: Start, currency: Currency, today: Date, on.close) {
+  var draft = Draft<Slip>.blank().preset((edit new) => {
+    new.heading.set(start.heading)
+    new.earlier.day.set(start.when?.date else today)
+    if start.when is some(when) { new.earlier.time.set(when.time) }
+    new.earlier.switch(start.when is not none)
+  })
+
+  fn save(filled: Slip) {
+    entry = filled.entry()
+    _ = await Server.entries.add(entry)
+    amount = currency.format(entry.amount.units)
+    toasts.show("Written in the book: {wording.title(entry.kind)}, {amount}", kind: :success)
+  }
+
+  <form
+    edits={edit @draft}
+    key={1}
+    on.submit={
+      await save(form)
+      on.close()
+    }
+  >
+    <h2>"Write a line"</h2>
+    <SlipFields slip={edit @draft} currency={currency}/>
+    <OutlookNote slip={@draft} currency={currency}/>
+    <footer>
+      <button type="button" on.click={on.close()}>"Cancel"</button>
+      <button class="primary">"Write it in"</button>
+    </footer>
+  </form>
+}

@@ -1,0 +1,91 @@
+// The fields of the entry form, and how they become an Entry.
+import calls
+import editing { Draft }
+import time { Date, TimeOfDay }
+import zone { LocalTime }
+import ../../share/kinds { Category, Kind, Note }
+import ../../share/money { Amount, Currency }
+import ../../src/entries { Entry }
+import ./layout { Field }
+
+// A kind of line, before a payout's category has been chosen.
+pub table Heading | label: Str | amount_label: Str    | hint: Str {
+  takings         | "Takings"  | "Cash taken"         | "Morning till reading"
+  payout          | "Payout"   | "Amount paid"        | "Who was paid, and for what"
+  count           | "Count"    | "Cash in the drawer" | "Closing up"
+  banked          | "Banked"   | "Amount banked"      | "Paying-in slip number"
+  float_added     | "Float"    | "Float added"        | "Change from the bank"
+}
+
+pub data Earlier { day: Date, time: TimeOfDay }
+
+pub data Slip {
+  heading: Heading,
+  amount: Amount,
+  category: Category?,
+  note: Note,
+  earlier: Earlier?,
+}
+
+pub fn Earlier.local(self) -> LocalTime { LocalTime { date: @day, time: @time } }
+
+pub fn Heading.kind(self, category: Category?) -> Kind? {
+  match self {
+    :takings => :takings
+    :payout => :payout(try category)
+    :count => :count
+    :banked => :banked
+    :float_added => :float_added
+  }
+}
+
+pub fn Slip.entry(self) -> Entry {
+  kind = @heading.kind(@category) else fail calls.invalid("Choose what it was for.")
+  Entry { kind, amount: @amount, note: @note, when: @earlier.map(it => it.local()) }
+}
+
+pub view SlipFields(edit slip: Draft<Slip>, currency: Currency) {
+  live heading = @slip.heading.value() else :takings
+
+  <div class="headings" role="radiogroup" aria-label="Kind of line">
+    for choice in Heading.all {
+      <label>
+        <input type="radio" name="heading" value={choice} checked={edit @slip.heading}/>
+        {choice.label}
+      </label>
+    }
+  </div>
+  <div class="pair">
+    <Field
+      label="{@heading.amount_label} ({currency.symbol})"
+      value={edit @slip.amount}
+      inputmode="decimal"
+      placeholder="0.00"
+      autocomplete="off"
+      required
+      autofocus
+    />
+    if @heading is :payout {
+      <div>
+        <label>
+          "What for"
+          <select value={edit @slip.category} required>
+            <option value="">"Choose…"</option>
+            for category in Category.all { <option value={category}>{category.label}</option> }
+          </select>
+        </label>
+      </div>
+    }
+  </div>
+  <Field label="Note" value={edit @slip.note} placeholder={@heading.hint} autocomplete="off"/>
+  <label>
+    <input type="checkbox" role="switch" checked={edit @slip.earlier}/>
+    "This happened earlier"
+  </label>
+  if @slip.earlier.is_on() {
+    <div class="pair">
+      <Field label="Day" type="date" value={edit @slip.earlier.day} required/>
+      <Field label="Time" type="time" value={edit @slip.earlier.time} required/>
+    </div>
+  }
+}

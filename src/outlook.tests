@@ -1,0 +1,91 @@
+// The entry form, and what it says before a line is saved.
+import test_tabs { BrowserTab, css }
+import server/scenarios
+import ./book { open_book }
+import ./ledger { on_tuesday, tuesday }
+import ./main { play }
+
+with scenarios, test_tabs
+
+pub fn fill_in_payout(tab: BrowserTab, amount: Str) {
+  tab.click("Pay out")
+  tab.type("Amount paid (£)", amount)
+  tab.type("What for", "milk")
+}
+
+fn backdate(tab: BrowserTab, day: Str, time: Str) {
+  tab.click("This happened earlier")
+  tab.type("Day", day)
+  tab.type("Time", time)
+}
+
+fn outlook(tab: BrowserTab) -> Text { tab.texts(css(".outlook")).join("") }
+
+test "takings, banking and a count go on today's page, in the order they were made" {
+  play(() => {
+    tab = tuesday().ann.open_tab("/")
+    tab.click("Add takings")
+    tab.type("Cash taken (£)", "41.5")
+    tab.type("Note", "  Breakfast ")
+    expect outlook(tab) == "The drawer should then hold £170.50."
+    tab.click("Write it in")
+    expect tab.is_visible("Written in the book: Takings, £41.50")
+
+    tab.click("Count the drawer")
+    expect not outlook(tab).contains("£")
+    tab.type("Cash in the drawer (£)", "170")
+    expect outlook(tab) == "The book expects £170.50, so that's £0.50 short."
+    tab.click("Write it in")
+
+    tab.click("Pay out")
+    tab.click("Banked")
+    tab.type("Amount banked (£)", "70")
+    tab.click("Write it in")
+    expect tab.texts(css("#day-2027-03-01 .what p")) == ["Takings Breakfast", "Count", "Banked"]
+    expect tab.texts(css("#day-2027-03-01 li .held")) == ["£170.50", "£170.00", "£100.00"]
+  })
+}
+
+test "a receipt from an apron is entered under Tuesday" {
+  play(() => {
+    tab = tuesday().bo.open_tab("/")
+    fill_in_payout(tab, "8.40")
+    backdate(tab, "2027-02-23", each("13:01", "17:00"))
+    expect outlook(tab)
+      == "The stretch from Tue Feb 23, 1:00 PM to 5:00 PM is £12.00 short. This leaves it "
+        + "£3.60 short, and doesn't change what should be in the drawer now."
+    tab.click("Write it in")
+    expect on_tuesday(tab, ".stamp") == ["balanced", "£3.60 short"]
+  })
+}
+
+test "a late count splits a stretch, which narrows down when the money went" {
+  play(() => {
+    tab = tuesday().bo.open_tab("/")
+    tab.click("Count the drawer")
+    tab.type("Cash in the drawer (£)", "119")
+    backdate(tab, "2027-02-23", "16:00")
+    expect outlook(tab) == "The book expects £120.00, so that's £1.00 short."
+    tab.click("Write it in")
+    expect on_tuesday(tab, ".stamp") == ["balanced", "£1.00 short", "£11.00 short"]
+  })
+}
+
+test "a mistake is explained, and what was typed stays" {
+  play(() => {
+    tab = open_book().open_tab("/")
+    fill_in_payout(tab, "-4")
+    tab.click("Write it in")
+    expect tab.is_visible("Enter an amount from 0 to 1,000,000.")
+    tab.type("Amount paid (£)", "0")
+    tab.click("Write it in")
+    expect tab.has_text(css("dialog"), "Enter an amount above zero.")
+    tab.type("Amount paid (£)", "4")
+    backdate(tab, "2027-03-01", "15:00")
+    tab.click("Write it in")
+    expect tab.has_text(css("dialog"), "That time hasn't come yet.")
+    expect tab.value("Amount paid (£)") == "4"
+    tab.click("Cancel")
+    expect tab.count(css("li.line")) == 0
+  })
+}
