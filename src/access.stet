@@ -1,7 +1,26 @@
 // Who may see and do what. Everyone who is signed in may read every line, and add their own.
 import calls
+import ./line { Line }
 import ./state { Book, State }
 
 pub fn book(db: State) -> Book {
   db.book else fail calls.invalid("The bookkeeper hasn't opened the book yet.")
+}
+
+// Returns why this person may not correct or strike out the line, or none if they may. The ledger
+// asks this too, so the page offers only what the server would allow.
+pub fn correction_refusal(user_id: Str, line: Line) -> Str? {
+  claim (result is none) == (line.author_id == user_id and line.struck is none)
+
+  if line.author_id != user_id { return "You can only correct your own lines." }
+  if not line.stands() { return "That line has already been corrected or struck out." }
+  none
+}
+
+// A line never changes until it's struck out, so one that still stands is just as its author saw
+// it.
+pub fn line_to_correct(db: State, user_id: Str, id: Str) -> Line {
+  line = db.lines.get(id) else fail calls.not_found("There's no such line.")
+  if correction_refusal(user_id, line) is some(reason) { fail calls.forbidden(reason) }
+  line
 }

@@ -15,6 +15,12 @@ pub fn Calendar.local(self, at: Moment) -> LocalTime { @zone.to_local(at) }
 
 pub fn Calendar.start_of(self, day: Date) -> Moment { @zone.start_of_day(day) }
 
+pub fn Calendar.is_same_minute(self, local: LocalTime, at: Moment) -> Bool {
+  other = @local(at)
+  (local.date, local.time.hour, local.time.minute)
+    == (other.date, other.time.hour, other.time.minute)
+}
+
 // When the clocks change, a time that they repeat is taken the first time, and one that they skip
 // moves forward.
 pub fn Calendar.moment(self, local: LocalTime) -> Moment {

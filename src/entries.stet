@@ -6,7 +6,7 @@ import ../share/kinds { Kind, Note }
 import ../share/money { Amount }
 import ./access
 import ./calendar { Calendar }
-import ./line { Line }
+import ./line { Line, Strike }
 import ./state { State }
 
 // What a person fills in. `when` is on the café's clock, and is none for "just now".
@@ -19,7 +19,37 @@ export mutation add(edit db: State, edit tx: Tx, entry: Entry) -> Text {
   write(edit db, edit tx, entry, at)
 }
 
-fn write(edit db: State, edit tx: Tx, entry: Entry, at: Moment) -> Text {
+// Strikes out a line, and writes another in its place. Returns the new one's id.
+export mutation correct(edit db: State, edit tx: Tx, id: Text, entry: Entry) -> Text {
+  original = access.line_to_correct(db, tx.user_id, id)
+  calendar = Calendar(access.book(db))
+
+  // The form shows only minutes. If the seconds were lost, the line could cross a count.
+  at = match entry.when {
+    some(local) if not calendar.is_same_minute(local, original.at) => calendar.moment(local)
+    else => original.at
+  }
+
+  if (entry.kind, entry.amount, entry.note, at)
+      == (original.kind, original.amount, original.note, original.at) {
+    fail calls.invalid("That's what the line already says.")
+  }
+
+  db.lines.put(id, Line {
+    ..original,
+    struck: Strike { at: tx.now, reason: "", is_replaced: true },
+  })
+
+  write(edit db, edit tx, entry, at, corrects: id)
+}
+
+// For a line that shouldn't be there at all.
+export mutation strike_out(edit db: State, edit tx: Tx, id: Text, reason: Note) {
+  original = access.line_to_correct(db, tx.user_id, id)
+  db.lines.put(id, Line { ..original, struck: Strike { at: tx.now, reason, is_replaced: false } })
+}
+
+fn write(edit db: State, edit tx: Tx, entry: Entry, at: Moment, corrects: Text? = none) -> Text {
   check_date(db, at, tx.now)
   if entry.kind is :count {
     check_no_count_at(db, at)
@@ -36,6 +66,7 @@ fn write(edit db: State, edit tx: Tx, entry: Entry, at: Moment) -> Text {
     at,
     author_id: tx.user_id,
     written_at: tx.now,
+    corrects,
   }
 
   db.lines.insert(id, line)

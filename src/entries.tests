@@ -1,6 +1,7 @@
-import calls { CallError }
-import server/scenarios { TestClient, anonymous }
+import test_tabs { css }
+import server/scenarios { TestClient, anonymous, wait }
 import ./book { open_book }
+import ./ledger { on_tuesday, tuesday }
 import ./main { play }
 import ./people { invited }
 
@@ -56,5 +57,81 @@ test "the drawer isn't counted twice at one moment" {
     _ = enter(beth, "02-23 09:00", :count, 100)
     expect enter(beth, "02-23 09:00", :count, 90) fails e and e.message.contains("already counted")
     _ = enter(beth, "02-23 09:01", :count, 90)
+  })
+}
+
+// ## Corrections
+
+test "a corrected line stays in the book, struck through, and drops out of the sums"
+    with test_tabs {
+  play(() => {
+    tab = tuesday().bo.open_tab("/")
+    expect tab.count(css(".more button")) == 3  // Only Bo's own lines have a menu.
+    tab.click("Change Banked, £30.00, Tue Feb 23, 4:00 PM")
+    tab.click("Correct…")
+    expect tab.value("Amount banked (£)") == "30.00" and tab.value("Time") == "16:00"
+    tab.click("Write it in")
+    expect tab.is_visible("That's what the line already says.")
+    tab.type("Amount banked (£)", "40")
+    tab.click("Write it in")
+    expect on_tuesday(tab, "del") == ["Banked", "£30.00"]
+    expect on_tuesday(tab, ".out") == ["£10.00", "£30.00", "£40.00"]
+    expect on_tuesday(tab, ".running") == ["£160.00", "£150.00", "£110.00"]
+    expect on_tuesday(tab, ".stamp") == ["balanced", "£2.00 short"]
+    expect tab.count(css(".more button")) == 3
+  })
+}
+
+test "striking out a count joins the stretches on either side of it" with test_tabs {
+  play(() => {
+    tab = tuesday().bo.open_tab("/")
+    tab.click("Change Count, £108.00, Tue Feb 23, 5:00 PM")
+    tab.click("Strike out…")
+    tab.type("Why", "Missed the coin tray")
+    tab.click("Strike it out")
+    expect on_tuesday(tab, "small")[5]
+      .ends_with("struck out Mon Mar 1, 9:00 AM: Missed the coin tray")
+    expect tab.texts(css(".page .stamp")) == ["£11.00 short", "balanced"]
+  })
+}
+
+test "only its author can correct a line, and only once" {
+  play(() => {
+    cafe = tuesday()
+    id = enter(cafe.ann, "02-23 15:00", :payout(:milk), 8)
+    correcting = Server.entries.correct(id, dated("02-23 15:00", :payout(:milk), 9))
+    striking = Server.entries.strike_out(id, "")
+    for other in [copy cafe.bo, copy cafe.beth] {
+      expect other.send(correcting) fails e and e.message == "You can only correct your own lines."
+      expect other.send(striking) fails e and e.message == "You can only correct your own lines."
+    }
+
+    _ = cafe.ann.send(correcting)
+    expect cafe.ann.send(correcting) fails e and e.message.contains("already been corrected")
+    expect cafe.ann.send(striking) fails e and e.message.contains("already been corrected")
+  })
+}
+
+test "a correction that's refused leaves the original standing" {
+  play(() => {
+    beth = open_book()
+    id = enter(beth, "02-23 15:00", :takings, 8)
+    expect beth.send(Server.entries.correct(id, dated("03-02 15:00", :takings, 9))) fails _
+    beth.send(Server.entries.strike_out(id, ""))
+  })
+}
+
+test "a line from the same minute as a count stays after it when it's corrected" with test_tabs {
+  play(() => {
+    beth = open_book()
+    wait(10s)
+    _ = beth.send(Server.entries.add(Entry { kind: :count, amount: 100 }))
+    _ = beth.send(Server.entries.add(Entry { kind: :payout(:milk), amount: 30 }))
+    tab = beth.open_tab("/")
+    tab.click("Change Milk and dairy, £30.00, Mon Mar 1, 9:00 AM")
+    tab.click("Correct…")
+    tab.type("Amount paid (£)", "3")
+    tab.click("Write it in")
+    expect tab.texts(css("li .held")) == ["£100.00", "£97.00"]
   })
 }

@@ -4,11 +4,14 @@ import zone { LocalTime }
 import server/backend { Now, User }
 import ../share/kinds { Kind, Note }
 import ../share/money { Amount, Cents }
+import ./access
 import ./account
 import ./calendar { Calendar, days_after }
 import ./gap { Gap }
 import ./state { State }
 import ./stretches { Row }
+
+pub data StruckOut { at: LocalTime, reason: Text, is_replaced: Bool }
 
 // `held` is none until the drawer has been counted, and on a line that's struck out.
 pub data LedgerLine {
@@ -22,6 +25,9 @@ pub data LedgerLine {
   flow: Cents,
   held: Cents?,
   gap: Gap?,
+  struck: StruckOut?,
+  is_correction: Bool,
+  may_correct: Bool,
 }
 
 pub data Day { key date: Date, brought_forward: Cents?, lines: List<LedgerLine> }
@@ -30,32 +36,32 @@ pub data Day { key date: Date, brought_forward: Cents?, lines: List<LedgerLine> 
 pub data Week { days: List<Day>, today: Date, earlier: Date?, later: Date? }
 
 // Gives the seven days that end on `last_day`, or today. It's none until the book is opened.
-export query week(_: User, now: Now, db: State, last_day: Date?) -> Week? {
+export query week(user: User, now: Now, db: State, last_day: Date?) -> Week? {
   book = try db.book
   calendar = Calendar(book)
   today = calendar.local(now).date
   last = max(book.first_day, min(last_day else today, today))
   first = max(book.first_day, days_after(last, -6))
   Week {
-    days: first.through(last).reversed().map(date => day(db, calendar, date)),
+    days: first.through(last).reversed().map(date => day(db, user, calendar, date)),
     today,
     earlier: if first > book.first_day { days_after(first, -1) } else { none },
     later: if last < today { min(days_after(last, 7), today) } else { none },
   }
 }
 
-fn day(db: State, calendar: Calendar, date: Date) -> Day {
+fn day(db: State, user: User, calendar: Calendar, date: Date) -> Day {
   period = stretches.read(db, calendar.start_of(date), calendar.start_of(days_after(date, 1)))
   var lines = List<LedgerLine>(), is_counted = period.is_counted
   for row in period.rows {
     if row.line.is_standing_count() { is_counted = true }
-    lines.push(shown(db, calendar, row, is_counted))
+    lines.push(shown(db, user, calendar, row, is_counted))
   }
 
   Day { date, brought_forward: if period.is_counted { period.held_before } else { none }, lines }
 }
 
-fn shown(db: State, calendar: Calendar, row: Row, is_counted: Bool) -> LedgerLine {
+fn shown(db: State, user: User, calendar: Calendar, row: Row, is_counted: Bool) -> LedgerLine {
   saved = row.line
   is_late = saved.written_at - saved.at >= 1m
   LedgerLine {
@@ -69,5 +75,12 @@ fn shown(db: State, calendar: Calendar, row: Row, is_counted: Bool) -> LedgerLin
     flow: kinds.flow_of(saved.kind, saved.amount),
     held: if is_counted and saved.stands() { row.held } else { none },
     gap: row.stretch.map(stretch => Gap(stretch, calendar)),
+    struck: saved.struck.map(strike => StruckOut {
+      at: calendar.local(strike.at),
+      reason: strike.reason,
+      is_replaced: strike.is_replaced,
+    }),
+    is_correction: saved.corrects is not none,
+    may_correct: access.correction_refusal(user.id, saved) is none,
   }
 }

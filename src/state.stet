@@ -69,6 +69,18 @@ pub State is saved_state.Stored {
     kept_in_own_name = tx.keeps_rule("nobody writes in someone else's name", in_own_name)
     proved require kept_in_own_name
 
+    only_own_lines = lines.all_old_rows(before.lines, line => line.author_id == tx.user_id)
+    kept_only_own_lines = tx.keeps_rule("nobody corrects someone else's line", only_own_lines)
+    proved require kept_only_own_lines
+
+    only_struck = lines.all_changes(before.lines, (_, old_line, new_line) => {
+      original = old_line else return true
+      original.stands() and new_line is some(line) and Line { ..line, struck: none } == original
+    })
+
+    kept_only_struck = tx.keeps_rule("a line is never erased or rewritten", only_struck)
+    proved require kept_only_struck
+
     not_in_future = lines.all_new_values(before.lines, line => line.at, at => at <= tx.now)
     kept_not_in_future = tx.keeps_rule("nothing is dated in the future", not_in_future)
     proved require kept_not_in_future

@@ -1,6 +1,7 @@
 // These tests break each rule in `State.rules` on purpose. The mutations never do, so nothing else
 // would notice if a rule were weakened or removed.
 import ./book { date }
+import ./line { Strike }
 
 fn a_book() -> Book {
   Book { cafe: "The Wren", currency: :pound, zone: "UTC", first_day: date("2027-01-01") }
@@ -50,4 +51,25 @@ test "nobody writes in someone else's name" {
 test "nothing is dated in the future" {
   expect is_allowed("ann", db => put(edit db, line_by("ann", "2027-03-10")))
   expect not is_allowed("ann", db => put(edit db, line_by("ann", "2027-03-11")))
+}
+
+fn struck(line: Line) -> Line {
+  Line { ..line, struck: Strike { at: line.at, reason: "", is_replaced: false } }
+}
+
+test "nobody corrects someone else's line" {
+  line = struck(line_by("ann", "2027-02-01"))
+  expect is_allowed("ann", db => put(edit db, line))
+  expect not is_allowed(each("bo", "beth"), db => put(edit db, line))
+}
+
+test "a line is never erased or rewritten" {
+  line = line_by("ann", "2027-02-01")
+  expect not is_allowed("ann", db => db.lines.remove(line.id))
+  expect not is_allowed("ann", db => put(edit db, Line { ..line, amount: 2 }))
+  expect not is_allowed("ann", db => put(edit db, Line { ..struck(line), note: "Milk" }))
+
+  var once_struck = open_state()
+  put(edit once_struck, struck(line))
+  expect not is_allowed("ann", once_struck, db => put(edit db, line))
 }

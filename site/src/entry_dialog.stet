@@ -1,25 +1,30 @@
 // The form for writing a line. Any part of the ledger's screen can open it.
 import editing { Draft }
-import time { Date }
+import time { Date, TimeOfDay }
 import zone { LocalTime }
 import widgets/dialog
 import widgets/toasts
 import ../../src/entries
 import ../../share/money { Currency }
+import ../../src/ledger { LedgerLine }
 import ./outlook_note { OutlookNote }
 import ./slip { Heading, Slip, SlipFields }
 import ./wording
 
 // What the form starts with. `when` is none for "just now".
-data Start { heading: Heading, when: LocalTime? }
+data Start { heading: Heading, when: LocalTime?, correcting: LedgerLine? = none }
 
 var opened: Start? = none
 
 pub fn begin(heading: Heading, when: LocalTime? = none) { @opened = Start { heading, when } }
 
+pub fn correct(line: LedgerLine) {
+  @opened = Start { heading: Heading.of(line.kind), when: line.at, correcting: line }
+}
+
 pub view EntryDialog(currency: Currency, today: Date) {
   if @opened is some(start) {
-    <dialog.AlertDialog aria-label="Write a line" class="entry" on.close={@opened = none}>
+    <dialog.AlertDialog aria-labelledby="entry-title" class="entry" on.close={@opened = none}>
       <EntryForm start={start} currency={currency} today={today} on.close={@opened = none}/>
     </dialog.AlertDialog>
   }
@@ -29,13 +34,28 @@ view EntryForm(start: Start, currency: Currency, today: Date, on.close) {
   var draft = Draft<Slip>.blank().preset((edit new) => {
     new.heading.set(start.heading)
     new.earlier.day.set(start.when?.date else today)
-    if start.when is some(when) { new.earlier.time.set(when.time) }
+    if start.when is some(when) {
+      new.earlier.time.set(TimeOfDay { ..when.time, second: 0, ms: 0 })
+    }
+
     new.earlier.switch(start.when is not none)
+    if start.correcting is some(line) {
+      new.amount.set(line.amount)
+      new.note.set(line.note)
+      if line.kind is :payout(category) { new.category.set(category) }
+    }
   })
+
+  live is_correction = start.correcting is not none
 
   fn save(filled: Slip) {
     entry = filled.entry()
-    _ = await Server.entries.add(entry)
+    if start.correcting is some(line) {
+      _ = await Server.entries.correct(line.id, entry)
+    } else {
+      _ = await Server.entries.add(entry)
+    }
+
     amount = currency.format(entry.amount.units)
     toasts.show("Written in the book: {wording.title(entry.kind)}, {amount}", kind: :success)
   }
@@ -48,9 +68,15 @@ view EntryForm(start: Start, currency: Currency, today: Date, on.close) {
       on.close()
     }
   >
-    <h2>"Write a line"</h2>
-    <SlipFields slip={edit @draft} currency={currency}/>
-    <OutlookNote slip={@draft} currency={currency}/>
+    <h2 id="entry-title">
+      if @is_correction { "Correct your line" } else { "Write a line" }
+    </h2>
+    <SlipFields slip={edit @draft} currency={currency} is_correction={@is_correction}/>
+    if @is_correction {
+      <p class="alert">"The original stays in the book, struck through."</p>
+    } else {
+      <OutlookNote slip={@draft} currency={currency}/>
+    }
     <footer>
       <button type="button" on.click={on.close()}>"Cancel"</button>
       <button class="primary">"Write it in"</button>

@@ -34,6 +34,8 @@ ol { list-style: none; margin: 0; padding: 0 }
 .out { grid-column: 4 }
 .held { grid-column: 5; color: var(--muted-foreground) }
 .headings { font-size: .78rem; color: var(--muted-foreground); border-bottom-color: var(--red-rule) }
+.more { grid-column: -2; align-self: start; justify-self: center; margin-block: -.2rem }
+del { color: var(--muted-foreground); text-decoration: line-through 1.5px var(--destructive) }
 
 .count { background-color: var(--muted); border-bottom: 3px double var(--muted-foreground) }
 .count .held { color: var(--foreground); font-weight: 700 }
@@ -65,5 +67,5 @@ ol { list-style: none; margin: 0; padding: 0 }
   .in, .out, .held { grid-column: 3; padding-inline-start: .5rem }
   .in::before { content: "+" }
   .out::before { content: "−" }
-  .line:not(.count) .held, .headings :is(.in, .out) { display: none }
+  .running, .headings :is(.in, .out) { display: none }
 }

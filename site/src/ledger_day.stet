@@ -4,6 +4,7 @@ import time { Date }
 import ../../share/money { Currency }
 import ../../src/gap { Gap }
 import ../../src/ledger { Day, LedgerLine }
+import ./line_menu { LineMenu }
 import ./wording
 
 pub view DayPage(day: Day, today: Date, currency: Currency) {
@@ -34,31 +35,58 @@ pub view DayPage(day: Day, today: Date, currency: Currency) {
 }
 
 view LineRow(line: LedgerLine, currency: Currency) {
-  <li class="line" class.count={line.kind is :count} id="line-{line.id}" tabindex="-1">
+  live is_count = line.kind is :count and line.struck is none
+
+  <li
+    class="line"
+    class.count={@is_count}
+    class.struck={line.struck is not none}
+    id="line-{line.id}"
+    tabindex="-1"
+  >
     <span class="time">{wording.clock(line.at)}</span>
     <div class="what">
       <p>
-        <b>{wording.title(line.kind)}</b>
-        if not line.note.is_empty() { " {line.note}" }
+        <Inked line={line}>
+          <b>{wording.title(line.kind)}</b>
+          if not line.note.is_empty() { " {line.note}" }
+        </Inked>
       </p>
-      <small>
-        {line.author}
-        if line.entered_later is some(at) {
-          " · "
-          <em>"entered {wording.clock_on(line.at.date, at)}"</em>
-        }
-      </small>
+      <History line={line}/>
     </div>
-    if line.kind is :count {
-      <span class="held">{currency.format(line.amount.units)}</span>
+    <span class={if line.flow > 0 { "in" } else if line.flow < 0 { "out" } else { "held" }}>
+      <Inked line={line}>{currency.format(line.amount.units)}</Inked>
+    </span>
+    if @is_count {
       <Verdict line={line} currency={currency}/>
-    } else {
-      <span class={if line.flow > 0 { "in" } else { "out" }}>
-        {currency.format(line.amount.units)}
-      </span>
-      if line.held is some(held) { <span class="held">{currency.format(held)}</span> }
+    } else if line.held is some(held) {
+      <span class="held running">{currency.format(held)}</span>
+    }
+    if line.may_correct {
+      <div class="more"><LineMenu line={line} currency={currency}/></div>
     }
   </li>
+}
+
+view Inked(line: LedgerLine, children: view()) {
+  if line.struck is none { children() } else { <del>children()</del> }
+}
+
+// Who wrote a line, and what has happened to it since.
+view History(line: LedgerLine) {
+  <small>
+    {line.author}
+    if line.is_correction { " · correction" }
+    if line.entered_later is some(at) {
+      " · "
+      <em>"entered {wording.clock_on(line.at.date, at)}"</em>
+    }
+    if line.struck is some(strike) {
+      if strike.is_replaced { " · corrected " } else { " · struck out " }
+      {wording.clock_on(line.at.date, strike.at)}
+      if not strike.reason.is_blank() { ": {strike.reason}" }
+    }
+  </small>
 }
 
 // What a count found.

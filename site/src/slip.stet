@@ -29,6 +29,14 @@ pub data Slip {
 
 pub fn Earlier.local(self) -> LocalTime { LocalTime { date: @day, time: @time } }
 
+pub table Heading.of(kind: Kind) -> Heading {
+  :takings     => :takings
+  :payout(_)   => :payout
+  :count       => :count
+  :banked      => :banked
+  :float_added => :float_added
+}
+
 pub fn Heading.kind(self, category: Category?) -> Kind? {
   match self {
     :takings => :takings
@@ -44,7 +52,7 @@ pub fn Slip.entry(self) -> Entry {
   Entry { kind, amount: @amount, note: @note, when: @earlier.map(it => it.local()) }
 }
 
-pub view SlipFields(edit slip: Draft<Slip>, currency: Currency) {
+pub view SlipFields(edit slip: Draft<Slip>, currency: Currency, is_correction: Bool) {
   live heading = @slip.heading.value() else :takings
 
   <div class="headings" role="radiogroup" aria-label="Kind of line">
@@ -78,10 +86,12 @@ pub view SlipFields(edit slip: Draft<Slip>, currency: Currency) {
     }
   </div>
   <Field label="Note" value={edit @slip.note} placeholder={@heading.hint} autocomplete="off"/>
-  <label>
-    <input type="checkbox" role="switch" checked={edit @slip.earlier}/>
-    "This happened earlier"
-  </label>
+  if not is_correction {
+    <label>
+      <input type="checkbox" role="switch" checked={edit @slip.earlier}/>
+      "This happened earlier"
+    </label>
+  }
   if @slip.earlier.is_on() {
     <div class="pair">
       <Field label="Day" type="date" value={edit @slip.earlier.day} required/>
