@@ -3,7 +3,7 @@ import server/scenarios { anonymous }
 import server/two_worlds
 import ./account { signed_in }
 import ./book { open_book }
-import ./entries { enter }
+import ./entries { dated, enter }
 import ./main { play }
 import ./people { invited }
 
@@ -15,6 +15,7 @@ test "each route keeps people apart" {
   set_time_limit(5m)
   access_test.run(with_open_book, set_up_users, [
     :shared("/_calls/reset/*"), :shared("/_calls/ledger/*"), :shared("/_calls/outlook/*"),
+    :shared("/_calls/summary/*"),
   ])
 }
 
@@ -45,7 +46,10 @@ fn with_open_book(scene: fn()) {
 fn set_up_users(name: Str) -> Customer {
   (user, signed_out, beth) = (invited(name).0, invited("old-{name}").0, signed_in("beth"))
   expect signed_out.post("/_calls/sign_out", "").status() == 204
-  _ = enter(user, "02-23 09:00", :takings, 5, "{name}'s takings")
+  first = enter(user, "02-23 09:00", :takings, 5, "{name}'s takings")
+  _ = user.send(
+    Server.entries.correct(first, dated("02-23 09:00", :takings, 6, "{name}'s takings"))
+  )
   (leaver, leaver_id) = invited("left-{name}", :bookkeeper)
   Customer {
     people: [user],

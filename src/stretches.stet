@@ -19,15 +19,19 @@ pub data Period { held_before: Cents, is_counted: Bool, rows: List<Row> }
 
 // Reads what's dated from `start` up to `end`, or to the end of the book.
 pub fn read(db: State, start: Moment, end: Moment? = none) -> Period {
-  last_count = db.lines.all_by(it => it.counts).before(start).reversed().limit(1).values().first()
+  anchor = last_count(db, before: start)
   var walk = db.lines.all_by(it => it.order).before(end.map(at => (at, 0)))
-  if last_count is some(count) { walk = walk.from(count.place()) }
+  if anchor is some(count) { walk = walk.from(count.place()) }
   rows = rule_off(walk.values())
   Period {
     held_before: rows.last_where(row => row.line.at < start)?.held else 0,
-    is_counted: last_count is not none,
+    is_counted: anchor is not none,
     rows: rows.filter(row => row.line.at >= start),
   }
+}
+
+pub fn last_count(db: State, before: Moment? = none) -> Line? {
+  db.lines.all_by(it => it.counts).before(before).reversed().limit(1).values().first()
 }
 
 // Finds the stretch that a line would be in if it were dated `at`, once a count has ended that.
@@ -41,19 +45,19 @@ pub fn Period.held_after(self) -> Cents { @rows.last()?.held else @held_before }
 pub fn Period.stretches(self) -> List<Stretch> { @rows.filter_map(row => copy row.stretch) }
 
 fn rule_off(lines: [Line]) -> List<Row> {
-  var rows = List<Row>(), last_count: Int? = none
+  var rows = List<Row>(), previous_count: Int? = none
   for i, tally in drawer.tally(lines) {
     line = lines[i]
     var stretch: Stretch? = none
     if line.is_standing_count() {
-      stretch = last_count.map(start => Stretch {
+      stretch = previous_count.map(start => Stretch {
         since: lines[start].at,
         count: line,
         difference: tally.difference,
         first_difference: tally.difference + flow_since(line.written_at, lines[start..i]),
       })
 
-      last_count = i
+      previous_count = i
     }
 
     rows.push(Row { line, held: tally.held, stretch })

@@ -4,18 +4,21 @@ import locale
 import time { Date }
 import ../../src/book { Cover }
 import ../../src/ledger { Week }
+import ../../src/summary { Summary }
 import ./entry_dialog { EntryDialog }
 import ./layout { Shell }
 import ./ledger_day { DayPage }
 import ./opening { Opening }
+import ./summary_cards { DrawerCard, SpendingCard, UnexplainedCard }
 
 // `to` is the last day that's shown.
 view HomeScreen(to: Date? = none) at "/" in Shell {
   live desk = await Server.book.desk()
   live week = await Server.ledger.week(to)
+  live summary = await Server.summary.current()
 
-  if @desk.cover is some(cover) and @week is some(week) {
-    <Ledger cover={cover} week={week}/>
+  if @desk.cover is some(cover) and @week is some(week) and @summary is some(summary) {
+    <Ledger cover={cover} week={week} summary={summary}/>
   } else if @desk.role is :bookkeeper {
     <Opening/>
   } else {
@@ -23,7 +26,9 @@ view HomeScreen(to: Date? = none) at "/" in Shell {
   }
 }
 
-view Ledger(cover: Cover, week: Week) {
+view Ledger(cover: Cover, week: Week, summary: Summary) {
+  live currency = cover.currency
+
   <title>"Ledger"</title>
   <header class="top">
     <h1>"Ledger"</h1>
@@ -40,12 +45,23 @@ view Ledger(cover: Cover, week: Week) {
       </button>
     </div>
   </header>
-  <EntryDialog currency={cover.currency} today={week.today}/>
-  <div class="stack pages">
-    <WeekPicker week={week}/>
-    for day in week.days {
-      <DayPage day={day} today={week.today} currency={cover.currency}/>
-    }
+  <EntryDialog currency={@currency} today={week.today}/>
+  <div class="desk">
+    <DrawerCard summary={summary} currency={@currency}/>
+    <div class="pages">
+      <WeekPicker week={week}/>
+      for day in week.days {
+        <DayPage day={day} today={week.today} currency={@currency}/>
+      }
+    </div>
+    <aside class="summary" aria-label="Summary">
+      <UnexplainedCard summary={summary} currency={@currency}/>
+      <SpendingCard
+        figures={summary.figures}
+        currency={@currency}
+        period="since {locale.date(summary.since, :month_and_day)}"
+      />
+    </aside>
   </div>
 }
 

@@ -1,0 +1,114 @@
+// The live summary: what should be in the drawer, what's unexplained, and where the money went.
+import locale
+import ../../share/money { Currency }
+import ../../src/figures { Figures }
+import ../../src/gap { Gap }
+import ../../src/summary { Drawer, Summary }
+import ./entry_dialog
+import ./ledger_day { Stamp }
+import ./wording
+
+const gaps_shown_at_first = 4
+
+pub view DrawerCard(summary: Summary, currency: Currency) {
+  <div class="card drawer">
+    <h2>"Should be in the drawer"</h2>
+    if summary.drawer is some(drawer) {
+      <p class="figure" id="held">{currency.format(drawer.held)}</p>
+      <p>{last_count(drawer, currency)}</p>
+    } else {
+      <p>"Nobody knows yet. Count the drawer to begin."</p>
+    }
+    // On a phone, the rest of the summary is below the ledger.
+    if summary.figures.short > 0 {
+      <a href="#unexplained">"{currency.format(summary.figures.short)} is still unexplained"</a>
+    }
+  </div>
+}
+
+fn last_count(drawer: Drawer, currency: Currency) -> Text {
+  when = wording.day_and_clock(drawer.counted_at)
+  "{drawer.counted_by} counted {currency.format(drawer.counted)} on {when}."
+}
+
+pub view UnexplainedCard(summary: Summary, currency: Currency) {
+  var shows_all = false
+  live figures = summary.figures
+
+  <div class="card" id="unexplained">
+    <header>
+      <h2>"Still unexplained"</h2>
+      <small>"since {locale.date(summary.since, :month_and_day)}"</small>
+    </header>
+    if @figures.gaps.is_empty() {
+      <p class="success">"Nothing. No count is short or over."</p>
+    } else {
+      <p class="totals">
+        <span class="figure" class.danger={@figures.short > 0}>
+          {currency.format(@figures.short)}
+        </span>
+        " short"
+        if @figures.over > 0 { ", and {currency.format(@figures.over)} over" }
+      </p>
+    }
+    if @figures.explained > 0 {
+      <p class="explained">"Late entries have explained {currency.format(@figures.explained)}."</p>
+    }
+    <ul class="gaps">
+      for i, gap in @figures.gaps if @shows_all or i < gaps_shown_at_first {
+        <GapRow gap={gap} currency={currency}/>
+      }
+    </ul>
+    if @figures.gaps.size > gaps_shown_at_first {
+      <button class="link" on.click={@shows_all = not @shows_all}>
+        if @shows_all { "Show fewer" } else { "Show all {@figures.gaps.size}" }
+      </button>
+    }
+  </div>
+}
+
+view GapRow(gap: Gap, currency: Currency) {
+  <li>
+    <GapLink gap={gap}/>
+    if gap.difference < 0 {
+      <button
+        class="small"
+        aria-label="Add a receipt for {wording.span(gap)}"
+        on.click={entry_dialog.begin(:payout, when: gap.until)}
+      >
+        "Add a receipt"
+      </button>
+    }
+    <Stamp gap={gap} currency={currency}/>
+  </li>
+}
+
+// Leads to the count that ends the stretch.
+pub view GapLink(gap: Gap) {
+  <a href="/?to={gap.until.date}#line-{gap.id}">{wording.span(gap)}</a>
+}
+
+pub view SpendingCard(figures: Figures, currency: Currency, period: Str) {
+  live largest = figures.spending.first()?.cents else 1
+
+  <div class="card">
+    <header>
+      <h2>"Spending by kind"</h2>
+      <small>{period}</small>
+    </header>
+    if figures.spending.is_empty() {
+      <p class="muted">"Nothing has been paid out."</p>
+    } else {
+      <dl class="spending">
+        for spent in figures.spending {
+          <div>
+            <dt>{spent.category.label}</dt>
+            <dd>{currency.format(spent.cents)}</dd>
+            <dd class="bar" aria-hidden="true" style.width="{spent.cents * 100 / @largest}%"></dd>
+          </div>
+        }
+        <div class="total"><dt>"Paid out"</dt><dd>{currency.format(figures.paid_out)}</dd></div>
+      </dl>
+    }
+  </div>
+}

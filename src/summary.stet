@@ -1,0 +1,32 @@
+// The live summary beside the ledger. It covers every month that's still open.
+import time { Date }
+import zone { LocalTime }
+import server/backend { User }
+import ../share/money { Cents }
+import ./account
+import ./calendar { Calendar }
+import ./figures { Figures }
+import ./state { State }
+import ./stretches
+
+// What should be in the drawer now, and the count that it goes by.
+pub data Drawer { held: Cents, counted: Cents, counted_at: LocalTime, counted_by: Text }
+
+// `drawer` is none until there has been a count.
+pub data Summary { since: Date, drawer: Drawer?, figures: Figures }
+
+// It's none until the book is opened.
+export query current(_: User, db: State) -> Summary? {
+  calendar = Calendar(try db.book)
+  period = stretches.read(db, db.open_from)
+  Summary {
+    since: calendar.local(db.open_from).date,
+    drawer: stretches.last_count(db).map(count => Drawer {
+      held: period.held_after(),
+      counted: count.amount.units,
+      counted_at: calendar.local(count.at),
+      counted_by: account.name_of(db, count.author_id),
+    }),
+    figures: Figures(period, calendar),
+  }
+}
