@@ -3,7 +3,7 @@ import server/scenarios { anonymous }
 import server/two_worlds
 import ./account { signed_in }
 import ./book { open_book }
-import ./entries { dated, enter }
+import ./entries { Entry, enter }
 import ./main { play }
 import ./people { invited }
 
@@ -14,8 +14,8 @@ with scenarios
 test "each route keeps people apart" {
   set_time_limit(5m)
   access_test.run(with_open_book, set_up_users, [
-    :shared("/_calls/reset/*"), :shared("/_calls/ledger/*"), :shared("/_calls/outlook/*"),
-    :shared("/_calls/summary/*"),
+    :shared("/_calls/reset/*"), :shared("/_calls/ledger/*"), :shared("/_calls/months/*"),
+    :shared("/_calls/outlook/*"), :shared("/_calls/summary/*"),
   ])
 }
 
@@ -46,10 +46,8 @@ fn with_open_book(scene: fn()) {
 fn set_up_users(name: Str) -> Customer {
   (user, signed_out, beth) = (invited(name).0, invited("old-{name}").0, signed_in("beth"))
   expect signed_out.post("/_calls/sign_out", "").status() == 204
-  first = enter(user, "02-23 09:00", :takings, 5, "{name}'s takings")
-  _ = user.send(
-    Server.entries.correct(first, dated("02-23 09:00", :takings, 6, "{name}'s takings"))
-  )
+  first = user.send(Server.entries.add(Entry { kind: :takings, amount: 5, note: "From {name}" }))
+  _ = user.send(Server.entries.correct(first, Entry { kind: :takings, amount: 6 }))
   (leaver, leaver_id) = invited("left-{name}", :bookkeeper)
   Customer {
     people: [user],

@@ -1,6 +1,6 @@
 // The café's own clock. Lines are saved as moments, and are typed and shown in the book's zone,
 // whatever zone a person's device is in.
-import time { Date }
+import time { Date, YearMonth }
 import tzdata
 import zone { LocalTime, Zone }
 import ./state { Book }
@@ -14,6 +14,13 @@ pub fn Calendar.new(book: Book) -> Calendar {
 pub fn Calendar.local(self, at: Moment) -> LocalTime { @zone.to_local(at) }
 
 pub fn Calendar.start_of(self, day: Date) -> Moment { @zone.start_of_day(day) }
+
+pub fn Calendar.month_of(self, at: Moment) -> YearMonth { @local(at).date.year_month() }
+
+// The first moment that's no longer in the month.
+pub fn Calendar.end_of(self, month: YearMonth) -> Moment {
+  @start_of(days_after(month.last_day(), 1))
+}
 
 pub fn Calendar.is_same_minute(self, local: LocalTime, at: Moment) -> Bool {
   other = @local(at)

@@ -6,6 +6,7 @@ import ./account_mail
 import ./book
 import ./entries
 import ./ledger
+import ./months
 import ./outlook
 import ./people
 import ./reset
@@ -24,6 +25,7 @@ pub fn add(edit router: backend.Router) {
   book.add_routes(edit router)
   entries.add_routes(edit router)
   ledger.add_routes(edit router)
+  months.add_routes(edit router)
   outlook.add_routes(edit router)
   people.add_routes(edit router)
   reset.add_routes(edit router)

@@ -9,9 +9,9 @@ import ./state { State }
 // `first_difference` is what that would be without the changes made since `count` was written.
 pub data Stretch { since: Moment, count: Line, difference: Cents, first_difference: Cents }
 
-// A line, and what should be in the drawer after it. A count has the stretch that it ends, unless
-// it's struck out or is the book's first.
-pub data Row { line: Line, held: Cents, stretch: Stretch? }
+// A line and its Tally. A count has the stretch that it ends, unless it's struck out or is the
+// book's first.
+pub data Row { line: Line, held: Cents, difference: Cents, stretch: Stretch? }
 
 // `held_before` is what should have been in the drawer as the period began. `is_counted` says
 // whether there had been a count by then, since until there is, nobody knows what the drawer holds.
@@ -44,6 +44,11 @@ pub fn Period.held_after(self) -> Cents { @rows.last()?.held else @held_before }
 
 pub fn Period.stretches(self) -> List<Stretch> { @rows.filter_map(row => copy row.stretch) }
 
+// What the book's first count found beyond the lines before it, if that count is in this period.
+pub fn Period.opening_float(self) -> Cents? {
+  @rows.first_where(row => row.line.is_standing_count() and row.stretch is none)?.difference
+}
+
 fn rule_off(lines: [Line]) -> List<Row> {
   var rows = List<Row>(), previous_count: Int? = none
   for i, tally in drawer.tally(lines) {
@@ -60,7 +65,7 @@ fn rule_off(lines: [Line]) -> List<Row> {
       previous_count = i
     }
 
-    rows.push(Row { line, held: tally.held, stretch })
+    rows.push(Row { line, held: tally.held, difference: tally.difference, stretch })
   }
 
   rows

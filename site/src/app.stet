@@ -4,6 +4,8 @@ import site
 import ./layout { Doorway }
 import ./account_screen
 import ./home_screen
+import ./month_screen
+import ./months_screen
 import ./people_screen
 import ./reset_screens
 import ./sign_in { SignInForm }

@@ -40,6 +40,11 @@ pub view Shell(children: view()) in Layout {
       </a>
       <nav>
         <a href="/" aria-current={current_if("")}><Icon name={icons.book_open_text}/>"Ledger"</a>
+        if @desk.cover is not none {
+          <a href="/months" aria-current={current_if("months")}>
+            <Icon name={icons.calendar_days}/>"Months"
+          </a>
+        }
         if @desk.role is :bookkeeper {
           <a href="/people" aria-current={current_if("people")}>
             <Icon name={icons.users}/>"People"

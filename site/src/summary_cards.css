@@ -16,8 +16,8 @@ small { color: var(--muted-foreground) }
 .gaps { list-style: none; margin: 0; padding: 0 }
 .gaps:empty { display: none }
 .gaps li { display: flex; flex-wrap: wrap; align-items: center; gap: .35rem; margin: 0; padding: .6rem 0; border-top: 1px solid var(--rule) }
-.gaps a { flex: 100%; color: inherit; font-weight: 600; text-decoration: none }
-.gaps a:hover { text-decoration: underline }
+.gap-link { flex: 100%; color: inherit; font-weight: 600; text-decoration: none }
+.gap-link:hover { text-decoration: underline }
 .link { justify-self: start }
 
 .spending { display: grid; grid-template-columns: 1fr; gap: .55rem; margin: 0 }

@@ -85,7 +85,7 @@ view GapRow(gap: Gap, currency: Currency) {
 
 // Leads to the count that ends the stretch.
 pub view GapLink(gap: Gap) {
-  <a href="/?to={gap.until.date}#line-{gap.id}">{wording.span(gap)}</a>
+  <a class="gap-link" href="/?to={gap.until.date}#line-{gap.id}">{wording.span(gap)}</a>
 }
 
 pub view SpendingCard(figures: Figures, currency: Currency, period: Str) {

@@ -1,10 +1,12 @@
 // How days, times and differences are put into words.
 import locale
-import time { Date }
+import time { Date, YearMonth }
 import zone { LocalTime }
 import ../../share/kinds { Kind }
 import ../../share/money { Cents, Currency }
 import ../../src/gap { Gap }
+
+pub fn month(which: YearMonth) -> Text { locale.date(which.first_day(), :month_and_year) }
 
 pub fn short_day(day: Date) -> Text {
   "{locale.date(day, :short_weekday)} {locale.date(day, :month_and_day)}"

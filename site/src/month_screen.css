@@ -1,0 +1,11 @@
+.card { display: grid; gap: .5rem; align-content: start }
+h2 { font-size: 1.1rem }
+
+.statement { display: block; margin: 0 }
+.statement > div { display: flex; justify-content: space-between; gap: 1rem; padding: .4rem 0; border-bottom: 1px solid var(--rule) }
+.statement > div:last-child { border-bottom: 3px double var(--muted-foreground); font-weight: 700 }
+.statement dt { color: inherit; font-weight: inherit }
+.statement dd { margin: 0; font-variant-numeric: tabular-nums }
+
+.to-ask { list-style: none; margin: 0; padding: 0 }
+.to-ask li { display: flex; flex-wrap: wrap; align-items: center; gap: .25rem .75rem; margin: 0; padding: .5rem 0; border-top: 1px solid var(--rule) }

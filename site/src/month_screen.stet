@@ -1,0 +1,73 @@
+// One month: how its money adds up, and the stretches that don't balance.
+import time { YearMonth }
+import ../../share/money { Cents, Currency }
+import ../../src/gap { Gap }
+import ../../src/months { Statement }
+import ./layout { Shell }
+import ./ledger_day { Stamp }
+import ./months_screen { StatusBadge }
+import ./summary_cards { GapLink, SpendingCard }
+import ./wording
+
+view MonthScreen(month: YearMonth) at "/months/{month}" in Shell {
+  live statement = await Server.months.statement(month)
+  live currency = @statement.currency
+
+  <title>{wording.month(month)}</title>
+  <header>
+    <div class="row">
+      <h1>{wording.month(month)}</h1>
+      <StatusBadge status={@statement.status}/>
+    </div>
+    <a class="button" href="/?to={month.last_day()}">"Read the ledger"</a>
+  </header>
+  <div class="columns">
+    <StatementCard statement={@statement}/>
+    <SpendingCard figures={@statement.figures} currency={@currency} period=""/>
+    <GapsCard gaps={@statement.figures.gaps} currency={@currency}/>
+  </div>
+}
+
+view StatementCard(statement: Statement) {
+  live figures = statement.figures
+  live currency = statement.currency
+
+  <div class="card">
+    <h2>"How it adds up"</h2>
+    <dl class="statement">
+      <Sum label="Brought forward" cents={statement.brought_forward} currency={@currency}/>
+      if statement.opening_float is some(cents) {
+        <Sum label="Opening float" cents={cents} currency={@currency}/>
+      }
+      <Sum label="Takings" cents={@figures.takings} currency={@currency}/>
+      <Sum label="Float added" cents={@figures.float_added} currency={@currency}/>
+      <Sum label="Paid out" cents={-@figures.paid_out} currency={@currency}/>
+      <Sum label="Banked" cents={-@figures.banked} currency={@currency}/>
+      <Sum label="Counted short" cents={-@figures.short} currency={@currency}/>
+      <Sum label="Counted over" cents={@figures.over} currency={@currency}/>
+      <Sum label="Left in the drawer" cents={statement.carried_forward} currency={@currency}/>
+    </dl>
+  </div>
+}
+
+view Sum(label: Str, cents: Cents, currency: Currency) {
+  <div><dt>{label}</dt><dd>{currency.format(cents)}</dd></div>
+}
+
+view GapsCard(gaps: List<Gap>, currency: Currency) {
+  <div class="card">
+    <h2>"Stretches to ask about"</h2>
+    if gaps.is_empty() {
+      <p class="success">"None. No count is short or over."</p>
+    } else {
+      <ul class="to-ask">
+        for gap in gaps {
+          <li>
+            <div><GapLink gap={gap}/></div>
+            <Stamp gap={gap} currency={currency}/>
+          </li>
+        }
+      </ul>
+    }
+  </div>
+}

@@ -1,0 +1,81 @@
+// Each month's statement. A stretch belongs to the month of the count that ends it, so nothing
+// that's dated later can change a month's figures.
+import calls
+import fields
+import time { YearMonth }
+import server/backend { Now, User }
+import ../share/money { Cents, Currency }
+import ./access
+import ./calendar { Calendar }
+import ./figures { Figures }
+import ./state { State }
+import ./stretches { Period }
+
+pub type Status = running | ended
+
+pub data MonthRow {
+  key month: YearMonth,
+  status: Status,
+  takings: Cents,
+  paid_out: Cents,
+  short: Cents,
+  over: Cents,
+}
+
+pub MonthRow is fields.Fields
+
+// `opening_float` is what the book's first count found, if that was in this month.
+pub data Statement {
+  status: Status,
+  currency: Currency,
+  brought_forward: Cents,
+  opening_float: Cents?,
+  figures: Figures,
+  carried_forward: Cents,
+}
+
+pub data Months { currency: Currency, rows: List<MonthRow> }
+
+// Gives the newest month first.
+export query list(_: User, now: Now, db: State) -> Months {
+  book = access.book(db)
+  calendar = Calendar(book)
+  rows = book.first_day.year_month().through(calendar.month_of(now)).reversed().map(month => {
+    Figures { takings, paid_out, short, over, .. } = Figures(read(db, calendar, month), calendar)
+    MonthRow { month, status: status(calendar, month, now), takings, paid_out, short, over }
+  })
+
+  Months { currency: book.currency, rows }
+}
+
+export query statement(_: User, now: Now, db: State, month: YearMonth) -> Statement {
+  calendar = calendar_with(db, month, now)
+  period = read(db, calendar, month)
+  Statement {
+    status: status(calendar, month, now),
+    currency: access.book(db).currency,
+    brought_forward: period.held_before,
+    opening_float: period.opening_float(),
+    figures: Figures(period, calendar),
+    carried_forward: period.held_after(),
+  }
+}
+
+// Returns the book's calendar, or refuses if the month isn't in the book.
+pub fn calendar_with(db: State, month: YearMonth, now: Moment) -> Calendar {
+  book = access.book(db)
+  calendar = Calendar(book)
+  if month < book.first_day.year_month() or month > calendar.month_of(now) {
+    fail calls.not_found("That month isn't in the book.")
+  }
+
+  calendar
+}
+
+pub fn read(db: State, calendar: Calendar, month: YearMonth) -> Period {
+  stretches.read(db, calendar.start_of(month.first_day()), calendar.end_of(month))
+}
+
+fn status(calendar: Calendar, month: YearMonth, now: Moment) -> Status {
+  if calendar.end_of(month) <= now { :ended } else { :running }
+}

@@ -1,0 +1,55 @@
+import test_tabs { BrowserTab, css }
+import server/scenarios
+import ./book { open_book }
+import ./entries { enter }
+import ./ledger { tuesday }
+import ./main { play }
+
+with scenarios, test_tabs
+
+pub const february = YearMonth { year: 2027, month: 2 }
+pub const march = YearMonth { year: 2027, month: 3 }
+
+pub fn sums(tab: BrowserTab) -> List<Text> { tab.texts(css(".statement dd")) }
+
+test "a month's statement leads from what was brought forward to what's left" {
+  play(() => {
+    cafe = tuesday()
+    _ = enter(cafe.ann, "02-28 23:59", :payout(:repairs), 4)
+    _ = enter(cafe.ann, "03-01 00:00", :takings, 7)
+    _ = enter(cafe.ann, "03-01 08:00", :count, 130)
+    tab = cafe.bo.open_tab("/")
+    tab.click("Months")
+    expect tab.texts(css("tbody td")) == [
+      "March 2027", "This month", "£7.00", "£0.00", "£2.00", "£0.00",
+      "February 2027", "Still open", "£60.00", "£14.00", "£12.00", "£1.00",
+    ]
+
+    tab.click("February 2027")
+    expect tab.texts(css(".statement dt")) == [
+      "Brought forward", "Opening float", "Takings", "Float added", "Paid out", "Banked",
+      "Counted short", "Counted over", "Left in the drawer",
+    ]
+    expect sums(tab) == [
+      "£0.00", "£100.00", "£60.00", "£20.00", "−£14.00", "−£30.00", "−£12.00", "£1.00", "£125.00",
+    ]
+    expect tab.texts(css(".spending dd:not(.bar)")) == ["£10.00", "£4.00", "£14.00"]
+    expect tab.texts(css(".to-ask .stamp")) == ["£12.00 short", "£1.00 over"]
+
+    // The stretch that runs over the month's end is March's.
+    tab.visit("/months/2027-03")
+    expect sums(tab)
+      == ["£125.00", "£7.00", "£0.00", "£0.00", "£0.00", "−£2.00", "£0.00", "£130.00"]
+    expect tab.texts(css(".to-ask a")) == ["Wed Feb 24, 8:00 AM to Mon Mar 1, 8:00 AM"]
+  })
+}
+
+test "a month with no lines is blank, and one outside the book isn't found" {
+  play(() => {
+    tab = open_book().open_tab("/months/2027-02")
+    expect sums(tab) == List.filled(8, Text("£0.00"))
+    expect tab.is_visible("None. No count is short or over.")
+    tab.visit(each("/months/2027-01", "/months/2027-04", "/months/9999-12"))
+    expect tab.is_visible("That month isn't in the book.")
+  })
+}
