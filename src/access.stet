@@ -9,11 +9,16 @@ pub fn book(db: State) -> Book {
 
 // Returns why this person may not correct or strike out the line, or none if they may. The ledger
 // asks this too, so the page offers only what the server would allow.
-pub fn correction_refusal(user_id: Str, line: Line) -> Str? {
-  claim (result is none) == (line.author_id == user_id and line.struck is none)
+pub fn correction_refusal(db: State, user_id: Str, line: Line) -> Str? {
+  claim (result is none)
+    == (line.author_id == user_id and line.struck is none and line.at >= db.open_from)
 
   if line.author_id != user_id { return "You can only correct your own lines." }
   if not line.stands() { return "That line has already been corrected or struck out." }
+  if line.at < db.open_from {
+    return "That month has been closed, so its lines can't be changed."
+  }
+
   none
 }
 
@@ -21,6 +26,6 @@ pub fn correction_refusal(user_id: Str, line: Line) -> Str? {
 // it.
 pub fn line_to_correct(db: State, user_id: Str, id: Str) -> Line {
   line = db.lines.get(id) else fail calls.not_found("There's no such line.")
-  if correction_refusal(user_id, line) is some(reason) { fail calls.forbidden(reason) }
+  if correction_refusal(db, user_id, line) is some(reason) { fail calls.forbidden(reason) }
   line
 }

@@ -52,7 +52,9 @@ fn set_up_users(name: Str) -> Customer {
   Customer {
     people: [user],
     staff: [copy beth],
-    staff_only: ["/_calls/people/*", "/_calls/book/open", "/_calls/book/time_zones"],
+    staff_only: [
+      "/_calls/people/*", "/_calls/closing/*", "/_calls/book/open", "/_calls/book/time_zones",
+    ],
     refused: [(signed_out, "/_calls/book/desk")],
     leavers: [(leaver, beth.new_call(Server.people.set_disabled(leaver_id, true)))],
   }

@@ -34,11 +34,12 @@ export mutation open(bookkeeper: Bookkeeper, now: Now, edit db: State, name: Nam
   clocks = tzdata.load(zone) else fail calls.invalid("Choose a time zone.", field: "zone")
 
   // Months are closed one by one, so a slip in the year would leave her hundreds to close.
-  if not (0 <= time.days_between(first_day, clocks.to_local(now).date) <= 366) {
+  start = clocks.start_of_day(first_day)
+  if start > now or now - start > 24h * 367 {
     fail calls.invalid("Choose today, or a day in the past year.", field: "first_day")
   }
 
   db.book = Book { cafe, currency, zone, first_day }
-  db.open_from = clocks.start_of_day(first_day)
+  db.open_from = start
   db.names.put(bookkeeper.id, name)
 }

@@ -81,7 +81,9 @@ fn check_date(db: State, at: Moment, now: Moment) {
     fail calls.invalid("That time hasn't come yet. Check the day and the time.")
   }
 
-  if at < db.open_from { fail calls.invalid("That's before the book's first day.") }
+  if at >= db.open_from { return }
+  if db.closings.size() == 0 { fail calls.invalid("That's before the book's first day.") }
+  fail calls.invalid("That month has been closed, so nothing can be added. Tell the bookkeeper.")
 }
 
 // Two counts at one moment would rule off a stretch with no time in it.

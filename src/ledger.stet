@@ -30,7 +30,7 @@ pub data LedgerLine {
   may_correct: Bool,
 }
 
-pub data Day { key date: Date, brought_forward: Cents?, lines: List<LedgerLine> }
+pub data Day { key date: Date, is_closed: Bool, brought_forward: Cents?, lines: List<LedgerLine> }
 
 // `days` has the newest first. `earlier` and `later` are the last days of the weeks on either side.
 pub data Week { days: List<Day>, today: Date, earlier: Date?, later: Date? }
@@ -58,7 +58,12 @@ fn day(db: State, user: User, calendar: Calendar, date: Date) -> Day {
     lines.push(shown(db, user, calendar, row, is_counted))
   }
 
-  Day { date, brought_forward: if period.is_counted { period.held_before } else { none }, lines }
+  Day {
+    date,
+    is_closed: calendar.start_of(date) < db.open_from,
+    brought_forward: if period.is_counted { period.held_before } else { none },
+    lines,
+  }
 }
 
 fn shown(db: State, user: User, calendar: Calendar, row: Row, is_counted: Bool) -> LedgerLine {
@@ -81,6 +86,6 @@ fn shown(db: State, user: User, calendar: Calendar, row: Row, is_counted: Bool) 
       is_replaced: strike.is_replaced,
     }),
     is_correction: saved.corrects is not none,
-    may_correct: access.correction_refusal(user.id, saved) is none,
+    may_correct: access.correction_refusal(db, user.id, saved) is none,
   }
 }

@@ -2,16 +2,21 @@
 // that's dated later can change a month's figures.
 import calls
 import fields
-import time { YearMonth }
+import time { Date, YearMonth }
 import server/backend { Now, User }
 import ../share/money { Cents, Currency }
 import ./access
+import ./account
 import ./calendar { Calendar }
+import ./closing { Sheet }
 import ./figures { Figures }
 import ./state { State }
 import ./stretches { Period }
 
-pub type Status = running | ended
+// A month that has ended is `ready` to close, or is `waiting` for an earlier one to be closed.
+pub type Status = running | waiting | ready | closed
+
+pub data Closed { by: Text, on: Date }
 
 pub data MonthRow {
   key month: YearMonth,
@@ -26,7 +31,9 @@ pub MonthRow is fields.Fields
 
 // `opening_float` is what the book's first count found, if that was in this month.
 pub data Statement {
+  sheet: Sheet,
   status: Status,
+  closed: Closed?,
   currency: Currency,
   brought_forward: Cents,
   opening_float: Cents?,
@@ -42,7 +49,7 @@ export query list(_: User, now: Now, db: State) -> Months {
   calendar = Calendar(book)
   rows = book.first_day.year_month().through(calendar.month_of(now)).reversed().map(month => {
     Figures { takings, paid_out, short, over, .. } = Figures(read(db, calendar, month), calendar)
-    MonthRow { month, status: status(calendar, month, now), takings, paid_out, short, over }
+    MonthRow { month, status: status(db, calendar, month, now), takings, paid_out, short, over }
   })
 
   Months { currency: book.currency, rows }
@@ -52,7 +59,10 @@ export query statement(_: User, now: Now, db: State, month: YearMonth) -> Statem
   calendar = calendar_with(db, month, now)
   period = read(db, calendar, month)
   Statement {
-    status: status(calendar, month, now),
+    sheet: Sheet(month, period),
+    status: status(db, calendar, month, now),
+    closed: db.closings.get(month.first_day())
+      .map(it => Closed { by: account.name_of(db, it.by_id), on: calendar.local(it.at).date }),
     currency: access.book(db).currency,
     brought_forward: period.held_before,
     opening_float: period.opening_float(),
@@ -76,6 +86,9 @@ pub fn read(db: State, calendar: Calendar, month: YearMonth) -> Period {
   stretches.read(db, calendar.start_of(month.first_day()), calendar.end_of(month))
 }
 
-fn status(calendar: Calendar, month: YearMonth, now: Moment) -> Status {
-  if calendar.end_of(month) <= now { :ended } else { :running }
+fn status(db: State, calendar: Calendar, month: YearMonth, now: Moment) -> Status {
+  end = calendar.end_of(month)
+  if end <= db.open_from { return :closed }
+  if end > now { return :running }
+  if month == calendar.month_of(db.open_from) { :ready } else { :waiting }
 }

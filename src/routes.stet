@@ -4,6 +4,7 @@ import server/http
 import ./account
 import ./account_mail
 import ./book
+import ./closing
 import ./entries
 import ./ledger
 import ./months
@@ -23,6 +24,7 @@ pub fn config() -> http.Config {
 pub fn add(edit router: backend.Router) {
   account.add_routes(edit router)
   book.add_routes(edit router)
+  closing.add_routes(edit router)
   entries.add_routes(edit router)
   ledger.add_routes(edit router)
   months.add_routes(edit router)

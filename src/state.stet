@@ -14,6 +14,8 @@ pub type Name = Text
 // What the bookkeeper chose when she opened the book. `zone` is a name such as Europe/London.
 pub data Book { cafe: Name, currency: Currency, zone: Text, first_day: Date }
 
+pub data Closing { by_id: Text, at: Moment }
+
 // `order` has every line in the book's order, and `counts` has the counts that aren't struck out.
 pub data LineIndexes { order: store.Index<(Moment, Int)>, counts: store.Index<Moment> }
 
@@ -29,8 +31,10 @@ pub type State {
   pub book: Book? = none,
   pub lines: store.Table<Text, Line, store.InMemory, LineIndexes> = store.Table(),  // by id
 
-  // Whatever is dated before this is settled. It begins as the start of the book's first day.
+  // Whatever is dated before this is settled. It begins as the start of the book's first day, and
+  // closing a month moves it to the end of that month.
   pub open_from: Moment = Moment.epoch(),
+  pub closings: store.Table<Date, Closing> = store.Table(),  // by the month's first day
 }
 
 pub State is store.Tables
@@ -55,7 +59,7 @@ pub State is saved_state.Stored {
   // also has `stet prove` show that no mutation tries to break that rule.
   fn rules(before: State, after: State, edit tx: saved_state.Tx) {
     // A new table won't compile until it's listed here.
-    State { names, book, lines, open_from: _ } = after
+    State { names, book, lines, open_from, closings } = after
     is_bookkeeper = tx.role >= Role.bookkeeper.rank()
 
     only_own_name = names.all_changes(before.names, (id, _, _) => id == tx.user_id)
@@ -84,5 +88,21 @@ pub State is saved_state.Stored {
     not_in_future = lines.all_new_values(before.lines, line => line.at, at => at <= tx.now)
     kept_not_in_future = tx.keeps_rule("nothing is dated in the future", not_in_future)
     proved require kept_not_in_future
+
+    only_open_months = lines.all_old_rows(before.lines, line => line.at >= before.open_from)
+      and lines.all_new_values(before.lines, line => line.at, at => at >= before.open_from)
+    kept_only_open_months = tx.keeps_rule("a closed month never changes", only_open_months)
+    proved require kept_only_open_months
+
+    closes_nothing =
+      open_from == before.open_from and closings.all_changes(before.closings, (_, _, _) => false)
+    may_close = closes_nothing or (is_bookkeeper and open_from <= tx.now)
+    kept_may_close = tx.keeps_rule("only the bookkeeper closes a month, once it ends", may_close)
+    proved require kept_may_close
+
+    stays_closed = (before.book is none or open_from >= before.open_from)
+      and closings.all_old_rows(before.closings, _ => false)
+    kept_stays_closed = tx.keeps_rule("a closed month is never reopened", stays_closed)
+    proved require kept_stays_closed
   }
 }

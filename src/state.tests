@@ -73,3 +73,31 @@ test "a line is never erased or rewritten" {
   put(edit once_struck, struck(line))
   expect not is_allowed("ann", once_struck, db => put(edit db, line))
 }
+
+test "a closed month never changes" {
+  who = each("ann", "beth")
+  expect is_allowed(who, db => put(edit db, Line { ..line_by(who, "2027-02-01"), id: "new" }))
+  expect not is_allowed(who, db => put(edit db, line_by(who, "2027-01-30")))
+  expect not is_allowed("ann", db => put(edit db, struck(line_by("ann", "2027-01-31"))))
+}
+
+fn close_until(edit db: State, day: Str) { db.open_from = date(day).start_of_day() }
+
+fn sign_off(edit db: State, by_id: Str) {
+  db.closings.put(date("2027-02-01"), Closing { by_id, at: Moment.epoch() })
+}
+
+test "only the bookkeeper closes a month, once it ends" {
+  expect is_allowed("beth", db => close_until(edit db, "2027-03-01"))
+  expect not is_allowed("ann", db => close_until(edit db, "2027-03-01"))
+  expect not is_allowed("ann", db => sign_off(edit db, "ann"))
+  expect not is_allowed("beth", db => close_until(edit db, "2027-04-01"))
+}
+
+test "a closed month is never reopened" {
+  expect not is_allowed("beth", db => close_until(edit db, "2027-01-01"))
+
+  var signed_off = open_state()
+  sign_off(edit signed_off, "beth")
+  expect not is_allowed("beth", signed_off, db => db.closings.remove(date("2027-02-01")))
+}

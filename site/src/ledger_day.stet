@@ -1,4 +1,5 @@
 // One day's page of the ledger, which reads downward like a paper one.
+import icons { Icon }
 import locale
 import time { Date }
 import ../../share/money { Currency }
@@ -15,6 +16,9 @@ pub view DayPage(day: Day, today: Date, currency: Currency) {
         <span>{locale.date(day.date, :month_and_day)}</span>
       </h2>
       if day.date == today { <span class="badge primary">"Today"</span> }
+      if day.is_closed {
+        <span class="badge"><Icon name={icons.lock}/>"Closed"</span>
+      }
     </header>
     if day.lines.is_empty() {
       <p class="blank">"Nothing is written for this day."</p>

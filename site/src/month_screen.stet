@@ -1,8 +1,10 @@
 // One month: how its money adds up, and the stretches that don't balance.
 import time { YearMonth }
 import ../../share/money { Cents, Currency }
+import ../../src/book
 import ../../src/gap { Gap }
 import ../../src/months { Statement }
+import ./closing_note { ClosingNote }
 import ./layout { Shell }
 import ./ledger_day { Stamp }
 import ./months_screen { StatusBadge }
@@ -11,6 +13,8 @@ import ./wording
 
 view MonthScreen(month: YearMonth) at "/months/{month}" in Shell {
   live statement = await Server.months.statement(month)
+  live desk = await Server.book.desk()
+  live is_bookkeeper = @desk.role is :bookkeeper
   live currency = @statement.currency
 
   <title>{wording.month(month)}</title>
@@ -21,6 +25,7 @@ view MonthScreen(month: YearMonth) at "/months/{month}" in Shell {
     </div>
     <a class="button" href="/?to={month.last_day()}">"Read the ledger"</a>
   </header>
+  <ClosingNote statement={@statement} is_bookkeeper={@is_bookkeeper}/>
   <div class="columns">
     <StatementCard statement={@statement}/>
     <SpendingCard figures={@statement.figures} currency={@currency} period=""/>

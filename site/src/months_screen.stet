@@ -38,6 +38,7 @@ view MonthsScreen() at "/months" in Shell {
 pub view StatusBadge(status: Status) {
   match status {
     :running => <span class="badge primary">"This month"</span>
-    :ended => <span class="badge warning">"Still open"</span>
+    :waiting | :ready => <span class="badge warning">"Still open"</span>
+    :closed => <span class="badge">"Closed"</span>
   }
 }

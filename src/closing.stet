@@ -1,0 +1,39 @@
+// Closing a month, which settles it for good.
+import calls { Seen }
+import time { YearMonth }
+import server/backend { Tx }
+import ./months
+import ./roles { Bookkeeper }
+import ./state { Closing, State }
+import ./stretches { Period }
+
+// A month as the bookkeeper saw it. Lines are only ever added and struck out, so if both counts are
+// the same, then so is everything in the month.
+pub data Sheet { month: YearMonth, lines: Int, struck_out: Int }
+
+pub fn Sheet.new(month: YearMonth, period: Period) -> Sheet {
+  Sheet {
+    month,
+    lines: period.rows.size,
+    struck_out: period.rows.count(row => not row.line.stands()),
+  }
+}
+
+export mutation close(bookkeeper: Bookkeeper, edit db: State, edit tx: Tx, seen: Seen<Sheet>) {
+  month = seen.value.month
+  calendar = months.calendar_with(db, month, tx.now)
+  end = calendar.end_of(month)
+  if end <= db.open_from { fail calls.invalid("That month has already been closed.") }
+  if end > tx.now {
+    fail calls.invalid("A month can't be closed until it has ended.")
+  }
+
+  oldest = calendar.month_of(db.open_from)
+  if month != oldest {
+    fail calls.invalid("Close {time.month_names[oldest.month - 1]} {oldest.year} first.")
+  }
+
+  seen.check_unchanged(Sheet(month, months.read(db, calendar, month)))
+  db.closings.insert(month.first_day(), Closing { by_id: bookkeeper.id, at: tx.now })
+  db.open_from = end
+}

@@ -1,0 +1,118 @@
+import test_tabs { css }
+import server/scenarios { TestClient, becomes_true, kill, start }
+import ./book { open_book }
+import ./entries { dated, enter }
+import ./ledger { tuesday }
+import ./main { play }
+import ./months { february, march, sums }
+import ./summary { held, unexplained }
+import ./people
+
+with scenarios
+
+pub fn sheet_of(who: TestClient, month: YearMonth) -> Seen<Sheet> {
+  Seen.of(who.send(Server.months.statement(month)).sheet)
+}
+
+pub fn close_month(who: TestClient, month: YearMonth) {
+  who.send(Server.closing.close(sheet_of(who, month)))
+}
+
+test "the bookkeeper closes a month, and staff see it settled" with test_tabs {
+  play(() => {
+    cafe = tuesday()
+    (tab, staff) = (cafe.beth.open_tab("/months/2027-02"), cafe.bo.open_tab("/months/2027-02"))
+    expect not staff.is_visible("Close February 2027")
+    before = sums(tab)
+    tab.click("Close February 2027")
+    expect tab.has_text(css("dialog"), "£12.00 will stay unexplained.")
+    tab.click("Close it for good")
+    expect becomes_true(
+      3s,
+      () => staff.has_text(css("main"), "Beth closed this month on Mar 1, 2027."),
+    )
+    expect sums(staff) == before
+
+    staff.click("Ledger")
+    expect staff.count(css(".more button")) == 0 and staff.count(css(".badge", text: "Closed")) == 6
+    expect held(staff) == "£129.00" and unexplained(staff) == ""
+  })
+}
+
+test "nobody can add to a closed month or alter it, even after a restart" {
+  play(() => {
+    cafe = tuesday()
+    who = if each(true, false) { copy cafe.ann } else { copy cafe.beth }
+    (old_line, new_line) =
+      (enter(who, "02-28 23:59", :takings, 5), enter(who, "03-01 00:00", :takings, 5))
+    close_month(cafe.beth, february)
+    settled = who.send(Server.months.statement(february))
+    kill()
+    start([])
+
+    closed = "That month has been closed"
+    expect enter(who, "02-28 23:59", :count, 5) fails e and e.message.starts_with(closed)
+    expect who.send(Server.entries.strike_out(old_line, "")) fails e
+      and e.message.starts_with(closed)
+    for (id, when) in [(old_line, "03-01 08:00"), (new_line, "02-28 08:00")] {
+      expect who.send(Server.entries.correct(id, dated(when, :takings, 5))) fails e
+        and e.message.starts_with(closed)
+    }
+
+    _ = enter(who, "03-01 00:00", :count, 1)
+    expect who.send(Server.months.statement(february)) == settled
+  })
+}
+
+test "only the bookkeeper closes months, in order, once each, and after they end" {
+  play(() => {
+    beth = open_book(first_day: "2027-01-20")
+    january = YearMonth { year: 2027, month: 1 }
+    expect close_month(people.invited("Ann").0, january) fails e and e.kind is :forbidden
+    expect close_month(beth, february) fails e and e.message == "Close January 2027 first."
+    expect beth.send(Server.months.list()).rows.map(it => it.status) == [:running, :waiting, :ready]
+    close_month(beth, january)
+    expect close_month(beth, january) fails e and e.message.contains("already been closed")
+    close_month(beth, february)
+    expect close_month(beth, march) fails e and e.message.contains("until it has ended")
+  })
+}
+
+test "a month ends on the café's clock" {
+  play(() => {
+    beth = open_book(zone: "Pacific/Honolulu")  // It's 23:00 on February 28 there.
+    expect close_month(beth, february) fails e and e.message.contains("until it has ended")
+    scenarios.wait(1h)
+    close_month(beth, february)
+  })
+}
+
+test "a month isn't closed if it has changed since the bookkeeper looked" {
+  play(() => {
+    cafe = tuesday()
+    id = enter(cafe.ann, "02-23 15:00", :payout(:milk), 8)
+    seen = sheet_of(cafe.beth, february)
+    if each(true, false) {
+      cafe.ann.send(Server.entries.strike_out(id, ""))
+    } else {
+      _ = enter(cafe.ann, "02-23 15:00", :payout(:milk), 1)
+    }
+
+    expect cafe.beth.send(Server.closing.close(seen)) fails e and e.code == "changed_elsewhere"
+    close_month(cafe.beth, february)
+  })
+}
+
+test "a form that was open when the month closed says so, and keeps its typing" with test_tabs {
+  play(() => {
+    cafe = tuesday()
+    tab = cafe.ann.open_tab("/")
+    tab.click("Add a receipt for Tue Feb 23, 1:00 PM to 5:00 PM")
+    tab.type("Amount paid (£)", "8.40")
+    tab.type("What for", "milk")
+    close_month(cafe.beth, february)
+    tab.click("Write it in")
+    expect tab.has_text(css("dialog"), "That month has been closed, so nothing can be added.")
+    expect tab.value("Amount paid (£)") == "8.40"
+  })
+}
