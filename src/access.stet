@@ -1,6 +1,9 @@
 // Who may see and do what. Everyone who is signed in may read every line, and add their own.
 import calls
+import server/backend { User }
+import server/private_rows
 import ./line { Line }
+import ./roles { Role }
 import ./state { Book, State }
 
 pub fn book(db: State) -> Book {
@@ -28,4 +31,16 @@ pub fn line_to_correct(db: State, user_id: Str, id: Str) -> Line {
   line = db.lines.get(id) else fail calls.not_found("There's no such line.")
   if correction_refusal(db, user_id, line) is some(reason) { fail calls.forbidden(reason) }
   line
+}
+
+// Returns the ids of those who were named as on duty at a count, or none if it's not for this
+// person to see. If staff could read every count's, they could total the shortages themselves.
+pub fn crew(db: State, user: User, count_id: Str) -> List<Text>? {
+  claim if result is not none {
+    user.role >= Role.bookkeeper.rank() or db.crews.row(count_id)?.owner == user.id
+  }
+
+  stored = try db.crews.get(count_id)
+  if stored.owner != user.id and user.role < Role.bookkeeper.rank() { return none }
+  stored.read(private_rows.read_as(stored.owner))?.ids
 }

@@ -1,10 +1,12 @@
 import server/access_test { Customer }
-import server/scenarios { anonymous }
+import server/scenarios { TestClient, anonymous }
 import server/two_worlds
 import ./account { signed_in }
 import ./book { open_book }
-import ./entries { Entry, enter }
+import ./closing { close_month }
+import ./entries { Entry, dated, enter }
 import ./main { play }
+import ./months { february }
 import ./people { invited }
 
 with scenarios
@@ -15,7 +17,8 @@ test "each route keeps people apart" {
   set_time_limit(5m)
   access_test.run(with_open_book, set_up_users, [
     :shared("/_calls/reset/*"), :shared("/_calls/ledger/*"), :shared("/_calls/months/*"),
-    :shared("/_calls/outlook/*"), :shared("/_calls/summary/*"),
+    :shared("/_calls/outlook/*"), :shared("/_calls/people/colleagues"),
+    :shared("/_calls/summary/*"),
   ])
 }
 
@@ -31,8 +34,30 @@ test "only the bookkeeper can tell what someone's email address is" {
       () => beth.post_call(Server.people.invite("Ann", "ann@example.com", :staff)),
       () => beth.post_call(Server.people.invite("Ann", "amy@example.com", :staff)),
     )
-    _ = enter(bo, "02-23 09:00", :takings, 5)
+    write_and_try_to_close(bo)
   })
+}
+
+test "staff can't tell who was named as on duty at someone else's count" {
+  set_time_limit(5m)
+  two_worlds.run(with_open_book, worlds => {
+    ((ann, ann_id), (bo, bo_id)) = (invited("Ann"), invited("Bo"))
+    _ = enter(ann, "02-23 08:00", :count, 100)
+    count = dated("02-23 17:00", :count, 90)
+    _ = worlds.secretly_either(
+      owner: ann,
+      outsiders: [copy bo, anonymous()],
+      () => ann.post_call(Server.entries.add(Entry { ..count, on_duty: [ann_id] })),
+      () => ann.post_call(Server.entries.add(Entry { ..count, on_duty: [bo_id] })),
+    )
+    write_and_try_to_close(bo)
+  })
+}
+
+// two_worlds can't make up these calls by itself.
+fn write_and_try_to_close(outsider: TestClient) {
+  _ = enter(outsider, "02-23 09:00", :takings, 5)
+  expect close_month(outsider, february) fails e and e.kind is :forbidden
 }
 
 fn with_open_book(scene: fn()) {
@@ -53,7 +78,10 @@ fn set_up_users(name: Str) -> Customer {
     people: [user],
     staff: [copy beth],
     staff_only: [
-      "/_calls/people/*", "/_calls/closing/*", "/_calls/book/open", "/_calls/book/time_zones",
+      "/_calls/people/* except /_calls/people/colleagues",
+      "/_calls/closing/*",
+      "/_calls/book/open",
+      "/_calls/book/time_zones",
     ],
     refused: [(signed_out, "/_calls/book/desk")],
     leavers: [(leaver, beth.new_call(Server.people.set_disabled(leaver_id, true)))],

@@ -11,10 +11,11 @@ import ./state { Book, Name, State }
 pub data Cover { cafe: Name, currency: Currency, zone: Text, first_day: Date }
 
 // `cover` is none until the book has been opened.
-pub data Desk { name: Text, role: Role, cover: Cover? }
+pub data Desk { id: Text, name: Text, role: Role, cover: Cover? }
 
 export query desk(user: User, db: State) -> Desk {
   Desk {
+    id: user.id,
     name: account.name_of(db, user.id),
     role: roles.with_rank(user.role),
     cover: db.book.map(book => Cover {

@@ -1,16 +1,24 @@
 // Writing in the book.
 import calls
 import zone { LocalTime }
-import server/backend { Tx }
+import server/backend { Tx, User }
+import server/private_rows { Private }
 import ../share/kinds { Kind, Note }
 import ../share/money { Amount }
 import ./access
 import ./calendar { Calendar }
 import ./line { Line, Strike }
-import ./state { State }
+import ./state { Crew, State }
 
-// What a person fills in. `when` is on the café's clock, and is none for "just now".
-pub data Entry { kind: Kind, amount: Amount, note: Note = "", when: LocalTime? = none }
+// What a person fills in. `when` is on the café's clock, and is none for "just now". A count
+// has the ids of those who were `on_duty` since the one before.
+pub data Entry {
+  kind: Kind,
+  amount: Amount,
+  note: Note = "",
+  when: LocalTime? = none,
+  on_duty: List<Text> = [],
+}
 
 // Returns the new line's id.
 export mutation add(edit db: State, edit tx: Tx, entry: Entry) -> Text {
@@ -20,7 +28,7 @@ export mutation add(edit db: State, edit tx: Tx, entry: Entry) -> Text {
 }
 
 // Strikes out a line, and writes another in its place. Returns the new one's id.
-export mutation correct(edit db: State, edit tx: Tx, id: Text, entry: Entry) -> Text {
+export mutation correct(user: User, edit db: State, edit tx: Tx, id: Text, entry: Entry) -> Text {
   original = access.line_to_correct(db, tx.user_id, id)
   calendar = Calendar(access.book(db))
 
@@ -30,8 +38,9 @@ export mutation correct(edit db: State, edit tx: Tx, id: Text, entry: Entry) -> 
     else => original.at
   }
 
-  if (entry.kind, entry.amount, entry.note, at)
-      == (original.kind, original.amount, original.note, original.at) {
+  is_same =
+    (entry.kind, entry.amount, entry.note) == (original.kind, original.amount, original.note)
+  if is_same and at == original.at and crew_of(db, entry) == (access.crew(db, user, id) else []) {
     fail calls.invalid("That's what the line already says.")
   }
 
@@ -69,8 +78,22 @@ fn write(edit db: State, edit tx: Tx, entry: Entry, at: Moment, corrects: Text? 
     corrects,
   }
 
+  if entry.kind is :count {
+    db.crews.insert(id, Private(tx.user_id, Crew { ids: crew_of(db, entry) }))
+  }
+
   db.lines.insert(id, line)
   id
+}
+
+// Gives each person once, in a fixed order.
+fn crew_of(db: State, entry: Entry) -> List<Text> {
+  if entry.kind is not :count { return [] }
+  if not entry.on_duty.all(id => db.names.has(id)) {
+    fail calls.invalid("Someone who's ticked as on duty doesn't work here.")
+  }
+
+  db.names.all().keys().filter(id => entry.on_duty.has(id))
 }
 
 fn check_date(db: State, at: Moment, now: Moment) {

@@ -135,3 +135,35 @@ test "a line from the same minute as a count stays after it when it's corrected"
     expect tab.texts(css("li .held")) == ["£100.00", "£97.00"]
   })
 }
+
+// ## Who was on duty
+
+test "a count names who was on duty, which its author can correct" with test_tabs {
+  play(() => {
+    cafe = tuesday()
+    cafe.beth.send(Server.people.set_disabled(invited("Cy").1, true))
+    tab = cafe.ann.open_tab("/")
+    tab.click("Count the drawer")
+    expect tab.texts(css(".duty label")) == ["Beth", "Ann", "Bo"]
+    expect tab.is_checked("Ann") and not tab.is_checked("Bo")
+    tab.type("Cash in the drawer (£)", "120")
+    tab.click("Write it in")
+
+    for (was_ticked, other) in [("Ann", "Bo"), ("Bo", "Ann")] {
+      tab.click("Change Count, £120.00, Mon Mar 1, 9:00 AM")
+      tab.click("Correct…")
+      expect tab.is_checked(was_ticked) and not tab.is_checked(other)
+      tab.click(was_ticked)
+      tab.click(other)
+      tab.click("Write it in")
+    }
+  })
+}
+
+test "a stranger can't be named as on duty" {
+  play(() => {
+    count = Entry { kind: :count, amount: 5, on_duty: ["someone"] }
+    expect open_book().send(Server.entries.add(count)) fails e
+      and e.message.contains("doesn't work here")
+  })
+}

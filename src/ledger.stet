@@ -28,6 +28,7 @@ pub data LedgerLine {
   struck: StruckOut?,
   is_correction: Bool,
   may_correct: Bool,
+  on_duty: List<Text>,  // for correcting a count, so it's empty on any other line
 }
 
 pub data Day { key date: Date, is_closed: Bool, brought_forward: Cents?, lines: List<LedgerLine> }
@@ -69,6 +70,7 @@ fn day(db: State, user: User, calendar: Calendar, date: Date) -> Day {
 fn shown(db: State, user: User, calendar: Calendar, row: Row, is_counted: Bool) -> LedgerLine {
   saved = row.line
   is_late = saved.written_at - saved.at >= 1m
+  may_correct = access.correction_refusal(db, user.id, saved) is none
   LedgerLine {
     id: saved.id,
     kind: saved.kind,
@@ -86,6 +88,7 @@ fn shown(db: State, user: User, calendar: Calendar, row: Row, is_counted: Bool) 
       is_replaced: strike.is_replaced,
     }),
     is_correction: saved.corrects is not none,
-    may_correct: access.correction_refusal(db, user.id, saved) is none,
+    may_correct,
+    on_duty: if may_correct { access.crew(db, user, saved.id) else [] } else { [] },
   }
 }

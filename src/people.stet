@@ -3,7 +3,7 @@
 //
 // Nothing here sets a password or an address, since whoever can do that can write in anyone's name.
 // People choose their own passwords, by a link that's mailed to them.
-import server/backend { After, Tx }
+import server/backend { After, Tx, User }
 import server/members
 import server/password_reset
 import ./account
@@ -43,6 +43,14 @@ export query list(bookkeeper: Bookkeeper) -> List<Person> {
     is_disabled: member.disabled,
     may_change: member.id != bookkeeper.id,
   })
+}
+
+pub data Colleague { key id: Text, name: Text }
+
+// Those who can be ticked as on duty. Any of the staff may read this.
+export query colleagues(_: User) -> List<Colleague> {
+  working = database.members().list().items.filter(member => not member.disabled)
+  working.map(it => Colleague { id: it.id, name: account.name_of(database.state(), it.id) })
 }
 
 // Adds someone, and mails them a link. Until they've used it, inviting them again sends a new one.

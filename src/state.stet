@@ -1,6 +1,7 @@
 // What the server saves, and the rules that every change has to follow.
 import time { Date }
 import server/members
+import server/private_rows { Private }
 import server/saved_state
 import server/store
 import ../share/money { Currency }
@@ -13,6 +14,9 @@ pub type Name = Text
 
 // What the bookkeeper chose when she opened the book. `zone` is a name such as Europe/London.
 pub data Book { cafe: Name, currency: Currency, zone: Text, first_day: Date }
+
+// Who worked during the stretch that a count ends. Its owner is whoever made the count.
+pub data Crew { ids: List<Text> }
 
 pub data Closing { by_id: Text, at: Moment }
 
@@ -30,6 +34,7 @@ pub type State {
   pub names: store.Table<Text, Name> = store.Table(),  // by account id
   pub book: Book? = none,
   pub lines: store.Table<Text, Line, store.InMemory, LineIndexes> = store.Table(),  // by id
+  pub crews: store.Table<Text, Private<Crew>> = store.Table(),  // by the count's id
 
   // Whatever is dated before this is settled. It begins as the start of the book's first day, and
   // closing a month moves it to the end of that month.
@@ -59,7 +64,7 @@ pub State is saved_state.Stored {
   // also has `stet prove` show that no mutation tries to break that rule.
   fn rules(before: State, after: State, edit tx: saved_state.Tx) {
     // A new table won't compile until it's listed here.
-    State { names, book, lines, open_from, closings } = after
+    State { names, book, lines, crews, open_from, closings } = after
     is_bookkeeper = tx.role >= Role.bookkeeper.rank()
 
     only_own_name = names.all_changes(before.names, (id, _, _) => id == tx.user_id)
@@ -84,6 +89,14 @@ pub State is saved_state.Stored {
 
     kept_only_struck = tx.keeps_rule("a line is never erased or rewritten", only_struck)
     proved require kept_only_struck
+
+    // This also keeps a closed month's crews as they are, since no line can be added there.
+    with_its_count = crews.all_changes(before.crews, (id, old_crew, _) => {
+      old_crew is none and lines.has(id) and not before.lines.has(id)
+    })
+
+    kept_with_its_count = tx.keeps_rule("who was on duty is fixed with its count", with_its_count)
+    proved require kept_with_its_count
 
     not_in_future = lines.all_new_values(before.lines, line => line.at, at => at <= tx.now)
     kept_not_in_future = tx.keeps_rule("nothing is dated in the future", not_in_future)

@@ -101,3 +101,17 @@ test "a closed month is never reopened" {
   sign_off(edit signed_off, "beth")
   expect not is_allowed("beth", signed_off, db => db.closings.remove(date("2027-02-01")))
 }
+
+test "who was on duty is fixed with its count" {
+  (line, crew) = (line_by("ann", "2027-03-01"), Private("ann", Crew { ids: ["bo"] }))
+  expect is_allowed("ann", db => {
+    put(edit db, line)
+    db.crews.put(line.id, crew)
+  })
+
+  expect not is_allowed("ann", db => db.crews.put(each("2027-01-31", "no line"), crew))
+
+  var counted = open_state()
+  counted.crews.put("2027-02-01", crew)
+  expect not is_allowed("ann", counted, db => db.crews.remove("2027-02-01"))
+}

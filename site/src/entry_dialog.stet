@@ -22,17 +22,24 @@ pub fn correct(line: LedgerLine) {
   @opened = Start { heading: Heading.of(line.kind), when: line.at, correcting: line }
 }
 
-pub view EntryDialog(currency: Currency, today: Date) {
+pub view EntryDialog(my_id: Text, currency: Currency, today: Date) {
   if @opened is some(start) {
     <dialog.AlertDialog aria-labelledby="entry-title" class="entry" on.close={@opened = none}>
-      <EntryForm start={start} currency={currency} today={today} on.close={@opened = none}/>
+      <EntryForm
+        start={start}
+        my_id={my_id}
+        currency={currency}
+        today={today}
+        on.close={@opened = none}
+      />
     </dialog.AlertDialog>
   }
 }
 
-view EntryForm(start: Start, currency: Currency, today: Date, on.close) {
+view EntryForm(start: Start, my_id: Text, currency: Currency, today: Date, on.close) {
   var draft = Draft<Slip>.blank().preset((edit new) => {
     new.heading.set(start.heading)
+    new.on_duty.set([my_id])
     new.earlier.day.set(start.when?.date else today)
     if start.when is some(when) {
       new.earlier.time.set(TimeOfDay { ..when.time, second: 0, ms: 0 })
@@ -42,6 +49,7 @@ view EntryForm(start: Start, currency: Currency, today: Date, on.close) {
     if start.correcting is some(line) {
       new.amount.set(line.amount)
       new.note.set(line.note)
+      new.on_duty.set(line.on_duty)
       if line.kind is :payout(category) { new.category.set(category) }
     }
   })

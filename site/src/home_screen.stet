@@ -18,7 +18,7 @@ view HomeScreen(to: Date? = none) at "/" in Shell {
   live summary = await Server.summary.current()
 
   if @desk.cover is some(cover) and @week is some(week) and @summary is some(summary) {
-    <Ledger cover={cover} week={week} summary={summary}/>
+    <Ledger my_id={@desk.id} cover={cover} week={week} summary={summary}/>
   } else if @desk.role is :bookkeeper {
     <Opening/>
   } else {
@@ -26,7 +26,7 @@ view HomeScreen(to: Date? = none) at "/" in Shell {
   }
 }
 
-view Ledger(cover: Cover, week: Week, summary: Summary) {
+view Ledger(my_id: Text, cover: Cover, week: Week, summary: Summary) {
   live currency = cover.currency
 
   <title>"Ledger"</title>
@@ -45,7 +45,7 @@ view Ledger(cover: Cover, week: Week, summary: Summary) {
       </button>
     </div>
   </header>
-  <EntryDialog currency={@currency} today={week.today}/>
+  <EntryDialog my_id={my_id} currency={@currency} today={week.today}/>
   <div class="desk">
     <DrawerCard summary={summary} currency={@currency}/>
     <div class="pages">

@@ -15,3 +15,6 @@
 .headings label:has(:checked) { background: var(--primary); color: var(--primary-foreground) }
 .headings label:has(:focus-visible) { outline: 2px solid var(--ring); outline-offset: 2px }
 .headings input { position: absolute; inset: 0; width: 100%; height: 100%; margin: 0; opacity: 0 }
+
+.duty { display: flex; flex-flow: row wrap; gap: .4rem 1.25rem }
+.duty small { flex: 100%; color: var(--muted-foreground) }

@@ -6,6 +6,7 @@ import zone { LocalTime }
 import ../../share/kinds { Category, Kind, Note }
 import ../../share/money { Amount, Currency }
 import ../../src/entries { Entry }
+import ../../src/people
 import ./layout { Field }
 
 // A kind of line, before a payout's category has been chosen.
@@ -25,6 +26,7 @@ pub data Slip {
   category: Category?,
   note: Note,
   earlier: Earlier?,
+  on_duty: List<Text>,
 }
 
 pub fn Earlier.local(self) -> LocalTime { LocalTime { date: @day, time: @time } }
@@ -49,7 +51,13 @@ pub fn Heading.kind(self, category: Category?) -> Kind? {
 
 pub fn Slip.entry(self) -> Entry {
   kind = @heading.kind(@category) else fail calls.invalid("Choose what it was for.")
-  Entry { kind, amount: @amount, note: @note, when: @earlier.map(it => it.local()) }
+  Entry {
+    kind,
+    amount: @amount,
+    note: @note,
+    when: @earlier.map(it => it.local()),
+    on_duty: @on_duty,
+  }
 }
 
 pub view SlipFields(edit slip: Draft<Slip>, currency: Currency, is_correction: Bool) {
@@ -85,6 +93,7 @@ pub view SlipFields(edit slip: Draft<Slip>, currency: Currency, is_correction: B
       </div>
     }
   </div>
+  if @heading is :count { <DutyBoxes slip={edit @slip}/> }
   <Field label="Note" value={edit @slip.note} placeholder={@heading.hint} autocomplete="off"/>
   if not is_correction {
     <label>
@@ -98,4 +107,19 @@ pub view SlipFields(edit slip: Draft<Slip>, currency: Currency, is_correction: B
       <Field label="Time" type="time" value={edit @slip.earlier.time} required/>
     </div>
   }
+}
+
+view DutyBoxes(edit slip: Draft<Slip>) {
+  live colleagues = Server.people.colleagues()
+
+  <fieldset class="duty">
+    <legend>"Who was on duty since the count before?"</legend>
+    for person in @colleagues else [] {
+      <label>
+        <input type="checkbox" value={person.id} checked={edit @slip.on_duty}/>
+        {person.name}
+      </label>
+    }
+    <small>"Tick nobody if the café was shut. Only you and the bookkeeper see this."</small>
+  </fieldset>
 }
