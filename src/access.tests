@@ -80,6 +80,7 @@ fn set_up_users(name: Str) -> Customer {
     staff_only: [
       "/_calls/people/* except /_calls/people/colleagues",
       "/_calls/closing/*",
+      "/_calls/duty/*",
       "/_calls/book/open",
       "/_calls/book/time_zones",
     ],

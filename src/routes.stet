@@ -5,6 +5,7 @@ import ./account
 import ./account_mail
 import ./book
 import ./closing
+import ./duty
 import ./entries
 import ./ledger
 import ./months
@@ -25,6 +26,7 @@ pub fn add(edit router: backend.Router) {
   account.add_routes(edit router)
   book.add_routes(edit router)
   closing.add_routes(edit router)
+  duty.add_routes(edit router)
   entries.add_routes(edit router)
   ledger.add_routes(edit router)
   months.add_routes(edit router)

@@ -7,7 +7,14 @@ import ./state { State }
 
 // The time from one count to the next. `difference` is negative for a shortage, and
 // `first_difference` is what that would be without the changes made since `count` was written.
-pub data Stretch { since: Moment, count: Line, difference: Cents, first_difference: Cents }
+// `struck_counts` has the ids of the counts in it that were struck out and not replaced.
+pub data Stretch {
+  since: Moment,
+  count: Line,
+  difference: Cents,
+  first_difference: Cents,
+  struck_counts: List<Text>,
+}
 
 // A line and its Tally. A count has the stretch that it ends, unless it's struck out or is the
 // book's first.
@@ -60,6 +67,7 @@ fn rule_off(lines: [Line]) -> List<Row> {
         count: line,
         difference: tally.difference,
         first_difference: tally.difference + flow_since(line.written_at, lines[start..i]),
+        struck_counts: lines[start..i].filter(is_withdrawn_count).map(it => copy it.id),
       })
 
       previous_count = i
@@ -69,6 +77,10 @@ fn rule_off(lines: [Line]) -> List<Row> {
   }
 
   rows
+}
+
+fn is_withdrawn_count(line: Line) -> Bool {
+  line.kind is :count and line.struck?.is_replaced == false
 }
 
 // How much more these lines put in the drawer now than they did as the book stood `then`.

@@ -1,21 +1,23 @@
 // One month: how its money adds up, and the stretches that don't balance.
+import locale
 import time { YearMonth }
 import ../../share/money { Cents, Currency }
 import ../../src/book
 import ../../src/gap { Gap }
 import ../../src/months { Statement }
 import ./closing_note { ClosingNote }
+import ./duty_card { DutyCard }
 import ./layout { Shell }
 import ./ledger_day { Stamp }
 import ./months_screen { StatusBadge }
 import ./summary_cards { GapLink, SpendingCard }
 import ./wording
+import ../../src/duty
 
 view MonthScreen(month: YearMonth) at "/months/{month}" in Shell {
   live statement = await Server.months.statement(month)
   live desk = await Server.book.desk()
   live is_bookkeeper = @desk.role is :bookkeeper
-  live currency = @statement.currency
 
   <title>{wording.month(month)}</title>
   <header>
@@ -26,10 +28,27 @@ view MonthScreen(month: YearMonth) at "/months/{month}" in Shell {
     <a class="button" href="/?to={month.last_day()}">"Read the ledger"</a>
   </header>
   <ClosingNote statement={@statement} is_bookkeeper={@is_bookkeeper}/>
-  <div class="columns">
-    <StatementCard statement={@statement}/>
-    <SpendingCard figures={@statement.figures} currency={@currency} period=""/>
-    <GapsCard gaps={@statement.figures.gaps} currency={@currency}/>
+  if @is_bookkeeper {
+    <BookkeepersCards month={month} statement={@statement}/>
+  } else {
+    <Cards statement={@statement} crews={Map()}/>
+  }
+}
+
+view BookkeepersCards(month: YearMonth, statement: Statement) {
+  live report = Server.duty.report(month)
+
+  <Cards statement={statement} crews={copy (@report?.crews else Map())}/>
+  if @report is some(report) {
+    <DutyCard totals={report.totals} currency={statement.currency}/>
+  }
+}
+
+view Cards(statement: Statement, crews: Map<Text, List<Text>>) {
+  <div class="cards">
+    <StatementCard statement={statement}/>
+    <GapsCard gaps={statement.figures.gaps} crews={crews} currency={statement.currency}/>
+    <SpendingCard figures={statement.figures} currency={statement.currency} period=""/>
   </div>
 }
 
@@ -59,7 +78,7 @@ view Sum(label: Str, cents: Cents, currency: Currency) {
   <div><dt>{label}</dt><dd>{currency.format(cents)}</dd></div>
 }
 
-view GapsCard(gaps: List<Gap>, currency: Currency) {
+view GapsCard(gaps: List<Gap>, crews: Map<Text, List<Text>>, currency: Currency) {
   <div class="card">
     <h2>"Stretches to ask about"</h2>
     if gaps.is_empty() {
@@ -68,7 +87,10 @@ view GapsCard(gaps: List<Gap>, currency: Currency) {
       <ul class="to-ask">
         for gap in gaps {
           <li>
-            <div><GapLink gap={gap}/></div>
+            <div>
+              <GapLink gap={gap}/>
+              if crews.get(gap.id) is some(names) { <small>{locale.list(names)}</small> }
+            </div>
             <Stamp gap={gap} currency={currency}/>
           </li>
         }

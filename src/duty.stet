@@ -1,0 +1,88 @@
+// A month's shortages, totaled by who was on duty. Only the bookkeeper sees this.
+import fields
+import time { YearMonth }
+import server/backend { Now, User }
+import ../share/money { Cents }
+import ./access
+import ./account
+import ./figures { shortage, surplus }
+import ./months
+import ./roles { Bookkeeper }
+import ./state { State }
+import ./stretches { Stretch }
+
+// `short` and `over` have the whole of each stretch that this person worked. `share` has the
+// shortages divided evenly among those on duty, so the shares add up to the month's shortage.
+pub data DutyTotal {
+  key id: Text,
+  name: Text,
+  stretches: Int = 0,
+  short_stretches: Int = 0,
+  short: Cents = 0,
+  share: Cents = 0,
+  over: Cents = 0,
+}
+
+pub DutyTotal is fields.Fields
+
+// `totals` has the largest share first, and `crews` has each stretch's names, by its count's id.
+pub data DutyReport { totals: List<DutyTotal>, crews: Map<Text, List<Text>> }
+
+// Stands for the crew of a stretch for which nobody was ticked.
+const nobody = ""
+
+export query report(bookkeeper: Bookkeeper, now: Now, db: State, month: YearMonth) -> DutyReport {
+  period = months.read(db, months.calendar_with(db, month, now), month)
+  var totals = Map<Text, DutyTotal>(), crews = Map<Text, List<Text>>()
+  for stretch in period.stretches() {
+    crew = crew_of(db, User.of_staff(bookkeeper), stretch)
+    crews[stretch.count.id] = crew.map(id => name_of(db, id))
+    for i, share in even_shares(shortage(stretch.difference), crew.size) {
+      edit total =
+        totals.get_or_insert(crew[i], DutyTotal { id: crew[i], name: name_of(db, crew[i]) })
+      total.add(stretch.difference, share)
+    }
+  }
+
+  DutyReport { totals: totals.values().sorted_by(it => -it.share), crews }
+}
+
+fn DutyTotal.add(edit self, difference: Cents, share: Cents) {
+  @stretches += 1
+  if difference < 0 { @short_stretches += 1 }
+  @short += shortage(difference)
+  @share += share
+  @over += surplus(difference)
+}
+
+// Those who were named on a count that has been struck out are still included. Otherwise anyone
+// could pass a shortage to the next shift by striking out their own count.
+fn crew_of(db: State, user: User, stretch: Stretch) -> List<Text> {
+  var ids = Set<Text>()
+  for count_id in stretch.struck_counts + [stretch.count.id] {
+    for id in access.crew(db, user, count_id) else [] { ids.add(id) }
+  }
+
+  if ids.is_empty() { [nobody] } else { ids.keys().sorted() }
+}
+
+fn name_of(db: State, id: Str) -> Text {
+  if id == nobody { "Nobody named" } else { account.name_of(db, id) }
+}
+
+fn even_shares(whole: Cents, people: Int) -> List<Cents> {
+  require whole >= 0 and people > 0
+  claim result.size == people and result.sum() == whole
+  claim every share in result { whole / people <= share <= whole / people + 1 }
+
+  var shares = List<Cents>()
+  for i in 0..people {
+    invariant shares.sum() == i * (whole / people) + min(i, whole % people)
+
+    shares.push(whole / people + (if i < whole % people { 1 } else { 0 }))
+  }
+
+  shares
+}
+
+expect even_shares(1_000, 3) == [334, 333, 333]

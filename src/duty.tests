@@ -1,0 +1,78 @@
+import test_tabs { css }
+import server/scenarios { TestClient }
+import ../share/money { Amount }
+import ./book { open_book }
+import ./entries { Entry, dated, enter }
+import ./main { play }
+import ./months { february }
+import ./people { invited }
+
+with scenarios
+
+fn count(who: TestClient, when: Str, amount: Amount, on_duty: List<Text>) -> Text {
+  who.send(Server.entries.add(Entry { ..dated(when, :count, amount), on_duty }))
+}
+
+fn shares(beth: TestClient) -> List<(Text, Cents)> {
+  beth.send(Server.duty.report(february)).totals.map(it => (copy it.name, it.share))
+}
+
+test "the bookkeeper sees shortages by who was on duty, and staff don't" with test_tabs {
+  play(() => {
+    (beth, (ann, ann_id), (bo, bo_id)) = (open_book(), invited("Ann"), invited("Bo"))
+    _ = count(ann, "02-23 08:00", 100, [ann_id])  // The first count ends no stretch.
+    _ = count(ann, "02-23 13:00", 89.99, [bo_id, ann_id, bo_id])  // 10.01 short
+    _ = count(ann, "02-23 17:00", 85.99, [bo_id])  // 4.00 short
+    _ = count(bo, "02-24 08:00", 85.49, [])  // 0.50 short
+    _ = count(bo, "02-24 13:00", 88.49, [bo_id])  // 3.00 over
+    _ = count(bo, "03-01 08:00", 1, [ann_id])  // This is March's.
+    tab = beth.open_tab("/months/2027-02")
+    expect tab.texts(css("#duty tbody td")) == [
+      "Bo", "3", "2", "£14.01", "£9.00", "£3.00",
+      "Ann", "1", "1", "£10.01", "£5.01", "£0.00",
+      "Nobody named", "1", "1", "£0.50", "£0.50", "£0.00",
+    ]
+    expect tab.texts(css(".to-ask small")) == ["Ann and Bo", "Bo", "Nobody named", "Bo"]
+
+    staff = ann.open_tab("/months/2027-02")
+    expect staff.count(css(".to-ask li")) == 4 and staff.count(css("#duty, .to-ask small")) == 0
+    expect ann.send(Server.duty.report(february)) fails e and e.kind is :forbidden
+  })
+}
+
+test "a late receipt comes off the totals of those who were on duty, whoever enters it" {
+  play(() => {
+    (beth, (ann, ann_id), (bo, _)) = (open_book(), invited("Ann"), invited("Bo"))
+    _ = count(ann, "02-23 08:00", 100, [])
+    _ = count(ann, "02-23 13:00", 90, [ann_id])
+    _ = enter(bo, "02-23 12:00", :payout(:milk), 7)
+    expect shares(beth) == [("Ann", 300)]
+  })
+}
+
+test "striking out your count doesn't pass your shortage to the next shift" {
+  play(() => {
+    (beth, (ann, ann_id), (bo, bo_id)) = (open_book(), invited("Ann"), invited("Bo"))
+    _ = count(ann, "02-23 08:00", 100, [])
+    anns = count(ann, "02-23 13:00", 90, [ann_id])
+    _ = count(bo, "02-23 17:00", 90, [bo_id])
+    expect shares(beth) == [("Ann", 1_000), ("Bo", 0)]
+    ann.send(Server.entries.strike_out(anns, ""))
+    expect shares(beth) == [("Ann", 500), ("Bo", 500)]
+  })
+}
+
+test "correcting who was on duty takes the wrong name off" {
+  play(() => {
+    (beth, (ann, ann_id), (_, bo_id)) = (open_book(), invited("Ann"), invited("Bo"))
+    _ = count(ann, "02-23 08:00", 100, [])
+    wrong = count(ann, "02-23 13:00", 90, [bo_id])
+    _ = ann.send(Server.entries.correct(wrong, Entry {
+      kind: :count,
+      amount: 90,
+      on_duty: [ann_id],
+    }))
+
+    expect shares(beth) == [("Ann", 1_000)]
+  })
+}
