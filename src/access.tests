@@ -8,6 +8,7 @@ import ./entries { Entry, dated, enter }
 import ./main { play }
 import ./months { february }
 import ./people { invited }
+import ./sample
 
 with scenarios
 
@@ -34,7 +35,7 @@ test "only the bookkeeper can tell what someone's email address is" {
       () => beth.post_call(Server.people.invite("Ann", "ann@example.com", :staff)),
       () => beth.post_call(Server.people.invite("Ann", "amy@example.com", :staff)),
     )
-    write_and_try_to_close(bo)
+    try_other_writes(bo)
   })
 }
 
@@ -50,14 +51,15 @@ test "staff can't tell who was named as on duty at someone else's count" {
       () => ann.post_call(Server.entries.add(Entry { ..count, on_duty: [ann_id] })),
       () => ann.post_call(Server.entries.add(Entry { ..count, on_duty: [bo_id] })),
     )
-    write_and_try_to_close(bo)
+    try_other_writes(bo)
   })
 }
 
 // two_worlds can't make up these calls by itself.
-fn write_and_try_to_close(outsider: TestClient) {
+fn try_other_writes(outsider: TestClient) {
   _ = enter(outsider, "02-23 09:00", :takings, 5)
   expect close_month(outsider, february) fails e and e.kind is :forbidden
+  expect outsider.send(Server.sample.load("UTC", "a-password")) fails e and e.kind is :forbidden
 }
 
 fn with_open_book(scene: fn()) {
@@ -80,6 +82,7 @@ fn set_up_users(name: Str) -> Customer {
     staff_only: [
       "/_calls/people/* except /_calls/people/colleagues",
       "/_calls/closing/*",
+      "/_calls/sample/*",
       "/_calls/duty/*",
       "/_calls/book/open",
       "/_calls/book/time_zones",

@@ -12,6 +12,7 @@ import ./months
 import ./outlook
 import ./people
 import ./reset
+import ./sample
 import ./state { database }
 import ./summary
 
@@ -33,6 +34,7 @@ pub fn add(edit router: backend.Router) {
   outlook.add_routes(edit router)
   people.add_routes(edit router)
   reset.add_routes(edit router)
+  sample.add_routes(edit router)
   summary.add_routes(edit router)
   backend.add_sign_out(edit router, database)
   router.background(() => account_mail.send_links(database))

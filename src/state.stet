@@ -13,7 +13,13 @@ pub type Name = Text
   where not it.is_blank() and it.char_count() <= 100, "Enter a name of up to 100 characters."
 
 // What the bookkeeper chose when she opened the book. `zone` is a name such as Europe/London.
-pub data Book { cafe: Name, currency: Currency, zone: Text, first_day: Date }
+pub data Book {
+  cafe: Name,
+  currency: Currency,
+  zone: Text,
+  first_day: Date,
+  is_sample: Bool = false,
+}
 
 // Who worked during the stretch that a count ends. Its owner is whoever made the count.
 pub data Crew { ids: List<Text> }
@@ -74,8 +80,11 @@ pub State is saved_state.Stored {
     kept_opened_once = tx.keeps_rule("only the bookkeeper opens the book, once", opened_once)
     proved require kept_opened_once
 
+    // The sample comes with lines by its made-up staff.
+    loads_sample = before.book is none and book?.is_sample == true
     in_own_name = lines.all_new_values(before.lines, line => line.author_id, id => id == tx.user_id)
-    kept_in_own_name = tx.keeps_rule("nobody writes in someone else's name", in_own_name)
+    kept_in_own_name =
+      tx.keeps_rule("nobody writes in someone else's name", in_own_name or loads_sample)
     proved require kept_in_own_name
 
     only_own_lines = lines.all_old_rows(before.lines, line => line.author_id == tx.user_id)

@@ -115,3 +115,17 @@ test "who was on duty is fixed with its count" {
   counted.crews.put("2027-02-01", crew)
   expect not is_allowed("ann", counted, db => db.crews.remove("2027-02-01"))
 }
+
+test "only the sample comes with lines in other people's names" {
+  is_sample = each(true, false)
+  expect is_sample == is_allowed("beth", State {}, db => {
+    db.book = Book { ..a_book(), is_sample }
+    put(edit db, line_by("ann", "2027-03-01"))
+  })
+
+  expect not is_allowed("beth", sample_state(), db => put(edit db, line_by("ann", "2027-03-01")))
+}
+
+fn sample_state() -> State {
+  State { ..open_state(), book: Book { ..a_book(), is_sample: true } }
+}

@@ -2,6 +2,7 @@
 import locale
 import ../../share/money { Currency }
 import ../../src/book
+import ../../src/sample
 import ./layout { Field }
 
 pub view Opening() {
@@ -11,6 +12,7 @@ pub view Opening() {
   </hgroup>
   <div class="columns">
     <OpenBookForm/>
+    <SampleForm/>
   </div>
 }
 
@@ -40,5 +42,22 @@ view OpenBookForm() {
     <Field label="First day" name="first_day" type="date" value={@today} required/>
     <p class="muted">"Nothing can be dated before the first day. These can't be changed later."</p>
     <button class="primary">"Open the book"</button>
+  </form>
+}
+
+view SampleForm() {
+  <form class="card" on.submit={await Server.sample.load(locale.zone_name() else "UTC", form)}>
+    <h2>"Or look around first"</h2>
+    <p>
+      "Load a fortnight at a made-up café, with four staff, a few shortages, and some receipts that turned up late."
+    </p>
+    <Field
+      label="A password for the sample staff"
+      name="password"
+      type="password"
+      required
+      autocomplete="new-password"
+    />
+    <button>"Load the sample"</button>
   </form>
 }

@@ -1,0 +1,95 @@
+// Fills a new book with a sample fortnight that ends today, and adds accounts for its staff.
+import calls
+import time { TimeOfDay }
+import tzdata
+import zone { LocalTime }
+import server/backend { After, Password, Tx }
+import server/members { PasswordHash }
+import server/private_rows { Private }
+import ../share/money { Amount, Cents, Money }
+import ./calendar { Calendar, days_after }
+import ./fortnight { Hand, Jotting }
+import ./line { Line, Strike }
+import ./roles { Bookkeeper }
+import ./state { Book, Crew, database, Name, State }
+
+// The bookkeeper chooses the sample staff's password, since a known one would let anyone in.
+// Hashing it needs a port, so Loading's `save` is the transaction.
+export mutation load(_: Bookkeeper, zone: Text, password: Password) -> After<Loading, ()> {
+  After(Loading { zone, hash: backend.hash_password(password, database) })
+}
+
+type Loading { zone: Text, hash: PasswordHash }
+
+Loading is backend.Change {
+  fn save(self, bookkeeper: Bookkeeper, edit db: State, edit tx: Tx) {
+    if db.book is not none { fail calls.invalid("The book has already been opened.") }
+    clocks = tzdata.load(@zone) else fail calls.invalid("This device's time zone isn't known.")
+    first_day = days_after(clocks.to_local(tx.now).date, 1 - fortnight.days)
+    book = Book {
+      cafe: "The Copper Kettle",
+      currency: :pound,
+      zone: @zone,
+      first_day,
+      is_sample: true,
+    }
+
+    var ids = Map<Hand, Text>()
+    for hand in Hand.all {
+      ids[hand] = add_account(bookkeeper, edit db, edit tx, hand, @hash)
+    }
+
+    for jotting in fortnight.jottings() { write(edit db, edit tx, book, ids, jotting) }
+    db.open_from = min(clocks.start_of_day(first_day), tx.now)
+    db.book = book
+  }
+}
+
+fn email_of(hand: Hand) -> Text { "{hand.name}@sample.example" }
+
+fn add_account(
+  bookkeeper: Bookkeeper,
+  edit db: State,
+  edit tx: Tx,
+  hand: Hand,
+  hash: PasswordHash,
+) -> Text {
+  id = members.add_account(edit tx, email_of(hand), hash, database).id
+  members.confirm_address(edit tx, id, email_of(hand), members.as_staff(bookkeeper), database)
+  db.names.put(id, Name.of(hand.first_name) else panic("that's a name"))
+  id
+}
+
+fn write(edit db: State, edit tx: Tx, book: Book, ids: Map<Hand, Text>, jotting: Jotting) {
+  time = TimeOfDay.of(jotting.clock / 100, jotting.clock % 100, 0) else panic("that's a time")
+  at = Calendar(book).moment(LocalTime { date: days_after(book.first_day, jotting.day), time })
+  if not (db.open_from <= at <= tx.now) { return }  // The rest of today hasn't happened yet.
+
+  var line = Line {
+    id: tx.new_id(),
+    kind: jotting.kind,
+    amount: amount(jotting.cents),
+    note: jotting.note,
+    at,
+    author_id: id_of(ids, jotting.by),
+    written_at: at + 24h * jotting.days_late,
+  }
+
+  if jotting.mistyped_as is some(typed) {
+    struck = Strike { at: at + 5m, reason: "", is_replaced: true }
+    db.lines.insert(line.id, Line { ..line, amount: amount(typed), struck })
+    line = Line { ..line, id: tx.new_id(), written_at: struck.at, corrects: line.id }
+  }
+
+  db.lines.insert(line.id, line)
+  if line.kind is :count {
+    crew = Crew { ids: jotting.on_duty.map(hand => id_of(ids, hand)).sorted() }
+    db.crews.insert(line.id, Private(line.author_id, crew))
+  }
+}
+
+fn id_of(ids: Map<Hand, Text>, hand: Hand) -> Text {
+  ids.get(hand) else panic("each has an account")
+}
+
+fn amount(cents: Cents) -> Amount { Amount.of(Money.units(cents)) else panic("that's an amount") }

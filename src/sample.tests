@@ -1,0 +1,50 @@
+import test_tabs { css }
+import server/scenarios { TestClient, anonymous, as_user }
+import ./account { signed_in }
+import ./book { open_book }
+import ./main { play }
+import ./months { february }
+import ./summary { unexplained }
+import ./duty
+import ./people
+
+with scenarios
+
+pub fn load_sample() -> TestClient {
+  beth = signed_in("beth")
+  beth.send(Server.sample.load("UTC", "sample-password"))
+  beth
+}
+
+pub fn sample_hand(name: Str) -> TestClient {
+  signing_in = Server.account.sign_in("{name}@sample.example", "sample-password")
+  as_user(name).with_login(anonymous().post_call(signing_in))
+}
+
+test "the sample is a fortnight with a few shortages, which its staff can sign in to"
+    with test_tabs {
+  play(() => {
+    tab = signed_in("beth").open_tab("/")
+    tab.type("A password for the sample staff", "sample-password")
+    tab.click("Load the sample")
+
+    // Three payouts were forgotten (15.00, 6.15 and 4.50), and 0.70 went in wrong change.
+    expect unexplained(tab) == "£26.35 short, and £1.20 over"
+    expect tab.is_visible("Late entries have explained £15.60.") and tab.is_visible("since Feb 16")
+    expect tab.texts(css("del")) == ["Bread and cakes Scones", "£61.80"]
+    expect tab.texts(css("#day-2027-03-01 .time")) == ["7:30 AM", "8:20 AM"]
+    expect tab.count(css(".more button")) == 0
+    expect sample_hand("maya").open_tab("/").count(css(".more button")) > 0
+
+    totals = signed_in("beth").send(Server.duty.report(february)).totals
+    expect totals[0].name == "Tom" and totals.sum(it => it.share) == 2_635
+  })
+}
+
+test "the sample can't be loaded by staff, or over a book that's open" {
+  play(() => {
+    loading = Server.sample.load("UTC", "sample-password")
+    expect people.invited("Ann").0.send(loading) fails e and e.kind is :forbidden
+    expect open_book().send(loading) fails e and e.message == "The book has already been opened."
+  })
+}
