@@ -30,3 +30,5 @@ The brief is silent on these. Each says what the program does today.
 8. Only the bookkeeper sees shortages totaled by who was on duty.
 9. Only the bookkeeper closes a month, and only once it has ended.
 10. Nobody adds to a closed month, alters it or reopens it. That includes the bookkeeper.
+
+The sample is the one exception to 4, 6 and 10: it comes with lines by made-up staff, and the bookkeeper can throw it away whole. A real book can never become a sample.

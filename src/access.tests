@@ -60,6 +60,7 @@ fn try_other_writes(outsider: TestClient) {
   _ = enter(outsider, "02-23 09:00", :takings, 5)
   expect close_month(outsider, february) fails e and e.kind is :forbidden
   expect outsider.send(Server.sample.load("UTC", "a-password")) fails e and e.kind is :forbidden
+  expect outsider.send(Server.sample.discard()) fails e and e.kind is :forbidden
 }
 
 fn with_open_book(scene: fn()) {

@@ -11,7 +11,7 @@ import ./state { Book, Name, State }
 pub data Cover { cafe: Name, currency: Currency, zone: Text, first_day: Date }
 
 // `cover` is none until the book has been opened.
-pub data Desk { id: Text, name: Text, role: Role, cover: Cover? }
+pub data Desk { id: Text, name: Text, role: Role, cover: Cover?, is_sample: Bool }
 
 export query desk(user: User, db: State) -> Desk {
   Desk {
@@ -24,6 +24,7 @@ export query desk(user: User, db: State) -> Desk {
       zone: book.zone,
       first_day: book.first_day,
     }),
+    is_sample: db.book?.is_sample == true,
   }
 }
 

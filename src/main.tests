@@ -1,7 +1,6 @@
 // Scenes run the real main on a simulated network, disk and clock.
 import server/scenarios
-
-// These are for `stet eval`.
+import ./sample { load_sample, sample_hand }  // so that stet eval has them
 
 // Starts the server and runs a scene. It begins on Monday 2027-03-01, just after 09:00 UTC.
 pub fn play(scene: fn()) {

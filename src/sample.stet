@@ -45,6 +45,22 @@ Loading is backend.Change {
   }
 }
 
+// Leaves a blank book, and keeps the accounts of any real people who have been invited.
+export mutation discard(bookkeeper: Bookkeeper, edit db: State, edit tx: Tx) {
+  if db.book?.is_sample != true { fail calls.invalid("Only the sample can be thrown away.") }
+  for hand in Hand.all {
+    id = tx.members.any_by_name(email_of(hand))?.id else continue
+    members.remove_account(edit tx, id, members.as_staff(bookkeeper), database)
+    db.names.remove(id)
+  }
+
+  for id in db.lines.all().keys() { db.lines.remove(id) }
+  for id in db.crews.all().keys() { db.crews.remove(id) }
+  for month in db.closings.all().keys() { db.closings.remove(month) }
+  db.open_from = Moment.epoch()
+  db.book = none
+}
+
 fn email_of(hand: Hand) -> Text { "{hand.name}@sample.example" }
 
 fn add_account(

@@ -7,6 +7,7 @@ import ./months { february }
 import ./summary { unexplained }
 import ./duty
 import ./people
+import ./closing
 
 with scenarios
 
@@ -46,5 +47,29 @@ test "the sample can't be loaded by staff, or over a book that's open" {
     loading = Server.sample.load("UTC", "sample-password")
     expect people.invited("Ann").0.send(loading) fails e and e.kind is :forbidden
     expect open_book().send(loading) fails e and e.message == "The book has already been opened."
+  })
+}
+
+test "throwing the sample away leaves a blank book, and signs its staff out" with test_tabs {
+  play(() => {
+    (beth, ann) = (load_sample(), people.invited("Ann").0)
+    maya = sample_hand("maya")
+    closing.close_month(beth, february)
+    expect maya.send(Server.sample.discard()) fails e and e.kind is :forbidden
+    expect not maya.open_tab("/").is_visible("Throw the sample away")
+
+    tab = beth.open_tab("/months")
+    tab.click("Throw the sample away")
+    tab.click("Throw it away")
+    expect tab.is_visible("A fresh cash book")
+    expect maya.send(Server.book.desk()) fails e and e.kind is :signed_out
+    expect ann.send(Server.book.desk()).cover is none
+
+    _ = load_sample()
+    beth.send(Server.sample.discard())
+    _ = open_book()
+    expect beth.send(Server.months.statement(february)).sheet.lines == 0
+    expect beth.send(Server.sample.discard()) fails e
+      and e.message == "Only the sample can be thrown away."
   })
 }

@@ -76,6 +76,12 @@ pub State is saved_state.Stored {
     only_own_name = names.all_changes(before.names, (id, _, _) => id == tx.user_id)
     tx.guard_rule("only the bookkeeper names other people", only_own_name or is_bookkeeper)
 
+    // The rules below protect a café's own records, so they let the sample be thrown away whole.
+    if is_bookkeeper and before.book?.is_sample == true and book is none {
+      is_blank = lines.size() == 0 and crews.size() == 0 and closings.size() == 0
+      return tx.guard_rule("nothing is left of a sample that's thrown away", is_blank)
+    }
+
     opened_once = book == before.book or (before.book is none and is_bookkeeper)
     kept_opened_once = tx.keeps_rule("only the bookkeeper opens the book, once", opened_once)
     proved require kept_opened_once

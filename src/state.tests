@@ -129,3 +129,16 @@ test "only the sample comes with lines in other people's names" {
 fn sample_state() -> State {
   State { ..open_state(), book: Book { ..a_book(), is_sample: true } }
 }
+
+test "only a sample can be thrown away, by the bookkeeper, and only whole" {
+  expect is_allowed("beth", sample_state(), db => empty(edit db))
+  expect not is_allowed("ann", sample_state(), db => empty(edit db))
+  expect not is_allowed("beth", db => empty(edit db))
+  expect not is_allowed("beth", sample_state(), db => { db.book = none })
+  expect not is_allowed("beth", db => { db.book = Book { ..a_book(), is_sample: true } })
+}
+
+fn empty(edit db: State) {
+  for id in db.lines.all().keys() { db.lines.remove(id) }
+  db.book = none
+}

@@ -5,6 +5,7 @@ import router
 import widgets/dialog
 import widgets/toasts
 import ../../src/book
+import ./sample_note { SampleNote }
 import ./sign_in { SignInAgain }
 
 // Goes around every screen.
@@ -59,7 +60,10 @@ pub view Shell(children: view()) in Layout {
         <button class="ghost small" on.click={Server.sign_out("/")}>"Sign out"</button>
       </div>
     </header>
-    <main class="flow">children()</main>
+    <main class="flow">
+      if @desk.is_sample { <SampleNote may_discard={@desk.role is :bookkeeper}/> }
+      children()
+    </main>
   </div>
 }
 

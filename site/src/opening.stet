@@ -49,7 +49,7 @@ view SampleForm() {
   <form class="card" on.submit={await Server.sample.load(locale.zone_name() else "UTC", form)}>
     <h2>"Or look around first"</h2>
     <p>
-      "Load a fortnight at a made-up café, with four staff, a few shortages, and some receipts that turned up late."
+      "Load a fortnight at a made-up café, with four staff, a few shortages, and some receipts that turned up late. You can throw it away afterward."
     </p>
     <Field
       label="A password for the sample staff"
