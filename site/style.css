@@ -10,6 +10,8 @@
   --card: light-dark(#fffbee, #23201a);
   --popover: light-dark(#fffbee, #29251e);
   --muted: light-dark(#f7f0dd, #2b271f);
+  --secondary: light-dark(#e9dec3, #363126);
+  --accent: light-dark(#e0d3b3, #403a2d);
   --border: light-dark(#e0d5b9, #3c372c);
   --binding: light-dark(#1f4634, #16291f);
   --rule: light-dark(#d3dfe3, #333a3b);
@@ -34,9 +36,11 @@ h2 { font: 600 1.25rem/1.3 var(--font-heading) }
 .shell > header :focus-visible { outline-color: var(--gilt) }
 .me { display: flex; align-items: center; gap: .5rem; text-decoration: none }
 
+a.row-link { color: var(--primary-text); font-weight: 600; text-decoration: underline }
+form p { margin: 0 }
 dialog.entry { width: 30rem }
 
-.doorway { padding-top: 10vh }
+.doorway { width: 100%; max-width: 30rem; margin-inline: auto; padding: 10vh 1rem 2rem }
 .sign-in { width: 100%; max-width: 24rem; margin-inline: auto; border-inline-start: .75rem solid var(--binding) }
 .sign-in hgroup svg { width: 2.25rem; height: 2.25rem; color: var(--primary-text) }
 .signed-out { visibility: hidden }

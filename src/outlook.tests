@@ -37,8 +37,7 @@ test "takings, banking and a count go on today's page, in the order they were ma
     expect outlook(tab) == "The book expects £170.50, so that's £0.50 short."
     tab.click("Write it in")
 
-    tab.click("Pay out")
-    tab.click("Banked")
+    tab.click("Bank cash")
     tab.type("Amount banked (£)", "70")
     tab.click("Write it in")
     expect tab.texts(css("#day-2027-03-01 .what p")) == ["Takings Breakfast", "Count", "Banked"]
@@ -68,6 +67,18 @@ test "a late count splits a stretch, which narrows down when the money went" {
     expect outlook(tab) == "The book expects £120.00, so that's £1.00 short."
     tab.click("Write it in")
     expect on_tuesday(tab, ".stamp") == ["balanced", "£1.00 short", "£11.00 short"]
+  })
+}
+
+test "the kind of line can be changed in the form, which keeps the amount" {
+  play(() => {
+    tab = tuesday().ann.open_tab("/")
+    fill_in_payout(tab, "10")
+    expect outlook(tab) == "The drawer should then hold £119.00."
+    tab.click("Float")
+    expect outlook(tab) == "The drawer should then hold £139.00."
+    tab.click("Write it in")
+    expect tab.texts(css("#day-2027-03-01 .what p")) == ["Float added"]
   })
 }
 

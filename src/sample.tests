@@ -73,3 +73,14 @@ test "throwing the sample away leaves a blank book, and signs its staff out" wit
       and e.message == "Only the sample can be thrown away."
   })
 }
+
+test "every screen fits a phone" with test_tabs {
+  play(() => {
+    tab = load_sample().open_tab("/")
+    tab.resize(360, 740)
+    for address in ["/", "/months", "/months/2027-02", "/people", "/account"] {
+      tab.visit(address)
+      expect not tab.overflows_horizontally(css("html"))
+    }
+  })
+}

@@ -32,6 +32,7 @@ test "the summary has the drawer, and keeps shortages and surpluses apart" {
     expect tab.texts(css(".gaps .stamp")) == ["£12.00 short", "£1.00 over"]
     tab.click("Tue Feb 23, 1:00 PM to 5:00 PM")
     expect tab.texts(css(".page h2"))[0] == "Tuesday Feb 23"
+    expect tab.texts(css(".sought .stamp")) == ["£12.00 short"]
   })
 }
 

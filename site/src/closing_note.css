@@ -1,2 +1,2 @@
 .closing { display: flex; align-items: center; gap: .5rem 1rem; max-width: none }
-div.closing { flex-wrap: wrap; justify-content: space-between }
+div.closing { border: 1px solid var(--warning-mark); flex-wrap: wrap; justify-content: space-between }

@@ -15,7 +15,7 @@ pub view DutyCard(totals: List<DutyTotal>, currency: Currency) {
   ]
   live table = data_table.table(totals, it => copy it.id, @columns, is_paged: false)
 
-  <div class="card stack" id="duty">
+  <div class="card" id="duty">
     <header class="row">
       <h2>"Shortages by who was on duty"</h2>
       <span class="badge end"><Icon name={icons.eye_off}/>"Staff can't see this"</span>

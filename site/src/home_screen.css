@@ -6,11 +6,11 @@
 .desk, .pages, .summary { display: grid; grid-template-columns: minmax(0, 1fr); gap: 1rem; align-content: start }
 
 @media (min-width: 62rem) {
-  .desk { grid-template: auto 1fr / minmax(0, 1fr) 21rem; column-gap: 1.5rem }
+  .desk { grid-template: auto 1fr / minmax(0, 1fr) 22.5rem; column-gap: 1.5rem }
   .pages { grid-area: 1 / 1 / 3 }
 }
 
 @media (max-width: 40rem) {
-  .actions { flex: 100% }
-  .actions button { flex: auto; min-height: 2.75rem }
+  .actions { flex: 100%; display: grid; grid-template-columns: 1fr 1fr }
+  .actions button { min-height: 2.75rem }
 }

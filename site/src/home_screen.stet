@@ -39,6 +39,9 @@ view Ledger(my_id: Text, cover: Cover, week: Week, summary: Summary) {
       <button on.click={entry_dialog.begin(:payout)}>
         <Icon name={icons.receipt_text}/>"Pay out"
       </button>
+      <button on.click={entry_dialog.begin(:banked)}>
+        <Icon name={icons.landmark}/>"Bank cash"
+      </button>
       <button class="primary" on.click={entry_dialog.begin(:count)}>
         <Icon name={icons.coins}/>
         "Count the drawer"
@@ -80,7 +83,7 @@ view WeekPicker(week: Week) {
         "Later"
         <Icon name={icons.chevron_right}/>
       </a>
-      <a class="button ghost small" href="/">"Today"</a>
+      <a class="button ghost small wide-only" href="/">"Today"</a>
     }
   </nav>
 }

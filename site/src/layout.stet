@@ -9,7 +9,7 @@ import ./sample_note { SampleNote }
 import ./sign_in { SignInAgain }
 
 // Goes around every screen.
-view Layout(children: view()) {
+pub view Layout(children: view()) {
   <title>"The Cash Book"</title>
   if Server.session_ended { <SignInAgain/> }
 
@@ -24,7 +24,7 @@ view Layout(children: view()) {
 
 // Goes around the screens that a visitor can reach.
 pub view Doorway(children: view()) in Layout {
-  <main class="flow narrow doorway">children()</main>
+  <main class="flow doorway">children()</main>
 }
 
 // Goes around the screens that need an account.

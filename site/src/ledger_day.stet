@@ -1,6 +1,7 @@
 // One day's page of the ledger, which reads downward like a paper one.
 import icons { Icon }
 import locale
+import router
 import time { Date }
 import ../../share/money { Currency }
 import ../../src/gap { Gap }
@@ -44,7 +45,7 @@ view LineRow(line: LedgerLine, currency: Currency) {
   <li
     class="line"
     class.count={@is_count}
-    class.struck={line.struck is not none}
+    class.sought={router.fragment() == "line-{line.id}"}
     id="line-{line.id}"
     tabindex="-1"
   >

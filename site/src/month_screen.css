@@ -1,10 +1,11 @@
 .card { display: grid; gap: .5rem; align-content: start }
-h2 { font-size: 1.1rem }
+header > .row { margin-inline-end: auto }
+h2 { margin: 0; font-size: 1.1rem }
 
 .statement { display: block; margin: 0 }
 .statement > div { display: flex; justify-content: space-between; gap: 1rem; padding: .4rem 0; border-bottom: 1px solid var(--rule) }
 .statement > div:last-child { border-bottom: 3px double var(--muted-foreground); font-weight: 700 }
-.statement dt { color: inherit; font-weight: inherit }
+.statement dt { color: inherit; font: inherit }
 .statement dd { margin: 0; font-variant-numeric: tabular-nums }
 
 .to-ask { list-style: none; margin: 0; padding: 0 }
