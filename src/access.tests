@@ -19,7 +19,7 @@ test "each route keeps people apart" {
   access_test.run(with_open_book, set_up_users, [
     :shared("/_calls/reset/*"), :shared("/_calls/ledger/*"), :shared("/_calls/months/*"),
     :shared("/_calls/outlook/*"), :shared("/_calls/people/colleagues"),
-    :shared("/_calls/summary/*"),
+    :shared("/_calls/summary/*"), :shared("/_calls/spreadsheet/*"),
   ])
 }
 

@@ -13,6 +13,7 @@ import ./outlook
 import ./people
 import ./reset
 import ./sample
+import ./spreadsheet
 import ./state { database }
 import ./summary
 
@@ -35,6 +36,7 @@ pub fn add(edit router: backend.Router) {
   people.add_routes(edit router)
   reset.add_routes(edit router)
   sample.add_routes(edit router)
+  spreadsheet.add_routes(edit router)
   summary.add_routes(edit router)
   backend.add_sign_out(edit router, database)
   router.background(() => account_mail.send_links(database))

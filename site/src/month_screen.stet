@@ -1,10 +1,13 @@
 // One month: how its money adds up, and the stretches that don't balance.
+import browser
+import icons { Icon }
 import locale
 import time { YearMonth }
 import ../../share/money { Cents, Currency }
 import ../../src/book
 import ../../src/gap { Gap }
 import ../../src/months { Statement }
+import ../../src/spreadsheet
 import ./closing_note { ClosingNote }
 import ./duty_card { DutyCard }
 import ./layout { Shell }
@@ -26,6 +29,7 @@ view MonthScreen(month: YearMonth) at "/months/{month}" in Shell {
       <StatusBadge status={@statement.status}/>
     </div>
     <a class="button" href="/?to={month.last_day()}">"Read the ledger"</a>
+    <button on.click={await download(month)}><Icon name={icons.download}/>"Download CSV"</button>
   </header>
   <ClosingNote statement={@statement} is_bookkeeper={@is_bookkeeper}/>
   if @is_bookkeeper {
@@ -33,6 +37,11 @@ view MonthScreen(month: YearMonth) at "/months/{month}" in Shell {
   } else {
     <Cards statement={@statement} crews={Map()}/>
   }
+}
+
+fn download(month: YearMonth) {
+  text = await Server.spreadsheet.of_month(month)
+  Files.download(File([text], "cash-book-{month}.csv"))
 }
 
 view BookkeepersCards(month: YearMonth, statement: Statement) {

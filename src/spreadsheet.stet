@@ -1,0 +1,47 @@
+// A month's lines as CSV, for the bookkeeper's own accounts.
+import csv
+import time { YearMonth }
+import server/backend { Now, User }
+import ../share/money { Cents, Money }
+import ./account
+import ./calendar { Calendar }
+import ./months
+import ./state { State }
+import ./stretches { Row }
+
+const headings: List<Text> = [
+  "Date", "Time", "Kind", "For", "Note", "By", "In or out", "Counted", "Over or short",
+  "Struck out",
+]
+
+export query of_month(_: User, now: Now, db: State, month: YearMonth) -> Text {
+  calendar = months.calendar_with(db, month, now)
+  var sheet = csv.Writer.for_people(',')
+  sheet.write_row(headings)
+  for row in months.read(db, calendar, month).rows { sheet.write_row(cells(db, calendar, row)) }
+
+  // Excel needs this mark to read the text as UTF-8.
+  "\u{feff}{sheet.take_text()}"
+}
+
+// A line that's struck out has its amount in the last column alone, so that the others add up.
+fn cells(db: State, calendar: Calendar, row: Row) -> List<Text> {
+  line = row.line
+  at = calendar.local(line.at)
+  [
+    "{at.date}",
+    "{at.time.hour.zero_pad(2)}:{at.time.minute.zero_pad(2)}",
+    line.kind.label(),
+    if line.kind is :payout(category) { category.label } else { "" },
+    line.note,
+    account.name_of(db, line.author_id),
+    sum_if(line.flow() != 0, line.flow()),
+    sum_if(line.is_standing_count(), line.amount.units),
+    sum_if(row.stretch is not none, row.difference),
+    sum_if(not line.stands(), line.amount.units),
+  ]
+}
+
+fn sum_if(applies: Bool, cents: Cents) -> Text {
+  if applies { Money.units(cents).text() } else { "" }
+}
