@@ -96,6 +96,11 @@ test "any period agrees with the model, in whatever order the lines were written
   expect period.held_before == model_held(standing, start - 1, start)
   expect period.held_after() == model_held(standing, end - 1, end)
 
+  // A month's statement relies on this.
+  differences_found = period.stretches().sum(it => it.difference) + (period.opening_float() else 0)
+  expect period.held_before + period.rows.sum(row => row.line.flow()) + differences_found
+    == period.held_after()
+
   counts = standing.filter(it => it.kind is :count)
   ends = counts.filter(it => start <= it.at < end and counts.any(other => other.at < it.at))
   expect period.stretches().map(it => (it.count.at, it.difference))
