@@ -82,6 +82,20 @@ test "a corrected line stays in the book, struck through, and drops out of the s
   })
 }
 
+test "a correction keeps whatever wasn't changed, and both lines say what happened" with test_tabs {
+  play(() => {
+    tab = tuesday().ann.open_tab("/")
+    tab.click("Change Cleaning and windows, £10.00, Tue Feb 23, 11:30 AM")
+    tab.click("Correct…")
+    tab.type("Time", "14:00")
+    tab.click("Write it in")
+    expect on_tuesday(tab, ".what p")[4] == "Cleaning and windows Windows"
+    expect on_tuesday(tab, "small")[2].ends_with(" · corrected Mon Mar 1, 9:00 AM")
+    expect on_tuesday(tab, "small")[4] == "Ann · correction · entered Mon Mar 1, 9:00 AM"
+    expect on_tuesday(tab, ".stamp") == ["£10.00 short", "£2.00 short"]
+  })
+}
+
 test "striking out a count joins the stretches on either side of it" with test_tabs {
   play(() => {
     tab = tuesday().bo.open_tab("/")

@@ -76,6 +76,8 @@ test "the weeks join up, from today back to the book's first day" {
     expect tab.is_visible("Feb 23 to Mar 1, 2027")
     tab.visit("/?to=0001-01-01")
     expect tab.texts(css(".page h2")) == ["Saturday Feb 20"]
+    tab.click("Later")
+    expect tab.is_visible("Feb 21 to Feb 27, 2027")
   })
 }
 

@@ -42,6 +42,9 @@ test "takings, banking and a count go on today's page, in the order they were ma
     tab.click("Write it in")
     expect tab.texts(css("#day-2027-03-01 .what p")) == ["Takings Breakfast", "Count", "Banked"]
     expect tab.texts(css("#day-2027-03-01 li .held")) == ["£170.50", "£170.00", "£100.00"]
+
+    // None of them is late.
+    expect tab.texts(css("#day-2027-03-01 small")) == ["Ann", "Ann", "Ann"]
   })
 }
 
@@ -55,6 +58,15 @@ test "a receipt from an apron is entered under Tuesday" {
         + "£3.60 short, and doesn't change what should be in the drawer now."
     tab.click("Write it in")
     expect on_tuesday(tab, ".stamp") == ["balanced", "£3.60 short"]
+  })
+}
+
+test "a late payout from after the latest count comes out of what's in the drawer now" {
+  play(() => {
+    tab = tuesday().bo.open_tab("/")
+    fill_in_payout(tab, "9")
+    backdate(tab, "2027-02-24", "08:30")
+    expect outlook(tab) == "The drawer should then hold £120.00."
   })
 }
 

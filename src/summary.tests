@@ -33,6 +33,8 @@ test "the summary has the drawer, and keeps shortages and surpluses apart" {
     tab.click("Tue Feb 23, 1:00 PM to 5:00 PM")
     expect tab.texts(css(".page h2"))[0] == "Tuesday Feb 23"
     expect tab.texts(css(".sought .stamp")) == ["£12.00 short"]
+    tab.resize(390, 800)
+    expect tab.is_visible("£12.00 is still unexplained")
   })
 }
 
