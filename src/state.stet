@@ -70,67 +70,79 @@ pub State is saved_state.Stored {
   // also has `stet prove` show that no mutation tries to break that rule.
   fn rules(before: State, after: State, edit tx: saved_state.Tx) {
     // A new table won't compile until it's listed here.
-    State { names, book, lines, crews, open_from, closings } = after
-    is_bookkeeper = tx.role >= Role.bookkeeper.rank()
+    State { names, book, lines, crews, open_from: _, closings } = after
 
     only_own_name = names.all_changes(before.names, (id, _, _) => id == tx.user_id)
-    tx.guard_rule("only the bookkeeper names other people", only_own_name or is_bookkeeper)
+    tx.guard_rule("only the bookkeeper names other people", only_own_name or is_bookkeeper(tx))
 
     // The rules below protect a café's own records, so they let the sample be thrown away whole.
-    if is_bookkeeper and before.book?.is_sample == true and book is none {
+    if is_bookkeeper(tx) and before.book?.is_sample == true and book is none {
       is_blank = lines.size() == 0 and crews.size() == 0 and closings.size() == 0
       return tx.guard_rule("nothing is left of a sample that's thrown away", is_blank)
     }
 
-    opened_once = book == before.book or (before.book is none and is_bookkeeper)
+    opened_once = book == before.book or (before.book is none and is_bookkeeper(tx))
     kept_opened_once = tx.keeps_rule("only the bookkeeper opens the book, once", opened_once)
     proved require kept_opened_once
 
-    // The sample comes with lines by its made-up staff.
-    loads_sample = before.book is none and book?.is_sample == true
-    in_own_name = lines.all_new_values(before.lines, line => line.author_id, id => id == tx.user_id)
-    kept_in_own_name =
-      tx.keeps_rule("nobody writes in someone else's name", in_own_name or loads_sample)
-    proved require kept_in_own_name
-
-    only_own_lines = lines.all_old_rows(before.lines, line => line.author_id == tx.user_id)
-    kept_only_own_lines = tx.keeps_rule("nobody corrects someone else's line", only_own_lines)
-    proved require kept_only_own_lines
-
-    only_struck = lines.all_changes(before.lines, (_, old_line, new_line) => {
-      original = old_line else return true
-      original.stands() and new_line is some(line) and Line { ..line, struck: none } == original
-    })
-
-    kept_only_struck = tx.keeps_rule("a line is never erased or rewritten", only_struck)
-    proved require kept_only_struck
-
-    // This also keeps a closed month's crews as they are, since no line can be added there.
-    with_its_count = crews.all_changes(before.crews, (id, old_crew, _) => {
-      old_crew is none and lines.has(id) and not before.lines.has(id)
-    })
-
-    kept_with_its_count = tx.keeps_rule("who was on duty is fixed with its count", with_its_count)
-    proved require kept_with_its_count
-
-    not_in_future = lines.all_new_values(before.lines, line => line.at, at => at <= tx.now)
-    kept_not_in_future = tx.keeps_rule("nothing is dated in the future", not_in_future)
-    proved require kept_not_in_future
-
-    only_open_months = lines.all_old_rows(before.lines, line => line.at >= before.open_from)
-      and lines.all_new_values(before.lines, line => line.at, at => at >= before.open_from)
-    kept_only_open_months = tx.keeps_rule("a closed month never changes", only_open_months)
-    proved require kept_only_open_months
-
-    closes_nothing =
-      open_from == before.open_from and closings.all_changes(before.closings, (_, _, _) => false)
-    may_close = closes_nothing or (is_bookkeeper and open_from <= tx.now)
-    kept_may_close = tx.keeps_rule("only the bookkeeper closes a month, once it ends", may_close)
-    proved require kept_may_close
-
-    stays_closed = (before.book is none or open_from >= before.open_from)
-      and closings.all_old_rows(before.closings, _ => false)
-    kept_stays_closed = tx.keeps_rule("a closed month is never reopened", stays_closed)
-    proved require kept_stays_closed
+    line_rules(before, after, edit tx)
+    date_rules(before, after, edit tx)
   }
+}
+
+fn is_bookkeeper(tx: saved_state.Tx) -> Bool { tx.role >= Role.bookkeeper.rank() }
+
+fn line_rules(before: State, after: State, edit tx: saved_state.Tx) {
+  State { book, lines, crews, .. } = after
+
+  // The sample comes with lines by its made-up staff.
+  loads_sample = before.book is none and book?.is_sample == true
+  in_own_name = lines.all_new_values(before.lines, line => line.author_id, id => id == tx.user_id)
+  kept_in_own_name =
+    tx.keeps_rule("nobody writes in someone else's name", in_own_name or loads_sample)
+  proved require kept_in_own_name
+
+  only_own_lines = lines.all_old_rows(before.lines, line => line.author_id == tx.user_id)
+  kept_only_own_lines = tx.keeps_rule("nobody corrects someone else's line", only_own_lines)
+  proved require kept_only_own_lines
+
+  only_struck = lines.all_changes(before.lines, (_, old_line, new_line) => {
+    original = old_line else return true
+    original.stands() and new_line is some(line) and Line { ..line, struck: none } == original
+  })
+
+  kept_only_struck = tx.keeps_rule("a line is never erased or rewritten", only_struck)
+  proved require kept_only_struck
+
+  // This also keeps a closed month's crews as they are, since no line can be added there.
+  with_its_count = crews.all_changes(before.crews, (id, old_crew, _) => {
+    old_crew is none and lines.has(id) and not before.lines.has(id)
+  })
+
+  kept_with_its_count = tx.keeps_rule("who was on duty is fixed with its count", with_its_count)
+  proved require kept_with_its_count
+}
+
+fn date_rules(before: State, after: State, edit tx: saved_state.Tx) {
+  State { lines, open_from, closings, .. } = after
+
+  not_in_future = lines.all_new_values(before.lines, line => line.at, at => at <= tx.now)
+  kept_not_in_future = tx.keeps_rule("nothing is dated in the future", not_in_future)
+  proved require kept_not_in_future
+
+  only_open_months = lines.all_old_rows(before.lines, line => line.at >= before.open_from)
+    and lines.all_new_values(before.lines, line => line.at, at => at >= before.open_from)
+  kept_only_open_months = tx.keeps_rule("a closed month never changes", only_open_months)
+  proved require kept_only_open_months
+
+  closes_nothing =
+    open_from == before.open_from and closings.all_changes(before.closings, (_, _, _) => false)
+  may_close = closes_nothing or (is_bookkeeper(tx) and open_from <= tx.now)
+  kept_may_close = tx.keeps_rule("only the bookkeeper closes a month, once it ends", may_close)
+  proved require kept_may_close
+
+  stays_closed = (before.book is none or open_from >= before.open_from)
+    and closings.all_old_rows(before.closings, _ => false)
+  kept_stays_closed = tx.keeps_rule("a closed month is never reopened", stays_closed)
+  proved require kept_stays_closed
 }
