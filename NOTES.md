@@ -32,3 +32,18 @@ The brief is silent on these. Each says what the program does today.
 10. Nobody adds to a closed month, alters it or reopens it. That includes the bookkeeper.
 
 The sample is the one exception to 4, 6 and 10: it comes with lines by made-up staff, and the bookkeeper can throw it away whole. A real book can never become a sample.
+
+## Other rules that people will notice
+- Days, times and months go by the time zone that was chosen when the book was opened. That, the currency, the café's name and the first day can't be changed.
+- The first day is within the past year, and nothing is dated before it.
+- An amount is at most 1,000,000. Only a count can be zero.
+- The first count has no surplus or shortage, and until it's made the book doesn't say what the drawer holds.
+- A line that's dated by hand in the same minute as a count comes before that count. One that's entered as "just now" keeps its exact time, and still does if it's corrected without changing the minute.
+- Two counts can't stand at the same moment.
+- A late count splits its stretch in two, and striking a count out joins two stretches. Correcting or striking out the latest count, or moving a line across it, does change what should be in the drawer.
+- Those who were named on a count that's struck out are still on duty for the joined stretch.
+- Shortages and surpluses are totaled separately, and never offset each other.
+- The live summary covers every month that's still open.
+- A stretch belongs to the month of the count that ends it.
+- Months are closed oldest first, and may be closed with money still unexplained. If a month has changed since the bookkeeper looked, she's asked to look again.
+- The sample can only be loaded into a blank book. Throwing it away removes its staff's accounts and every line, including any that real people added.
