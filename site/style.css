@@ -13,6 +13,7 @@
   --secondary: light-dark(#e9dec3, #363126);
   --accent: light-dark(#e0d3b3, #403a2d);
   --muted-foreground: light-dark(#5c5546, #b3ab99);
+  --primary-text: light-dark(#25573f, #9ccbb0);
   --border: light-dark(#e0d5b9, #3c372c);
   --binding: light-dark(#1f4634, #16291f);
   --rule: light-dark(#d3dfe3, #333a3b);
