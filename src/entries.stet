@@ -44,18 +44,16 @@ export mutation correct(user: User, edit db: State, edit tx: Tx, id: Text, entry
     fail calls.invalid("That's what the line already says.")
   }
 
-  db.lines.put(id, Line {
-    ..original,
-    struck: Strike { at: tx.now, reason: "", is_replaced: true },
-  })
-
+  strike = Strike { at: stamp(edit db, tx.now), reason: "", is_replaced: true }
+  db.lines.put(id, Line { ..original, struck: strike })
   write(edit db, edit tx, entry, at, corrects: id)
 }
 
 // For a line that shouldn't be there at all.
 export mutation strike_out(edit db: State, edit tx: Tx, id: Text, reason: Note) {
   original = access.line_to_correct(db, tx.user_id, id)
-  db.lines.put(id, Line { ..original, struck: Strike { at: tx.now, reason, is_replaced: false } })
+  strike = Strike { at: stamp(edit db, tx.now), reason, is_replaced: false }
+  db.lines.put(id, Line { ..original, struck: strike })
 }
 
 fn write(edit db: State, edit tx: Tx, entry: Entry, at: Moment, corrects: Text? = none) -> Text {
@@ -74,7 +72,7 @@ fn write(edit db: State, edit tx: Tx, entry: Entry, at: Moment, corrects: Text? 
     note: Note.of(entry.note.trim()) else panic("trimming doesn't lengthen it"),
     at,
     author_id: tx.user_id,
-    written_at: tx.now,
+    written_at: stamp(edit db, tx.now),
     corrects,
   }
 
@@ -84,6 +82,13 @@ fn write(edit db: State, edit tx: Tx, entry: Entry, at: Moment, corrects: Text? 
 
   db.lines.insert(id, line)
   id
+}
+
+// Several changes can share a millisecond, and a stretch has to tell which came after its count. So
+// each gets a time that's later than the last one's.
+fn stamp(edit db: State, now: Moment) -> Moment {
+  db.last_written = max(now, db.last_written + 1us)
+  db.last_written
 }
 
 // Gives each person once, in a fixed order.

@@ -1,9 +1,11 @@
 import test_tabs { css }
+import server/saved_state
 import server/scenarios { TestClient, anonymous, wait }
-import ./book { open_book }
+import ./book { date, open_book }
 import ./ledger { on_tuesday, tuesday }
 import ./main { play }
 import ./people { invited }
+import ./stretches
 
 with scenarios
 
@@ -58,6 +60,18 @@ test "the drawer isn't counted twice at one moment" {
     expect enter(beth, "02-23 09:00", :count, 90) fails e and e.message.contains("already counted")
     _ = enter(beth, "02-23 09:01", :count, 90)
   })
+}
+
+test "what's written in the same millisecond as a count, but after it, is a late change" {
+  book = state.Book { cafe: "Wren", currency: :pound, zone: "UTC", first_day: date("2027-02-01") }
+  var db = State { book }, tx = saved_state.fake_tx("ann", date("2027-03-01").start_of_day())
+  _ = add(edit db, edit tx, dated("02-23 08:00", :count, 100))
+  mistake = add(edit db, edit tx, dated("02-23 09:00", :takings, 20))
+  _ = add(edit db, edit tx, dated("02-23 13:00", :count, 95))
+  _ = add(edit db, edit tx, dated("02-23 10:00", :payout(:milk), 3))
+  strike_out(edit db, edit tx, mistake, "")
+  stretch = copy stretches.read(db, db.open_from).stretches()[0]
+  expect (stretch.first_difference, stretch.difference) == (-2_500, -200)
 }
 
 // ## Corrections

@@ -46,6 +46,9 @@ pub type State {
   // closing a month moves it to the end of that month.
   pub open_from: Moment = Moment.epoch(),
   pub closings: store.Table<Date, Closing> = store.Table(),  // by the month's first day
+
+  // When a line was last written or struck out.
+  pub last_written: Moment = Moment.epoch(),
 }
 
 pub State is store.Tables
@@ -70,7 +73,7 @@ pub State is saved_state.Stored {
   // also has `stet prove` show that no mutation tries to break that rule.
   fn rules(before: State, after: State, edit tx: saved_state.Tx) {
     // A new table won't compile until it's listed here.
-    State { names, book, lines, crews, open_from: _, closings } = after
+    State { names, book, lines, crews, open_from: _, closings, last_written: _ } = after
 
     only_own_name = names.all_changes(before.names, (id, _, _) => id == tx.user_id)
     tx.guard_rule("only the bookkeeper names other people", only_own_name or is_bookkeeper(tx))
