@@ -10,10 +10,8 @@
   --card: light-dark(#fffbee, #23201a);
   --popover: light-dark(#fffbee, #29251e);
   --muted: light-dark(#f7f0dd, #2b271f);
-  --secondary: light-dark(#e9dec3, #363126);
-  --accent: light-dark(#e0d3b3, #403a2d);
-  --muted-foreground: light-dark(#5c5546, #b3ab99);
-  --primary-text: light-dark(#25573f, #9ccbb0);
+  --secondary: light-dark(#f5edd8, #302b22);
+  --accent: light-dark(#f1e7d0, #342f25);
   --border: light-dark(#e0d5b9, #3c372c);
   --binding: light-dark(#1f4634, #16291f);
   --rule: light-dark(#d3dfe3, #333a3b);
@@ -25,6 +23,9 @@
 h1 { font-size: 1.9rem }
 h2 { font: 600 1.25rem/1.3 var(--font-heading) }
 .columns { align-items: start }
+/* Plain buttons are nearly the color of the paper, so they need an edge. */
+:is(main, dialog) :is(button, .button):not(.primary, .danger, .ghost, .link, [role], table *) { border: 1px solid var(--border); box-shadow: 0 1px 0 var(--border) }
+main > header :is(button, .button):not(.primary, :hover) { background: var(--card) }
 .short-form { max-width: 26rem }
 
 .shell > header { background: var(--binding); color: var(--gilt); border-bottom: 3px double #b99c55 }
