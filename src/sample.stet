@@ -39,7 +39,16 @@ Loading is backend.Change {
       ids[hand] = add_account(bookkeeper, edit db, edit tx, hand, @hash)
     }
 
-    for jotting in fortnight.jottings() { write(edit db, edit tx, book, ids, jotting) }
+    for jotting in fortnight.jottings() {
+      invariant every id: Text {
+        if db.lines.row(id) is some(line) and not identical((old db).lines.row(id), some(line)) {
+          line.id == id and (not line.is_standing_count() or db.has_no_other_count(id, line.at))
+        }
+      }
+
+      write(edit db, edit tx, book, ids, jotting)
+    }
+
     db.open_from = min(clocks.start_of_day(first_day), tx.now)
     db.book = book
   }
@@ -95,6 +104,10 @@ fn write(edit db: State, edit tx: Tx, book: Book, ids: Map<Hand, Text>, jotting:
     struck = Strike { at: at + 5m, reason: "", is_replaced: true }
     db.lines.insert(line.id, Line { ..line, amount: amount(typed), struck })
     line = Line { ..line, id: tx.new_id(), written_at: struck.at, corrects: line.id }
+  }
+
+  if line.kind is :count and not db.is_only_count(line.id, at) {
+    panic("the sample's counts are hours apart")
   }
 
   db.lines.insert(line.id, line)

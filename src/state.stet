@@ -1,4 +1,6 @@
 // What the server saves, and the rules that every change has to follow.
+part validity
+
 import time { Date }
 import server/members
 import server/private_rows { Private }
@@ -90,6 +92,33 @@ pub State is saved_state.Stored {
 
     line_rules(before, after, edit tx)
     date_rules(before, after, edit tx)
+  }
+
+  // These are also tested of every saved line, when the server starts on another build's data.
+  fn invariants(before: State, after: State, edit checks: saved_state.Checks) {
+    State { lines, .. } = after
+
+    own_ids = lines.all_changes(before.lines, (id, old_line, new_line) => {
+      line = new_line else return true
+      line.id == id or line.id == old_line?.id
+    })
+
+    kept_own_ids = checks.keeps_rule("a line is saved under its own id", own_ids)
+    proved require kept_own_ids
+
+    one_count = lines.all_changes(before.lines, (id, _, new_line) => {
+      line = new_line else return true
+      not line.is_standing_count() or after.is_only_count(id, line.at)
+    })
+
+    kept_one_count = checks.keeps_rule("no two counts stand at one moment", one_count)
+    proved require kept_one_count
+
+    // This repeats that rule for a start, where `before` is empty, in a form that a proof can
+    // follow.
+    all_apart = before.lines.size() > 0 or after.has_counts_apart()
+    checks.guard_rule("no two saved counts stand at one moment", all_apart)
+    proved require if before.is_valid() and checks.have_passed() { after.is_valid() }
   }
 }
 

@@ -74,6 +74,29 @@ test "a line is never erased or rewritten" {
   expect not is_allowed("ann", once_struck, db => put(edit db, line))
 }
 
+test "a line is saved under its own id" {
+  expect not is_allowed("ann", db => db.lines.put("another", line_by("ann", "2027-03-01")))
+}
+
+test "no two counts stand at one moment" {
+  count = Line { ..line_by("ann", "2027-03-01"), kind: :count }
+  second = Line { ..count, id: "second" }
+  var counted = open_state()
+  put(edit counted, count)
+  expect not is_allowed("ann", counted, db => put(edit db, second))
+  expect is_allowed("ann", counted, db => put(edit db, Line { ..second, at: count.at + 1us }))
+  expect is_allowed("ann", counted, db => put(edit db, Line { ..second, kind: :takings }))
+  expect is_allowed("ann", counted, db => {
+    put(edit db, struck(count))
+    put(edit db, second)
+  })
+
+  expect not is_allowed("ann", db => {
+    put(edit db, count)
+    put(edit db, second)
+  })
+}
+
 test "a closed month never changes" {
   who = each("ann", "beth")
   expect is_allowed(who, db => put(edit db, Line { ..line_by(who, "2027-02-01"), id: "new" }))
