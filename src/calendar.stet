@@ -19,6 +19,12 @@ pub fn Calendar.month_of(self, at: Moment) -> YearMonth { @local(at).date.year_m
 
 // The first moment that's no longer in the month.
 pub fn Calendar.end_of(self, month: YearMonth) -> Moment {
+  // Closing a month and the rule about that both rest on this, so it has claims of its own.
+  claim if 0 < month.year < 9998 { @month_of(result) > month }
+  claim every earlier: Moment {
+    if 0 < month.year < 9998 and earlier < result { @month_of(earlier) <= month }
+  }
+
   @start_of(days_after(month.last_day(), 1))
 }
 

@@ -19,7 +19,7 @@ pub fn Sheet.new(month: YearMonth, period: Period) -> Sheet {
   }
 }
 
-export mutation close(bookkeeper: Bookkeeper, edit db: State, edit tx: Tx, seen: Seen<Sheet>) {
+export mutation close(_: Bookkeeper, edit db: State, edit tx: Tx, seen: Seen<Sheet>) {
   month = seen.value.month
   calendar = months.calendar_with(db, month, tx.now)
   end = calendar.end_of(month)
@@ -34,6 +34,6 @@ export mutation close(bookkeeper: Bookkeeper, edit db: State, edit tx: Tx, seen:
   }
 
   seen.check_unchanged(Sheet(month, months.read(db, calendar, month)))
-  db.closings.insert(month.first_day(), Closing { by_id: bookkeeper.id, at: tx.now })
+  db.closings.insert(month.first_day(), Closing { by_id: tx.user_id, at: tx.now })
   db.open_from = end
 }

@@ -34,6 +34,10 @@ Loading is backend.Change {
       is_sample: true,
     }
 
+    start = clocks.start_of_day(first_day)
+    if not (db.open_from <= start <= tx.now) { panic("a blank book is open from long ago") }
+    db.open_from = start
+
     var ids = Map<Hand, Text>()
     for hand in Hand.all {
       ids[hand] = add_account(bookkeeper, edit db, edit tx, hand, @hash)
@@ -49,7 +53,6 @@ Loading is backend.Change {
       write(edit db, edit tx, book, ids, jotting)
     }
 
-    db.open_from = min(clocks.start_of_day(first_day), tx.now)
     db.book = book
   }
 }

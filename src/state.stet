@@ -7,6 +7,7 @@ import server/private_rows { Private }
 import server/saved_state
 import server/store
 import ../share/money { Currency }
+import ./calendar { Calendar }
 import ./line { Line }
 import ./roles { Role }
 
@@ -92,6 +93,7 @@ pub State is saved_state.Stored {
 
     line_rules(before, after, edit tx)
     date_rules(before, after, edit tx)
+    closing_rules(before, after, edit tx)
   }
 
   // These are also tested of every saved line, when the server starts on another build's data.
@@ -156,7 +158,7 @@ fn line_rules(before: State, after: State, edit tx: saved_state.Tx) {
 }
 
 fn date_rules(before: State, after: State, edit tx: saved_state.Tx) {
-  State { lines, open_from, closings, .. } = after
+  State { book, lines, open_from, .. } = after
 
   not_in_future = lines.all_new_values(before.lines, line => line.at, at => at <= tx.now)
   kept_not_in_future = tx.keeps_rule("nothing is dated in the future", not_in_future)
@@ -167,8 +169,18 @@ fn date_rules(before: State, after: State, edit tx: saved_state.Tx) {
   kept_only_open_months = tx.keeps_rule("a closed month never changes", only_open_months)
   proved require kept_only_open_months
 
-  closes_nothing =
-    open_from == before.open_from and closings.all_changes(before.closings, (_, _, _) => false)
+  // This matters to a change that opens the book, or that closes a month.
+  in_the_book =
+    lines.all_new_values(before.lines, line => line.at, at => book is not none and at >= open_from)
+  kept_in_the_book = tx.keeps_rule("a new line is dated in the open book", in_the_book)
+  proved require kept_in_the_book
+}
+
+fn closing_rules(before: State, after: State, edit tx: saved_state.Tx) {
+  State { open_from, closings, .. } = after
+
+  same_closings = closings.all_changes(before.closings, (_, _, _) => false)
+  closes_nothing = open_from == before.open_from and same_closings
   may_close = closes_nothing or (is_bookkeeper(tx) and open_from <= tx.now)
   kept_may_close = tx.keeps_rule("only the bookkeeper closes a month, once it ends", may_close)
   proved require kept_may_close
@@ -177,4 +189,26 @@ fn date_rules(before: State, after: State, edit tx: saved_state.Tx) {
     and closings.all_old_rows(before.closings, _ => false)
   kept_stays_closed = tx.keeps_rule("a closed month is never reopened", stays_closed)
   proved require kept_stays_closed
+
+  by_whole_months = match (before.book, after.book) {
+    (none, some(book)) => same_closings and open_from == Calendar(book).start_of(book.first_day)
+    (some(book), _) => closes_nothing or closes_oldest_month(before, after, Calendar(book), tx)
+    (none, none) => closes_nothing
+  }
+
+  kept_by_whole_months =
+    tx.keeps_rule("months are closed whole, in order, and on record", by_whole_months)
+  proved require kept_by_whole_months
+}
+
+fn closes_oldest_month(
+  before: State,
+  after: State,
+  calendar: Calendar,
+  tx: saved_state.Tx,
+) -> Bool {
+  month = calendar.month_of(before.open_from)
+  after.open_from == calendar.end_of(month)
+    and after.closings.get(month.first_day()) == Closing { by_id: tx.user_id, at: tx.now }
+    and after.closings.all_changes(before.closings, (day, _, _) => day == month.first_day())
 }

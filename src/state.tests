@@ -21,14 +21,24 @@ fn open_state() -> State {
   db
 }
 
-// Returns whether the rules let this person make the edit. Beth is the bookkeeper.
-fn is_allowed(who: Str, before: State = open_state(), make_edit: fn(edit State)) -> Bool {
+fn today() -> Moment { date("2027-03-10").start_of_day() }
+
+// Returns the first rule that this person would break by making the edit. Beth is the bookkeeper.
+fn broken_by(who: Str, before: State = open_state(), make_edit: fn(edit State)) -> Text? {
   role: Role = if who == "beth" { :bookkeeper } else { :staff }
-  now = date("2027-03-10").start_of_day()
-  var after = copy before, tx = saved_state.fake_tx(who, now, role.rank())
+  var after = copy before, tx = saved_state.fake_tx(who, today(), role.rank())
   make_edit(edit after)
   saved_state.run_rules(before, after, edit tx)
-  tx.broken_rule is none
+  (tx.broken_rule?.text()).map(line => copy Str(line))
+}
+
+fn is_allowed(who: Str, before: State = open_state(), make_edit: fn(edit State)) -> Bool {
+  broken_by(who, before, make_edit) is none
+}
+
+fn open(edit db: State, book: Book) {
+  db.book = book
+  close_until(edit db, "2027-01-01")
 }
 
 test "only the bookkeeper names other people" {
@@ -37,8 +47,8 @@ test "only the bookkeeper names other people" {
 }
 
 test "only the bookkeeper opens the book, once" {
-  expect is_allowed("beth", State {}, db => { db.book = a_book() })
-  expect not is_allowed("ann", State {}, db => { db.book = a_book() })
+  expect is_allowed("beth", State {}, db => open(edit db, a_book()))
+  expect not is_allowed("ann", State {}, db => open(edit db, a_book()))
   expect not is_allowed("beth", db => { db.book = Book { ..a_book(), zone: "Asia/Tokyo" } })
   expect not is_allowed("beth", db => { db.book = none })
 }
@@ -100,29 +110,98 @@ test "no two counts stand at one moment" {
 test "a closed month never changes" {
   who = each("ann", "beth")
   expect is_allowed(who, db => put(edit db, Line { ..line_by(who, "2027-02-01"), id: "new" }))
-  expect not is_allowed(who, db => put(edit db, line_by(who, "2027-01-30")))
-  expect not is_allowed("ann", db => put(edit db, struck(line_by("ann", "2027-01-31"))))
+  rule = "a closed month never changes"
+  expect broken_by(who, db => put(edit db, line_by(who, "2027-01-30"))) == rule
+  expect broken_by("ann", db => put(edit db, struck(line_by("ann", "2027-01-31")))) == rule
 }
 
 fn close_until(edit db: State, day: Str) { db.open_from = date(day).start_of_day() }
 
-fn sign_off(edit db: State, by_id: Str) {
-  db.closings.put(date("2027-02-01"), Closing { by_id, at: Moment.epoch() })
+fn sign_off(edit db: State, by_id: Str, month: Str = "2027-02", at: Moment = today()) {
+  db.closings.put(date("{month}-01"), Closing { by_id, at })
+}
+
+fn close_february(edit db: State, by_id: Str, until: Str = "2027-03-01") {
+  close_until(edit db, until)
+  sign_off(edit db, by_id)
+}
+
+fn february_closed() -> State {
+  var db = open_state()
+  close_february(edit db, "beth")
+  db
 }
 
 test "only the bookkeeper closes a month, once it ends" {
-  expect is_allowed("beth", db => close_until(edit db, "2027-03-01"))
-  expect not is_allowed("ann", db => close_until(edit db, "2027-03-01"))
-  expect not is_allowed("ann", db => sign_off(edit db, "ann"))
-  expect not is_allowed("beth", db => close_until(edit db, "2027-04-01"))
+  rule = "only the bookkeeper closes a month, once it ends"
+  expect is_allowed("beth", db => close_february(edit db, "beth"))
+  expect broken_by("ann", db => close_february(edit db, "ann")) == rule
+  expect broken_by("ann", db => close_until(edit db, "2027-03-01")) == rule
+  expect broken_by("ann", db => sign_off(edit db, "ann")) == rule
+  expect rule == broken_by("beth", february_closed(), db => {
+    close_until(edit db, "2027-04-01")
+    sign_off(edit db, "beth", "2027-03")
+  })
 }
 
 test "a closed month is never reopened" {
-  expect not is_allowed("beth", db => close_until(edit db, "2027-01-01"))
+  rule = "a closed month is never reopened"
+  expect broken_by("beth", db => close_until(edit db, "2027-01-01")) == rule
+  expect broken_by("beth", february_closed(), db => db.closings.remove(date("2027-02-01"))) == rule
+}
 
-  var signed_off = open_state()
-  sign_off(edit signed_off, "beth")
-  expect not is_allowed("beth", signed_off, db => db.closings.remove(date("2027-02-01")))
+test "months are closed whole, in order, and on record" {
+  rule = "months are closed whole, in order, and on record"
+  expect broken_by("beth", db => close_until(edit db, "2027-03-01")) == rule
+  expect broken_by("beth", db => sign_off(edit db, "beth")) == rule
+  expect broken_by("beth", db => close_february(edit db, "ann")) == rule
+  for until in ["2027-02-15", "2027-02-28", "2027-03-02"] {
+    expect broken_by("beth", db => close_february(edit db, "beth", until)) == rule
+  }
+
+  expect rule == broken_by("beth", db => {
+    close_until(edit db, "2027-03-01")
+    sign_off(edit db, "beth", at: today() - 24h)
+  })
+
+  expect rule == broken_by("beth", db => {
+    close_february(edit db, "beth")
+    sign_off(edit db, "beth", "2027-03")
+  })
+
+  january_open = State { ..open_state(), open_from: date("2027-01-01").start_of_day() }
+  expect broken_by("beth", january_open, db => close_february(edit db, "beth")) == rule
+
+  // Midnight in Greenwich is nine hours into March in Tokyo.
+  in_tokyo = State { ..open_state(), book: Book { ..a_book(), zone: "Asia/Tokyo" } }
+  expect broken_by("beth", in_tokyo, db => close_february(edit db, "beth")) == rule
+  expect is_allowed("beth", in_tokyo, db => {
+    close_february(edit db, "beth")
+    db.open_from -= 9h
+  })
+}
+
+test "a book begins at the start of its first day, with nothing closed" {
+  rule = "months are closed whole, in order, and on record"
+  expect broken_by("beth", State {}, db => close_until(edit db, "2027-01-01")) == rule
+  expect rule == broken_by("beth", State {}, db => {
+    open(edit db, a_book())
+    if each(true, false) { close_until(edit db, "2027-01-15") } else { sign_off(edit db, "beth") }
+  })
+}
+
+test "a new line is dated in the open book" {
+  rule = "a new line is dated in the open book"
+  expect broken_by("ann", State {}, db => put(edit db, line_by("ann", "2027-03-01"))) == rule
+  expect rule == broken_by("beth", State {}, db => {
+    open(edit db, a_book())
+    put(edit db, line_by("beth", "2026-12-31"))
+  })
+
+  expect rule == broken_by("beth", db => {
+    close_february(edit db, "beth")
+    put(edit db, line_by("beth", "2027-02-28"))
+  })
 }
 
 test "who was on duty is fixed with its count" {
@@ -142,7 +221,7 @@ test "who was on duty is fixed with its count" {
 test "only the sample comes with lines in other people's names" {
   is_sample = each(true, false)
   expect is_sample == is_allowed("beth", State {}, db => {
-    db.book = Book { ..a_book(), is_sample }
+    open(edit db, Book { ..a_book(), is_sample })
     put(edit db, line_by("ann", "2027-03-01"))
   })
 
