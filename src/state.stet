@@ -92,6 +92,7 @@ pub State is saved_state.Stored {
     proved require kept_opened_once
 
     line_rules(before, after, edit tx)
+    crew_rules(before, after, edit tx)
     date_rules(before, after, edit tx)
     closing_rules(before, after, edit tx)
   }
@@ -127,7 +128,7 @@ pub State is saved_state.Stored {
 fn is_bookkeeper(tx: saved_state.Tx) -> Bool { tx.role >= Role.bookkeeper.rank() }
 
 fn line_rules(before: State, after: State, edit tx: saved_state.Tx) {
-  State { book, lines, crews, .. } = after
+  State { book, lines, .. } = after
 
   // The sample comes with lines by its made-up staff.
   loads_sample = before.book is none and book?.is_sample == true
@@ -148,6 +149,23 @@ fn line_rules(before: State, after: State, edit tx: saved_state.Tx) {
   kept_only_struck = tx.keeps_rule("a line is never erased or rewritten", only_struck)
   proved require kept_only_struck
 
+  replaces_its_original = lines.all_new_values(
+    before.lines,
+    line => line.corrects,
+    corrects => {
+      id = corrects else return true
+      before.lines.get(id)?.stands() == true and lines.get(id)?.struck?.is_replaced == true
+    },
+  )
+
+  kept_replaces_its_original =
+    tx.keeps_rule("a correction strikes out its original", replaces_its_original or loads_sample)
+  proved require kept_replaces_its_original
+}
+
+fn crew_rules(before: State, after: State, edit tx: saved_state.Tx) {
+  State { lines, crews, .. } = after
+
   // This also keeps a closed month's crews as they are, since no line can be added there.
   with_its_count = crews.all_changes(before.crews, (id, old_crew, _) => {
     old_crew is none and lines.has(id) and not before.lines.has(id)
@@ -155,6 +173,16 @@ fn line_rules(before: State, after: State, edit tx: saved_state.Tx) {
 
   kept_with_its_count = tx.keeps_rule("who was on duty is fixed with its count", with_its_count)
   proved require kept_with_its_count
+
+  // Its owner can read it, so it mustn't be saved under anyone else.
+  with_its_counter = crews.all_changes(before.crews, (id, _, new_crew) => {
+    crew = new_crew else return true
+    lines.get(id) is some(line) and line.kind is :count and line.author_id == crew.owner
+  })
+
+  kept_with_its_counter =
+    tx.keeps_rule("who was on duty is saved under whoever counted", with_its_counter)
+  proved require kept_with_its_counter
 }
 
 fn date_rules(before: State, after: State, edit tx: saved_state.Tx) {

@@ -12,6 +12,8 @@ fn line_by(author_id: Str, day: Str) -> Line {
   Line { id: day, kind: :takings, amount: 20, note: "", at, author_id, written_at: at }
 }
 
+fn count_by(author_id: Str, day: Str) -> Line { Line { ..line_by(author_id, day), kind: :count } }
+
 fn put(edit db: State, line: Line) { db.lines.put(line.id, line) }
 
 // January is closed, and it's March 10. Ann has a line in January and one in February.
@@ -63,8 +65,8 @@ test "nothing is dated in the future" {
   expect not is_allowed("ann", db => put(edit db, line_by("ann", "2027-03-11")))
 }
 
-fn struck(line: Line) -> Line {
-  Line { ..line, struck: Strike { at: line.at, reason: "", is_replaced: false } }
+fn struck(line: Line, is_replaced: Bool = false) -> Line {
+  Line { ..line, struck: Strike { at: line.at, reason: "", is_replaced } }
 }
 
 test "nobody corrects someone else's line" {
@@ -84,12 +86,30 @@ test "a line is never erased or rewritten" {
   expect not is_allowed("ann", once_struck, db => put(edit db, line))
 }
 
+test "a correction strikes out its original" {
+  original = line_by("ann", "2027-02-01")
+  correction = Line { ..line_by("ann", "2027-03-01"), corrects: original.id }
+  rule = "a correction strikes out its original"
+  expect broken_by("ann", db => put(edit db, correction)) == rule
+  expect broken_by("ann", db => put(edit db, Line { ..correction, corrects: "no line" })) == rule
+
+  is_replaced = each(true, false)
+  expect is_replaced == is_allowed("ann", db => {
+    put(edit db, struck(original, is_replaced))
+    put(edit db, correction)
+  })
+
+  var corrected_already = open_state()
+  put(edit corrected_already, struck(original, is_replaced: true))
+  expect broken_by("ann", corrected_already, db => put(edit db, correction)) == rule
+}
+
 test "a line is saved under its own id" {
   expect not is_allowed("ann", db => db.lines.put("another", line_by("ann", "2027-03-01")))
 }
 
 test "no two counts stand at one moment" {
-  count = Line { ..line_by("ann", "2027-03-01"), kind: :count }
+  count = count_by("ann", "2027-03-01")
   second = Line { ..count, id: "second" }
   var counted = open_state()
   put(edit counted, count)
@@ -205,17 +225,30 @@ test "a new line is dated in the open book" {
 }
 
 test "who was on duty is fixed with its count" {
-  (line, crew) = (line_by("ann", "2027-03-01"), Private("ann", Crew { ids: ["bo"] }))
+  (count, crew) = (count_by("ann", "2027-03-01"), Private("ann", Crew { ids: ["bo"] }))
   expect is_allowed("ann", db => {
-    put(edit db, line)
-    db.crews.put(line.id, crew)
+    put(edit db, count)
+    db.crews.put(count.id, crew)
   })
 
-  expect not is_allowed("ann", db => db.crews.put(each("2027-01-31", "no line"), crew))
+  rule = "who was on duty is fixed with its count"
+  expect broken_by("ann", db => db.crews.put(each("2027-01-31", "no line"), crew)) == rule
 
   var counted = open_state()
-  counted.crews.put("2027-02-01", crew)
-  expect not is_allowed("ann", counted, db => db.crews.remove("2027-02-01"))
+  put(edit counted, count)
+  expect broken_by("ann", counted, db => db.crews.put(count.id, crew)) == rule
+  counted.crews.put(count.id, crew)
+  expect broken_by("ann", counted, db => db.crews.remove(count.id)) == rule
+  expect broken_by("ann", counted, db => db.crews.put(count.id, Private("ann", Crew { ids: [] })))
+    == rule
+}
+
+test "who was on duty is saved under whoever counted" {
+  (line, owner) = each((count_by("ann", "2027-03-01"), "bo"), (line_by("ann", "2027-03-01"), "ann"))
+  expect "who was on duty is saved under whoever counted" == broken_by("ann", db => {
+    put(edit db, line)
+    db.crews.put(line.id, Private(owner, Crew { ids: ["bo"] }))
+  })
 }
 
 test "only the sample comes with lines in other people's names" {
