@@ -4,9 +4,10 @@ import ../share/money { Cents }
 import ./drawer
 import ./line { Line }
 import ./state { State }
+import ./versions
 
 // The time from one count to the next. `difference` is negative for a shortage, and
-// `first_difference` is what that would be without the changes made since `count` was written.
+// `first_difference` is what that would be without the changes since `count` was made.
 // `struck_counts` has the ids of the counts in it that were struck out and not replaced.
 pub data Stretch {
   since: Moment,
@@ -29,7 +30,7 @@ pub fn read(db: State, start: Moment, end: Moment? = none) -> Period {
   anchor = last_count(db, before: start)
   var walk = db.lines.all_by(it => it.order).before(end.map(at => (at, 0)))
   if anchor is some(count) { walk = walk.from(count.place()) }
-  rows = rule_off(walk.values())
+  rows = rule_off(db, walk.values())
   Period {
     held_before: rows.last_where(row => row.line.at < start)?.held else 0,
     is_counted: anchor is not none,
@@ -56,7 +57,7 @@ pub fn Period.opening_float(self) -> Cents? {
   @rows.first_where(row => row.line.is_standing_count() and row.stretch is none)?.difference
 }
 
-fn rule_off(lines: [Line]) -> List<Row> {
+fn rule_off(db: State, lines: [Line]) -> List<Row> {
   var rows = List<Row>(), previous_count: Int? = none
   for i, tally in drawer.tally(lines) {
     line = lines[i]
@@ -66,7 +67,7 @@ fn rule_off(lines: [Line]) -> List<Row> {
         since: lines[start].at,
         count: line,
         difference: tally.difference,
-        first_difference: tally.difference + flow_since(line.written_at, lines[start..i]),
+        first_difference: tally.difference + flow_since(made_at(db, line), lines[start..i]),
         struck_counts: lines[start..i].filter(is_withdrawn_count).map(it => copy it.id),
       })
 
@@ -78,6 +79,9 @@ fn rule_off(lines: [Line]) -> List<Row> {
 
   rows
 }
+
+// Whatever is written after this is late for the count.
+fn made_at(db: State, count: Line) -> Moment { max(count.at, versions.first_written(db, count)) }
 
 fn is_withdrawn_count(line: Line) -> Bool {
   line.kind is :count and line.struck?.is_replaced == false

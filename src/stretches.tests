@@ -55,6 +55,16 @@ test "only a line that's struck out after the count makes a change to its stretc
   expect differences(db) == [(-2000, 0)]
 }
 
+test "what was written on time isn't late for a count that's moved past it" {
+  var db = State {}
+  _ = put(edit db, 1, :count, 100)
+  original = put(edit db, 2, :count, 95)
+  _ = put(edit db, 3, :payout(:milk), 5)
+  strike(edit db, original, 5)
+  _ = db.lines.update(put(edit db, 4, :count, 95, written: 5), it => { it.corrects = original })
+  expect differences(db) == [(0, 0)]
+}
+
 test "an empty book holds nothing, and has no stretches" {
   expect read(State {}, hour(0)) == Period { held_before: 0, is_counted: false, rows: [] }
 }

@@ -1,5 +1,6 @@
 import test_tabs { BrowserTab, css }
 import server/scenarios { becomes_true }
+import ../share/kinds { Note }
 import ./book { open_book }
 import ./entries { dated, enter }
 import ./ledger { tuesday }
@@ -87,5 +88,20 @@ test "the four largest shortages are listed first, and the rest on request" {
       == ["£5.00 short", "£4.00 short", "£3.00 short", "£2.00 short"]
     tab.click("Show all 5")
     expect tab.count(css(".gaps li")) == 5 and unexplained(tab) == "£15.00 short"
+  })
+}
+
+test "correcting a count doesn't lose what late receipts have explained" {
+  play(() => {
+    beth = open_book()
+    _ = enter(beth, "02-23 08:00", :count, 100)
+    count = enter(beth, "02-23 17:00", :count, 87.10)
+    _ = enter(beth, "02-23 15:00", :payout(:milk), 8.40)
+    (when, note) = each(("02-23 17:00", "Closing up"), ("02-23 17:30", ""))
+    _ = beth.send(Server.entries.correct(count, dated(when, :count, 87.10, Note(note))))
+    tab = beth.open_tab("/")
+    expect tab.texts(css(".gaps .stamp")) == ["£4.50 short"]
+    expect tab.texts(css(".gaps .was")) == ["was £12.90 short"]
+    expect tab.is_visible("Late entries have explained £8.40.")
   })
 }
