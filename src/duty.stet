@@ -55,8 +55,8 @@ fn DutyTotal.add(edit self, difference: Cents, share: Cents) {
   @over += surplus(difference)
 }
 
-// Those who were named on a count that has been struck out are still included. Otherwise anyone
-// could pass a shortage to the next shift by striking out their own count.
+// Those who were named on a count that has left the stretch are still included. Otherwise anyone
+// could pass a shortage to the next shift by striking out their own count, or by moving it away.
 fn crew_of(db: State, user: User, stretch: Stretch) -> List<Text> {
   var ids = Set<Text>()
   for count_id in stretch.struck_counts + [stretch.count.id] {

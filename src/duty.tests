@@ -76,3 +76,54 @@ test "correcting who was on duty takes the wrong name off" {
     expect shares(beth) == [("Ann", 1_000)]
   })
 }
+
+// Ann's morning is £10.00 short, and Bo's afternoon is balanced.
+data Shifts { beth: TestClient, ann: TestClient, ann_id: Text, anns_count: Text }
+
+fn two_shifts() -> Shifts {
+  (beth, (ann, ann_id), (bo, bo_id)) = (open_book(), invited("Ann"), invited("Bo"))
+  _ = count(ann, "02-23 08:00", 100, [])
+  anns_count = count(ann, "02-23 13:00", 90, [ann_id])
+  _ = count(bo, "02-23 17:00", 90, [bo_id])
+  Shifts { beth, ann, ann_id, anns_count }
+}
+
+fn move_count(shifts: Shifts, id: Str, when: Str) -> Text {
+  entry = Entry { ..dated(when, :count, 90), on_duty: [shifts.ann_id] }
+  shifts.ann.send(Server.entries.correct(id, entry))
+}
+
+test "moving your count past another doesn't pass your shortage to the next shift" {
+  play(() => {
+    shifts = two_shifts()
+    _ = move_count(shifts, shifts.anns_count, each("02-23 18:00", "03-01 08:00"))
+    expect shares(shifts.beth) == [("Ann", 500), ("Bo", 500)]
+  })
+}
+
+test "nor does correcting it into another kind of line" {
+  play(() => {
+    shifts = two_shifts()
+    takings = dated("02-23 13:00", :takings, 0.02)
+    _ = shifts.ann.send(Server.entries.correct(shifts.anns_count, takings))
+    expect shares(shifts.beth) == [("Ann", 501), ("Bo", 501)]
+  })
+}
+
+test "a count that's moved between the same two others takes its names with it" {
+  play(() => {
+    shifts = two_shifts()
+    moved = move_count(shifts, shifts.anns_count, each("02-23 11:00", "02-23 14:00"))
+    _ = move_count(shifts, moved, "02-23 12:00")
+    expect shares(shifts.beth) == [("Ann", 1_000), ("Bo", 0)]
+  })
+}
+
+test "a slip in a late count's day puts nobody on duty then, once it's corrected" {
+  play(() => {
+    shifts = two_shifts()
+    slip = count(shifts.ann, "02-23 15:00", 90, [shifts.ann_id])
+    _ = move_count(shifts, slip, "03-01 08:00")
+    expect shifts.beth.send(Server.duty.report(february)).crews.values() == [["Ann"], ["Bo"]]
+  })
+}

@@ -8,7 +8,7 @@ import ./versions
 
 // The time from one count to the next. `difference` is negative for a shortage, and
 // `first_difference` is what that would be without the changes since `count` was made.
-// `struck_counts` has the ids of the counts in it that were struck out and not replaced.
+// `struck_counts` has the ids of the counts in it that were struck out, or corrected out of it.
 pub data Stretch {
   since: Moment,
   count: Line,
@@ -68,7 +68,7 @@ fn rule_off(db: State, lines: [Line]) -> List<Row> {
         count: line,
         difference: tally.difference,
         first_difference: tally.difference + flow_since(made_at(db, line), lines[start..i]),
-        struck_counts: lines[start..i].filter(is_withdrawn_count).map(it => copy it.id),
+        struck_counts: versions.counts_that_left(db, lines[start..=i]),
       })
 
       previous_count = i
@@ -82,10 +82,6 @@ fn rule_off(db: State, lines: [Line]) -> List<Row> {
 
 // Whatever is written after this is late for the count.
 fn made_at(db: State, count: Line) -> Moment { max(count.at, versions.first_written(db, count)) }
-
-fn is_withdrawn_count(line: Line) -> Bool {
-  line.kind is :count and line.struck?.is_replaced == false
-}
 
 // How much more these lines put in the drawer now than they did as the book stood `then`.
 fn flow_since(then: Moment, lines: [Line]) -> Cents {
