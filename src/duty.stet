@@ -9,7 +9,7 @@ import ./figures { shortage, surplus }
 import ./months
 import ./roles { Bookkeeper }
 import ./state { State }
-import ./stretches { Stretch }
+import ./stretches { Period, Stretch }
 
 // `short` and `over` have the whole of each stretch that this person worked. `share` has the
 // shortages divided evenly among those on duty, so the shares add up to the month's shortage.
@@ -33,9 +33,14 @@ const nobody = ""
 
 export query report(bookkeeper: Bookkeeper, now: Now, db: State, month: YearMonth) -> DutyReport {
   period = months.read(db, months.calendar_with(db, month, now), month)
+  report_on(db, User.of_staff(bookkeeper), period)
+}
+
+// This has only the names that `user` may see.
+pub fn report_on(db: State, user: User, period: Period) -> DutyReport {
   var totals = Map<Text, DutyTotal>(), crews = Map<Text, List<Text>>()
   for stretch in period.stretches() {
-    crew = crew_of(db, User.of_staff(bookkeeper), stretch)
+    crew = crew_of(db, user, stretch)
     crews[stretch.count.id] = crew.map(id => name_of(db, id))
     for i, share in even_shares(shortage(stretch.difference), crew.size) {
       edit total =

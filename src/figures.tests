@@ -1,0 +1,258 @@
+// Takes generated steps in the real book and in the one in model.tests, and compares all that the
+// summary, the ledger, the statements and the bookkeeper's report say after each.
+import time { YearMonth }
+import zone { LocalTime }
+import server/backend { Now, User }
+import server/saved_state { Tx }
+import ../share/money { Amount, Money }
+import ./book { date }
+import ./duty
+import ./entries { Entry, local }
+import ./ledger
+import ./model { first_of_march, Hour, Jotting, Model, ModelStretch, Worker }
+import ./months { february, march }
+import ./state { Book, State }
+import ./summary
+
+// A number picks one of the lines that stand, or else any line.
+type Step =
+  | count(Hour, u8, Set<Worker>)
+  | add(Hour, Kind, u8)
+  | move(u8, Hour)
+  | change_amount(u8, u8)
+  | change_kind(u8, Kind)
+  | change_crew(u8, Set<Worker>)
+  | strike_out(u8)
+  | wait
+  | close_february
+
+const wren = Book {
+  cafe: "The Wren",
+  currency: :pound,
+  zone: "Asia/Tokyo",
+  first_day: date("2027-02-28"),
+}
+
+fn on_clock(hour: Int) -> LocalTime {
+  local("03-01 00:00").plus(1h * (hour - first_of_march)) else panic("that's a time")
+}
+
+fn moment(hour: Int) -> Moment { Calendar(wren).moment(on_clock(hour)) }
+
+// `ids` has the real id of each of the model's lines. Ann writes them all, so she sees each crew.
+data Books { db: State, model: Model = Model {}, ids: List<Text> = [] }
+
+fn Books.new() -> Books {
+  var db = State { book: wren, open_from: Calendar(wren).start_of(wren.first_day) }
+  db.names.put("ann", "Ann")
+  db.names.put("bo", "Bo")
+  db.names.put("cy", "Cy")
+  Books { db }
+}
+
+fn ann() -> User { backend.fake_user("ann") }
+
+// A fake Tx makes its ids from the time, so each change gets its own.
+fn Books.now(self) -> Now { Now(moment(@model.hour) + 30m + 1ms * @model.history.size) }
+
+// ## Steps
+
+fn Books.take_step(edit self, step: Step) {
+  match step {
+    :count(at, cents, crew) => @add(Jotting { at, kind: :count, cents, crew: in_order(crew) })
+    :add(at, kind, cents) => @add(Jotting { at, kind, cents })
+    :move(pick, at) => @correct(pick, it => { it.at = at })
+    :change_amount(pick, cents) => @correct(pick, it => { it.cents = cents })
+    :change_kind(pick, kind) => @correct(pick, it => { it.kind = kind })
+    :change_crew(pick, crew) => @correct(pick, it => { it.crew = in_order(crew) })
+    :strike_out(pick) => if @picked(pick) is some(index) {
+      id = copy @ids[index]
+      is_saved = @change((db, tx) => entries.strike_out(edit db, edit tx, id, ""))
+      expect is_saved == @model.strike_out(index)
+    }
+    :wait => @model.hour = Hour.of(@model.hour + 1) else @model.hour
+    :close_february => {
+      @db.open_from = moment(first_of_march)
+      @model.open_from = first_of_march
+    }
+  }
+}
+
+fn in_order(crew: Set<Worker>) -> List<Worker> { Worker.all.filter(worker => crew.has(worker)) }
+
+fn Books.picked(self, pick: u8) -> Int? {
+  var choices = List<Int>()
+  for i, line in @model.lines {
+    if line.stands or pick >= 250 { choices.push(i) }
+  }
+
+  if choices.is_empty() { none } else { choices[Int(pick) % choices.size] }
+}
+
+fn entry_for(jotting: Jotting) -> Entry {
+  Entry {
+    kind: jotting.kind,
+    amount: Amount(Money.units(jotting.cents)),
+    when: on_clock(jotting.at),
+    on_duty: jotting.crew.map(worker => Text(worker.name)),
+  }
+}
+
+fn Books.add(edit self, jotting: Jotting) {
+  var id = ""
+  is_saved = @change((db, tx) => { id = entries.add(edit db, edit tx, entry_for(jotting)) })
+  expect is_saved == @model.add(jotting)
+  if is_saved { @ids.push(id) }
+}
+
+fn Books.correct(edit self, pick: u8, make_edit: fn(edit Jotting)) {
+  index = @picked(pick) else return
+  var jotting = copy @model.lines[index].jotting, id = copy @ids[index]
+  make_edit(edit jotting)
+  if jotting.kind is not :count { jotting.crew = [] }
+  is_saved = @change((db, tx) => {
+    id = entries.correct(ann(), edit db, edit tx, id, entry_for(jotting))
+  })
+
+  expect is_saved == @model.correct(index, jotting)
+  if is_saved { @ids.push(id) }
+}
+
+// Runs a mutation as the store would. If it's accepted, then the store's rules have to accept it
+// too.
+fn Books.change<E>(edit self, mutate: fn(edit State, edit Tx) fails E) -> Bool {
+  var after = copy @db, tx = saved_state.fake_tx("ann", @now())
+  mutate(edit after, edit tx) catch _ { return false }
+  saved_state.run_rules(@db, after, edit tx)
+  expect tx.broken_rule is none
+  @db = after
+  true
+}
+
+// ## What the screens are sent
+
+fn Books.stretches(self, start: Int, end: Int) -> List<ModelStretch> {
+  var found = List<ModelStretch>()
+  for hour in start..end {
+    if @model.stretch_until(Hour(hour)) is some(stretch) { found.push(stretch) }
+  }
+
+  found
+}
+
+type Verdict = (LocalTime, LocalTime, Int, Int)
+
+fn verdict_of(gap: Gap) -> Verdict { (gap.since, gap.until, gap.first_difference, gap.difference) }
+
+fn model_verdict(stretch: ModelStretch) -> Verdict {
+  (on_clock(stretch.since), on_clock(stretch.until), stretch.was, stretch.difference)
+}
+
+fn Books.compare_figures(self, figures: Figures, start: Int, end: Int) {
+  stretches = @stretches(start, end)
+  (short, over) =
+    (stretches.filter(it => it.difference < 0), stretches.filter(it => it.difference > 0))
+  expect figures.short == short.sum(it => -it.difference)
+  expect figures.over == over.sum(it => it.difference)
+  expect figures.gaps.map(verdict_of)
+    == (short + over).sorted_by(it => it.difference).map(model_verdict)
+
+  shrunk = stretches.filter(it => it.was < 0 and it.was < it.difference)
+  expect figures.explained == shrunk.sum(it => min(it.difference, 0) - it.was)
+
+  lines = @model.standing().filter(it => start <= it.at < end)
+  expect [figures.takings, figures.float_added, figures.banked]
+    == [Kind.takings, :float_added, :banked].map(kind => total_of(lines, kind))
+  expect figures.paid_out == lines.filter(it => it.kind is :payout(_)).sum(it => Int(it.cents))
+  for category in Category.all {
+    spent = figures.spending.filter(it => it.category == category)
+    expect spent.sum(it => it.cents) == total_of(lines, :payout(category))
+  }
+}
+
+fn total_of(lines: [Jotting], kind: Kind) -> Int {
+  lines.filter(it => it.kind == kind).sum(it => Int(it.cents))
+}
+
+fn Books.compare_summary(self) {
+  shown = summary.current(ann(), @db) else panic("the book is open")
+  expect shown.drawer.map(it => (it.held, it.counted, it.counted_at))
+    == @model.count_before(12).map(it => (@model.held_before(12), Int(it.cents), on_clock(it.at)))
+  @compare_figures(shown.figures, @model.open_from, 12)
+}
+
+fn Books.compare_ledger(self) {
+  week = ledger.week(ann(), @now(), @db, none) else panic("the book is open")
+  lines = week.days.reversed().flat_map(day => copy day.lines)
+  expect lines.filter_map(it => it.gap.map(verdict_of)) == @stretches(0, 12).map(model_verdict)
+
+  // Every line that was ever written is there, once, as it was written.
+  expect lines.size == @ids.size
+  for i, written in @model.lines {
+    line = lines.first_where(it => it.id == @ids[i]) else panic("a line is missing")
+    expect (line.at, line.kind, line.amount.units, line.struck is none)
+      == (
+        on_clock(written.jotting.at),
+        written.jotting.kind,
+        Int(written.jotting.cents),
+        written.stands,
+      )
+  }
+}
+
+fn Books.compare_month(self, month: YearMonth, start: Int, end: Int) {
+  shown = months.statement(ann(), @now(), @db, month)
+  Figures { takings, float_added, paid_out, banked, short, over, .. } = shown.figures
+  @compare_figures(shown.figures, start, end)
+  expect shown.brought_forward == @model.held_before(start)
+  expect shown.carried_forward == @model.held_before(end)
+  expect shown.carried_forward - shown.brought_forward
+    == (shown.opening_float else 0) + takings + float_added - paid_out - banked - short + over
+
+  totals = duty.report_on(@db, ann(), months.read(@db, Calendar(wren), month)).totals
+  expect totals.sum(it => it.share) == short
+  expect totals.map(it => it.share) == totals.map(it => it.share).sorted().reversed()
+  stretches = @stretches(start, end)
+  compare_total(totals, "", stretches.filter(it => it.crew.is_empty()))
+  for worker in Worker.all {
+    compare_total(totals, worker.name, stretches.filter(it => it.crew.has(worker)))
+  }
+}
+
+fn compare_total(totals: [duty.DutyTotal], id: Str, worked: [ModelStretch]) {
+  total = totals.first_where(it => it.id == id)
+  expect (total is none) == worked.is_empty()
+  shown = total else return
+  short = worked.filter(it => it.difference < 0)
+  expect (shown.stretches, shown.short_stretches) == (worked.size, short.size)
+  expect shown.short == short.sum(it => -it.difference)
+  expect shown.over == worked.sum(it => max(0, it.difference))
+
+  // An odd cent may go to any of the crew.
+  expect short.sum(it => -it.difference / max(1, it.crew.size))
+    <= shown.share
+    <= short.sum(it => (-it.difference).ceil_div(max(1, it.crew.size)))
+}
+
+// ## The test
+
+// Generated lists are often short, so the book begins with three shifts and some lines in them.
+const first_steps: List<Step> = [
+  :count(1, 100, Set()), :add(2, :takings, 50), :count(4, 130, Set.of([Worker.ann])),
+  :count(6, 120, Set.of([Worker.bo])), :add(7, :banked, 20), :count(8, 90, Set.of([Worker.cy])),
+  :add(3, :payout(:milk), 8),
+]
+
+test "every figure agrees with a plain book, whatever is added, corrected, moved or struck out" (
+  steps: List<Step>,
+  begins_blank: Bool,
+) {
+  var books = Books()
+  for step in if begins_blank { steps } else { first_steps + steps } {
+    books.take_step(step)
+    books.compare_summary()
+    books.compare_ledger()
+    books.compare_month(february, 0, first_of_march)
+    books.compare_month(march, first_of_march, 12)
+  }
+}

@@ -1,0 +1,139 @@
+// A plain cash book, written from NOTES.md, for the real one to be compared with. It goes by the
+// lines' hours, never sorts them, and calls none of the program's arithmetic.
+import ../share/kinds { Kind }
+
+// There are few hours, so that lines often share one. March begins at `first_of_march`.
+pub type Hour = Int where 0 <= it <= 11
+pub const first_of_march = 5
+
+pub type Worker = ann | bo | cy
+
+pub data Jotting { at: Hour, kind: Kind, cents: u8, crew: List<Worker> = [] }
+
+// `first_page` is how long the history was when this count's first version was written.
+pub data Written {
+  jotting: Jotting,
+  first_page: Int?,
+  stands: Bool = true,
+  replaced_by: Int? = none,
+}
+
+// What stood in the book after a change, and the hour in which that was made.
+pub data Page { hour: Hour, standing: List<Jotting> }
+
+pub data Model {
+  lines: List<Written> = [],
+  history: List<Page> = [],
+  hour: Hour = 9,
+  open_from: Hour = 0,
+}
+
+pub data ModelStretch { since: Hour, until: Hour, was: Int, difference: Int, crew: List<Worker> }
+
+// ## Changes, which return false if they're refused
+
+pub fn Model.add(edit self, jotting: Jotting) -> Bool {
+  if not @accepts(jotting, replacing: none) { return false }
+  @write(jotting, none)
+  true
+}
+
+pub fn Model.correct(edit self, index: Int, jotting: Jotting) -> Bool {
+  if not @may_change(index) or jotting == @lines[index].jotting { return false }
+  if not @accepts(jotting, replacing: index) { return false }
+  @lines[index].stands = false
+  @lines[index].replaced_by = @lines.size
+  @write(jotting, @lines[index].first_page)
+  true
+}
+
+pub fn Model.strike_out(edit self, index: Int) -> Bool {
+  if not @may_change(index) { return false }
+  @lines[index].stands = false
+  @turn_page()
+  true
+}
+
+fn Model.may_change(self, index: Int) -> Bool {
+  @lines[index].stands and @lines[index].jotting.at >= @open_from
+}
+
+fn Model.accepts(self, jotting: Jotting, replacing: Int?) -> Bool {
+  if not (@open_from <= jotting.at <= @hour) { return false }
+  if jotting.kind is not :count { return jotting.cents > 0 }
+  for i, line in @lines {
+    is_count_then = line.jotting.kind is :count and line.jotting.at == jotting.at
+    if is_count_then and line.stands and i != replacing { return false }
+  }
+
+  true
+}
+
+fn Model.write(edit self, jotting: Jotting, inherited_page: Int?) {
+  var first_page = inherited_page
+  if jotting.kind is :count and first_page is none { first_page = @history.size }
+  @lines.push(Written { jotting, first_page })
+  @turn_page()
+}
+
+fn Model.turn_page(edit self) { @history.push(Page { hour: @hour, standing: @standing() }) }
+
+// ## Figures
+
+pub fn Model.standing(self) -> List<Jotting> {
+  @lines.filter(it => it.stands).map(it => copy it.jotting)
+}
+
+fn moved(jottings: [Jotting], after: Int, through: Int) -> Int {
+  jottings.filter(it => after < it.at <= through).sum(it => match it.kind {
+    :takings | :float_added => Int(it.cents)
+    :payout(_) | :banked => -Int(it.cents)
+    :count => 0
+  })
+}
+
+pub fn Model.count_before(self, hour: Int) -> Jotting? {
+  @standing().filter(it => it.kind is :count and it.at < hour).max_by(it => it.at)
+}
+
+// What should be in the drawer as an hour begins.
+pub fn Model.held_before(self, hour: Int) -> Int {
+  count = @count_before(hour)
+  Int(count?.cents else 0) + moved(@standing(), count?.at else -1, hour - 1)
+}
+
+// Returns the stretch that ends at an hour, if there is one.
+pub fn Model.stretch_until(self, until: Hour) -> ModelStretch? {
+  end = try @lines.first_where(it => it.stands and it.jotting.kind is :count and it.jotting.at == until)
+  start = try @count_before(until)
+  found = Int(end.jotting.cents) - start.cents
+
+  // A count is made once it has been written and its hour has come.
+  page = max(page_of(end), @history.find_last_where(it => it.hour < until) else 0)
+  ModelStretch {
+    since: start.at,
+    until,
+    was: found - moved(@history[page].standing, start.at, until),
+    difference: found - moved(@standing(), start.at, until),
+    crew: Worker.all.filter(worker => {
+      @lines.any(line => line.jotting.crew.has(worker) and @names_crew(line, start.at, end))
+    }),
+  }
+}
+
+fn page_of(count: Written) -> Int { count.first_page else panic("it's a count") }
+
+// Whether those who are named on a count were on duty for the stretch that `end` ends.
+fn Model.names_crew(self, count: Written, since: Hour, end: Written) -> Bool {
+  if not (since < count.jotting.at <= end.jotting.at) { return false }
+  var next = count.replaced_by
+  if next is none { return true }
+  while next is some(index) {
+    later = @lines[index]
+    is_here = since < later.jotting.at <= end.jotting.at or (later.stands and later.jotting.at == since)
+    if later.jotting.kind is :count and is_here { return false }
+    next = later.replaced_by
+  }
+
+  page_of(count) < page_of(end)
+}
