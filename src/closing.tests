@@ -1,12 +1,15 @@
 import test_tabs { css }
 import server/scenarios { TestClient, becomes_true, kill, start }
-import ./book { open_book }
-import ./entries { dated, enter }
-import ./ledger { tuesday }
+import ./account { signed_in }
+import ./book { date, open_book }
+import ./duty { DutyReport }
+import ./entries { Entry, dated, enter, local }
+import ./ledger { Day, tuesday }
 import ./main { play }
-import ./months { february, march, sums }
+import ./months { Statement, february, march, sums }
 import ./summary { held, unexplained }
 import ./people
+import ./spreadsheet
 
 with scenarios
 
@@ -39,6 +42,16 @@ test "the bookkeeper closes a month, and staff see it settled" with test_tabs {
   })
 }
 
+// All that the bookkeeper is shown of February.
+fn february_for(beth: TestClient) -> (Statement, DutyReport, Text, List<Day>) {
+  (
+    beth.send(Server.months.statement(february)),
+    beth.send(Server.duty.report(february)),
+    beth.send(Server.spreadsheet.of_month(february)),
+    beth.send(Server.ledger.week(date("2027-02-28")))?.days else [],
+  )
+}
+
 test "nobody can add to a closed month or alter it, even after a restart" {
   play(() => {
     cafe = tuesday()
@@ -46,7 +59,7 @@ test "nobody can add to a closed month or alter it, even after a restart" {
     (old_line, new_line) =
       (enter(who, "02-28 23:59", :takings, 5), enter(who, "03-01 00:00", :takings, 5))
     close_month(cafe.beth, february)
-    settled = who.send(Server.months.statement(february))
+    settled = (who.send(Server.months.statement(february)), february_for(cafe.beth))
     kill()
     start([])
 
@@ -60,7 +73,38 @@ test "nobody can add to a closed month or alter it, even after a restart" {
     }
 
     _ = enter(who, "03-01 00:00", :count, 1)
-    expect who.send(Server.months.statement(february)) == settled
+    expect (who.send(Server.months.statement(february)), february_for(cafe.beth)) == settled
+  })
+}
+
+test "a closed month's statement, shortages, spreadsheet and pages outlast the next month" {
+  play(() => {
+    (cafe, (cy, cy_id)) = (tuesday(), people.invited("Cy"))
+    count = Entry { ..dated("02-28 17:00", :count, 120), on_duty: [cy_id] }
+    moved = cy.send(Server.entries.add(count))
+    _ = enter(cafe.ann, "02-28 12:00", :payout(:milk), 4)
+    _ = enter(cafe.bo, "02-28 22:00", :count, 118)
+    in_march = cy.send(Server.entries.correct(moved, Entry { ..count, when: local("03-01 00:00") }))
+    close_month(cafe.beth, february)
+    settled = february_for(cafe.beth)
+    expect settled.1.totals.map(it => (copy it.name, it.share))
+      == [("Nobody named", 1_200), ("Cy", 700)]
+
+    // The count that left February is corrected again and struck out, and Cy leaves.
+    again = cy.send(Server.entries.correct(in_march, dated("03-01 08:00", :count, 50)))
+    expect february_for(cafe.beth) == settled
+    cy.send(Server.entries.strike_out(again, ""))
+    expect cafe.beth.send(Server.people.invite("Dee", "cy@example.com", :staff)) fails e
+      and e.code == "taken"
+    cafe.beth.send(Server.people.set_disabled(cy_id, true))
+    _ = enter(cafe.ann, "03-01 00:00", :payout(:milk), 3)
+    _ = enter(cafe.ann, "03-01 09:00", :count, 70)
+    expect february_for(cafe.beth) == settled
+
+    scenarios.wait(24h * 31)
+    beth = signed_in("beth")
+    close_month(beth, march)
+    expect february_for(beth) == settled
   })
 }
 

@@ -11,6 +11,7 @@ import ./entries { Entry, local }
 import ./ledger
 import ./model { first_of_march, Hour, Jotting, Model, ModelStretch, Worker }
 import ./months { february, march }
+import ./spreadsheet
 import ./state { Book, State }
 import ./summary
 
@@ -234,7 +235,7 @@ fn compare_total(totals: [duty.DutyTotal], id: Str, worked: [ModelStretch]) {
     <= short.sum(it => (-it.difference).ceil_div(max(1, it.crew.size)))
 }
 
-// ## The test
+// ## The tests
 
 // Generated lists are often short, so the book begins with three shifts and some lines in them.
 const first_steps: List<Step> = [
@@ -254,5 +255,29 @@ test "every figure agrees with a plain book, whatever is added, corrected, moved
     books.compare_ledger()
     books.compare_month(february, 0, first_of_march)
     books.compare_month(march, first_of_march, 12)
+  }
+}
+
+// All that anyone is shown of February, whose only day in this book is its last.
+fn Books.all_of_february(self) -> (months.Statement, duty.DutyReport, Text, List<ledger.Day>) {
+  (
+    months.statement(ann(), @now(), @db, february),
+    duty.report_on(@db, ann(), months.read(@db, Calendar(wren), february)),
+    spreadsheet.of_month(ann(), @now(), @db, february),
+    ledger.week(ann(), @now(), @db, wren.first_day)?.days else [],
+  )
+}
+
+test "nothing that's done later changes what a closed month shows" (
+  earlier: List<Step>,
+  later: List<Step>,
+) {
+  var books = Books()
+  for step in first_steps + earlier { books.take_step(step) }
+  books.take_step(:close_february)
+  settled = books.all_of_february()
+  for step in later {
+    books.take_step(step)
+    expect books.all_of_february() == settled
   }
 }
