@@ -108,6 +108,25 @@ test "a closed month's statement, shortages, spreadsheet and pages outlast the n
   })
 }
 
+test "inviting someone again doesn't change whom a closed month's shortage is put down to" {
+  play(() => {
+    beth = open_book()
+    beth.send(Server.people.invite("Cy", "cy@example.com", :staff))
+    on_duty =
+      beth.send(Server.people.colleagues()).filter(it => it.name == "Cy").map(it => copy it.id)
+    _ = enter(beth, "02-23 08:00", :count, 100)
+    _ = beth.send(Server.entries.add(Entry { ..dated("02-23 17:00", :count, 90), on_duty }))
+    close_month(beth, february)
+    settled = february_for(beth)
+    expect beth.send(Server.people.invite("Ann", "cy@example.com", :staff)) fails e
+      and e.message.starts_with("They were invited as Cy.")
+    beth.send(Server.people.invite("Cy", "cy@example.com", :staff))
+    beth.send(Server.people.withdraw(on_duty[0]))
+    beth.send(Server.people.invite("Ann", "cy@example.com", :staff))
+    expect february_for(beth) == settled
+  })
+}
+
 test "only the bookkeeper closes months, in order, once each, and after they end" {
   play(() => {
     beth = open_book(first_day: "2027-01-20")

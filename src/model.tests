@@ -104,7 +104,9 @@ pub fn Model.held_before(self, hour: Int) -> Int {
 
 // Returns the stretch that ends at an hour, if there is one.
 pub fn Model.stretch_until(self, until: Hour) -> ModelStretch? {
-  end = try @lines.first_where(it => it.stands and it.jotting.kind is :count and it.jotting.at == until)
+  end = try @lines.first_where(
+    it => it.stands and it.jotting.kind is :count and it.jotting.at == until
+  )
   start = try @count_before(until)
   found = Int(end.jotting.cents) - start.cents
 
@@ -130,7 +132,8 @@ fn Model.names_crew(self, count: Written, since: Hour, end: Written) -> Bool {
   if next is none { return true }
   while next is some(index) {
     later = @lines[index]
-    is_here = since < later.jotting.at <= end.jotting.at or (later.stands and later.jotting.at == since)
+    is_here =
+      since < later.jotting.at <= end.jotting.at or (later.stands and later.jotting.at == since)
     if later.jotting.kind is :count and is_here { return false }
     next = later.replaced_by
   }

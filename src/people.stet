@@ -3,6 +3,7 @@
 //
 // Nothing here sets a password or an address, since whoever can do that can write in anyone's name.
 // People choose their own passwords, by a link that's mailed to them.
+import calls
 import server/backend { After, Tx, User }
 import server/members
 import server/password_reset
@@ -72,7 +73,15 @@ Invitation is backend.Change {
   fn save(self, bookkeeper: Bookkeeper, edit db: State, edit tx: Tx) {
     member = password_reset.invite(edit tx, @email, members.as_staff(bookkeeper), database)
     members.set_role(edit tx, member.id, @role.rank(), members.as_staff(bookkeeper), database)
-    db.names.put(member.id, @name)
+
+    // A count may already say that they were on duty, even in a month that's closed.
+    invited_as = db.names.get(member.id) else return db.names.insert(member.id, @name)
+    if invited_as != @name {
+      fail calls.invalid(
+        "They were invited as {invited_as}. Use that name, or delete that invitation first.",
+        field: "name",
+      )
+    }
   }
 }
 

@@ -91,6 +91,11 @@ pub State is saved_state.Stored {
     kept_opened_once = tx.keeps_rule("only the bookkeeper opens the book, once", opened_once)
     proved require kept_opened_once
 
+    // Lines, crews and closings have only ids, so a new name would rewrite them all.
+    names_stay = before.book is none or names.all_old_rows(before.names, _ => false)
+    kept_names_stay = tx.keeps_rule("a name never changes once the book is open", names_stay)
+    proved require kept_names_stay
+
     line_rules(before, after, edit tx)
     crew_rules(before, after, edit tx)
     date_rules(before, after, edit tx)

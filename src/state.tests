@@ -48,6 +48,14 @@ test "only the bookkeeper names other people" {
   expect not is_allowed("bo", db => db.names.put("ann", "Ann"))
 }
 
+test "a name never changes once the book is open" {
+  var named = open_state()
+  named.names.put("ann", "Ann")
+  expect not is_allowed(each("ann", "beth"), named, db => db.names.put("ann", "Bo"))
+  expect not is_allowed("beth", named, db => db.names.remove("ann"))
+  expect is_allowed("beth", State { names: named.names }, db => db.names.put("ann", "Bo"))
+}
+
 test "only the bookkeeper opens the book, once" {
   expect is_allowed("beth", State {}, db => open(edit db, a_book()))
   expect not is_allowed("ann", State {}, db => open(edit db, a_book()))
