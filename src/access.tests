@@ -1,3 +1,4 @@
+import json
 import server/access_test { Customer }
 import server/scenarios { TestClient, anonymous }
 import server/two_worlds
@@ -9,6 +10,7 @@ import ./main { play }
 import ./months { february }
 import ./people { invited }
 import ./sample
+import ./ledger
 
 with scenarios
 
@@ -53,6 +55,64 @@ test "staff can't tell who was named as on duty at someone else's count" {
     )
     try_other_writes(bo)
   })
+}
+
+// Bo's count ends the stretch, so once Ann's has left it, the report joins her names with his.
+test "nor can they once that count has been corrected, moved or struck out" {
+  set_time_limit(5m)
+  correction = each(
+    none,
+    some(dated("02-23 13:00", :count, 95)),
+    some(dated("02-23 18:00", :count, 90)),
+    some(dated("02-23 13:00", :takings, 90)),
+  )
+
+  two_worlds.run(with_open_book, worlds => {
+    ((ann, ann_id), (bo, bo_id)) = (invited("Ann"), invited("Bo"))
+    _ = enter(ann, "02-23 08:00", :count, 100)
+    count = dated("02-23 13:00", :count, 90)
+    added = worlds.secretly_either(
+      owner: ann,
+      outsiders: [copy bo, anonymous()],
+      () => ann.post_call(Server.entries.add(Entry { ..count, on_duty: [ann_id] })),
+      () => ann.post_call(Server.entries.add(Entry { ..count, on_duty: [bo_id] })),
+    )
+    _ = bo.send(Server.entries.add(Entry { ..dated("02-23 17:00", :count, 85), on_duty: [bo_id] }))
+    _ = ann.send(Server.ledger.week(none))  // Even Ann isn't shown the names after this.
+    id = json.decode<Text>(added.body)
+    if correction is some(entry) {
+      _ = ann.send(Server.entries.correct(id, entry))
+    } else {
+      ann.send(Server.entries.strike_out(id, ""))
+    }
+
+    guess_crew(bo, id, count, ann_id)
+    try_other_writes(bo)
+  })
+}
+
+test "nor can they tell who was named in its correction" {
+  set_time_limit(5m)
+  two_worlds.run(with_open_book, worlds => {
+    ((ann, ann_id), (bo, bo_id)) = (invited("Ann"), invited("Bo"))
+    _ = enter(ann, "02-23 08:00", :count, 100)
+    count = dated("02-23 13:00", :count, 90)
+    id = ann.send(Server.entries.add(count))
+    corrected = worlds.secretly_either(
+      owner: ann,
+      outsiders: [copy bo, anonymous()],
+      () => ann.post_call(Server.entries.correct(id, Entry { ..count, on_duty: [ann_id] })),
+      () => ann.post_call(Server.entries.correct(id, Entry { ..count, on_duty: [ann_id, bo_id] })),
+    )
+    guess_crew(bo, json.decode<Text>(corrected.body), count, ann_id)
+    try_other_writes(bo)
+  })
+}
+
+// A correction that changes nothing has a refusal of its own, which mustn't confirm a guess.
+fn guess_crew(outsider: TestClient, id: Text, count: Entry, guess: Text) {
+  expect outsider.send(Server.entries.correct(id, Entry { ..count, on_duty: [guess] })) fails e
+    and e.message == "You can only correct your own lines."
 }
 
 // two_worlds can't make up these calls by itself.
