@@ -27,13 +27,13 @@ pub fn tally(lines: [Line]) -> List<Tally> {
 }
 
 // A count is believed, whatever came before it. Any other line moves the sum on.
-spec fn should_hold(lines: [Line]) -> Int {
+pub spec fn should_hold(lines: [Line]) -> Int {
   last = lines.last() else return 0
   if last.is_standing_count() { return last.amount.units }
   should_hold(lines[..lines.size - 1]) + last.flow()
 }
 
-spec fn difference_at(earlier: [Line], line: Line) -> Int {
+pub spec fn difference_at(earlier: [Line], line: Line) -> Int {
   if line.is_standing_count() { line.amount.units - should_hold(earlier) } else { 0 }
 }
 

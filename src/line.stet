@@ -34,6 +34,13 @@ pub fn Line.place(self) -> (Moment, Int) {
   (@at, if @kind is :count { 1 } else { 0 })
 }
 
+// The sums and their claims both rest on that order, so this says what it is.
+pub proof fn places_go_by_date(line: Line, other: Line) {
+  claim (line.place() < other.place())
+    == (line.at < other.at
+      or (line.at == other.at and line.kind is not :count and other.kind is :count))
+}
+
 pub fn Line.flow(self) -> Cents {
   // The sums and their claims both rest on this, so it has claims of its own.
   claim if @struck is not none or @kind is :count { result == 0 }

@@ -1,8 +1,13 @@
 // Reads part of the book, and rules it off into the stretches between its counts.
+part proofs/stretches
+
 import ../share/kinds
 import ../share/money { Cents }
 import ./drawer
 import ./line { Line }
+import ./reckoning {
+  comes_before, has_no_repeats, is_dated, is_from, is_in_order, latest_count, place_of, saved,
+}
 import ./state { State }
 import ./versions
 
@@ -25,21 +30,119 @@ pub data Row { line: Line, held: Cents, difference: Cents, stretch: Stretch? }
 // whether there had been a count by then, since until there is, nobody knows what the drawer holds.
 pub data Period { held_before: Cents, is_counted: Bool, rows: List<Row> }
 
+// A period has each of the lines that are dated in it, once, and its figures are what the whole
+// book gives.
+pub spec fn Period.is_true_to(self, all: [Line], start: Moment, end: Moment?) -> Bool {
+  lines = @rows.map(row => row.line)
+  @held_before == reckoning.held(all, (start, 0))
+    and @held_after() == reckoning.held(all, place_of(end))
+    and @is_counted == (latest_count(all, (start, 0)) is not none)
+    and has_no_repeats(lines)
+    and is_in_order(lines)
+    and (every line in all {
+      if is_dated(line, start, end) { lines.has(line) }
+    })
+    and every row in @rows {
+      all.has(row.line) and is_dated(row.line, start, end) and row.is_true_to(all)
+    }
+}
+
+pub spec fn Row.is_true_to(self, all: [Line]) -> Bool {
+  if not @line.is_standing_count() { return @difference == 0 and @stretch is none }
+  previous = latest_count(all, @line.place())
+  @difference == reckoning.difference(all, @line)
+    and (@stretch is none) == (previous is none)
+    and if @stretch is some(stretch) {
+      stretch.count == @line and stretch.difference == @difference and stretch.since == previous?.at
+    }
+}
+
 // Reads what's dated from `start` up to `end`, or to the end of the book.
 pub fn read(db: State, start: Moment, end: Moment? = none) -> Period {
+  claim if db.is_valid() and start <= (end else start) { result.is_true_to(saved(db), start, end) }
+
   anchor = last_count(db, before: start)
-  var walk = db.lines.all_by(it => it.order).before(end.map(at => (at, 0)))
-  if anchor is some(count) { walk = walk.from(count.place()) }
-  rows = rule_off(db, walk.values())
-  Period {
-    held_before: rows.last_where(row => row.line.at < start)?.held else 0,
+  lines = lines_from(db, anchor, end)
+  rows = rule_off(db, lines)
+  first = lines.find_where(line => line.at >= start) else lines.size
+  period = Period {
+    held_before: if first > 0 { rows[first - 1].held } else { 0 },
     is_counted: anchor is not none,
-    rows: rows.filter(row => row.line.at >= start),
+    rows: rows[first..],
   }
+
+  proof if db.is_valid() and start <= (end else start) {
+    reckoning.saved_lines_are_a_book(db)
+    period_is_true(period, rows, lines, saved(db), anchor, first, start, end)
+  }
+
+  period
 }
 
 pub fn last_count(db: State, before: Moment? = none) -> Line? {
-  db.lines.all_by(it => it.counts).before(before).reversed().limit(1).values().first()
+  claim if db.is_valid() { result == latest_count(saved(db), place_of(before)) }
+
+  found = db.lines.all_by(it => it.counts).before(before).reversed().limit(1).values().first()
+  prove if found is some(count) {
+    count.is_standing_count() and comes_before(count, place_of(before))
+  }
+
+  prove if found is some(count) {
+    any id: Text { db.lines.row(id) == count }
+  }
+
+  prove every id: Text {
+    if db.lines.row(id) is some(line)
+        and line.is_standing_count()
+        and comes_before(line, place_of(before)) {
+      found is some(count) and line.at <= count.at
+    }
+  }
+
+  proof if db.is_valid() { reckoning.saved_lines_are_a_book(db) }
+  found
+}
+
+// Returns the lines from a count, or from the start of the book, up to `end`.
+fn lines_from(db: State, anchor: Line?, end: Moment?) -> List<Line> {
+  claim is_in_order(result) and has_no_repeats(result)
+  claim every line in result { is_from(line, anchor) and comes_before(line, place_of(end)) }
+  claim every line in result {
+    any id: Text { db.lines.row(id) == line }
+  }
+
+  claim every id: Text {
+    if db.lines.row(id) is some(line)
+        and is_from(line, anchor)
+        and comes_before(line, place_of(end)) {
+      result.has(line)
+    }
+  }
+
+  var walk = db.lines.all_by(it => it.order)
+  if anchor is some(count) { walk = walk.from(count.place()) }
+  lines = walk.before(end.map(at => (at, 0))).values()
+  prove every line in lines { is_from(line, anchor) }
+  prove every line in lines { comes_before(line, place_of(end)) }
+  check_no_repeats(lines)
+  lines
+}
+
+// Each line has one key in the index, but a proof can't tell from that that a walk gives it once.
+fn check_no_repeats(lines: [Line]) {
+  claim has_no_repeats(lines)
+
+  for i in 1..lines.size {
+    invariant every j in 0..i {
+      every k in 0..j { is_ahead(lines[k], lines[j]) }
+    }
+
+    if not is_ahead(lines[i - 1], lines[i]) { panic("the index gives each line once, in order") }
+  }
+}
+
+fn is_ahead(line: Line, next: Line) -> Bool {
+  line.place() < next.place() or (line.place() == next.place() and line.id < next.id)
 }
 
 // Finds the stretch that a line would be in if it were dated `at`, once a count has ended that.
@@ -58,8 +161,14 @@ pub fn Period.opening_float(self) -> Cents? {
 }
 
 fn rule_off(db: State, lines: [Line]) -> List<Row> {
+  claim result.size == lines.size
+  claim every i, row in result { row.is_ruled_from(lines, i) }
+
   var rows = List<Row>(), previous_count: Int? = none
   for i, tally in drawer.tally(lines) {
+    invariant rows.size == i and every j, row in rows { row.is_ruled_from(lines, j) }
+    invariant previous_count == lines[..i].find_last_where(it => it.is_standing_count())
+
     line = lines[i]
     var stretch: Stretch? = none
     if line.is_standing_count() {

@@ -1,0 +1,165 @@
+// What the figures mean, for claims to be about. Nothing here is built. It goes by the lines' dates
+// alone, so it takes them in any order, and knows nothing of indexes or of where a screen begins.
+import ./drawer { should_hold }
+import ./line { Line }
+import ./state { State }
+
+// A point in the book, as Line.place gives. Where it's optional, none is the end of the book.
+pub type Place = (Moment, Int)
+
+pub spec fn saved(db: State) -> [Line] { db.lines.entries().map(row => row.1) }
+
+pub spec fn comes_before(line: Line, place: Place?) -> Bool {
+  if place is some(limit) { line.place() < limit } else { true }
+}
+
+pub spec fn place_of(end: Moment?) -> Place? {
+  if end is some(at) { (at, 0) } else { none }
+}
+
+pub spec fn is_dated(line: Line, start: Moment, end: Moment?) -> Bool {
+  start <= line.at and comes_before(line, place_of(end))
+}
+
+pub spec fn latest_count(lines: [Line], place: Place?) -> Line? {
+  claim if result is some(count) {
+    lines.has(count) and count.is_standing_count() and comes_before(count, place)
+  }
+
+  claim every line in lines {
+    if line.is_standing_count() and comes_before(line, place) {
+      result is some(count) and line.at <= count.at
+    }
+  }
+
+  last = try lines.last()
+  other = latest_count(lines[..lines.size - 1], place)
+  if not (last.is_standing_count() and comes_before(last, place)) { return other }
+  if other is some(count) and count.at > last.at { other } else { last }
+}
+
+// What should be in the drawer: the latest count, plus what has come in and gone out since.
+pub spec fn held(lines: [Line], place: Place?) -> Int {
+  count = latest_count(lines, place)
+  counted(count) + lines.sum(line => flow_between(line, count, place))
+}
+
+pub spec fn counted(count: Line?) -> Int {
+  if count is some(line) { line.amount.units } else { 0 }
+}
+
+pub spec fn flow_between(line: Line, count: Line?, place: Place?) -> Int {
+  is_since = if count is some(since) { line.at > since.at } else { true }
+  if is_since and comes_before(line, place) { line.flow() } else { 0 }
+}
+
+// What a count found beyond what should have been there.
+pub spec fn difference(lines: [Line], count: Line) -> Int {
+  count.amount.units - held(lines, count.place())
+}
+
+// ## Lemmas
+
+pub spec fn has_no_repeats(lines: [Line]) -> Bool {
+  every j in 0..lines.size {
+    every i in 0..j { lines[i] != lines[j] }
+  }
+}
+
+pub spec fn is_in_order(lines: [Line]) -> Bool {
+  every j in 0..lines.size {
+    every i in 0..j { lines[i].place() <= lines[j].place() }
+  }
+}
+
+// What State.is_valid says, of a list.
+pub spec fn is_book(lines: [Line]) -> Bool {
+  has_no_repeats(lines) and every a in lines {
+    every b in lines {
+      if a.is_standing_count() and b.is_standing_count() and a.at == b.at { a == b }
+    }
+  }
+}
+
+pub proof fn saved_lines_are_a_book(db: State) {
+  require db.is_valid()
+  claim is_book(saved(db))
+  claim every line in saved(db) { db.lines.row(line.id) == line }
+  claim every id: Text {
+    if db.lines.row(id) is some(line) { saved(db).has(line) }
+  }
+}
+
+// Two lists have the same sum if they have the same lines, apart from those that add nothing.
+pub proof fn same_sum(a: [Line], b: [Line], f: fn(Line) -> Int) {
+  require has_no_repeats(a), has_no_repeats(b)
+  require every line in a { f(line) == 0 or b.has(line) }
+  require every line in b { f(line) == 0 or a.has(line) }
+  claim a.sum(f) == b.sum(f)
+
+  if a.last() is some(last) {
+    rest = a[..a.size - 1]
+    if b.find(last) is some(at) {
+      sum_without(b, at, f)
+      same_sum(rest, b.without(at), f)
+    } else {
+      same_sum(rest, b, f)
+    }
+  }
+}
+
+// The running sum of some lines in order is what all the lines give, if it begins at a count or at
+// the start of the book, and leaves none out.
+pub proof fn running_sum_is_held(run: [Line], all: [Line], anchor: Line?, place: Place?) {
+  require is_book(all), has_no_repeats(run), is_in_order(run)
+  require if anchor is some(count) { count.is_standing_count() and run.has(count) }
+  require every line in run {
+    all.has(line) and (comes_before(line, place) or not line.stands())
+  }
+
+  require every line in all {
+    if line.stands() and comes_before(line, place) and is_from(line, anchor) { run.has(line) }
+  }
+
+  claim should_hold(run) == held(all, place)
+
+  count = latest_count(all, place)
+  prove if count is some(it) { run.has(it) }
+  prove if count is some(it) {
+    every line in run {
+      if line.is_standing_count() { line.at <= it.at }
+    }
+  }
+
+  prove if count is none {
+    every line in run { not line.is_standing_count() }
+  }
+
+  sums_from_last_count(run, count, place)
+  same_sum(run, all, line => flow_between(line, count, place))
+}
+
+pub spec fn is_from(line: Line, anchor: Line?) -> Bool {
+  if anchor is some(count) { count.place() <= line.place() } else { true }
+}
+
+proof fn sums_from_last_count(run: [Line], count: Line?, place: Place?) {
+  require is_in_order(run)
+  require if count is some(it) { it.is_standing_count() and run.has(it) }
+  require every line in run { comes_before(line, place) or not line.stands() }
+  require every line in run {
+    if line.is_standing_count() { count is some(it) and (line.at < it.at or line == it) }
+  }
+
+  claim should_hold(run) == counted(count) + run.sum(line => flow_between(line, count, place))
+
+  if run.last() is some(last) {
+    if last.is_standing_count() {
+      prove count == last
+      prove every line in run { flow_between(line, count, place) == 0 }
+    } else {
+      prove flow_between(last, count, place) == last.flow()
+      sums_from_last_count(run[..run.size - 1], count, place)
+    }
+  }
+}
