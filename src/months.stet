@@ -10,6 +10,7 @@ import ./account
 import ./calendar { Calendar }
 import ./closing { Sheet }
 import ./figures { Figures }
+import ./reckoning { saved }
 import ./state { State }
 import ./stretches { Period }
 
@@ -41,6 +42,13 @@ pub data Statement {
   carried_forward: Cents,
 }
 
+// No money goes missing from the sums.
+spec fn Statement.balances(self) -> Bool {
+  came_in = (@opening_float else 0) + @figures.takings + @figures.float_added + @figures.over
+  went_out = @figures.paid_out + @figures.banked + @figures.short
+  @carried_forward == @brought_forward + came_in - went_out
+}
+
 pub data Months { currency: Currency, rows: List<MonthRow> }
 
 // Gives the newest month first.
@@ -56,8 +64,25 @@ export query list(_: User, now: Now, db: State) -> Months {
 }
 
 export query statement(_: User, now: Now, db: State, month: YearMonth) -> Statement {
+  claim if succeeds and db.is_valid() and db.book is some(book) and 0 < month.year < 9998 {
+    (start, end) = (Calendar(book).start_of(month.first_day()), Calendar(book).end_of(month))
+    result.brought_forward == reckoning.held(saved(db), (start, 0))
+      and result.carried_forward == reckoning.held(saved(db), (end, 0))
+      and result.figures.are_true_to(saved(db), start, end)
+      and result.figures.list_the_gaps(saved(db), start, end)
+      and result.balances()
+  }
+
   calendar = calendar_with(db, month, now)
   period = read(db, calendar, month)
+  sums = Figures(period, calendar)
+  proof if db.is_valid() and 0 < month.year < 9998 {
+    (start, end) = (calendar.start_of(month.first_day()), calendar.end_of(month))
+    reckoning.saved_lines_are_a_book(db)
+    figures.are_true(sums, period, saved(db), start, end)
+    figures.balance(sums, period, saved(db), start, end)
+  }
+
   Statement {
     sheet: Sheet(month, period),
     status: status(db, calendar, month, now),
@@ -66,7 +91,7 @@ export query statement(_: User, now: Now, db: State, month: YearMonth) -> Statem
     currency: access.book(db).currency,
     brought_forward: period.held_before,
     opening_float: period.opening_float(),
-    figures: Figures(period, calendar),
+    figures: sums,
     carried_forward: period.held_after(),
   }
 }

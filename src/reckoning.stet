@@ -1,5 +1,6 @@
 // What the figures mean, for claims to be about. Nothing here is built. It goes by the lines' dates
 // alone, so it takes them in any order, and knows nothing of indexes or of where a screen begins.
+import ../share/kinds { Kind }
 import ./drawer { should_hold }
 import ./line { Line }
 import ./state { State }
@@ -56,6 +57,24 @@ pub spec fn flow_between(line: Line, count: Line?, place: Place?) -> Int {
 // What a count found beyond what should have been there.
 pub spec fn difference(lines: [Line], count: Line) -> Int {
   count.amount.units - held(lines, count.place())
+}
+
+// The book's first count ends no stretch, and so is neither short nor over.
+pub spec fn stretch_difference(lines: [Line], line: Line) -> Int {
+  ends_stretch = line.is_standing_count() and latest_count(lines, line.place()) is not none
+  if ends_stretch { difference(lines, line) } else { 0 }
+}
+
+pub spec fn amount_if(line: Line, kind: Kind) -> Int {
+  if line.struck is none and line.kind == kind { line.amount.units } else { 0 }
+}
+
+pub spec fn amount_paid(line: Line) -> Int {
+  if line.struck is none and line.kind is :payout(_) { line.amount.units } else { 0 }
+}
+
+pub spec fn sum_dated(lines: [Line], start: Moment, end: Moment?, f: fn(Line) -> Int) -> Int {
+  lines.sum(line => if is_dated(line, start, end) { f(line) } else { 0 })
 }
 
 // ## Lemmas

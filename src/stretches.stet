@@ -60,6 +60,8 @@ pub spec fn Row.is_true_to(self, all: [Line]) -> Bool {
 // Reads what's dated from `start` up to `end`, or to the end of the book.
 pub fn read(db: State, start: Moment, end: Moment? = none) -> Period {
   claim if db.is_valid() and start <= (end else start) { result.is_true_to(saved(db), start, end) }
+  claim result.held_after()
+    == result.held_before + result.rows.sum(row => row.line.flow() + row.difference)
 
   anchor = last_count(db, before: start)
   lines = lines_from(db, anchor, end)
@@ -71,6 +73,7 @@ pub fn read(db: State, start: Moment, end: Moment? = none) -> Period {
     rows: rows[first..],
   }
 
+  proof rows_add_up(rows, lines, first, lines.size)
   proof if db.is_valid() and start <= (end else start) {
     reckoning.saved_lines_are_a_book(db)
     period_is_true(period, rows, lines, saved(db), anchor, first, start, end)

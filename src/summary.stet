@@ -6,6 +6,7 @@ import ../share/money { Cents }
 import ./account
 import ./calendar { Calendar }
 import ./figures { Figures }
+import ./reckoning { latest_count, saved }
 import ./state { State }
 import ./stretches
 
@@ -17,8 +18,25 @@ pub data Summary { since: Date, drawer: Drawer?, figures: Figures }
 
 // It's none until the book is opened.
 export query current(_: User, db: State) -> Summary? {
+  claim if succeeds { (result is none) == (db.book is none) }
+  claim if succeeds and db.is_valid() and result is some(summary) {
+    count = latest_count(saved(db), none)
+    (summary.drawer is none) == (count is none)
+      and (if summary.drawer is some(drawer) {
+        drawer.held == reckoning.held(saved(db), none) and drawer.counted == count?.amount.units
+      })
+      and summary.figures.are_true_to(saved(db), db.open_from, none)
+      and summary.figures.list_the_gaps(saved(db), db.open_from, none)
+  }
+
   calendar = Calendar(try db.book)
   period = stretches.read(db, db.open_from)
+  sums = Figures(period, calendar)
+  proof if db.is_valid() {
+    reckoning.saved_lines_are_a_book(db)
+    figures.are_true(sums, period, saved(db), db.open_from, none)
+  }
+
   Summary {
     since: calendar.local(db.open_from).date,
     drawer: stretches.last_count(db).map(count => Drawer {
@@ -27,6 +45,6 @@ export query current(_: User, db: State) -> Summary? {
       counted_at: calendar.local(count.at),
       counted_by: account.name_of(db, count.author_id),
     }),
-    figures: Figures(period, calendar),
+    figures: sums,
   }
 }

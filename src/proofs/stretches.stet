@@ -81,3 +81,24 @@ proof fn period_is_true(
 
   prove period.rows.map(row => row.line) == lines[first..]
 }
+
+proof fn rows_add_up(rows: [Row], lines: [Line], first: Int, end: Int) {
+  require rows.size == lines.size, every i, row in rows { row.is_ruled_from(lines, i) }
+  require 0 <= first <= end <= lines.size
+  claim drawer.should_hold(lines[..end])
+    == drawer.should_hold(lines[..first])
+      + rows[first..end].sum(row => row.line.flow() + row.difference)
+
+  if first < end { rows_add_up(rows, lines, first, end - 1) }
+}
+
+// Adding something up over a period's rows is adding it up over the lines that are dated in it.
+pub proof fn Period.sums_as(self, all: [Line], start: Moment, end: Moment?, f: fn(Line) -> Int) {
+  require reckoning.is_book(all), @is_true_to(all, start, end)
+  claim @rows.sum(row => f(row.line)) == reckoning.sum_dated(all, start, end, f)
+
+  lines = @rows.map(row => row.line)
+  prove every line in lines { all.has(line) and is_dated(line, start, end) }
+  reckoning.same_sum(lines, all, line => if is_dated(line, start, end) { f(line) } else { 0 })
+  sum_same(lines, f, line => if is_dated(line, start, end) { f(line) } else { 0 })
+}
