@@ -14,6 +14,7 @@ import server/private_rows
 import server/saved_state
 import ./access
 import ./people
+import ./promises  // so that its proofs are part of the program
 import ./routes
 import ./state { database }
 
