@@ -22,6 +22,13 @@ pub data Entry {
 
 // Returns the new line's id.
 export mutation add(edit db: State, edit tx: Tx, entry: Entry) -> Text {
+  claim if succeeds { db.lines.differs_only_at((old db).lines, result) }
+  claim if succeeds {
+    (old db).lines.row(result) is none and says(db.lines.row(result), entry)
+  }
+
+  claim if succeeds and entry.when is none { db.lines.row(result)?.at == tx.now }
+
   calendar = Calendar(access.book(db))
   at = entry.when.map(local => calendar.moment(local)) else tx.now
   write(edit db, edit tx, entry, at)
@@ -29,6 +36,16 @@ export mutation add(edit db: State, edit tx: Tx, entry: Entry) -> Text {
 
 // Strikes out a line, and writes another in its place. Returns the new one's id.
 export mutation correct(user: User, edit db: State, edit tx: Tx, id: Text, entry: Entry) -> Text {
+  claim if succeeds {
+    db.lines.row(id)?.stands() == false and says(db.lines.row(result), entry)
+  }
+
+  claim if succeeds {
+    every other: Text {
+      other == id or other == result or db.lines.row(other) == (old db).lines.row(other)
+    }
+  }
+
   original = access.line_to_correct(db, tx.user_id, id)
   calendar = Calendar(access.book(db))
 
@@ -51,9 +68,17 @@ export mutation correct(user: User, edit db: State, edit tx: Tx, id: Text, entry
 
 // For a line that shouldn't be there at all.
 export mutation strike_out(edit db: State, edit tx: Tx, id: Text, reason: Note) {
+  claim if succeeds {
+    db.lines.row(id)?.stands() == false and db.lines.differs_only_at((old db).lines, id)
+  }
+
   original = access.line_to_correct(db, tx.user_id, id)
   strike = Strike { at: stamp(edit db, tx.now), reason, is_replaced: false }
   db.lines.put(id, Line { ..original, struck: strike })
+}
+
+spec fn says(saved: Line?, entry: Entry) -> Bool {
+  saved is some(line) and line.stands() and line.kind == entry.kind and line.amount == entry.amount
 }
 
 fn write(edit db: State, edit tx: Tx, entry: Entry, at: Moment, corrects: Text? = none) -> Text {

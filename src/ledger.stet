@@ -53,11 +53,11 @@ export query week(user: User, now: Now, db: State, last_day: Date?) -> Week? {
 
 fn day(db: State, user: User, calendar: Calendar, date: Date) -> Day {
   period = stretches.read(db, calendar.start_of(date), calendar.start_of(days_after(date, 1)))
-  var lines = List<LedgerLine>(), is_counted = period.is_counted
-  for row in period.rows {
-    if row.line.is_standing_count() { is_counted = true }
-    lines.push(shown(db, user, calendar, row, is_counted))
-  }
+  first_count = period.rows.first_where(row => row.line.is_standing_count())?.line.place()
+  lines = period.rows.map(row => {
+    is_counted = period.is_counted or (first_count is some(place) and place <= row.line.place())
+    shown(db, user, calendar, row, is_counted)
+  })
 
   Day {
     date,

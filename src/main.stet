@@ -14,7 +14,8 @@ import server/private_rows
 import server/saved_state
 import ./access
 import ./people
-import ./promises  // so that its proofs are part of the program
+import ./privacy  // This and promises are imported so that they're proved.
+import ./promises
 import ./routes
 import ./state { database }
 
