@@ -46,6 +46,8 @@ export mutation correct(user: User, edit db: State, edit tx: Tx, id: Text, entry
     }
   }
 
+  claim if succeeds and (old db).is_valid() { db.is_valid() }
+
   original = access.line_to_correct(db, tx.user_id, id)
   calendar = Calendar(access.book(db))
 
@@ -63,6 +65,7 @@ export mutation correct(user: User, edit db: State, edit tx: Tx, id: Text, entry
 
   strike = Strike { at: stamp(edit db, tx.now), reason: "", is_replaced: true }
   db.lines.put(id, Line { ..original, struck: strike })
+  prove if (old db).is_valid() { db.is_valid() }
   write(edit db, edit tx, entry, at, corrects: id)
 }
 
@@ -82,6 +85,8 @@ spec fn says(saved: Line?, entry: Entry) -> Bool {
 }
 
 fn write(edit db: State, edit tx: Tx, entry: Entry, at: Moment, corrects: Text? = none) -> Text {
+  claim if succeeds and (old db).is_valid() { db.is_valid() }
+
   check_date(db, at, tx.now)
   if entry.kind is :count {
     check_no_count_at(db, at)
@@ -141,6 +146,10 @@ fn check_date(db: State, at: Moment, now: Moment) {
 
 // Two counts at one moment would rule off a stretch with no time in it.
 fn check_no_count_at(db: State, at: Moment) {
+  claim fails == any id: Text {
+    db.lines.row(id) is some(line) and line.is_standing_count() and line.at == at
+  }
+
   if db.lines.all_with_key(it => it.counts, at).count() > 0 {
     fail calls.invalid("The drawer was already counted at that time. Choose another minute.")
   }
