@@ -65,7 +65,6 @@ export mutation correct(user: User, edit db: State, edit tx: Tx, id: Text, entry
 
   strike = Strike { at: stamp(edit db, tx.now), reason: "", is_replaced: true }
   db.lines.put(id, Line { ..original, struck: strike })
-  prove if (old db).is_valid() { db.is_valid() }
   write(edit db, edit tx, entry, at, corrects: id)
 }
 

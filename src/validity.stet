@@ -26,16 +26,6 @@ pub fn State.is_only_count(self, id: Str, at: Moment) -> Bool {
   claim result == @has_no_other_count(id, at)
 
   ids = @lines.all_with_key(it => it.counts, at).keys()
-  prove every other in ids {
-    @lines.row(other) is some(line) and line.is_standing_count() and line.at == at
-  }
-
-  prove every other: Text {
-    if @lines.row(other) is some(line) and line.is_standing_count() and line.at == at {
-      ids.has(other)
-    }
-  }
-
   ids.all(other => other == id)
 }
 

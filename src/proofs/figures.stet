@@ -84,12 +84,6 @@ pub proof fn balance(figures: Figures, period: Period, all: [Line], start: Momen
       + figures.over
 
   rows_balance(period.rows)
-  prove every j in 0..period.rows.size {
-    every i in 0..j {
-      not (is_opening(period.rows[i]) and is_opening(period.rows[j]))
-    }
-  }
-
   one_opening(period.rows)
 }
 

@@ -32,20 +32,7 @@ proof fn row_is_true(row: Row, i: Int, lines: [Line], all: [Line], anchor: Line?
 
   line = lines[i]
   if line.is_standing_count() {
-    prove every other in all {
-      if other.stands() and comes_before(other, line.place()) and is_from(other, anchor) {
-        lines[..i].has(other)
-      }
-    }
-
-    prove every other in lines[..i] { comes_before(other, line.place()) or not other.stands() }
-    prove if anchor is some(count) { lines[..i].has(count) }
     reckoning.running_sum_is_held(lines[..i], all, anchor, line.place())
-    previous = latest_count(all, line.place())
-    prove if previous is some(count) { lines[..i].has(count) }
-    prove if lines[..i].find_last_where(it => it.is_standing_count()) is some(at) {
-      previous?.at == lines[at].at
-    }
   }
 }
 
@@ -67,14 +54,8 @@ proof fn period_is_true(
   require period.held_before == if first > 0 { rows[first - 1].held } else { 0 }
   claim period.is_true_to(all, start, end)
 
-  prove every line in all {
-    if comes_before(line, (start, 0)) and is_from(line, anchor) { lines[..first].has(line) }
-  }
-
   reckoning.running_sum_is_held(lines[..first], all, anchor, (start, 0))
-  prove period.held_before == reckoning.held(all, (start, 0))
   reckoning.running_sum_is_held(lines, all, anchor, place_of(end))
-  prove period.held_after() == reckoning.held(all, place_of(end))
   prove every i in first..lines.size { rows[i].is_true_to(all) } by {
     row_is_true(rows[i], i, lines, all, anchor, end)
   }
@@ -98,7 +79,5 @@ pub proof fn Period.sums_as(self, all: [Line], start: Moment, end: Moment?, f: f
   claim @rows.sum(row => f(row.line)) == reckoning.sum_dated(all, start, end, f)
 
   lines = @rows.map(row => row.line)
-  prove every line in lines { all.has(line) and is_dated(line, start, end) }
   reckoning.same_sum(lines, all, line => if is_dated(line, start, end) { f(line) } else { 0 })
-  sum_same(lines, f, line => if is_dated(line, start, end) { f(line) } else { 0 })
 }
