@@ -11,6 +11,7 @@ import ./entries { Entry, local }
 import ./ledger
 import ./model { first_of_march, Hour, Jotting, Model, ModelStretch, Worker }
 import ./months { february, march }
+import ./outlook
 import ./spreadsheet
 import ./state { Book, State }
 import ./summary
@@ -201,6 +202,35 @@ fn Books.compare_ledger(self) {
   }
 }
 
+// The running sum is shown from the first count on. Lines of one hour may come in any order, so
+// this reads the last of each.
+fn Books.compare_running_sums(self) {
+  week = ledger.week(ann(), @now(), @db, none) else panic("the book is open")
+  expect week.days.map(day => day.brought_forward) == [@known_before(first_of_march), none]
+  lines = week.days.reversed().flat_map(day => copy day.lines)
+  expect lines.all(it => it.struck is none or it.held is none)
+  for hour in 0..12 {
+    in_hour = lines.filter(it => it.struck is none and it.at == on_clock(hour))
+    if in_hour.last() is some(last) { expect last.held == @known_before(hour + 1) }
+    is_counted = @known_before(hour) is not none
+    expect in_hour.all(it => (it.held is not none) == (is_counted or it.kind is :count))
+  }
+}
+
+fn Books.known_before(self, hour: Int) -> Int? {
+  if @model.count_before(hour) is none { none } else { @model.held_before(hour) }
+}
+
+fn Books.compare_outlook(self, hour: Int) {
+  shown = outlook.at(ann(), @now(), @db, on_clock(hour))
+  is_open = @model.open_from <= hour <= @model.hour
+  expect shown?.held_then == if is_open { @known_before(hour + 1) } else { none }
+  found = shown else return
+  expect found.held_now == @model.held_before(12)
+  expect found.gap.map(verdict_of)
+    == @stretches(hour, 12).first_where(it => it.since < hour).map(model_verdict)
+}
+
 fn Books.compare_month(self, month: YearMonth, start: Int, end: Int) {
   shown = months.statement(ann(), @now(), @db, month)
   Figures { takings, float_added, paid_out, banked, short, over, .. } = shown.figures
@@ -256,6 +286,9 @@ test "every figure agrees with a plain book, whatever is added, corrected, moved
     books.compare_month(february, 0, first_of_march)
     books.compare_month(march, first_of_march, 12)
   }
+
+  books.compare_running_sums()
+  for hour in 0..12 { books.compare_outlook(hour) }
 }
 
 // All that anyone is shown of February, whose only day in this book is its last.
