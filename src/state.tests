@@ -58,7 +58,8 @@ test "a name never changes once the book is open" {
 
 test "only the bookkeeper opens the book, once" {
   expect is_allowed("beth", State {}, db => open(edit db, a_book()))
-  expect not is_allowed("ann", State {}, db => open(edit db, a_book()))
+  expect broken_by("ann", State {}, db => open(edit db, a_book()))
+    == "only the bookkeeper opens the book, once"
   expect not is_allowed("beth", db => { db.book = Book { ..a_book(), zone: "Asia/Tokyo" } })
   expect not is_allowed("beth", db => { db.book = none })
 }
