@@ -6,6 +6,8 @@ The brief is silent on these. Each says what the program does today.
 - **May the bookkeeper correct someone else's line?** She may not, so a name on a line always means that this person wrote it. If its author has left, she can only add a line that offsets it.
 - **Who counts as "on duty"?** Whoever makes a count ticks who worked since the one before. Nothing checks that against a rota.
 - **Whose is a shortage when several people were on duty?** The report gives each of them both figures: the whole shortage, and an even share of it.
+- **Who was on duty when a count is moved past another?** Its names stay on the stretch that it left, as if it had been struck out, so that a shortage isn't passed to the next shift. They don't if it was first written after the count that ends that stretch, which is taken as a slip in the date. Its author can still take a name off, by correcting who was on duty.
+- **What does "was £12.90 short" mean once counts have changed?** It's what the stretch, as it's ruled now, would be without its late entries and corrections. So after a count is added, moved or corrected, it can be a figure that was never shown.
 - **What happens to a receipt that turns up after its month is closed?** It can't be entered, and a month can't be reopened.
 
 ## Who may do what
@@ -28,8 +30,9 @@ The brief is silent on these. Each says what the program does today.
 6. A line is never erased or rewritten. A corrected one stays visible, struck through.
 7. Nothing is dated in the future.
 8. Only the bookkeeper sees shortages totaled by who was on duty.
-9. Only the bookkeeper closes a month, and only once it has ended.
+9. Only the bookkeeper closes a month, and only once it has ended. It's closed whole, and the book records who closed it.
 10. Nobody adds to a closed month, alters it or reopens it. That includes the bookkeeper.
+11. No two counts stand at the same moment.
 
 The sample is the one exception to 4, 6 and 10: it comes with lines by made-up staff, and the bookkeeper can throw it away whole. A real book can never become a sample.
 
@@ -39,9 +42,10 @@ The sample is the one exception to 4, 6 and 10: it comes with lines by made-up s
 - An amount is at most 1,000,000. Only a count can be zero.
 - The first count has no surplus or shortage, and until it's made the book doesn't say what the drawer holds.
 - A line that's dated by hand in the same minute as a count comes before that count. One that's entered as "just now" keeps its exact time, and still does if it's corrected without changing the minute.
-- Two counts can't stand at the same moment.
+- A line is late for a count if it's written, corrected or struck out after that count's time, and after the count was first written. Correcting the count doesn't start that over.
 - A late count splits its stretch in two, and striking a count out joins two stretches. Correcting or striking out the latest count, or moving a line across it, does change what should be in the drawer.
-- Those who were named on a count that's struck out are still on duty for the joined stretch.
+- Those who were named on a count that's struck out, or corrected into another kind of line, are still on duty for the joined stretch.
+- A name can't be changed once the book is open. Inviting someone again under another name is refused, so delete their invitation first.
 - Shortages and surpluses are totaled separately, and never offset each other.
 - The live summary covers every month that's still open.
 - A stretch belongs to the month of the count that ends it.

@@ -15,25 +15,37 @@ Bookkeepers can demote or disable each other. [NOTES.md](NOTES.md) has who may d
     stet prove --thorough
     stet test --thorough --scripts
 
-**Proved for every change that the server can save** (src/state.stet). The exception is the sample, which comes with lines by made-up staff and can be thrown away whole. A real book can't become a sample.
-- Nobody writes a line in someone else's name, or strikes out someone else's.
-- A line is never erased or rewritten, but only struck out, once. Who was on duty at a count never changes either.
-- No line is dated in the future.
-- No line is added or changed before the moment that the book is closed up to. Only a bookkeeper moves that moment, never back, and never past the present. That closing a month moves it to that month's end, on the café's clock, is only tested.
+The proofs take Stet's word for its store and its time zones. They cover calls that return, and stop at what the server sends to the page.
 
-**Proved of the arithmetic** (src/drawer.stet), for any lines that it's given in the book's order.
-- Nothing that comes before a count changes what should be in the drawer after it.
-- A late entry that isn't a count changes the next count's difference by its own amount, and no later count's.
-- What should be in the drawer is what the lines put in and took out, plus what the counts found.
+**Proved for every change that the server can save** (src/state.stet). The exception is the sample, which comes with lines by made-up staff and can be thrown away. A real book can't become a sample.
+- Nobody writes a line in someone else's name, or strikes out someone else's. Nobody's name changes once the book is open.
+- A line is never erased or rewritten, but only struck out, once. A correction strikes out its original. Who was on duty at a count never changes.
+- No line is dated in the future, and no two counts stand at one moment.
+- No line is added or changed before the book's first day, or in a closed month.
+- Only a bookkeeper closes a month, and only the oldest that's open, once it has ended on the café's clock. It's closed whole, with a record of who did it and when, and is never reopened.
 
-Putting the saved lines in that order and picking out a period is only tested, against a plain model. So are the summary's and the statements' totals, against figures worked out by hand.
+Those would all hold if everything were refused. It's also proved which moments a line may be dated at and who may correct it, and that an accepted line is saved with the kind and the amount that were sent. That valid entries and closings do go through, and that a typed time becomes the right moment, is only tested.
 
-**Proved of who was on duty.** One function can read those names, and it gives them only to a bookkeeper or to the account that they were saved under. That this is whoever made the count, and that staff are refused the totals, is only tested. Staff can still see who wrote each line, and so may guess who was working.
+**Proved of the figures,** from the saved lines to the summary and each month's statement. src/reckoning.stet says what the figures mean, and src/promises.stet has the rules.
+- What should be in the drawer is the latest count, plus what has come in and gone out since. Nothing that's added, corrected or struck out before a count that stands changes it.
+- A late entry that isn't a count changes the surplus or shortage of the stretch that it's dated in by its own amount, and no other's. So does striking it out.
+- The takings, float, payouts, banking, shortages and surpluses are totaled from just the lines that are dated in the period. Each kind of spending that's listed has the right total. The stretches that are listed are those that don't balance, each with the right amount.
+- No money goes missing: a statement leads exactly from what was brought forward to what's left.
+- Nothing that's dated after a month changes those six totals of it, or what it began and ended with.
 
-**Only tested:** everything on the page, accounts and invitations, the spreadsheet, people acting at once, lost replies, crashes, and a year of lines through the built server.
+**Proved of who was on duty** (src/access.stet, src/privacy.stet). One function can read those names, and it gives them only to a bookkeeper or to whoever made the count. The ledger, the summary, the form's preview, the months, a statement and the spreadsheet send staff just the same, whoever was named at someone else's count. That staff are refused the totals, and that no other call gives a name away, is only tested. Staff can still see who wrote each line, and so may guess who was working.
+
+**Checked as it runs:** that nothing is left of a sample that's thrown away, that only a bookkeeper names other people, and that the store's index gives no line twice, which the proofs of the figures rest on. A server that starts on another build's data first checks that each line is under its own id, and that no two counts stand at one moment.
+
+**Only tested, against a plain model** (src/figures.tests), as lines are added, corrected, moved and struck out:
+- "Was £12.90 short" and "Late entries have explained".
+- The totals by who was on duty, though it's proved that a shortage's even shares add up to it.
+- The ledger's lines and running sums, the form's preview, the times and order of the stretches, and that no kind of spending is left out.
+
+**Only tested otherwise:** that a closed month's spreadsheet, ledger pages and totals by who was on duty stay the same, everything on the page, accounts and invitations, people acting at once, lost replies, crashes, and a year of lines through the built server.
 
 ## The code
-Start at src/line.stet and src/drawer.stet, which are the ledger and its arithmetic, and then src/state.stet and src/access.stet. The rest of src/ exports what the screens in site/src/ call, and share/ has what both sides use, such as the categories. After changing a saved type, run `stet accept`.
+Start at src/line.stet and src/drawer.stet, which are the ledger and its arithmetic, and then src/state.stet and src/access.stet. The rest of src/ exports what the screens in site/src/ call, and share/ has what both sides use, such as the categories. src/proofs/ has only lemmas. After changing a saved type, run `stet accept`.
 
 The page uses Stet's look, icons, avatars, dialogs, menus and toasts, and extra/data_table for its tables. It leaves these:
 - extra/data_table for the ledger's days, whose lines mustn't be sorted or filtered, since each sum follows from the line above.
