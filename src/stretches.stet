@@ -65,18 +65,17 @@ pub fn read(db: State, start: Moment, end: Moment? = none) -> Period {
 
   anchor = last_count(db, before: start)
   lines = lines_from(db, anchor, end)
-  rows = rule_off(db, lines)
+  var rows = rule_off(db, lines)
+  spec all_rows = rows
   first = lines.find_where(line => line.at >= start) else lines.size
-  period = Period {
-    held_before: if first > 0 { rows[first - 1].held } else { 0 },
-    is_counted: anchor is not none,
-    rows: rows[first..],
-  }
+  held_before = if first > 0 { rows[first - 1].held } else { 0 }
+  rows.remove_range(0, first)
+  period = Period { held_before, is_counted: anchor is not none, rows }
 
-  proof rows_add_up(rows, lines, first, lines.size)
+  proof rows_add_up(all_rows, lines, first, lines.size)
   proof if db.is_valid() and start <= (end else start) {
     reckoning.saved_lines_are_a_book(db)
-    period_is_true(period, rows, lines, saved(db), anchor, first, start, end)
+    period_is_true(period, all_rows, lines, saved(db), anchor, first, start, end)
   }
 
   period
