@@ -87,6 +87,20 @@ test "of two corrections to one line at once, just one is saved" {
   })
 }
 
+test "of two counts for one moment that are sent at once, just one stands" {
+  play(() => {
+    staff = [open_book(), invited("Ann").0]
+    counting = Server.entries.add(dated("02-23 13:00", :count, 100))
+    simulate(only: [], () => {
+      replies = tasks.map_index(2, i => staff[i].post_call(counting))
+      expect replies.count(it => it.status() == 200) == 1
+      expect replies.count(it => it.contains("already counted at that time")) == 1
+    })
+
+    expect staff[0].send(Server.months.statement(february)).sheet.lines == 1
+  })
+}
+
 test "if a receipt races the month's closing, one of them is refused" {
   play(() => {
     cafe = tuesday()
