@@ -1,7 +1,7 @@
 #!/usr/bin/env python3
 # Any of the staff can correct a line as often as they like, and no line is ever erased. So if
 # corrections made the book slow to read, one person could stall everyone's screens for good.
-import datetime, tempfile, time
+import datetime, random, tempfile, time
 
 from support.served import server
 
@@ -27,6 +27,15 @@ class Book:
     def correct(self, line, second, kind="count", amount=1):
         return self.client.call("entries/correct", id=line, entry=self.entry(second, kind, amount))
 
+    # Every query that adds up lines.
+    def queries(self):
+        month = {"month": f"{self.start:%Y-%m}"}
+        return {
+            "summary/current": {}, "ledger/week": {}, "months/list": {},
+            "outlook/at": {"when": self.start.isoformat()},
+            "months/statement": month, "duty/report": month, "spreadsheet/of_month": month,
+        }
+
     def time_to_read(self, query, arguments):
         times = []
         for _ in range(5):
@@ -50,16 +59,44 @@ def one_count_moved_through_every_stretch(book):
         count = book.correct(count, 2 * (step * 61 % STEPS) + 1)
 
 
+# Each seed draws its own number of stretches, and of lines that are corrected over and over.
+def drawn(seed):
+    def write(book):
+        draw = random.Random(seed)
+        counts, chains = [2, 60, STEPS][seed % 3], [1, 30][seed % 2]
+        seconds = draw.sample(range(1, 80_000), counts + chains + 2 * STEPS)
+        for _ in range(counts):
+            book.add(seconds.pop())
+        lines = [book.add(seconds.pop()) for _ in range(chains)]
+        for step in range(2 * STEPS - counts):
+            which, kind = draw.randrange(chains), draw.choice(["count", "count", "takings"])
+            lines[which] = book.correct(lines[which], seconds.pop(), kind, amount=step + 2)
+
+    write.__name__ = f"drawn({seed})"
+    return write
+
+
+def many_counts_leaving_a_much_corrected_stretch(book):
+    book.add(0)
+    ending = book.add(600)
+    for step in range(2 * STEPS // 3):
+        ending = book.correct(ending, 600, amount=step + 2)
+        book.correct(book.add(300), 300, "takings")
+
+
 def times_after(write):
     with tempfile.TemporaryDirectory() as folder, server(f"{folder}/data") as client:
         book = Book(client)
         write(book)
-        return {"summary/current": book.time_to_read("summary/current", {})}
+        return {query: book.time_to_read(query, it) for query, it in book.queries().items()}
 
 
 usual = times_after(nothing_corrected)
-for write in [one_count_moved_through_every_stretch]:
+by_hand = [one_count_moved_through_every_stretch, many_counts_leaving_a_much_corrected_stretch]
+too_slow = []
+for write in by_hand + [drawn(seed) for seed in range(6)]:
     for query, taken in times_after(write).items():
-        report = f"{write.__name__}: {query} took {taken:.3f} s, against {usual[query]:.3f} s."
-        print(report)
-        assert taken < MOST_TIMES_SLOWER * usual[query], report
+        if taken > MOST_TIMES_SLOWER * usual[query]:
+            too_slow.append(f"{write.__name__}: {query} took {taken:.3f} s, not {usual[query]:.3f} s")
+
+assert not too_slow, "\n".join(too_slow)
