@@ -9,7 +9,7 @@ import ./reckoning {
   comes_before, has_no_repeats, is_dated, is_from, is_in_order, latest_count, place_of, saved,
 }
 import ./state { State }
-import ./versions
+import ./versions { Versions }
 
 // The time from one count to the next. `difference` is negative for a shortage, and
 // `first_difference` is what that would be without the changes since `count` was made.
@@ -166,6 +166,7 @@ fn rule_off(db: State, lines: [Line]) -> List<Row> {
   claim result.size == lines.size
   claim every i, row in result { row.is_ruled_from(lines, i) }
 
+  history = Versions(db, lines)
   var rows = List<Row>(), previous_count: Int? = none
   for i, tally in drawer.tally(lines) {
     invariant rows.size == i and every j, row in rows { row.is_ruled_from(lines, j) }
@@ -178,8 +179,8 @@ fn rule_off(db: State, lines: [Line]) -> List<Row> {
         since: lines[start].at,
         count: line,
         difference: tally.difference,
-        first_difference: tally.difference + flow_since(made_at(db, line), lines[start..i]),
-        struck_counts: versions.counts_that_left(db, lines[start..=i]),
+        first_difference: tally.difference + flow_since(made_at(history, line), lines[start..i]),
+        struck_counts: history.counts_that_left(lines[start..=i]),
       })
 
       previous_count = i
@@ -192,7 +193,7 @@ fn rule_off(db: State, lines: [Line]) -> List<Row> {
 }
 
 // Whatever is written after this is late for the count.
-fn made_at(db: State, count: Line) -> Moment { max(count.at, versions.first_written(db, count)) }
+fn made_at(history: Versions, count: Line) -> Moment { max(count.at, history.first_written(count)) }
 
 // How much more these lines put in the drawer now than they did as the book stood `then`.
 fn flow_since(then: Moment, lines: [Line]) -> Cents {
