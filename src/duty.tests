@@ -3,6 +3,7 @@ import server/scenarios { TestClient }
 import ../share/money { Amount }
 import ./book { open_book }
 import ./entries { Entry, dated, enter }
+import ./ledger { on_tuesday }
 import ./main { play }
 import ./months { february }
 import ./people { invited }
@@ -125,5 +126,22 @@ test "a slip in a late count's day puts nobody on duty then, once it's corrected
     slip = count(shifts.ann, "02-23 15:00", 90, [shifts.ann_id])
     _ = move_count(shifts, slip, "03-01 08:00")
     expect shifts.beth.send(Server.duty.report(february)).crews.values() == [["Ann"], ["Bo"]]
+  })
+}
+
+test "the bookkeeper still sees a name that's corrected off a count, and other staff see none"
+    with test_tabs {
+  play(() => {
+    (beth, (ann, ann_id), (bo, bo_id)) = (open_book(), invited("Ann"), invited("Bo"))
+    _ = count(bo, "02-23 08:00", 100, [])
+    short = count(ann, "02-23 13:00", 90, [ann_id, bo_id])
+    entry = Entry { kind: :count, amount: 90, on_duty: [bo_id] }
+    _ = ann.send(Server.entries.correct(short, entry))
+
+    tab = beth.open_tab("/")
+    expect on_tuesday(tab, ".crew") == ["On duty: nobody", "On duty: Ann and Bo", "On duty: Bo"]
+    expect on_tuesday(tab, ".crew del") == ["On duty: Ann and Bo"]
+    expect on_tuesday(ann.open_tab("/"), ".crew") == ["On duty: Ann and Bo", "On duty: Bo"]
+    expect on_tuesday(bo.open_tab("/"), ".crew") == ["On duty: nobody"]
   })
 }
