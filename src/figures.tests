@@ -199,6 +199,7 @@ fn Books.compare_ledger(self) {
         Int(written.jotting.cents),
         written.stands,
       )
+    expect line.on_duty == written.jotting.crew.map(worker => Text(worker.name))
   }
 }
 
