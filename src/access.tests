@@ -10,7 +10,6 @@ import ./main { play }
 import ./months { february }
 import ./people { invited }
 import ./sample
-import ./ledger
 
 with scenarios
 
@@ -78,7 +77,6 @@ test "nor can they once that count has been corrected, moved or struck out" {
       () => ann.post_call(Server.entries.add(Entry { ..count, on_duty: [bo_id] })),
     )
     _ = bo.send(Server.entries.add(Entry { ..dated("02-23 17:00", :count, 85), on_duty: [bo_id] }))
-    _ = ann.send(Server.ledger.week(none))  // Even Ann isn't shown the names after this.
     id = json.decode<Text>(added.body)
     if correction is some(entry) {
       _ = ann.send(Server.entries.correct(id, entry))

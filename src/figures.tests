@@ -199,7 +199,9 @@ fn Books.compare_ledger(self) {
         Int(written.jotting.cents),
         written.stands,
       )
-    expect line.on_duty == written.jotting.crew.map(worker => Text(worker.name))
+    expect (line.on_duty is none) == (line.kind is not :count)
+    expect (line.on_duty else []).map(it => it.name.lower_ascii())
+      == written.jotting.crew.map(worker => Text(worker.name))
   }
 }
 

@@ -2,13 +2,15 @@
 import time { Date }
 import zone { LocalTime }
 import server/backend { Now, User }
+import server/store
 import ../share/kinds { Kind, Note }
 import ../share/money { Amount, Cents }
 import ./access
 import ./account
 import ./calendar { Calendar, days_after }
 import ./gap { Gap }
-import ./state { State }
+import ./people { Colleague }
+import ./state { Name, State }
 import ./stretches { Row }
 
 pub data StruckOut { at: LocalTime, reason: Text, is_replaced: Bool }
@@ -28,7 +30,7 @@ pub data LedgerLine {
   struck: StruckOut?,
   is_correction: Bool,
   may_correct: Bool,
-  on_duty: List<Text>,  // for correcting a count, so it's empty on any other line
+  on_duty: List<Colleague>?,  // none unless it's a count whose names this person may see
 }
 
 pub data Day { key date: Date, is_closed: Bool, brought_forward: Cents?, lines: List<LedgerLine> }
@@ -70,7 +72,6 @@ fn day(db: State, user: User, calendar: Calendar, date: Date) -> Day {
 fn shown(db: State, user: User, calendar: Calendar, row: Row, is_counted: Bool) -> LedgerLine {
   saved = row.line
   is_late = saved.written_at - saved.at >= 1m
-  may_correct = access.correction_refusal(db, user.id, saved) is none
   LedgerLine {
     id: saved.id,
     kind: saved.kind,
@@ -88,7 +89,13 @@ fn shown(db: State, user: User, calendar: Calendar, row: Row, is_counted: Bool) 
       is_replaced: strike.is_replaced,
     }),
     is_correction: saved.corrects is not none,
-    may_correct,
-    on_duty: if may_correct { access.crew(db, user, saved.id) else [] } else { [] },
+    may_correct: access.correction_refusal(db, user.id, saved) is none,
+    on_duty: named(db.names, access.crew(db, user, saved.id)),
   }
+}
+
+// This takes just the names, so that the proof in privacy.stet can see that it reads no crew.
+fn named(names: store.Table<Text, Name>, crew: List<Text>?) -> List<Colleague>? {
+  ids = try crew
+  ids.map(id => Colleague { id, name: names.get(id) else "" })
 }

@@ -58,7 +58,8 @@ pub fn Versions.counts_that_left(self, lines: [Line]) -> List<Text> {
   var latest_here = Map<Text, Int>()
   for count in counts {
     version = @of(count)
-    latest_here[version.original_id] = max(version.number, latest_here.get(version.original_id) else 0)
+    latest_here[version.original_id] =
+      max(version.number, latest_here.get(version.original_id) else 0)
   }
 
   counts

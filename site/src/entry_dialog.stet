@@ -49,7 +49,7 @@ view EntryForm(start: Start, my_id: Text, currency: Currency, today: Date, on.cl
     if start.correcting is some(line) {
       new.amount.set(line.amount)
       new.note.set(line.note)
-      new.on_duty.set(line.on_duty)
+      new.on_duty.set((line.on_duty else []).map(it => copy it.id))
       if line.kind is :payout(category) { new.category.set(category) }
     }
   })

@@ -27,7 +27,8 @@ ol { list-style: none; margin: 0; padding: 0 }
 .time { grid-column: 1; padding-inline-end: .6rem; text-align: end; font-size: .8rem; color: var(--muted-foreground); white-space: nowrap }
 .what { grid-column: 2; display: flex; flex-wrap: wrap; align-items: baseline; column-gap: .6rem; padding-inline-start: .75rem; overflow-wrap: anywhere }
 .what b { font-weight: 600 }
-.what small { font-size: .8rem; color: var(--muted-foreground) }
+.what small, .crew { font-size: .8rem; color: var(--muted-foreground) }
+.crew { display: block; flex: 100% }
 .what em { color: var(--late-ink) }
 .in, .out, .held { text-align: end; font-variant-numeric: tabular-nums; white-space: nowrap }
 .in { grid-column: 3 }

@@ -58,6 +58,10 @@ view LineRow(line: LedgerLine, currency: Currency) {
         </Inked>
       </p>
       <History line={line}/>
+      if line.on_duty is some(crew) {
+        names = if crew.is_empty() { "nobody" } else { locale.list(crew.map(it => copy it.name)) }
+        <span class="crew"><Inked line={line}>"On duty: {names}"</Inked></span>
+      }
     </div>
     <span class={if line.flow > 0 { "in" } else if line.flow < 0 { "out" } else { "held" }}>
       <Inked line={line}>{currency.format(line.amount.units)}</Inked>
