@@ -188,6 +188,22 @@ test "a count names who was on duty, which its author can correct" with test_tab
   })
 }
 
+test "someone who has left can be taken off a count that named them by mistake" with test_tabs {
+  play(() => {
+    (beth, (_, cy_id)) = (open_book(), invited("Cy"))
+    _ = beth.send(Server.entries.add(Entry { ..dated("02-23 08:00", :count, 5), on_duty: [cy_id] }))
+    beth.send(Server.people.set_disabled(cy_id, true))
+    tab = beth.open_tab("/")
+    tab.click("Change Count, £5.00, Tue Feb 23, 8:00 AM")
+    tab.click("Correct…")
+    expect tab.texts(css(".duty label")) == ["Beth", "Cy"]
+    tab.click("Cy")
+    tab.click("Beth")
+    tab.click("Write it in")
+    expect on_tuesday(tab, ".crew") == ["On duty: Cy", "On duty: Beth"]
+  })
+}
+
 test "a stranger can't be named as on duty" {
   play(() => {
     count = Entry { kind: :count, amount: 5, on_duty: ["someone"] }
