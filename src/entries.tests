@@ -204,6 +204,34 @@ test "someone who has left can be taken off a count that named them by mistake" 
   })
 }
 
+type Standing = working | invited | disabled | withdrawn
+
+test "a count's correction shows every name that it will save, whatever has become of them"
+    with test_tabs {
+  play(() => {
+    (beth, standing, is_named) = (open_book(), each(Standing.all), each(true, false))
+    beth.send(Server.people.invite("Cy", "cy@example.com", :staff))
+    cy_id = copy beth.send(Server.people.colleagues())[1].id
+    on_duty: List<Text> = if is_named { [cy_id] } else { [] }
+    _ = beth.send(Server.entries.add(Entry { ..dated("02-23 08:00", :count, 5), on_duty }))
+    match standing {
+      :working => _ = invited("Cy")
+      :invited => {}
+      :disabled => beth.send(Server.people.set_disabled(cy_id, true))
+      :withdrawn => beth.send(Server.people.withdraw(cy_id))
+    }
+
+    tab = beth.open_tab("/")
+    tab.click("Change Count, £5.00, Tue Feb 23, 8:00 AM")
+    tab.click("Correct…")
+    tab.click("Beth")
+    ticked = tab.texts(css(".duty label")).filter(name => tab.is_checked(name))
+    tab.click("Write it in")
+    expect on_tuesday(tab, ".crew")[1] == "On duty: {ticked.join(" and ")}"
+    expect ticked.has("Cy") == is_named
+  })
+}
+
 test "a stranger can't be named as on duty" {
   play(() => {
     count = Entry { kind: :count, amount: 5, on_duty: ["someone"] }
