@@ -55,6 +55,7 @@ view EntryForm(start: Start, my_id: Text, currency: Currency, today: Date, on.cl
   })
 
   live is_correction = start.correcting is not none
+  live named = start.correcting?.on_duty else []
 
   fn save(filled: Slip) {
     entry = filled.entry()
@@ -79,7 +80,12 @@ view EntryForm(start: Start, my_id: Text, currency: Currency, today: Date, on.cl
     <h2 id="entry-title">
       if @is_correction { "Correct your line" } else { "Write a line" }
     </h2>
-    <SlipFields slip={edit @draft} currency={currency} is_correction={@is_correction}/>
+    <SlipFields
+      slip={edit @draft}
+      currency={currency}
+      is_correction={@is_correction}
+      named={@named}
+    />
     if @is_correction {
       <p class="alert">"The original stays in the book, struck through."</p>
     } else {

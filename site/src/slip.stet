@@ -6,7 +6,7 @@ import zone { LocalTime }
 import ../../share/kinds { Category, Kind, Note }
 import ../../share/money { Amount, Currency }
 import ../../src/entries { Entry }
-import ../../src/people
+import ../../src/people { Colleague }
 import ./layout { Field }
 
 // A kind of line, before a payout's category has been chosen.
@@ -60,7 +60,13 @@ pub fn Slip.entry(self) -> Entry {
   }
 }
 
-pub view SlipFields(edit slip: Draft<Slip>, currency: Currency, is_correction: Bool) {
+// `named` has those who were on duty at the count that's being corrected.
+pub view SlipFields(
+  edit slip: Draft<Slip>,
+  currency: Currency,
+  is_correction: Bool,
+  named: List<Colleague>,
+) {
   live heading = @slip.heading.value() else :takings
 
   <div class="headings" role="radiogroup" aria-label="Kind of line">
@@ -93,7 +99,7 @@ pub view SlipFields(edit slip: Draft<Slip>, currency: Currency, is_correction: B
       </div>
     }
   </div>
-  if @heading is :count { <DutyBoxes slip={edit @slip}/> }
+  if @heading is :count { <DutyBoxes slip={edit @slip} named={named}/> }
   <Field label="Note" value={edit @slip.note} placeholder={@heading.hint} autocomplete="off"/>
   if not is_correction {
     <label>
@@ -109,12 +115,14 @@ pub view SlipFields(edit slip: Draft<Slip>, currency: Currency, is_correction: B
   }
 }
 
-view DutyBoxes(edit slip: Draft<Slip>) {
+// A name that has no box is still saved, so someone who was named and has since left gets one too.
+view DutyBoxes(edit slip: Draft<Slip>, named: List<Colleague>) {
   live colleagues = Server.people.colleagues()
+  live choices = @colleagues.map(working => working + named.filter(it => not working.has(it)))
 
   <fieldset class="duty">
     <legend>"Who was on duty since the count before?"</legend>
-    for person in @colleagues else [] {
+    for person in @choices else [] {
       <label>
         <input type="checkbox" value={person.id} checked={edit @slip.on_duty}/>
         {person.name}
