@@ -70,6 +70,17 @@ test "a late payout from after the latest count comes out of what's in the drawe
   })
 }
 
+test "the form doesn't say that a payout from the first count's minute changes the drawer" {
+  play(() => {
+    tab = tuesday().bo.open_tab("/")
+    fill_in_payout(tab, "9")
+    backdate(tab, "2027-02-23", "08:00")
+    expect outlook(tab) == ""
+    tab.click("Write it in")
+    expect tab.texts(css("#held")) == ["£129.00"]
+  })
+}
+
 test "a late count splits a stretch, which narrows down when the money went" {
   play(() => {
     tab = tuesday().bo.open_tab("/")
