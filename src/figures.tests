@@ -234,6 +234,22 @@ fn Books.compare_outlook(self, hour: Int) {
     == @stretches(hour, 12).first_where(it => it.since < hour).map(model_verdict)
 }
 
+// The form says that a line changes either its stretch or the drawer, so this writes one to see.
+fn Books.try_outlook(self, hour: Hour) {
+  said = outlook.at(ann(), @now(), @db, on_clock(hour)) else return
+  var after = copy self
+  after.add(Jotting { at: hour, kind: :payout(:milk), cents: 7 })
+  held = summary.current(ann(), after.db)?.drawer?.held
+  gap = said.gap else {
+    expect held == said.held_now - 7
+    return
+  }
+
+  expect held == said.held_now
+  expect after.stretches(0, 12).first_where(it => on_clock(it.until) == gap.until)?.difference
+    == gap.difference + 7
+}
+
 fn Books.compare_month(self, month: YearMonth, start: Int, end: Int) {
   shown = months.statement(ann(), @now(), @db, month)
   Figures { takings, float_added, paid_out, banked, short, over, .. } = shown.figures
@@ -291,7 +307,10 @@ test "every figure agrees with a plain book, whatever is added, corrected, moved
   }
 
   books.compare_running_sums()
-  for hour in 0..12 { books.compare_outlook(hour) }
+  for hour in 0..12 {
+    books.compare_outlook(hour)
+    books.try_outlook(Hour(hour))
+  }
 }
 
 // All that anyone is shown of February, whose only day in this book is its last.
