@@ -226,8 +226,8 @@ fn Books.known_before(self, hour: Int) -> Int? {
 
 fn Books.compare_outlook(self, hour: Int) {
   shown = outlook.at(ann(), @now(), @db, on_clock(hour))
-  is_open = @model.open_from <= hour <= @model.hour
-  expect shown?.held_then == if is_open { @known_before(hour + 1) } else { none }
+  is_shown = @model.open_from <= hour <= @model.hour and @model.count_before(hour) is not none
+  expect shown?.held_then == if is_shown { @known_before(hour + 1) } else { none }
   found = shown else return
   expect found.held_now == @model.held_before(12)
   expect found.gap.map(verdict_of)
