@@ -1,8 +1,8 @@
 import test_tabs { BrowserTab, css }
-import server/scenarios { becomes_true }
+import server/scenarios { becomes_true, wait }
 import ../share/kinds { Note }
 import ./book { open_book }
-import ./entries { dated, enter }
+import ./entries { Entry, dated, enter }
 import ./ledger { tuesday }
 import ./main { play }
 
@@ -59,6 +59,20 @@ test "a receipt that's added from a shortage shrinks it for everyone, and not th
     // One that's dated after the latest count did come out of what's there now.
     _ = enter(cafe.bo, "02-24 08:01", :payout(:other), 4)
     expect becomes_true(3s, () => held(watching) == "£125.00")
+  })
+}
+
+test "no receipt is offered for a recount's stretch, if it would go to the one before" {
+  play(() => {
+    beth = open_book()
+    _ = enter(beth, "03-01 08:00", :count, 100)
+    wait(10s)
+    _ = beth.send(Server.entries.add(Entry { kind: :count, amount: 100 }))
+    wait(30s)
+    _ = beth.send(Server.entries.add(Entry { kind: :count, amount: 90 }))
+    tab = beth.open_tab("/")
+    expect tab.texts(css(".gaps .stamp")) == ["£10.00 short"]
+    expect tab.count(css(".gaps button")) == 0
   })
 }
 
