@@ -1,6 +1,7 @@
 import test_tabs { BrowserTab, css }
 import server/scenarios { becomes_true, wait }
 import ../share/kinds { Note }
+import ./account { signed_in }
 import ./book { open_book }
 import ./entries { Entry, dated, enter }
 import ./ledger { tuesday }
@@ -73,6 +74,31 @@ test "no receipt is offered for a recount's stretch, if it would go to the one b
     tab = beth.open_tab("/")
     expect tab.texts(css(".gaps .stamp")) == ["£10.00 short"]
     expect tab.count(css(".gaps button")) == 0
+  })
+}
+
+test "a receipt that's offered for a shortage explains that shortage, whenever its counts were" {
+  // Sydney's clocks go back an hour at 16:00 UTC on April 3, which this is the wait until.
+  clocks_go_back = 24h * 33 + 7h
+  (start, length) = (each(-2h, -30m, 10m, 2h), each(20s, 1m, 45m))
+  play(() => {
+    _ = enter(open_book(zone: "Australia/Sydney"), "03-01 08:00", :count, 100)
+    wait(clocks_go_back + start + 10s)
+    beth = signed_in("beth")
+    _ = beth.send(Server.entries.add(Entry { kind: :count, amount: 100 }))
+    wait(length)
+    _ = beth.send(Server.entries.add(Entry { kind: :count, amount: 90 }))
+    tab = beth.open_tab("/")
+    if tab.count(css(".gaps button")) == 0 {
+      expect length < 1m or 0s <= start + length < 1h
+      return
+    }
+
+    tab.click(css(".gaps button"))
+    tab.type("Amount paid (£)", "10")
+    tab.type("What for", "milk")
+    tab.click("Write it in")
+    expect tab.texts(css(".gaps .stamp")) == []
   })
 }
 
