@@ -1,4 +1,5 @@
 // A stretch's surplus or shortage, as the page is given it.
+import time { TimeOfDay }
 import zone { LocalTime }
 import ../share/money { Cents }
 import ./calendar { Calendar }
@@ -11,6 +12,7 @@ pub data Gap {
   until: LocalTime,
   difference: Cents,
   first_difference: Cents,
+  receipt_at: LocalTime?,
 }
 
 pub fn Gap.new(stretch: Stretch, calendar: Calendar) -> Gap {
@@ -20,5 +22,14 @@ pub fn Gap.new(stretch: Stretch, calendar: Calendar) -> Gap {
     until: calendar.local(stretch.count.at),
     difference: stretch.difference,
     first_difference: stretch.first_difference,
+    receipt_at: receipt_time(stretch, calendar),
   }
+}
+
+// The time for the form to start with, which is the closing count's minute. It's none if typing
+// that would miss the stretch, as it can after a recount, or in the hour that the clocks repeat.
+fn receipt_time(stretch: Stretch, calendar: Calendar) -> LocalTime? {
+  until = calendar.local(stretch.count.at)
+  typed = LocalTime { ..until, time: TimeOfDay { ..until.time, second: 0, ms: 0 } }
+  if stretch.since < calendar.moment(typed) <= stretch.count.at { typed } else { none }
 }

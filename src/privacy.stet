@@ -4,6 +4,7 @@ import time { Date, YearMonth }
 import zone { LocalTime }
 import server/backend { Now, User }
 import server/private_rows { Private }
+import ./access
 import ./ledger
 import ./months
 import ./outlook
@@ -26,6 +27,10 @@ pub fn the_ledger_hides_a_crew(
 
   before = outcome(() => ledger.week(user, now, db, last_day))
   swap_if_hidden(edit db, user, swap)
+  prove every id: Text {
+    identical(access.crew(db, user, id), access.crew(old db, user, id))
+  }
+
   after = outcome(() => ledger.week(user, now, db, last_day))
   proof_only(identical(before, after))
 }

@@ -70,11 +70,11 @@ pub view UnexplainedCard(summary: Summary, currency: Currency) {
 view GapRow(gap: Gap, currency: Currency) {
   <li>
     <GapLink gap={gap}/>
-    if gap.difference < 0 {
+    if gap.difference < 0 and gap.receipt_at is some(when) {
       <button
         class="small"
         aria-label="Add a receipt for {wording.span(gap)}"
-        on.click={entry_dialog.begin(:payout, when: gap.until)}
+        on.click={entry_dialog.begin(:payout, when: when)}
       >
         "Add a receipt"
       </button>
