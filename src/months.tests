@@ -44,6 +44,14 @@ test "a month's statement leads from what was brought forward to what's left" {
   })
 }
 
+test "a month doesn't say what's left in a drawer that hadn't been counted" {
+  play(() => {
+    beth = open_book()
+    _ = enter(beth, "02-23 09:00", :payout(:milk), 8.40)
+    expect sums(beth.open_tab("/months/2027-02")).last() == "Not counted yet"
+  })
+}
+
 test "a month with no lines is blank, and one outside the book isn't found" {
   play(() => {
     tab = open_book().open_tab("/months/2027-02")
