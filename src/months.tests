@@ -52,6 +52,20 @@ test "a month doesn't say what's left in a drawer that hadn't been counted" {
   })
 }
 
+test "no screen shows a running sum until there's a count that stands" {
+  play(() => {
+    beth = open_book()
+    _ = enter(beth, "02-23 09:00", :takings, 80)
+    _ = enter(beth, "02-24 09:00", :banked, 6.79)
+    if each(true, false) {
+      beth.send(Server.entries.strike_out(enter(beth, "02-25 09:00", :count, 5), ""))
+    }
+
+    tab = beth.open_tab(each("/", "/months", "/months/2027-02", "/months/2027-03"))
+    expect not tab.screen().contains("73.21")
+  })
+}
+
 test "a month with no lines is blank, and one outside the book isn't found" {
   play(() => {
     tab = open_book().open_tab("/months/2027-02")
