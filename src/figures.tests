@@ -254,6 +254,7 @@ fn Books.compare_month(self, month: YearMonth, start: Int, end: Int) {
   shown = months.statement(ann(), @now(), @db, month)
   Figures { takings, float_added, paid_out, banked, short, over, .. } = shown.figures
   @compare_figures(shown.figures, start, end)
+  expect shown.is_counted == (@model.count_before(end) is not none)
   expect shown.brought_forward == @model.held_before(start)
   expect shown.carried_forward == @model.held_before(end)
   expect shown.carried_forward - shown.brought_forward

@@ -30,12 +30,15 @@ pub data MonthRow {
 
 pub MonthRow is fields.Fields
 
-// `opening_float` is what the book's first count found, if that was in this month.
+// `opening_float` is what the book's first count found, if that was in this month. Unless the
+// drawer `is_counted` by the month's end, the sums that are brought and carried forward aren't what
+// it held.
 pub data Statement {
   sheet: Sheet,
   status: Status,
   closed: Closed?,
   currency: Currency,
+  is_counted: Bool,
   brought_forward: Cents,
   opening_float: Cents?,
   figures: Figures,
@@ -89,6 +92,7 @@ export query statement(_: User, now: Now, db: State, month: YearMonth) -> Statem
     closed: db.closings.get(month.first_day())
       .map(it => Closed { by: account.name_of(db, it.by_id), on: calendar.local(it.at).date }),
     currency: access.book(db).currency,
+    is_counted: period.is_counted or period.opening_float() is not none,
     brought_forward: period.held_before,
     opening_float: period.opening_float(),
     figures: sums,

@@ -69,7 +69,9 @@ test "no screen shows a running sum until there's a count that stands" {
 test "a month with no lines is blank, and one outside the book isn't found" {
   play(() => {
     tab = open_book().open_tab("/months/2027-02")
-    expect sums(tab) == List.filled(8, Text("£0.00"))
+    expect sums(tab) == [
+      "Not counted yet", "£0.00", "£0.00", "£0.00", "£0.00", "£0.00", "£0.00", "Not counted yet",
+    ]
     expect tab.is_visible("None. No count is short or over.")
     tab.visit(each("/months/2027-01", "/months/2027-04", "/months/9999-12"))
     expect tab.is_visible("That month isn't in the book.")

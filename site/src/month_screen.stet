@@ -68,7 +68,7 @@ view StatementCard(statement: Statement) {
   <div class="card">
     <h2>"How it adds up"</h2>
     <dl class="statement">
-      <Sum label="Brought forward" cents={statement.brought_forward} currency={@currency}/>
+      <Held label="Brought forward" cents={statement.brought_forward} statement={statement}/>
       if statement.opening_float is some(cents) {
         <Sum label="Opening float" cents={cents} currency={@currency}/>
       }
@@ -78,9 +78,17 @@ view StatementCard(statement: Statement) {
       <Sum label="Banked" cents={-@figures.banked} currency={@currency}/>
       <Sum label="Counted short" cents={-@figures.short} currency={@currency}/>
       <Sum label="Counted over" cents={@figures.over} currency={@currency}/>
-      <Sum label="Left in the drawer" cents={statement.carried_forward} currency={@currency}/>
+      <Held label="Left in the drawer" cents={statement.carried_forward} statement={statement}/>
     </dl>
   </div>
+}
+
+view Held(label: Str, cents: Cents, statement: Statement) {
+  if statement.is_counted {
+    <Sum label={label} cents={cents} currency={statement.currency}/>
+  } else {
+    <div><dt>{label}</dt><dd>"Not counted yet"</dd></div>
+  }
 }
 
 view Sum(label: Str, cents: Cents, currency: Currency) {
