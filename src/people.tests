@@ -57,3 +57,11 @@ test "a bookkeeper can disable another, even the first, but not themselves" with
     expect ann.send(Server.people.set_disabled(ann_id, true)) fails e and e.kind is :forbidden
   })
 }
+
+test "the bookkeeper can't make a second Ann, and write in her name" with scenarios {
+  play(() => {
+    _ = invited("Ann")
+    expect signed_in("beth").send(Server.people.invite("Ann", "beth2@example.com", :staff)) fails e
+      and e.message.starts_with("Someone here already has that name.")
+  })
+}
