@@ -8,7 +8,7 @@ with scenarios
 
 pub fn date(text: Str) -> Date { Date.parse(text) else panic("that isn't a date") }
 
-fn cover(zone: Str, first_day: Str) -> Cover {
+pub fn cover(zone: Str, first_day: Str) -> Cover {
   Cover { cafe: "The Wren", currency: :pound, zone, first_day: date(first_day) }
 }
 

@@ -1,6 +1,7 @@
 import test_tabs { open_tab }
-import server/scenarios { TestClient, anonymous, checkpoint }
+import server/scenarios { TestClient, anonymous, checkpoint, start }
 import ./account { mailed_code, signed_in }
+import ./book { cover }
 import ./main { play }
 import ./people
 import ./reset
@@ -65,3 +66,43 @@ test "the bookkeeper can't make a second Ann, and write in her name" with scenar
       and e.message.starts_with("Someone here already has that name.")
   })
 }
+
+type Naming = invite(Spelling) | open_book(Spelling) | add_admin | disable_last | withdraw_last
+
+table Spelling | text: Name {
+  ann          | "Ann"
+  capitals     | "ANN "
+  bo           | "Bo"
+  title        | "Bookkeeper"
+}
+
+test "no two accounts ever share a name, however they came by it" (steps: List<Naming>)
+    with scenarios {
+  play(() => {
+    beth = signed_in("beth")
+    for i, step in steps {
+      (before, email) = (beth.send(Server.people.list()), "person{i}@example.com")
+      last = copy before[before.size - 1].id
+      match step {
+        :invite(spelling) => {
+          is_free = before.all(it => key_of(it.name) != key_of(spelling.text))
+          reply = beth.post_call(Server.people.invite(spelling.text, email, :staff))
+          expect (reply.status() == 200) == is_free
+        }
+        :open_book(spelling) =>
+          _ = beth.post_call(Server.book.open(spelling.text, cover("UTC", "2027-03-01")))
+        :add_admin => {
+          start(["ADMIN_EMAIL={email}"])
+          expect beth.send(Server.people.list()).size == before.size + 1
+        }
+        :disable_last => _ = beth.post_call(Server.people.set_disabled(last, true))
+        :withdraw_last => _ = beth.post_call(Server.people.withdraw(last))
+      }
+
+      names = beth.send(Server.people.list()).map(it => key_of(it.name))
+      expect Set.of(names).size == names.size
+    }
+  })
+}
+
+fn key_of(name: Str) -> Text { name.trim().lower_ascii() }
