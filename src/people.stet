@@ -20,8 +20,22 @@ pub fn add_first_bookkeeper() {
     "ADMIN_PASSWORD",
     database,
     Role.bookkeeper.rank(),
-    (draft, added) => { draft.state.names.insert(added.id, "Bookkeeper") },
+    (draft, added) => {
+      name = free_title(draft.state, draft.tx)
+      draft.state.names.insert(added.id, name)
+    },
   )
+}
+
+// Gives "Bookkeeper", or else "Bookkeeper 2" and so on.
+fn free_title(db: State, tx: Tx) -> Name {
+  var title = "Bookkeeper", number = 1
+  while not db.people_called(title, tx).is_empty() {
+    number += 1
+    title = "Bookkeeper {number}"
+  }
+
+  Name.of(title) else panic("that's a name")
 }
 
 pub data Person {

@@ -2,6 +2,7 @@
 part validity
 
 import time { Date }
+import unicode
 import server/members
 import server/private_rows { Private }
 import server/saved_state
@@ -96,6 +97,19 @@ pub State is saved_state.Stored {
     kept_names_stay = tx.keeps_rule("a name never changes once the book is open", names_stay)
     proved require kept_names_stay
 
+    // The screens show only a name, so a second Ann could write lines that read as the first's.
+    names_differ = loads_sample(before, after)
+      or names.all_changes(before.names, (id, _, new_name) => {
+        name = new_name else return true
+        after.people_called(name, tx).all(other => other == id)
+      })
+
+    tx.guard_rule(
+      "no two people have one name",
+      names_differ,
+      message: "Someone here already has that name. Add an initial or a surname.",
+    )
+
     line_rules(before, after, edit tx)
     crew_rules(before, after, edit tx)
     date_rules(before, after, edit tx)
@@ -132,14 +146,28 @@ pub State is saved_state.Stored {
 
 fn is_bookkeeper(tx: saved_state.Tx) -> Bool { tx.role >= Role.bookkeeper.rank() }
 
-fn line_rules(before: State, after: State, edit tx: saved_state.Tx) {
-  State { book, lines, .. } = after
+// The sample comes with its made-up staff, and lines by them.
+fn loads_sample(before: State, after: State) -> Bool {
+  before.book is none and after.book?.is_sample == true
+}
 
-  // The sample comes with lines by its made-up staff.
-  loads_sample = before.book is none and book?.is_sample == true
+// Returns their ids. A name stays when its invitation is deleted, but is then free for another.
+pub fn State.people_called(self, name: Str, tx: saved_state.Tx) -> List<Text> {
+  @names.all()
+    .to_list()
+    .filter(
+      ((id, other)) => unicode.name_key(other) == unicode.name_key(name)
+        and tx.members.get(id) is not none
+    )
+    .map(((id, _)) => copy id)
+}
+
+fn line_rules(before: State, after: State, edit tx: saved_state.Tx) {
+  State { lines, .. } = after
+
+  is_sample = loads_sample(before, after)
   in_own_name = lines.all_new_values(before.lines, line => line.author_id, id => id == tx.user_id)
-  kept_in_own_name =
-    tx.keeps_rule("nobody writes in someone else's name", in_own_name or loads_sample)
+  kept_in_own_name = tx.keeps_rule("nobody writes in someone else's name", in_own_name or is_sample)
   proved require kept_in_own_name
 
   only_own_lines = lines.all_old_rows(before.lines, line => line.author_id == tx.user_id)
@@ -164,7 +192,7 @@ fn line_rules(before: State, after: State, edit tx: saved_state.Tx) {
   )
 
   kept_replaces_its_original =
-    tx.keeps_rule("a correction strikes out its original", replaces_its_original or loads_sample)
+    tx.keeps_rule("a correction strikes out its original", replaces_its_original or is_sample)
   proved require kept_replaces_its_original
 }
 

@@ -56,6 +56,18 @@ test "a name never changes once the book is open" {
   expect is_allowed("beth", State { names: named.names }, db => db.names.put("ann", "Bo"))
 }
 
+test "no two people have one name" {
+  var before = open_state(), tx = saved_state.fake_tx("beth", today(), Role.bookkeeper.rank())
+  ann = members.add_account(edit tx, "ann@example.com", members.no_password(), database)
+  before.names.put(ann.id, "Ann")
+  before.names.put("withdrawn", "Cy")
+  (name, is_taken) = each(("Ann", true), (" ann", true), ("Ann B", false), ("Cy", false))
+  var after = copy before
+  after.names.put("new", Name(name))
+  saved_state.run_rules(before, after, edit tx)
+  expect (tx.broken_rule is not none) == is_taken
+}
+
 test "only the bookkeeper opens the book, once" {
   expect is_allowed("beth", State {}, db => open(edit db, a_book()))
   expect broken_by("ann", State {}, db => open(edit db, a_book()))
