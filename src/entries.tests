@@ -140,6 +140,16 @@ test "only its author can correct a line, and only once" {
   })
 }
 
+test "a correction that only adds a space to the note is refused as no change" {
+  play(() => {
+    beth = open_book()
+    id = enter(beth, "02-23 15:00", :takings, 8, "Lunch")
+    expect beth.send(
+      Server.entries.correct(id, dated("02-23 15:00", :takings, 8, "Lunch "))
+    ) fails e and e.message == "That's what the line already says."
+  })
+}
+
 test "a correction that's refused leaves the original standing" {
   play(() => {
     beth = open_book()
