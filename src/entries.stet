@@ -57,8 +57,8 @@ export mutation correct(user: User, edit db: State, edit tx: Tx, id: Text, entry
     else => original.at
   }
 
-  is_same =
-    (entry.kind, entry.amount, entry.note) == (original.kind, original.amount, original.note)
+  is_same = (entry.kind, entry.amount) == (original.kind, original.amount)
+    and entry.note.trim() == original.note
   if is_same and at == original.at and crew_of(db, entry) == (access.crew(db, user, id) else []) {
     fail calls.invalid("That's what the line already says.")
   }
