@@ -18,13 +18,13 @@ Bookkeepers can demote or disable each other. [NOTES.md](NOTES.md) has who may d
 The proofs take Stet's word for its store and its time zones. They cover calls that return, and stop at what the server sends to the page.
 
 **Proved for every change that the server can save** (src/state.stet). The exception is the sample, which comes with lines by made-up staff and can be thrown away. A real book can't become a sample.
-- Nobody writes a line in someone else's name, or strikes out someone else's. Nobody's name changes once the book is open.
+- Nobody writes a line under someone else's account, or strikes out someone else's. Nobody's name changes once the book is open.
 - A line is never erased or rewritten, but only struck out, once. A correction strikes out its original. Who was on duty at a count never changes.
 - No line is dated in the future, and no two counts stand at one moment.
 - No line is added or changed before the book's first day, or in a closed month.
 - Only a bookkeeper closes a month, and only the oldest that's open, once it has ended on the café's clock. It's closed whole, with a record of who did it and when, and is never reopened.
 
-Those would all hold if everything were refused. It's also proved which moments a line may be dated at and who may correct it, and that an accepted line is saved with the kind and the amount that were sent. That valid entries and closings do go through, and that a typed time becomes the right moment, is only tested.
+Those would all hold if everything were refused. It's also proved which moments a line may be dated at and who may correct it, and that an accepted line is saved with the kind and the amount that were sent. That valid entries and closings do go through, that a typed time becomes the right moment, and that a line has the right note, names on duty, and times of being written and struck out, is only tested.
 
 **Proved of the figures,** from the saved lines to the summary and each month's statement. src/reckoning.stet says what the figures mean, and src/promises.stet has the rules.
 - What should be in the drawer is the latest count, plus what has come in and gone out since. Nothing that's added, corrected or struck out before a count that stands changes it.
@@ -35,14 +35,14 @@ Those would all hold if everything were refused. It's also proved which moments 
 
 **Proved of who was on duty** (src/access.stet, src/privacy.stet). One function can read those names, and it gives them only to a bookkeeper or to whoever made the count. The ledger, the summary, the form's preview, the months, a statement and the spreadsheet send staff just the same, whoever was named at someone else's count. That staff are refused the totals, and that no other call gives a name away, is only tested. Staff can still see who wrote each line, and so may guess who was working.
 
-**Checked as it runs:** that nothing is left of a sample that's thrown away, that only a bookkeeper names other people, and that the store's index gives no line twice, which the proofs of the figures rest on. A server that starts on another build's data first checks that each line is under its own id, and that no two counts stand at one moment.
+**Checked as it runs:** that nothing is left of a sample that's thrown away, that only a bookkeeper names other people, that nobody is given another account's name (though one that merely looks alike gets through), and that the store's index gives no line twice, which the proofs of the figures rest on. A server that starts on another build's data first checks that each line is under its own id, and that no two counts stand at one moment.
 
 **Only tested, against a plain model** (src/figures.tests), as lines are added, corrected, moved and struck out:
 - "Was £12.90 short" and "Late entries have explained".
 - The totals by who was on duty, though it's proved that a shortage's even shares add up to it.
-- The ledger's lines and running sums, the form's preview, the times and order of the stretches, and that no kind of spending is left out.
+- The ledger's lines, their names on duty and their running sums, the form's preview, whether a month's drawer had been counted, the times and order of the stretches, and that no kind of spending is left out.
 
-**Only tested otherwise:** that a closed month's spreadsheet, ledger pages and totals by who was on duty stay the same, everything on the page, accounts and invitations, people acting at once, lost replies, crashes, and a year of lines through the built server.
+**Only tested otherwise:** that a closed month's spreadsheet, ledger pages and totals by who was on duty stay the same, everything on the page, accounts and invitations, people acting at once, lost replies, crashes, and, through the built server, a year of lines and the time that it takes to read thousands of corrections.
 
 ## The code
 Start at src/line.stet and src/drawer.stet, which are the ledger and its arithmetic, and then src/state.stet and src/access.stet. The rest of src/ exports what the screens in site/src/ call, and share/ has what both sides use, such as the categories. src/proofs/ has only lemmas. After changing a saved type, run `stet accept`.
