@@ -78,6 +78,7 @@ table Spelling | text: Name {
 
 test "no two accounts ever share a name, however they came by it" (steps: List<Naming>)
     with scenarios {
+  set_time_limit(5m)
   play(() => {
     beth = signed_in("beth")
     for i, step in steps {
