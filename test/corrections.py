@@ -15,7 +15,8 @@ MOST_TIMES_SLOWER = 30
 class Book:
     def __init__(self, client):
         self.client = client
-        self.start = datetime.datetime.combine(client.open_book(days_ago=2), datetime.time())
+        self.start = datetime.datetime.combine(client.open_book(days_ago=2), datetime.time(0, 1))
+        self.add(-60)  # The form gives no preview of a line that's before the first count.
 
     def entry(self, second, kind, amount):
         when = self.start + datetime.timedelta(seconds=second)
@@ -40,7 +41,7 @@ class Book:
         times = []
         for _ in range(5):
             started = time.monotonic()
-            self.client.call(query, **arguments)
+            assert self.client.call(query, **arguments), query
             times.append(time.monotonic() - started)
         return min(times)
 
