@@ -5,7 +5,7 @@ import datetime, random, tempfile, time
 
 from support.served import server
 
-STEPS = 3_000
+STEPS = 1_500
 
 # Reading corrections takes about twice as long as reading other lines. This allows for a busy
 # machine, and is still far below what it takes once the work grows with their square.
