@@ -2,10 +2,10 @@ import test_tabs { css }
 import server/scenarios { TestClient }
 import ../share/money { Amount }
 import ./book { open_book }
-import ./entries { Entry, dated, enter }
+import ./entries { Entry, dated, enter, local }
 import ./ledger { on_tuesday }
 import ./main { play }
-import ./months { february }
+import ./months { february, march }
 import ./people { invited }
 
 with scenarios
@@ -75,6 +75,29 @@ test "correcting who was on duty takes the wrong name off" {
     }))
 
     expect shares(beth) == [("Ann", 1_000)]
+  })
+}
+
+// Ann enters Monday's count on Tuesday as "just now", and corrects its date. Bo's Tuesday is then
+// £10.00 short. Returns the bookkeeper.
+fn mondays_count_entered_on_tuesday() -> TestClient {
+  scenarios.wait(24h)
+  (beth, (ann, ann_id), (bo, bo_id)) = (open_book(), invited("Ann"), invited("Bo"))
+  _ = count(ann, "03-01 08:00", 100, [])
+  _ = count(bo, "03-02 08:00", 100, [])
+  just_now = Entry { kind: :count, amount: 100, on_duty: [ann_id] }
+  slip = ann.send(Server.entries.add(just_now))
+  _ = ann.send(Server.entries.correct(slip, Entry { ..just_now, when: local("03-01 17:00") }))
+  scenarios.wait(4h)
+  _ = count(bo, "03-02 13:00", 90, [bo_id])
+  beth
+}
+
+test "yesterday's staff don't share today's shortage, once their count's date is corrected" {
+  play(() => {
+    totals = mondays_count_entered_on_tuesday().send(Server.duty.report(march)).totals
+    expect totals.map(it => (copy it.name, it.short, it.share))
+      == [("Bo", 1_000, 1_000), ("Ann", 0, 0), ("Nobody named", 0, 0)]
   })
 }
 
