@@ -109,9 +109,14 @@ fn Books.add(edit self, jotting: Jotting) {
 
 fn Books.correct(edit self, pick: u8, make_edit: fn(edit Jotting)) {
   index = @picked(pick) else return
-  var jotting = copy @model.lines[index].jotting, id = copy @ids[index]
+  var jotting = copy @model.lines[index].jotting
   make_edit(edit jotting)
   if jotting.kind is not :count { jotting.crew = [] }
+  @replace(index, jotting)
+}
+
+fn Books.replace(edit self, index: Int, jotting: Jotting) {
+  var id = copy @ids[index]
   is_saved = @change((db, tx) => {
     id = entries.correct(ann(), edit db, edit tx, id, entry_for(jotting))
   })
@@ -250,6 +255,10 @@ fn Books.try_outlook(self, hour: Hour) {
     == gap.difference + 7
 }
 
+fn Books.report(self, month: YearMonth) -> duty.DutyReport {
+  duty.report_on(@db, ann(), months.read(@db, Calendar(wren), month))
+}
+
 fn Books.compare_month(self, month: YearMonth, start: Int, end: Int) {
   shown = months.statement(ann(), @now(), @db, month)
   Figures { takings, float_added, paid_out, banked, short, over, .. } = shown.figures
@@ -260,7 +269,7 @@ fn Books.compare_month(self, month: YearMonth, start: Int, end: Int) {
   expect shown.carried_forward - shown.brought_forward
     == (shown.opening_float else 0) + takings + float_added - paid_out - banked - short + over
 
-  totals = duty.report_on(@db, ann(), months.read(@db, Calendar(wren), month)).totals
+  totals = @report(month).totals
   expect totals.sum(it => it.share) == short
   expect totals.map(it => it.share) == totals.map(it => it.share).sorted().reversed()
   stretches = @stretches(start, end)
@@ -314,11 +323,43 @@ test "every figure agrees with a plain book, whatever is added, corrected, moved
   }
 }
 
+test "wherever a count was dated by mistake, the totals end up as if it never had been" (
+  earlier: List<Step>,
+  wrong_hours: List<Hour>,
+  right_hour: Hour,
+  crew: Set<Worker>,
+  later_counts: List<(Hour, u8, Set<Worker>)>,
+) {
+  var careful = Books()
+  for step in first_steps + earlier { careful.take_step(step) }
+  var careless = copy careful
+  count = Jotting { at: right_hour, kind: :count, cents: 100, crew: in_order(crew) }
+  careful.add(count)
+  if careful.ids.size == careless.ids.size { return }  // No count can be dated then.
+
+  for at in wrong_hours + [right_hour] {
+    if careless.ids.size < careful.ids.size {
+      careless.add(Jotting { ..count, at })
+    } else {
+      careless.replace(careless.ids.size - 1, Jotting { ..count, at })
+    }
+  }
+
+  for step in [Step.wait, :wait] + later_counts.map(it => Step.count(it.0, it.1, it.2)) {
+    careful.take_step(step)
+    careless.take_step(step)
+  }
+
+  for month in [february, march] {
+    expect careless.report(month).totals == careful.report(month).totals
+  }
+}
+
 // All that anyone is shown of February, whose only day in this book is its last.
 fn Books.all_of_february(self) -> (months.Statement, duty.DutyReport, Text, List<ledger.Day>) {
   (
     months.statement(ann(), @now(), @db, february),
-    duty.report_on(@db, ann(), months.read(@db, Calendar(wren), february)),
+    @report(february),
     spreadsheet.of_month(ann(), @now(), @db, february),
     ledger.week(ann(), @now(), @db, wren.first_day)?.days else [],
   )

@@ -118,25 +118,17 @@ pub fn Model.stretch_until(self, until: Hour) -> ModelStretch? {
     was: found - moved(@history[page].standing, start.at, until),
     difference: found - moved(@standing(), start.at, until),
     crew: Worker.all.filter(worker => {
-      @lines.any(line => line.jotting.crew.has(worker) and @names_crew(line, start.at, end))
+      @lines.any(line => line.jotting.crew.has(worker) and @names_crew(line, start.at, until))
     }),
   }
 }
 
 fn page_of(count: Written) -> Int { count.first_page else panic("it's a count") }
 
-// Whether those who are named on a count were on duty for the stretch that `end` ends.
-fn Model.names_crew(self, count: Written, since: Hour, end: Written) -> Bool {
-  if not (since < count.jotting.at <= end.jotting.at) { return false }
-  var next = count.replaced_by
-  if next is none { return true }
-  while next is some(index) {
-    later = @lines[index]
-    is_here =
-      since < later.jotting.at <= end.jotting.at or (later.stands and later.jotting.at == since)
-    if later.jotting.kind is :count and is_here { return false }
-    next = later.replaced_by
-  }
-
-  page_of(count) < page_of(end)
+// Whether those who are named on a count were on duty for a stretch. A count that's corrected into
+// another count has handed its names on, wherever that's dated.
+fn Model.names_crew(self, count: Written, since: Hour, until: Hour) -> Bool {
+  if not (since < count.jotting.at <= until) { return false }
+  next = count.replaced_by else return true
+  @lines[next].jotting.kind is not :count
 }
