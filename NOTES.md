@@ -5,7 +5,6 @@ The brief is silent on these. Each says what the program does today.
 
 - **May the bookkeeper correct someone else's line?** She may not, so a name on a line always means that this person wrote it. If its author has left, she can only add lines that offset it, which inflate the month's totals. That goes for a count too: £1,000 typed for £100 leaves the next shift £900 short. She could be allowed to strike out a leaver's lines, in her own name.
 - **Who counts as "on duty"?** Whoever makes a count ticks who worked since the one before, and nothing checks that against a rota. So staff can move a shortage off themselves, by correcting their own count, or by adding a late one just before someone else's. The bookkeeper sees each of those in the ledger, with its names, but her totals don't flag it. She could be the one who says who was on duty.
-- **Who was on duty when a count is moved past another?** Its names stay on the stretch that it left, as if it had been struck out, so that a shortage isn't passed to the next shift. They don't if it was first written after the count that ends that stretch, which is taken as a slip in the date. So if yesterday's count is entered as "just now" and then corrected, yesterday's staff share today's shortage for good. The names could always move with the count.
 - **May staff see who made each count?** They do, beside its shortage, in the ledger and the spreadsheet. Whoever counts was usually on duty, so staff can work out much of the bookkeeper's totals. Someone who makes every count can work out all of them. A count's author could be hidden from other staff.
 - **Whose is a shortage when several people were on duty?** The report gives each of them both figures: the whole shortage, and an even share of it.
 - **What does "was £12.90 short" mean once counts have changed?** It's what the stretch, as it's ruled now, would be without its late entries and corrections. So after a count is added, moved or corrected, it can be a figure that was never shown, and a late count can take a receipt out of "Late entries have explained". Each count could keep the figure that it first showed.
@@ -49,7 +48,7 @@ The sample is the one exception to 4, 6 and 10: it comes with lines by made-up s
 - "Add a receipt" dates it in the minute of the count that found the shortage. It isn't offered if that would miss the stretch, as after a recount in the same minute.
 - A line is late for a count if it's written, corrected or struck out after that count's time, and after the count was first written. Correcting the count doesn't start that over.
 - A late count splits its stretch in two, and striking a count out joins two stretches. Correcting or striking out the latest count, or moving a line across it, does change what should be in the drawer.
-- Those who were named on a count that's struck out, or corrected into another kind of line, are still on duty for the joined stretch.
+- A count that's corrected to another time takes its names with it. One that's struck out, or corrected into another kind of line, leaves its names on the stretch that it was dated in, even if that line is later made a count again.
 - Someone who has left can't be ticked as on duty, except in correcting a count that already names them.
 - Names that differ only in case count as the same. A disabled account keeps its name, and a deleted invitation frees it. A bookkeeper who is added by ADMIN_EMAIL is called "Bookkeeper", with a number if that's taken, unless she opens the book.
 - A name can't be changed once the book is open. Inviting someone again under another name is refused, so delete their invitation first.

@@ -87,8 +87,7 @@ test "a closed month's statement, shortages, spreadsheet and pages outlast the n
     in_march = cy.send(Server.entries.correct(moved, Entry { ..count, when: local("03-01 00:00") }))
     close_month(cafe.beth, february)
     settled = february_for(cafe.beth)
-    expect settled.1.totals.map(it => (copy it.name, it.share))
-      == [("Nobody named", 1_200), ("Cy", 700)]
+    expect settled.1.totals.map(it => (copy it.name, it.share)) == [("Nobody named", 1_900)]
 
     // The count that left February is corrected again and struck out, and Cy leaves.
     again = cy.send(Server.entries.correct(in_march, dated("03-01 08:00", :count, 50)))

@@ -6,6 +6,7 @@ import ../share/money { Cents }
 import ./access
 import ./account
 import ./figures { shortage, surplus }
+import ./line { Line }
 import ./months
 import ./roles { Bookkeeper }
 import ./state { State }
@@ -60,15 +61,20 @@ fn DutyTotal.add(edit self, difference: Cents, share: Cents) {
   @over += surplus(difference)
 }
 
-// Those who were named on a count that has left the stretch are still included. Otherwise anyone
-// could pass a shortage to the next shift by striking out their own count, or by moving it away.
 fn crew_of(db: State, user: User, stretch: Stretch) -> List<Text> {
   var ids = Set<Text>()
-  for count_id in stretch.struck_counts + [stretch.count.id] {
-    for id in access.crew(db, user, count_id) else [] { ids.add(id) }
+  for count in stretch.struck_counts.filter(it => leaves_its_names(db, it)) + [stretch.count] {
+    for id in access.crew(db, user, count.id) else [] { ids.add(id) }
   }
 
   if ids.is_empty() { [nobody] } else { ids.keys().sorted() }
+}
+
+// A count that's corrected into another count takes its names with it. One that's struck out, or
+// made another kind of line, leaves them, or that would pass its shortage to the next shift.
+fn leaves_its_names(db: State, struck_count: Line) -> Bool {
+  correction = db.lines.all_with_key(it => it.corrections, struck_count.id).values().first()
+  correction?.kind != :count
 }
 
 fn name_of(db: State, id: Str) -> Text {

@@ -117,20 +117,32 @@ fn move_count(shifts: Shifts, id: Str, when: Str) -> Text {
   shifts.ann.send(Server.entries.correct(id, entry))
 }
 
-test "moving your count past another doesn't pass your shortage to the next shift" {
+test "a count that's moved past another takes its names with it, even to the next month" {
   play(() => {
     shifts = two_shifts()
-    _ = move_count(shifts, shifts.anns_count, each("02-23 18:00", "03-01 08:00"))
-    expect shares(shifts.beth) == [("Ann", 500), ("Bo", 500)]
+    moved = move_count(shifts, shifts.anns_count, "02-23 18:00")
+    expect shares(shifts.beth) == [("Bo", 1_000), ("Ann", 0)]
+    _ = move_count(shifts, moved, "03-01 08:00")
+    expect shares(shifts.beth) == [("Bo", 1_000)]
   })
 }
 
-test "nor does correcting it into another kind of line" {
+test "a count that's corrected into another kind of line leaves its names behind" {
   play(() => {
     shifts = two_shifts()
     takings = dated("02-23 13:00", :takings, 0.02)
     _ = shifts.ann.send(Server.entries.correct(shifts.anns_count, takings))
     expect shares(shifts.beth) == [("Ann", 501), ("Bo", 501)]
+  })
+}
+
+test "it does so even if it was entered late, or the new line is at another time" {
+  play(() => {
+    shifts = two_shifts()
+    late = count(shifts.ann, "02-23 15:00", 90, [shifts.ann_id])
+    takings = dated(each("02-23 15:00", "03-01 08:00"), :takings, 1)
+    _ = shifts.ann.send(Server.entries.correct(late, takings))
+    expect shifts.beth.send(Server.duty.report(february)).crews.values() == [["Ann"], ["Ann", "Bo"]]
   })
 }
 

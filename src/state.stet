@@ -30,13 +30,17 @@ pub data Crew { ids: List<Text> }
 
 pub data Closing { by_id: Text, at: Moment }
 
-// `order` has every line in the book's order, and `counts` has the counts that aren't struck out.
-pub data LineIndexes { order: store.Index<(Moment, Int)>, counts: store.Index<Moment> }
+pub data LineIndexes {
+  order: store.Index<(Moment, Int)>,  // every line, in the book's order
+  counts: store.Index<Moment>,        // the counts that aren't struck out
+  corrections: store.Index<Text>,     // by the id of the line that each one replaces
+}
 
 pub LineIndexes is store.Indexes<Text, Line> {
   fn add_keys(edit self, _id: Text, line: Line) {
     @order.add(line.place())
     if line.is_standing_count() { @counts.add(line.at) }
+    if line.corrects is some(id) { @corrections.add(id) }
   }
 }
 

@@ -13,13 +13,13 @@ import ./versions { Versions }
 
 // The time from one count to the next. `difference` is negative for a shortage, and
 // `first_difference` is what that would be without the changes since `count` was made.
-// `struck_counts` has the ids of the counts in it that were struck out, or corrected out of it.
+// `struck_counts` has the counts that are dated in it, and have been struck out or corrected.
 pub data Stretch {
   since: Moment,
   count: Line,
   difference: Cents,
   first_difference: Cents,
-  struck_counts: List<Text>,
+  struck_counts: List<Line>,
 }
 
 // A line and its Tally. A count has the stretch that it ends, unless it's struck out or is the
@@ -180,7 +180,7 @@ fn rule_off(db: State, lines: [Line]) -> List<Row> {
         count: line,
         difference: tally.difference,
         first_difference: tally.difference + flow_since(made_at(history, line), lines[start..i]),
-        struck_counts: history.counts_that_left(lines[start..=i]),
+        struck_counts: lines[start..i].filter(it => it.kind is :count and not it.stands()),
       })
 
       previous_count = i
