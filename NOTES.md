@@ -1,25 +1,18 @@
 # Notes
 
 ## Open questions
-The brief is silent on these. Each says what the program does today.
-
-- **May the bookkeeper correct someone else's line?** She may not, so a name on a line always means that this person wrote it. If its author has left, she can only add lines that offset it, which inflate the month's totals. That goes for a count too: £1,000 typed for £100 leaves the next shift £900 short. She could be allowed to strike out a leaver's lines, in her own name.
-- **Who counts as "on duty"?** Whoever makes a count ticks who worked since the one before, and nothing checks that against a rota. So staff can move a shortage off themselves, by correcting their own count, or by adding a late one just before someone else's. The bookkeeper sees each of those in the ledger, with its names, but her totals don't flag it. She could be the one who says who was on duty.
-- **May staff see who made each count?** They do, beside its shortage, in the ledger and the spreadsheet. Whoever counts was usually on duty, so staff can work out much of the bookkeeper's totals. Someone who makes every count can work out all of them. A count's author could be hidden from other staff.
-- **Whose is a shortage when several people were on duty?** The report gives each of them both figures: the whole shortage, and an even share of it.
-- **What does "was £12.90 short" mean once counts have changed?** It's what the stretch, as it's ruled now, would be without its late entries and corrections. So after a count is added, moved or corrected, it can be a figure that was never shown, and a late count can take a receipt out of "Late entries have explained". Each count could keep the figure that it first showed.
-- **What happens to a receipt that turns up after its month is closed?** It can't be entered under its own day, and a month can't be reopened. Money that went missing after a month's last count shows in the next month, and closing doesn't warn of it. Closing could wait for the next count, and show that stretch.
-- **Should closing a month save its figures?** It saves none, so a later release that works them out differently would change what a closed month shows.
-- **Is there a limit on how many lines someone may write?** There's none. Lines are never erased, so a script with a staff password could swamp the book before that account was disabled.
+There are none.
 
 ## Who may do what
 | | A visitor | Staff | The bookkeeper |
 |-|-|-|-|
 | Read the ledger, the summary and each month's figures | No | Yes | Yes |
 | Record takings, payouts, banking, added float and counts | No | Yes | Yes |
-| Correct or strike out a line | No | Their own | Her own |
+| See who wrote each line, even a count, and who struck it out and why | No | Yes | Yes |
+| Correct a line | No | Their own | Her own |
+| Strike out a line | No | Their own | Her own, and a disabled account's |
 | See who was named as on duty at a count, even one that's struck through | No | At their own counts | Yes |
-| See shortages totaled by who was on duty | No | No | Yes |
+| See shortages totaled by who was on duty, and who changed a stretch's counts | No | No | Yes |
 | Open the book, load the sample, and close a month | No | No | Yes |
 | Invite people, disable them, and see their email addresses | No | No | Yes |
 
@@ -28,10 +21,10 @@ The brief is silent on these. Each says what the program does today.
 2. A late entry changes the surplus or shortage of the stretch that it's dated in, by its own amount, and of no other.
 3. No money goes missing from the sums: what the drawer began with, plus what came in, less what went out, plus each surplus, less each shortage, is what should be there now.
 4. Nobody writes a line in someone else's name, and nobody is given a name that another account has.
-5. Nobody corrects or strikes out someone else's line.
+5. Only its author corrects a line. Nobody else strikes it out, except a bookkeeper, in her own name, while the author's account is disabled.
 6. A line is never erased or rewritten. A corrected one stays visible, struck through.
 7. Nothing is dated in the future.
-8. Only the bookkeeper sees shortages totaled by who was on duty.
+8. Only the bookkeeper sees shortages totaled by who was on duty. Staff never learn who was named at someone else's count.
 9. Only the bookkeeper closes a month, and only once it has ended. It's closed whole, and the book records who closed it.
 10. Nobody adds to a closed month, alters it or reopens it. That includes the bookkeeper.
 11. No two counts stand at the same moment.
@@ -47,8 +40,16 @@ The sample is the one exception to 4, 6 and 10: it comes with lines by made-up s
 - A typed time that the clocks repeat is taken the first time, and one that they skip moves forward.
 - "Add a receipt" dates it in the minute of the count that found the shortage. It isn't offered if that would miss the stretch, as after a recount in the same minute.
 - A line is late for a count if it's written, corrected or struck out after that count's time, and after the count was first written. Correcting the count doesn't start that over.
+- "Was £12.90 short" is what the stretch, as it's ruled now, would be without its late entries and corrections. So after a count is added, moved or corrected, it can be a figure that was never shown, and a late count can take a receipt out of "Late entries have explained".
 - A late count splits its stretch in two, and striking a count out joins two stretches. Correcting or striking out the latest count, or moving a line across it, does change what should be in the drawer.
 - A count that's corrected to another time takes its names with it. One that's struck out, or corrected into another kind of line, leaves its names on the stretch that it was dated in, even if that line is later made a count again.
+- Each person who was on duty is shown with both the whole of a stretch's shortage and an even share of it. The totals go by the ticks alone.
+- Under the names of a stretch to ask about, the bookkeeper sees "Counts changed afterwards by Ann", unless there's nobody to name. It names, once each and alphabetically, the authors of:
+  - the count that ends the stretch, if it's a correction, or if a later-dated count, struck through or not, was already in the book when it was written;
+  - each count that's been corrected, and whose struck-through line is dated after the stretch's start and no later than its end.
+- A bookkeeper who strikes out a disabled account's line has to give a reason. The line keeps its author, and the figures change as if they had struck it out. Enabling the account again undoes nothing.
+- The ledger names whoever struck a line out if that wasn't its author. The spreadsheet's "Struck out by" is filled for every struck-through line, including a corrected one.
+- There's no limit on how many lines someone may write.
 - Someone who has left can't be ticked as on duty, except in correcting a count that already names them.
 - Names that differ only in case count as the same. A disabled account keeps its name, and a deleted invitation frees it. A bookkeeper who is added by ADMIN_EMAIL is called "Bookkeeper", with a number if that's taken, unless she opens the book.
 - A name can't be changed once the book is open. Inviting someone again under another name is refused, so delete their invitation first.
@@ -56,4 +57,7 @@ The sample is the one exception to 4, 6 and 10: it comes with lines by made-up s
 - The live summary covers every month that's still open.
 - A stretch belongs to the month of the count that ends it.
 - Months are closed oldest first, and may be closed with money still unexplained. If a month has changed since the bookkeeper looked, she's asked to look again.
+- When a month is ready to close, its page and the confirmation tell the bookkeeper, live, about the stretch that runs over its end. If that's short or over, they give its times and amount. If no count has ended it, they say when the drawer was last counted, and advise a count. If it balances, or no count stands before the month's end, they say nothing. She may close in any case, and a line in a later month doesn't make her look again.
+- A closed month refuses late receipts.
+- Closing a month saves no figures, so a release that works them out differently changes what a closed month shows.
 - The sample can only be loaded into a blank book. Throwing it away removes its staff's accounts and every line, including any that real people added.
