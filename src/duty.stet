@@ -1,10 +1,12 @@
 // A month's shortages, totaled by who was on duty. Only the bookkeeper sees this.
 import fields
 import time { YearMonth }
+import extra/text_order
 import server/backend { Now, User }
 import ../share/money { Cents }
 import ./access
 import ./account
+import ./afterwards
 import ./figures { shortage, surplus }
 import ./line { Line }
 import ./months
@@ -26,8 +28,13 @@ pub data DutyTotal {
 
 pub DutyTotal is fields.Fields
 
-// `totals` has the largest share first, and `crews` has each stretch's names, by its count's id.
-pub data DutyReport { totals: List<DutyTotal>, crews: Map<Text, List<Text>> }
+// `totals` has the largest share first. `crews` has each stretch's names, by its count's id, and
+// `changed_by` has the names of those who changed its counts afterwards.
+pub data DutyReport {
+  totals: List<DutyTotal>,
+  crews: Map<Text, List<Text>>,
+  changed_by: Map<Text, List<Text>>,
+}
 
 // Stands for the crew of a stretch for which nobody was ticked.
 const nobody = ""
@@ -39,8 +46,9 @@ export query report(bookkeeper: Bookkeeper, now: Now, db: State, month: YearMont
 
 // This has only the names that `user` may see.
 pub fn report_on(db: State, user: User, period: Period) -> DutyReport {
+  stretches = period.stretches()
   var totals = Map<Text, DutyTotal>(), crews = Map<Text, List<Text>>()
-  for stretch in period.stretches() {
+  for stretch in stretches {
     crew = crew_of(db, user, stretch)
     crews[stretch.count.id] = crew.map(id => name_of(db, id))
     for i, share in even_shares(shortage(stretch.difference), crew.size) {
@@ -50,7 +58,13 @@ pub fn report_on(db: State, user: User, period: Period) -> DutyReport {
     }
   }
 
-  DutyReport { totals: totals.values().sorted_by(it => -it.share), crews }
+  var changed_by = Map<Text, List<Text>>()
+  for count_id, ids in afterwards.changers(db, stretches) {
+    changed_by[count_id] =
+      ids.keys().map(id => name_of(db, id)).sorted_by(it => text_order.sort_key(it))
+  }
+
+  DutyReport { totals: totals.values().sorted_by(it => -it.share), crews, changed_by }
 }
 
 fn DutyTotal.add(edit self, difference: Cents, share: Cents) {

@@ -10,7 +10,7 @@ import ./people { invited }
 
 with scenarios
 
-fn count(who: TestClient, when: Str, amount: Amount, on_duty: List<Text>) -> Text {
+pub fn count(who: TestClient, when: Str, amount: Amount, on_duty: List<Text>) -> Text {
   who.send(Server.entries.add(Entry { ..dated(when, :count, amount), on_duty }))
 }
 
@@ -80,7 +80,7 @@ test "correcting who was on duty takes the wrong name off" {
 
 // Ann enters Monday's count on Tuesday as "just now", and corrects its date. Bo's Tuesday is then
 // £10.00 short. Returns the bookkeeper.
-fn mondays_count_entered_on_tuesday() -> TestClient {
+pub fn mondays_count_entered_on_tuesday() -> TestClient {
   scenarios.wait(24h)
   (beth, (ann, ann_id), (bo, bo_id)) = (open_book(), invited("Ann"), invited("Bo"))
   _ = count(ann, "03-01 08:00", 100, [])

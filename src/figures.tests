@@ -269,10 +269,12 @@ fn Books.compare_month(self, month: YearMonth, start: Int, end: Int) {
   expect shown.carried_forward - shown.brought_forward
     == (shown.opening_float else 0) + takings + float_added - paid_out - banked - short + over
 
-  totals = @report(month).totals
+  duty.DutyReport { totals, changed_by, .. } = @report(month)
   expect totals.sum(it => it.share) == short
   expect totals.map(it => it.share) == totals.map(it => it.share).sorted().reversed()
   stretches = @stretches(start, end)
+  expect changed_by.values().map(names => names.join(" "))
+    == stretches.map(it => Text(if it.is_changed { "Ann" } else { "" }))
   compare_total(totals, "", stretches.filter(it => it.crew.is_empty()))
   for worker in Worker.all {
     compare_total(totals, worker.name, stretches.filter(it => it.crew.has(worker)))

@@ -10,10 +10,12 @@ pub type Worker = ann | bo | cy
 
 pub data Jotting { at: Hour, kind: Kind, cents: u8, crew: List<Worker> = [] }
 
-// `first_page` is how long the history was when this count's first version was written.
+// `first_page` is how long the history was when this count's first version was written, and
+// `number` is how many lines were written before this one.
 pub data Written {
   jotting: Jotting,
   first_page: Int?,
+  number: Int,
   stands: Bool = true,
   replaced_by: Int? = none,
 }
@@ -28,7 +30,14 @@ pub data Model {
   open_from: Hour = 0,
 }
 
-pub data ModelStretch { since: Hour, until: Hour, was: Int, difference: Int, crew: List<Worker> }
+pub data ModelStretch {
+  since: Hour,
+  until: Hour,
+  was: Int,
+  difference: Int,
+  crew: List<Worker>,
+  is_changed: Bool,
+}
 
 // ## Changes, which return false if they're refused
 
@@ -72,7 +81,7 @@ fn Model.accepts(self, jotting: Jotting, replacing: Int?) -> Bool {
 fn Model.write(edit self, jotting: Jotting, inherited_page: Int?) {
   var first_page = inherited_page
   if jotting.kind is :count and first_page is none { first_page = @history.size }
-  @lines.push(Written { jotting, first_page })
+  @lines.push(Written { jotting, first_page, number: @lines.size })
   @turn_page()
 }
 
@@ -120,6 +129,7 @@ pub fn Model.stretch_until(self, until: Hour) -> ModelStretch? {
     crew: Worker.all.filter(worker => {
       @lines.any(line => line.jotting.crew.has(worker) and @names_crew(line, start.at, until))
     }),
+    is_changed: @is_changed_afterwards(start.at, end),
   }
 }
 
@@ -131,4 +141,11 @@ fn Model.names_crew(self, count: Written, since: Hour, until: Hour) -> Bool {
   if not (since < count.jotting.at <= until) { return false }
   next = count.replaced_by else return true
   @lines[next].jotting.kind is not :count
+}
+
+fn Model.is_changed_afterwards(self, since: Hour, end: Written) -> Bool {
+  counts = @lines.filter(it => it.jotting.kind is :count)
+  @lines.any(it => it.replaced_by == end.number)
+    or counts.any(it => it.jotting.at > end.jotting.at and it.number < end.number)
+    or counts.any(it => it.replaced_by is not none and since < it.jotting.at <= end.jotting.at)
 }

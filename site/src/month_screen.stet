@@ -15,7 +15,7 @@ import ./ledger_day { Stamp }
 import ./months_screen { StatusBadge }
 import ./summary_cards { GapLink, SpendingCard }
 import ./wording
-import ../../src/duty
+import ../../src/duty { DutyReport }
 
 view MonthScreen(month: YearMonth) at "/months/{month}" in Shell {
   live statement = await Server.months.statement(month)
@@ -35,7 +35,7 @@ view MonthScreen(month: YearMonth) at "/months/{month}" in Shell {
   if @is_bookkeeper {
     <BookkeepersCards month={month} statement={@statement}/>
   } else {
-    <Cards statement={@statement} crews={Map()}/>
+    <Cards statement={@statement} report={none}/>
   }
 }
 
@@ -47,16 +47,16 @@ fn download(month: YearMonth) {
 view BookkeepersCards(month: YearMonth, statement: Statement) {
   live report = Server.duty.report(month)
 
-  <Cards statement={statement} crews={copy (@report?.crews else Map())}/>
+  <Cards statement={statement} report={@report}/>
   if @report is some(report) {
     <DutyCard totals={report.totals} currency={statement.currency}/>
   }
 }
 
-view Cards(statement: Statement, crews: Map<Text, List<Text>>) {
+view Cards(statement: Statement, report: DutyReport?) {
   <div class="cards">
     <StatementCard statement={statement}/>
-    <GapsCard gaps={statement.figures.gaps} crews={crews} currency={statement.currency}/>
+    <GapsCard gaps={statement.figures.gaps} report={report} currency={statement.currency}/>
     <SpendingCard figures={statement.figures} currency={statement.currency} period=""/>
   </div>
 }
@@ -95,7 +95,7 @@ view Sum(label: Str, cents: Cents, currency: Currency) {
   <div><dt>{label}</dt><dd>{currency.format(cents)}</dd></div>
 }
 
-view GapsCard(gaps: List<Gap>, crews: Map<Text, List<Text>>, currency: Currency) {
+view GapsCard(gaps: List<Gap>, report: DutyReport?, currency: Currency) {
   <div class="card">
     <h2>"Stretches to ask about"</h2>
     if gaps.is_empty() {
@@ -106,7 +106,10 @@ view GapsCard(gaps: List<Gap>, crews: Map<Text, List<Text>>, currency: Currency)
           <li>
             <div>
               <GapLink gap={gap}/>
-              if crews.get(gap.id) is some(names) { <small>{locale.list(names)}</small> }
+              if report?.crews.get(gap.id) is some(names) { <small>{locale.list(names)}</small> }
+              if report?.changed_by.get(gap.id) is some(names) and not names.is_empty() {
+                <small class="changed">"Counts changed afterwards by {locale.list(names)}"</small>
+              }
             </div>
             <Stamp gap={gap} currency={currency}/>
           </li>
