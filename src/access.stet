@@ -1,6 +1,7 @@
 // Who may see and do what. Everyone who is signed in may read every line, and add their own.
 import calls
-import server/backend { User }
+import server/backend { Tx, User }
+import server/members { Members }
 import server/private_rows
 import ./line { Line }
 import ./roles { Role }
@@ -10,13 +11,30 @@ pub fn book(db: State) -> Book {
   db.book else fail calls.invalid("The bookkeeper hasn't opened the book yet.")
 }
 
-// Returns why this person may not correct or strike out the line, or none if they may. The ledger
-// asks this too, so the page offers only what the server would allow.
+// Returns why this person may not correct the line, or none if they may. The ledger asks this too,
+// so the page offers only what the server would allow.
 pub fn correction_refusal(db: State, user_id: Str, line: Line) -> Str? {
   claim (result is none)
     == (line.author_id == user_id and line.struck is none and line.at >= db.open_from)
 
   if line.author_id != user_id { return "You can only correct your own lines." }
+  change_refusal(db, line)
+}
+
+// The same, for striking it out.
+pub fn strike_refusal(db: State, accounts: Members, user_id: Str, role: Int, line: Line) -> Str? {
+  claim (result is none)
+    == (line.struck is none
+      and line.at >= db.open_from
+      and (line.author_id == user_id
+        or (role >= Role.bookkeeper.rank() and accounts.get(line.author_id)?.disabled == true)))
+
+  has_left = accounts.get(line.author_id)?.disabled == true
+  if has_left and roles.with_rank(role) is :bookkeeper { return change_refusal(db, line) }
+  correction_refusal(db, user_id, line)
+}
+
+fn change_refusal(db: State, line: Line) -> Str? {
   if not line.stands() { return "That line has already been corrected or struck out." }
   if line.at < db.open_from {
     return "That month has been closed, so its lines can't be changed."
@@ -30,6 +48,15 @@ pub fn correction_refusal(db: State, user_id: Str, line: Line) -> Str? {
 pub fn line_to_correct(db: State, user_id: Str, id: Str) -> Line {
   line = db.lines.get(id) else fail calls.not_found("There's no such line.")
   if correction_refusal(db, user_id, line) is some(reason) { fail calls.forbidden(reason) }
+  line
+}
+
+pub fn line_to_strike_out(db: State, tx: Tx, id: Str) -> Line {
+  line = db.lines.get(id) else fail calls.not_found("There's no such line.")
+  if strike_refusal(db, tx.members, tx.user_id, tx.role, line) is some(reason) {
+    fail calls.forbidden(reason)
+  }
+
   line
 }
 

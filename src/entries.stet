@@ -74,8 +74,13 @@ export mutation strike_out(edit db: State, edit tx: Tx, id: Text, reason: Note) 
     db.lines.row(id)?.stands() == false and db.lines.differs_only_at((old db).lines, id)
   }
 
-  original = access.line_to_correct(db, tx.user_id, id)
-  strike = Strike { at: stamp(edit db, tx.now), reason, is_replaced: false }
+  original = access.line_to_strike_out(db, tx, id)
+  bookkeeper_id: Text? = if original.author_id == tx.user_id { none } else { tx.user_id }
+  if bookkeeper_id is not none and reason.is_blank() {
+    fail calls.invalid("Say why you're striking out their line.", field: "reason")
+  }
+
+  strike = Strike { at: stamp(edit db, tx.now), reason, is_replaced: false, bookkeeper_id }
   db.lines.put(id, Line { ..original, struck: strike })
 }
 

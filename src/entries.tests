@@ -1,10 +1,17 @@
+import csv
 import test_tabs { css }
+import time { YearMonth }
 import server/saved_state
-import server/scenarios { TestClient, anonymous, wait }
+import server/scenarios { TestClient, anonymous, kill, start, wait }
+import ./account { signed_in }
 import ./book { date, open_book }
+import ./closing { close_month }
+import ./duty { count }
 import ./ledger { on_tuesday, tuesday }
 import ./main { play }
+import ./months { february, march }
 import ./people { invited }
+import ./spreadsheet
 import ./stretches
 
 with scenarios
@@ -171,6 +178,75 @@ test "a line from the same minute as a count stays after it when it's corrected"
     tab.type("Amount paid (£)", "3")
     tab.click("Write it in")
     expect tab.texts(css("li .held")) == ["£100.00", "£97.00"]
+  })
+}
+
+// ## A leaver's lines
+
+// Gives the spreadsheet's "By" and "Struck out by" for each line.
+fn by_and_struck_by(who: TestClient, month: YearMonth) -> List<Text> {
+  csv.rows(who.send(Server.spreadsheet.of_month(month)), ',')[1..].map(row => "{row[5]}|{row[10]}")
+}
+
+test "a bookkeeper strikes out a leaver's slip, in her own name and with a reason" with test_tabs {
+  play(() => {
+    (beth, (ann, ann_id), (cy, cy_id)) = (open_book(), invited("Ann"), invited("Cy"))
+    _ = count(ann, "02-23 08:00", 100, [])
+    slip = count(cy, "02-23 13:00", 1_000, [cy_id])
+    anns = count(ann, "02-23 17:00", 100, [ann_id])
+    striking = Server.entries.strike_out(slip, "Typed 1,000 for 100")
+    expect beth.send(striking) fails e and e.kind is :forbidden
+
+    beth.send(Server.people.set_disabled(cy_id, true))
+    expect ann.send(striking) fails e and e.kind is :forbidden
+    expect beth.send(Server.entries.strike_out(anns, "Why not")) fails e and e.kind is :forbidden
+    expect beth.send(Server.entries.correct(slip, dated("02-23 13:00", :count, 100))) fails e
+      and e.kind is :forbidden
+    expect beth.send(Server.entries.strike_out(slip, each("", "   ", "\u{a0}"))) fails e
+      and e.message == "Say why you're striking out their line."
+
+    beth.send(striking)
+    tab = ann.open_tab("/")
+    expect on_tuesday(tab, ".stamp") == ["balanced"]
+    expect on_tuesday(tab, "del") == ["Count", "£1,000.00"]
+    expect on_tuesday(tab, "small")[1]
+      == "Cy · entered Mon Mar 1, 9:00 AM · struck out by Beth, Mon Mar 1, 9:00 AM: Typed 1,000 for 100"
+    expect beth.send(Server.duty.report(february)).crews.values() == [["Ann", "Cy"]]
+    expect by_and_struck_by(ann, february) == ["Ann|", "Cy|Beth", "Ann|"]
+  })
+}
+
+test "she can only while the account is disabled and the month is open, and it isn't undone" {
+  play(() => {
+    (beth, (cy, cy_id)) = (open_book(), invited("Cy"))
+    ids = ["02-23 09:00", "03-01 07:00", "03-01 08:00"].map(
+      when => enter(cy, when, :payout(:milk), 3)
+    )
+    close_month(beth, february)
+    beth.send(Server.people.set_disabled(cy_id, true))
+    expect beth.send(Server.entries.strike_out(ids[0], "No receipt")) fails e
+      and e.message.starts_with("That month has been closed")
+    beth.send(Server.entries.strike_out(ids[1], "No receipt"))
+    expect beth.send(Server.entries.strike_out(ids[1], "Again")) fails e
+      and e.message.contains("already been corrected or struck out")
+
+    beth.send(Server.people.set_disabled(cy_id, false))
+    kill()
+    start([])
+    expect beth.send(Server.entries.strike_out(ids[2], "No receipt")) fails e
+      and e.kind is :forbidden
+    signed_in("Cy").send(Server.entries.strike_out(ids[2], ""))
+    expect by_and_struck_by(beth, february) == ["Cy|"]
+    expect by_and_struck_by(beth, march) == ["Cy|Beth", "Cy|Cy"]
+  })
+}
+
+test "the spreadsheet says that a corrected line was struck out by its author" {
+  play(() => {
+    (beth, (ann, _)) = (open_book(), invited("Ann"))
+    id = enter(ann, "02-23 09:00", :takings, 5)
+    _ = ann.send(Server.entries.correct(id, dated("02-23 10:00", :takings, 6)))
+    expect by_and_struck_by(beth, february) == ["Ann|Ann", "Ann|"]
   })
 }
 

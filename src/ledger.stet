@@ -13,7 +13,8 @@ import ./people { Colleague }
 import ./state { Name, State }
 import ./stretches { Row }
 
-pub data StruckOut { at: LocalTime, reason: Text, is_replaced: Bool }
+// `by` is none if it was the line's author.
+pub data StruckOut { at: LocalTime, reason: Text, is_replaced: Bool, by: Text? }
 
 // `held` is none until the drawer has been counted, and on a line that's struck out.
 pub data LedgerLine {
@@ -87,6 +88,7 @@ fn shown(db: State, user: User, calendar: Calendar, row: Row, is_counted: Bool) 
       at: calendar.local(strike.at),
       reason: strike.reason,
       is_replaced: strike.is_replaced,
+      by: if strike.bookkeeper_id is some(id) { account.name_of(db, id) } else { none },
     }),
     is_correction: saved.corrects is not none,
     may_correct: access.correction_refusal(db, user.id, saved) is none,

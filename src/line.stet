@@ -15,7 +15,8 @@ pub data Line {
   corrects: Text? = none,  // the id of the line that was struck out to make way for this one
 }
 
-pub data Strike { at: Moment, reason: Note, is_replaced: Bool }
+// `bookkeeper_id` is whoever struck out a leaver's line. It's none if the line's author did it.
+pub data Strike { at: Moment, reason: Note, is_replaced: Bool, bookkeeper_id: Text? = none }
 
 pub fn Line.stands(self) -> Bool { @struck is none }
 

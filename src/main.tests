@@ -101,6 +101,20 @@ test "of two counts for one moment that are sent at once, just one stands" {
   })
 }
 
+test "of two bookkeepers who strike out a leaver's line at once, the one who does is named" {
+  play(() => {
+    (bookkeepers, (cy, cy_id)) = ([open_book(), invited("Dee", :bookkeeper).0], invited("Cy"))
+    striking = Server.entries.strike_out(enter(cy, "03-01 08:00", :takings, 80), "A slip")
+    bookkeepers[0].send(Server.people.set_disabled(cy_id, true))
+    simulate(only: [], () => {
+      statuses = tasks.map_index(2, i => bookkeepers[i].post_call(striking).status())
+      expect statuses.sorted() == [200, 403]
+      week = bookkeepers[0].send(Server.ledger.week(none)) else panic("the book is open")
+      expect week.days[0].lines[0].struck?.by == if statuses[0] == 200 { "Beth" } else { "Dee" }
+    })
+  })
+}
+
 test "if a receipt races the month's closing, one of them is refused" {
   play(() => {
     cafe = tuesday()

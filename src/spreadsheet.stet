@@ -11,7 +11,7 @@ import ./stretches { Row }
 
 const headings: List<Text> = [
   "Date", "Time", "Kind", "For", "Note", "By", "In or out", "Counted", "Over or short",
-  "Struck out",
+  "Struck out", "Struck out by",
 ]
 
 export query of_month(_: User, now: Now, db: State, month: YearMonth) -> Text {
@@ -24,7 +24,7 @@ export query of_month(_: User, now: Now, db: State, month: YearMonth) -> Text {
   "\u{feff}{sheet.take_text()}"
 }
 
-// A line that's struck out has its amount in the last column alone, so that the others add up.
+// A line that's struck out has its amount under "Struck out" alone, so that the rest add up.
 fn cells(db: State, calendar: Calendar, row: Row) -> List<Text> {
   line = row.line
   at = calendar.local(line.at)
@@ -39,6 +39,11 @@ fn cells(db: State, calendar: Calendar, row: Row) -> List<Text> {
     sum_if(line.is_standing_count(), line.amount.units),
     sum_if(row.stretch is not none, row.difference),
     sum_if(not line.stands(), line.amount.units),
+    if line.struck is some(strike) {
+      account.name_of(db, strike.bookkeeper_id else line.author_id)
+    } else {
+      ""
+    },
   ]
 }
 

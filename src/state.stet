@@ -174,9 +174,32 @@ fn line_rules(before: State, after: State, edit tx: saved_state.Tx) {
   kept_in_own_name = tx.keeps_rule("nobody writes in someone else's name", in_own_name or is_sample)
   proved require kept_in_own_name
 
-  only_own_lines = lines.all_old_rows(before.lines, line => line.author_id == tx.user_id)
+  only_own_lines = lines.all_changes(before.lines, (_, old_line, new_line) => {
+    original = old_line else return true
+    original.author_id == tx.user_id or new_line?.struck?.is_replaced == false
+  })
+
   kept_only_own_lines = tx.keeps_rule("nobody corrects someone else's line", only_own_lines)
   proved require kept_only_own_lines
+
+  only_leavers = lines.all_old_rows(before.lines, line => {
+    line.author_id == tx.user_id
+      or (is_bookkeeper(tx) and tx.members.get(line.author_id)?.disabled == true)
+  })
+
+  kept_only_leavers =
+    tx.keeps_rule("only a bookkeeper strikes out another's line, once they've left", only_leavers)
+  proved require kept_only_leavers
+
+  signed = lines.all_changes(before.lines, (_, _, new_line) => {
+    line = new_line else return true
+    strike = line.struck else return true
+    if line.author_id == tx.user_id or is_sample { return strike.bookkeeper_id is none }
+    strike.bookkeeper_id == tx.user_id and not strike.reason.is_blank()
+  })
+
+  kept_signed = tx.keeps_rule("striking out another's line records who did it, and why", signed)
+  proved require kept_signed
 
   only_struck = lines.all_changes(before.lines, (_, old_line, new_line) => {
     original = old_line else return true

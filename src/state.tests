@@ -96,6 +96,53 @@ test "nobody corrects someone else's line" {
   expect not is_allowed(each("bo", "beth"), db => put(edit db, line))
 }
 
+// Returns the first rule that this person would break by putting a strike on a line of Cy's.
+fn broken_by_strike(
+  who: Str,
+  strike: Strike,
+  has_left: Bool = true,
+  day: Str = "2027-03-01",
+) -> Text? {
+  role: Role = if who == "beth" { :bookkeeper } else { :staff }
+  var before = open_state(), tx = saved_state.fake_tx(who, today(), role.rank())
+  cy = members.add_account(edit tx, "cy@example.com", members.no_password(), database)
+  if has_left {
+    members.disable(edit tx, cy.id, members.allowed_by_app(), database)
+  }
+
+  line = line_by(cy.id, day)
+  put(edit before, line)
+  var after = copy before
+  put(edit after, Line { ..line, struck: strike })
+  saved_state.run_rules(before, after, edit tx)
+  (tx.broken_rule?.text()).map(rule => copy Str(rule))
+}
+
+fn strike_by(bookkeeper_id: Text?) -> Strike {
+  Strike { at: today(), reason: "A slip", is_replaced: false, bookkeeper_id }
+}
+
+test "only a bookkeeper strikes out another's line, once they've left" {
+  rule = "only a bookkeeper strikes out another's line, once they've left"
+  expect broken_by_strike("beth", strike_by("beth")) is none
+  expect broken_by_strike("beth", strike_by("beth"), has_left: false) == rule
+  expect broken_by_strike("ann", strike_by("ann")) == rule
+  expect broken_by_strike("beth", Strike { ..strike_by("beth"), is_replaced: true })
+    == "nobody corrects someone else's line"
+  expect broken_by_strike("beth", strike_by("beth"), day: "2027-01-15")
+    == "a closed month never changes"
+}
+
+test "striking out another's line records who did it, and why" {
+  rule = "striking out another's line records who did it, and why"
+  for strike in [strike_by(none), strike_by("ann"), Strike { ..strike_by("beth"), reason: " " }] {
+    expect broken_by_strike("beth", strike) == rule
+  }
+
+  blamed_on_beth = Line { ..line_by("ann", "2027-02-01"), struck: strike_by("beth") }
+  expect broken_by("ann", db => put(edit db, blamed_on_beth)) == rule
+}
+
 test "a line is never erased or rewritten" {
   line = line_by("ann", "2027-02-01")
   expect not is_allowed("ann", db => db.lines.remove(line.id))

@@ -92,6 +92,7 @@ view History(line: LedgerLine) {
     }
     if line.struck is some(strike) {
       if strike.is_replaced { " · corrected " } else { " · struck out " }
+      if strike.by is some(name) { "by {name}, " }
       {wording.clock_on(line.at.date, strike.at)}
       if not strike.reason.is_blank() { ": {strike.reason}" }
     }
