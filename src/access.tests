@@ -18,7 +18,7 @@ with scenarios
 test "each route keeps people apart" {
   set_time_limit(5m)
   access_test.run(with_open_book, set_up_users, [
-    :shared("/_calls/reset/*"), :shared("/_calls/ledger/*"), :shared("/_calls/months/*"),
+    :shared("/_calls/reset/*"), :shared("/_calls/ledger/week"), :shared("/_calls/months/*"),
     :shared("/_calls/outlook/*"), :shared("/_calls/people/colleagues"),
     :shared("/_calls/summary/*"), :shared("/_calls/spreadsheet/*"),
   ])
@@ -143,6 +143,7 @@ fn set_up_users(name: Str) -> Customer {
       "/_calls/closing/*",
       "/_calls/sample/*",
       "/_calls/duty/*",
+      "/_calls/ledger/leavers_lines",
       "/_calls/book/open",
       "/_calls/book/time_zones",
     ],

@@ -2,7 +2,7 @@ import csv
 import test_tabs { css }
 import time { YearMonth }
 import server/saved_state
-import server/scenarios { TestClient, anonymous, kill, start, wait }
+import server/scenarios { TestClient, anonymous, becomes_true, kill, start, wait }
 import ./account { signed_in }
 import ./book { date, open_book }
 import ./closing { close_month }
@@ -238,6 +238,45 @@ test "she can only while the account is disabled and the month is open, and it i
     signed_in("Cy").send(Server.entries.strike_out(ids[2], ""))
     expect by_and_struck_by(beth, february) == ["Cy|"]
     expect by_and_struck_by(beth, march) == ["Cy|Beth", "Cy|Cy"]
+  })
+}
+
+test "the ledger offers her a leaver's open lines to strike out, and none to correct"
+    with test_tabs {
+  play(() => {
+    (beth, (ann, _), (cy, cy_id)) = (open_book(), invited("Ann"), invited("Cy"))
+    for when in ["02-28 23:59", "03-01 00:00", "03-01 08:00"] { _ = enter(cy, when, :takings, 5) }
+    _ = enter(ann, "03-01 08:30", :takings, 7)
+    close_month(beth, february)
+    (tab, menus) = (beth.open_tab("/"), css(".more button"))
+    expect tab.count(menus) == 0
+    beth.send(Server.people.set_disabled(cy_id, true))
+    expect becomes_true(5s, () => tab.count(menus) == 2)
+    expect ann.open_tab("/").count(menus) == 1  // That is her own line.
+
+    tab.click("Change Takings, £5.00, Mon Mar 1, 8:00 AM")
+    expect not tab.is_visible("Correct…")
+    tab.click("Strike out…")
+    tab.click("Strike it out")
+    expect tab.is_visible("Say why you're striking out their line.")
+    tab.type("Why", "Entered twice")
+    tab.click("Strike it out")
+    expect tab.has_text(css("#day-2027-03-01"), "struck out by Beth, 9:00 AM: Entered twice")
+    expect tab.count(menus) == 1 and tab.count(css("dialog")) == 0
+
+    beth.send(Server.people.set_disabled(cy_id, false))
+    expect becomes_true(5s, () => tab.count(menus) == 0)
+  })
+}
+
+test "it offers them in an earlier week too, from its first minute to its last" with test_tabs {
+  play(() => {
+    (beth, (cy, cy_id)) = (open_book(), invited("Cy"))
+    for when in ["02-16 00:00", "02-22 23:59"] { _ = enter(cy, when, :takings, 5) }
+    beth.send(Server.people.set_disabled(cy_id, true))
+    tab = beth.open_tab("/")
+    tab.click("Earlier")
+    expect tab.count(css(".more button")) == 2
   })
 }
 

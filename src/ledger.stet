@@ -10,7 +10,8 @@ import ./account
 import ./calendar { Calendar, days_after }
 import ./gap { Gap }
 import ./people { Colleague }
-import ./state { Name, State }
+import ./roles { Bookkeeper }
+import ./state { Book, database, Name, State }
 import ./stretches { Row }
 
 // `by` is none if it was the line's author.
@@ -44,14 +45,35 @@ export query week(user: User, now: Now, db: State, last_day: Date?) -> Week? {
   book = try db.book
   calendar = Calendar(book)
   today = calendar.local(now).date
-  last = max(book.first_day, min(last_day else today, today))
-  first = max(book.first_day, days_after(last, -6))
+  (first, last) = ends_of_week(book, today, last_day)
   Week {
     days: first.through(last).reversed().map(date => day(db, user, calendar, date)),
     today,
     earlier: if first > book.first_day { days_after(first, -1) } else { none },
     later: if last < today { min(days_after(last, 7), today) } else { none },
   }
+}
+
+// The ids of the leavers' lines in that week that she may strike out. A query that takes `db` can't
+// read the accounts, so this is apart from `week`.
+export query leavers_lines(bookkeeper: Bookkeeper, now: Now, last_day: Date?) -> Set<Text> {
+  (db, accounts) = (database.state(), database.members())
+  book = access.book(db)
+  calendar = Calendar(book)
+  (first, last) = ends_of_week(book, calendar.local(now).date, last_day)
+  (start, end) = (calendar.start_of(first), calendar.start_of(days_after(last, 1)))
+  var ids = Set<Text>()
+  for line in db.lines.all_by(it => it.order).from((start, 0)).before((end, 0)).values() {
+    refusal = access.strike_refusal(db, accounts, bookkeeper.id, bookkeeper.role, line)
+    if line.author_id != bookkeeper.id and refusal is none { ids.add(line.id) }
+  }
+
+  ids
+}
+
+fn ends_of_week(book: Book, today: Date, last_day: Date?) -> (Date, Date) {
+  last = max(book.first_day, min(last_day else today, today))
+  (max(book.first_day, days_after(last, -6)), last)
 }
 
 fn day(db: State, user: User, calendar: Calendar, date: Date) -> Day {

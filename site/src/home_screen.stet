@@ -2,7 +2,8 @@
 import icons { Icon }
 import locale
 import time { Date }
-import ../../src/book { Cover }
+import ../../share/money { Currency }
+import ../../src/book { Cover, Desk }
 import ../../src/ledger { Week }
 import ../../src/summary { Summary }
 import ./entry_dialog { EntryDialog }
@@ -18,7 +19,7 @@ view HomeScreen(to: Date? = none) at "/" in Shell {
   live summary = await Server.summary.current()
 
   if @desk.cover is some(cover) and @week is some(week) and @summary is some(summary) {
-    <Ledger my_id={@desk.id} cover={cover} week={week} summary={summary}/>
+    <Ledger desk={@desk} to={to} cover={cover} week={week} summary={summary}/>
   } else if @desk.role is :bookkeeper {
     <Opening/>
   } else {
@@ -26,7 +27,7 @@ view HomeScreen(to: Date? = none) at "/" in Shell {
   }
 }
 
-view Ledger(my_id: Text, cover: Cover, week: Week, summary: Summary) {
+view Ledger(desk: Desk, to: Date?, cover: Cover, week: Week, summary: Summary) {
   live currency = cover.currency
 
   <title>"Ledger"</title>
@@ -48,13 +49,15 @@ view Ledger(my_id: Text, cover: Cover, week: Week, summary: Summary) {
       </button>
     </div>
   </header>
-  <EntryDialog my_id={my_id} currency={@currency} today={week.today}/>
+  <EntryDialog my_id={desk.id} currency={@currency} today={week.today}/>
   <div class="desk">
     <DrawerCard summary={summary} currency={@currency}/>
     <div class="pages">
       <WeekPicker week={week}/>
-      for day in week.days {
-        <DayPage day={day} today={week.today} currency={@currency}/>
+      if desk.role is :bookkeeper {
+        <BookkeepersDays to={to} week={week} currency={@currency}/>
+      } else {
+        <Days week={week} currency={@currency} leavers_lines={Set()}/>
       }
     </div>
     <aside class="summary" aria-label="Summary">
@@ -66,6 +69,18 @@ view Ledger(my_id: Text, cover: Cover, week: Week, summary: Summary) {
       />
     </aside>
   </div>
+}
+
+view BookkeepersDays(to: Date?, week: Week, currency: Currency) {
+  live leavers_lines = Server.ledger.leavers_lines(to)
+
+  <Days week={week} currency={currency} leavers_lines={copy (@leavers_lines else Set())}/>
+}
+
+view Days(week: Week, currency: Currency, leavers_lines: Set<Text>) {
+  for day in week.days {
+    <DayPage day={day} today={week.today} currency={currency} leavers_lines={leavers_lines}/>
+  }
 }
 
 view WeekPicker(week: Week) {

@@ -9,7 +9,8 @@ import ../../src/ledger { Day, LedgerLine }
 import ./line_menu { LineMenu }
 import ./wording
 
-pub view DayPage(day: Day, today: Date, currency: Currency) {
+// `leavers_lines` has the ids of other people's lines that this person may strike out.
+pub view DayPage(day: Day, today: Date, currency: Currency, leavers_lines: Set<Text>) {
   <div class="page" id="day-{day.date}">
     <header>
       <h2>
@@ -33,13 +34,15 @@ pub view DayPage(day: Day, today: Date, currency: Currency) {
         <span class="held">"Drawer"</span>
       </div>
       <ol>
-        for line in day.lines { <LineRow line={line} currency={currency}/> }
+        for line in day.lines {
+          <LineRow line={line} currency={currency} is_leavers={leavers_lines.has(line.id)}/>
+        }
       </ol>
     }
   </div>
 }
 
-view LineRow(line: LedgerLine, currency: Currency) {
+view LineRow(line: LedgerLine, currency: Currency, is_leavers: Bool) {
   live is_count = line.kind is :count and line.struck is none
 
   <li
@@ -71,7 +74,7 @@ view LineRow(line: LedgerLine, currency: Currency) {
     } else if line.held is some(held) {
       <span class="held running">{currency.format(held)}</span>
     }
-    if line.may_correct {
+    if line.may_correct or is_leavers {
       <div class="more"><LineMenu line={line} currency={currency}/></div>
     }
   </li>

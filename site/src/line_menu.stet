@@ -1,4 +1,4 @@
-// What a person can do to a line of their own.
+// What a person can do to a line of their own, or a bookkeeper to a leaver's.
 import icons { Icon }
 import widgets/dialog
 import widgets/menus
@@ -16,7 +16,9 @@ pub view LineMenu(line: LedgerLine, currency: Currency) {
 
   <menus.Menu aria-label="Change {@name}" class="ghost icon small">
     view label() { <Icon name={icons.pen_line}/> }
-    <menus.MenuItem on.click={entry_dialog.correct(line)}>"Correct…"</menus.MenuItem>
+    if line.may_correct {
+      <menus.MenuItem on.click={entry_dialog.correct(line)}>"Correct…"</menus.MenuItem>
+    }
     <menus.MenuItem on.click={@is_striking = true}>"Strike out…"</menus.MenuItem>
   </menus.Menu>
   if @is_striking {
@@ -25,6 +27,9 @@ pub view LineMenu(line: LedgerLine, currency: Currency) {
         <h2>"Strike out this line?"</h2>
         <p><b>{@name}</b></p>
         <p>"It stays in the book, struck through, and no longer counts. This can't be undone."</p>
+        if not line.may_correct {
+          <p>"{line.author} wrote it, so everyone will see your name and your reason beside it."</p>
+        }
         <Field label="Why" name="reason" placeholder="Entered twice" autocomplete="off" autofocus/>
         <footer>
           <button type="button" on.click={@is_striking = false}>"Keep it"</button>
