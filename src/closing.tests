@@ -1,4 +1,4 @@
-import test_tabs { css }
+import test_tabs { BrowserTab, css }
 import server/scenarios { TestClient, becomes_true, kill, start }
 import ./account { signed_in }
 import ./book { date, open_book }
@@ -176,5 +176,77 @@ test "a form that was open when the month closed says so, and keeps its typing" 
     tab.click("Write it in")
     expect tab.has_text(css("dialog"), "That month has been closed, so nothing can be added.")
     expect tab.value("Amount paid (£)") == "8.40"
+  })
+}
+
+// ## The month's last hours
+
+const october = YearMonth { year: 2027, month: 10 }
+
+const uncounted = "The drawer was last counted on Sun Oct 31, 1:00 PM. Count it before you close, in case money has gone since."
+
+fn unbalanced(difference: Str) -> Text {
+  "The stretch from Sun Oct 31, 1:00 PM to Mon Nov 1, 8:00 AM is {difference}. Closing shuts out this month's receipts for it."
+}
+
+// It's November 1, and the only count is £150.00, on October 31 at 13:00. Returns Beth and Ann.
+fn first_of_november() -> (TestClient, TestClient) {
+  scenarios.wait(24h * 245)
+  (beth, ann) = (open_book(first_day: "2027-10-01"), people.invited("Ann").0)
+  _ = enter(ann, "10-31 13:00", :count, 150)
+  (beth, ann)
+}
+
+fn comes_to_say(tab: BrowserTab, warnings: List<Text>) -> Bool {
+  becomes_true(3s, () => tab.texts(css(".last-hours")) == warnings)
+}
+
+test "the page and the confirmation both follow the stretch that runs over the month's end"
+    with test_tabs {
+  play(() => {
+    (beth, ann) = first_of_november()
+    tab = beth.open_tab("/months/2027-10")
+    expect comes_to_say(tab, [uncounted])
+    tab.click("Close October 2027")
+    expect tab.has_text(css("dialog"), uncounted)
+
+    _ = enter(ann, "11-01 08:00", :count, 140)
+    expect comes_to_say(tab, [unbalanced("£10.00 short"), unbalanced("£10.00 short")])
+    expect beth.send(Server.months.statement(october)).figures.short == 0
+    expect ann.open_tab("/months/2027-10").count(css(".last-hours")) == 0
+
+    tab.click("Cancel")
+    _ = enter(ann, "10-31 15:00", :payout(:milk), 6)
+    expect comes_to_say(tab, [unbalanced("£4.00 short")])
+    _ = enter(ann, "10-31 15:00", :payout(:milk), 4)
+    expect comes_to_say(tab, [])
+    _ = enter(ann, "11-01 07:00", :payout(:milk), 1)
+    expect comes_to_say(tab, [unbalanced("£1.00 over")])
+  })
+}
+
+test "she may close in spite of the warning, and the shortage is the next month's" with test_tabs {
+  play(() => {
+    (beth, ann) = first_of_november()
+    _ = enter(ann, "11-01 08:00", :count, 140)
+    _ = enter(ann, "10-31 15:00", :payout(:milk), 6)
+    tab = beth.open_tab("/months/2027-10")
+    tab.click("Close October 2027")
+    expect tab.has_text(css("dialog"), unbalanced("£4.00 short"))
+    tab.click("Close it for good")
+    expect tab.count(css(".last-hours, dialog")) == 0
+    expect beth.send(Server.months.list()).rows.map(it => (it.status, it.short))
+      == [(:running, 400), (:closed, 0)]
+  })
+}
+
+test "nothing is said of the last hours if no count stands before the month's end" with test_tabs {
+  play(() => {
+    beth = open_book()
+    beth.send(Server.entries.strike_out(enter(beth, "02-28 13:00", :count, 150), ""))
+    if each(true, false) { _ = enter(beth, "03-01 00:00", :count, 140) }
+    tab = beth.open_tab("/months/2027-02")
+    tab.click("Close February 2027")
+    expect tab.count(css(".last-hours")) == 0
   })
 }

@@ -281,6 +281,23 @@ fn Books.compare_month(self, month: YearMonth, start: Int, end: Int) {
   }
 }
 
+fn Books.compare_last_hours(self) {
+  shown = months.statement(ann(), @now(), @db, february).last_hours
+  last_count = if @model.open_from == 0 { @model.count_before(first_of_march) } else { none }
+  stretch = @stretches(first_of_march, 12).first_where(it => it.since < first_of_march)
+  match shown {
+    none => expect last_count is none or stretch?.difference == 0
+    some(:uncounted(since)) =>
+      expect stretch is none and last_count.map(it => on_clock(it.at)) == since
+    some(:unbalanced(gap)) => {
+      expect last_count is not none and gap.difference != 0
+      expect stretch.map(model_verdict) == verdict_of(gap)
+    }
+  }
+
+  expect months.statement(ann(), @now(), @db, march).last_hours is none
+}
+
 fn compare_total(totals: [duty.DutyTotal], id: Str, worked: [ModelStretch]) {
   total = totals.first_where(it => it.id == id)
   expect (total is none) == worked.is_empty()
@@ -316,6 +333,7 @@ test "every figure agrees with a plain book, whatever is added, corrected, moved
     books.compare_ledger()
     books.compare_month(february, 0, first_of_march)
     books.compare_month(march, first_of_march, 12)
+    books.compare_last_hours()
   }
 
   books.compare_running_sums()

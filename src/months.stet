@@ -3,6 +3,7 @@
 import calls
 import fields
 import time { Date, YearMonth }
+import zone { LocalTime }
 import server/backend { Now, User }
 import ../share/money { Cents, Currency }
 import ./access
@@ -10,6 +11,7 @@ import ./account
 import ./calendar { Calendar }
 import ./closing { Sheet }
 import ./figures { Figures }
+import ./gap { Gap }
 import ./reckoning { saved }
 import ./state { State }
 import ./stretches { Period }
@@ -30,9 +32,12 @@ pub data MonthRow {
 
 pub MonthRow is fields.Fields
 
+// The stretch that runs over a month's end, if it hasn't been ended or doesn't balance.
+pub type LastHours = uncounted(since: LocalTime) | unbalanced(Gap)
+
 // `opening_float` is what the book's first count found, if that was in this month. Unless the
 // drawer `is_counted` by the month's end, the sums that are brought and carried forward aren't what
-// it held.
+// it held. `last_hours` is none unless the month is ready to close.
 pub data Statement {
   sheet: Sheet,
   status: Status,
@@ -43,6 +48,7 @@ pub data Statement {
   opening_float: Cents?,
   figures: Figures,
   carried_forward: Cents,
+  last_hours: LastHours?,
 }
 
 // No money goes missing from the sums.
@@ -86,9 +92,10 @@ export query statement(_: User, now: Now, db: State, month: YearMonth) -> Statem
     figures.balance(sums, period, saved(db), start, end)
   }
 
+  stage = status(db, calendar, month, now)
   Statement {
     sheet: Sheet(month, period),
-    status: status(db, calendar, month, now),
+    status: stage,
     closed: db.closings.get(month.first_day())
       .map(it => Closed { by: account.name_of(db, it.by_id), on: calendar.local(it.at).date }),
     currency: access.book(db).currency,
@@ -97,7 +104,19 @@ export query statement(_: User, now: Now, db: State, month: YearMonth) -> Statem
     opening_float: period.opening_float(),
     figures: sums,
     carried_forward: period.held_after(),
+    last_hours: if stage is :ready {
+      last_hours(db, calendar, calendar.end_of(month))
+    } else {
+      none
+    },
   }
+}
+
+// That stretch is a later month's, but closing this one shuts out its receipts from before `end`.
+fn last_hours(db: State, calendar: Calendar, end: Moment) -> LastHours? {
+  last_count = try stretches.last_count(db, before: end)
+  stretch = stretches.around(db, end) else return :uncounted(since: calendar.local(last_count.at))
+  if stretch.difference == 0 { none } else { :unbalanced(Gap(stretch, calendar)) }
 }
 
 // Returns the book's calendar, or refuses if the month isn't in the book.

@@ -21,27 +21,60 @@ pub view ClosingNote(statement: Statement, is_bookkeeper: Bool) {
 }
 
 view CloseButton(statement: Statement) {
+  var is_asking = false
   live decision = calls.deciding_on(statement.sheet)
   live name = wording.month(statement.sheet.month)
 
   <div class="alert warning closing">
-    <p>"This month has ended. Close it once the last receipts are in."</p>
-    <button
-      class="primary"
-      on.click={
-        if await dialog.confirm(
-          "Close {@name}?",
-          detail: warning(statement),
-          accept: "Close it for good",
-        ) {
-          await Server.closing.close(@decision.seen)
-        }
-      }
-    >
+    <div>
+      <p>"This month has ended. Close it once the last receipts are in."</p>
+      <LastHoursNote statement={statement}/>
+    </div>
+    <button class="primary" on.click={@is_asking = true}>
       <Icon name={icons.lock}/>
       "Close {@name}"
     </button>
   </div>
+
+  // The words of a dialog.confirm are fixed, and these have to follow the book while she reads
+  // them.
+  if @is_asking {
+    <dialog.AlertDialog aria-label="Close {@name}?" on.close={@is_asking = false}>
+      <form
+        on.submit={
+          @is_asking = false
+          await Server.closing.close(@decision.seen)
+        }
+      >
+        <h2>"Close {@name}?"</h2>
+        <LastHoursNote statement={statement}/>
+        <p>{warning(statement)}</p>
+        <footer>
+          <button type="button" autofocus on.click={@is_asking = false}>"Cancel"</button>
+          <button class="primary">"Close it for good"</button>
+        </footer>
+      </form>
+    </dialog.AlertDialog>
+  }
+}
+
+view LastHoursNote(statement: Statement) {
+  if statement.last_hours is some(last_hours) {
+    <p class="last-hours">
+      match last_hours {
+        :uncounted(since) => {
+          "The drawer was last counted on {wording.day_and_clock(since)}. "
+          <b>"Count it before you close,"</b>
+          " in case money has gone since."
+        }
+        :unbalanced(gap) => {
+          "The stretch from {wording.span(gap)} is "
+          <b>{wording.difference(statement.currency, gap.difference)}</b>
+          ". Closing shuts out this month's receipts for it."
+        }
+      }
+    </p>
+  }
 }
 
 fn warning(statement: Statement) -> Text {
