@@ -145,6 +145,9 @@ test "a receipt that arrives while she's being asked stops the closing" with tes
     wait(3s)
     tab.click("Close it for good")
     expect tab.has_text(css("body"), "has changed since") and tab.is_visible("Still open")
+    expect tab.has_text(css("dialog"), "£4.00 will stay unexplained.")
+    tab.click("Close it for good")
+    expect tab.is_visible("Closed") and not tab.has_text(css("body"), "has changed since")
   })
 }
 

@@ -36,19 +36,13 @@ view CloseButton(statement: Statement) {
     </button>
   </div>
 
-  // The words of a dialog.confirm are fixed, and these have to follow the book while she reads
-  // them.
+  // This has to follow the book while it's open, which a dialog.confirm can't.
   if @is_asking {
     <dialog.AlertDialog aria-label="Close {@name}?" on.close={@is_asking = false}>
-      <form
-        on.submit={
-          @is_asking = false
-          await Server.closing.close(@decision.seen)
-        }
-      >
+      <form on.submit={await Server.closing.close(@decision.seen)}>
         <h2>"Close {@name}?"</h2>
-        <LastHoursNote statement={statement}/>
         <p>{warning(statement)}</p>
+        <LastHoursNote statement={statement}/>
         <footer>
           <button type="button" autofocus on.click={@is_asking = false}>"Cancel"</button>
           <button class="primary">"Close it for good"</button>
