@@ -24,7 +24,7 @@ There are none.
 5. Only its author corrects a line. Nobody else strikes it out, except a bookkeeper, in her own name, while the author's account is disabled.
 6. A line is never erased or rewritten. A corrected one stays visible, struck through.
 7. Nothing is dated in the future.
-8. Only the bookkeeper sees shortages totaled by who was on duty. Staff never learn who was named at someone else's count.
+8. Only the bookkeeper sees shortages totaled by who was on duty. Staff are never shown who was named at someone else's count.
 9. Only the bookkeeper closes a month, and only once it has ended. It's closed whole, and the book records who closed it.
 10. Nobody adds to a closed month, alters it or reopens it. That includes the bookkeeper.
 11. No two counts stand at the same moment.

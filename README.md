@@ -1,6 +1,8 @@
 # The Shared Cash Book
 
-A shared log of a café's cash drawer. Staff record takings, payouts and counts in a ledger, and each count rules off a stretch of time with its own surplus or shortage. A receipt that turns up late is entered under the day that it's from, and everyone sees that stretch's shortage shrink. The bookkeeper gets each month's statement, the stretches to ask about and the shortages by who was on duty, and then closes the month for good.
+A shared log of a café's cash drawer. Staff record takings, payouts and counts in a ledger, and each count rules off a stretch of time with its own surplus or shortage. A receipt that turns up late is entered under the day that it's from, and everyone sees that stretch's shortage shrink. The bookkeeper gets each month's statement, the stretches to ask about and the shortages by who was on duty, and then closes the month for good. Before she does, she's warned if its last hours are uncounted or don't balance.
+
+Whoever counts the drawer ticks who was on duty, and **the ticks are taken on trust.** Nothing checks them against a rota, so a late or corrected count can move a shortage to someone else. The month's page tells the bookkeeper who changed a stretch's counts afterwards, but the totals still go by the ticks.
 
 ## Starting it
     ADMIN_EMAIL=you@example.com ADMIN_PASSWORD='a long password' stet run --watch
@@ -9,7 +11,7 @@ Sign in with those at http://127.0.0.1:8081, as the bookkeeper. Open a book for 
 
 The sample has accounts for maya, tom, priya and jonas, each at sample.example, with a password that you choose. It ends today, so it has a month to close only in the first 13 days of the next one.
 
-Bookkeepers can demote or disable each other. [NOTES.md](NOTES.md) has who may do what, the rules, and the questions that the brief left open.
+Bookkeepers can demote or disable each other. While an account is disabled, a bookkeeper can strike out its lines, in her own name. [NOTES.md](NOTES.md) has who may do what, and the rules.
 
 ## What's proved, and what's tested
     stet prove --thorough
@@ -18,13 +20,14 @@ Bookkeepers can demote or disable each other. [NOTES.md](NOTES.md) has who may d
 The proofs take Stet's word for its store and its time zones. They cover calls that return, and stop at what the server sends to the page.
 
 **Proved for every change that the server can save** (src/state.stet). The exception is the sample, which comes with lines by made-up staff and can be thrown away. A real book can't become a sample.
-- Nobody writes a line under someone else's account, or strikes out someone else's. Nobody's name changes once the book is open.
+- Nobody writes a line under someone else's account, or corrects someone else's. Nobody's name changes once the book is open.
+- Nobody strikes out someone else's line, except a bookkeeper while its author's account is disabled. The line then records that she did it, with a reason that isn't blank.
 - A line is never erased or rewritten, but only struck out, once. A correction strikes out its original. Who was on duty at a count never changes.
 - No line is dated in the future, and no two counts stand at one moment.
 - No line is added or changed before the book's first day, or in a closed month.
 - Only a bookkeeper closes a month, and only the oldest that's open, once it has ended on the café's clock. It's closed whole, with a record of who did it and when, and is never reopened.
 
-Those would all hold if everything were refused. It's also proved which moments a line may be dated at and who may correct it, and that an accepted line is saved with the kind and the amount that were sent. That valid entries and closings do go through, that a typed time becomes the right moment, and that a line has the right note, names on duty, and times of being written and struck out, is only tested.
+Those would all hold if everything were refused. It's also proved which moments a line may be dated at and who may correct it or strike it out, and that an accepted line is saved with the kind and the amount that were sent. That valid entries and closings do go through, that a typed time becomes the right moment, and that a line has the right note, names on duty, and times of being written and struck out, is only tested.
 
 **Proved of the figures,** from the saved lines to the summary and each month's statement. src/reckoning.stet says what the figures mean, and src/promises.stet has the rules.
 - What should be in the drawer is the latest count, plus what has come in and gone out since. Nothing that's added, corrected or struck out before a count that stands changes it.
@@ -40,15 +43,17 @@ Those would all hold if everything were refused. It's also proved which moments 
 **Only tested, against a plain model** (src/figures.tests), as lines are added, corrected, moved and struck out:
 - "Was £12.90 short" and "Late entries have explained".
 - The totals by who was on duty, though it's proved that a shortage's even shares add up to it.
+- Which stretches had their counts changed afterwards, and the warning about a month's last hours. The model has one author, so only examples test who is named.
 - The ledger's lines, their names on duty and their running sums, the form's preview, whether a month's drawer had been counted, the times and order of the stretches, and that no kind of spending is left out.
 
-**Only tested otherwise:** that a closed month's spreadsheet, ledger pages and totals by who was on duty stay the same, everything on the page, accounts and invitations, people acting at once, lost replies, crashes, and, through the built server, a year of lines and the time that it takes to read thousands of corrections.
+**Only tested otherwise:** that a closed month's spreadsheet, ledger pages and totals by who was on duty stay the same, whose name the ledger and the spreadsheet give for a strike, everything on the page, accounts and invitations, people acting at once, lost replies, crashes, and, through the built server, a year of lines and the time that it takes to read thousands of corrections.
 
 ## The code
 Start at src/line.stet and src/drawer.stet, which are the ledger and its arithmetic, and then src/state.stet and src/access.stet. The rest of src/ exports what the screens in site/src/ call, and share/ has what both sides use, such as the categories. src/proofs/ has only lemmas. After changing a saved type, run `stet accept`.
 
 The page uses Stet's look, icons, avatars, dialogs, menus and toasts, and extra/data_table for its tables. It leaves these:
 - extra/data_table for the ledger's days, whose lines mustn't be sorted or filtered, since each sum follows from the line above.
+- `dialog.confirm` for closing a month, whose warning has to update while it's open, and so is in an `AlertDialog`.
 - widgets/tabs for the kind of line, which is a field of the form, and so is radio buttons.
 - widgets/combobox for who was on duty, since a café's few staff fit as checkboxes, and for the time zone, which starts as the device's and is chosen once.
 
