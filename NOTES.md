@@ -13,6 +13,11 @@ There are none.
 | Strike out a line | No | Their own | Her own, and a disabled account's |
 | See who was named as on duty at a count, even one that's struck through | No | At their own counts | Yes |
 | See shortages totaled by who was on duty, and who changed a stretch's counts | No | No | Yes |
+| See which stretches are settled, how and by whom | No | Yes | Yes |
+| Ask about a stretch, settle one, and undo any bookkeeper's settlement | No | No | Yes |
+| Read a question and its answer | No | If they were asked | Yes |
+| Answer a question | No | If they were asked | If she was asked |
+| See a settlement's note, and settlements that have lapsed or been undone | No | No | Yes |
 | Open the book, load the sample, and close a month | No | No | Yes |
 | Invite people, disable them, and see their email addresses | No | No | Yes |
 
@@ -26,10 +31,14 @@ There are none.
 7. Nothing is dated in the future.
 8. Only the bookkeeper sees shortages totaled by who was on duty. Staff are never shown who was named at someone else's count.
 9. Only the bookkeeper closes a month, and only once it has ended. It's closed whole, and the book records who closed it.
-10. Nobody adds to a closed month, alters it or reopens it. That includes the bookkeeper.
+10. Nobody adds to a closed month, alters it or reopens it. That includes the bookkeeper, and the month's questions, answers and settlements.
 11. No two counts stand at the same moment.
+12. Asking and settling move no money. Each month's counted shortage is exactly its miscounts, plus what's written off, plus what's unexplained, and so is its surplus.
+13. Only a bookkeeper settles, and a settlement never covers an amount that she didn't see. One that has lapsed or been undone never stands again.
+14. Nobody answers for someone else, and a question is answered once. Staff learn nothing of other people's questions and answers, or of the bookkeeper's notes.
+15. Questions, answers and settlements' notes are never blank, have at most 500 characters, and are never edited or erased.
 
-The sample is the one exception to 4, 6 and 10: it comes with lines by made-up staff, and the bookkeeper can throw it away whole. A real book can never become a sample.
+The sample is the one exception to 4, 6, 10 and 15: it comes with lines by made-up staff, and the bookkeeper can throw it away whole. A real book can never become a sample.
 
 ## Other rules that people will notice
 - Days, times and months go by the time zone that was chosen when the book was opened. That, the currency, the café's name and the first day can't be changed.
@@ -43,7 +52,7 @@ The sample is the one exception to 4, 6 and 10: it comes with lines by made-up s
 - "Was £12.90 short" is what the stretch, as it's ruled now, would be without its late entries and corrections. So after a count is added, moved or corrected, it can be a figure that was never shown, and a late count can take a receipt out of "Late entries have explained".
 - A late count splits its stretch in two, and striking a count out joins two stretches. Correcting or striking out the latest count, or moving a line across it, does change what should be in the drawer.
 - A count that's corrected to another time takes its names with it. One that's struck out, or corrected into another kind of line, leaves its names on the stretch that it was dated in, even if that line is later made a count again.
-- Each person who was on duty is shown with both the whole of a stretch's shortage and an even share of it. The totals go by the ticks alone.
+- Each person who was on duty is shown with both the whole of a stretch's shortage and an even share of it. The totals go by the ticks alone. They leave out what's been settled as a miscount, and keep what's written off, so a stretch "came up short" only if some shortage is left.
 - Under the names of a stretch to ask about, the bookkeeper sees "Counts changed afterwards by Ann", unless there's nobody to name. It names, once each and alphabetically, the authors of:
   - the count that ends the stretch, if it's a correction, or if a later-dated count, struck through or not, was already in the book when it was written;
   - each count that's been corrected, and whose struck-through line is dated after the stretch's start and no later than its end.
@@ -56,8 +65,21 @@ The sample is the one exception to 4, 6 and 10: it comes with lines by made-up s
 - Shortages and surpluses are totaled separately, and never offset each other.
 - The live summary covers every month that's still open.
 - A stretch belongs to the month of the count that ends it.
-- Months are closed oldest first, and may be closed with money still unexplained. If a month has changed since the bookkeeper looked, she's asked to look again.
+- Months are closed oldest first, and may be closed with money still unexplained. The confirmation gives the shortage that's unexplained, and the number of unanswered questions. If a month's lines or settlements have changed since the bookkeeper looked, she's asked to look again. A question or an answer only updates the confirmation.
 - When a month is ready to close, its page and the confirmation tell the bookkeeper, live, about the stretch that runs over its end. If that's short or over, they give its times and amount. If no count has ended it, they say when the drawer was last counted, and advise a count. If it balances, or no count stands before the month's end, they say nothing. She may close in any case, and a line in a later month doesn't make her look again.
 - A closed month refuses late receipts.
 - Closing a month saves no figures, so a release that works them out differently changes what a closed month shows.
-- The sample can only be loaded into a blank book. Throwing it away removes its staff's accounts and every line, including any that real people added.
+- The sample can only be loaded into a blank book. Throwing it away removes its staff's accounts and every line, question, answer and settlement, including any that real people added.
+
+## Asking and settling
+- The bookkeeper asks about, or settles, a stretch of an open month that's unsettled and doesn't balance. If its amount or either of its counts has changed since she looked, or someone has settled it, nothing is saved and she's asked to look again.
+- A question is put to one account that isn't disabled, which may be her own or an invitation that's still open. She may ask any number, of anyone, about one stretch.
+- A question keeps the stretch's times and amount, and so its month, whatever becomes of the stretch. It waits above that person's ledger until they answer or the month closes, even if the stretch is settled meanwhile. They find it again on the month's page.
+- A question to someone who has since been disabled still counts as unanswered. A bookkeeper who is demoted no longer sees the questions or the notes that she wrote.
+- Several stretches of one month can be written off with one note. All are settled or none, and each is then its own settlement.
+- A miscount is one settlement of two stretches of one month that share a count, one short and one over. The smaller amount is the miscount in each, and the rest of the larger is written off.
+- A settlement lapses when the amount of one of its stretches changes, a count at either end is corrected or struck out, or a late count splits it. Whoever writes that line isn't warned. A correction that leaves the amount and both counts alone doesn't make it lapse.
+- A settlement that has lapsed or been undone leaves its stretches unsettled, and stays on its month's page for bookkeepers.
+- A settled stretch leaves "Still unexplained" and "Stretches to ask about", and is listed under "Settled". The statement splits "Counted short" and "Counted over", unless they're zero.
+- The spreadsheet's "Settled" column is filled on the count that ends a settled stretch. Both stretches of a miscount say "Miscount", even if part of one is written off.
+- "Counted short", "Counted over", the list of months, "Was short", "Late entries have explained", the form's preview and the warning about a month's last hours ignore settlements.
