@@ -5,7 +5,7 @@ import server/members { Members }
 import server/private_rows
 import ./line { Line }
 import ./roles { Role }
-import ./state { Book, State }
+import ./state { Answer, Book, Question, QuestionKey, State }
 
 pub fn book(db: State) -> Book {
   db.book else fail calls.invalid("The bookkeeper hasn't opened the book yet.")
@@ -70,4 +70,39 @@ pub fn crew(db: State, user: User, count_id: Str) -> List<Text>? {
   stored = try db.crews.get(count_id)
   if stored.owner != user.id and user.role < Role.bookkeeper.rank() { return none }
   stored.read(private_rows.read_as(stored.owner))?.ids
+}
+
+// Returns the id of the person who was asked and the question, or none if it's not for this person
+// to see.
+pub fn question(db: State, user: User, key: QuestionKey) -> (Text, Question)? {
+  claim if result is not none {
+    user.role >= Role.bookkeeper.rank() or db.questions.row(key)?.owner == user.id
+  }
+
+  stored = try db.questions.get(key)
+  if stored.owner != user.id and user.role < Role.bookkeeper.rank() { return none }
+  (stored.owner, try stored.read(private_rows.read_as(stored.owner)))
+}
+
+pub fn answer(db: State, user: User, key: QuestionKey) -> Answer? {
+  claim if result is not none {
+    user.role >= Role.bookkeeper.rank() or db.answers.row(key)?.owner == user.id
+  }
+
+  stored = try db.answers.get(key)
+  if stored.owner != user.id and user.role < Role.bookkeeper.rank() { return none }
+  stored.read(private_rows.read_as(stored.owner))
+}
+
+// Someone else's question is refused just as one that doesn't exist is.
+pub fn question_to_answer(db: State, tx: Tx, id: Str) -> QuestionKey {
+  no_such = "You haven't been asked that question."
+  (key, stored) = db.questions.find(it => it.ids, id) else fail calls.not_found(no_such)
+  if stored.owner != tx.user_id { fail calls.not_found(no_such) }
+  if db.answers.has(key) { fail calls.invalid("You've already answered that question.") }
+  if db.book is none or key.0 < db.open_from {
+    fail calls.invalid("That month has been closed, so its questions can't be answered.")
+  }
+
+  key
 }

@@ -1,3 +1,4 @@
+import calls { Seen }
 import json
 import server/access_test { Customer }
 import server/scenarios { TestClient, anonymous }
@@ -9,7 +10,9 @@ import ./entries { Entry, dated, enter }
 import ./main { play }
 import ./months { february }
 import ./people { invited }
+import ./questions { ask_about }
 import ./sample
+import ./unsettled { seen }
 
 with scenarios
 
@@ -107,6 +110,40 @@ test "nor can they tell who was named in its correction" {
   })
 }
 
+test "staff can't tell whether someone else has been asked a question" {
+  set_time_limit(5m)
+  two_worlds.run(with_open_book, worlds => {
+    (beth, (ann, ann_id), (bo, bo_id)) = (signed_in("beth"), invited("Ann"), invited("Bo"))
+    _ = enter(ann, "02-23 08:00", :count, 100)
+    short = enter(bo, "02-23 17:00", :count, 90)
+    _ = ask_about(beth, short, bo_id, "Was it the milk?")
+    asking = Server.questions.ask(seen(beth, [short]), ann_id, "Was it Bo?")
+    _ = worlds.secretly(
+      owner: beth,
+      outsiders: [copy bo, anonymous()],
+      () => beth.post_call(asking),
+    )
+    try_other_writes(bo)
+  })
+}
+
+test "nor whether it has been answered" {
+  set_time_limit(5m)
+  two_worlds.run(with_open_book, worlds => {
+    (beth, (ann, ann_id), (bo, _)) = (signed_in("beth"), invited("Ann"), invited("Bo"))
+    _ = enter(ann, "02-23 08:00", :count, 100)
+    id = ask_about(beth, enter(bo, "02-23 17:00", :count, 90), ann_id, "Was it Bo?")
+    answering = Server.questions.answer(id, "It was")
+    _ = worlds.secretly(
+      owner: ann,
+      outsiders: [copy bo, anonymous()],
+      () => ann.post_call(answering),
+    )
+    expect bo.send(answering) fails e and e.kind is :not_found
+    try_other_writes(bo)
+  })
+}
+
 // A correction that changes nothing has a refusal of its own, which mustn't confirm a guess.
 fn guess_crew(outsider: TestClient, id: Text, count: Entry, guess: Text) {
   expect outsider.send(Server.entries.correct(id, Entry { ..count, on_duty: [guess] })) fails e
@@ -118,6 +155,8 @@ fn try_other_writes(outsider: TestClient) {
   _ = enter(outsider, "02-23 09:00", :takings, 5)
   expect close_month(outsider, february) fails e and e.kind is :forbidden
   expect outsider.send(Server.sample.load("UTC", "a-password")) fails e and e.kind is :forbidden
+  expect outsider.send(Server.questions.ask(Seen.of([]), "", "Why?")) fails e
+    and e.kind is :forbidden
   expect outsider.send(Server.sample.discard()) fails e and e.kind is :forbidden
 }
 
@@ -130,10 +169,16 @@ fn with_open_book(scene: fn()) {
 
 // This is called for each of two people, on one server.
 fn set_up_users(name: Str) -> Customer {
-  (user, signed_out, beth) = (invited(name).0, invited("old-{name}").0, signed_in("beth"))
+  ((user, id), signed_out, beth) = (invited(name), invited("old-{name}").0, signed_in("beth"))
   expect signed_out.post("/_calls/sign_out", "").status() == 204
   first = user.send(Server.entries.add(Entry { kind: :takings, amount: 5, note: "From {name}" }))
   _ = user.send(Server.entries.correct(first, Entry { kind: :takings, amount: 6 }))
+  hour = if name == access_test.names[0] { "03-01 07" } else { "03-01 08" }
+  _ = enter(user, "{hour}:00", :count, 100)
+  short = enter(user, "{hour}:10", :count, 90)
+  answered = ask_about(beth, short, id, "Was it the milk, {name}?")
+  user.send(Server.questions.answer(answered, "It wasn't, says {name}"))
+  _ = ask_about(beth, short, id, "Was it the bread, {name}?")
   (leaver, leaver_id) = invited("left-{name}", :bookkeeper)
   Customer {
     people: [user],
@@ -144,6 +189,7 @@ fn set_up_users(name: Str) -> Customer {
       "/_calls/sample/*",
       "/_calls/duty/*",
       "/_calls/ledger/leavers_lines",
+      "/_calls/questions/ask",
       "/_calls/book/open",
       "/_calls/book/time_zones",
     ],

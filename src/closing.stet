@@ -1,4 +1,4 @@
-// Closing a month, which settles it for good.
+// Closing a month, which fixes it for good.
 import calls { Seen }
 import time { YearMonth }
 import server/backend { Tx }

@@ -3,11 +3,13 @@ import time { TimeOfDay }
 import zone { LocalTime }
 import ../share/money { Cents }
 import ./calendar { Calendar }
+import ./span { Span }
 import ./stretches { Stretch }
 
-// `id` is that of the count that ends the stretch. The differences are as in a Stretch.
+// `id` is that of the count that ends the stretch. The rest is as in a Stretch.
 pub data Gap {
   key id: Text,
+  since_id: Text,
   since: LocalTime,
   until: LocalTime,
   difference: Cents,
@@ -18,6 +20,7 @@ pub data Gap {
 pub fn Gap.new(stretch: Stretch, calendar: Calendar) -> Gap {
   Gap {
     id: stretch.count.id,
+    since_id: stretch.since_id,
     since: calendar.local(stretch.since),
     until: calendar.local(stretch.count.at),
     difference: stretch.difference,
@@ -32,4 +35,16 @@ fn receipt_time(stretch: Stretch, calendar: Calendar) -> LocalTime? {
   until = calendar.local(stretch.count.at)
   typed = LocalTime { ..until, time: TimeOfDay { ..until.time, second: 0, ms: 0 } }
   if stretch.since < calendar.moment(typed) <= stretch.count.at { typed } else { none }
+}
+
+// A stretch as it was when it was asked about or settled.
+pub data PastGap { key id: Text, since: LocalTime, until: LocalTime, difference: Cents }
+
+pub fn PastGap.new(span: Span, calendar: Calendar) -> PastGap {
+  PastGap {
+    id: span.until_id,
+    since: calendar.local(span.since),
+    until: calendar.local(span.until),
+    difference: span.difference,
+  }
 }

@@ -19,8 +19,8 @@ import ./promises
 import ./routes
 import ./state { database }
 
-// Only access.crew can see who was named as on duty.
-claim never uses private_rows.read_as except [access.crew]
+// Only these can see who was named as on duty, and what was asked and answered.
+claim never uses private_rows.read_as except [access.crew, access.question, access.answer]
 
 fn main() {
   system.private_file_modes()  // so that this machine's other users can't read what it saves

@@ -11,6 +11,7 @@ import ./ledger
 import ./months
 import ./outlook
 import ./people
+import ./questions
 import ./reset
 import ./sample
 import ./spreadsheet
@@ -34,6 +35,7 @@ pub fn add(edit router: backend.Router) {
   months.add_routes(edit router)
   outlook.add_routes(edit router)
   people.add_routes(edit router)
+  questions.add_routes(edit router)
   reset.add_routes(edit router)
   sample.add_routes(edit router)
   spreadsheet.add_routes(edit router)

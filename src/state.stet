@@ -8,9 +8,11 @@ import server/private_rows { Private }
 import server/saved_state
 import server/store
 import ../share/money { Currency }
+import ../share/remark { Remark }
 import ./calendar { Calendar }
 import ./line { Line }
 import ./roles { Role }
+import ./span { Span }
 
 // A form shows the message that follows each `where`.
 pub type Name = Text
@@ -29,6 +31,22 @@ pub data Book {
 pub data Crew { ids: List<Text> }
 
 pub data Closing { by_id: Text, at: Moment }
+
+// The owner of a question, and of its answer, is the person who was asked.
+pub data Question { span: Span, text: Remark, by_id: Text, at: Moment }
+pub data Answer { text: Remark, at: Moment }
+
+// When its stretch ended, which decides its month, and then its id.
+pub type QuestionKey = (Moment, Text)
+
+pub data QuestionIndexes { ids: store.Index<Text>, people: store.Index<Text> }
+
+pub QuestionIndexes is store.Indexes<QuestionKey, Private<Question>> {
+  fn add_keys(edit self, key: QuestionKey, question: Private<Question>) {
+    @ids.add_unique(key.1)
+    @people.add(question.owner)
+  }
+}
 
 pub data LineIndexes {
   order: store.Index<(Moment, Int)>,  // every line, in the book's order
@@ -49,8 +67,11 @@ pub type State {
   pub book: Book? = none,
   pub lines: store.Table<Text, Line, store.InMemory, LineIndexes> = store.Table(),  // by id
   pub crews: store.Table<Text, Private<Crew>> = store.Table(),  // by the count's id
+  pub questions: store.Table<QuestionKey, Private<Question>, store.InMemory, QuestionIndexes> =
+    store.Table(),
+  pub answers: store.Table<QuestionKey, Private<Answer>> = store.Table(),
 
-  // Whatever is dated before this is settled. It begins as the start of the book's first day, and
+  // Whatever is dated before this is closed. It begins as the start of the book's first day, and
   // closing a month moves it to the end of that month.
   pub open_from: Moment = Moment.epoch(),
   pub closings: store.Table<Date, Closing> = store.Table(),  // by the month's first day
@@ -81,14 +102,28 @@ pub State is saved_state.Stored {
   // also has `stet prove` show that no mutation tries to break that rule.
   fn rules(before: State, after: State, edit tx: saved_state.Tx) {
     // A new table won't compile until it's listed here.
-    State { names, book, lines, crews, open_from: _, closings, last_written: _ } = after
+    State {
+      names,
+      book,
+      lines,
+      crews,
+      questions,
+      answers,
+      open_from: _,
+      closings,
+      last_written: _,
+    } = after
 
     only_own_name = names.all_changes(before.names, (id, _, _) => id == tx.user_id)
     tx.guard_rule("only the bookkeeper names other people", only_own_name or is_bookkeeper(tx))
 
     // The rules below protect a café's own records, so they let the sample be thrown away whole.
     if is_bookkeeper(tx) and before.book?.is_sample == true and book is none {
-      is_blank = lines.size() == 0 and crews.size() == 0 and closings.size() == 0
+      is_blank = lines.size() == 0
+        and crews.size() == 0
+        and closings.size() == 0
+        and questions.size() == 0
+        and answers.size() == 0
       return tx.guard_rule("nothing is left of a sample that's thrown away", is_blank)
     }
 
@@ -118,6 +153,7 @@ pub State is saved_state.Stored {
     crew_rules(before, after, edit tx)
     date_rules(before, after, edit tx)
     closing_rules(before, after, edit tx)
+    question_rules(before, after, edit tx)
   }
 
   // These are also tested of every saved line, when the server starts on another build's data.
@@ -300,3 +336,35 @@ fn closes_oldest_month(
     and after.closings.get(month.first_day()) == Closing { by_id: tx.user_id, at: tx.now }
     and after.closings.all_changes(before.closings, (day, _, _) => day == month.first_day())
 }
+
+fn question_rules(before: State, after: State, edit tx: saved_state.Tx) {
+  State { questions, answers, .. } = after
+
+  never_edited = questions.all_old_rows(before.questions, _ => false)
+    and answers.all_old_rows(before.answers, _ => false)
+  kept_never_edited =
+    tx.keeps_rule("a question or an answer is never edited or erased", never_edited)
+  proved require kept_never_edited
+
+  may_ask = questions.all_changes(before.questions, (_, _, new_question) => {
+    question = new_question else return true
+    is_bookkeeper(tx) and tx.members.get(question.owner)?.disabled == false
+  })
+
+  kept_may_ask = tx.keeps_rule("only a bookkeeper asks, and only someone who works here", may_ask)
+  proved require kept_may_ask
+
+  own_answers = answers.all_changes(before.answers, (key, _, answer) => {
+    answer?.owner == tx.user_id and before.questions.get(key)?.owner == tx.user_id
+  })
+
+  kept_own_answers = tx.keeps_rule("nobody answers for someone else", own_answers)
+  proved require kept_own_answers
+
+  in_open_months = questions.all_changes(before.questions, (key, _, _) => after.is_open_at(key.0))
+    and answers.all_changes(before.answers, (key, _, _) => after.is_open_at(key.0))
+  kept_in_open_months = tx.keeps_rule("a closed month's questions never change", in_open_months)
+  proved require kept_in_open_months
+}
+
+fn State.is_open_at(self, at: Moment) -> Bool { @book is not none and at >= @open_from }

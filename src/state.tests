@@ -345,3 +345,92 @@ fn empty(edit db: State) {
   for id in db.lines.all().keys() { db.lines.remove(id) }
   db.book = none
 }
+
+// ## Questions
+
+// The stretch that a count ends at the start of a day, and that began on the day before.
+fn span_until(day: Str, difference: Int) -> Span {
+  until = date(day).start_of_day()
+  since_id = "{calendar.days_after(date(day), -1)}"
+  Span { since_id, until_id: day, since: until - 24h, until, difference }
+}
+
+fn question_key(day: Str) -> QuestionKey { (date(day).start_of_day(), day) }
+
+fn put_question(edit db: State, person_id: Str, day: Str, text: Remark = "Why?") {
+  question = Question { span: span_until(day, -500), text, by_id: "beth", at: today() }
+  db.questions.put(question_key(day), Private(person_id, question))
+}
+
+fn put_answer(edit db: State, person_id: Str, day: Str, text: Remark = "Milk") {
+  db.answers.put(question_key(day), Private(person_id, Answer { text, at: today() }))
+}
+
+// Ann has been asked about a day in January and two in February, and has answered the last.
+fn asked_state() -> State {
+  var db = open_state()
+  for day in ["2027-01-31", "2027-02-01", "2027-02-02"] { put_question(edit db, "ann", day) }
+  put_answer(edit db, "ann", "2027-02-02")
+  db
+}
+
+// Returns the first rule that this person would break by asking Cy.
+fn broken_by_asking(who: Str, has_left: Bool = false, day: Str = "2027-02-01") -> Text? {
+  role: Role = if who == "beth" { :bookkeeper } else { :staff }
+  var after = open_state(), tx = saved_state.fake_tx(who, today(), role.rank())
+  cy = members.add_account(edit tx, "cy@example.com", members.no_password(), database)
+  if has_left {
+    members.disable(edit tx, cy.id, members.allowed_by_app(), database)
+  }
+
+  put_question(edit after, cy.id, day)
+  saved_state.run_rules(open_state(), after, edit tx)
+  (tx.broken_rule?.text()).map(rule => copy Str(rule))
+}
+
+test "only a bookkeeper asks, and only someone who works here" {
+  rule = "only a bookkeeper asks, and only someone who works here"
+  expect broken_by_asking("beth") is none
+  expect broken_by_asking("ann") == rule and broken_by_asking("beth", has_left: true) == rule
+  expect broken_by("beth", db => put_question(edit db, "no account", "2027-02-01")) == rule
+}
+
+test "nobody answers for someone else" {
+  expect is_allowed("ann", asked_state(), db => put_answer(edit db, "ann", "2027-02-01"))
+  (who, owner, day) = each(
+    ("bo", "bo", "2027-02-01"),
+    ("beth", "ann", "2027-02-01"),
+    ("ann", "bo", "2027-02-01"),
+    ("ann", "ann", "2027-02-03"),
+  )
+
+  expect broken_by(who, asked_state(), db => put_answer(edit db, owner, day))
+    == "nobody answers for someone else"
+}
+
+test "a question or an answer is never edited or erased" {
+  (who, day) = (each("ann", "beth"), "2027-02-02")
+  rule = "a question or an answer is never edited or erased"
+  expect broken_by(who, asked_state(), db => put_question(edit db, "ann", day, "How?")) == rule
+  expect broken_by(who, asked_state(), db => put_answer(edit db, "ann", day, "Bread")) == rule
+  expect broken_by(who, asked_state(), db => db.questions.remove(question_key(day))) == rule
+  expect broken_by(who, asked_state(), db => db.answers.remove(question_key(day))) == rule
+}
+
+test "a closed month's questions never change" {
+  rule = "a closed month's questions never change"
+  expect broken_by_asking("beth", day: "2027-01-31") == rule
+  expect broken_by("ann", asked_state(), db => put_answer(edit db, "ann", "2027-01-31")) == rule
+}
+
+test "nothing that was asked or answered is left of a sample that's thrown away" {
+  var before = sample_state()
+  if each(true, false) {
+    put_question(edit before, "ann", "2027-02-01")
+  } else {
+    put_answer(edit before, "ann", "2027-02-01")
+  }
+
+  expect broken_by("beth", before, db => empty(edit db))
+    == "nothing is left of a sample that's thrown away"
+}

@@ -8,6 +8,7 @@ import ./line { Line }
 import ./reckoning {
   comes_before, has_no_repeats, is_dated, is_from, is_in_order, latest_count, place_of, saved,
 }
+import ./span { Span }
 import ./state { State }
 import ./versions { Versions }
 
@@ -16,10 +17,21 @@ import ./versions { Versions }
 // `struck_counts` has the counts that are dated in it, and have been struck out or corrected.
 pub data Stretch {
   since: Moment,
+  since_id: Text,  // the id of the count that begins it
   count: Line,
   difference: Cents,
   first_difference: Cents,
   struck_counts: List<Line>,
+}
+
+pub fn Stretch.span(self) -> Span {
+  Span {
+    since_id: @since_id,
+    until_id: @count.id,
+    since: @since,
+    until: @count.at,
+    difference: @difference,
+  }
 }
 
 // A line and its Tally. A count has the stretch that it ends, unless it's struck out or is the
@@ -177,6 +189,7 @@ fn rule_off(db: State, lines: [Line]) -> List<Row> {
     if line.is_standing_count() {
       stretch = previous_count.map(start => Stretch {
         since: lines[start].at,
+        since_id: lines[start].id,
         count: line,
         difference: tally.difference,
         first_difference: tally.difference + flow_since(made_at(history, line), lines[start..i]),

@@ -1,0 +1,132 @@
+import json
+import server/scenarios { TestClient }
+import ./book { open_book }
+import ./closing { close_month }
+import ./duty { count }
+import ./entries { dated, enter }
+import ./main { play }
+import ./months { february, march }
+import ./people { invited }
+import ./unsettled { seen }
+
+with scenarios
+
+// Asks about the stretch that a count ends, and returns the question's id.
+pub fn ask_about(who: TestClient, count_id: Text, person_id: Text, text: Remark) -> Text {
+  who.send(Server.questions.ask(seen(who, [count_id]), person_id, text))
+}
+
+// Tuesday morning is £15.00 short, and `short` is the id of the count that ends it.
+data Morning {
+  beth: TestClient,
+  ann: TestClient,
+  bo: TestClient,
+  ann_id: Text,
+  bo_id: Text,
+  short: Text,
+}
+
+fn morning() -> Morning {
+  (beth, (ann, ann_id), (bo, bo_id)) = (open_book(), invited("Ann"), invited("Bo"))
+  _ = count(ann, "02-23 08:00", 100, [ann_id])
+  short = count(bo, "02-23 13:00", 85, [ann_id, bo_id])
+  Morning { beth, ann, bo, ann_id, bo_id, short }
+}
+
+fn waiting_for(who: TestClient) -> List<Text> {
+  who.send(Server.questions.waiting()).map(it => copy it.text)
+}
+
+fn februarys(who: TestClient) -> List<Exchange> { who.send(Server.questions.of_month(february)) }
+
+test "only a bookkeeper asks, and only the person who was asked answers, once" {
+  play(() => {
+    Morning { beth, ann, bo, ann_id, short, .. } = morning()
+    cy_id = invited("Cy").1
+    beth.send(Server.people.set_disabled(cy_id, true))
+    id = ask_about(beth, short, ann_id, "Did the window cleaner come?")
+    expect ask_about(bo, short, ann_id, "Well?") fails e and e.kind is :forbidden
+    for person_id in [cy_id, "no account"] {
+      expect ask_about(beth, short, person_id, "Well?") fails e
+        and e.message == "Choose someone who still works here."
+    }
+
+    for who in [copy bo, copy beth] {
+      expect who.send(Server.questions.answer(id, "Yes")) fails e and e.kind is :not_found
+    }
+
+    expect waiting_for(ann) == ["Did the window cleaner come?"] and waiting_for(beth).is_empty()
+    ann.send(Server.questions.answer(id, "Yes, it's in now"))
+    expect waiting_for(ann).is_empty()
+    expect ann.send(Server.questions.answer(id, "No")) fails e
+      and e.message == "You've already answered that question."
+    expect februarys(beth).map(it => copy it.reply?.text) == ["Yes, it's in now"]
+  })
+}
+
+test "she may ask several people, and each reads only their own" {
+  play(() => {
+    Morning { beth, ann, bo, ann_id, bo_id, short } = morning()
+    (dee, dee_id) = invited("Dee", :bookkeeper)
+    _ = ask_about(beth, short, ann_id, "Milk?")
+    _ = ask_about(dee, short, bo_id, "Bread?")
+    _ = ask_about(beth, short, ann_id, "Windows?")
+    expect waiting_for(ann) == ["Milk?", "Windows?"] and waiting_for(bo) == ["Bread?"]
+    expect februarys(bo).map(it => copy it.text) == ["Bread?"]
+    expect februarys(dee).map(it => "{it.asked_by} {it.asked_of}")
+      == ["Beth Ann", "Dee Bo", "Beth Ann"]
+    expect beth.send(Server.questions.of_month(march)).is_empty()
+
+    beth.send(Server.people.set_role(dee_id, :staff))
+    expect februarys(account.signed_in("dee")).is_empty()
+  })
+}
+
+test "a question keeps its stretch and its month, whatever becomes of the count" {
+  play(() => {
+    Morning { beth, ann, bo, ann_id, short, .. } = morning()
+    _ = ask_about(beth, short, ann_id, "Milk?")
+    asked = februarys(beth)
+    if each(true, false) {
+      bo.send(Server.entries.strike_out(short, ""))
+    } else {
+      _ = bo.send(Server.entries.correct(short, dated("03-01 08:00", :count, 70)))
+    }
+
+    expect februarys(beth) == asked and ann.send(Server.questions.waiting()) == asked
+  })
+}
+
+test "she can't ask about a stretch that has changed, balances or is in a closed month" {
+  play(() => {
+    Morning { beth, ann, ann_id, short, .. } = morning()
+    before = seen(beth, [short])
+    _ = enter(ann, "02-23 12:00", :payout(:milk), 6)
+    expect beth.send(Server.questions.ask(before, ann_id, "Why?")) fails e
+      and e.code == "changed_elsewhere"
+    expect ask_about(beth, enter(ann, "02-23 17:00", :count, 85), ann_id, "Why?") fails e
+      and e.message == "That stretch balances."
+
+    id = ask_about(beth, short, ann_id, "Why?")
+    close_month(beth, february)
+    expect ask_about(beth, short, ann_id, "Why?") fails e
+      and e.message == "That month has been closed."
+    expect ann.send(Server.questions.answer(id, "Milk")) fails e
+      and e.message.starts_with("That month has been closed")
+    expect waiting_for(ann).is_empty() and februarys(ann).size == 1
+  })
+}
+
+test "an answer isn't blank, and has at most 500 characters" {
+  play(() => {
+    Morning { beth, ann, ann_id, short, .. } = morning()
+    id = ask_about(beth, short, ann_id, Remark("é".repeat(500)))
+    (text, is_saved) =
+      each(("", false), (" \n\u{a0}", false), ("é".repeat(501), false), ("é".repeat(500), true))
+    _ = ann.post(
+      "/_calls/questions/answer",
+      json.encode(Map.of([("id", id), ("text", text)], it => copy it)),
+    )
+    expect waiting_for(ann).is_empty() == is_saved
+  })
+}

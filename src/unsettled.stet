@@ -1,0 +1,32 @@
+// Finds the stretches that the bookkeeper has picked, to ask about or to settle.
+import calls { Seen }
+import ./gap { Gap }
+import ./months
+import ./span { Span }
+import ./state { State }
+
+const look_again = "A stretch has changed since you looked, so nothing was saved. Look again."
+
+// Refuses unless they're all of one open month, don't balance, and are just as she saw them.
+pub fn as_seen(db: State, now: Moment, seen: Seen<List<Gap>>) -> List<Span> {
+  gaps = seen.value
+  first = gaps.first() else fail calls.invalid("Choose a stretch.")
+  if Set.of(gaps.map(it => copy it.id)).size < gaps.size {
+    fail calls.invalid("Choose each stretch once.")
+  }
+
+  month = first.until.date.year_month()
+  if gaps.any(it => it.until.date.year_month() != month) {
+    fail calls.invalid("Those stretches belong to different months.")
+  }
+
+  calendar = months.calendar_with(db, month, now)
+  in_month = Map.of(months.read(db, calendar, month).stretches(), it => (copy it.count.id, copy it))
+  found = gaps.filter_map(gap => copy in_month.get(gap.id))
+  seen.check_unchanged(found.map(stretch => Gap(stretch, calendar)), message: look_again)
+
+  spans = found.map(stretch => stretch.span())
+  if spans.any(it => it.until < db.open_from) { fail calls.invalid("That month has been closed.") }
+  if spans.any(it => it.difference == 0) { fail calls.invalid("That stretch balances.") }
+  spans
+}
