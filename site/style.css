@@ -41,6 +41,16 @@ main > header :is(button, .button):not(.primary, :hover) { background: var(--car
 
 a.row-link { color: var(--primary-text); font-weight: 600; text-decoration: underline }
 form p { margin: 0 }
+.remark { padding-inline-start: .6rem; border-inline-start: 2px solid var(--border); white-space: pre-wrap; overflow-wrap: anywhere }
+
+/* A card that lists questions or settlements. */
+.records { display: grid; grid-template-columns: minmax(0, 1fr); gap: .5rem; align-content: start }
+.records :is(h2, p, ul, li) { margin: 0 }
+.records h2 { font-size: 1.1rem }
+.records small { color: var(--muted-foreground) }
+.records ul { list-style: none; padding: 0; max-width: none }
+.records li { display: grid; justify-items: start; gap: .25rem; padding: .6rem 0; border-top: 1px solid var(--rule) }
+
 dialog.entry { width: 30rem }
 
 .doorway { width: 100%; max-width: 30rem; margin-inline: auto; padding: 10vh 1rem 2rem }

@@ -1,5 +1,6 @@
 import json
-import server/scenarios { TestClient }
+import test_tabs { css }
+import server/scenarios { TestClient, becomes_true, kill, start }
 import ./book { open_book }
 import ./closing { close_month }
 import ./duty { count }
@@ -128,5 +129,68 @@ test "an answer isn't blank, and has at most 500 characters" {
       json.encode(Map.of([("id", id), ("text", text)], it => copy it)),
     )
     expect waiting_for(ann).is_empty() == is_saved
+  })
+}
+
+const morning_span = "Tue Feb 23, 8:00 AM to 1:00 PM"
+
+test "a question waits above the ledger until it's answered, and the month's page keeps both"
+    with test_tabs {
+  play(() => {
+    Morning { beth, ann, bo, .. } = morning()
+    beth.send(Server.people.set_disabled(invited("Cy").1, true))
+    (office, anns, bos) = (beth.open_tab("/months/2027-02"), ann.open_tab("/"), bo.open_tab("/"))
+    office.click("Ask about {morning_span}")
+    expect office.texts(css("option")).sorted() == ["Ann", "Beth", "Bo", "Choose…"]
+    office.type("Whom to ask", "Ann")
+    office.type(css("textarea"), "Did the window cleaner come?")
+    office.click("Send question")
+    expect office.count(css("dialog")) == 0 and office.is_visible("Waiting for an answer")
+
+    question = ["{morning_span} · £15.00 short", "Did the window cleaner come?"]
+    expect becomes_true(3s, () => anns.texts(css(".waiting > p")) == question)
+    expect not bos.screen().contains("question")
+    bos.visit("/months/2027-02")
+    expect bos.count(css("#questions, .to-ask button")) == 0
+
+    _ = enter(ann, "02-23 12:00", :payout(:cleaning), 15)
+    expect becomes_true(3s, () => anns.texts(css(".page .stamp")) == ["balanced"])
+    expect anns.texts(css(".waiting > p")) == question
+    anns.type(css("textarea"), "   ")
+    anns.click("Send answer")
+    expect anns.is_visible("Write something, in up to 500 characters.")
+    anns.type(css("textarea"), "Yes, it's in now")
+    anns.click("Send answer")
+    expect anns.count(css(".waiting")) == 0
+
+    answered = question[..] + ["Yes, it's in now"]
+    expect becomes_true(3s, () => office.texts(css("#questions p")) == answered)
+    kill()
+    start([])
+    for who in [copy beth, copy ann] {
+      tab = who.open_tab("/months/2027-02")
+      expect tab.texts(css("#questions p")) == answered
+      expect tab.texts(css("#questions li small"))
+        == ["Beth asked Ann on Mon Mar 1, 9:00 AM", "Ann answered on Mon Mar 1, 9:00 AM"]
+    }
+  })
+}
+
+test "if the stretch changes while she's typing a question, she's asked to look again"
+    with test_tabs {
+  play(() => {
+    Morning { beth, ann, .. } = morning()
+    tab = beth.open_tab("/months/2027-02")
+    tab.click("Ask about {morning_span}")
+    tab.type("Whom to ask", "Ann")
+    tab.type(css("textarea"), "Why?")
+    _ = enter(ann, "02-23 12:00", :payout(:milk), 6)
+    expect becomes_true(3s, () => tab.texts(css(".picked .stamp")) == ["£9.00 short"])
+    tab.click("Send question")
+    expect tab.has_text(css("dialog"), "has changed since") and februarys(beth).is_empty()
+
+    _ = enter(ann, "02-23 12:00", :payout(:milk), 9)
+    expect becomes_true(3s, () => tab.is_disabled("Send question"))
+    expect tab.has_text(css("dialog"), "Cancel, and look again.")
   })
 }

@@ -5,20 +5,24 @@ import time { Date }
 import ../../share/money { Currency }
 import ../../src/book { Cover, Desk }
 import ../../src/ledger { Week }
+import ../../src/questions
 import ../../src/summary { Summary }
 import ./entry_dialog { EntryDialog }
 import ./layout { Shell }
 import ./ledger_day { DayPage }
 import ./opening { Opening }
 import ./summary_cards { DrawerCard, SpendingCard, UnexplainedCard }
+import ./waiting_questions { WaitingQuestions }
 
 // `to` is the last day that's shown.
 view HomeScreen(to: Date? = none) at "/" in Shell {
   live desk = await Server.book.desk()
   live week = await Server.ledger.week(to)
   live summary = await Server.summary.current()
+  live questions = await Server.questions.waiting()
 
   if @desk.cover is some(cover) and @week is some(week) and @summary is some(summary) {
+    <WaitingQuestions questions={@questions} currency={cover.currency}/>
     <Ledger desk={@desk} to={to} cover={cover} week={week} summary={summary}/>
   } else if @desk.role is :bookkeeper {
     <Opening/>

@@ -74,3 +74,8 @@ fn current_if(section: Str) -> Literal? {
 // An input and its label. If what's typed is refused, Stet puts the reason after the label, inside
 // the div.
 pub view Field(label: Str, ...input) {<div><label>{label} <input .../></label></div>}
+
+// A field for a question, an answer or a note. Its children say who will see it.
+pub view RemarkField(label: Str, children: view(), ...textarea) {
+  <div><label>{label} <textarea rows="2" .../> <small>children()</small></label></div>
+}

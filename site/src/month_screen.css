@@ -8,11 +8,6 @@ h2 { margin: 0; font-size: 1.1rem }
 .statement dt { color: inherit; font: inherit }
 .statement dd { margin: 0; font-variant-numeric: tabular-nums }
 
-.to-ask { list-style: none; margin: 0; padding: 0 }
-.to-ask li { display: flex; flex-wrap: wrap; align-items: center; gap: .25rem .75rem; margin: 0; padding: .5rem 0; border-top: 1px solid var(--rule) }
-.to-ask small { display: block; color: var(--muted-foreground) }
-.to-ask .changed { color: var(--late-ink) }
-
 .cards { display: grid; grid-template-columns: minmax(0, 1fr); gap: 1rem; align-items: start }
 @media (min-width: 62rem) {
   .cards { grid-template-columns: 2fr 3.4fr 2fr }

@@ -1,24 +1,25 @@
 // One month: how its money adds up, and the stretches that don't balance.
 import browser
 import icons { Icon }
-import locale
 import time { YearMonth }
 import ../../share/money { Cents, Currency }
 import ../../src/book
-import ../../src/gap { Gap }
 import ../../src/months { Statement }
+import ../../src/questions
 import ../../src/spreadsheet
 import ./closing_note { ClosingNote }
 import ./duty_card { DutyCard }
+import ./gaps_card { GapsCard }
 import ./layout { Shell }
-import ./ledger_day { Stamp }
 import ./months_screen { StatusBadge }
-import ./summary_cards { GapLink, SpendingCard }
+import ./questions_card { QuestionsCard }
+import ./summary_cards { SpendingCard }
 import ./wording
 import ../../src/duty { DutyReport }
 
 view MonthScreen(month: YearMonth) at "/months/{month}" in Shell {
   live statement = await Server.months.statement(month)
+  live questions = await Server.questions.of_month(month)
   live desk = await Server.book.desk()
   live is_bookkeeper = @desk.role is :bookkeeper
 
@@ -35,7 +36,14 @@ view MonthScreen(month: YearMonth) at "/months/{month}" in Shell {
   if @is_bookkeeper {
     <BookkeepersCards month={month} statement={@statement}/>
   } else {
-    <Cards statement={@statement} report={none}/>
+    <Cards statement={@statement} report={none} may_act={false}/>
+  }
+  if not @questions.is_empty() {
+    <QuestionsCard
+      questions={@questions}
+      is_closed={@statement.status is :closed}
+      currency={@statement.currency}
+    />
   }
 }
 
@@ -47,16 +55,21 @@ fn download(month: YearMonth) {
 view BookkeepersCards(month: YearMonth, statement: Statement) {
   live report = Server.duty.report(month)
 
-  <Cards statement={statement} report={@report}/>
+  <Cards statement={statement} report={@report} may_act={statement.status is not :closed}/>
   if @report is some(report) {
     <DutyCard totals={report.totals} currency={statement.currency}/>
   }
 }
 
-view Cards(statement: Statement, report: DutyReport?) {
+view Cards(statement: Statement, report: DutyReport?, may_act: Bool) {
   <div class="cards">
     <StatementCard statement={statement}/>
-    <GapsCard gaps={statement.figures.gaps} report={report} currency={statement.currency}/>
+    <GapsCard
+      gaps={statement.figures.gaps}
+      report={report}
+      may_act={may_act}
+      currency={statement.currency}
+    />
     <SpendingCard figures={statement.figures} currency={statement.currency} period=""/>
   </div>
 }
@@ -93,28 +106,4 @@ view Held(label: Str, cents: Cents, statement: Statement) {
 
 view Sum(label: Str, cents: Cents, currency: Currency) {
   <div><dt>{label}</dt><dd>{currency.format(cents)}</dd></div>
-}
-
-view GapsCard(gaps: List<Gap>, report: DutyReport?, currency: Currency) {
-  <div class="card">
-    <h2>"Stretches to ask about"</h2>
-    if gaps.is_empty() {
-      <p class="success">"None. No count is short or over."</p>
-    } else {
-      <ul class="to-ask">
-        for gap in gaps {
-          <li>
-            <div>
-              <GapLink gap={gap}/>
-              if report?.crews.get(gap.id) is some(names) { <small>{locale.list(names)}</small> }
-              if report?.changed_by.get(gap.id) is some(names) and not names.is_empty() {
-                <small class="changed">"Counts changed afterwards by {locale.list(names)}"</small>
-              }
-            </div>
-            <Stamp gap={gap} currency={currency}/>
-          </li>
-        }
-      </ul>
-    }
-  </div>
 }

@@ -21,8 +21,10 @@ pub fn clock_on(day: Date, at: LocalTime) -> Text {
   if at.date == day { clock(at) } else { day_and_clock(at) }
 }
 
-pub fn span(gap: Gap) -> Text {
-  "{day_and_clock(gap.since)} to {clock_on(gap.since.date, gap.until)}"
+pub fn span(gap: Gap) -> Text { between(gap.since, gap.until) }
+
+pub fn between(since: LocalTime, until: LocalTime) -> Text {
+  "{day_and_clock(since)} to {clock_on(since.date, until)}"
 }
 
 pub fn title(kind: Kind) -> Str {

@@ -1,0 +1,19 @@
+// The stretches that a dialog is about, as they are now.
+import ../../share/money { Currency }
+import ../../src/gap { Gap }
+import ./ledger_day { Stamp }
+import ./wording
+
+pub view PickedGaps(gaps: List<Gap>, currency: Currency) {
+  if gaps.is_empty() {
+    <p class="alert warning">
+      "What you picked has changed, or has been settled. Cancel, and look again."
+    </p>
+  } else {
+    <ul class="picked">
+      for gap in gaps {
+        <li><span>{wording.span(gap)}</span><Stamp gap={gap} currency={currency}/></li>
+      }
+    </ul>
+  }
+}

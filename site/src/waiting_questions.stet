@@ -1,0 +1,26 @@
+// The questions that wait above a person's ledger.
+import widgets/toasts
+import ../../share/money { Currency }
+import ../../src/questions { Exchange }
+import ./layout { RemarkField }
+import ./past_gap { PastGapLine }
+
+pub view WaitingQuestions(questions: List<Exchange>, currency: Currency) {
+  for question in questions {
+    <form
+      class="card waiting"
+      on.submit={
+        await Server.questions.answer(question.id, form)
+        toasts.show("Your answer has been sent.", kind: :success)
+      }
+    >
+      <h2>"{question.asked_by} has a question for you"</h2>
+      <PastGapLine gap={question.gap} currency={currency}/>
+      <p class="remark">{question.text}</p>
+      <RemarkField label="Your answer" name="text">
+        "You can answer once. Only you and the bookkeepers see this."
+      </RemarkField>
+      <footer><button class="primary">"Send answer"</button></footer>
+    </form>
+  }
+}
