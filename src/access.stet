@@ -3,6 +3,7 @@ import calls
 import server/backend { Tx, User }
 import server/members { Members }
 import server/private_rows
+import ../share/remark { Remark }
 import ./line { Line }
 import ./roles { Role }
 import ./state { Answer, Book, Question, QuestionKey, State }
@@ -100,9 +101,18 @@ pub fn question_to_answer(db: State, tx: Tx, id: Str) -> QuestionKey {
   (key, stored) = db.questions.find(it => it.ids, id) else fail calls.not_found(no_such)
   if stored.owner != tx.user_id { fail calls.not_found(no_such) }
   if db.answers.has(key) { fail calls.invalid("You've already answered that question.") }
-  if db.book is none or key.0 < db.open_from {
+  if key.0 < db.open_from {
     fail calls.invalid("That month has been closed, so its questions can't be answered.")
   }
 
   key
+}
+
+// Having written it isn't enough, since a bookkeeper can be demoted.
+pub fn settlement_note(db: State, user: User, id: Str) -> Remark? {
+  claim if result is not none { user.role >= Role.bookkeeper.rank() }
+
+  if user.role < Role.bookkeeper.rank() { return none }
+  stored = try db.settlement_notes.get(id)
+  stored.read(private_rows.read_as(stored.owner))
 }

@@ -3,6 +3,7 @@ import json
 import server/access_test { Customer }
 import server/scenarios { TestClient, anonymous }
 import server/two_worlds
+import ../share/ways { Way }
 import ./account { signed_in }
 import ./book { open_book }
 import ./closing { close_month }
@@ -12,6 +13,7 @@ import ./months { february }
 import ./people { invited }
 import ./questions { ask_about }
 import ./sample
+import ./settling { settle_as }
 import ./unsettled { seen }
 
 with scenarios
@@ -144,6 +146,22 @@ test "nor whether it has been answered" {
   })
 }
 
+test "staff can't tell what a settlement's note says" {
+  set_time_limit(5m)
+  two_worlds.run(with_open_book, worlds => {
+    (beth, ann) = (signed_in("beth"), invited("Ann").0)
+    _ = enter(ann, "02-23 08:00", :count, 100)
+    gaps = seen(beth, [enter(ann, "02-23 17:00", :count, 90)])
+    _ = worlds.secretly_either(
+      owner: beth,
+      outsiders: [copy ann, anonymous()],
+      () => beth.post_call(Server.settling.write_off(gaps, "Wrong change")),
+      () => beth.post_call(Server.settling.write_off(gaps, "Watch Ann")),
+    )
+    try_other_writes(ann)
+  })
+}
+
 // A correction that changes nothing has a refusal of its own, which mustn't confirm a guess.
 fn guess_crew(outsider: TestClient, id: Text, count: Entry, guess: Text) {
   expect outsider.send(Server.entries.correct(id, Entry { ..count, on_duty: [guess] })) fails e
@@ -157,6 +175,10 @@ fn try_other_writes(outsider: TestClient) {
   expect outsider.send(Server.sample.load("UTC", "a-password")) fails e and e.kind is :forbidden
   expect outsider.send(Server.questions.ask(Seen.of([]), "", "Why?")) fails e
     and e.kind is :forbidden
+  for way in Way.all {
+    expect settle_as(outsider, way, []) fails e and e.kind is :forbidden
+  }
+
   expect outsider.send(Server.sample.discard()) fails e and e.kind is :forbidden
 }
 
@@ -180,6 +202,7 @@ fn set_up_users(name: Str) -> Customer {
   user.send(Server.questions.answer(answered, "It wasn't, says {name}"))
   _ = ask_about(beth, short, id, "Was it the bread, {name}?")
   (leaver, leaver_id) = invited("left-{name}", :bookkeeper)
+  settle_as(beth, :written_off, [enter(user, "{hour}:20", :count, 80)], "Wrong change by {name}")
   Customer {
     people: [user],
     staff: [copy beth],
@@ -190,6 +213,7 @@ fn set_up_users(name: Str) -> Customer {
       "/_calls/duty/*",
       "/_calls/ledger/leavers_lines",
       "/_calls/questions/ask",
+      "/_calls/settling/*",
       "/_calls/book/open",
       "/_calls/book/time_zones",
     ],

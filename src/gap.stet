@@ -4,7 +4,7 @@ import zone { LocalTime }
 import ../share/money { Cents }
 import ./calendar { Calendar }
 import ./span { Span }
-import ./stretches { Stretch }
+import ./stretches { Settled, Stretch }
 
 // `id` is that of the count that ends the stretch. The rest is as in a Stretch.
 pub data Gap {
@@ -15,6 +15,7 @@ pub data Gap {
   difference: Cents,
   first_difference: Cents,
   receipt_at: LocalTime?,
+  settled: Settled?,
 }
 
 pub fn Gap.new(stretch: Stretch, calendar: Calendar) -> Gap {
@@ -26,6 +27,7 @@ pub fn Gap.new(stretch: Stretch, calendar: Calendar) -> Gap {
     difference: stretch.difference,
     first_difference: stretch.first_difference,
     receipt_at: receipt_time(stretch, calendar),
+    settled: stretch.settled,
   }
 }
 

@@ -19,8 +19,13 @@ import ./promises
 import ./routes
 import ./state { database }
 
-// Only these can see who was named as on duty, and what was asked and answered.
-claim never uses private_rows.read_as except [access.crew, access.question, access.answer]
+// Only these can see who was named as on duty, what was asked and answered, and the notes.
+claim never uses private_rows.read_as except [
+  access.crew,
+  access.question,
+  access.answer,
+  access.settlement_note,
+]
 
 fn main() {
   system.private_file_modes()  // so that this machine's other users can't read what it saves

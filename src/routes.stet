@@ -14,6 +14,7 @@ import ./people
 import ./questions
 import ./reset
 import ./sample
+import ./settling
 import ./spreadsheet
 import ./state { database }
 import ./summary
@@ -38,6 +39,7 @@ pub fn add(edit router: backend.Router) {
   questions.add_routes(edit router)
   reset.add_routes(edit router)
   sample.add_routes(edit router)
+  settling.add_routes(edit router)
   spreadsheet.add_routes(edit router)
   summary.add_routes(edit router)
   backend.add_sign_out(edit router, database)

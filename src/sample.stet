@@ -70,6 +70,8 @@ export mutation discard(bookkeeper: Bookkeeper, edit db: State, edit tx: Tx) {
   for id in db.crews.all().keys() { db.crews.remove(id) }
   for key in db.questions.all().keys() { db.questions.remove(key) }
   for key in db.answers.all().keys() { db.answers.remove(key) }
+  for id in db.settlements.all().keys() { db.settlements.remove(id) }
+  for id in db.settlement_notes.all().keys() { db.settlement_notes.remove(id) }
   for month in db.closings.all().keys() { db.closings.remove(month) }
   db.open_from = Moment.epoch()
   db.book = none

@@ -8,6 +8,8 @@ import ./summary { unexplained }
 import ./duty
 import ./people
 import ./closing
+import ./questions
+import ./settling
 
 with scenarios
 
@@ -54,6 +56,13 @@ test "throwing the sample away leaves a blank book, and signs its staff out" wit
   play(() => {
     (beth, ann) = (load_sample(), people.invited("Ann").0)
     maya = sample_hand("maya")
+    gaps = beth.send(Server.months.statement(february)).figures.gaps
+    for who in [copy ann, copy ann, copy maya] {
+      _ = questions.ask_about(beth, gaps[1].id, who.send(Server.book.desk()).id, "Why?")
+    }
+
+    ann.send(Server.questions.answer(ann.send(Server.questions.waiting())[0].id, "Milk"))
+    settling.settle_as(beth, :written_off, [gaps[1].id])
     closing.close_month(beth, february)
     expect maya.send(Server.sample.discard()) fails e and e.kind is :forbidden
     expect not maya.open_tab("/").is_visible("Throw the sample away")
@@ -69,6 +78,8 @@ test "throwing the sample away leaves a blank book, and signs its staff out" wit
     beth.send(Server.sample.discard())
     _ = open_book()
     expect beth.send(Server.months.statement(february)).sheet.lines == 0
+    expect beth.send(Server.questions.of_month(february)).is_empty()
+    expect ann.send(Server.questions.waiting()).is_empty() and settling.fates(beth).is_empty()
     expect beth.send(Server.sample.discard()) fails e
       and e.message == "Only the sample can be thrown away."
   })

@@ -1,4 +1,5 @@
 // What the server saves, and the rules that every change has to follow.
+part settlement_rules
 part validity
 
 import time { Date }
@@ -12,6 +13,7 @@ import ../share/remark { Remark }
 import ./calendar { Calendar }
 import ./line { Line }
 import ./roles { Role }
+import ./settlement { Settlement, Terms }
 import ./span { Span }
 
 // A form shows the message that follows each `where`.
@@ -48,6 +50,25 @@ pub QuestionIndexes is store.Indexes<QuestionKey, Private<Question>> {
   }
 }
 
+pub data SettlementIndexes {
+  order: store.Index<Moment>,  // every settlement, by when its last stretch ends
+  counts: store.Index<Text>,   // those that stand, by the id of the count that ends each stretch
+}
+
+pub SettlementIndexes is store.Indexes<Text, Settlement> {
+  fn add_keys(edit self, _id: Text, made: Settlement) {
+    @order.add(made.terms.until())
+    if not made.stands() { return }
+    match made.terms {
+      :write_off(span) => @counts.add_unique(span.until_id)
+      :miscount(first, second) => {
+        @counts.add_unique(first.until_id)
+        @counts.add_unique(second.until_id)
+      }
+    }
+  }
+}
+
 pub data LineIndexes {
   order: store.Index<(Moment, Int)>,  // every line, in the book's order
   counts: store.Index<Moment>,        // the counts that aren't struck out
@@ -70,6 +91,9 @@ pub type State {
   pub questions: store.Table<QuestionKey, Private<Question>, store.InMemory, QuestionIndexes> =
     store.Table(),
   pub answers: store.Table<QuestionKey, Private<Answer>> = store.Table(),
+  // by id
+  pub settlements: store.Table<Text, Settlement, store.InMemory, SettlementIndexes> = store.Table(),
+  pub settlement_notes: store.Table<Text, Private<Remark>> = store.Table(),  // by the same id
 
   // Whatever is dated before this is closed. It begins as the start of the book's first day, and
   // closing a month moves it to the end of that month.
@@ -109,6 +133,8 @@ pub State is saved_state.Stored {
       crews,
       questions,
       answers,
+      settlements,
+      settlement_notes,
       open_from: _,
       closings,
       last_written: _,
@@ -124,6 +150,8 @@ pub State is saved_state.Stored {
         and closings.size() == 0
         and questions.size() == 0
         and answers.size() == 0
+        and settlements.size() == 0
+        and settlement_notes.size() == 0
       return tx.guard_rule("nothing is left of a sample that's thrown away", is_blank)
     }
 
@@ -154,6 +182,7 @@ pub State is saved_state.Stored {
     date_rules(before, after, edit tx)
     closing_rules(before, after, edit tx)
     question_rules(before, after, edit tx)
+    settlement_rules(before, after, edit tx)
   }
 
   // These are also tested of every saved line, when the server starts on another build's data.
@@ -361,10 +390,8 @@ fn question_rules(before: State, after: State, edit tx: saved_state.Tx) {
   kept_own_answers = tx.keeps_rule("nobody answers for someone else", own_answers)
   proved require kept_own_answers
 
-  in_open_months = questions.all_changes(before.questions, (key, _, _) => after.is_open_at(key.0))
-    and answers.all_changes(before.answers, (key, _, _) => after.is_open_at(key.0))
+  in_open_months = questions.all_changes(before.questions, (key, _, _) => key.0 >= after.open_from)
+    and answers.all_changes(before.answers, (key, _, _) => key.0 >= after.open_from)
   kept_in_open_months = tx.keeps_rule("a closed month's questions never change", in_open_months)
   proved require kept_in_open_months
 }
-
-fn State.is_open_at(self, at: Moment) -> Bool { @book is not none and at >= @open_from }

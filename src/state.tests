@@ -1,5 +1,6 @@
 // These tests break each rule in `State.rules` on purpose. The mutations never do, so nothing else
 // would notice if a rule were weakened or removed.
+import ../share/money { Amount }
 import ./book { date }
 import ./line { Strike }
 
@@ -423,14 +424,138 @@ test "a closed month's questions never change" {
   expect broken_by("ann", asked_state(), db => put_answer(edit db, "ann", "2027-01-31")) == rule
 }
 
-test "nothing that was asked or answered is left of a sample that's thrown away" {
+test "nothing that was asked, answered or settled is left of a sample that's thrown away" {
   var before = sample_state()
-  if each(true, false) {
-    put_question(edit before, "ann", "2027-02-01")
-  } else {
-    put_answer(edit before, "ann", "2027-02-01")
+  match each(0..4) {
+    0 => put_question(edit before, "ann", "2027-02-01")
+    1 => put_answer(edit before, "ann", "2027-02-01")
+    2 => before.settlements.put("settlement", write_off())
+    else => before.settlement_notes.put("settlement", Private("beth", Remark("Wrong change")))
   }
 
   expect broken_by("beth", before, db => empty(edit db))
     == "nothing is left of a sample that's thrown away"
+}
+
+// ## Settlements
+
+// There's a count at the start of each day from January 30 to February 4.
+fn counted_state() -> State {
+  var db = State { book: a_book(), open_from: date("2027-02-01").start_of_day() }
+  amounts: [Amount] = [100, 95, 97, 90, 80, 80]
+  for i, amount in amounts {
+    day = calendar.days_after(date("2027-01-30"), i)
+    put(edit db, Line { ..count_by("ann", "{day}"), amount })
+  }
+
+  db
+}
+
+fn over_by_two() -> Span { span_until("2027-02-01", 200) }
+fn short_by_seven() -> Span { span_until("2027-02-02", -700) }
+
+fn settlement_of(terms: Terms) -> Settlement { Settlement { terms, by_id: "beth", at: today() } }
+
+fn write_off() -> Settlement { settlement_of(:write_off(short_by_seven())) }
+
+fn put_settlement(edit db: State, made: Settlement) {
+  db.settlements.put("settlement", made)
+  db.settlement_notes.put("settlement", Private("beth", Remark("Wrong change")))
+}
+
+fn settled_state(made: Settlement = write_off()) -> State {
+  var db = counted_state()
+  put_settlement(edit db, made)
+  db
+}
+
+fn undone(by_id: Str, made: Settlement = write_off()) -> Settlement {
+  Settlement { ..made, ended: :undone(by_id: Text(by_id), at: today()) }
+}
+
+test "only a bookkeeper settles or undoes, in her own name" {
+  rule = "only a bookkeeper settles or undoes, in her own name"
+  expect is_allowed("beth", counted_state(), db => put_settlement(edit db, write_off()))
+  expect is_allowed("beth", settled_state(), db => put_settlement(edit db, undone("beth")))
+  for who in ["ann", "beth"] {
+    anns = Settlement { ..write_off(), by_id: "ann" }
+    expect broken_by(who, counted_state(), db => put_settlement(edit db, anns)) == rule
+    expect broken_by(who, settled_state(), db => put_settlement(edit db, undone("ann"))) == rule
+  }
+
+  for made in [undone("beth"), Settlement { ..write_off(), at: today() - 1h }] {
+    expect broken_by("beth", counted_state(), db => put_settlement(edit db, made)) == rule
+  }
+}
+
+test "a settlement is never erased, rewritten or revived" {
+  rule = "a settlement is never erased, rewritten or revived"
+  another = undone("beth", settlement_of(:write_off(over_by_two())))
+  expect broken_by("beth", settled_state(), db => db.settlements.remove("settlement")) == rule
+  expect broken_by("beth", settled_state(), db => put_settlement(edit db, another)) == rule
+  expect broken_by(
+    "beth",
+    settled_state(undone("dee")),
+    db => put_settlement(edit db, each(write_off(), undone("beth"))),
+  ) == rule
+}
+
+test "a note is fixed with its settlement" {
+  (rule, note) = ("a note is fixed with its settlement", Private("beth", Remark("Theft")))
+  expect broken_by("beth", counted_state(), db => db.settlements.put("settlement", write_off()))
+    == rule
+  expect broken_by("beth", settled_state(), db => db.settlement_notes.remove("settlement")) == rule
+  expect broken_by(
+    "beth",
+    settled_state(),
+    db => db.settlement_notes.put(each("settlement", "none"), note),
+  ) == rule
+}
+
+test "a closed month's settlements never change" {
+  rule = "a closed month's settlements never change"
+  januarys = settlement_of(:write_off(span_until("2027-01-31", -500)))
+  expect broken_by("beth", counted_state(), db => put_settlement(edit db, januarys)) == rule
+  expect broken_by(
+    "beth",
+    settled_state(januarys),
+    db => put_settlement(edit db, undone("beth", januarys)),
+  ) == rule
+}
+
+test "asking and settling move no money" {
+  rule = "asking and settling move no money"
+  expect rule == broken_by("beth", counted_state(), db => {
+    put_settlement(edit db, write_off())
+    put(edit db, line_by("beth", "2027-03-01"))
+  })
+
+  expect rule == broken_by("ann", asked_state(), db => {
+    put_answer(edit db, "ann", "2027-02-01")
+    put(edit db, line_by("ann", "2027-03-01"))
+  })
+}
+
+test "a settlement is of stretches that could be settled that way" {
+  pair = settlement_of(:miscount(over_by_two(), short_by_seven()))
+  expect is_allowed("beth", counted_state(), db => put_settlement(edit db, pair))
+  wrong: List<Terms> = [
+    :write_off(Span { ..short_by_seven(), difference: -600 }),
+    :write_off(Span { ..short_by_seven(), since_id: "2027-01-31" }),
+    :write_off(Span {
+      ..over_by_two(),
+      until: short_by_seven().until,
+      until_id: "2027-02-02",
+      difference: -500,
+    }),
+    :write_off(span_until("2027-02-04", 0)),
+    :miscount(short_by_seven(), span_until("2027-02-03", -1_000)),
+    :miscount(over_by_two(), span_until("2027-02-03", -1_000)),
+    :miscount(span_until("2027-01-31", -500), over_by_two()),
+  ]
+
+  for terms in wrong {
+    expect broken_by("beth", counted_state(), db => put_settlement(edit db, settlement_of(terms)))
+      == "a settlement is of stretches that could be settled that way"
+  }
 }

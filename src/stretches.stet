@@ -3,6 +3,8 @@ part proofs/stretches
 
 import ../share/kinds
 import ../share/money { Cents }
+import ../share/ways { Way }
+import ./account
 import ./drawer
 import ./line { Line }
 import ./reckoning {
@@ -22,7 +24,11 @@ pub data Stretch {
   difference: Cents,
   first_difference: Cents,
   struck_counts: List<Line>,
+  settled: Settled? = none,
 }
+
+// What anyone may know of a stretch's settlement. Whatever isn't `miscounted` is written off.
+pub data Settled { way: Way, by: Text, miscounted: Cents }
 
 pub fn Stretch.span(self) -> Span {
   Span {
@@ -187,14 +193,14 @@ fn rule_off(db: State, lines: [Line]) -> List<Row> {
     line = lines[i]
     var stretch: Stretch? = none
     if line.is_standing_count() {
-      stretch = previous_count.map(start => Stretch {
+      stretch = previous_count.map(start => with_settlement(db, Stretch {
         since: lines[start].at,
         since_id: lines[start].id,
         count: line,
         difference: tally.difference,
         first_difference: tally.difference + flow_since(made_at(history, line), lines[start..i]),
         struck_counts: lines[start..i].filter(it => it.kind is :count and not it.stands()),
-      })
+      }))
 
       previous_count = i
     }
@@ -203,6 +209,15 @@ fn rule_off(db: State, lines: [Line]) -> List<Row> {
   }
 
   rows
+}
+
+fn with_settlement(db: State, take stretch: Stretch) -> Stretch {
+  if stretch.difference == 0 { return stretch }
+  (_, made) = db.settlements.find(it => it.counts, stretch.count.id) else return stretch
+  if not made.terms.spans().has(stretch.span()) { return stretch }
+  by = account.name_of(db, made.by_id)
+  stretch.settled = Settled { way: made.terms.way(), by, miscounted: made.terms.miscounted() }
+  stretch
 }
 
 // Whatever is written after this is late for the count.

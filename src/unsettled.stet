@@ -7,7 +7,8 @@ import ./state { State }
 
 const look_again = "A stretch has changed since you looked, so nothing was saved. Look again."
 
-// Refuses unless they're all of one open month, don't balance, and are just as she saw them.
+// Refuses unless they're all of one open month, are unsettled, don't balance, and are just as she
+// saw them.
 pub fn as_seen(db: State, now: Moment, seen: Seen<List<Gap>>) -> List<Span> {
   gaps = seen.value
   first = gaps.first() else fail calls.invalid("Choose a stretch.")
@@ -26,7 +27,14 @@ pub fn as_seen(db: State, now: Moment, seen: Seen<List<Gap>>) -> List<Span> {
   seen.check_unchanged(found.map(stretch => Gap(stretch, calendar)), message: look_again)
 
   spans = found.map(stretch => stretch.span())
-  if spans.any(it => it.until < db.open_from) { fail calls.invalid("That month has been closed.") }
+  if spans.any(it => it.until < db.open_from) {
+    fail calls.invalid("That month has been closed.")
+  }
+
   if spans.any(it => it.difference == 0) { fail calls.invalid("That stretch balances.") }
+  if found.any(it => it.settled is not none) {
+    fail calls.invalid("That stretch is already settled.")
+  }
+
   spans
 }

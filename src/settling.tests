@@ -1,0 +1,171 @@
+import tasks
+import server/scenarios { TestClient }
+import ../share/money { Amount }
+import ./book { open_book }
+import ./closing { close_month }
+import ./duty { count }
+import ./entries { dated, enter }
+import ./main { play }
+import ./months { february }
+import ./people { invited }
+import ./questions { ask_about }
+import ./unsettled { seen }
+
+with scenarios
+
+// Settles the stretches that these counts end.
+pub fn settle_as(who: TestClient, way: Way, count_ids: [Text], note: Remark = "Wrong change") {
+  gaps = seen(who, count_ids)
+  match way {
+    :written_off => who.send(Server.settling.write_off(gaps, note))
+    :miscount => who.send(Server.settling.miscount(gaps, note))
+  }
+}
+
+pub fn records(who: TestClient) -> List<Record> { who.send(Server.settling.of_month(february)) }
+
+// What has become of each of February's settlements.
+pub fn fates(who: TestClient) -> List<Text> {
+  records(who).map(it => match it.fate {
+    :stands => Text("stands")
+    :lapsed(_) => "lapsed"
+    :undone(by, _) => "undone by {by}"
+  })
+}
+
+// `ends` has the ids of the counts that end Tuesday's stretches.
+pub data Shifts { beth: TestClient, ann: TestClient, ann_id: Text, ends: List<Text> }
+
+// Ann's stretches are £0.20 short, £0.50 over and £15.00 short.
+pub fn four_counts() -> Shifts {
+  (beth, (ann, ann_id)) = (open_book(), invited("Ann"))
+  _ = count(ann, "02-23 08:00", 100, [ann_id])
+  counts: [(Str, Amount)] = [("10:00", 99.80), ("12:00", 100.30), ("17:00", 85.30)]
+  ends = counts.map(((at, amount)) => count(ann, "02-23 {at}", amount, [ann_id]))
+  Shifts { beth, ann, ann_id, ends }
+}
+
+test "stretches that are written off together are each a settlement, which any bookkeeper can undo" {
+  play(() => {
+    Shifts { beth, ann, ends, .. } = four_counts()
+    expect settle_as(ann, each(Way.written_off, :miscount), ends[..2]) fails e
+      and e.kind is :forbidden
+    settle_as(beth, :written_off, ends[..2])
+    made = records(beth)
+    expect made.map(it => (it.gaps[0].difference, copy it.note))
+      == [(-20, "Wrong change"), (50, "Wrong change")]
+    expect records(ann) fails e and e.kind is :forbidden
+
+    undoing = Server.settling.undo(made[0].id)
+    expect ann.send(undoing) fails e and e.kind is :forbidden
+    invited("Dee", :bookkeeper).0.send(undoing)
+    expect beth.send(undoing) fails e and e.message.contains("already lapsed or been undone")
+    expect seen(ann, ends).value.map(it => it.settled is not none) == [false, true, false]
+    settle_as(beth, :written_off, ends[..1])
+    expect fates(beth) == ["undone by Dee", "stands", "stands"]
+  })
+}
+
+test "if one of the stretches can't be written off, none is" {
+  play(() => {
+    Shifts { beth, ann, ann_id, ends } = four_counts()
+    settle_as(beth, :written_off, ends[2..])
+    (balanced, in_march) =
+      (enter(ann, "02-23 18:00", :count, 85.30), enter(ann, "03-01 08:00", :count, 80))
+    for (other, refusal) in [
+      (ends[0], "Choose each stretch once."),
+      (ends[2], "That stretch is already settled."),
+      (balanced, "That stretch balances."),
+      (in_march, "Those stretches belong to different months."),
+    ] {
+      expect settle_as(beth, :written_off, [ends[0], other]) fails e and e.message == refusal
+    }
+
+    expect settle_as(beth, :written_off, []) fails e and e.message == "Choose a stretch."
+    expect ask_about(beth, ends[2], ann_id, "Why?") fails e
+      and e.message.contains("already settled")
+    expect fates(beth) == ["stands"]
+  })
+}
+
+test "a miscount is two stretches that share a count, one short and one over" {
+  play(() => {
+    Shifts { beth, ann, ends, .. } = four_counts()
+    short_again = enter(ann, "02-23 18:00", :count, 80)
+    wrong: List<List<Text>> = [
+      [ends[0], ends[2]],
+      [ends[1], short_again],
+      [ends[2], short_again],
+      [ends[0]],
+      ends,
+    ]
+
+    for picked in wrong {
+      expect settle_as(beth, :miscount, picked) fails e
+        and e.message.starts_with("A miscount is two")
+    }
+
+    settle_as(beth, :miscount, [ends[2], ends[1]])
+    expect records(beth).map(it => it.gaps.map(gap => gap.difference)) == [[50, -1_500]]
+    expect settle_as(beth, :miscount, ends[..2]) fails e and e.message.contains("already settled")
+    beth.send(Server.settling.undo(records(beth)[0].id))
+    expect seen(ann, ends).value.all(it => it.settled is none)
+  })
+}
+
+test "nothing is settled if a stretch has changed since she looked" {
+  play(() => {
+    Shifts { beth, ann, ends, .. } = four_counts()
+    gaps = seen(beth, [ends[0], ends[2]])
+    _ = match each(0..4) {
+      0 => enter(ann, "02-23 15:00", :payout(:milk), 6)
+      1 => enter(ann, "02-23 15:00", :count, 100.30)
+      2 => ann.send(Server.entries.correct(ends[1], dated("02-23 12:00", :count, 100.30, "Noon")))
+      else =>
+        ann.send(Server.entries.correct(ends[2], dated("02-23 17:00", :count, 85.30, "Close")))
+    }
+
+    expect beth.send(Server.settling.write_off(gaps, "Gone")) fails e
+      and e.code == "changed_elsewhere"
+    expect fates(beth).is_empty()
+  })
+}
+
+test "of two bookkeepers who write off a stretch at once, just one does" {
+  play(() => {
+    Shifts { beth, ends, .. } = four_counts()
+    bookkeepers = [copy beth, invited("Dee", :bookkeeper).0]
+    writing_off = Server.settling.write_off(seen(beth, ends[2..]), "Gone")
+    simulate(only: [], () => {
+      replies = tasks.map_index(2, i => bookkeepers[i].post_call(writing_off))
+      expect replies.count(it => it.status() == 200) == 1
+        and replies.count(it => it.contains("Look again.")) == 1
+      expect records(beth).map(it => copy it.by)
+        == [if replies[0].status() == 200 { "Beth" } else { "Dee" }]
+    })
+  })
+}
+
+test "several write-offs are saved whole and once, even if the server crashes or its disk fails" {
+  play(() => {
+    Shifts { beth, ends, .. } = four_counts()
+    same_call = beth.with_header("idempotency-key", "the-write-off")
+    writing_off = Server.settling.write_off(seen(beth, ends), "Gone")
+    _ = simulate(() => same_call.post_call(writing_off))
+    same_call.send(writing_off)
+    expect fates(beth) == ["stands", "stands", "stands"]
+  })
+}
+
+test "nothing is settled or undone in a closed month" {
+  play(() => {
+    Shifts { beth, ends, .. } = four_counts()
+    settle_as(beth, :written_off, ends[2..])
+    close_month(beth, february)
+    closed = "That month has been closed"
+    expect settle_as(beth, each(Way.written_off, :miscount), ends[..2]) fails e
+      and e.message.starts_with(closed)
+    expect beth.send(Server.settling.undo(records(beth)[0].id)) fails e
+      and e.message.starts_with(closed)
+  })
+}
