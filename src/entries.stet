@@ -7,6 +7,7 @@ import ../share/kinds { Kind, Note }
 import ../share/money { Amount }
 import ./access
 import ./calendar { Calendar }
+import ./lapsing { lapse_around }
 import ./line { Line, Strike }
 import ./state { Crew, State }
 
@@ -65,7 +66,9 @@ export mutation correct(user: User, edit db: State, edit tx: Tx, id: Text, entry
 
   strike = Strike { at: stamp(edit db, tx.now), reason: "", is_replaced: true }
   db.lines.put(id, Line { ..original, struck: strike })
-  write(edit db, edit tx, entry, at, corrects: id)
+  correction = write(edit db, edit tx, entry, at, corrects: id)
+  lapse_around(edit db, original.at, tx.now)
+  correction
 }
 
 // For a line that shouldn't be there at all.
@@ -82,6 +85,7 @@ export mutation strike_out(edit db: State, edit tx: Tx, id: Text, reason: Note) 
 
   strike = Strike { at: stamp(edit db, tx.now), reason, is_replaced: false, bookkeeper_id }
   db.lines.put(id, Line { ..original, struck: strike })
+  lapse_around(edit db, original.at, tx.now)
 }
 
 spec fn says(saved: Line?, entry: Entry) -> Bool {
@@ -115,6 +119,7 @@ fn write(edit db: State, edit tx: Tx, entry: Entry, at: Moment, corrects: Text? 
   }
 
   db.lines.insert(id, line)
+  lapse_around(edit db, at, tx.now)
   id
 }
 

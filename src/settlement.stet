@@ -20,6 +20,12 @@ pub fn Terms.spans(self) -> List<Span> {
   }
 }
 
+pub fn Terms.since(self) -> Moment {
+  match self {
+    :write_off(first) | :miscount(first, _) => first.since
+  }
+}
+
 // When its last stretch ends, which decides its month.
 pub fn Terms.until(self) -> Moment {
   match self {

@@ -61,10 +61,24 @@ fn settlement_rules(before: State, after: State, edit tx: saved_state.Tx) {
     terms => after.could_settle(terms),
   )
   tx.guard_rule("a settlement is of stretches that could be settled that way", fits)
+
+  none_outlasts = after.lines.all_changes(before.lines, (_, _, new_line) => {
+    line = new_line else return true
+    after.settlements_around(line.at).all(((_, made)) => after.bears_out(made.terms))
+  })
+
+  none_lapses_idly = settlements.all_changes(before.settlements, (_, _, new_one) => {
+    not (new_one is some(made) and made.ended is some(:lapsed(_)) and after.bears_out(made.terms))
+  })
+
+  tx.guard_rule(
+    "a settlement lapses just when its stretches change",
+    none_outlasts and none_lapses_idly,
+  )
 }
 
 fn State.could_settle(self, terms: Terms) -> Bool {
-  if not terms.spans().all(span => span.difference != 0 and @has_stretch(span)) { return false }
+  if terms.spans().any(span => span.difference == 0) or not @bears_out(terms) { return false }
   :miscount(first, second) = terms else return true
   calendar = Calendar(@book else return false)
   first.until_id == second.since_id
@@ -72,8 +86,17 @@ fn State.could_settle(self, terms: Terms) -> Bool {
     and calendar.month_of(first.until) == calendar.month_of(second.until)
 }
 
+// The standing settlements that a line dated `at` could affect. They never overlap, so there are at
+// most two, on either side of a count.
+pub fn State.settlements_around(self, at: Moment) -> List<(Text, Settlement)> {
+  next = @settlements.all_by(it => it.standing).from(at).limit(2).to_list()
+  next.filter(((_, made)) => made.terms.since() <= at)
+}
+
+pub fn State.bears_out(self, terms: Terms) -> Bool { terms.spans().all(span => @has_stretch(span)) }
+
 // Whether the same two counts still stand, with none between them, and the same difference.
-pub fn State.has_stretch(self, span: Span) -> Bool {
+fn State.has_stretch(self, span: Span) -> Bool {
   lines = @lines.all_by(it => it.order).from((span.since, 1)).through((span.until, 1)).values()
   [start, end] = lines.filter(it => it.is_standing_count()) else return false
   expected = start.amount.units + lines.sum(it => it.flow())

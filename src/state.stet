@@ -51,14 +51,16 @@ pub QuestionIndexes is store.Indexes<QuestionKey, Private<Question>> {
 }
 
 pub data SettlementIndexes {
-  order: store.Index<Moment>,  // every settlement, by when its last stretch ends
-  counts: store.Index<Text>,   // those that stand, by the id of the count that ends each stretch
+  order: store.Index<Moment>,     // every settlement, by when its last stretch ends
+  standing: store.Index<Moment>,  // the same, of those that haven't lapsed or been undone
+  counts: store.Index<Text>,      // those that stand, by the id of the count that ends each stretch
 }
 
 pub SettlementIndexes is store.Indexes<Text, Settlement> {
   fn add_keys(edit self, _id: Text, made: Settlement) {
     @order.add(made.terms.until())
     if not made.stands() { return }
+    @standing.add(made.terms.until())
     match made.terms {
       :write_off(span) => @counts.add_unique(span.until_id)
       :miscount(first, second) => {

@@ -559,3 +559,15 @@ test "a settlement is of stretches that could be settled that way" {
       == "a settlement is of stretches that could be settled that way"
   }
 }
+
+test "a settlement lapses just when its stretches change" {
+  rule = "a settlement lapses just when its stretches change"
+  lapsed = Settlement { ..write_off(), ended: :lapsed(at: today()) }
+  late = Line { ..line_by("ann", "2027-02-02"), id: "late" }
+  expect broken_by("ann", settled_state(), db => put(edit db, late)) == rule
+  expect broken_by("ann", settled_state(), db => put_settlement(edit db, lapsed)) == rule
+  expect is_allowed("ann", settled_state(), db => {
+    put(edit db, late)
+    put_settlement(edit db, lapsed)
+  })
+}
