@@ -158,6 +158,8 @@ test "staff can't tell what a settlement's note says" {
       () => beth.post_call(Server.settling.write_off(gaps, "Wrong change")),
       () => beth.post_call(Server.settling.write_off(gaps, "Watch Ann")),
     )
+    undoing = Server.settling.undo(settling.records(beth)[0].id)
+    expect ann.send(undoing) fails e and e.kind is :forbidden
     try_other_writes(ann)
   })
 }

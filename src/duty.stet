@@ -14,8 +14,9 @@ import ./roles { Bookkeeper }
 import ./state { State }
 import ./stretches { Period, Stretch }
 
-// `short` and `over` have the whole of each stretch that this person worked. `share` has the
-// shortages divided evenly among those on duty, so the shares add up to the month's shortage.
+// `short` and `over` have the whole of each stretch that this person worked, less any miscount.
+// `share` has those shortages divided evenly among the people on duty, so the shares add up to the
+// month's shortage, less its miscounts.
 pub data DutyTotal {
   key id: Text,
   name: Text,
@@ -51,10 +52,11 @@ pub fn report_on(db: State, user: User, period: Period) -> DutyReport {
   for stretch in stretches {
     crew = crew_of(db, user, stretch)
     crews[stretch.count.id] = crew.map(id => name_of(db, id))
-    for i, share in even_shares(shortage(stretch.difference), crew.size) {
+    difference = stretch.beyond_miscount()
+    for i, share in even_shares(shortage(difference), crew.size) {
       edit total =
         totals.get_or_insert(crew[i], DutyTotal { id: crew[i], name: name_of(db, crew[i]) })
-      total.add(stretch.difference, share)
+      total.add(difference, share)
     }
   }
 

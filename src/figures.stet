@@ -7,9 +7,12 @@ import ./calendar { Calendar }
 import ./gap { Gap }
 import ./line { Line }
 import ./reckoning { amount_if, amount_paid, is_dated, stretch_difference, sum_dated }
-import ./stretches { Period }
+import ./stretches { Period, Stretch }
 
 pub data Spent { key category: Category, cents: Cents }
+
+// What has become of a period's shortages, or of its surpluses.
+pub data Split { miscounted: Cents, written_off: Cents, unexplained: Cents }
 
 // Every sum is positive. Shortages and surpluses are kept apart, since £10 found on Monday doesn't
 // explain £10 lost on Friday.
@@ -21,8 +24,10 @@ pub data Figures {
   spending: List<Spent>,  // the largest first
   short: Cents,
   over: Cents,
+  short_split: Split,
+  over_split: Split,
   explained: Cents,  // how much late entries have taken off the shortages
-  gaps: List<Gap>,   // the stretches that don't balance, from the largest shortage down
+  gaps: List<Gap>,   // the stretches that don't balance, settled or not, largest shortage first
 }
 
 // Each sum is what the lines that are dated in the period give.
@@ -69,8 +74,23 @@ pub fn Figures.new(period: Period, calendar: Calendar) -> Figures {
     spending: spending.filter(it => it.cents > 0).sorted_by(it => -it.cents),
     short: stretches.sum(it => shortage(it.difference)),
     over: stretches.sum(it => surplus(it.difference)),
+    short_split: split(stretches, shortage),
+    over_split: split(stretches, surplus),
     explained: stretches.sum(it => max(0, shortage(it.first_difference) - shortage(it.difference))),
     gaps: gaps_in(period, calendar),
+  }
+}
+
+// `side` gives the part of a difference that's being split.
+fn split(stretches: [Stretch], side: fn(Cents) -> Cents) -> Split {
+  Split {
+    miscounted: stretches.sum(it => side(it.difference) - side(it.beyond_miscount())),
+    written_off: stretches.sum(it => if it.settled is none {
+      0
+    } else {
+      side(it.beyond_miscount())
+    }),
+    unexplained: stretches.sum(it => if it.settled is none { side(it.difference) } else { 0 }),
   }
 }
 

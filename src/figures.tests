@@ -1,10 +1,13 @@
 // Takes generated steps in the real book and in the one in model.tests, and compares all that the
 // summary, the ledger, the statements and the bookkeeper's report say after each.
+import calls { Seen }
+import csv
 import time { YearMonth }
 import zone { LocalTime }
 import server/backend { Now, User }
 import server/saved_state { Tx }
 import ../share/money { Amount, Money }
+import ../share/ways { Way }
 import ./book { date }
 import ./duty
 import ./entries { Entry, local }
@@ -12,11 +15,15 @@ import ./ledger
 import ./model { first_of_march, Hour, Jotting, Model, ModelStretch, Worker }
 import ./months { february, march }
 import ./outlook
+import ./roles { Role }
+import ./settlement { Settlement }
+import ./settling
 import ./spreadsheet
 import ./state { Book, State }
 import ./summary
 
-// A number picks one of the lines that stand, or else any line.
+// A number picks one of the lines that stand, or else any line. To settle, it picks a stretch, and
+// to undo, a settlement.
 type Step =
   | count(Hour, u8, Set<Worker>)
   | add(Hour, Kind, u8)
@@ -25,6 +32,9 @@ type Step =
   | change_kind(u8, Kind)
   | change_crew(u8, Set<Worker>)
   | strike_out(u8)
+  | write_off(u8, u8?)
+  | miscount(u8, skips_one: Bool)
+  | undo(u8)
   | wait
   | close_february
 
@@ -55,7 +65,9 @@ fn Books.new() -> Books {
 fn ann() -> User { backend.fake_user("ann") }
 
 // A fake Tx makes its ids from the time, so each change gets its own.
-fn Books.now(self) -> Now { Now(moment(@model.hour) + 30m + 1ms * @model.history.size) }
+fn Books.now(self) -> Now {
+  Now(moment(@model.hour) + 30m + 1ms * (@model.history.size + @model.settlements.size))
+}
 
 // ## Steps
 
@@ -71,6 +83,16 @@ fn Books.take_step(edit self, step: Step) {
       id = copy @ids[index]
       is_saved = @change((db, tx) => entries.strike_out(edit db, edit tx, id, ""))
       expect is_saved == @model.strike_out(index)
+    }
+    :write_off(pick, other) =>
+      @settle(:written_off, [Int(pick)][..] + (if other is some(it) { [Int(it)][..] } else { [] }))
+    :miscount(pick, skips_one) =>
+      @settle(:miscount, [Int(pick) + (if skips_one { 2 } else { 1 }), Int(pick)])
+    :undo(pick) => if not @model.settlements.is_empty() {
+      index = Int(pick) % @model.settlements.size
+      id = copy @db.settlements.all().keys()[index]
+      is_saved = @change((db, tx) => settling.unsettle(edit db, edit tx, id), by: :bookkeeper)
+      expect is_saved == @model.undo(index)
     }
     :wait => @model.hour = Hour.of(@model.hour + 1) else @model.hour
     :close_february => {
@@ -125,10 +147,24 @@ fn Books.replace(edit self, index: Int, jotting: Jotting) {
   if is_saved { @ids.push(id) }
 }
 
+fn Books.settle(edit self, way: Way, picks: [Int]) {
+  untils = @stretches(0, 12).map(it => it.until)
+  if untils.is_empty() { return }
+  gaps = @ledger_lines().filter_map(it => copy it.gap)
+  seen = Seen.of(picks.map(pick => copy gaps[pick % gaps.size]))
+  is_saved =
+    @change((db, tx) => settling.settle(edit db, edit tx, way, seen, "Gone"), by: :bookkeeper)
+
+  picked = picks.map(pick => untils[pick % untils.size])
+  expect is_saved
+    == if way is :miscount { @model.miscount(picked) } else { @model.write_off(picked) }
+}
+
 // Runs a mutation as the store would. If it's accepted, then the store's rules have to accept it
 // too.
-fn Books.change<E>(edit self, mutate: fn(edit State, edit Tx) fails E) -> Bool {
-  var after = copy @db, tx = saved_state.fake_tx("ann", @now())
+fn Books.change<E>(edit self, mutate: fn(edit State, edit Tx) fails E, by: Role = :staff) -> Bool {
+  who = if by is :staff { "ann" } else { "beth" }
+  var after = copy @db, tx = saved_state.fake_tx(who, @now(), by.rank())
   mutate(edit after, edit tx) catch _ { return false }
   saved_state.run_rules(@db, after, edit tx)
   expect tx.broken_rule is none
@@ -147,12 +183,29 @@ fn Books.stretches(self, start: Int, end: Int) -> List<ModelStretch> {
   found
 }
 
-type Verdict = (LocalTime, LocalTime, Int, Int)
+fn Books.ledger_lines(self) -> List<ledger.LedgerLine> {
+  week = ledger.week(ann(), @now(), @db, none) else panic("the book is open")
+  week.days.reversed().flat_map(day => copy day.lines)
+}
 
-fn verdict_of(gap: Gap) -> Verdict { (gap.since, gap.until, gap.first_difference, gap.difference) }
+type Verdict = (LocalTime, LocalTime, Int, Int, Text)
+
+fn settled_as(stretch: ModelStretch) -> Text {
+  if stretch.miscounted > 0 { "Miscount" } else if stretch.is_settled { "Written off" } else { "" }
+}
+
+fn verdict_of(gap: Gap) -> Verdict {
+  (gap.since, gap.until, gap.first_difference, gap.difference, Text(gap.settled?.way.label else ""))
+}
 
 fn model_verdict(stretch: ModelStretch) -> Verdict {
-  (on_clock(stretch.since), on_clock(stretch.until), stretch.was, stretch.difference)
+  (
+    on_clock(stretch.since),
+    on_clock(stretch.until),
+    stretch.was,
+    stretch.difference,
+    settled_as(stretch),
+  )
 }
 
 fn Books.compare_figures(self, figures: Figures, start: Int, end: Int) {
@@ -164,6 +217,11 @@ fn Books.compare_figures(self, figures: Figures, start: Int, end: Int) {
   expect figures.gaps.map(verdict_of)
     == (short + over).sorted_by(it => it.difference).map(model_verdict)
 
+  expect (figures.short_split, figures.over_split) == (split_of(short), split_of(over))
+
+  // A miscount takes no more off the shortages than it takes off the surpluses.
+  expect figures.short_split.miscounted == figures.over_split.miscounted
+
   shrunk = stretches.filter(it => it.was < 0 and it.was < it.difference)
   expect figures.explained == shrunk.sum(it => min(it.difference, 0) - it.was)
 
@@ -174,6 +232,15 @@ fn Books.compare_figures(self, figures: Figures, start: Int, end: Int) {
   for category in Category.all {
     spent = figures.spending.filter(it => it.category == category)
     expect spent.sum(it => it.cents) == total_of(lines, :payout(category))
+  }
+}
+
+fn split_of(stretches: [ModelStretch]) -> Split {
+  settled = stretches.filter(it => it.is_settled)
+  Split {
+    miscounted: settled.sum(it => it.miscounted),
+    written_off: settled.sum(it => it.difference.abs() - it.miscounted),
+    unexplained: stretches.filter(it => not it.is_settled).sum(it => it.difference.abs()),
   }
 }
 
@@ -189,8 +256,7 @@ fn Books.compare_summary(self) {
 }
 
 fn Books.compare_ledger(self) {
-  week = ledger.week(ann(), @now(), @db, none) else panic("the book is open")
-  lines = week.days.reversed().flat_map(day => copy day.lines)
+  lines = @ledger_lines()
   expect lines.filter_map(it => it.gap.map(verdict_of)) == @stretches(0, 12).map(model_verdict)
 
   // Every line that was ever written is there, once, as it was written.
@@ -270,7 +336,7 @@ fn Books.compare_month(self, month: YearMonth, start: Int, end: Int) {
     == (shown.opening_float else 0) + takings + float_added - paid_out - banked - short + over
 
   duty.DutyReport { totals, changed_by, .. } = @report(month)
-  expect totals.sum(it => it.share) == short
+  expect totals.sum(it => it.share) == short - shown.figures.short_split.miscounted
   expect totals.map(it => it.share) == totals.map(it => it.share).sorted().reversed()
   stretches = @stretches(start, end)
   expect changed_by.values().map(names => names.join(" "))
@@ -279,6 +345,25 @@ fn Books.compare_month(self, month: YearMonth, start: Int, end: Int) {
   for worker in Worker.all {
     compare_total(totals, worker.name, stretches.filter(it => it.crew.has(worker)))
   }
+}
+
+fn Books.settlements(self, month: YearMonth) -> List<Settlement> {
+  settling.in_month(@db, Calendar(wren), month).map(it => copy it.1)
+}
+
+fn Books.compare_settlements(self, month: YearMonth, start: Int, end: Int) {
+  in_month = @model.settlements.filter(it => it.covers.all(one => start <= one.until < end))
+  expected = in_month.sorted_by(it => it.covers.map(one => one.until).max() else 0)
+  made = @settlements(month)
+  expect made.map(it => it.terms.spans().map(span => (span.until, span.difference)))
+    == expected.map(it => it.covers.map(one => (moment(one.until), one.difference)))
+  expect made.map(it => (it.stands(), it.ended is some(:lapsed(_))))
+    == expected.map(it => (it.fate is :stands, it.fate is :lapsed))
+
+  rows = csv.rows(spreadsheet.of_month(ann(), @now(), @db, month), ',')
+  (ending, others) = (rows[1..].filter(row => row[8] != ""), rows[1..].filter(row => row[8] == ""))
+  expect ending.map(row => copy row[11]) == @stretches(start, end).map(settled_as)
+  expect others.all(row => row[11] == "")
 }
 
 fn Books.compare_last_hours(self) {
@@ -302,15 +387,15 @@ fn compare_total(totals: [duty.DutyTotal], id: Str, worked: [ModelStretch]) {
   total = totals.first_where(it => it.id == id)
   expect (total is none) == worked.is_empty()
   shown = total else return
-  short = worked.filter(it => it.difference < 0)
+  short = worked.filter(it => -it.difference > it.miscounted)
   expect (shown.stretches, shown.short_stretches) == (worked.size, short.size)
-  expect shown.short == short.sum(it => -it.difference)
-  expect shown.over == worked.sum(it => max(0, it.difference))
+  expect shown.short == short.sum(it => -it.difference - it.miscounted)
+  expect shown.over == worked.sum(it => max(0, it.difference - it.miscounted))
 
   // An odd cent may go to any of the crew.
-  expect short.sum(it => -it.difference / max(1, it.crew.size))
+  expect short.sum(it => (-it.difference - it.miscounted) / max(1, it.crew.size))
     <= shown.share
-    <= short.sum(it => (-it.difference).ceil_div(max(1, it.crew.size)))
+    <= short.sum(it => (-it.difference - it.miscounted).ceil_div(max(1, it.crew.size)))
 }
 
 // ## The tests
@@ -322,17 +407,34 @@ const first_steps: List<Step> = [
   :add(3, :payout(:milk), 8),
 ]
 
-test "every figure agrees with a plain book, whatever is added, corrected, moved or struck out" (
+// These write off February's stretch, and settle the last two of March's as a miscount.
+const settling_steps: List<Step> = [
+  :count(9, 105, Set.of([Worker.ann, :bo])),
+  :write_off(0, none),
+  :miscount(2, skips_one: false),
+]
+
+type Beginning = blank | counted | settled
+
+test "every figure agrees with a plain book, whatever is written, corrected, struck out or settled" (
   steps: List<Step>,
-  begins_blank: Bool,
+  beginning: Beginning,
 ) {
   var books = Books()
-  for step in if begins_blank { steps } else { first_steps + steps } {
+  all_steps = match beginning {
+    :blank => steps
+    :counted => first_steps + steps
+    :settled => first_steps + settling_steps + steps
+  }
+
+  for step in all_steps {
     books.take_step(step)
     books.compare_summary()
     books.compare_ledger()
     books.compare_month(february, 0, first_of_march)
     books.compare_month(march, first_of_march, 12)
+    books.compare_settlements(february, 0, first_of_march)
+    books.compare_settlements(march, first_of_march, 12)
     books.compare_last_hours()
   }
 
@@ -376,25 +478,32 @@ test "wherever a count was dated by mistake, the totals end up as if it never ha
 }
 
 // All that anyone is shown of February, whose only day in this book is its last.
-fn Books.all_of_february(self) -> (months.Statement, duty.DutyReport, Text, List<ledger.Day>) {
+fn Books.all_of_february(
+  self,
+) -> (months.Statement, duty.DutyReport, Text, List<ledger.Day>, List<Settlement>) {
   (
     months.statement(ann(), @now(), @db, february),
     @report(february),
     spreadsheet.of_month(ann(), @now(), @db, february),
     ledger.week(ann(), @now(), @db, wren.first_day)?.days else [],
+    @settlements(february),
   )
 }
 
 test "nothing that's done later changes what a closed month shows" (
   earlier: List<Step>,
   later: List<Step>,
+  is_settled: Bool,
 ) {
   var books = Books()
-  for step in first_steps + earlier { books.take_step(step) }
+  for step in first_steps + (if is_settled { settling_steps } else { [] }) + earlier {
+    books.take_step(step)
+  }
+
   books.take_step(:close_february)
-  settled = books.all_of_february()
+  closed = books.all_of_february()
   for step in later {
     books.take_step(step)
-    expect books.all_of_february() == settled
+    expect books.all_of_february() == closed
   }
 }

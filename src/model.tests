@@ -23,7 +23,15 @@ pub data Written {
 // What stood in the book after a change, and the hour in which that was made.
 pub data Page { hour: Hour, standing: List<Jotting> }
 
+// A stretch as it was settled. `start` and `end` are the numbers of its counts.
+pub data Covered { until: Hour, start: Int, end: Int, difference: Int }
+
+// A write-off covers one stretch, and a miscount two.
+pub data ModelSettlement { covers: List<Covered>, fate: ModelFate = :stands }
+pub type ModelFate = stands | lapsed | undone
+
 pub data Model {
+  settlements: List<ModelSettlement> = [],
   lines: List<Written> = [],
   history: List<Page> = [],
   hour: Hour = 9,
@@ -37,6 +45,8 @@ pub data ModelStretch {
   difference: Int,
   crew: List<Worker>,
   is_changed: Bool,
+  is_settled: Bool,
+  miscounted: Int,
 }
 
 // ## Changes, which return false if they're refused
@@ -85,7 +95,61 @@ fn Model.write(edit self, jotting: Jotting, inherited_page: Int?) {
   @turn_page()
 }
 
-fn Model.turn_page(edit self) { @history.push(Page { hour: @hour, standing: @standing() }) }
+fn Model.turn_page(edit self) {
+  @history.push(Page { hour: @hour, standing: @standing() })
+  for i in 0..@settlements.size {
+    has_changed = @settlements[i].covers.any(it => @as_covered(it.until) != it)
+    if has_changed and @settlements[i].fate is :stands { @settlements[i].fate = :lapsed }
+  }
+}
+
+// These take the hours at which the stretches end.
+pub fn Model.write_off(edit self, untils: [Hour]) -> Bool {
+  covers = @to_settle(untils) else return false
+  for covered in covers { @settlements.push(ModelSettlement { covers: [covered] }) }
+  true
+}
+
+pub fn Model.miscount(edit self, untils: [Hour]) -> Bool {
+  covers = @to_settle(untils.sorted()) else return false
+  if covers.size != 2 or covers[0].end != covers[1].start { return false }
+  if covers[0].difference * covers[1].difference > 0 { return false }
+  @settlements.push(ModelSettlement { covers })
+  true
+}
+
+pub fn Model.undo(edit self, index: Int) -> Bool {
+  if @settlements[index].fate is not :stands { return false }
+  if @settlements[index].covers.any(it => it.until < @open_from) { return false }
+  @settlements[index].fate = :undone
+  true
+}
+
+fn Model.to_settle(self, untils: [Hour]) -> List<Covered>? {
+  if untils.is_empty() or Set.of(untils).size < untils.size { return none }
+  if untils.any(it => it < first_of_march) and untils.any(it => it >= first_of_march) {
+    return none
+  }
+
+  if untils.any(it => it < @open_from or @settlement_until(it) is not none) { return none }
+  covers = untils.filter_map(it => @as_covered(it)).filter(it => it.difference != 0)
+  if covers.size == untils.size { covers } else { none }
+}
+
+fn Model.as_covered(self, until: Hour) -> Covered? {
+  (start, end) = (try @count_at((try @count_before(until)).at), try @count_at(until))
+  found = Int(end.jotting.cents) - start.jotting.cents
+  difference = found - moved(@standing(), start.jotting.at, until)
+  Covered { until, start: start.number, end: end.number, difference }
+}
+
+fn Model.settlement_until(self, until: Hour) -> ModelSettlement? {
+  @settlements.first_where(it => it.fate is :stands and it.covers.any(one => one.until == until))
+}
+
+fn Model.count_at(self, hour: Hour) -> Written? {
+  @lines.first_where(it => it.stands and it.jotting.kind is :count and it.jotting.at == hour)
+}
 
 // ## Figures
 
@@ -113,14 +177,13 @@ pub fn Model.held_before(self, hour: Int) -> Int {
 
 // Returns the stretch that ends at an hour, if there is one.
 pub fn Model.stretch_until(self, until: Hour) -> ModelStretch? {
-  end = try @lines.first_where(
-    it => it.stands and it.jotting.kind is :count and it.jotting.at == until
-  )
+  end = try @count_at(until)
   start = try @count_before(until)
   found = Int(end.jotting.cents) - start.cents
 
   // A count is made once it has been written and its hour has come.
   page = max(page_of(end), @history.find_last_where(it => it.hour < until) else 0)
+  amounts = (@settlement_until(until)?.covers else []).map(it => it.difference.abs())
   ModelStretch {
     since: start.at,
     until,
@@ -130,6 +193,8 @@ pub fn Model.stretch_until(self, until: Hour) -> ModelStretch? {
       @lines.any(line => line.jotting.crew.has(worker) and @names_crew(line, start.at, until))
     }),
     is_changed: @is_changed_afterwards(start.at, end),
+    is_settled: not amounts.is_empty(),
+    miscounted: if amounts.size == 2 { min(amounts[0], amounts[1]) } else { 0 },
   }
 }
 

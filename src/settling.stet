@@ -13,6 +13,7 @@ import ./gap { Gap, PastGap }
 import ./months
 import ./roles { Bookkeeper }
 import ./settlement { Settlement, Terms }
+import ./span { Span }
 import ./state { State }
 import ./unsettled
 
@@ -24,9 +25,7 @@ export mutation write_off(
   seen: Seen<List<Gap>>,
   note: Remark,
 ) {
-  for span in unsettled.as_seen(db, tx.now, seen) {
-    settle(edit db, edit tx, :write_off(span), note)
-  }
+  settle(edit db, edit tx, :written_off, seen, note)
 }
 
 export mutation miscount(
@@ -36,25 +35,41 @@ export mutation miscount(
   seen: Seen<List<Gap>>,
   note: Remark,
 ) {
+  settle(edit db, edit tx, :miscount, seen, note)
+}
+
+export mutation undo(_: Bookkeeper, edit db: State, edit tx: Tx, id: Text) {
+  unsettle(edit db, edit tx, id)
+}
+
+pub fn settle(edit db: State, edit tx: Tx, way: Way, seen: Seen<List<Gap>>, note: Remark) {
+  spans = unsettled.as_seen(db, tx.now, seen)
+  match way {
+    :written_off => for span in spans { save(edit db, edit tx, :write_off(span), note) }
+    :miscount => save(edit db, edit tx, miscount_of(spans), note)
+  }
+}
+
+fn miscount_of(spans: [Span]) -> Terms {
   not_a_pair = "A miscount is two stretches that share a count, one short and one over."
-  [one, other] = unsettled.as_seen(db, tx.now, seen) else fail calls.invalid(not_a_pair)
+  [one, other] = spans else fail calls.invalid(not_a_pair)
   (first, second) = if one.until < other.until { (one, other) } else { (other, one) }
   if first.until_id != second.since_id
       or not ways.are_opposite(first.difference, second.difference) {
     fail calls.invalid(not_a_pair)
   }
 
-  settle(edit db, edit tx, :miscount(first, second), note)
+  :miscount(first, second)
 }
 
-fn settle(edit db: State, edit tx: Tx, terms: Terms, note: Remark) {
+fn save(edit db: State, edit tx: Tx, terms: Terms, note: Remark) {
   id = tx.new_id()
   db.settlements.insert(id, Settlement { terms, by_id: tx.user_id, at: tx.now })
   db.settlement_notes.insert(id, Private(tx.user_id, note))
 }
 
 // A settlement never changes until it ends, so one that still stands is just as she saw it.
-export mutation undo(_: Bookkeeper, edit db: State, edit tx: Tx, id: Text) {
+pub fn unsettle(edit db: State, edit tx: Tx, id: Str) {
   made = db.settlements.get(id) else fail calls.not_found("There's no such settlement.")
   if not made.stands() {
     fail calls.invalid("That settlement has already lapsed or been undone.")

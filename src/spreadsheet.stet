@@ -11,7 +11,7 @@ import ./stretches { Row }
 
 const headings: List<Text> = [
   "Date", "Time", "Kind", "For", "Note", "By", "In or out", "Counted", "Over or short",
-  "Struck out", "Struck out by",
+  "Struck out", "Struck out by", "Settled",
 ]
 
 export query of_month(_: User, now: Now, db: State, month: YearMonth) -> Text {
@@ -44,6 +44,7 @@ fn cells(db: State, calendar: Calendar, row: Row) -> List<Text> {
     } else {
       ""
     },
+    row.stretch?.settled?.way.label else "",
   ]
 }
 

@@ -30,6 +30,12 @@ pub data Stretch {
 // What anyone may know of a stretch's settlement. Whatever isn't `miscounted` is written off.
 pub data Settled { way: Way, by: Text, miscounted: Cents }
 
+// What's left of its difference once any miscount is taken out.
+pub fn Stretch.beyond_miscount(self) -> Cents {
+  miscounted = @settled?.miscounted else 0
+  if @difference < 0 { @difference + miscounted } else { @difference - miscounted }
+}
+
 pub fn Stretch.span(self) -> Span {
   Span {
     since_id: @since_id,

@@ -27,9 +27,7 @@ pub fn as_seen(db: State, now: Moment, seen: Seen<List<Gap>>) -> List<Span> {
   seen.check_unchanged(found.map(stretch => Gap(stretch, calendar)), message: look_again)
 
   spans = found.map(stretch => stretch.span())
-  if spans.any(it => it.until < db.open_from) {
-    fail calls.invalid("That month has been closed.")
-  }
+  if spans.any(it => it.until < db.open_from) { fail calls.invalid("That month has been closed.") }
 
   if spans.any(it => it.difference == 0) { fail calls.invalid("That stretch balances.") }
   if found.any(it => it.settled is not none) {
