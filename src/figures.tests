@@ -467,6 +467,11 @@ test "wherever a count was dated by mistake, the totals end up as if it never ha
     }
   }
 
+  // A count that splits a settled stretch makes it lapse for good, even if it was dated by mistake.
+  for i, made in careless.model.settlements {
+    if made.fate is :lapsed { careful.take_step(:undo(u8(i))) }
+  }
+
   for step in [Step.wait, :wait] + later_counts.map(it => Step.count(it.0, it.1, it.2)) {
     careful.take_step(step)
     careless.take_step(step)
