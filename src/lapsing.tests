@@ -50,6 +50,12 @@ test "a write-off lapses if its amount or its counts change, and not otherwise" 
 
     stands = change is :milks_note | :milk_an_hour_later | :takings_after_it | :takings_before_it
     expect fates(beth) == [if stands { "stands" } else { "lapsed" }]
+    expect ann.send(Server.months.statement(february)).figures.short_split.unexplained
+      == match change {
+        :first_counts_note | :last_counts_ticks | :late_count => 1_000
+        :milk_moved_out | :milk_struck_out => 1_500
+        else => 0
+      }
   })
 }
 

@@ -10,7 +10,10 @@ with scenarios, test_tabs
 pub const february = YearMonth { year: 2027, month: 2 }
 pub const march = YearMonth { year: 2027, month: 3 }
 
-pub fn sums(tab: BrowserTab) -> List<Text> { tab.texts(css(".statement dd")) }
+pub fn sums(tab: BrowserTab) -> List<Text> { tab.texts(css(".statement dd:not(.parts)")) }
+
+// The miscounts, what's written off and what's unexplained, of the shortage and then the surplus.
+pub fn splits(tab: BrowserTab) -> List<Text> { tab.texts(css(".statement .parts span")) }
 
 test "a month's statement leads from what was brought forward to what's left" {
   play(() => {

@@ -1,15 +1,20 @@
+import csv
 import tasks
-import server/scenarios { TestClient }
+import test_tabs { BrowserTab, css }
+import server/scenarios { TestClient, becomes_true }
 import ../share/money { Amount }
 import ./book { open_book }
 import ./closing { close_month }
 import ./duty { count }
 import ./entries { dated, enter }
+import ./ledger { on_tuesday }
 import ./main { play }
-import ./months { february }
+import ./months { february, splits, sums }
 import ./people { invited }
 import ./questions { ask_about }
+import ./summary { held, unexplained }
 import ./unsettled { seen }
+import ./spreadsheet
 
 with scenarios
 
@@ -167,5 +172,100 @@ test "nothing is settled or undone in a closed month" {
       and e.message.starts_with(closed)
     expect beth.send(Server.settling.undo(records(beth)[0].id)) fails e
       and e.message.starts_with(closed)
+  })
+}
+
+// ## On the page
+
+// What the spreadsheet's last column says on each line.
+fn settled_column(who: TestClient) -> List<Text> {
+  csv.rows(who.send(Server.spreadsheet.of_month(february)), ',')[1..].map(row => copy row[11])
+}
+
+fn duty_totals(tab: BrowserTab) -> List<Text> { tab.texts(css("#duty tbody td")) }
+
+test "everyone sees what's written off leave the unexplained, and no money move" with test_tabs {
+  play(() => {
+    Shifts { beth, ann, ends, .. } = four_counts()
+    (ledger, month, office) =
+      (ann.open_tab("/"), ann.open_tab("/months/2027-02"), beth.open_tab("/months/2027-02"))
+    before = sums(month)
+    settle_as(beth, :written_off, ends[..2])
+    expect becomes_true(3s, () => unexplained(ledger) == "£15.00 short")
+    expect ledger.texts(css(".gaps .stamp")) == ["£15.00 short"] and held(ledger) == "£85.30"
+    ledger.resize(360, 740)  // Only a phone has this link.
+    expect ledger.texts(css(".drawer a")) == ["£15.00 is still unexplained"]
+    expect on_tuesday(ledger, ".settled") == ["Written off by Beth", "Written off by Beth"]
+
+    expect becomes_true(3s, () => month.texts(css(".to-ask .stamp")) == ["£15.00 short"])
+    expect month.texts(css("#settled .stamp")) == ["£0.20 short", "£0.50 over"]
+    expect month.texts(css("#settled p")) == ["Written off by Beth", "Written off by Beth"]
+    expect sums(month) == before and before[6..8] == ["−£15.20", "£0.50"]
+    expect splits(month) == ["£0.00", "£0.20", "£15.00", "£0.00", "£0.50", "£0.00"]
+    expect duty_totals(office) == ["Ann", "3", "2", "£15.20", "£15.20", "£0.50"]
+    expect settled_column(ann) == ["", "Written off", "Written off", ""]
+
+    beth.send(Server.settling.undo(records(beth)[0].id))
+    expect becomes_true(3s, () => unexplained(ledger) == "£15.20 short")
+    expect becomes_true(3s, () => month.texts(css("#settled .stamp")) == ["£0.50 over"])
+  })
+}
+
+// Ann's morning is £20.00 short, and Bo counts `found` in the afternoon.
+fn miscounted_at_one(found: Amount = 149.80) -> (Shifts, TestClient) {
+  (beth, (ann, ann_id), (bo, bo_id)) = (open_book(), invited("Ann"), invited("Bo"))
+  _ = count(ann, "02-23 08:00", 150, [ann_id])
+  ends: List<Text> = [
+    count(ann, "02-23 13:00", 130, [ann_id]),
+    count(bo, "02-23 17:00", found, [bo_id]),
+  ]
+  (Shifts { beth, ann, ann_id, ends }, bo)
+}
+
+test "a miscount comes off both people's totals, apart from the rest that's written off"
+    with test_tabs {
+  play(() => {
+    (Shifts { beth, ann, ends, .. }, _) = miscounted_at_one()
+    settle_as(beth, :miscount, ends)
+    (ledger, office) = (ann.open_tab("/"), beth.open_tab("/months/2027-02"))
+    expect ledger.is_visible("Nothing. Whatever was short or over is settled.")
+    expect on_tuesday(ledger, ".settled")
+      == ["Settled as a miscount by Beth", "Settled as a miscount by Beth"]
+    expect office.is_visible("None. Whatever was short or over is settled.")
+    expect office.texts(css("#settled .how")) == [
+      "Settled as a miscount by Beth: £19.80 miscounted, and £0.20 written off",
+      "Settled as a miscount by Beth: £19.80 miscounted, and £0.00 written off",
+    ]
+    expect sums(office)[6..8] == ["−£20.00", "£19.80"]
+    expect splits(office) == ["£19.80", "£0.20", "£0.00", "£19.80", "£0.00", "£0.00"]
+    expect duty_totals(office)
+      == ["Ann", "1", "1", "£0.20", "£0.20", "£0.00", "Bo", "1", "0", "£0.00", "£0.00", "£0.00"]
+    expect settled_column(ann) == ["", "Miscount", "Miscount"]
+  })
+}
+
+test "nobody came up short if the whole shortage was a miscount" {
+  play(() => {
+    (found, bos_surplus) = each((Amount(150), 0), (Amount(151), 100))
+    (Shifts { beth, ends, .. }, _) = miscounted_at_one(found)
+    settle_as(beth, :miscount, ends)
+    expect beth.send(Server.duty.report(february)).totals
+        .map(it => (it.short_stretches, it.short, it.over))
+      == [(0, 0, 0), (0, 0, bos_surplus)]
+  })
+}
+
+test "what late entries have explained, and the warning of the last hours, ignore settlements"
+    with test_tabs {
+  play(() => {
+    Shifts { beth, ann, .. } = four_counts()
+    overnight = enter(ann, "03-01 08:00", :count, 75.30)
+    _ = enter(ann, "02-28 12:00", :payout(:milk), 6)
+    settle_as(beth, :written_off, [overnight])
+    tab = beth.open_tab("/")
+    expect tab.is_visible("Late entries have explained £6.00.")
+    expect tab.texts(css(".page .was")) == ["was £10.00 short"]
+    tab.visit("/months/2027-02")
+    expect tab.has_text(css(".last-hours"), "is £4.00 short.")
   })
 }

@@ -11,14 +11,15 @@ import ./wording
 // `may_act` is true for a bookkeeper, while the month is open.
 pub view GapsCard(gaps: List<Gap>, report: DutyReport?, may_act: Bool, currency: Currency) {
   var asking_about: Text? = none
+  live unsettled = gaps.filter(it => it.settled is none)
 
   <div class="card">
     <h2>"Stretches to ask about"</h2>
-    if gaps.is_empty() {
-      <p class="success">"None. No count is short or over."</p>
+    if @unsettled.is_empty() {
+      <p class="success">"None. {wording.why_none(gaps)}"</p>
     } else {
       <ul class="to-ask">
-        for gap in gaps {
+        for gap in @unsettled {
           <li>
             <div>
               <GapLink gap={gap}/>
@@ -44,7 +45,7 @@ pub view GapsCard(gaps: List<Gap>, report: DutyReport?, may_act: Bool, currency:
   </div>
   if @asking_about is some(id) {
     <AskDialog
-      gaps={gaps.filter(it => it.id == id)}
+      gaps={@unsettled.filter(it => it.id == id)}
       currency={currency}
       on.close={@asking_about = none}
     />

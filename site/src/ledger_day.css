@@ -55,6 +55,7 @@ del { color: var(--muted-foreground); text-decoration: line-through 1px var(--de
   color: var(--muted-foreground);
 }
 
+.settled { flex: 100%; text-align: end; font-style: italic }
 .stamps { display: inline-flex; flex-wrap: wrap; align-items: baseline; justify-content: end; gap: .1rem .5rem; margin-inline-start: auto }
 .was { font-size: .8rem; color: var(--muted-foreground); white-space: nowrap }
 .stamp { padding: .05rem .45rem; border: 1.5px solid; border-radius: 3px; font-size: .85rem; white-space: nowrap }

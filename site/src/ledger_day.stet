@@ -111,6 +111,7 @@ view Verdict(line: LedgerLine, currency: Currency) {
         {currency.format(line.amount.units - gap.difference)}
       </span>
       <Stamp gap={gap} currency={currency}/>
+      if gap.settled is some(settled) { <span class="settled">{wording.settled(settled)}</span> }
     } else {
       <span>"The first count, which the sums start from"</span>
     }
@@ -124,7 +125,10 @@ pub view Stamp(gap: Gap, currency: Currency) {
     if gap.first_difference != gap.difference {
       <s class="was">"was {wording.difference(currency, gap.first_difference)}"</s>
     }
-    <b class="stamp {wording.tone(gap.difference)}" key={gap.difference}>
+    <b
+      class="stamp {if gap.settled is none { wording.tone(gap.difference) } else { "muted" }}"
+      key={gap.difference}
+    >
       {wording.difference(currency, gap.difference)}
     </b>
   </span>

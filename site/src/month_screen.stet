@@ -4,6 +4,7 @@ import icons { Icon }
 import time { YearMonth }
 import ../../share/money { Cents, Currency }
 import ../../src/book
+import ../../src/figures { Split }
 import ../../src/months { Statement }
 import ../../src/questions
 import ../../src/spreadsheet
@@ -13,6 +14,7 @@ import ./gaps_card { GapsCard }
 import ./layout { Shell }
 import ./months_screen { StatusBadge }
 import ./questions_card { QuestionsCard }
+import ./settled_card { SettledCard }
 import ./summary_cards { SpendingCard }
 import ./wording
 import ../../src/duty { DutyReport }
@@ -64,12 +66,17 @@ view BookkeepersCards(month: YearMonth, statement: Statement) {
 view Cards(statement: Statement, report: DutyReport?, may_act: Bool) {
   <div class="cards">
     <StatementCard statement={statement}/>
-    <GapsCard
-      gaps={statement.figures.gaps}
-      report={report}
-      may_act={may_act}
-      currency={statement.currency}
-    />
+    <div class="stretches">
+      <GapsCard
+        gaps={statement.figures.gaps}
+        report={report}
+        may_act={may_act}
+        currency={statement.currency}
+      />
+      if statement.figures.gaps.any(it => it.settled is not none) {
+        <SettledCard gaps={statement.figures.gaps} currency={statement.currency}/>
+      }
+    </div>
     <SpendingCard figures={statement.figures} currency={statement.currency} period=""/>
   </div>
 }
@@ -89,8 +96,18 @@ view StatementCard(statement: Statement) {
       <Sum label="Float added" cents={@figures.float_added} currency={@currency}/>
       <Sum label="Paid out" cents={-@figures.paid_out} currency={@currency}/>
       <Sum label="Banked" cents={-@figures.banked} currency={@currency}/>
-      <Sum label="Counted short" cents={-@figures.short} currency={@currency}/>
-      <Sum label="Counted over" cents={@figures.over} currency={@currency}/>
+      <Sum
+        label="Counted short"
+        cents={-@figures.short}
+        split={@figures.short_split}
+        currency={@currency}
+      />
+      <Sum
+        label="Counted over"
+        cents={@figures.over}
+        split={@figures.over_split}
+        currency={@currency}
+      />
       <Held label="Left in the drawer" cents={statement.carried_forward} statement={statement}/>
     </dl>
   </div>
@@ -104,6 +121,16 @@ view Held(label: Str, cents: Cents, statement: Statement) {
   }
 }
 
-view Sum(label: Str, cents: Cents, currency: Currency) {
-  <div><dt>{label}</dt><dd>{currency.format(cents)}</dd></div>
+view Sum(label: Str, cents: Cents, currency: Currency, split: Split? = none) {
+  <div>
+    <dt>{label}</dt>
+    <dd>{currency.format(cents)}</dd>
+    if cents != 0 and split is some(parts) {
+      <dd class="parts">
+        <p>"Miscounts " <span>{currency.format(parts.miscounted)}</span></p>
+        <p>"Written off " <span>{currency.format(parts.written_off)}</span></p>
+        <p>"Unexplained " <span>{currency.format(parts.unexplained)}</span></p>
+      </dd>
+    }
+  </div>
 }

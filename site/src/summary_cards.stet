@@ -11,6 +11,8 @@ import ./wording
 const gaps_shown_at_first = 4
 
 pub view DrawerCard(summary: Summary, currency: Currency) {
+  live unexplained = summary.figures.short_split.unexplained
+
   <div class="card drawer">
     <h2>"Should be in the drawer"</h2>
     if summary.drawer is some(drawer) {
@@ -20,8 +22,8 @@ pub view DrawerCard(summary: Summary, currency: Currency) {
       <p>"Nobody knows yet. Count the drawer to begin."</p>
     }
     // On a phone, the rest of the summary is below the ledger.
-    if summary.figures.short > 0 {
-      <a href="#unexplained">"{currency.format(summary.figures.short)} is still unexplained"</a>
+    if @unexplained > 0 {
+      <a href="#unexplained">"{currency.format(@unexplained)} is still unexplained"</a>
     }
   </div>
 }
@@ -34,34 +36,35 @@ fn last_count(drawer: Drawer, currency: Currency) -> Text {
 pub view UnexplainedCard(summary: Summary, currency: Currency) {
   var shows_all = false
   live figures = summary.figures
+  live gaps = @figures.gaps.filter(it => it.settled is none)
+  live short = @figures.short_split.unexplained
+  live over = @figures.over_split.unexplained
 
   <div class="card" id="unexplained">
     <header>
       <h2>"Still unexplained"</h2>
       <small>"since {locale.date(summary.since, :month_and_day)}"</small>
     </header>
-    if @figures.gaps.is_empty() {
-      <p class="success">"Nothing. No count is short or over."</p>
+    if @gaps.is_empty() {
+      <p class="success">"Nothing. {wording.why_none(@figures.gaps)}"</p>
     } else {
       <p class="totals">
-        <span class="figure" class.danger={@figures.short > 0}>
-          {currency.format(@figures.short)}
-        </span>
+        <span class="figure" class.danger={@short > 0}>{currency.format(@short)}</span>
         " short"
-        if @figures.over > 0 { ", and {currency.format(@figures.over)} over" }
+        if @over > 0 { ", and {currency.format(@over)} over" }
       </p>
     }
     if @figures.explained > 0 {
       <p class="explained">"Late entries have explained {currency.format(@figures.explained)}."</p>
     }
     <ul class="gaps">
-      for i, gap in @figures.gaps if @shows_all or i < gaps_shown_at_first {
+      for i, gap in @gaps if @shows_all or i < gaps_shown_at_first {
         <GapRow gap={gap} currency={currency}/>
       }
     </ul>
-    if @figures.gaps.size > gaps_shown_at_first {
+    if @gaps.size > gaps_shown_at_first {
       <button class="link" on.click={@shows_all = not @shows_all}>
-        if @shows_all { "Show fewer" } else { "Show all {@figures.gaps.size}" }
+        if @shows_all { "Show fewer" } else { "Show all {@gaps.size}" }
       </button>
     }
   </div>

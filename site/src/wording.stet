@@ -5,6 +5,7 @@ import zone { LocalTime }
 import ../../share/kinds { Kind }
 import ../../share/money { Cents, Currency }
 import ../../src/gap { Gap }
+import ../../src/stretches { Settled }
 
 pub fn month(which: YearMonth) -> Text { locale.date(which.first_day(), :month_and_year) }
 
@@ -34,6 +35,26 @@ pub fn title(kind: Kind) -> Str {
 pub fn difference(currency: Currency, cents: Cents) -> Text {
   if cents == 0 { return "balanced" }
   "{currency.format(cents.abs())} {if cents < 0 { "short" } else { "over" }}"
+}
+
+pub fn settled(how: Settled) -> Text {
+  match how.way {
+    :written_off => "Written off by {how.by}"
+    :miscount => "Settled as a miscount by {how.by}"
+  }
+}
+
+pub fn miscount(currency: Currency, miscounted: Cents, written_off: Cents) -> Text {
+  "{currency.format(miscounted)} miscounted, and {currency.format(written_off)} written off"
+}
+
+// Says why no stretch is left to explain, given those that don't balance.
+pub fn why_none(gaps: [Gap]) -> Str {
+  if gaps.is_empty() {
+    "No count is short or over."
+  } else {
+    "Whatever was short or over is settled."
+  }
 }
 
 // The class that colors a difference.
