@@ -1,5 +1,6 @@
 import test_tabs { css }
 import server/scenarios { TestClient, anonymous, as_user }
+import ../share/remark { Remark }
 import ./account { signed_in }
 import ./book { open_book }
 import ./main { play }
@@ -87,7 +88,12 @@ test "throwing the sample away leaves a blank book, and signs its staff out" wit
 
 test "every screen fits a phone" with test_tabs {
   play(() => {
-    tab = load_sample().open_tab("/")
+    (beth, longest) = (load_sample(), Remark("w".repeat(500)))
+    ids = beth.send(Server.months.statement(february)).figures.gaps.map(it => copy it.id)
+    _ = questions.ask_about(beth, ids[1], beth.send(Server.book.desk()).id, longest)
+    settling.settle_as(beth, :written_off, ids[1..3], longest)
+    beth.send(Server.settling.undo(settling.records(beth)[0].id))
+    tab = beth.open_tab("/")
     tab.resize(360, 740)
     for address in ["/", "/months", "/months/2027-02", "/people", "/account"] {
       tab.visit(address)

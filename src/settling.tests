@@ -269,3 +269,104 @@ test "what late entries have explained, and the warning of the last hours, ignor
     expect tab.has_text(css(".last-hours"), "is £4.00 short.")
   })
 }
+
+fn tick(tab: BrowserTab, times: [Str]) {
+  for span in times { tab.click("Tick Tue Feb 23, {span}") }
+}
+
+fn confirm_with(tab: BrowserTab, note: Str) {
+  tab.type(css("textarea"), note)
+  tab.click("Settle")
+}
+
+test "she ticks two stretches, writes them off with one note, and undoes the first" with test_tabs {
+  play(() => {
+    Shifts { beth, ann, .. } = four_counts()
+    tab = beth.open_tab("/months/2027-02")
+    expect tab.is_disabled("Write off…")
+    tick(tab, ["8:00 AM to 10:00 AM", "12:00 PM to 5:00 PM"])
+    expect tab.is_disabled("Miscount…")
+    tick(tab, ["12:00 PM to 5:00 PM", "10:00 AM to 12:00 PM"])
+    tab.click("Write off…")
+    expect tab.has_text(css(".outcome"), "This writes off £0.20 short and £0.50 over,")
+    confirm_with(tab, " ")
+    expect tab.is_visible("Write something, in up to 500 characters.")
+    confirm_with(tab, "Wrong change")
+    expect tab.count(css("dialog")) == 0 and tab.texts(css(".to-ask .stamp")) == ["£15.00 short"]
+    expect tab.texts(css("#settled .remark")) == ["Wrong change", "Wrong change"]
+
+    tab.click("Undo the settlement of Tue Feb 23, 8:00 AM to 10:00 AM")
+    tab.click("Undo it")
+    expect splits(tab) == ["£0.00", "£0.00", "£15.20", "£0.00", "£0.50", "£0.00"]
+    expect tab.is_disabled("Write off…")
+    expect tab.texts(css("#ended li > *")) == [
+      "Tue Feb 23, 8:00 AM to 10:00 AM · £0.20 short",
+      "Written off by Beth on Mon Mar 1, 9:00 AM",
+      "Wrong change",
+      "Undone by Beth on Mon Mar 1, 9:00 AM",
+    ]
+
+    staff = ann.open_tab("/months/2027-02")
+    expect not staff.screen().contains("Wrong change")
+    expect staff.count(css("#ended, #settled button, .to-ask input, .settle")) == 0
+  })
+}
+
+test "she sees both sums of a miscount first, and still sees it once it has lapsed" with test_tabs {
+  play(() => {
+    (Shifts { beth, .. }, bo) = miscounted_at_one()
+    tab = beth.open_tab("/months/2027-02")
+    tick(tab, ["8:00 AM to 1:00 PM", "1:00 PM to 5:00 PM"])
+    tab.click("Miscount…")
+    expect tab.texts(css(".outcome")) == [
+      "£19.80 is a miscount in each, and leaves the totals by who was on duty. The other £0.20 short is written off.",
+    ]
+    confirm_with(tab, "Two notes stuck together")
+    expect tab.count(css("#settled li")) == 2
+
+    milk = enter(bo, "02-23 15:00", :payout(:milk), 5)
+    expect becomes_true(
+      3s,
+      () => tab.texts(css(".to-ask .stamp")) == ["£20.00 short", "£24.80 over"],
+    )
+    expect becomes_true(3s, () => duty_totals(tab)[..4] == ["Ann", "1", "1", "£20.00"])
+    bo.send(Server.entries.strike_out(milk, ""))
+    expect becomes_true(
+      3s,
+      () => tab.texts(css(".to-ask .stamp")) == ["£20.00 short", "£19.80 over"],
+    )
+    expect tab.count(css("#settled")) == 0
+      and tab.texts(css("#ended li > *")) == [
+        "Tue Feb 23, 8:00 AM to 1:00 PM · £20.00 short",
+        "Tue Feb 23, 1:00 PM to 5:00 PM · £19.80 over",
+        "Settled as a miscount by Beth on Mon Mar 1, 9:00 AM",
+        "Two notes stuck together",
+        "Lapsed on Mon Mar 1, 9:00 AM",
+      ]
+
+    tick(tab, ["8:00 AM to 1:00 PM", "1:00 PM to 5:00 PM"])
+    tab.click("Miscount…")
+    confirm_with(tab, "The milk was a slip")
+    expect fates(beth) == ["lapsed", "stands"]
+  })
+}
+
+test "a receipt that arrives after she has ticked makes her look again" with test_tabs {
+  play(() => {
+    Shifts { beth, ann, .. } = four_counts()
+    tab = beth.open_tab("/months/2027-02")
+    tick(tab, ["8:00 AM to 10:00 AM", "10:00 AM to 12:00 PM", "12:00 PM to 5:00 PM"])
+    (is_open_by_then, has_reached_her) = each((true, true), (true, false), (false, true))
+    if is_open_by_then { tab.click("Write off…") }
+    _ = enter(ann, "02-23 15:00", :payout(:milk), 6)
+    if has_reached_her { scenarios.wait(3s) }
+    if not is_open_by_then { tab.click("Write off…") }
+    confirm_with(tab, "Gone")
+    scenarios.wait(5s)
+    expect tab.has_text(css("dialog"), "has changed since") and fates(beth).is_empty()
+    expect tab.texts(css(".picked .stamp")) == ["£9.00 short", "£0.20 short", "£0.50 over"]
+
+    tab.click("Settle")
+    expect records(beth).map(it => it.gaps[0].difference) == [-20, 50, -900]
+  })
+}

@@ -75,7 +75,10 @@ fn current_if(section: Str) -> Literal? {
 // the div.
 pub view Field(label: Str, ...input) {<div><label>{label} <input .../></label></div>}
 
-// A field for a question, an answer or a note. Its children say who will see it.
+// A field for a question, an answer or a note. Its children say who will see it. A café's staff
+// share devices, so what's typed isn't kept on this one.
 pub view RemarkField(label: Str, children: view(), ...textarea) {
-  <div><label>{label} <textarea rows="2" .../> <small>children()</small></label></div>
+  <div>
+    <label>{label} <textarea rows="2" data-never-store="" .../> <small>children()</small></label>
+  </div>
 }

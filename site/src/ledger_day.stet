@@ -111,7 +111,9 @@ view Verdict(line: LedgerLine, currency: Currency) {
         {currency.format(line.amount.units - gap.difference)}
       </span>
       <Stamp gap={gap} currency={currency}/>
-      if gap.settled is some(settled) { <span class="settled">{wording.settled(settled)}</span> }
+      if gap.settled is some(settled) {
+        <span class="settled">{wording.settled(settled.way, settled.by)}</span>
+      }
     } else {
       <span>"The first count, which the sums start from"</span>
     }

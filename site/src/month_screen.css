@@ -10,7 +10,10 @@ h2 { margin: 0; font-size: 1.1rem }
 .parts { flex: 100%; padding-inline: .75rem 0; font-size: .85rem; color: var(--muted-foreground) }
 .parts p { display: flex; justify-content: space-between; margin: 0 }
 
-.cards, .stretches { display: grid; grid-template-columns: minmax(0, 1fr); gap: 1rem; align-items: start }
+.cards { display: grid; grid-template-columns: minmax(0, 1fr); gap: 1rem; align-items: start }
 @media (min-width: 62rem) {
   .cards { grid-template-columns: 2fr 3.4fr 2fr }
 }
+
+.history { display: grid; grid-template-columns: repeat(auto-fit, minmax(min(100%, 20rem), 1fr)); gap: 1rem; align-items: start }
+.history:empty { display: none }

@@ -6,7 +6,8 @@ import ../../share/money { Cents, Currency }
 import ../../src/book
 import ../../src/figures { Split }
 import ../../src/months { Statement }
-import ../../src/questions
+import ../../src/questions { Exchange }
+import ../../src/settling { Record }
 import ../../src/spreadsheet
 import ./closing_note { ClosingNote }
 import ./duty_card { DutyCard }
@@ -14,7 +15,7 @@ import ./gaps_card { GapsCard }
 import ./layout { Shell }
 import ./months_screen { StatusBadge }
 import ./questions_card { QuestionsCard }
-import ./settled_card { SettledCard }
+import ./settled_card { EndedCard, SettledCard }
 import ./summary_cards { SpendingCard }
 import ./wording
 import ../../src/duty { DutyReport }
@@ -36,16 +37,10 @@ view MonthScreen(month: YearMonth) at "/months/{month}" in Shell {
   </header>
   <ClosingNote statement={@statement} is_bookkeeper={@is_bookkeeper}/>
   if @is_bookkeeper {
-    <BookkeepersCards month={month} statement={@statement}/>
+    <BookkeepersCards month={month} statement={@statement} questions={@questions}/>
   } else {
     <Cards statement={@statement} report={none} may_act={false}/>
-  }
-  if not @questions.is_empty() {
-    <QuestionsCard
-      questions={@questions}
-      is_closed={@statement.status is :closed}
-      currency={@statement.currency}
-    />
+    <History statement={@statement} questions={@questions} records={[]}/>
   }
 }
 
@@ -54,10 +49,12 @@ fn download(month: YearMonth) {
   Files.download(File([text], "cash-book-{month}.csv"))
 }
 
-view BookkeepersCards(month: YearMonth, statement: Statement) {
+view BookkeepersCards(month: YearMonth, statement: Statement, questions: List<Exchange>) {
   live report = Server.duty.report(month)
+  live records = Server.settling.of_month(month)
 
   <Cards statement={statement} report={@report} may_act={statement.status is not :closed}/>
+  <History statement={statement} questions={questions} records={@records else []}/>
   if @report is some(report) {
     <DutyCard totals={report.totals} currency={statement.currency}/>
   }
@@ -66,18 +63,31 @@ view BookkeepersCards(month: YearMonth, statement: Statement) {
 view Cards(statement: Statement, report: DutyReport?, may_act: Bool) {
   <div class="cards">
     <StatementCard statement={statement}/>
-    <div class="stretches">
-      <GapsCard
-        gaps={statement.figures.gaps}
-        report={report}
-        may_act={may_act}
-        currency={statement.currency}
-      />
-      if statement.figures.gaps.any(it => it.settled is not none) {
-        <SettledCard gaps={statement.figures.gaps} currency={statement.currency}/>
-      }
-    </div>
+    <GapsCard
+      gaps={statement.figures.gaps}
+      report={report}
+      may_act={may_act}
+      currency={statement.currency}
+    />
     <SpendingCard figures={statement.figures} currency={statement.currency} period=""/>
+  </div>
+}
+
+// What has been asked and settled. Only a bookkeeper has the `records`.
+view History(statement: Statement, questions: List<Exchange>, records: List<Record>) {
+  live settled = statement.figures.gaps.filter(it => it.settled is not none)
+  live ended = records.filter(it => it.fate is not :stands)
+  live is_closed = statement.status is :closed
+  live currency = statement.currency
+
+  <div class="history">
+    if not questions.is_empty() {
+      <QuestionsCard questions={questions} is_closed={@is_closed} currency={@currency}/>
+    }
+    if not @settled.is_empty() {
+      <SettledCard gaps={@settled} records={records} is_closed={@is_closed} currency={@currency}/>
+    }
+    if not @ended.is_empty() { <EndedCard records={@ended} currency={@currency}/> }
   </div>
 }
 

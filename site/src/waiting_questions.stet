@@ -20,7 +20,7 @@ pub view WaitingQuestions(questions: List<Exchange>, currency: Currency) {
       <RemarkField label="Your answer" name="text">
         "You can answer once. Only you and the bookkeepers see this."
       </RemarkField>
-      <footer><button class="primary">"Send answer"</button></footer>
+      <button class="primary">"Send answer"</button>
     </form>
   }
 }

@@ -4,8 +4,8 @@ import time { Date, YearMonth }
 import zone { LocalTime }
 import ../../share/kinds { Kind }
 import ../../share/money { Cents, Currency }
+import ../../share/ways { Way }
 import ../../src/gap { Gap }
-import ../../src/stretches { Settled }
 
 pub fn month(which: YearMonth) -> Text { locale.date(which.first_day(), :month_and_year) }
 
@@ -37,10 +37,10 @@ pub fn difference(currency: Currency, cents: Cents) -> Text {
   "{currency.format(cents.abs())} {if cents < 0 { "short" } else { "over" }}"
 }
 
-pub fn settled(how: Settled) -> Text {
-  match how.way {
-    :written_off => "Written off by {how.by}"
-    :miscount => "Settled as a miscount by {how.by}"
+pub fn settled(way: Way, by: Str) -> Text {
+  match way {
+    :written_off => "Written off by {by}"
+    :miscount => "Settled as a miscount by {by}"
   }
 }
 
