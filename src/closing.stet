@@ -2,20 +2,25 @@
 import calls { Seen }
 import time { YearMonth }
 import server/backend { Tx }
+import ./calendar { Calendar }
 import ./months
 import ./roles { Bookkeeper }
+import ./settling
 import ./state { Closing, State }
 import ./stretches { Period }
 
-// A month as the bookkeeper saw it. Lines are only ever added and struck out, so if both counts are
-// the same, then so is everything in the month.
-pub data Sheet { month: YearMonth, lines: Int, struck_out: Int }
+// A month as the bookkeeper saw it. Lines are only ever added and struck out, and settlements made
+// and ended, so if these counts are the same, then so are they. Staff are sent this too, so it
+// mustn't count questions.
+pub data Sheet { month: YearMonth, lines: Int, struck_out: Int, settlement_changes: Int }
 
-pub fn Sheet.new(month: YearMonth, period: Period) -> Sheet {
+pub fn Sheet.new(db: State, calendar: Calendar, month: YearMonth, period: Period) -> Sheet {
+  settlements = settling.in_month(db, calendar, month)
   Sheet {
     month,
     lines: period.rows.size,
     struck_out: period.rows.count(row => not row.line.stands()),
+    settlement_changes: settlements.size + settlements.count(((_, made)) => not made.stands()),
   }
 }
 
@@ -33,7 +38,7 @@ export mutation close(_: Bookkeeper, edit db: State, edit tx: Tx, seen: Seen<She
     fail calls.invalid("Close {time.month_names[oldest.month - 1]} {oldest.year} first.")
   }
 
-  seen.check_unchanged(Sheet(month, months.read(db, calendar, month)))
+  seen.check_unchanged(Sheet(db, calendar, month, months.read(db, calendar, month)))
   db.closings.insert(month.first_day(), Closing { by_id: tx.user_id, at: tx.now })
   db.open_from = end
 }

@@ -9,6 +9,8 @@ import ./main { play }
 import ./months { Statement, february, march, sums }
 import ./summary { held, unexplained }
 import ./people
+import ./questions { ask_about }
+import ./settling { Shifts, four_counts, records, settle_as }
 import ./spreadsheet
 
 with scenarios
@@ -249,4 +251,82 @@ test "nothing is said of the last hours if no count stands before the month's en
     tab.click("Close February 2027")
     expect tab.count(css(".last-hours")) == 0
   })
+}
+
+// ## Questions and settlements
+
+test "a settlement that's made or undone in that month makes her look again" {
+  play(() => {
+    Shifts { beth, ends, .. } = four_counts()
+    settle_as(beth, :written_off, ends[..1])
+    seen = sheet_of(beth, february)
+    (settles, undoes) = each((true, false), (false, true), (true, true))
+    if settles { settle_as(beth, :written_off, ends[2..]) }
+    if undoes {
+      beth.send(Server.settling.undo(records(beth)[if settles { 1 } else { 0 }].id))
+    }
+
+    expect beth.send(Server.closing.close(seen)) fails e and e.code == "changed_elsewhere"
+    close_month(beth, february)
+  })
+}
+
+test "questions and answers only update the confirmation, and a later month's change nothing"
+    with test_tabs {
+  play(() => {
+    Shifts { beth, ann, ann_id, ends } = four_counts()
+    in_march = enter(ann, "03-01 08:00", :count, 80)
+    tab = beth.open_tab("/months/2027-02")
+    tab.click("Close February 2027")
+    ids = (ends + [in_march]).map(id => ask_about(beth, id, ann_id, "Why?"))
+    ann.send(Server.questions.answer(ids[0], "Wrong change"))
+    settle_as(beth, :written_off, [in_march])
+    left_open = "£15.20 will stay unexplained. 2 questions will stay unanswered."
+    expect becomes_true(3s, () => tab.is_visible(left_open))
+    tab.click("Close it for good")
+    expect tab.is_visible("Closed") and ann.send(Server.questions.waiting()).size == 1
+  })
+}
+
+test "closing a month freezes its questions and settlements, and the next can still be settled"
+    with test_tabs {
+  play(() => {
+    scenarios.wait(24h * 245)
+    (beth, (ann, ann_id)) = (open_book(first_day: "2027-10-01"), people.invited("Ann"))
+    _ = enter(ann, "10-31 08:00", :count, 150)
+    (short, over) = (enter(ann, "10-31 17:00", :count, 130), enter(ann, "11-01 08:00", :count, 150))
+    expect settle_as(beth, :miscount, [short, over]) fails e
+      and e.message == "Those stretches belong to different months."
+    question = ask_about(beth, short, ann_id, "Was it counted twice?")
+    (tab, anns) = (beth.open_tab("/months/2027-10"), ann.open_tab("/"))
+    tab.click("Close October 2027")
+    expect tab.is_visible("£20.00 will stay unexplained. 1 question will stay unanswered.")
+    tab.click("Cancel")
+    tab.click("Tick Sun Oct 31, 8:00 AM to 5:00 PM")
+    tab.click("Write off…")
+    settling.confirm_with(tab, "Probably miscounted")
+    tab.click("Close October 2027")
+    expect tab.is_visible("No shortage will stay unexplained. 1 question will stay unanswered.")
+    expect anns.count(css(".waiting")) == 1
+    tab.click("Close it for good")
+    expect tab.is_visible("Never answered") and tab.count(css("#settled button")) == 0
+    expect becomes_true(3s, () => anns.count(css(".waiting")) == 0)
+
+    closed = october_for(beth)
+    refusal = "That month has been closed"
+    expect ann.send(Server.questions.answer(question, "Yes")) fails e
+      and e.message.starts_with(refusal)
+    expect beth.send(Server.settling.undo(closed.2[0].id)) fails e
+      and e.message.starts_with(refusal)
+    settle_as(beth, :written_off, [over])
+    expect october_for(beth) == closed
+  })
+}
+
+fn october_for(beth: TestClient) -> (Statement, List<questions.Exchange>, List<settling.Record>) {
+  (
+    beth.send(Server.months.statement(october)),
+    beth.send(Server.questions.of_month(october)),
+    beth.send(Server.settling.of_month(october)),
+  )
 }

@@ -94,7 +94,7 @@ export query statement(_: User, now: Now, db: State, month: YearMonth) -> Statem
 
   stage = status(db, calendar, month, now)
   Statement {
-    sheet: Sheet(month, period),
+    sheet: Sheet(db, calendar, month, period),
     status: stage,
     closed: db.closings.get(month.first_day())
       .map(it => Closed { by: account.name_of(db, it.by_id), on: calendar.local(it.at).date }),

@@ -274,7 +274,7 @@ fn tick(tab: BrowserTab, times: [Str]) {
   for span in times { tab.click("Tick Tue Feb 23, {span}") }
 }
 
-fn confirm_with(tab: BrowserTab, note: Str) {
+pub fn confirm_with(tab: BrowserTab, note: Str) {
   tab.type(css("textarea"), note)
   tab.click("Settle")
 }

@@ -7,20 +7,21 @@ import ../../src/closing
 import ../../src/months { Statement }
 import ./wording
 
-pub view ClosingNote(statement: Statement, is_bookkeeper: Bool) {
+// `unanswered` is a number of questions.
+pub view ClosingNote(statement: Statement, unanswered: Int, is_bookkeeper: Bool) {
   if statement.closed is some(closed) {
     <p class="alert closing">
       <Icon name={icons.lock}/>
       "{closed.by} closed this month on {locale.date(closed.on)}. Nobody can add to it or alter it."
     </p>
   } else if is_bookkeeper and statement.status is :ready {
-    <CloseButton statement={statement}/>
+    <CloseButton statement={statement} unanswered={unanswered}/>
   } else if is_bookkeeper and statement.status is :waiting {
     <p class="alert closing">"You can close this month once the ones before it are closed."</p>
   }
 }
 
-view CloseButton(statement: Statement) {
+view CloseButton(statement: Statement, unanswered: Int) {
   var is_asking = false
   live decision = calls.deciding_on(statement.sheet)
   live name = wording.month(statement.sheet.month)
@@ -41,7 +42,10 @@ view CloseButton(statement: Statement) {
     <dialog.AlertDialog aria-label="Close {@name}?" on.close={@is_asking = false}>
       <form on.submit={await Server.closing.close(@decision.seen)}>
         <h2>"Close {@name}?"</h2>
-        <p>{warning(statement)}</p>
+        <p class="left-open">{left_open(statement, unanswered)}</p>
+        <p>
+          "Nobody will be able to add to it or alter it, not even you, and it can't be reopened."
+        </p>
         <LastHoursNote statement={statement}/>
         <footer>
           <button type="button" autofocus on.click={@is_asking = false}>"Cancel"</button>
@@ -71,8 +75,14 @@ view LastHoursNote(statement: Statement) {
   }
 }
 
-fn warning(statement: Statement) -> Text {
-  final = "Nobody will be able to add to it or alter it, not even you, and it can't be reopened."
-  if statement.figures.short == 0 { return final }
-  "{statement.currency.format(statement.figures.short)} will stay unexplained. {final}"
+fn left_open(statement: Statement, unanswered: Int) -> Text {
+  short = statement.figures.short_split.unexplained
+  shortage = if short == 0 { "No shortage" } else { statement.currency.format(short) }
+  questions = if unanswered == 0 {
+    "No question"
+  } else {
+    unanswered.with_noun("question", "questions")
+  }
+
+  "{shortage} will stay unexplained. {questions} will stay unanswered."
 }

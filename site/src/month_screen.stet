@@ -35,7 +35,11 @@ view MonthScreen(month: YearMonth) at "/months/{month}" in Shell {
     <a class="button" href="/?to={month.last_day()}">"Read the ledger"</a>
     <button on.click={await download(month)}><Icon name={icons.download}/>"Download CSV"</button>
   </header>
-  <ClosingNote statement={@statement} is_bookkeeper={@is_bookkeeper}/>
+  <ClosingNote
+    statement={@statement}
+    unanswered={@questions.count(it => it.reply is none)}
+    is_bookkeeper={@is_bookkeeper}
+  />
   if @is_bookkeeper {
     <BookkeepersCards month={month} statement={@statement} questions={@questions}/>
   } else {
