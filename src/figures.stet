@@ -7,12 +7,13 @@ import ./calendar { Calendar }
 import ./gap { Gap }
 import ./line { Line }
 import ./reckoning { amount_if, amount_paid, is_dated, stretch_difference, sum_dated }
+import ./state { State }
 import ./stretches { Period, Stretch }
 
 pub data Spent { key category: Category, cents: Cents }
 
 // What has become of a period's shortages, or of its surpluses.
-pub data Split { miscounted: Cents, written_off: Cents, unexplained: Cents }
+pub data Split { miscounted: Cents = 0, written_off: Cents = 0, unexplained: Cents = 0 }
 
 // Every sum is positive. Shortages and surpluses are kept apart, since £10 found on Monday doesn't
 // explain £10 lost on Friday.
@@ -55,6 +56,32 @@ pub spec fn Figures.list_the_gaps(self, all: [Line], start: Moment, end: Moment?
     }
 }
 
+// Rule 12. What's unexplained is just what the stretches that are listed as unsettled add up to.
+pub spec fn Figures.are_split_exactly(self) -> Bool {
+  @short_split.makes(@short)
+    and @over_split.makes(@over)
+    and @short_split.unexplained == @gaps.sum(gap => max(0, -unsettled_in(gap)))
+    and @over_split.unexplained == @gaps.sum(gap => max(0, unsettled_in(gap)))
+}
+
+spec fn unsettled_in(gap: Gap) -> Int {
+  if gap.settled is none { gap.difference } else { 0 }
+}
+
+spec fn Split.makes(self, whole: Int) -> Bool {
+  @miscounted + @written_off + @unexplained == whole
+    and @miscounted >= 0
+    and @written_off >= 0
+    and @unexplained >= 0
+}
+
+// Rule 13. No stretch is listed as settled at an amount that its settlement doesn't have.
+pub spec fn Figures.are_settled_in(self, db: State) -> Bool {
+  every gap in @gaps {
+    if gap.settled is not none { db.has_settled(gap.since_id, gap.id, gap.difference) }
+  }
+}
+
 spec fn is_gap_at(gap: Gap, count: Line, all: [Line]) -> Bool {
   gap.id == count.id and gap.difference == stretch_difference(all, count) and gap.difference != 0
 }
@@ -62,9 +89,11 @@ spec fn is_gap_at(gap: Gap, count: Line, all: [Line]) -> Bool {
 pub fn Figures.new(period: Period, calendar: Calendar) -> Figures {
   claim result.add_up(period)
   claim are_gaps_of(result.gaps, period)
+  claim result.are_split_exactly()
 
   stretches = period.stretches()
   spending = spending_in(period)
+  (short_split, over_split) = splits_in(period)
   proof stretches_sum_as_rows(period.rows)
   Figures {
     takings: total(period, :takings),
@@ -74,23 +103,34 @@ pub fn Figures.new(period: Period, calendar: Calendar) -> Figures {
     spending: spending.filter(it => it.cents > 0).sorted_by(it => -it.cents),
     short: stretches.sum(it => shortage(it.difference)),
     over: stretches.sum(it => surplus(it.difference)),
-    short_split: split(stretches, shortage),
-    over_split: split(stretches, surplus),
+    short_split,
+    over_split,
     explained: stretches.sum(it => max(0, shortage(it.first_difference) - shortage(it.difference))),
     gaps: gaps_in(period, calendar),
   }
 }
 
-// `side` gives the part of a difference that's being split.
-fn split(stretches: [Stretch], side: fn(Cents) -> Cents) -> Split {
-  Split {
-    miscounted: stretches.sum(it => side(it.difference) - side(it.beyond_miscount())),
-    written_off: stretches.sum(it => if it.settled is none {
-      0
-    } else {
-      side(it.beyond_miscount())
-    }),
-    unexplained: stretches.sum(it => if it.settled is none { side(it.difference) } else { 0 }),
+// Splits the shortages, and then the surpluses.
+fn splits_in(period: Period) -> (Split, Split) {
+  claim are_splits_of(result.0, result.1, period.rows)
+
+  var short = Split {}, over = Split {}
+  for i, row in period.rows {
+    invariant are_splits_of(short, over, period.rows[..i])
+
+    stretch = row.stretch else continue
+    if stretch.difference < 0 { short.add(stretch) } else { over.add(stretch) }
+  }
+
+  (short, over)
+}
+
+fn Split.add(edit self, stretch: Stretch) {
+  if stretch.settled is some(settled) {
+    @miscounted += settled.miscounted
+    @written_off += stretch.beyond_miscount().abs()
+  } else {
+    @unexplained += stretch.difference.abs()
   }
 }
 
@@ -115,6 +155,10 @@ fn spending_in(period: Period) -> List<Spent> {
 
 fn gaps_in(period: Period, calendar: Calendar) -> List<Gap> {
   claim are_gaps_of(result, period)
+  claim result.sum(gap => max(0, -unsettled_in(gap)))
+    == period.rows.sum(row => max(0, -unsettled_at(row)))
+  claim result.sum(gap => max(0, unsettled_in(gap)))
+    == period.rows.sum(row => max(0, unsettled_at(row)))
 
   var gaps = List<Gap>()
   for i, row in period.rows {
@@ -127,6 +171,11 @@ fn gaps_in(period: Period, calendar: Calendar) -> List<Gap> {
         any gap in gaps { is_gap_in(gap, it) }
       }
     }
+
+    invariant gaps.sum(gap => max(0, -unsettled_in(gap)))
+      == period.rows[..i].sum(it => max(0, -unsettled_at(it)))
+    invariant gaps.sum(gap => max(0, unsettled_in(gap)))
+      == period.rows[..i].sum(it => max(0, unsettled_at(it)))
 
     if row.stretch is some(stretch) and stretch.difference != 0 {
       gaps.push(Gap(stretch, calendar))

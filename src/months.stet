@@ -82,6 +82,10 @@ export query statement(_: User, now: Now, db: State, month: YearMonth) -> Statem
       and result.balances()
   }
 
+  claim if succeeds {
+    result.figures.are_split_exactly() and result.figures.are_settled_in(db)
+  }
+
   calendar = calendar_with(db, month, now)
   period = read(db, calendar, month)
   sums = Figures(period, calendar)

@@ -89,7 +89,13 @@ fn State.could_settle(self, terms: Terms) -> Bool {
 // The standing settlements that a line dated `at` could affect. They never overlap, so there are at
 // most two, on either side of a count.
 pub fn State.settlements_around(self, at: Moment) -> List<(Text, Settlement)> {
+  claim every found in result {
+    @settlements.row(found.0) == found.1 and found.1.stands() and found.1.terms.until() >= at
+  }
+
   next = @settlements.all_by(it => it.standing).from(at).limit(2).to_list()
+  prove every found in next { @settlements.row(found.0) == found.1 }
+  prove every found in next { found.1.stands() and found.1.terms.until() >= at }
   next.filter(((_, made)) => made.terms.since() <= at)
 }
 
@@ -101,4 +107,13 @@ fn State.has_stretch(self, span: Span) -> Bool {
   [start, end] = lines.filter(it => it.is_standing_count()) else return false
   expected = start.amount.units + lines.sum(it => it.flow())
   (start.id, end.id, end.amount.units - expected) == (span.since_id, span.until_id, span.difference)
+}
+
+// Whether a settlement that stands is of the stretch between these counts, at this difference.
+pub spec fn State.has_settled(self, since_id: Str, until_id: Str, difference: Int) -> Bool {
+  any id: Text {
+    @settlements.row(id) is some(made) and made.stands() and any span in made.terms.spans() {
+      span.since_id == since_id and span.until_id == until_id and span.difference == difference
+    }
+  }
 }

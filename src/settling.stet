@@ -43,6 +43,15 @@ export mutation undo(_: Bookkeeper, edit db: State, edit tx: Tx, id: Text) {
 }
 
 pub fn settle(edit db: State, edit tx: Tx, way: Way, seen: Seen<List<Gap>>, note: Remark) {
+  // Rule 13. A settlement never covers an amount that she didn't see.
+  claim if succeeds {
+    every id: Text {
+      if db.settlements.row(id) is some(made) and (old db).settlements.row(id) != made {
+        every span in made.terms.spans() { unsettled.was_seen(span, seen.value) }
+      }
+    }
+  }
+
   spans = unsettled.as_seen(db, tx.now, seen)
   match way {
     :written_off => for span in spans { save(edit db, edit tx, :write_off(span), note) }

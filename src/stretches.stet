@@ -17,15 +17,17 @@ import ./versions { Versions }
 // The time from one count to the next. `difference` is negative for a shortage, and
 // `first_difference` is what that would be without the changes since `count` was made.
 // `struck_counts` has the counts that are dated in it, and have been struck out or corrected.
-pub data Stretch {
-  since: Moment,
-  since_id: Text,  // the id of the count that begins it
-  count: Line,
-  difference: Cents,
-  first_difference: Cents,
-  struck_counts: List<Line>,
-  settled: Settled? = none,
+pub type Stretch {
+  pub readonly since: Moment,
+  pub readonly since_id: Text,  // the id of the count that begins it
+  pub readonly count: Line,
+  pub readonly difference: Cents,
+  pub readonly first_difference: Cents,
+  pub readonly struck_counts: List<Line>,
+  pub readonly settled: Settled? = none,
 }
+  // A miscount never turns a shortage into a surplus, or a surplus into a shortage.
+  claim 0 <= (@settled?.miscounted else 0) <= @difference.abs()
 
 // What anyone may know of a stretch's settlement. Whatever isn't `miscounted` is written off.
 pub data Settled { way: Way, by: Text, miscounted: Cents }
@@ -81,11 +83,19 @@ pub spec fn Row.is_true_to(self, all: [Line]) -> Bool {
     }
 }
 
+// A stretch is only shown as settled if a settlement that stands has its counts and its amount.
+pub spec fn Row.is_settled_in(self, db: State) -> Bool {
+  if @stretch is some(stretch) and stretch.settled is not none {
+    db.has_settled(stretch.since_id, stretch.count.id, stretch.difference)
+  }
+}
+
 // Reads what's dated from `start` up to `end`, or to the end of the book.
 pub fn read(db: State, start: Moment, end: Moment? = none) -> Period {
   claim if db.is_valid() and start <= (end else start) { result.is_true_to(saved(db), start, end) }
   claim result.held_after()
     == result.held_before + result.rows.sum(row => row.line.flow() + row.difference)
+  claim every row in result.rows { row.is_settled_in(db) }
 
   anchor = last_count(db, before: start)
   lines = lines_from(db, anchor, end)
@@ -189,11 +199,13 @@ pub fn Period.opening_float(self) -> Cents? {
 fn rule_off(db: State, lines: [Line]) -> List<Row> {
   claim result.size == lines.size
   claim every i, row in result { row.is_ruled_from(lines, i) }
+  claim every row in result { row.is_settled_in(db) }
 
   history = Versions(db, lines)
   var rows = List<Row>(), previous_count: Int? = none
   for i, tally in drawer.tally(lines) {
     invariant rows.size == i and every j, row in rows { row.is_ruled_from(lines, j) }
+    invariant every row in rows { row.is_settled_in(db) }
     invariant previous_count == lines[..i].find_last_where(it => it.is_standing_count())
 
     line = lines[i]

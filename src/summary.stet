@@ -29,6 +29,10 @@ export query current(_: User, db: State) -> Summary? {
       and summary.figures.list_the_gaps(saved(db), db.open_from, none)
   }
 
+  claim if succeeds and result is some(summary) {
+    summary.figures.are_split_exactly() and summary.figures.are_settled_in(db)
+  }
+
   calendar = Calendar(try db.book)
   period = stretches.read(db, db.open_from)
   sums = Figures(period, calendar)

@@ -7,9 +7,19 @@ import ./state { State }
 
 const look_again = "A stretch has changed since you looked, so nothing was saved. Look again."
 
+pub spec fn was_seen(span: Span, gaps: [Gap]) -> Bool {
+  any gap in gaps {
+    gap.since_id == span.since_id and gap.id == span.until_id and gap.difference == span.difference
+  }
+}
+
 // Refuses unless they're all of one open month, are unsettled, don't balance, and are just as she
 // saw them.
 pub fn as_seen(db: State, now: Moment, seen: Seen<List<Gap>>) -> List<Span> {
+  claim if succeeds {
+    every span in result { was_seen(span, seen.value) }
+  }
+
   gaps = seen.value
   first = gaps.first() else fail calls.invalid("Choose a stretch.")
   if Set.of(gaps.map(it => copy it.id)).size < gaps.size {

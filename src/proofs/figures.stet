@@ -29,6 +29,8 @@ spec fn is_gap_in(gap: Gap, row: stretches.Row) -> Bool {
     and gap.id == stretch.count.id
     and gap.difference == stretch.difference
     and gap.difference != 0
+    and gap.since_id == stretch.since_id
+    and gap.settled == stretch.settled
 }
 
 proof fn categories_cover_payouts(rows: [stretches.Row]) {
@@ -45,6 +47,17 @@ proof fn stretches_sum_as_rows(rows: [stretches.Row]) {
     == rows.sum(row => max(0, row.stretch?.difference else 0))
 
   if rows.size > 0 { stretches_sum_as_rows(rows[..rows.size - 1]) }
+}
+
+spec fn are_splits_of(short: Split, over: Split, rows: [stretches.Row]) -> Bool {
+  short.makes(rows.sum(row => max(0, -(row.stretch?.difference else 0))))
+    and over.makes(rows.sum(row => max(0, row.stretch?.difference else 0)))
+    and short.unexplained == rows.sum(row => max(0, -unsettled_at(row)))
+    and over.unexplained == rows.sum(row => max(0, unsettled_at(row)))
+}
+
+spec fn unsettled_at(row: stretches.Row) -> Int {
+  if row.stretch is some(stretch) and stretch.settled is none { stretch.difference } else { 0 }
 }
 
 pub proof fn are_true(figures: Figures, period: Period, all: [Line], start: Moment, end: Moment?) {
