@@ -1,22 +1,29 @@
 // Proves that nothing that staff can read about the book depends on who was named as on duty at
-// someone else's count. Nothing calls this code.
+// someone else's count, on other people's questions and answers, or on the bookkeeper's notes.
+// Nothing calls this code.
 import time { Date, YearMonth }
 import zone { LocalTime }
 import server/backend { Now, User }
 import server/private_rows { Private }
+import ../share/remark { Remark }
 import ./access
 import ./ledger
 import ./months
 import ./outlook
+import ./questions
 import ./roles { Role }
 import ./spreadsheet
-import ./state { Crew, State }
+import ./state { Answer, Crew, Question, QuestionKey, State }
 import ./summary
 
-// Other names for the crew of the count with this id.
-pub data Swap { id: Text, crew: Crew }
+// Another row to put under a key. None takes the row away, so even whether there is one is secret.
+pub type Swap =
+  | crew(id: Text, Crew)
+  | question(QuestionKey, Private<Question>?)
+  | answer(QuestionKey, Private<Answer>?)
+  | note(id: Text, Private<Remark>)
 
-pub fn the_ledger_hides_a_crew(
+pub fn the_ledger_keeps_secrets(
   edit db: State,
   user: User,
   now: Now,
@@ -35,7 +42,7 @@ pub fn the_ledger_hides_a_crew(
   proof_only(identical(before, after))
 }
 
-pub fn the_summary_hides_a_crew(edit db: State, user: User, swap: Swap) -> ProofOnly<Bool>
+pub fn the_summary_keeps_secrets(edit db: State, user: User, swap: Swap) -> ProofOnly<Bool>
     fails nothing {
   claim result
 
@@ -45,7 +52,7 @@ pub fn the_summary_hides_a_crew(edit db: State, user: User, swap: Swap) -> Proof
   proof_only(identical(before, after))
 }
 
-pub fn the_outlook_hides_a_crew(
+pub fn the_outlook_keeps_secrets(
   edit db: State,
   user: User,
   now: Now,
@@ -60,7 +67,7 @@ pub fn the_outlook_hides_a_crew(
   proof_only(identical(before, after))
 }
 
-pub fn the_months_hide_a_crew(edit db: State, user: User, now: Now, swap: Swap) -> ProofOnly<Bool>
+pub fn the_months_keep_secrets(edit db: State, user: User, now: Now, swap: Swap) -> ProofOnly<Bool>
     fails nothing {
   claim result
 
@@ -70,7 +77,7 @@ pub fn the_months_hide_a_crew(edit db: State, user: User, now: Now, swap: Swap) 
   proof_only(identical(before, after))
 }
 
-pub fn a_statement_hides_a_crew(
+pub fn a_statement_keeps_secrets(
   edit db: State,
   user: User,
   now: Now,
@@ -85,7 +92,7 @@ pub fn a_statement_hides_a_crew(
   proof_only(identical(before, after))
 }
 
-pub fn a_spreadsheet_hides_a_crew(
+pub fn a_spreadsheet_keeps_secrets(
   edit db: State,
   user: User,
   now: Now,
@@ -100,11 +107,61 @@ pub fn a_spreadsheet_hides_a_crew(
   proof_only(identical(before, after))
 }
 
+// A proof can't tell that a walk finds the same rows in a table that has changed, so these two
+// leave out the questions themselves. questions.stet claims that staff are sent only their own.
+pub fn waiting_questions_keep_secrets(edit db: State, user: User, swap: Swap) -> ProofOnly<Bool>
+    fails nothing {
+  claim result
+
+  if swap is :question(_, _) { return proof_only(true) }
+  before = outcome(() => questions.waiting(user, db))
+  swap_if_hidden(edit db, user, swap)
+  prove every key: QuestionKey {
+    identical(access.question(db, user, key), access.question(old db, user, key))
+      and identical(access.answer(db, user, key), access.answer(old db, user, key))
+  }
+
+  after = outcome(() => questions.waiting(user, db))
+  proof_only(identical(before, after))
+}
+
+pub fn a_months_questions_keep_secrets(
+  edit db: State,
+  user: User,
+  now: Now,
+  month: YearMonth,
+  swap: Swap,
+) -> ProofOnly<Bool> fails nothing {
+  claim result
+
+  if swap is :question(_, _) { return proof_only(true) }
+  before = outcome(() => questions.of_month(user, now, db, month))
+  swap_if_hidden(edit db, user, swap)
+  prove every key: QuestionKey {
+    identical(access.question(db, user, key), access.question(old db, user, key))
+      and identical(access.answer(db, user, key), access.answer(old db, user, key))
+  }
+
+  after = outcome(() => questions.of_month(user, now, db, month))
+  proof_only(identical(before, after))
+}
+
 // This doesn't ask access.stet, or a mistake there would change the rule along with the code.
 fn swap_if_hidden(edit db: State, user: User, swap: Swap) {
-  stored = db.crews.get(swap.id) else return
-  if stored.owner == user.id or user.role >= Role.bookkeeper.rank() { return }
-  db.crews.put(swap.id, Private(stored.owner, swap.crew))
+  if user.role >= Role.bookkeeper.rank() { return }
+  match swap {
+    :crew(id, crew) => if db.crews.get(id) is some(stored) and stored.owner != user.id {
+      db.crews.put(id, Private(stored.owner, crew))
+    }
+    :question(key, question) => if db.questions.get(key)?.owner != user.id
+        and question?.owner != user.id {
+      if question is some(row) { db.questions.put(key, row) } else { db.questions.remove(key) }
+    }
+    :answer(key, answer) => if db.answers.get(key)?.owner != user.id and answer?.owner != user.id {
+      if answer is some(row) { db.answers.put(key, row) } else { db.answers.remove(key) }
+    }
+    :note(id, note) => db.settlement_notes.put(id, note)
+  }
 }
 
 // A refusal could give a name away too.

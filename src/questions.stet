@@ -10,7 +10,7 @@ import ./account
 import ./calendar { Calendar }
 import ./gap { Gap, PastGap }
 import ./months
-import ./roles { Bookkeeper }
+import ./roles { Bookkeeper, Role }
 import ./state { Answer, Question, QuestionKey, State }
 import ./unsettled
 
@@ -54,22 +54,45 @@ export mutation answer(edit db: State, edit tx: Tx, id: Text, text: Remark) {
 
 // The questions that this person has still to answer, from the earliest stretch on.
 export query waiting(user: User, db: State) -> List<Exchange> {
+  claim if succeeds { are_for(user, db, result) }
+
   calendar = Calendar(db.book else return [])
-  keys = put_to(db, user.id).filter(key => key.0 >= db.open_from and not db.answers.has(key))
-  keys.filter_map(key => shown(db, user, calendar, key))
+  readable(db, user, calendar, open_for(db, user.id)).filter(it => it.reply is none)
 }
 
 // Those of a month's questions that this person may read, in the same order.
 export query of_month(user: User, now: Now, db: State, month: YearMonth) -> List<Exchange> {
+  claim if succeeds { are_for(user, db, result) }
+
   calendar = months.calendar_with(db, month, now)
   (start, end) = (calendar.start_of(month.first_day()), calendar.end_of(month))
-  keys = db.questions.all().from(start).before(end).keys()
-  keys.filter_map(key => shown(db, user, calendar, key))
+  readable(db, user, calendar, between(db, start, end))
 }
 
-fn put_to(db: State, person_id: Str) -> List<QuestionKey> {
-  db.questions.all_with_key(it => it.people, person_id).keys()
+// These two are apart from the queries, so that privacy.stet can see that they read no answer.
+fn open_for(db: State, person_id: Str) -> List<QuestionKey> {
+  db.questions.all_with_key(it => it.people, person_id).from(db.open_from).keys()
 }
+
+fn between(db: State, start: Moment, end: Moment) -> List<QuestionKey> {
+  db.questions.all().from(start).before(end).keys()
+}
+
+// Rule 14. Staff are sent only the questions that were put to them.
+spec fn are_for(user: User, db: State, exchanges: [Exchange]) -> Bool {
+  user.role >= Role.bookkeeper.rank() or every exchange in exchanges {
+    any key: QuestionKey {
+      key.1 == exchange.id and db.questions.row(key)?.owner == user.id
+    }
+  }
+}
+
+// The proofs in privacy.stet can follow a `map` that reads secrets, if the filtering is done apart.
+fn readable(db: State, user: User, calendar: Calendar, keys: [QuestionKey]) -> List<Exchange> {
+  present(keys.map(key => shown(db, user, calendar, key)))
+}
+
+fn present(found: [Exchange?]) -> List<Exchange> { found.filter_map(it => copy it) }
 
 fn shown(db: State, user: User, calendar: Calendar, key: QuestionKey) -> Exchange? {
   (person_id, question) = try access.question(db, user, key)
