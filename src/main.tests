@@ -10,6 +10,7 @@ import ./ledger { on_tuesday, tuesday }
 import ./months { february }
 import ./outlook { fill_in_payout }
 import ./people { invited }
+import ./settling
 import ./summary { Summary, held }
 import ./sample { load_sample, sample_hand }  // so that stet eval has them
 
@@ -191,4 +192,11 @@ test "a screen that's left open turns the page at midnight" with test_tabs {
 
 test "clicking and typing at random never breaks the page" with test_tabs {
   play(() => { tuesday().bo.open_tab("/").run_random_steps(60) })
+}
+
+test "nor the bookkeeper's page for a month" with test_tabs {
+  set_time_limit(2m)
+  play(() => {
+    settling.four_counts().beth.open_tab("/months/2027-02").run_random_steps(60)
+  })
 }

@@ -3,7 +3,7 @@ import router
 import widgets/dialog
 import ../../src/sample
 
-const warning = "Every line goes, including any that you or your staff have added. So do the sample staff's accounts."
+const warning = "Every line, question and settlement goes, including any that you or your staff have added. So do the sample staff's accounts."
 
 pub view SampleNote(may_discard: Bool) {
   <div class="alert sample">
