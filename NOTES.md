@@ -76,6 +76,7 @@ The sample is the one exception to 4, 6, 10 and 15: it comes with lines by made-
 - A question is put to one account that isn't disabled, which may be her own or an invitation that's still open. She may ask any number, of anyone, about one stretch.
 - A question keeps the stretch's times and amount, and so its month, whatever becomes of the stretch. It waits above that person's ledger until they answer or the month closes, even if the stretch is settled meanwhile. They find it again on the month's page.
 - A question to someone who has since been disabled still counts as unanswered. A bookkeeper who is demoted no longer sees the questions or the notes that she wrote.
+- A question, an answer or a note that hasn't been sent isn't kept on the device, so a reload loses it.
 - Several stretches of one month can be written off with one note. All are settled or none, and each is then its own settlement.
 - A miscount is one settlement of two stretches of one month that share a count, one short and one over. The smaller amount is the miscount in each, and the rest of the larger is written off.
 - A settlement lapses when the amount of one of its stretches changes, a count at either end is corrected or struck out, or a late count splits it. Whoever writes that line isn't warned. A correction that leaves the amount and both counts alone doesn't make it lapse.

@@ -2,6 +2,8 @@
 
 A shared log of a café's cash drawer. Staff record takings, payouts and counts in a ledger, and each count rules off a stretch of time with its own surplus or shortage. A receipt that turns up late is entered under the day that it's from, and everyone sees that stretch's shortage shrink. The bookkeeper gets each month's statement, the stretches to ask about and the shortages by who was on duty, and then closes the month for good. Before she does, she's warned if its last hours are uncounted or don't balance.
 
+On a month's page she can ask someone about a stretch, and the question waits above their ledger until they answer. She can also tick stretches and settle them, by writing them off or as a miscount. That takes them out of what's unexplained, and moves no money. A settlement lapses if a late line changes its stretch. A bookkeeper can settle a stretch that she worked herself, and everyone sees that she did.
+
 Whoever counts the drawer ticks who was on duty, and **the ticks are taken on trust.** Nothing checks them against a rota, so a late or corrected count can move a shortage to someone else. The month's page tells the bookkeeper who changed a stretch's counts afterwards, but the totals still go by the ticks.
 
 ## Starting it
@@ -26,36 +28,47 @@ The proofs take Stet's word for its store and its time zones. They cover calls t
 - No line is dated in the future, and no two counts stand at one moment.
 - No line is added or changed before the book's first day, or in a closed month.
 - Only a bookkeeper closes a month, and only the oldest that's open, once it has ended on the café's clock. It's closed whole, with a record of who did it and when, and is never reopened.
+- Only a bookkeeper asks, and only someone whose account isn't disabled. Only the person who was asked answers, once.
+- Only a bookkeeper settles or undoes, and the settlement records who and when. It's never erased or rewritten, and once it has lapsed or been undone it never stands again.
+- A question, an answer or a settlement's note is never edited or erased, and every settlement has a note.
+- Asking, answering, settling and undoing change no line.
+- Nothing is asked, answered, settled or undone in a closed month, and nothing lapses there. This goes by when a question's stretch, or a settlement's last one, was recorded as ending.
 
-Those would all hold if everything were refused. It's also proved which moments a line may be dated at and who may correct it or strike it out, and that an accepted line is saved with the kind and the amount that were sent. That valid entries and closings do go through, that a typed time becomes the right moment, and that a line has the right note, names on duty, and times of being written and struck out, is only tested.
+Those would all hold if everything were refused. It's also proved which moments a line may be dated at and who may correct it or strike it out, and that an accepted line is saved with the kind and the amount that were sent. That valid entries, questions, answers, settlements and closings do go through, that a question is saved with the right stretch, words and asker, that a typed time becomes the right moment, and that a line has the right note, names on duty, and times of being written and struck out, is only tested.
 
 **Proved of the figures,** from the saved lines to the summary and each month's statement. src/reckoning.stet says what the figures mean, and src/promises.stet has the rules.
 - What should be in the drawer is the latest count, plus what has come in and gone out since. Nothing that's added, corrected or struck out before a count that stands changes it.
 - A late entry that isn't a count changes the surplus or shortage of the stretch that it's dated in by its own amount, and no other's. So does striking it out.
-- The takings, float, payouts, banking, shortages and surpluses are totaled from just the lines that are dated in the period. Each kind of spending that's listed has the right total. The stretches that are listed are those that don't balance, each with the right amount.
+- The takings, float, payouts, banking, shortages and surpluses are totaled from just the lines that are dated in the period. Each kind of spending that's listed has the right total. The stretches that are listed, settled or not, are those that don't balance, each with the right amount.
 - No money goes missing: a statement leads exactly from what was brought forward to what's left.
 - Nothing that's dated after a month changes those six totals of it, or what it began and ended with.
+- The shortage is exactly its miscounts, plus what's written off, plus what's unexplained, and so is the surplus. No part is negative, and what's unexplained is the sum of the stretches that are listed as unsettled. How a settled amount divides between miscount and write-off is only tested.
+- A stretch is listed as settled only if a settlement that stands has its two counts and its amount. Settling saves only counts and amounts that the bookkeeper's page sent as what she saw. That the page sends what it showed her is only tested.
 
 **Proved of who was on duty** (src/access.stet, src/privacy.stet). One function can read those names, and it gives them only to a bookkeeper or to whoever made the count. The ledger, the summary, the form's preview, the months, a statement and the spreadsheet send staff just the same, whoever was named at someone else's count. That staff are refused the totals, and that no other call gives a name away, is only tested. Staff can still see who wrote each line, and so may guess who was working.
 
-**Checked as it runs:** that nothing is left of a sample that's thrown away, that only a bookkeeper names other people, that nobody is given another account's name (though one that merely looks alike gets through), and that the store's index gives no line twice, which the proofs of the figures rest on. A server that starts on another build's data first checks that each line is under its own id, and that no two counts stand at one moment.
+**Proved of questions, answers and notes** (the same files, and src/questions.stet). One function can read each. A question or an answer is given only to a bookkeeper or to the person asked, and a note only to a bookkeeper. Those six replies send staff just the same, whatever anyone else has been asked or has answered, and whatever the notes say. The two lists of questions give staff only their own, and don't depend on anyone else's answers, on the notes or on who was on duty. That nothing else in those two lists, and no refusal of a write, shows whether someone else was asked is only tested.
 
-**Only tested, against a plain model** (src/figures.tests), as lines are added, corrected, moved and struck out:
+**Checked as it runs:** that a question, an answer or a note isn't blank or over 500 characters, that a new settlement has its stretches' real amounts, that no stretch is settled twice, that a miscount's stretches share a count and a month and are one short and one over, that a settlement lapses just when its stretches change (though finding the settlements near a line is only tested), that nothing is left of a sample that's thrown away, that only a bookkeeper names other people, that nobody is given another account's name (though one that merely looks alike gets through), and that the store's index gives no line twice, which the proofs of the figures rest on. A server that starts on another build's data first checks that each line is under its own id, and that no two counts stand at one moment.
+
+**Only tested, against a plain model** (src/figures.tests), as lines are added, corrected, moved and struck out, and stretches are settled and unsettled:
 - "Was £12.90 short" and "Late entries have explained".
-- The totals by who was on duty, though it's proved that a shortage's even shares add up to it.
+- Which stretches can be settled, which settlements lapse, that each one that stands is shown, and the spreadsheet's "Settled" column.
+- The totals by who was on duty and the miscounts that they leave out, though it's proved that a shortage's even shares add up to it.
 - Which stretches had their counts changed afterwards, and the warning about a month's last hours. The model has one author, so only examples test who is named.
 - The ledger's lines, their names on duty and their running sums, the form's preview, whether a month's drawer had been counted, the times and order of the stretches, and that no kind of spending is left out.
 
-**Only tested otherwise:** that a closed month's spreadsheet, ledger pages and totals by who was on duty stay the same, whose name the ledger and the spreadsheet give for a strike, everything on the page, accounts and invitations, people acting at once, lost replies, crashes, and, through the built server, a year of lines and the time that it takes to read thousands of corrections.
+**Only tested otherwise:** that a closed month's spreadsheet, ledger pages, split of its shortage and surplus, and totals by who was on duty stay the same, that a settlement makes her look again before closing, whose name the ledger and the spreadsheet give for a strike, everything on the page, accounts and invitations, people acting at once, lost replies, crashes, and, through the built server, a year of lines, questions and write-offs, and the time that it takes to read thousands of corrections.
 
 ## The code
-Start at src/line.stet and src/drawer.stet, which are the ledger and its arithmetic, and then src/state.stet and src/access.stet. The rest of src/ exports what the screens in site/src/ call, and share/ has what both sides use, such as the categories. src/proofs/ has only lemmas. After changing a saved type, run `stet accept`.
+Start at src/line.stet and src/drawer.stet, which are the ledger and its arithmetic, and then src/state.stet and src/access.stet. Settlements begin at src/settlement.stet, and their rules are in src/settlement_rules.stet. The rest of src/ exports what the screens in site/src/ call, and share/ has what both sides use, such as the categories. src/proofs/ has only lemmas. After changing a saved type, run `stet accept`.
 
 The page uses Stet's look, icons, avatars, dialogs, menus and toasts, and extra/data_table for its tables. It leaves these:
 - extra/data_table for the ledger's days, whose lines mustn't be sorted or filtered, since each sum follows from the line above.
+- extra/data_table for the stretches to tick, the settlements and the questions, which are lists of sentences and have no columns.
 - `dialog.confirm` for closing a month, whose warning has to update while it's open, and so is in an `AlertDialog`.
 - widgets/tabs for the kind of line, which is a field of the form, and so is radio buttons.
-- widgets/combobox for who was on duty, since a café's few staff fit as checkboxes, and for the time zone, which starts as the device's and is chosen once.
+- widgets/combobox for who was on duty, since a café's few staff fit as checkboxes, for whom to ask, since they fit in a plain select, and for the time zone, which starts as the device's and is chosen once.
 
 ## Putting it online
 Stet's pages are experimental, and `stet doc KNOWN.pages` lists their known bugs.
