@@ -207,10 +207,13 @@ pub State is saved_state.Stored {
     kept_one_count = checks.keeps_rule("no two counts stand at one moment", one_count)
     proved require kept_one_count
 
-    // This repeats that rule for a start, where `before` is empty, in a form that a proof can
+    // This repeats those rules for a start, where `before` is empty, in a form that a proof can
     // follow.
-    all_apart = before.lines.size() > 0 or after.has_counts_apart()
-    checks.guard_rule("no two saved counts stand at one moment", all_apart)
+    all_valid = before.lines.size() > 0 or after.has_valid_lines()
+    checks.guard_rule(
+      "the saved lines have their own ids, and no two counts share a moment",
+      all_valid,
+    )
     proved require if before.is_valid() and checks.have_passed() { after.is_valid() }
   }
 }

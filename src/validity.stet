@@ -29,16 +29,11 @@ pub fn State.is_only_count(self, id: Str, at: Moment) -> Bool {
   ids.all(other => other == id)
 }
 
-fn State.has_counts_apart(self) -> Bool {
-  claim if result {
-    every id: Text {
-      if @lines.row(id) is some(line) and line.is_standing_count() {
-        @has_no_other_count(id, line.at)
-      }
-    }
-  }
+fn State.has_valid_lines(self) -> Bool {
+  claim if result { @is_valid() }
 
   for (id, line) in @lines.all().to_list() {
+    if line.id != id { return false }
     if line.is_standing_count() and not @is_only_count(id, line.at) { return false }
   }
 
