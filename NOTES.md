@@ -1,7 +1,7 @@
 # Notes
 
 ## Open questions
-There are none.
+- **Should staff's spreadsheets have "On duty" and "Why settled" in full?** The ticket that added them speaks only of the bookkeeper, but staff have the same download button, and rules 8 and 14 keep other people's ticks and her notes from them. The rules win, so those cells are empty for staff, as "The spreadsheet's last two columns" says. To fill them, the owner would have to change both rules.
 
 ## Who may do what
 | | A visitor | Staff | The bookkeeper |
@@ -84,3 +84,10 @@ The sample is the one exception to 4, 6, 10 and 15: it comes with lines by made-
 - A settled stretch leaves "Still unexplained" and "Stretches to ask about", and is listed under "Settled". The statement splits "Counted short" and "Counted over", unless they're zero.
 - The spreadsheet's "Settled" column is filled on the count that ends a settled stretch. Both stretches of a miscount say "Miscount", even if part of one is written off.
 - "Counted short", "Counted over", the list of months, "Was short", "Late entries have explained", the form's preview and the warning about a month's last hours ignore settlements.
+
+## The spreadsheet's last two columns
+- "On duty" and "Why settled" follow "Settled", in closed months too. They never disagree with the month's page, and are guarded against formulas as "Note" is.
+- "On duty" is filled on each count that ends a stretch, even one that balances. It has the names that the totals use, or "Nobody named", in alphabetical order whatever their case, with "; " between them.
+- Each name comes once, even if two accounts have had it, as when an invitation was deleted and made again.
+- "Why settled" has the note of the settlement that stands, on the count that ends each of its stretches.
+- Staff get the same fourteen columns, but "Why settled" is always empty. "On duty" is filled only if they made the count that ends the stretch, and every struck-out count that left its names there. Otherwise it's empty, and never gives some of the names or says "Nobody named".
