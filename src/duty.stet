@@ -1,6 +1,7 @@
-// A month's shortages, totaled by who was on duty. Only the bookkeeper sees this.
+// Who was on duty, and a month's shortages totaled by that. Only the bookkeeper sees the totals.
 import fields
 import time { YearMonth }
+import unicode
 import extra/text_order
 import server/backend { Now, User }
 import ../share/money { Cents }
@@ -77,13 +78,32 @@ fn DutyTotal.add(edit self, difference: Cents, share: Cents) {
   @over += surplus(difference)
 }
 
+// The names that the totals use for a stretch, in alphabetical order. It's none unless `user` may
+// see them all, since a part of the list would pass for the whole.
+pub fn names_on(db: State, user: User, stretch: Stretch) -> List<Text>? {
+  if naming_counts(db, stretch).any(it => access.crew(db, user, it.id) is none) { return none }
+
+  // A deleted invitation frees its name, so two accounts can have had the same one.
+  names = Map.of(crew_of(db, user, stretch), id => {
+    name = name_of(db, id)
+    (unicode.name_key(name), name)
+  })
+
+  names.values().sorted_by(it => text_order.sort_key(it))
+}
+
 fn crew_of(db: State, user: User, stretch: Stretch) -> List<Text> {
   var ids = Set<Text>()
-  for count in stretch.struck_counts.filter(it => leaves_its_names(db, it)) + [stretch.count] {
+  for count in naming_counts(db, stretch) {
     for id in access.crew(db, user, count.id) else [] { ids.add(id) }
   }
 
   if ids.is_empty() { [nobody] } else { ids.keys().sorted() }
+}
+
+// The counts whose ticks say who worked a stretch.
+fn naming_counts(db: State, stretch: Stretch) -> List<Line> {
+  stretch.struck_counts.filter(it => leaves_its_names(db, it)) + [stretch.count]
 }
 
 // A count that's corrected into another count takes its names with it. One that's struck out, or

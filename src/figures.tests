@@ -359,11 +359,26 @@ fn Books.compare_settlements(self, month: YearMonth, start: Int, end: Int) {
     == expected.map(it => it.covers.map(one => (moment(one.until), one.difference)))
   expect made.map(it => (it.stands(), it.ended is some(:lapsed(_))))
     == expected.map(it => (it.fate is :stands, it.fate is :lapsed))
+}
 
-  rows = csv.rows(spreadsheet.of_month(ann(), @now(), @db, month), ',')
+// Each row's cells from "Settled" on, for the counts that end a stretch. The others have none.
+fn Books.endings(self, reader: User, month: YearMonth) -> List<Text> {
+  rows = csv.rows(spreadsheet.of_month(reader, @now(), @db, month), ',')
   (ending, others) = (rows[1..].filter(row => row[8] != ""), rows[1..].filter(row => row[8] == ""))
-  expect ending.map(row => copy row[11]) == @stretches(start, end).map(settled_as)
-  expect others.all(row => row[11] == "")
+  expect others.all(row => row[11..].join("|") == "|")
+  ending.map(row => row[11..].join("|"))
+}
+
+fn on_duty_in(stretch: ModelStretch) -> Text {
+  if stretch.crew.is_empty() { return "Nobody named" }
+  stretch.crew.map(worker => Text(["Ann", "Bo", "Cy"][Int(worker)])).join("; ")
+}
+
+// Ann made every count, and Bo made none.
+fn Books.compare_spreadsheet(self, month: YearMonth, start: Int, end: Int) {
+  stretches = @stretches(start, end)
+  expect @endings(ann(), month) == stretches.map(it => "{settled_as(it)}|{on_duty_in(it)}")
+  expect @endings(backend.fake_user("bo"), month) == stretches.map(it => "{settled_as(it)}|")
 }
 
 fn Books.compare_last_hours(self) {
@@ -435,6 +450,8 @@ test "every figure agrees with a plain book, whatever is written, corrected, str
     books.compare_month(march, first_of_march, 12)
     books.compare_settlements(february, 0, first_of_march)
     books.compare_settlements(march, first_of_march, 12)
+    books.compare_spreadsheet(february, 0, first_of_march)
+    books.compare_spreadsheet(march, first_of_march, 12)
     books.compare_last_hours()
   }
 

@@ -177,7 +177,7 @@ test "nothing is settled or undone in a closed month" {
 
 // ## On the page
 
-// What the spreadsheet's last column says on each line.
+// What the spreadsheet's "Settled" column says on each line.
 fn settled_column(who: TestClient) -> List<Text> {
   csv.rows(who.send(Server.spreadsheet.of_month(february)), ',')[1..].map(row => copy row[11])
 }

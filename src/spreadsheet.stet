@@ -1,31 +1,35 @@
-// A month's lines as CSV, for the bookkeeper's own accounts.
+// A month's lines as CSV, for the bookkeeper's own accounts. Staff can download it too, so it has
+// only the names on duty that the reader may see.
 import csv
 import time { YearMonth }
 import server/backend { Now, User }
 import ../share/money { Cents, Money }
 import ./account
 import ./calendar { Calendar }
+import ./duty
 import ./months
 import ./state { State }
 import ./stretches { Row }
 
 const headings: List<Text> = [
   "Date", "Time", "Kind", "For", "Note", "By", "In or out", "Counted", "Over or short",
-  "Struck out", "Struck out by", "Settled",
+  "Struck out", "Struck out by", "Settled", "On duty",
 ]
 
-export query of_month(_: User, now: Now, db: State, month: YearMonth) -> Text {
+export query of_month(user: User, now: Now, db: State, month: YearMonth) -> Text {
   calendar = months.calendar_with(db, month, now)
   var sheet = csv.Writer.for_people(',')
   sheet.write_row(headings)
-  for row in months.read(db, calendar, month).rows { sheet.write_row(cells(db, calendar, row)) }
+  for row in months.read(db, calendar, month).rows {
+    sheet.write_row(cells(db, user, calendar, row))
+  }
 
   // Excel needs this mark to read the text as UTF-8.
   "\u{feff}{sheet.take_text()}"
 }
 
 // A line that's struck out has its amount under "Struck out" alone, so that the rest add up.
-fn cells(db: State, calendar: Calendar, row: Row) -> List<Text> {
+fn cells(db: State, user: User, calendar: Calendar, row: Row) -> List<Text> {
   line = row.line
   at = calendar.local(line.at)
   [
@@ -45,6 +49,11 @@ fn cells(db: State, calendar: Calendar, row: Row) -> List<Text> {
       ""
     },
     row.stretch?.settled?.way.label else "",
+    if row.stretch is some(stretch) {
+      duty.names_on(db, user, stretch)?.join("; ") else ""
+    } else {
+      ""
+    },
   ]
 }
 
