@@ -365,7 +365,7 @@ fn Books.compare_settlements(self, month: YearMonth, start: Int, end: Int) {
 fn Books.endings(self, reader: User, month: YearMonth) -> List<Text> {
   rows = csv.rows(spreadsheet.of_month(reader, @now(), @db, month), ',')
   (ending, others) = (rows[1..].filter(row => row[8] != ""), rows[1..].filter(row => row[8] == ""))
-  expect others.all(row => row[11..].join("|") == "|")
+  expect others.all(row => row[11..].join("|") == "||")
   ending.map(row => row[11..].join("|"))
 }
 
@@ -374,11 +374,11 @@ fn on_duty_in(stretch: ModelStretch) -> Text {
   stretch.crew.map(worker => Text(["Ann", "Bo", "Cy"][Int(worker)])).join("; ")
 }
 
-// Ann made every count, and Bo made none.
+// Ann made every count, and Bo made none. Neither is a bookkeeper, so neither gets a note.
 fn Books.compare_spreadsheet(self, month: YearMonth, start: Int, end: Int) {
   stretches = @stretches(start, end)
-  expect @endings(ann(), month) == stretches.map(it => "{settled_as(it)}|{on_duty_in(it)}")
-  expect @endings(backend.fake_user("bo"), month) == stretches.map(it => "{settled_as(it)}|")
+  expect @endings(ann(), month) == stretches.map(it => "{settled_as(it)}|{on_duty_in(it)}|")
+  expect @endings(backend.fake_user("bo"), month) == stretches.map(it => "{settled_as(it)}||")
 }
 
 fn Books.compare_last_hours(self) {

@@ -1,9 +1,11 @@
 // A month's lines as CSV, for the bookkeeper's own accounts. Staff can download it too, so it has
-// only the names on duty that the reader may see.
+// only the names on duty and the settlements' notes that the reader may see.
 import csv
 import time { YearMonth }
 import server/backend { Now, User }
 import ../share/money { Cents, Money }
+import ../share/remark { Remark }
+import ./access
 import ./account
 import ./calendar { Calendar }
 import ./duty
@@ -13,7 +15,7 @@ import ./stretches { Row }
 
 const headings: List<Text> = [
   "Date", "Time", "Kind", "For", "Note", "By", "In or out", "Counted", "Over or short",
-  "Struck out", "Struck out by", "Settled", "On duty",
+  "Struck out", "Struck out by", "Settled", "On duty", "Why settled",
 ]
 
 export query of_month(user: User, now: Now, db: State, month: YearMonth) -> Text {
@@ -54,7 +56,14 @@ fn cells(db: State, user: User, calendar: Calendar, row: Row) -> List<Text> {
     } else {
       ""
     },
+    why_settled(db, user, row) else "",
   ]
+}
+
+fn why_settled(db: State, user: User, row: Row) -> Remark? {
+  if row.stretch?.settled is none { return none }
+  (id, _) = db.settlements.find(it => it.counts, row.line.id) else panic("it's settled")
+  access.settlement_note(db, user, id)
 }
 
 fn sum_if(applies: Bool, cents: Cents) -> Text {

@@ -1,12 +1,18 @@
+import calls { Seen }
 import test_tabs
-import server/scenarios { TestClient }
-import ./book { open_book }
+import zone { LocalTime }
+import server/scenarios { TestClient, kill, start }
+import ../share/money { Amount }
+import ./account { signed_in }
+import ./book { date, open_book }
+import ./closing { close_month }
 import ./duty { count }
 import ./entries { Entry, dated, enter }
 import ./ledger { tuesday }
 import ./main { play }
 import ./months { february }
 import ./people { invited }
+import ./settling { records, settle_as }
 import ./state { Name }
 
 with scenarios
@@ -21,16 +27,16 @@ test "a month downloads as a spreadsheet, in which a note can't run as a formula
     file = copy tab.downloads()[0]
     expect file.name == "cash-book-2027-02.csv"
     expect csv.rows(file.text(), ',').map(row => row.join("|")) == [
-      "Date|Time|Kind|For|Note|By|In or out|Counted|Over or short|Struck out|Struck out by|Settled|On duty",
-      "2027-02-23|08:00|Count|||Ann||100.00|||||",
-      "2027-02-23|11:00|Takings||Morning|Ann|60.00||||||",
-      "2027-02-23|11:30|Payout|Cleaning and windows|Windows|Ann|-10.00||||||",
-      "2027-02-23|13:00|Count|||Ann||150.00|0.00||||",
-      "2027-02-23|16:00|Banked|||Bo|-30.00||||||",
-      "2027-02-23|17:00|Count|||Bo||108.00|-12.00||||Nobody named",
-      "2027-02-24|08:00|Count|||Bo||109.00|1.00||||Nobody named",
-      "2027-02-24|09:00|Float added|||Beth|20.00||||||",
-      "2027-02-25|09:05|Takings||'=1+1|Bo||||7.00|Bo||",
+      "Date|Time|Kind|For|Note|By|In or out|Counted|Over or short|Struck out|Struck out by|Settled|On duty|Why settled",
+      "2027-02-23|08:00|Count|||Ann||100.00||||||",
+      "2027-02-23|11:00|Takings||Morning|Ann|60.00|||||||",
+      "2027-02-23|11:30|Payout|Cleaning and windows|Windows|Ann|-10.00|||||||",
+      "2027-02-23|13:00|Count|||Ann||150.00|0.00|||||",
+      "2027-02-23|16:00|Banked|||Bo|-30.00|||||||",
+      "2027-02-23|17:00|Count|||Bo||108.00|-12.00||||Nobody named|",
+      "2027-02-24|08:00|Count|||Bo||109.00|1.00||||Nobody named|",
+      "2027-02-24|09:00|Float added|||Beth|20.00|||||||",
+      "2027-02-25|09:05|Takings||'=1+1|Bo||||7.00|Bo|||",
     ]
   })
 }
@@ -38,11 +44,16 @@ test "a month downloads as a spreadsheet, in which a note can't run as a formula
 // The rows under the headings, read back as CSV.
 fn downloaded(who: TestClient, month: YearMonth = february) -> List<List<Text>> {
   rows = csv.rows(who.send(Server.spreadsheet.of_month(month)), ',')
-  expect rows.all(row => row.size == 13)
+  expect rows.all(row => row.size == 14)
   rows[1..]
 }
 
 fn on_duty(who: TestClient) -> List<Text> { downloaded(who).map(row => copy row[12]) }
+
+// Each row's "Settled", "On duty" and "Why settled".
+fn endings(who: TestClient, month: YearMonth = february) -> List<Text> {
+  downloaded(who, month).map(row => row[11..].join("|"))
+}
 
 // `short_id` is that of the count at 13:00.
 data Day { beth: TestClient, ann: TestClient, bo: TestClient, short_id: Text }
@@ -56,6 +67,8 @@ fn short_at_one() -> Day {
   _ = count(bo, "02-23 17:00", 85, [])
   Day { beth, ann, bo, short_id }
 }
+
+// ## On duty
 
 test "each count that ends a stretch says who was on duty, even if it balances" {
   play(() => {
@@ -122,5 +135,85 @@ test "names stay in their cell, in alphabetical order, and can't run as a formul
     _ = count(beth, "02-23 08:00", 100, [])
     _ = count(beth, "02-23 13:00", 90, ids)
     expect on_duty(beth) == ["", "'=1+1; dee \"D\", Jr; Émile; Zoe"]
+  })
+}
+
+// ## Why settled
+
+test "a write-off's note is given word for word, until it's undone" {
+  play(() => {
+    Day { beth, short_id, .. } = short_at_one()
+    expect endings(beth) == ["||", "||", "|Ann; Bo|", "|Nobody named|"]
+    note: Remark = "Window cleaner, \"no receipt\"\nAsk again in March"
+    settle_as(beth, :written_off, [short_id], note)
+    expect endings(beth) == ["||", "||", "Written off|Ann; Bo|{note}", "|Nobody named|"]
+    beth.send(Server.settling.undo(records(beth)[0].id))
+    expect endings(beth) == ["||", "||", "|Ann; Bo|", "|Nobody named|"]
+    settle_as(beth, :written_off, [short_id], "=10 lost")
+    expect endings(beth) == ["||", "||", "Written off|Ann; Bo|'=10 lost", "|Nobody named|"]
+  })
+}
+
+test "both counts of a miscount have its note, until it lapses" {
+  play(() => {
+    (beth, (ann, ann_id), (bo, bo_id)) = (open_book(), invited("Ann"), invited("Bo"))
+    _ = count(ann, "02-23 08:00", 150, [])
+    ends = [count(ann, "02-23 13:00", 130, [ann_id]), count(bo, "02-23 17:00", 149.80, [bo_id])]
+    settle_as(beth, :miscount, ends, "Under the tray")
+    expect endings(beth) == ["||", "Miscount|Ann|Under the tray", "Miscount|Bo|Under the tray"]
+    _ = enter(bo, "02-23 15:00", :payout(:milk), 5)
+    expect endings(beth) == ["||", "|Ann|", "||", "|Bo|"]
+  })
+}
+
+test "so has each of the stretches that are written off together" {
+  play(() => {
+    (beth, (ann, ann_id)) = (open_book(), invited("Ann"))
+    crew = [invited("Cy").1, invited("Bo").1, invited("al").1][..]
+    _ = count(ann, "02-23 08:00", 100, [])
+    ends = [count(ann, "02-23 10:00", 99.80, crew), count(ann, "02-23 12:00", 100.30, [ann_id])]
+    settle_as(beth, :written_off, ends, "Wrong change")
+    expect endings(beth)
+      == ["||", "Written off|al; Bo; Cy|Wrong change", "Written off|Ann|Wrong change"]
+  })
+}
+
+test "a closed month has its names and notes, even once someone has left and after a restart" {
+  play(() => {
+    beth = open_book(first_day: "2026-10-01")
+    ((ann, ann_id), (cy, cy_id)) = (invited("Ann"), invited("Cy"))
+    (october, november) = (date("2026-10-01").year_month(), date("2026-11-01").year_month())
+    counts: [(TestClient, Str, Amount, List<Text>)] = [
+      (copy ann, "2026-10-31T08:00:00", 150, []),
+      (cy, "2026-10-31T17:00:00", 140, [cy_id]),
+      (ann, "2026-11-01T08:00:00", 140, [ann_id]),
+    ]
+
+    for (who, at, amount, crew) in counts {
+      entry = Entry { kind: :count, amount, when: LocalTime.read(at), on_duty: crew }
+      _ = who.send(Server.entries.add(entry))
+    }
+
+    gaps = beth.send(Server.months.statement(october)).figures.gaps
+    beth.send(Server.settling.write_off(Seen.of(gaps), "Till fault"))
+    close_month(beth, october)
+    beth.send(Server.people.set_disabled(cy_id, true))
+    expect endings(beth, october) == ["||", "Written off|Cy|Till fault"]
+    kill()
+    start([])
+    expect endings(beth, october) == ["||", "Written off|Cy|Till fault"]
+    expect endings(beth, november) == ["|Ann|"]
+  })
+}
+
+test "only a bookkeeper's sheet has the notes, whoever counted or wrote them" {
+  play(() => {
+    Day { beth, ann, bo, short_id } = short_at_one()
+    (dee, dee_id) = invited("Dee", :bookkeeper)
+    settle_as(dee, :written_off, [short_id], "Watch Ann")
+    expect endings(dee)[2] == "Written off|Ann; Bo|Watch Ann" and endings(beth) == endings(dee)
+    expect endings(bo)[2] == "Written off|Ann; Bo|" and endings(ann)[2] == "Written off||"
+    beth.send(Server.people.set_role(dee_id, :staff))
+    expect endings(signed_in("Dee")) == endings(ann)
   })
 }
