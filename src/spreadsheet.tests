@@ -2,7 +2,7 @@ import calls { Seen }
 import test_tabs
 import zone { LocalTime }
 import server/scenarios { TestClient, kill, start }
-import ../share/money { Amount }
+import ../share/money { Amount, Money }
 import ./account { signed_in }
 import ./book { date, open_book }
 import ./closing { close_month }
@@ -12,6 +12,7 @@ import ./ledger { tuesday }
 import ./main { play }
 import ./months { february }
 import ./people { invited }
+import ./sample { load_sample }
 import ./settling { records, settle_as }
 import ./state { Name }
 
@@ -217,3 +218,102 @@ test "only a bookkeeper's sheet has the notes, whoever counted or wrote them" {
     expect endings(signed_in("Dee")) == endings(ann)
   })
 }
+
+// ## Against the month's page
+
+// Someone counts at the next hour. The counts share a few amounts, so that some stretches balance.
+data Shift { is_anns: Bool, pounds: Pounds, ticks_ann: Bool, ticks_bo: Bool }
+type Pounds = Int where 1 <= it <= 4
+
+// A number picks a count, a stretch or a settlement.
+type Act =
+  | strike_out(u8)
+  | make_takings(u8)
+  | untick(u8)
+  | write_off(u8, Remark)
+  | miscount(u8, Remark)
+  | undo(u8)
+
+// Many acts can't be done to what they pick, and are refused.
+fn try_act(act: Act, beth: TestClient, counts: [(TestClient, Text, Entry)]) {
+  gaps = beth.send(Server.months.statement(february)).figures.gaps.sorted_by(it => it.until.time)
+  reply = match act {
+    :strike_out(pick) => {
+      (author, id, _) = picked(counts, pick, 1)[0]
+      author.post_call(Server.entries.strike_out(id, ""))
+    }
+    :make_takings(pick) => {
+      (author, id, entry) = picked(counts, pick, 1)[0]
+      author.post_call(Server.entries.correct(id, Entry { ..entry, kind: :takings }))
+    }
+    :untick(pick) => {
+      (author, id, entry) = picked(counts, pick, 1)[0]
+      author.post_call(Server.entries.correct(id, Entry { ..entry, on_duty: [] }))
+    }
+    :write_off(pick, note) =>
+      beth.post_call(Server.settling.write_off(Seen.of(picked(gaps, pick, 1)), note))
+    :miscount(pick, note) =>
+      beth.post_call(Server.settling.miscount(Seen.of(picked(gaps, pick, 2)), note))
+    :undo(pick) => {
+      record = picked(records(beth), pick, 1).first() else return
+      beth.post_call(Server.settling.undo(record.id))
+    }
+  }
+
+  expect reply.status() < 500
+}
+
+// Up to `most` items in a row.
+fn picked<T: Copy + Owned>(items: [T], pick: u8, most: Int) -> List<T> {
+  if items.is_empty() { return [] }
+  first = Int(pick) % items.size
+  items[first..min(first + most, items.size)]
+}
+
+// Compares the last two columns with what the bookkeeper's page of the month is sent.
+fn compare_with_page(beth: TestClient) {
+  crews = beth.send(Server.duty.report(february)).crews
+  standing = records(beth).filter(it => it.fate is :stands)
+  rows = downloaded(beth)
+  expect rows.filter(row => row[8] == "").all(row => row[12] == "" and row[13] == "")
+  expect rows.filter(row => row[8] != "").map(row => (copy row[12], csv.unescape_formula(row[13])))
+    == crews.map(
+      (count_id, names) => (
+        names.sorted().join("; "),
+        Text(standing.first_where(it => it.gaps.any(gap => gap.id == count_id))?.note else ""),
+      )
+    )
+}
+
+test "the sheet agrees with the month's page, whatever is counted, struck out or settled" (
+  shifts: [Shift; 6],
+  acts: [Act; 8],
+) {
+  play(() => {
+    (beth, (bo, bo_id), (ann, ann_id)) = (open_book(), invited("Bo"), invited("Ann"))
+    var counts = List<(TestClient, Text, Entry)>()
+    for i, shift in shifts {
+      var entry = dated("02-23 1{i}:00", :count, Amount(Money.units(100 * shift.pounds)))
+      if shift.ticks_ann { entry.on_duty.push(ann_id) }
+      if shift.ticks_bo { entry.on_duty.push(bo_id) }
+      author = if shift.is_anns { copy ann } else { copy bo }
+      id = author.send(Server.entries.add(entry))
+      counts.push((author, id, entry))
+    }
+
+    for act in acts {
+      try_act(act, beth, counts)
+      compare_with_page(beth)
+    }
+
+    // Staff get the bookkeeper's rows, with no note, and with all of a stretch's names or none.
+    (full, staffs) = (downloaded(beth), downloaded(ann))
+    expect staffs.size == full.size
+    for i, row in staffs {
+      expect row[..12] == full[i][..12] and row[13] == ""
+      expect row[12] == "" or (row[5] == "Ann" and row[12] == full[i][12])
+    }
+  })
+}
+
+test "and so does the sample's" { play(() => compare_with_page(load_sample())) }
