@@ -51,7 +51,7 @@ pub fn report_on(db: State, user: User, period: Period) -> DutyReport {
   stretches = period.stretches()
   var totals = Map<Text, DutyTotal>(), crews = Map<Text, List<Text>>()
   for stretch in stretches {
-    crew = crew_of(db, user, stretch)
+    crew = crew_of(ticks_on(db, user, stretch))
     crews[stretch.count.id] = crew.map(id => name_of(db, id))
     difference = stretch.beyond_miscount()
     for i, share in even_shares(shortage(difference), crew.size) {
@@ -79,31 +79,38 @@ fn DutyTotal.add(edit self, difference: Cents, share: Cents) {
 }
 
 // The names that the totals use for a stretch, in alphabetical order. It's none unless `user` may
-// see them all, since a part of the list would pass for the whole.
+// see them all, since a part of the list would pass for the whole. The ticks are read apart from
+// the rest, so that the proof in privacy.stet can follow them.
 pub fn names_on(db: State, user: User, stretch: Stretch) -> List<Text>? {
-  if naming_counts(db, stretch).any(it => access.crew(db, user, it.id) is none) { return none }
-
-  // A deleted invitation frees its name, so two accounts can have had the same one.
-  names = Map.of(crew_of(db, user, stretch), id => {
-    name = name_of(db, id)
-    (unicode.name_key(name), name)
-  })
-
-  names.values().sorted_by(it => text_order.sort_key(it))
+  names_in(db, ticks_on(db, user, stretch))
 }
 
-fn crew_of(db: State, user: User, stretch: Stretch) -> List<Text> {
+fn names_in(db: State, ticks: [List<Text>?]) -> List<Text>? {
+  if ticks.any(it => it is none) { return none }
+  names = crew_of(ticks).map(id => name_of(db, id))
+
+  // A deleted invitation frees its name, so two accounts can have had the same one.
+  by_key = Map.of(names, name => (unicode.name_key(name), copy name))
+  by_key.values().sorted_by(it => text_order.sort_key(it))
+}
+
+// The ids that were ticked at each count that says who worked a stretch, or none for a count whose
+// ticks `user` may not see.
+fn ticks_on(db: State, user: User, stretch: Stretch) -> List<List<Text>?> {
+  naming_counts(db, stretch).map(count => access.crew(db, user, count.id))
+}
+
+fn naming_counts(db: State, stretch: Stretch) -> List<Line> {
+  stretch.struck_counts.filter(it => leaves_its_names(db, it)) + [stretch.count]
+}
+
+fn crew_of(ticks: [List<Text>?]) -> List<Text> {
   var ids = Set<Text>()
-  for count in naming_counts(db, stretch) {
-    for id in access.crew(db, user, count.id) else [] { ids.add(id) }
+  for ticked in ticks {
+    for id in ticked else [] { ids.add(id) }
   }
 
   if ids.is_empty() { [nobody] } else { ids.keys().sorted() }
-}
-
-// The counts whose ticks say who worked a stretch.
-fn naming_counts(db: State, stretch: Stretch) -> List<Line> {
-  stretch.struck_counts.filter(it => leaves_its_names(db, it)) + [stretch.count]
 }
 
 // A count that's corrected into another count takes its names with it. One that's struck out, or

@@ -7,6 +7,7 @@ import server/backend { Now, User }
 import server/private_rows { Private }
 import ../share/remark { Remark }
 import ./access
+import ./duty
 import ./ledger
 import ./months
 import ./outlook
@@ -14,6 +15,7 @@ import ./questions
 import ./roles { Role }
 import ./spreadsheet
 import ./state { Answer, Crew, Question, QuestionKey, State }
+import ./stretches { Stretch }
 import ./summary
 
 // Another row to put under a key. None takes the row away, so even whether there is one is secret.
@@ -103,6 +105,14 @@ pub fn a_spreadsheet_keeps_secrets(
 
   before = outcome(() => spreadsheet.of_month(user, now, db, month))
   swap_if_hidden(edit db, user, swap)
+  prove every id: Text {
+    identical(access.crew(db, user, id), access.crew(old db, user, id))
+  }
+
+  prove every stretch: Stretch {
+    identical(duty.names_on(db, user, stretch), duty.names_on(old db, user, stretch))
+  }
+
   after = outcome(() => spreadsheet.of_month(user, now, db, month))
   proof_only(identical(before, after))
 }

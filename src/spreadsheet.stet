@@ -20,11 +20,15 @@ const headings: List<Text> = [
 
 export query of_month(user: User, now: Now, db: State, month: YearMonth) -> Text {
   calendar = months.calendar_with(db, month, now)
+
+  // The proof in privacy.stet can follow what a `map` reads of the private rows, but not a loop.
+  as_csv(months.read(db, calendar, month).rows.map(row => cells(db, user, calendar, row)))
+}
+
+fn as_csv(rows: [List<Text>]) -> Text {
   var sheet = csv.Writer.for_people(',')
   sheet.write_row(headings)
-  for row in months.read(db, calendar, month).rows {
-    sheet.write_row(cells(db, user, calendar, row))
-  }
+  for row in rows { sheet.write_row(row) }
 
   // Excel needs this mark to read the text as UTF-8.
   "\u{feff}{sheet.take_text()}"
