@@ -1,12 +1,13 @@
 #!/usr/bin/env python3
 # Writes a busy year into the built server, with no month closed, which is the most that the summary
 # has to add up. It compares the figures with its own, before and after a restart, and then again
-# once every stretch has been asked about and written off.
-import datetime, tempfile, time
+# once every stretch has been asked about and written off. It reads each month's spreadsheet too.
+import collections, csv, datetime, io, tempfile, time
 
 from support.served import server
 
 DAYS = 365
+LONGEST = "é" * 500
 
 
 def write_year(client):
@@ -21,13 +22,13 @@ def write_year(client):
 
 
 def settle_year(client):
-    beth, longest = client.call("book/desk")["id"], "é" * 500
+    beth = client.call("book/desk")["id"]
     for month in client.call("months/list")["rows"]:
         gaps = client.call("months/statement", month=month["month"])["figures"]["gaps"]
         for gap in gaps:
-            client.call("questions/ask", seen=[gap], person_id=beth, text=longest)
+            client.call("questions/ask", seen=[gap], person_id=beth, text=LONGEST)
         if gaps:  # On the first of a month, it has none yet.
-            client.call("settling/write_off", seen=gaps, note=longest)
+            client.call("settling/write_off", seen=gaps, note=LONGEST)
 
 
 def check(client, settled_days=0):
@@ -44,6 +45,14 @@ def check(client, settled_days=0):
         "miscounted": 0, "written_off": 200 * settled_days, "unexplained": 200 * (DAYS - settled_days),
     }
     assert len(client.call("questions/waiting")) == settled_days
+
+    sheets = [client.call("spreadsheet/of_month", month=month["month"]) for month in months]
+    rows = [row for sheet in sheets for row in list(csv.reader(io.StringIO(sheet)))[1:]]
+    assert collections.Counter(tuple(row[11:]) for row in rows) == collections.Counter({
+        ("", "", ""): 3 * DAYS + 1,  # The first count ends no stretch.
+        ("", "Nobody named", ""): 3 * DAYS - 1 - settled_days,
+        ("Written off", "Nobody named", LONGEST): settled_days,
+    })
 
 
 with tempfile.TemporaryDirectory() as folder:
