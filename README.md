@@ -4,6 +4,8 @@ A shared log of a café's cash drawer. Staff record takings, payouts and counts 
 
 On a month's page she can ask someone about a stretch, and the question waits above their ledger until they answer. She can also tick stretches and settle them, by writing them off or as a miscount. That takes them out of what's unexplained, and moves no money. A settlement lapses if a late line changes its stretch. A bookkeeper can settle a stretch that she worked herself, and everyone sees that she did.
 
+Each month downloads as a spreadsheet for the accountant. The bookkeeper's says who was on duty for each stretch, and why it was settled. Staff can download it too, but theirs has no settlement's note, and names people only where all the names come from their own counts.
+
 Whoever counts the drawer ticks who was on duty, and **the ticks are taken on trust.** Nothing checks them against a rota, so a late or corrected count can move a shortage to someone else. The month's page tells the bookkeeper who changed a stretch's counts afterwards, but the totals still go by the ticks.
 
 ## Starting it
@@ -53,12 +55,12 @@ Those would all hold if everything were refused. It's also proved which moments 
 
 **Only tested, against a plain model** (src/figures.tests), as lines are added, corrected, moved and struck out, and stretches are settled and unsettled:
 - "Was £12.90 short" and "Late entries have explained".
-- Which stretches can be settled, which settlements lapse, that each one that stands is shown, and the spreadsheet's "Settled" column.
+- Which stretches can be settled, which settlements lapse, that each one that stands is shown, and the spreadsheet's "Settled" and "On duty" columns.
 - The totals by who was on duty and the miscounts that they leave out, though it's proved that a shortage's even shares add up to it.
 - Which stretches had their counts changed afterwards, and the warning about a month's last hours. The model has one author, so only examples test who is named.
 - The ledger's lines, their names on duty and their running sums, the form's preview, whether a month's drawer had been counted, the times and order of the stretches, and that no kind of spending is left out.
 
-**Only tested otherwise:** that a closed month's spreadsheet, ledger pages, split of its shortage and surplus, and totals by who was on duty stay the same, that a settlement makes her look again before closing, whose name the ledger and the spreadsheet give for a strike, everything on the page, accounts and invitations, people acting at once, lost replies, crashes, and, through the built server, a year of lines, questions and write-offs, and the time that it takes to read thousands of corrections.
+**Only tested otherwise:** that a closed month's spreadsheet, ledger pages, split of its shortage and surplus, and totals by who was on duty stay the same, that a settlement makes her look again before closing, whose name the ledger and the spreadsheet give for a strike, that the spreadsheet's names and notes agree with the month's page and are guarded against formulas, everything on the page, accounts and invitations, people acting at once, lost replies, crashes, and, through the built server, a year of lines, questions, write-offs and spreadsheets, and the time that it takes to read thousands of corrections.
 
 ## The code
 Start at src/line.stet and src/drawer.stet, which are the ledger and its arithmetic, and then src/state.stet and src/access.stet. Settlements begin at src/settlement.stet, and their rules are in src/settlement_rules.stet. The rest of src/ exports what the screens in site/src/ call, and share/ has what both sides use, such as the categories. src/proofs/ has only lemmas. After changing a saved type, run `stet accept`.
