@@ -6,7 +6,7 @@ On a month's page she can ask someone about a stretch, and the question waits ab
 
 Each month downloads as a spreadsheet for the accountant. The bookkeeper's says who was on duty for each stretch, and why it was settled. Staff can download it too, but theirs has no settlement's note, and names people only where all the names come from their own counts.
 
-Whoever counts the drawer ticks who was on duty, and **the ticks are taken on trust.** Nothing checks them against a rota, so a late or corrected count can move a shortage to someone else. The month's page tells the bookkeeper who changed a stretch's counts afterwards, but the totals still go by the ticks.
+Whoever counts the drawer ticks who was on duty, and **the ticks are taken on trust.** Nothing checks them against a rota, so a late or corrected count can move a shortage to someone else. The month's page tells the bookkeeper who changed the count that ends a stretch, or corrected one inside it, but the totals still go by the ticks. It gives no hint of a change to the count that begins a stretch, so someone who raises their own count can pass its shortage to the next shift, leaving only a struck-through line to show for it.
 
 ## Starting it
     ADMIN_EMAIL=you@example.com ADMIN_PASSWORD='a long password' stet run --watch
@@ -21,46 +21,77 @@ Bookkeepers can demote or disable each other. While an account is disabled, a bo
     stet prove --thorough
     stet test --thorough --scripts
 
-The proofs take Stet's word for its store and its time zones. They cover calls that return, and stop at what the server sends to the page.
+All of the proofs share these limits:
+- They take Stet's word for its store and its time zones, and cover only calls that return.
+- They stop at what the server sends. Everything on the page is only tested.
+- They go by the role that an account has. Signing in, invitations, and that only a bookkeeper can change a role or disable someone, are only tested.
 
-**Proved for every change that the server can save** (src/state.stet). The exception is the sample, which comes with lines by made-up staff and can be thrown away. A real book can't become a sample.
+### Proved of every change that's saved
+These are in src/state.stet and src/settlement_rules.stet. The sample is the exception, since it comes with lines by made-up staff and can be thrown away. A real book can't become a sample.
 - Nobody writes a line under someone else's account, or corrects someone else's. Nobody's name changes once the book is open.
 - Nobody strikes out someone else's line, except a bookkeeper while its author's account is disabled. The line then records that she did it, with a reason that isn't blank.
-- A line is never erased or rewritten, but only struck out, once. A correction strikes out its original. Who was on duty at a count never changes.
+- A line is never erased or rewritten, and nor are a count's ticks. It can only be struck out, once. A correction is a new line that strikes out its original.
 - No line is dated in the future, and no two counts stand at one moment.
 - No line is added or changed before the book's first day, or in a closed month.
 - Only a bookkeeper closes a month, and only the oldest that's open, once it has ended on the café's clock. It's closed whole, with a record of who did it and when, and is never reopened.
-- Only a bookkeeper asks, and only someone whose account isn't disabled. Only the person who was asked answers, once.
+- Only a bookkeeper asks a question, and she can't put it to a disabled account. Only the person who was asked answers, once.
 - Only a bookkeeper settles or undoes, and the settlement records who and when. It's never erased or rewritten, and once it has lapsed or been undone it never stands again.
 - A question, an answer or a settlement's note is never edited or erased, and every settlement has a note.
 - Asking, answering, settling and undoing change no line.
-- Nothing is asked, answered, settled or undone in a closed month, and nothing lapses there. This goes by when a question's stretch, or a settlement's last one, was recorded as ending.
+- Nothing is asked, answered, settled or undone in a closed month, and nothing lapses there. A question or a settlement belongs to the month in which its last stretch ended when it was saved.
 
-Those would all hold if everything were refused. It's also proved which moments a line may be dated at and who may correct it or strike it out, and that an accepted line is saved with the kind and the amount that were sent. That valid entries, questions, answers, settlements and closings do go through, that a question is saved with the right stretch, words and asker, that a typed time becomes the right moment, and that a line has the right note, names on duty, and times of being written and struck out, is only tested.
+Those rules say what can't happen, so they'd hold even if everything were refused. Of what does get saved, it's proved that a line has the kind and the amount that were sent, and that the checks of its date and of who may change it refuse nothing that they should allow. The rest is only tested:
+- Valid lines, questions, answers, settlements and closings do go through.
+- A line has the right note and ticks, the time that was typed, and the right times of being written and struck out.
+- A question is saved for the person and the stretch that she picked, under her name.
+- Questions, answers and settlements' notes have the words that were typed.
 
-**Proved of the figures,** from the saved lines to the summary and each month's statement. src/reckoning.stet says what the figures mean, and src/promises.stet has the rules.
-- What should be in the drawer is the latest count, plus what has come in and gone out since. Nothing that's added, corrected or struck out before a count that stands changes it.
+### Proved of the summary and each month's statement
+src/reckoning.stet says what the figures mean, and src/promises.stet has the rules. **The figures in the ledger, the list of months and the spreadsheet are only tested.**
+- What should be in the drawer is the latest count, plus what has come in and gone out since. No change to the lines before that count alters it, unless a line is moved to after the count.
 - A late entry that isn't a count changes the surplus or shortage of the stretch that it's dated in by its own amount, and no other's. So does striking it out.
-- The takings, float, payouts, banking, shortages and surpluses are totaled from just the lines that are dated in the period. Each kind of spending that's listed has the right total. The stretches that are listed, settled or not, are those that don't balance, each with the right amount.
-- No money goes missing: a statement leads exactly from what was brought forward to what's left.
-- Nothing that's dated after a month changes those six totals of it, or what it began and ended with.
-- The shortage is exactly its miscounts, plus what's written off, plus what's unexplained, and so is the surplus. No part is negative, and what's unexplained is the sum of the stretches that are listed as unsettled. How a settled amount divides between miscount and write-off is only tested.
-- A stretch is listed as settled only if a settlement that stands has its two counts and its amount. Settling saves only counts and amounts that the bookkeeper's page sent as what she saw. That the page sends what it showed her is only tested.
+- The takings, float, payouts, banking, shortages and surpluses are totaled from just the lines that are dated in the period. Each kind of spending that's listed has the right total.
+- The stretches that are listed, settled or not, are those that don't balance, each with the right amount.
+- No money goes missing: a statement leads exactly from what was brought forward to what's left. The sums start from zero, so in the month of the first count, "Brought forward" isn't what the drawer held.
+- Nothing that's dated after a month changes its takings, float, payouts, banking, shortage or surplus, or what it began and ended with.
+- The shortage is exactly its miscounts, plus what's written off, plus what's unexplained, and so is the surplus. No part is negative, and what's unexplained is the sum of the stretches that are listed as unsettled.
+- A stretch is listed as settled only if a settlement that stands has its two counts and its amount, and those are the ones that the bookkeeper's page sent. How it was settled, by whom, and how much of it is a miscount are only tested.
 
-**Proved of who was on duty** (src/access.stet, src/privacy.stet). One function can read those names, and it gives them only to a bookkeeper or to whoever made the count. The ledger, the summary, the form's preview, the months, a statement and the spreadsheet send staff just the same, whoever was named at someone else's count. That staff are refused the totals, and that no other call gives a name away, is only tested. Staff can still see who wrote each line, and so may guess who was working.
+### Proved of what staff can see
+These are in src/access.stet, src/privacy.stet and src/questions.stet.
+- The server reads a count's ticks only for a bookkeeper or whoever made the count. Staff can still see who wrote each line, and so may guess who was working.
+- It reads a question or an answer only for a bookkeeper or the person asked, and a settlement's note only for a bookkeeper.
+- Staff get the same ledger, summary, form's preview, list of months, statements and spreadsheets, whoever was ticked at other people's counts, whatever other people were asked or answered, and whatever the settlements' notes say.
+- The two lists of questions, above the ledger and on a month's page, give staff only their own. They give away nobody else's ticks or answers, and no settlement's note.
 
-**Proved of questions, answers and notes** (the same files, and src/questions.stet). One function can read each. A question or an answer is given only to a bookkeeper or to the person asked, and a note only to a bookkeeper. Those six replies send staff just the same, whatever anyone else has been asked or has answered, and whatever the notes say. The two lists of questions give staff only their own, and don't depend on anyone else's answers, on the notes or on who was on duty. That nothing else in those two lists, and no refusal of a write, shows whether someone else was asked is only tested.
+It's only tested that staff are refused the totals by who was on duty and the list of lapsed and undone settlements, that no other reply or refusal gives a secret away, and that the two lists of questions don't hint at whether someone else was asked.
 
-**Checked as it runs:** that a question, an answer or a note isn't blank or over 500 characters, that a new settlement has its stretches' real amounts, that no stretch is settled twice, that a miscount's stretches share a count and a month and are one short and one over, that a settlement lapses just when its stretches change (though finding the settlements near a line is only tested), that nothing is left of a sample that's thrown away, that only a bookkeeper names other people, that nobody is given another account's name (though one that merely looks alike gets through), and that the store's index gives no line twice, which the proofs of the figures rest on. A server that starts on another build's data first checks that each line is under its own id, and that no two counts stand at one moment.
+### Checked on every call, and not proved
+- A question, an answer or a settlement's note isn't blank or over 500 characters.
+- A new settlement has its stretches' real amounts, and no stretch is settled twice.
+- A miscount's stretches share a count and a month, and are one short and one over.
+- A settlement lapses just when its stretches change. Finding the settlements near a line is only tested.
+- Only a bookkeeper names other people, and nobody is given another account's name. A name that merely looks alike gets through, and so do the sample's.
+- Nothing is left of a sample that's thrown away.
+- The store gives no line twice, which the proofs of the figures rest on.
 
-**Only tested, against a plain model** (src/figures.tests), as lines are added, corrected, moved and struck out, and stretches are settled and unsettled:
+A server that starts on another build's data also checks that each line is under its own id, and that no two counts stand at one moment.
+
+### Only tested
+These are compared with a plain model (src/figures.tests), as lines are added, corrected, moved and struck out, and stretches are settled and unsettled:
 - "Was £12.90 short" and "Late entries have explained".
 - Which stretches can be settled, which settlements lapse, that each one that stands is shown, and the spreadsheet's "Settled" and "On duty" columns.
-- The totals by who was on duty and the miscounts that they leave out, though it's proved that a shortage's even shares add up to it.
+- The totals by who was on duty, and the miscounts that they leave out. Only the dividing of one shortage into even shares is proved.
 - Which stretches had their counts changed afterwards, and the warning about a month's last hours. The model has one author, so only examples test who is named.
 - The ledger's lines, their names on duty and their running sums, the form's preview, whether a month's drawer had been counted, the times and order of the stretches, and that no kind of spending is left out.
 
-**Only tested otherwise:** that a closed month's spreadsheet, ledger pages, split of its shortage and surplus, and totals by who was on duty stay the same, that a settlement makes her look again before closing, whose name the ledger and the spreadsheet give for a strike, that the spreadsheet's names and notes agree with the month's page and are guarded against formulas, everything on the page, accounts and invitations, people acting at once, lost replies, crashes, and, through the built server, a year of lines, questions, write-offs and spreadsheets, and the time that it takes to read thousands of corrections.
+These have other tests:
+- A closed month's spreadsheet, ledger pages, split of its shortage and surplus, and totals by who was on duty stay the same.
+- A settlement makes the bookkeeper look again before closing.
+- The ledger and the spreadsheet name the right person for a strike.
+- The spreadsheet's names and notes agree with the month's page, and are guarded against formulas.
+- People acting at once, lost replies and crashes.
+- Through the built server, a year of lines, questions, write-offs and spreadsheets, and the time that it takes to read thousands of corrections.
 
 ## The code
 Start at src/line.stet and src/drawer.stet, which are the ledger and its arithmetic, and then src/state.stet and src/access.stet. Settlements begin at src/settlement.stet, and their rules are in src/settlement_rules.stet. The rest of src/ exports what the screens in site/src/ call, and share/ has what both sides use, such as the categories. src/proofs/ has only lemmas. After changing a saved type, run `stet accept`.
