@@ -1,9 +1,11 @@
 import test_tabs { css }
 import server/scenarios { TestClient, becomes_true }
 import ./book { open_book }
-import ./duty { count, mondays_count_entered_on_tuesday }
+import ./closing { close_month }
+import ./duty { count, mondays_count_entered_on_tuesday, shares }
 import ./entries { Entry, dated }
 import ./main { play }
+import ./months { february }
 import ./people { invited }
 
 with scenarios, test_tabs
@@ -90,5 +92,68 @@ test "a later count tells on an earlier one even if it's struck out, and in the 
     beth.send(Server.entries.strike_out(count(beth, when, 90, []), ""))
     _ = count(ann, "02-28 17:00", 90, [])
     expect hints(beth).has("Counts changed afterwards by Ann") == is_later
+  })
+}
+
+type Raising = corrected | rewritten | rewritten_before_bo_counts
+
+test "whoever raises their short count is named under the next shift's stretch" {
+  play(() => {
+    (beth, (ann, ann_id), (bo, bo_id)) = (open_book(), invited("Ann"), invited("Bo"))
+    _ = count(ann, "02-23 08:00", 100, [])
+    short = count(ann, "02-23 13:00", 90, [ann_id])
+    raising = each(Raising.all)
+    if raising is not :rewritten_before_bo_counts { _ = count(bo, "02-23 17:00", 90, [bo_id]) }
+    expect hints(beth) == ["Ann"]
+
+    raised = Entry { ..dated("02-23 13:00", :count, 100), on_duty: [ann_id] }
+    if raising is :corrected {
+      _ = ann.send(Server.entries.correct(short, raised))
+    } else {
+      ann.send(Server.entries.strike_out(short, ""))
+      _ = ann.send(Server.entries.add(raised))
+    }
+
+    if raising is :rewritten_before_bo_counts { _ = count(bo, "02-23 17:00", 90, [bo_id]) }
+    if each(false, true) { close_month(beth, february) }
+    expect beth.open_tab("/months/2027-02").texts(css(".to-ask a, .to-ask small, .to-ask .stamp"))
+      == [
+        "Tue Feb 23, 1:00 PM to 5:00 PM",
+        "Bo",
+        "Counts changed afterwards by Ann",
+        "£10.00 short",
+      ]
+    expect shares(beth) == [("Bo", 1_000), ("Ann", 0)]
+    expect hints(bo).is_empty()
+  })
+}
+
+test "whoever strikes out a count that spreads a shortage is named, though they didn't write it" {
+  play(() => {
+    (beth, (ann, ann_id), (_, bo_id), (cy, cy_id)) =
+      (open_book(), invited("Ann"), invited("Bo"), invited("Cy"))
+    _ = count(ann, "02-23 08:00", 100, [])
+    _ = count(ann, "02-23 13:00", 88, [ann_id])
+    (author, striker, name) = each((copy ann, copy ann, "Ann"), (copy cy, copy beth, "Beth"))
+    spreading = count(author, "02-23 10:00", 100, [bo_id, cy_id])
+    if name == "Beth" { beth.send(Server.people.set_disabled(cy_id, true)) }
+    striker.send(Server.entries.strike_out(spreading, "A slip"))
+    expect hints(beth) == ["Ann, Bo, and Cy", "Counts changed afterwards by {name}"]
+    expect shares(beth) == [("Ann", 400), ("Bo", 400), ("Cy", 400)]
+  })
+}
+
+test "a count that's slipped in is flagged on the stretch that it begins, and no later one" {
+  play(() => {
+    (beth, (ann, ann_id), (bo, bo_id)) = (open_book(), invited("Ann"), invited("Bo"))
+    _ = count(ann, "02-23 08:00", 100, [])
+    _ = count(bo, "02-23 17:00", 90, [bo_id])
+    _ = count(ann, "02-23 13:00", 100, [ann_id])
+    _ = count(bo, "02-23 20:00", 85, [bo_id])
+    expect beth.open_tab("/months/2027-02").texts(css(".to-ask a, .to-ask small, .to-ask .stamp"))
+      == [
+        "Tue Feb 23, 1:00 PM to 5:00 PM", "Bo", "Counts changed afterwards by Ann", "£10.00 short",
+        "Tue Feb 23, 5:00 PM to 8:00 PM", "Bo", "£5.00 short",
+      ]
   })
 }

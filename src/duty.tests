@@ -14,7 +14,7 @@ pub fn count(who: TestClient, when: Str, amount: Amount, on_duty: List<Text>) ->
   who.send(Server.entries.add(Entry { ..dated(when, :count, amount), on_duty }))
 }
 
-fn shares(beth: TestClient) -> List<(Text, Cents)> {
+pub fn shares(beth: TestClient) -> List<(Text, Cents)> {
   beth.send(Server.duty.report(february)).totals.map(it => (copy it.name, it.share))
 }
 
