@@ -192,7 +192,7 @@ pub fn Model.stretch_until(self, until: Hour) -> ModelStretch? {
     crew: Worker.all.filter(worker => {
       @lines.any(line => line.jotting.crew.has(worker) and @names_crew(line, start.at, until))
     }),
-    is_changed: @is_changed_afterwards(start.at, end),
+    is_changed: @is_changed_afterwards(try @count_at(start.at), end),
     is_settled: not amounts.is_empty(),
     miscounted: if amounts.size == 2 { min(amounts[0], amounts[1]) } else { 0 },
   }
@@ -208,9 +208,11 @@ fn Model.names_crew(self, count: Written, since: Hour, until: Hour) -> Bool {
   @lines[next].jotting.kind is not :count
 }
 
-fn Model.is_changed_afterwards(self, since: Hour, end: Written) -> Bool {
+fn Model.is_changed_afterwards(self, start: Written, end: Written) -> Bool {
   counts = @lines.filter(it => it.jotting.kind is :count)
-  @lines.any(it => it.replaced_by == end.number)
-    or counts.any(it => it.jotting.at > end.jotting.at and it.number < end.number)
-    or counts.any(it => it.replaced_by is not none and since < it.jotting.at <= end.jotting.at)
+  [start, end].any(count => {
+    @lines.any(it => it.replaced_by == count.number)
+      or counts.any(it => it.jotting.at > count.jotting.at and it.number < count.number)
+  })
+    or counts.any(it => not it.stands and start.jotting.at <= it.jotting.at <= end.jotting.at)
 }
