@@ -53,9 +53,9 @@ The sample is the one exception to 4, 6, 10 and 15: it comes with lines by made-
 - A late count splits its stretch in two, and striking a count out joins two stretches. Correcting or striking out the latest count, or moving a line across it, does change what should be in the drawer.
 - A count that's corrected to another time takes its names with it. One that's struck out, or corrected into another kind of line, leaves its names on the stretch that it was dated in, even if that line is later made a count again.
 - Each person who was on duty is shown with both the whole of a stretch's shortage and an even share of it. The totals go by the ticks alone. They leave out what's been settled as a miscount, and keep what's written off, so a stretch "came up short" only if some shortage is left.
-- Under the names of a stretch to ask about, the bookkeeper sees "Counts changed afterwards by Ann", unless there's nobody to name. It names, once each and alphabetically, the authors of:
-  - the count that ends the stretch, if it's a correction, or if a later-dated count, struck through or not, was already in the book when it was written;
-  - each count that's been corrected, and whose struck-through line is dated after the stretch's start and no later than its end.
+- Under the names of a stretch to ask about, the bookkeeper sees "Counts changed afterwards by Ann", unless there's nobody to name. It names, once each and alphabetically, and in closed months too:
+  - the author of the count at either end of the stretch, if it's a correction, or if a later-dated count, struck through or not, was already in the book when it was written;
+  - whoever corrected or struck out a count whose struck-through line is dated from the stretch's first minute to its last, both included.
 - A bookkeeper who strikes out a disabled account's line has to give a reason. The line keeps its author, and the figures change as if they had struck it out. Enabling the account again undoes nothing.
 - The ledger names whoever struck a line out if that wasn't its author. The spreadsheet's "Struck out by" is filled for every struck-through line, including a corrected one.
 - There's no limit on how many lines someone may write.

@@ -6,7 +6,7 @@ On a month's page she can ask someone about a stretch, and the question waits ab
 
 Each month downloads as a spreadsheet for the accountant. The bookkeeper's says who was on duty for each stretch, and why it was settled. Staff can download it too, but theirs has no settlement's note, and names people only where all the names come from their own counts.
 
-Whoever counts the drawer ticks who was on duty, and **the ticks are taken on trust.** Nothing checks them against a rota, so a late or corrected count can move a shortage to someone else. The month's page tells the bookkeeper who changed the count that ends a stretch, or corrected one inside it, but the totals still go by the ticks. It gives no hint of a change to the count that begins a stretch, so someone who raises their own count can pass its shortage to the next shift, leaving only a struck-through line to show for it.
+Whoever counts the drawer ticks who was on duty, and **the ticks are taken on trust.** Nothing checks them against a rota, so a late or corrected count can move a shortage to someone else. The month's page tells the bookkeeper who corrected or struck out a count in a stretch or at either end of it, and who slipped one of its counts in before a later one. The totals still go by the ticks.
 
 ## Starting it
     ADMIN_EMAIL=you@example.com ADMIN_PASSWORD='a long password' stet run --watch
@@ -82,10 +82,11 @@ These are compared with a plain model (src/figures.tests), as lines are added, c
 - "Was £12.90 short" and "Late entries have explained".
 - Which stretches can be settled, which settlements lapse, that each one that stands is shown, and the spreadsheet's "Settled" and "On duty" columns.
 - The totals by who was on duty, and the miscounts that they leave out. Only the dividing of one shortage into even shares is proved.
-- Which stretches had their counts changed afterwards, and the warning about a month's last hours. The model has one author, so only examples test who is named.
+- Which stretches had their counts changed afterwards, and the warning about a month's last hours.
 - The ledger's lines, their names on duty and their running sums, the form's preview, whether a month's drawer had been counted, the times and order of the stretches, and that no kind of spending is left out.
 
 These have other tests:
+- Who is named for changing a stretch's counts, as three people write, correct and strike out lines seconds apart (src/minutes.tests).
 - A closed month's spreadsheet, ledger pages, split of its shortage and surplus, and totals by who was on duty stay the same.
 - A settlement makes the bookkeeper look again before closing.
 - The ledger and the spreadsheet name the right person for a strike.

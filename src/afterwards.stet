@@ -1,20 +1,38 @@
 // Finds who changed a stretch's counts afterwards, since that can take a shortage off someone.
 import ./line { Line }
+import ./minutes
 import ./state { State }
 import ./stretches { Stretch }
 
-// Takes stretches in the book's order, and returns those people's ids for each, by its count's id.
+// Takes a period's stretches, and returns those people's ids for each, by its count's id.
 pub fn changers(db: State, stretches: [Stretch]) -> Map<Text, Set<Text>> {
-  out_of_turn = written_out_of_turn(db, stretches.map(it => copy it.count))
-  Map.of(stretches, stretch => {
-    corrected = stretch.struck_counts.filter(it => it.struck?.is_replaced == true)
-    var ids = Set.of(corrected.map(it => copy it.author_id))
-    if stretch.count.corrects is not none or out_of_turn.has(stretch.count.id) {
-      ids.add(stretch.count.author_id)
+  first = stretches.first() else return Map()
+  opening = db.lines.get(first.since_id) else panic("a count begins it")
+  counts = [opening] + stretches.map(it => copy it.count)
+  out_of_turn = written_out_of_turn(db, counts)
+
+  // Many counts can share a minute, so each minute is read just once.
+  end_minutes = Set.of(counts.map(it => minutes.start_of(it.at))).keys()
+  struck_in = Map.of(end_minutes, minute => (minute, strikers(minutes.lines_in(db, minute))))
+
+  var changers = Map<Text, Set<Text>>()
+  for i, stretch in stretches {
+    var ids = strikers(stretch.struck_counts)
+    for count in counts[i..i + 2] {
+      if count.corrects is not none or out_of_turn.has(count.id) { ids.add(count.author_id) }
+      for id in struck_in.get(minutes.start_of(count.at)) else panic("it was read") { ids.add(id) }
     }
 
-    (copy stretch.count.id, ids)
-  })
+    changers[stretch.count.id] = ids
+  }
+
+  changers
+}
+
+// The ids of those who corrected or struck out a count among these lines.
+fn strikers(lines: [Line]) -> Set<Text> {
+  struck_counts = lines.filter(it => it.kind is :count and not it.stands())
+  Set.of(struck_counts.map(it => copy (it.struck?.bookkeeper_id else it.author_id)))
 }
 
 // The result has the id of each of these standing counts that was written when a later-dated count,

@@ -66,7 +66,7 @@ test "so is whoever passes a shortage on by moving their count, or by changing i
   })
 }
 
-test "each is named once, alphabetically, and striking a count out names nobody" {
+test "each is named once, alphabetically, whether they corrected a count or struck it out" {
   play(() => {
     beth = open_book()
     _ = count(beth, "02-23 08:00", 100, [])
@@ -80,7 +80,7 @@ test "each is named once, alphabetically, and striking a count out names nobody"
       }
     }
 
-    expect hints(beth) == ["Nobody named", "Counts changed afterwards by ann, Émile, and Zoe"]
+    expect hints(beth) == ["Nobody named", "Counts changed afterwards by ann, Beth, Émile, and Zoe"]
   })
 }
 
@@ -91,7 +91,10 @@ test "a later count tells on an earlier one even if it's struck out, and in the 
     (when, is_later) = each(("03-01 08:00", true), ("02-28 17:00", false))
     beth.send(Server.entries.strike_out(count(beth, when, 90, []), ""))
     _ = count(ann, "02-28 17:00", 90, [])
-    expect hints(beth).has("Counts changed afterwards by Ann") == is_later
+
+    // Beth's count from the same minute isn't later, but she's named for striking it out.
+    name = if is_later { "Ann" } else { "Beth" }
+    expect hints(beth) == ["Nobody named", "Counts changed afterwards by {name}"]
   })
 }
 

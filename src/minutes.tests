@@ -10,10 +10,9 @@ import ./book { date }
 import ./calendar { Calendar }
 import ./duty
 import ./entries { Entry }
-import ./line { Line }
 import ./months { february, march }
 import ./roles { Role }
-import ./state { Book, database, State }
+import ./state { Book, database }
 import ./stretches
 
 table Hand | first_name: Str {
