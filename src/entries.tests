@@ -1,5 +1,5 @@
 import csv
-import test_tabs { css }
+import test_tabs { BrowserTab, css }
 import time { YearMonth }
 import server/saved_state
 import server/scenarios { TestClient, anonymous, becomes_true, kill, start, wait }
@@ -10,9 +10,11 @@ import ./duty { count }
 import ./ledger { on_tuesday, tuesday }
 import ./main { play }
 import ./months { february, march }
+import ./outlook { backdate, outlook_in }
 import ./people { invited }
 import ./spreadsheet
 import ./stretches
+import ./summary { held }
 
 with scenarios
 
@@ -178,6 +180,131 @@ test "a line from the same minute as a count stays after it when it's corrected"
     tab.type("Amount paid (£)", "3")
     tab.click("Write it in")
     expect tab.texts(css("li .held")) == ["£100.00", "£97.00"]
+  })
+}
+
+// ## A count's place in its minute
+
+// Waits until some seconds into a minute of the day that the scene began on.
+fn wait_until(clock: Str, and_then: Duration = 0s) {
+  wait(
+    (time.parse("2027-03-01T{clock}:00Z") else panic("that isn't a time")) + and_then - Clock.now()
+  )
+}
+
+fn today(tab: BrowserTab, part: Str) -> List<Text> { tab.texts(css("#day-2027-03-01 li {part}")) }
+
+// Opens the form, for a count that's dated today by hand.
+fn fill_in_count(who: TestClient, clock: Str, amount: Str) -> BrowserTab {
+  tab = who.open_tab("/")
+  tab.click("Count the drawer")
+  tab.type("Cash in the drawer (£)", amount)
+  backdate(tab, "2027-03-01", clock)
+  tab
+}
+
+test "a count that's struck out and written again doesn't put its staff on the next shift"
+    with test_tabs {
+  play(() => {
+    (beth, (ann, ann_id), (bo, bo_id)) = (open_book(), invited("Ann"), invited("Bo"))
+    _ = count(ann, "03-01 08:00", 100, [])
+    wait_until("13:00", 30s)
+    slip = ann.send(Server.entries.add(Entry { kind: :count, amount: 1_000, on_duty: [ann_id] }))
+    wait_until("13:05")
+    ann.send(Server.entries.strike_out(slip, ""))
+    _ = count(ann, "03-01 13:00", 100, [ann_id])
+    wait_until("17:05")
+    _ = count(bo, "03-01 17:00", 90, [bo_id])
+
+    expect beth.open_tab("/months/2027-03").texts(css(".to-ask small"))
+      == ["Bo", "Counts changed afterwards by Ann"]
+    expect beth.send(Server.duty.report(march)).totals.map(it => (copy it.name, it.short, it.share))
+      == [("Bo", 1_000, 1_000), ("Ann", 0, 0)]
+    expect csv.rows(beth.send(Server.spreadsheet.of_month(march)), ',')[1..]
+        .map(row => "{row[1]}|{row[12]}")
+      == ["08:00|", "13:00|", "13:00|Ann", "17:00|Bo"]
+  })
+}
+
+type Counting = typed | moved | made_from_takings
+
+test "a count that's dated by hand follows the takings of its minute, and a receipt precedes it"
+    with test_tabs {
+  play(() => {
+    (_, (ann, _)) = (open_book(), invited("Ann"))
+    _ = count(ann, "03-01 08:00", 100, [])
+    wait_until("13:00", 30s)
+    _ = ann.send(Server.entries.add(Entry { kind: :takings, amount: 200 }))
+    wait_until("13:05")
+    tab = fill_in_count(ann, "13:00", "300")
+    expect outlook_in(tab) == "The book expects £300.00, so that's balanced."
+
+    counting = each(Counting.all)
+    tab.click(if counting is :typed { "Write it in" } else { "Cancel" })
+    if counting is not :typed {
+      (when, kind) = if counting is :moved {
+        ("03-01 12:00", Kind.count)
+      } else {
+        ("03-01 13:00", :takings)
+      }
+
+      slip = enter(ann, when, kind, 300)
+      _ = ann.send(Server.entries.correct(slip, dated("03-01 13:00", :count, 300)))
+      tab.reload()
+    }
+
+    expect today(tab, ".what p > b") == ["Count", "Takings", "Count"]
+    expect today(tab, ".stamp") == ["balanced"] and held(tab) == "£300.00"
+
+    _ = enter(ann, "03-01 13:00", :payout(:milk), 5)
+    tab.reload()
+    expect today(tab, ".what p > b") == ["Count", "Milk and dairy", "Takings", "Count"]
+    expect today(tab, ".stamp") == ["£5.00 over"] and held(tab) == "£300.00"
+  })
+}
+
+// Ann counts at 08:00, and Bo as "just now" at 13:00 and 30 seconds. Returns them, and his count.
+fn counted_at_one() -> (TestClient, TestClient, Text) {
+  (_, (ann, _), (bo, _)) = (open_book(), invited("Ann"), invited("Bo"))
+  _ = count(ann, "03-01 08:00", 100, [])
+  wait_until("13:00", 30s)
+  bos = bo.send(Server.entries.add(Entry { kind: :count, amount: 100 }))
+  (ann, bo, bos)
+}
+
+test "a count can't be dated by hand in a minute that already has one" with test_tabs {
+  play(() => {
+    (ann, _, _) = counted_at_one()
+    wait_until("13:05")
+    refusal = "The drawer was already counted at that time. Choose another minute."
+    other = enter(ann, "03-01 12:00", :count, 100)
+    expect ann.send(Server.entries.correct(other, dated("03-01 13:00", :count, 100))) fails e
+      and e.message == refusal
+
+    tab = fill_in_count(ann, "13:00", "100")
+    expect outlook_in(tab) == "That minute already has a count, so this one can't go there."
+    tab.click("Write it in")
+    expect tab.has_text(css("dialog"), refusal)
+    tab.type("Time", "13:01")
+    expect outlook_in(tab) == "The book expects £100.00, so that's balanced."
+    tab.click("Write it in")
+    expect today(tab, ".time") == ["8:00 AM", "12:00 PM", "1:00 PM", "1:01 PM"]
+  })
+}
+
+test "two counts that are \"just now\" can share a minute, and one that's corrected keeps its time"
+    with test_tabs {
+  play(() => {
+    (_, bo, first) = counted_at_one()
+    wait_until("13:00", 40s)
+    _ = bo.send(Server.entries.add(Entry { kind: :takings, amount: 7 }))
+    wait_until("13:00", 50s)
+    _ = bo.send(Server.entries.add(Entry { kind: :count, amount: 107 }))
+    wait_until("13:05")
+    _ = bo.send(Server.entries.correct(first, dated("03-01 13:00", :count, 99)))
+    tab = bo.open_tab("/")
+    expect today(tab, ".what p > b") == ["Count", "Count", "Takings", "Count"]
+    expect today(tab, ".stamp") == ["£1.00 short", "£1.00 over"]
   })
 }
 

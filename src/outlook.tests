@@ -13,13 +13,13 @@ pub fn fill_in_payout(tab: BrowserTab, amount: Str) {
   tab.type("What for", "milk")
 }
 
-fn backdate(tab: BrowserTab, day: Str, time: Str) {
+pub fn backdate(tab: BrowserTab, day: Str, time: Str) {
   tab.click("This happened earlier")
   tab.type("Day", day)
   tab.type("Time", time)
 }
 
-fn outlook(tab: BrowserTab) -> Text { tab.texts(css(".outlook")).join("") }
+pub fn outlook_in(tab: BrowserTab) -> Text { tab.texts(css(".outlook")).join("") }
 
 test "takings, banking and a count go on today's page, in the order they were made" {
   play(() => {
@@ -27,14 +27,14 @@ test "takings, banking and a count go on today's page, in the order they were ma
     tab.click("Add takings")
     tab.type("Cash taken (£)", "41.5")
     tab.type("Note", "  Breakfast ")
-    expect outlook(tab) == "The drawer should then hold £170.50."
+    expect outlook_in(tab) == "The drawer should then hold £170.50."
     tab.click("Write it in")
     expect tab.is_visible("Written in the book: Takings, £41.50")
 
     tab.click("Count the drawer")
-    expect not outlook(tab).contains("£")
+    expect not outlook_in(tab).contains("£")
     tab.type("Cash in the drawer (£)", "170")
-    expect outlook(tab) == "The book expects £170.50, so that's £0.50 short."
+    expect outlook_in(tab) == "The book expects £170.50, so that's £0.50 short."
     tab.click("Write it in")
 
     tab.click("Bank cash")
@@ -53,7 +53,7 @@ test "a receipt from an apron is entered under Tuesday" {
     tab = tuesday().bo.open_tab("/")
     fill_in_payout(tab, "8.40")
     backdate(tab, "2027-02-23", each("13:01", "17:00"))
-    expect outlook(tab)
+    expect outlook_in(tab)
       == "The stretch from Tue Feb 23, 1:00 PM to 5:00 PM is £12.00 short. This leaves it "
         + "£3.60 short, and doesn't change what should be in the drawer now."
     tab.click("Write it in")
@@ -66,7 +66,7 @@ test "a late payout from after the latest count comes out of what's in the drawe
     tab = tuesday().bo.open_tab("/")
     fill_in_payout(tab, "9")
     backdate(tab, "2027-02-24", "08:30")
-    expect outlook(tab) == "The drawer should then hold £120.00."
+    expect outlook_in(tab) == "The drawer should then hold £120.00."
   })
 }
 
@@ -75,7 +75,7 @@ test "the form doesn't say that a payout from the first count's minute changes t
     tab = tuesday().bo.open_tab("/")
     fill_in_payout(tab, "9")
     backdate(tab, "2027-02-23", "08:00")
-    expect outlook(tab) == ""
+    expect outlook_in(tab) == ""
     tab.click("Write it in")
     expect tab.texts(css("#held")) == ["£129.00"]
   })
@@ -87,7 +87,7 @@ test "a late count splits a stretch, which narrows down when the money went" {
     tab.click("Count the drawer")
     tab.type("Cash in the drawer (£)", "119")
     backdate(tab, "2027-02-23", "16:00")
-    expect outlook(tab) == "The book expects £120.00, so that's £1.00 short."
+    expect outlook_in(tab) == "The book expects £120.00, so that's £1.00 short."
     tab.click("Write it in")
     expect on_tuesday(tab, ".stamp") == ["balanced", "£1.00 short", "£11.00 short"]
   })
@@ -97,9 +97,9 @@ test "the kind of line can be changed in the form, which keeps the amount" {
   play(() => {
     tab = tuesday().ann.open_tab("/")
     fill_in_payout(tab, "10")
-    expect outlook(tab) == "The drawer should then hold £119.00."
+    expect outlook_in(tab) == "The drawer should then hold £119.00."
     tab.click("Float")
-    expect outlook(tab) == "The drawer should then hold £139.00."
+    expect outlook_in(tab) == "The drawer should then hold £139.00."
     tab.click("Write it in")
     expect tab.texts(css("#day-2027-03-01 .what p")) == ["Float added"]
   })
