@@ -29,6 +29,9 @@ export mutation add(edit db: State, edit tx: Tx, entry: Entry) -> Text {
   }
 
   claim if succeeds and entry.when is none { db.lines.row(result)?.at == tx.now }
+  claim if succeeds and entry.kind is :count and entry.when is not none {
+    ends_its_minute(db, result)
+  }
 
   calendar = Calendar(access.book(db))
   at = entry.when.map(local => calendar.moment(local)) else tx.now
@@ -45,6 +48,10 @@ export mutation correct(user: User, edit db: State, edit tx: Tx, id: Text, entry
     every other: Text {
       other == id or other == result or db.lines.row(other) == (old db).lines.row(other)
     }
+  }
+
+  claim if succeeds and entry.kind is :count {
+    db.lines.row(result)?.at == (old db).lines.row(id)?.at or ends_its_minute(db, result)
   }
 
   claim if succeeds and (old db).is_valid() { db.is_valid() }
@@ -90,6 +97,15 @@ export mutation strike_out(edit db: State, edit tx: Tx, id: Text, reason: Note) 
 
 spec fn says(saved: Line?, entry: Entry) -> Bool {
   saved is some(line) and line.stands() and line.kind == entry.kind and line.amount == entry.amount
+}
+
+// Nothing in that count's minute is dated after it, and no other count stands there.
+spec fn ends_its_minute(db: State, count_id: Str) -> Bool {
+  db.lines.row(count_id) is some(count) and every id: Text {
+    if db.lines.row(id) is some(line) and line.at.round_down(1m) == count.at.round_down(1m) {
+      id == count_id or (line.at <= count.at and not line.is_standing_count())
+    }
+  }
 }
 
 fn write(edit db: State, edit tx: Tx, entry: Entry, at: Moment, corrects: Text? = none) -> Text {

@@ -11,6 +11,7 @@ import ./calendar { Calendar }
 import ./duty
 import ./entries { Entry }
 import ./months { february, march }
+import ./outlook
 import ./roles { Role }
 import ./state { Book, database }
 import ./stretches
@@ -32,15 +33,18 @@ type Step =
   | strike_out(u8, is_by_beth: Bool)
   | wait_a_minute
 
-// What was done, as the people who did it would tell it.
+// What was done, as the people who did it would tell it. `corrects` is a position in `written`.
 data Written {
-  id: Text,
+  id: Text = "",
   by: Hand,
   is_count: Bool,
   minute: Moment,
-  is_correction: Bool = false,
+  is_just_now: Bool = false,
+  corrects: Int? = none,
   struck_by: Hand? = none,
 }
+
+fn Written.is_standing_count(self) -> Bool { @is_count and @struck_by is none }
 
 const wren = Book { cafe: "The Wren", currency: :pound, zone: "UTC", first_day: date("2027-02-28") }
 
@@ -73,19 +77,30 @@ fn Cafe.minute(self, ago: MinutesAgo) -> Moment { @now.round_down(1m) - 1m * ago
 // ## Steps
 
 fn Cafe.take_step(edit self, step: Step) {
-  match step {
-    :count(by, ago) => @add(by, true, ago)
-    :takings(by, ago) => @add(by, false, ago)
-    :correct(pick, is_count, moved_to) => if @picked(pick) is some(index) {
-      @correct(index, is_count, moved_to.map(ago => @minute(ago)) else @written[index].minute)
-    }
-    :strike_out(pick, is_by_beth) => if @picked(pick) is some(index) {
-      @strike_out(index, if is_by_beth { :beth } else { @written[index].by })
-    }
-    :wait_a_minute => @now += 1m
+  if @line_for(step) is some(line) { @write(line) }
+  if step is :strike_out(pick, is_by_beth) and @picked(pick) is some(index) {
+    @strike_out(index, if is_by_beth { :beth } else { @written[index].by })
   }
 
-  @now += 7s
+  @now += if step is :wait_a_minute { 1m } else { 7s }
+}
+
+// The line that a step tries to write.
+fn Cafe.line_for(self, step: Step) -> Written? {
+  match step {
+    :count(by, ago) | :takings(by, ago) => Written {
+      by,
+      is_count: step is :count(_, _),
+      minute: @minute(ago else 0),
+      is_just_now: ago is none,
+    }
+    :correct(pick, is_count, moved_to) => {
+      index = try @picked(pick)
+      minute = moved_to.map(ago => @minute(ago)) else @written[index].minute
+      Written { by: @written[index].by, is_count, minute, corrects: index }
+    }
+    else => none
+  }
 }
 
 fn Cafe.picked(self, pick: u8) -> Int? {
@@ -98,29 +113,28 @@ fn Cafe.picked(self, pick: u8) -> Int? {
 }
 
 // No two have the same amount, so a correction always changes something.
-fn Cafe.entry(self, is_count: Bool, minute: Moment?) -> Entry {
+fn Cafe.entry(self, line: Written) -> Entry {
   Entry {
-    kind: if is_count { Kind.count } else { :takings },
+    kind: if line.is_count { Kind.count } else { :takings },
     amount: Amount(Money.units(1 + @written.size)),
-    when: minute.map(it => Calendar(wren).local(it)),
+    when: if line.is_just_now { none } else { Calendar(wren).local(line.minute) },
   }
 }
 
-fn Cafe.add(edit self, by: Hand, is_count: Bool, ago: MinutesAgo?) {
+fn Cafe.write(edit self, line: Written) {
   var id = ""
-  (minute, entry) = (@minute(ago else 0), @entry(is_count, ago.map(it => @minute(it))))
-  is_saved = @change(by, (db, tx) => { id = entries.add(edit db, edit tx, entry) })
-  if is_saved { @written.push(Written { id, by, is_count, minute }) }
-}
+  (user, entry) = (@user(line.by), @entry(line))
+  original_id = line.corrects.map(index => copy @written[index].id)
+  is_saved = @change(line.by, (db, tx) => {
+    id = match original_id {
+      none => entries.add(edit db, edit tx, entry)
+      some(original) => entries.correct(user, edit db, edit tx, original, entry)
+    }
+  })
 
-fn Cafe.correct(edit self, index: Int, is_count: Bool, minute: Moment) {
-  var id = copy @written[index].id
-  by = @written[index].by
-  (user, entry) = (@user(by), @entry(is_count, minute))
-  is_saved = @change(by, (db, tx) => { id = entries.correct(user, edit db, edit tx, id, entry) })
   if not is_saved { return }
-  @written[index].struck_by = by
-  @written.push(Written { id, by, is_count, minute, is_correction: true })
+  if line.corrects is some(index) { @written[index].struck_by = line.by }
+  @written.push(Written { ..line, id })
 }
 
 fn Cafe.strike_out(edit self, index: Int, by: Hand) {
@@ -135,6 +149,12 @@ fn Cafe.strike_out(edit self, index: Int, by: Hand) {
   })
 
   @written[index].struck_by = by
+}
+
+// Generated lists are often short, so the book may begin with a count in each of three minutes.
+fn beginning(is_counted: Bool) -> List<Step> {
+  if not is_counted { return [] }
+  [:count(:ann, 3), :takings(:cy, none), :count(:cy, none), :wait_a_minute, :count(:ann, none)]
 }
 
 // Runs a mutation as the store would, but forgets what it does to the accounts.
@@ -165,7 +185,7 @@ fn Cafe.changers(self, start: Written, end: Written) -> List<Text> {
       if earlier.is_count and is_later_dated { hands.add(count.by) }
     }
 
-    if count.is_correction { hands.add(count.by) }
+    if count.corrects is not none { hands.add(count.by) }
   }
 
   for line in @written {
@@ -181,7 +201,7 @@ fn Cafe.changers(self, start: Written, end: Written) -> List<Text> {
 
 fn Cafe.compare_hints(self) {
   counts = @order().filter_map(id => {
-    @written.first_where(it => it.id == id and it.is_count and it.struck_by is none)
+    @written.first_where(it => it.id == id and it.is_standing_count())
   })
 
   var expected = List<(Text, List<Text>)>(), shown = List<(Text, List<Text>)>()
@@ -197,12 +217,6 @@ fn Cafe.compare_hints(self) {
   expect shown == expected
 }
 
-// Generated lists are often short, so the book may begin with a count in each of three minutes.
-fn beginning(is_counted: Bool) -> List<Step> {
-  if not is_counted { return [] }
-  [:count(:ann, 3), :takings(:cy, none), :count(:cy, none), :wait_a_minute, :count(:ann, none)]
-}
-
 test "a stretch's hint names just those who changed its counts, whoever does what" (
   steps: List<Step>,
   is_counted: Bool,
@@ -211,5 +225,68 @@ test "a stretch's hint names just those who changed its counts, whoever does wha
   for step in beginning(is_counted) + steps {
     cafe.take_step(step)
     cafe.compare_hints()
+  }
+}
+
+// ## Where a line goes in its minute
+
+fn Cafe.time_of(self, line: Written) -> Moment? { @db.lines.get(line.id)?.at }
+
+// The exact time that a correction keeps, if it does. A line that was dated by hand has no seconds
+// to keep when it's made into a count.
+fn Cafe.kept_time(self, line: Written) -> Moment? {
+  original = @written[try line.corrects]
+  is_new_count = line.is_count and not original.is_count and @time_of(original) == line.minute
+  if original.minute == line.minute and not is_new_count { @time_of(original) } else { none }
+}
+
+fn Cafe.refuses(self, line: Written) -> Bool {
+  if not line.is_count or line.is_just_now { return false }
+  kept = @kept_time(line)
+  original_id = line.corrects.map(index => copy @written[index].id)
+  rivals = @written.filter(it => it.is_standing_count() and it.id != original_id)
+  rivals.any(it => if kept is none { it.minute == line.minute } else { @time_of(it) == kept })
+}
+
+fn check_place(before: Cafe, line: Written, after: Cafe) {
+  expect (after.written.size == before.written.size) == before.refuses(line)
+  saved = after.written.get(before.written.size) else return
+  order = after.order()
+  expect order.filter(id => id != saved.id) == before.order()
+
+  position = order.find(saved.id) else panic("it's in the ledger")
+  neighbors = before.written.filter(it => it.minute == line.minute)
+  ahead = neighbors.filter(it => order[..position].has(it.id))
+  expect after.time_of(saved) is some(at) and line.minute <= at < line.minute + 1m
+  if before.kept_time(line) is some(kept) {
+    expect after.time_of(saved) == kept
+  } else if line.is_count or line.is_just_now {
+    expect ahead == neighbors
+  } else {
+    expect not ahead.any(it => it.is_count)
+  }
+}
+
+// The form expects what the saved count is then compared with, and nothing if it's refused.
+fn check_preview(before: Cafe, count: Written, after: Cafe) {
+  said = outlook.at(before.user(count.by), Now(before.now), before.db, before.entry(count).when)
+  saved_id = after.written.get(before.written.size)?.id
+  stretch = stretches.read(after.db, after.db.open_from)
+    .stretches()
+    .first_where(it => it.count.id == saved_id)
+  expect said?.held_then == stretch.map(it => it.count.amount.units - it.difference)
+}
+
+test "each line goes where it should in its minute, and the form's preview of a count agrees" (
+  steps: List<Step>,
+  is_counted: Bool,
+) {
+  var cafe = Cafe()
+  for step in beginning(is_counted) + steps {
+    before = copy cafe
+    cafe.take_step(step)
+    line = before.line_for(step) else continue
+    check_place(before, line, cafe)
+    if step is :count(_, _) { check_preview(before, line, cafe) }
   }
 }
