@@ -6,6 +6,8 @@ On a month's page she can ask someone about a stretch, and the question waits ab
 
 Each month downloads as a spreadsheet for the accountant. The bookkeeper's says who was on duty for each stretch, and why it was settled. Staff can download it too, but theirs has no settlement's note, and names people only where all the names come from their own counts.
 
+The book can't know the order within a minute, so it has one rule. **A count that's dated by hand, or corrected to another minute, comes after every line that's already in that minute,** struck through or not. If a count already stands in that minute, it's refused. The form's preview agrees, and lines that are already in the book keep their places.
+
 Whoever counts the drawer ticks who was on duty, and **the ticks are taken on trust.** Nothing checks them against a rota, so a late or corrected count can move a shortage to someone else. The month's page tells the bookkeeper who corrected or struck out a count in a stretch or at either end of it, and who slipped one of its counts in before a later one. The totals still go by the ticks.
 
 ## Starting it
@@ -86,7 +88,7 @@ These are compared with a plain model (src/figures.tests), as lines are added, c
 - The ledger's lines, their names on duty and their running sums, the form's preview, whether a month's drawer had been counted, the times and order of the stretches, and that no kind of spending is left out.
 
 These have other tests:
-- Who is named for changing a stretch's counts, as three people write, correct and strike out lines seconds apart (src/minutes.tests).
+- Who is named for changing a stretch's counts, where each line goes in its minute, and that the form's preview of a count agrees, as three people write, correct and strike out lines seconds apart (src/minutes.tests).
 - A closed month's spreadsheet, ledger pages, split of its shortage and surplus, and totals by who was on duty stay the same.
 - A settlement makes the bookkeeper look again before closing.
 - The ledger and the spreadsheet name the right person for a strike.

@@ -9,6 +9,7 @@ import ./access
 import ./calendar { Calendar }
 import ./lapsing { lapse_around }
 import ./line { Line, Strike }
+import ./minutes
 import ./state { Crew, State }
 
 // What a person fills in. `when` is on the café's clock, and is none for "just now". A count
@@ -35,7 +36,7 @@ export mutation add(edit db: State, edit tx: Tx, entry: Entry) -> Text {
 
   calendar = Calendar(access.book(db))
   at = entry.when.map(local => calendar.moment(local)) else tx.now
-  write(edit db, edit tx, entry, at)
+  write(edit db, edit tx, entry, at, is_by_hand: entry.when is not none)
 }
 
 // Strikes out a line, and writes another in its place. Returns the new one's id.
@@ -59,10 +60,12 @@ export mutation correct(user: User, edit db: State, edit tx: Tx, id: Text, entry
   original = access.line_to_correct(db, tx.user_id, id)
   calendar = Calendar(access.book(db))
 
-  // The form shows only minutes. If the seconds were lost, the line could cross a count.
-  at = match entry.when {
-    some(local) if not calendar.is_same_minute(local, original.at) => calendar.moment(local)
-    else => original.at
+  // The form shows only minutes. If the seconds were lost, the line could cross a count. A line
+  // that has none was dated by hand, and so is a count that it's made into.
+  (at, is_by_hand) = match entry.when {
+    some(local) if not calendar.is_same_minute(local, original.at) => (calendar.moment(local), true)
+    else =>
+      (original.at, original.kind is not :count and original.at == minutes.start_of(original.at))
   }
 
   is_same = (entry.kind, entry.amount) == (original.kind, original.amount)
@@ -73,7 +76,7 @@ export mutation correct(user: User, edit db: State, edit tx: Tx, id: Text, entry
 
   strike = Strike { at: stamp(edit db, tx.now), reason: "", is_replaced: true }
   db.lines.put(id, Line { ..original, struck: strike })
-  correction = write(edit db, edit tx, entry, at, corrects: id)
+  correction = write(edit db, edit tx, entry, at, is_by_hand, corrects: id)
   lapse_around(edit db, original.at, tx.now)
   correction
 }
@@ -108,12 +111,20 @@ spec fn ends_its_minute(db: State, count_id: Str) -> Bool {
   }
 }
 
-fn write(edit db: State, edit tx: Tx, entry: Entry, at: Moment, corrects: Text? = none) -> Text {
+fn write(
+  edit db: State,
+  edit tx: Tx,
+  entry: Entry,
+  dated: Moment,
+  is_by_hand: Bool,
+  corrects: Text? = none,
+) -> Text {
   claim if succeeds and (old db).is_valid() { db.is_valid() }
 
+  at = if entry.kind is :count and is_by_hand { minutes.time_for_count(db, dated) } else { dated }
   check_date(db, at, tx.now)
   if entry.kind is :count {
-    check_no_count_at(db, at)
+    check_no_count_at(db, at, is_by_hand)
   } else if entry.amount == 0 {
     fail calls.invalid("Enter an amount above zero.", field: "amount")
   }
@@ -169,13 +180,17 @@ fn check_date(db: State, at: Moment, now: Moment) {
   fail calls.invalid("That month has been closed, so nothing can be added. Tell the bookkeeper.")
 }
 
-// Two counts at one moment would rule off a stretch with no time in it.
-fn check_no_count_at(db: State, at: Moment) {
+// Two counts at one moment would rule off a stretch with no time in it. One that's dated by hand
+// needs its whole minute, since nobody can tell which came first.
+fn check_no_count_at(db: State, at: Moment, is_by_hand: Bool) {
   claim fails == any id: Text {
-    db.lines.row(id) is some(line) and line.is_standing_count() and line.at == at
+    db.lines.row(id) is some(line)
+      and line.is_standing_count()
+      and (line.at == at or (is_by_hand and minutes.start_of(line.at) == minutes.start_of(at)))
   }
 
-  if db.lines.all_with_key(it => it.counts, at).count() > 0 {
+  if db.lines.all_with_key(it => it.counts, at).count() > 0
+      or (is_by_hand and minutes.has_standing_count(db, at)) {
     fail calls.invalid("The drawer was already counted at that time. Choose another minute.")
   }
 }

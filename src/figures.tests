@@ -298,8 +298,10 @@ fn Books.known_before(self, hour: Int) -> Int? {
 fn Books.compare_outlook(self, hour: Int) {
   shown = outlook.at(ann(), @now(), @db, on_clock(hour))
   is_shown = @model.open_from <= hour <= @model.hour and @model.count_before(hour) is not none
-  expect shown?.held_then == if is_shown { @known_before(hour + 1) } else { none }
+  expect (shown is not none) == is_shown
   found = shown else return
+  is_taken = @model.count_before(hour + 1)?.at == hour
+  expect found.held_then == if is_taken { none } else { @known_before(hour + 1) }
   expect found.held_now == @model.held_before(12)
   expect found.gap.map(verdict_of)
     == @stretches(hour, 12).first_where(it => it.since < hour).map(model_verdict)

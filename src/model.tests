@@ -213,6 +213,5 @@ fn Model.is_changed_afterwards(self, start: Written, end: Written) -> Bool {
   [start, end].any(count => {
     @lines.any(it => it.replaced_by == count.number)
       or counts.any(it => it.jotting.at > count.jotting.at and it.number < count.number)
-  })
-    or counts.any(it => not it.stands and start.jotting.at <= it.jotting.at <= end.jotting.at)
+  }) or counts.any(it => not it.stands and start.jotting.at <= it.jotting.at <= end.jotting.at)
 }

@@ -12,27 +12,32 @@ STEPS = 1_500
 MOST_TIMES_SLOWER = 30
 
 
+# Each count needs a minute of its own, so the lines take up four past days, which are in one month.
 class Book:
     def __init__(self, client):
         self.client = client
-        self.start = datetime.datetime.combine(client.open_book(days_ago=2), datetime.time(0, 1))
-        self.add(-60)  # The form gives no preview of a line that's before the first count.
+        today = datetime.datetime.now(datetime.timezone.utc).date()
+        days_since = 1 if today.day > 4 else today.day
+        self.last_day = today - datetime.timedelta(days_since)
+        first_day = client.open_book(days_ago=days_since + 3)
+        self.start = datetime.datetime.combine(first_day, datetime.time(0, 1))
+        self.add(-1)  # The form gives no preview of a line that's before the first count.
 
-    def entry(self, second, kind, amount):
-        when = self.start + datetime.timedelta(seconds=second)
+    def entry(self, minute, kind, amount):
+        when = self.start + datetime.timedelta(minutes=minute)
         return {"kind": kind, "amount": amount, "when": when.isoformat()}
 
-    def add(self, second, kind="count", amount=1):
-        return self.client.call("entries/add", entry=self.entry(second, kind, amount))
+    def add(self, minute, kind="count", amount=1):
+        return self.client.call("entries/add", entry=self.entry(minute, kind, amount))
 
-    def correct(self, line, second, kind="count", amount=1):
-        return self.client.call("entries/correct", id=line, entry=self.entry(second, kind, amount))
+    def correct(self, line, minute, kind="count", amount=1):
+        return self.client.call("entries/correct", id=line, entry=self.entry(minute, kind, amount))
 
     # Every query that adds up lines.
     def queries(self):
         month = {"month": f"{self.start:%Y-%m}"}
         return {
-            "summary/current": {}, "ledger/week": {}, "months/list": {},
+            "summary/current": {}, "ledger/week": {"last_day": str(self.last_day)}, "months/list": {},
             "outlook/at": {"when": self.start.isoformat()},
             "months/statement": month, "duty/report": month, "spreadsheet/of_month": month,
         }
@@ -56,7 +61,6 @@ def one_count_moved_through_every_stretch(book):
         book.add(2 * step)
     count = book.add(1)
     for step in range(1, STEPS):
-        # It goes to and fro, since a correction to the same minute keeps its time.
         count = book.correct(count, 2 * (step * 61 % STEPS) + 1)
 
 
@@ -65,13 +69,13 @@ def drawn(seed):
     def write(book):
         draw = random.Random(seed)
         counts, chains = [2, 60, STEPS][seed % 3], [1, 30][seed % 2]
-        seconds = draw.sample(range(1, 80_000), counts + chains + 2 * STEPS)
+        minutes = draw.sample(range(1, 5_700), counts + chains + 2 * STEPS)
         for _ in range(counts):
-            book.add(seconds.pop())
-        lines = [book.add(seconds.pop()) for _ in range(chains)]
+            book.add(minutes.pop())
+        lines = [book.add(minutes.pop()) for _ in range(chains)]
         for step in range(2 * STEPS - counts):
             which, kind = draw.randrange(chains), draw.choice(["count", "count", "takings"])
-            lines[which] = book.correct(lines[which], seconds.pop(), kind, amount=step + 2)
+            lines[which] = book.correct(lines[which], minutes.pop(), kind, amount=step + 2)
 
     write.__name__ = f"drawn({seed})"
     return write
