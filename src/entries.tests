@@ -484,6 +484,54 @@ test "a count's correction shows every name that it will save, whatever has beco
   })
 }
 
+test "someone who leaves while they're ticked in an open form isn't saved with the count"
+    with test_tabs {
+  play(() => {
+    (beth, (ann, _), (_, cy_id)) = (open_book(), invited("Ann"), invited("Cy"))
+    _ = count(ann, "03-01 08:00", 100, [])
+    _ = count(ann, "03-01 09:00", 100, [cy_id])
+    wait_until("13:00")
+    tab = ann.open_tab("/")
+    tab.click("Count the drawer")
+    tab.type("Cash in the drawer (£)", "90")
+    tab.click("Cy")
+    beth.send(Server.people.set_disabled(cy_id, true))
+    expect becomes_true(5s, () => tab.texts(css(".duty label")) == ["Beth", "Ann"])
+    tab.click("Write it in")
+    expect today(tab, ".crew") == ["On duty: nobody", "On duty: Cy", "On duty: Ann"]
+    expect beth.send(Server.duty.report(march)).totals.map(it => (copy it.name, it.share))
+      == [("Ann", 1_000), ("Cy", 0)]
+  })
+}
+
+test "a count can't name someone who has left, unless it corrects one that already does"
+    with test_tabs {
+  play(() => {
+    (beth, (ann, ann_id), (_, cy_id)) = (open_book(), invited("Ann"), invited("Cy"))
+    beth.send(Server.people.invite("Di", "di@example.com", :staff))
+    di_id = copy beth.send(Server.people.colleagues())[3].id
+    _ = count(ann, "03-01 08:00", 100, [])
+    with_cy = count(ann, "03-01 09:00", 100, [cy_id])
+    wait_until("13:00")
+    short = count(ann, "03-01 12:00", 90, [ann_id])
+    beth.send(Server.people.set_disabled(cy_id, true))
+    beth.send(Server.people.withdraw(di_id))
+
+    for leaver in [copy cy_id, di_id] {
+      entry = Entry { kind: :count, amount: 90, on_duty: [ann_id, leaver] }
+      for call in [Server.entries.add(entry), Server.entries.correct(short, entry)] {
+        expect ann.send(call) fails e
+          and e.message == "Someone who's ticked as on duty doesn't work here."
+      }
+    }
+
+    noted = Entry { ..dated("03-01 09:00", :count, 100, "Opening up"), on_duty: [cy_id] }
+    _ = ann.send(Server.entries.correct(with_cy, noted))
+    expect today(ann.open_tab("/"), ".crew")
+      == ["On duty: nobody", "On duty: Cy", "On duty: Cy", "On duty: Ann"]
+  })
+}
+
 test "a stranger can't be named as on duty" {
   play(() => {
     count = Entry { kind: :count, amount: 5, on_duty: ["someone"] }
