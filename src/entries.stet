@@ -34,6 +34,10 @@ export mutation add(edit db: State, edit tx: Tx, entry: Entry) -> Text {
     ends_its_minute(db, result)
   }
 
+  claim if succeeds and entry.kind is :count {
+    every person in entry.on_duty { (old tx).members.get(person)?.disabled == false }
+  }
+
   calendar = Calendar(access.book(db))
   at = entry.when.map(local => calendar.moment(local)) else tx.now
   write(edit db, edit tx, entry, at, is_by_hand: entry.when is not none)
@@ -53,6 +57,13 @@ export mutation correct(user: User, edit db: State, edit tx: Tx, id: Text, entry
 
   claim if succeeds and entry.kind is :count {
     db.lines.row(result)?.at == (old db).lines.row(id)?.at or ends_its_minute(db, result)
+  }
+
+  claim if succeeds and entry.kind is :count {
+    every person in entry.on_duty {
+      (old tx).members.get(person)?.disabled == false
+        or (access.crew(old db, user, id) is some(named) and named.has(person))
+    }
   }
 
   claim if succeeds and (old db).is_valid() { db.is_valid() }

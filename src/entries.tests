@@ -458,20 +458,27 @@ test "someone who has left can be taken off a count that named them by mistake" 
 
 type Standing = working | invited | disabled | withdrawn
 
+fn invite_cy(beth: TestClient) -> Text {
+  beth.send(Server.people.invite("Cy", "cy@example.com", :staff))
+  copy beth.send(Server.people.colleagues())[1].id
+}
+
+fn bring_cy_to(standing: Standing, beth: TestClient, cy_id: Text) {
+  match standing {
+    :working => _ = invited("Cy")
+    :invited => {}
+    :disabled => beth.send(Server.people.set_disabled(cy_id, true))
+    :withdrawn => beth.send(Server.people.withdraw(cy_id))
+  }
+}
+
 test "a count's correction shows every name that it will save, whatever has become of them"
     with test_tabs {
   play(() => {
     (beth, standing, is_named) = (open_book(), each(Standing.all), each(true, false))
-    beth.send(Server.people.invite("Cy", "cy@example.com", :staff))
-    cy_id = copy beth.send(Server.people.colleagues())[1].id
-    on_duty: List<Text> = if is_named { [cy_id] } else { [] }
-    _ = beth.send(Server.entries.add(Entry { ..dated("02-23 08:00", :count, 5), on_duty }))
-    match standing {
-      :working => _ = invited("Cy")
-      :invited => {}
-      :disabled => beth.send(Server.people.set_disabled(cy_id, true))
-      :withdrawn => beth.send(Server.people.withdraw(cy_id))
-    }
+    cy_id = invite_cy(beth)
+    _ = count(beth, "02-23 08:00", 5, if is_named { [cy_id] } else { [] })
+    bring_cy_to(standing, beth, cy_id)
 
     tab = beth.open_tab("/")
     tab.click("Change Count, £5.00, Tue Feb 23, 8:00 AM")
@@ -481,6 +488,77 @@ test "a count's correction shows every name that it will save, whatever has beco
     tab.click("Write it in")
     expect on_tuesday(tab, ".crew")[1] == "On duty: {ticked.join(" and ")}"
     expect ticked.has("Cy") == is_named
+  })
+}
+
+test "the form saves just the ticks that it shows, whatever becomes of someone while it's open"
+    with test_tabs {
+  play(() => {
+    (beth, standing) = (open_book(), each(Standing.all))
+    (is_correction, is_named) = each((false, false), (true, false), (true, true))
+    cy_id = invite_cy(beth)
+    _ = count(beth, "03-01 08:00", 5, if is_named { [cy_id] } else { [] })
+    tab = beth.open_tab("/")
+    if is_correction {
+      tab.click("Change Count, £5.00, Mon Mar 1, 8:00 AM")
+      tab.click("Correct…")
+      tab.click("Beth")
+    } else {
+      tab.click("Count the drawer")
+    }
+
+    tab.type("Cash in the drawer (£)", "6")
+    if not is_named { tab.click("Cy") }
+    bring_cy_to(standing, beth, cy_id)
+    wait(5s)
+    ticked = tab.texts(css(".duty label")).filter(name => tab.is_checked(name))
+    expect ticked.has("Cy") == (is_named or standing is :working | :invited)
+    tab.click("Write it in")
+    expect today(tab, ".crew")[1] == "On duty: {ticked.join(" and ")}"
+  })
+}
+
+test "nor does it save a tick unseen, or lose one, if the list of people is slow to come"
+    with test_tabs {
+  play(() => {
+    tab = open_book().open_tab("/")
+    tab.set_network(:late_request(20s), only: "/_calls/people/colleagues")
+    tab.click("Count the drawer")
+    tab.type("Cash in the drawer (£)", "6")
+    expect tab.texts(css(".duty label")) == ["Beth"] and tab.is_checked("Beth")
+    tab.click("Write it in")
+    expect becomes_true(1m, () => today(tab, ".crew") == ["On duty: Beth"])
+  })
+}
+
+// What the line said before it was corrected to name Cy. It may have named him once, and since been
+// corrected to another `entry`.
+type Past = new_line | named_him | once_named_him(entry: Entry)
+
+test "the server takes a name just if they work here, or the count that's corrected has it" {
+  play(() => {
+    (beth, standing) = (open_book(), each(Standing.all))
+    past = each(
+      Past.new_line,
+      :named_him,
+      :once_named_him(Entry { kind: :count, amount: 5 }),
+      :once_named_him(Entry { kind: :takings, amount: 5 }),
+    )
+    cy_id = invite_cy(beth)
+    var id = count(beth, "02-23 08:00", 5, [cy_id])
+    if past is :once_named_him(entry) { id = beth.send(Server.entries.correct(id, entry)) }
+    bring_cy_to(standing, beth, cy_id)
+
+    naming = Entry { ..dated("02-23 09:00", :count, 6), on_duty: [cy_id] }
+    call = if past is :new_line {
+      Server.entries.add(naming)
+    } else {
+      Server.entries.correct(id, naming)
+    }
+
+    reply = beth.post_call(call)
+    may_name = past is :named_him or standing is :working | :invited
+    expect (reply.status() == 200, reply.contains("doesn't work here")) == (may_name, not may_name)
   })
 }
 
