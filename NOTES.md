@@ -61,7 +61,7 @@ The sample is the one exception to 4, 6, 10 and 15: it comes with lines by made-
 - A bookkeeper who strikes out a disabled account's line has to give a reason. The line keeps its author, and the figures change as if they had struck it out. Enabling the account again undoes nothing.
 - The ledger names whoever struck a line out if that wasn't its author. The spreadsheet's "Struck out by" is filled for every struck-through line, including a corrected one.
 - There's no limit on how many lines someone may write.
-- Someone who has left can't be ticked as on duty, except in correcting a count that already names them.
+- A count that names a disabled account or a deleted invitation is refused, unless it corrects a count that already names them. The form saves just the ticks that it shows, so someone who leaves while it's open is left off.
 - Names that differ only in case count as the same. A disabled account keeps its name, and a deleted invitation frees it. A bookkeeper who is added by ADMIN_EMAIL is called "Bookkeeper", with a number if that's taken, unless she opens the book.
 - A name can't be changed once the book is open. Inviting someone again under another name is refused, so delete their invitation first.
 - Shortages and surpluses are totaled separately, and never offset each other.

@@ -40,7 +40,8 @@ export mutation add(edit db: State, edit tx: Tx, entry: Entry) -> Text {
 
   calendar = Calendar(access.book(db))
   at = entry.when.map(local => calendar.moment(local)) else tx.now
-  write(edit db, edit tx, entry, at, is_by_hand: entry.when is not none)
+  crew = crew_of(db, tx, entry, already_named: [])
+  write(edit db, edit tx, entry, crew, at, is_by_hand: entry.when is not none)
 }
 
 // Strikes out a line, and writes another in its place. Returns the new one's id.
@@ -79,15 +80,17 @@ export mutation correct(user: User, edit db: State, edit tx: Tx, id: Text, entry
       (original.at, original.kind is not :count and original.at == minutes.start_of(original.at))
   }
 
+  already_named = access.crew(db, user, id) else []
+  crew = crew_of(db, tx, entry, already_named)
   is_same = (entry.kind, entry.amount) == (original.kind, original.amount)
     and entry.note.trim() == original.note
-  if is_same and at == original.at and crew_of(db, entry) == (access.crew(db, user, id) else []) {
+  if is_same and at == original.at and crew == already_named {
     fail calls.invalid("That's what the line already says.")
   }
 
   strike = Strike { at: stamp(edit db, tx.now), reason: "", is_replaced: true }
   db.lines.put(id, Line { ..original, struck: strike })
-  correction = write(edit db, edit tx, entry, at, is_by_hand, corrects: id)
+  correction = write(edit db, edit tx, entry, crew, at, is_by_hand, corrects: id)
   lapse_around(edit db, original.at, tx.now)
   correction
 }
@@ -126,6 +129,7 @@ fn write(
   edit db: State,
   edit tx: Tx,
   entry: Entry,
+  crew: List<Text>,
   dated: Moment,
   is_by_hand: Bool,
   corrects: Text? = none,
@@ -152,9 +156,7 @@ fn write(
     corrects,
   }
 
-  if entry.kind is :count {
-    db.crews.insert(id, Private(tx.user_id, Crew { ids: crew_of(db, entry) }))
-  }
+  if entry.kind is :count { db.crews.insert(id, Private(tx.user_id, Crew { ids: crew })) }
 
   db.lines.insert(id, line)
   lapse_around(edit db, at, tx.now)
@@ -168,10 +170,11 @@ fn stamp(edit db: State, now: Moment) -> Moment {
   db.last_written
 }
 
-// Gives each person once, in a fixed order.
-fn crew_of(db: State, entry: Entry) -> List<Text> {
+// Gives each person once, in a fixed order. Someone who has left can stay on a count that's
+// corrected, but can't be added to one.
+fn crew_of(db: State, tx: Tx, entry: Entry, already_named: [Text]) -> List<Text> {
   if entry.kind is not :count { return [] }
-  if not entry.on_duty.all(id => db.names.has(id)) {
+  if not entry.on_duty.all(id => tx.members.get(id)?.disabled == false or already_named.has(id)) {
     fail calls.invalid("Someone who's ticked as on duty doesn't work here.")
   }
 

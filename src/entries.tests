@@ -523,11 +523,15 @@ test "nor does it save a tick unseen, or lose one, if the list of people is slow
   play(() => {
     tab = open_book().open_tab("/")
     tab.set_network(:late_request(20s), only: "/_calls/people/colleagues")
+    tab.reload()
+    expect becomes_true(1m, () => tab.is_visible("Count the drawer"))
     tab.click("Count the drawer")
     tab.type("Cash in the drawer (£)", "6")
     expect tab.texts(css(".duty label")) == ["Beth"] and tab.is_checked("Beth")
     tab.click("Write it in")
-    expect becomes_true(1m, () => today(tab, ".crew") == ["On duty: Beth"])
+    tab.set_network(:ok)
+    wait(1m)
+    expect today(tab, ".crew") == ["On duty: Beth"]
   })
 }
 

@@ -5,6 +5,7 @@ import csv
 import time { YearMonth }
 import zone { LocalTime }
 import server/backend { Now, User }
+import server/members { Members }
 import server/saved_state { Tx }
 import ../share/money { Amount, Money }
 import ../share/ways { Way }
@@ -19,7 +20,7 @@ import ./roles { Role }
 import ./settlement { Settlement }
 import ./settling
 import ./spreadsheet
-import ./state { Book, State }
+import ./state { Book, database, State }
 import ./summary
 
 // A number picks one of the lines that stand, or else any line. To settle, it picks a stretch, and
@@ -52,17 +53,32 @@ fn on_clock(hour: Int) -> LocalTime {
 fn moment(hour: Int) -> Moment { Calendar(wren).moment(on_clock(hour)) }
 
 // `ids` has the real id of each of the model's lines. Ann writes them all, so she sees each crew.
-data Books { db: State, model: Model = Model {}, ids: List<Text> = [] }
+// `worker_ids` has each Worker's account.
+data Books {
+  db: State,
+  accounts: Members,
+  worker_ids: List<Text>,
+  model: Model = Model {},
+  ids: List<Text> = [],
+}
 
 fn Books.new() -> Books {
   var db = State { book: wren, open_from: Calendar(wren).start_of(wren.first_day) }
-  db.names.put("ann", "Ann")
-  db.names.put("bo", "Bo")
-  db.names.put("cy", "Cy")
-  Books { db }
+  var tx = saved_state.fake_tx("", moment(0)), worker_ids = List<Text>()
+  for worker in Worker.all {
+    email = "{worker.name}@example.com"
+    worker_ids.push(members.add_account(edit tx, email, members.no_password(), database).id)
+  }
+
+  // A count's names are in the order of their ids, and the model's are in this one.
+  worker_ids.sort()
+  for i, name in ["Ann", "Bo", "Cy"] { db.names.put(worker_ids[i], state.Name(name)) }
+  Books { db, accounts: tx.members, worker_ids }
 }
 
-fn ann() -> User { backend.fake_user("ann") }
+fn Books.id_of(self, worker: Worker) -> Text { @worker_ids[Int(worker)] }
+
+fn Books.ann(self) -> User { backend.fake_user(@id_of(:ann)) }
 
 // A fake Tx makes its ids from the time, so each change gets its own.
 fn Books.now(self) -> Now {
@@ -113,18 +129,19 @@ fn Books.picked(self, pick: u8) -> Int? {
   if choices.is_empty() { none } else { choices[Int(pick) % choices.size] }
 }
 
-fn entry_for(jotting: Jotting) -> Entry {
+fn Books.entry_for(self, jotting: Jotting) -> Entry {
   Entry {
     kind: jotting.kind,
     amount: Amount(Money.units(jotting.cents)),
     when: on_clock(jotting.at),
-    on_duty: jotting.crew.map(worker => Text(worker.name)),
+    on_duty: jotting.crew.map(worker => @id_of(worker)),
   }
 }
 
 fn Books.add(edit self, jotting: Jotting) {
   var id = ""
-  is_saved = @change((db, tx) => { id = entries.add(edit db, edit tx, entry_for(jotting)) })
+  entry = @entry_for(jotting)
+  is_saved = @change((db, tx) => { id = entries.add(edit db, edit tx, entry) })
   expect is_saved == @model.add(jotting)
   if is_saved { @ids.push(id) }
 }
@@ -139,10 +156,8 @@ fn Books.correct(edit self, pick: u8, make_edit: fn(edit Jotting)) {
 
 fn Books.replace(edit self, index: Int, jotting: Jotting) {
   var id = copy @ids[index]
-  is_saved = @change((db, tx) => {
-    id = entries.correct(ann(), edit db, edit tx, id, entry_for(jotting))
-  })
-
+  (ann, entry) = (@ann(), @entry_for(jotting))
+  is_saved = @change((db, tx) => { id = entries.correct(ann, edit db, edit tx, id, entry) })
   expect is_saved == @model.correct(index, jotting)
   if is_saved { @ids.push(id) }
 }
@@ -163,8 +178,9 @@ fn Books.settle(edit self, way: Way, picks: [Int]) {
 // Runs a mutation as the store would. If it's accepted, then the store's rules have to accept it
 // too.
 fn Books.change<E>(edit self, mutate: fn(edit State, edit Tx) fails E, by: Role = :staff) -> Bool {
-  who = if by is :staff { "ann" } else { "beth" }
+  who = if by is :staff { @id_of(:ann) } else { "beth" }
   var after = copy @db, tx = saved_state.fake_tx(who, @now(), by.rank())
+  tx.members = copy @accounts
   mutate(edit after, edit tx) catch _ { return false }
   saved_state.run_rules(@db, after, edit tx)
   expect tx.broken_rule is none
@@ -184,7 +200,7 @@ fn Books.stretches(self, start: Int, end: Int) -> List<ModelStretch> {
 }
 
 fn Books.ledger_lines(self) -> List<ledger.LedgerLine> {
-  week = ledger.week(ann(), @now(), @db, none) else panic("the book is open")
+  week = ledger.week(@ann(), @now(), @db, none) else panic("the book is open")
   week.days.reversed().flat_map(day => copy day.lines)
 }
 
@@ -249,7 +265,7 @@ fn total_of(lines: [Jotting], kind: Kind) -> Int {
 }
 
 fn Books.compare_summary(self) {
-  shown = summary.current(ann(), @db) else panic("the book is open")
+  shown = summary.current(@ann(), @db) else panic("the book is open")
   expect shown.drawer.map(it => (it.held, it.counted, it.counted_at))
     == @model.count_before(12).map(it => (@model.held_before(12), Int(it.cents), on_clock(it.at)))
   @compare_figures(shown.figures, @model.open_from, 12)
@@ -279,7 +295,7 @@ fn Books.compare_ledger(self) {
 // The running sum is shown from the first count on. Lines of one hour may come in any order, so
 // this reads the last of each.
 fn Books.compare_running_sums(self) {
-  week = ledger.week(ann(), @now(), @db, none) else panic("the book is open")
+  week = ledger.week(@ann(), @now(), @db, none) else panic("the book is open")
   expect week.days.map(day => day.brought_forward) == [@known_before(first_of_march), none]
   lines = week.days.reversed().flat_map(day => copy day.lines)
   expect lines.all(it => it.struck is none or it.held is none)
@@ -296,7 +312,7 @@ fn Books.known_before(self, hour: Int) -> Int? {
 }
 
 fn Books.compare_outlook(self, hour: Int) {
-  shown = outlook.at(ann(), @now(), @db, on_clock(hour))
+  shown = outlook.at(@ann(), @now(), @db, on_clock(hour))
   is_shown = @model.open_from <= hour <= @model.hour and @model.count_before(hour) is not none
   expect (shown is not none) == is_shown
   found = shown else return
@@ -309,10 +325,10 @@ fn Books.compare_outlook(self, hour: Int) {
 
 // The form says that a line changes either its stretch or the drawer, so this writes one to see.
 fn Books.try_outlook(self, hour: Hour) {
-  said = outlook.at(ann(), @now(), @db, on_clock(hour)) else return
+  said = outlook.at(@ann(), @now(), @db, on_clock(hour)) else return
   var after = copy self
   after.add(Jotting { at: hour, kind: :payout(:milk), cents: 7 })
-  held = summary.current(ann(), after.db)?.drawer?.held
+  held = summary.current(@ann(), after.db)?.drawer?.held
   gap = said.gap else {
     expect held == said.held_now - 7
     return
@@ -324,11 +340,11 @@ fn Books.try_outlook(self, hour: Hour) {
 }
 
 fn Books.report(self, month: YearMonth) -> duty.DutyReport {
-  duty.report_on(@db, ann(), months.read(@db, Calendar(wren), month))
+  duty.report_on(@db, @ann(), months.read(@db, Calendar(wren), month))
 }
 
 fn Books.compare_month(self, month: YearMonth, start: Int, end: Int) {
-  shown = months.statement(ann(), @now(), @db, month)
+  shown = months.statement(@ann(), @now(), @db, month)
   Figures { takings, float_added, paid_out, banked, short, over, .. } = shown.figures
   @compare_figures(shown.figures, start, end)
   expect shown.is_counted == (@model.count_before(end) is not none)
@@ -345,7 +361,7 @@ fn Books.compare_month(self, month: YearMonth, start: Int, end: Int) {
     == stretches.map(it => Text(if it.is_changed { "Ann" } else { "" }))
   compare_total(totals, "", stretches.filter(it => it.crew.is_empty()))
   for worker in Worker.all {
-    compare_total(totals, worker.name, stretches.filter(it => it.crew.has(worker)))
+    compare_total(totals, @id_of(worker), stretches.filter(it => it.crew.has(worker)))
   }
 }
 
@@ -379,12 +395,13 @@ fn on_duty_in(stretch: ModelStretch) -> Text {
 // Ann made every count, and Bo made none. Neither is a bookkeeper, so neither gets a note.
 fn Books.compare_spreadsheet(self, month: YearMonth, start: Int, end: Int) {
   stretches = @stretches(start, end)
-  expect @endings(ann(), month) == stretches.map(it => "{settled_as(it)}|{on_duty_in(it)}|")
-  expect @endings(backend.fake_user("bo"), month) == stretches.map(it => "{settled_as(it)}||")
+  expect @endings(@ann(), month) == stretches.map(it => "{settled_as(it)}|{on_duty_in(it)}|")
+  expect @endings(backend.fake_user(@id_of(:bo)), month)
+    == stretches.map(it => "{settled_as(it)}||")
 }
 
 fn Books.compare_last_hours(self) {
-  shown = months.statement(ann(), @now(), @db, february).last_hours
+  shown = months.statement(@ann(), @now(), @db, february).last_hours
   last_count = if @model.open_from == 0 { @model.count_before(first_of_march) } else { none }
   stretch = @stretches(first_of_march, 12).first_where(it => it.since < first_of_march)
   match shown {
@@ -397,7 +414,7 @@ fn Books.compare_last_hours(self) {
     }
   }
 
-  expect months.statement(ann(), @now(), @db, march).last_hours is none
+  expect months.statement(@ann(), @now(), @db, march).last_hours is none
 }
 
 fn compare_total(totals: [duty.DutyTotal], id: Str, worked: [ModelStretch]) {
@@ -506,10 +523,10 @@ fn Books.all_of_february(
   self,
 ) -> (months.Statement, duty.DutyReport, Text, List<ledger.Day>, List<Settlement>) {
   (
-    months.statement(ann(), @now(), @db, february),
+    months.statement(@ann(), @now(), @db, february),
     @report(february),
-    spreadsheet.of_month(ann(), @now(), @db, february),
-    ledger.week(ann(), @now(), @db, wren.first_day)?.days else [],
+    spreadsheet.of_month(@ann(), @now(), @db, february),
+    ledger.week(@ann(), @now(), @db, wren.first_day)?.days else [],
     @settlements(february),
   )
 }

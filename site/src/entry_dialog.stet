@@ -7,6 +7,7 @@ import widgets/toasts
 import ../../src/entries
 import ../../share/money { Currency }
 import ../../src/ledger { LedgerLine }
+import ../../src/people { Colleague }
 import ./outlook_note { OutlookNote }
 import ./slip { Heading, Slip, SlipFields }
 import ./wording
@@ -22,12 +23,13 @@ pub fn correct(line: LedgerLine) {
   @opened = Start { heading: Heading.of(line.kind), when: line.at, correcting: line }
 }
 
-pub view EntryDialog(my_id: Text, currency: Currency, today: Date) {
+pub view EntryDialog(my_id: Text, colleagues: List<Colleague>, currency: Currency, today: Date) {
   if @opened is some(start) {
     <dialog.AlertDialog aria-labelledby="entry-title" class="entry" on.close={@opened = none}>
       <EntryForm
         start={start}
         my_id={my_id}
+        colleagues={colleagues}
         currency={currency}
         today={today}
         on.close={@opened = none}
@@ -36,7 +38,14 @@ pub view EntryDialog(my_id: Text, currency: Currency, today: Date) {
   }
 }
 
-view EntryForm(start: Start, my_id: Text, currency: Currency, today: Date, on.close) {
+view EntryForm(
+  start: Start,
+  my_id: Text,
+  colleagues: List<Colleague>,
+  currency: Currency,
+  today: Date,
+  on.close,
+) {
   var draft = Draft<Slip>.blank().preset((edit new) => {
     new.heading.set(start.heading)
     new.on_duty.set([my_id])
@@ -55,10 +64,13 @@ view EntryForm(start: Start, my_id: Text, currency: Currency, today: Date, on.cl
   })
 
   live is_correction = start.correcting is not none
+
+  // Someone who was named and has since left gets a box too, so that they can stay or be taken off.
   live named = start.correcting?.on_duty else []
+  live choices = colleagues + @named.filter(it => not colleagues.has(it))
 
   fn save(filled: Slip) {
-    entry = filled.entry()
+    entry = filled.entry(@choices)
     if start.correcting is some(line) {
       _ = await Server.entries.correct(line.id, entry)
     } else {
@@ -84,7 +96,7 @@ view EntryForm(start: Start, my_id: Text, currency: Currency, today: Date, on.cl
       slip={edit @draft}
       currency={currency}
       is_correction={@is_correction}
-      named={@named}
+      choices={@choices}
     />
     if @is_correction {
       <p class="alert">"The original stays in the book, struck through."</p>

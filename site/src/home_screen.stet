@@ -5,6 +5,7 @@ import time { Date }
 import ../../share/money { Currency }
 import ../../src/book { Cover, Desk }
 import ../../src/ledger { Week }
+import ../../src/people { Colleague }
 import ../../src/questions
 import ../../src/summary { Summary }
 import ./entry_dialog { EntryDialog }
@@ -21,9 +22,19 @@ view HomeScreen(to: Date? = none) at "/" in Shell {
   live summary = await Server.summary.current()
   live questions = await Server.questions.waiting()
 
+  // The form saves only the ticks that it shows, so it has to have its boxes from the start.
+  live colleagues = await Server.people.colleagues()
+
   if @desk.cover is some(cover) and @week is some(week) and @summary is some(summary) {
     <WaitingQuestions questions={@questions} currency={cover.currency}/>
-    <Ledger desk={@desk} to={to} cover={cover} week={week} summary={summary}/>
+    <Ledger
+      desk={@desk}
+      to={to}
+      cover={cover}
+      week={week}
+      summary={summary}
+      colleagues={@colleagues}
+    />
   } else if @desk.role is :bookkeeper {
     <Opening/>
   } else {
@@ -31,7 +42,14 @@ view HomeScreen(to: Date? = none) at "/" in Shell {
   }
 }
 
-view Ledger(desk: Desk, to: Date?, cover: Cover, week: Week, summary: Summary) {
+view Ledger(
+  desk: Desk,
+  to: Date?,
+  cover: Cover,
+  week: Week,
+  summary: Summary,
+  colleagues: List<Colleague>,
+) {
   live currency = cover.currency
 
   <title>"Ledger"</title>
@@ -53,7 +71,7 @@ view Ledger(desk: Desk, to: Date?, cover: Cover, week: Week, summary: Summary) {
       </button>
     </div>
   </header>
-  <EntryDialog my_id={desk.id} currency={@currency} today={week.today}/>
+  <EntryDialog my_id={desk.id} colleagues={colleagues} currency={@currency} today={week.today}/>
   <div class="desk">
     <DrawerCard summary={summary} currency={@currency}/>
     <div class="pages">

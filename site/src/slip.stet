@@ -49,23 +49,24 @@ pub fn Heading.kind(self, category: Category?) -> Kind? {
   }
 }
 
-pub fn Slip.entry(self) -> Entry {
+// `choices` has those who have a box. A tick outlasts its box if they leave while the form is open.
+pub fn Slip.entry(self, choices: [Colleague]) -> Entry {
   kind = @heading.kind(@category) else fail calls.invalid("Choose what it was for.")
   Entry {
     kind,
     amount: @amount,
     note: @note,
     when: @earlier.map(it => it.local()),
-    on_duty: @on_duty,
+    on_duty: @on_duty.filter(id => choices.any(it => it.id == id)),
   }
 }
 
-// `named` has those who were on duty at the count that's being corrected.
+// `choices` has those who can be ticked as on duty.
 pub view SlipFields(
   edit slip: Draft<Slip>,
   currency: Currency,
   is_correction: Bool,
-  named: List<Colleague>,
+  choices: List<Colleague>,
 ) {
   live heading = @slip.heading.value() else :takings
 
@@ -99,7 +100,7 @@ pub view SlipFields(
       </div>
     }
   </div>
-  if @heading is :count { <DutyBoxes slip={edit @slip} named={named}/> }
+  if @heading is :count { <DutyBoxes slip={edit @slip} choices={choices}/> }
   <Field label="Note" value={edit @slip.note} placeholder={@heading.hint} autocomplete="off"/>
   if not is_correction {
     <label>
@@ -115,14 +116,10 @@ pub view SlipFields(
   }
 }
 
-// A name that has no box is still saved, so someone who was named and has since left gets one too.
-view DutyBoxes(edit slip: Draft<Slip>, named: List<Colleague>) {
-  live colleagues = Server.people.colleagues()
-  live choices = @colleagues.map(working => working + named.filter(it => not working.has(it)))
-
+view DutyBoxes(edit slip: Draft<Slip>, choices: List<Colleague>) {
   <fieldset class="duty">
     <legend>"Who was on duty since the count before?"</legend>
-    for person in @choices else [] {
+    for person in choices {
       <label>
         <input type="checkbox" value={person.id} checked={edit @slip.on_duty}/>
         {person.name}
