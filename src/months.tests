@@ -1,6 +1,8 @@
 import test_tabs { BrowserTab, css }
 import server/scenarios
+import ./account { signed_in }
 import ./book { open_book }
+import ./closing { close_month }
 import ./entries { enter }
 import ./ledger { tuesday }
 import ./main { play }
@@ -52,6 +54,37 @@ test "a month doesn't say what's left in a drawer that hadn't been counted" {
     beth = open_book()
     _ = enter(beth, "02-23 09:00", :payout(:milk), 8.40)
     expect sums(beth.open_tab("/months/2027-02")).last() == "Not counted yet"
+  })
+}
+
+test "the month of the first count brings nothing forward, and opens with what that count implies" {
+  play(() => {
+    beth = open_book()
+    _ = enter(beth, "02-28 12:00", :payout(:milk), 8.40)
+    _ = enter(beth, "03-01 08:00", :count, 100)
+    expect sums(beth.open_tab("/months/2027-02")) == [
+      "Not counted yet", "£0.00", "£0.00", "−£8.40", "£0.00", "£0.00", "£0.00", "Not counted yet",
+    ]
+    expect sums(beth.open_tab("/months/2027-03")) == [
+      "Not counted yet", "£100.00", "£0.00", "£0.00", "£0.00", "£0.00", "£0.00", "£0.00", "£100.00",
+    ]
+
+    _ = enter(beth, "03-01 07:00", :takings, 20)
+    scenarios.wait(24h * 31)
+    in_april = signed_in("beth")
+    if each(false, true) {
+      for month in [february, march] { close_month(in_april, month) }
+    }
+
+    tab = in_april.open_tab("/months/2027-03")
+    expect tab.texts(css(".statement dt"))[..3] == ["Brought forward", "Opening float", "Takings"]
+    expect sums(tab) == [
+      "Not counted yet", "£80.00", "£20.00", "£0.00", "£0.00", "£0.00", "£0.00", "£0.00", "£100.00",
+    ]
+
+    tab.visit("/months/2027-04")
+    expect not tab.is_visible("Opening float")
+    expect sums(tab) == ["£100.00", "£0.00", "£0.00", "£0.00", "£0.00", "£0.00", "£0.00", "£100.00"]
   })
 }
 
