@@ -347,11 +347,13 @@ fn Books.compare_month(self, month: YearMonth, start: Int, end: Int) {
   shown = months.statement(@ann(), @now(), @db, month)
   Figures { takings, float_added, paid_out, banked, short, over, .. } = shown.figures
   @compare_figures(shown.figures, start, end)
-  expect shown.is_counted == (@model.count_before(end) is not none)
-  expect shown.brought_forward == @model.held_before(start)
-  expect shown.carried_forward == @model.held_before(end)
-  expect shown.carried_forward - shown.brought_forward
-    == (shown.opening_float else 0) + takings + float_added - paid_out - banked - short + over
+  expect (shown.brought_forward, shown.carried_forward)
+    == (@known_before(start), @known_before(end))
+  expect shown.opening_float == @model.opening_float(start, end)
+  if shown.carried_forward is some(left) {
+    expect left - (shown.brought_forward else 0)
+      == (shown.opening_float else 0) + takings + float_added - paid_out - banked - short + over
+  }
 
   duty.DutyReport { totals, changed_by, .. } = @report(month)
   expect totals.sum(it => it.share) == short - shown.figures.short_split.miscounted

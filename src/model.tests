@@ -175,6 +175,13 @@ pub fn Model.held_before(self, hour: Int) -> Int {
   Int(count?.cents else 0) + moved(@standing(), count?.at else -1, hour - 1)
 }
 
+// It's none unless the book's first count is in these hours.
+pub fn Model.opening_float(self, start: Int, end: Int) -> Int? {
+  first = try @standing().filter(it => it.kind is :count).min_by(it => it.at)
+  if not (start <= first.at < end) { return none }
+  Int(first.cents) - moved(@standing(), start - 1, first.at)
+}
+
 // Returns the stretch that ends at an hour, if there is one.
 pub fn Model.stretch_until(self, until: Hour) -> ModelStretch? {
   end = try @count_at(until)

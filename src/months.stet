@@ -35,27 +35,31 @@ pub MonthRow is fields.Fields
 // The stretch that runs over a month's end, if it hasn't been ended or doesn't balance.
 pub type LastHours = uncounted(since: LocalTime) | unbalanced(Gap)
 
-// `opening_float` is what the book's first count found, if that was in this month. Unless the
-// drawer `is_counted` by the month's end, the sums that are brought and carried forward aren't what
-// it held. `last_hours` is none unless the month is ready to close.
+// The sums that are brought and carried forward are none if the drawer hadn't been counted by then.
+// The month of the book's first count has an `opening_float` instead, which is worked back from that
+// count. `last_hours` is none unless the month is ready to close.
 pub data Statement {
   sheet: Sheet,
   status: Status,
   closed: Closed?,
   currency: Currency,
-  is_counted: Bool,
-  brought_forward: Cents,
+  brought_forward: Cents?,
   opening_float: Cents?,
   figures: Figures,
-  carried_forward: Cents,
+  carried_forward: Cents?,
   last_hours: LastHours?,
 }
 
-// No money goes missing from the sums.
+// Once the drawer has been counted, a statement has one sum to begin from, and what it shows leads
+// exactly from that to what's left.
 spec fn Statement.balances(self) -> Bool {
-  came_in = (@opening_float else 0) + @figures.takings + @figures.float_added + @figures.over
+  came_in = @figures.takings + @figures.float_added + @figures.over
   went_out = @figures.paid_out + @figures.banked + @figures.short
-  @carried_forward == @brought_forward + came_in - went_out
+  match (@brought_forward, @opening_float) {
+    (some(began), none) | (none, some(began)) => @carried_forward == began + came_in - went_out
+    (none, none) => @carried_forward is none
+    (some(_), some(_)) => false
+  }
 }
 
 pub data Months { currency: Currency, rows: List<MonthRow> }
@@ -75,11 +79,16 @@ export query list(_: User, now: Now, db: State) -> Months {
 export query statement(_: User, now: Now, db: State, month: YearMonth) -> Statement {
   claim if succeeds and db.is_valid() and db.book is some(book) and 0 < month.year < 9998 {
     (start, end) = (Calendar(book).start_of(month.first_day()), Calendar(book).end_of(month))
-    result.brought_forward == reckoning.held(saved(db), (start, 0))
-      and result.carried_forward == reckoning.held(saved(db), (end, 0))
+    result.brought_forward == reckoning.known(saved(db), (start, 0))
+      and result.carried_forward == reckoning.known(saved(db), (end, 0))
       and result.figures.are_true_to(saved(db), start, end)
       and result.figures.list_the_gaps(saved(db), start, end)
       and result.balances()
+      and every count in saved(db) {
+        if reckoning.is_first_count(saved(db), count) and start <= count.at < end {
+          result.opening_float == reckoning.worked_back(saved(db), count, start)
+        }
+      }
   }
 
   claim if succeeds {
@@ -96,6 +105,7 @@ export query statement(_: User, now: Now, db: State, month: YearMonth) -> Statem
     figures.balance(sums, period, saved(db), start, end)
   }
 
+  is_counted = period.is_counted or period.opening_float() is not none
   stage = status(db, calendar, month, now)
   Statement {
     sheet: Sheet(db, calendar, month, period),
@@ -103,11 +113,10 @@ export query statement(_: User, now: Now, db: State, month: YearMonth) -> Statem
     closed: db.closings.get(month.first_day())
       .map(it => Closed { by: account.name_of(db, it.by_id), on: calendar.local(it.at).date }),
     currency: access.book(db).currency,
-    is_counted: period.is_counted or period.opening_float() is not none,
-    brought_forward: period.held_before,
+    brought_forward: if is_counted { period.held_before } else { none },
     opening_float: period.opening_float(),
     figures: sums,
-    carried_forward: period.held_after(),
+    carried_forward: if is_counted { period.held_after() } else { none },
     last_hours: if stage is :ready {
       last_hours(db, calendar, calendar.end_of(month))
     } else {

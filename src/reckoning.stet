@@ -47,6 +47,20 @@ pub spec fn held(lines: [Line], place: Place?) -> Int {
   counted(count) + lines.sum(line => flow_between(line, count, place))
 }
 
+// Until the drawer has been counted, nobody knows what it holds.
+pub spec fn known(lines: [Line], place: Place?) -> Int? {
+  if latest_count(lines, place) is none { none } else { held(lines, place) }
+}
+
+pub spec fn is_first_count(lines: [Line], line: Line) -> Bool {
+  line.is_standing_count() and latest_count(lines, line.place()) is none
+}
+
+// A count, less what came in between `start` and it, plus what went out.
+pub spec fn worked_back(lines: [Line], count: Line, start: Moment) -> Int {
+  count.amount.units - lines.sum(line => if start <= line.at <= count.at { line.flow() } else { 0 })
+}
+
 pub spec fn counted(count: Line?) -> Int {
   if count is some(line) { line.amount.units } else { 0 }
 }

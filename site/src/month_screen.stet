@@ -102,7 +102,7 @@ view StatementCard(statement: Statement) {
   <div class="card">
     <h2>"How it adds up"</h2>
     <dl class="statement">
-      <Held label="Brought forward" cents={statement.brought_forward} statement={statement}/>
+      <Held label="Brought forward" cents={statement.brought_forward} currency={@currency}/>
       if statement.opening_float is some(cents) {
         <Sum label="Opening float" cents={cents} currency={@currency}/>
       }
@@ -122,14 +122,14 @@ view StatementCard(statement: Statement) {
         split={@figures.over_split}
         currency={@currency}
       />
-      <Held label="Left in the drawer" cents={statement.carried_forward} statement={statement}/>
+      <Held label="Left in the drawer" cents={statement.carried_forward} currency={@currency}/>
     </dl>
   </div>
 }
 
-view Held(label: Str, cents: Cents, statement: Statement) {
-  if statement.is_counted {
-    <Sum label={label} cents={cents} currency={statement.currency}/>
+view Held(label: Str, cents: Cents?, currency: Currency) {
+  if cents is some(known) {
+    <Sum label={label} cents={known} currency={currency}/>
   } else {
     <div><dt>{label}</dt><dd>"Not counted yet"</dd></div>
   }
