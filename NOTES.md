@@ -45,6 +45,7 @@ The sample is the one exception to 4, 6, 10 and 15: it comes with lines by made-
 - The first day is within the past year, and nothing is dated before it.
 - An amount is at most 1,000,000. Only a count can be zero.
 - The first count has no surplus or shortage, and until it's made the book doesn't say what the drawer holds.
+- In the month of the first count, even if it's closed, "Brought forward" says "Not counted yet". "Opening float" is that count, less what came in earlier in that month, plus what went out.
 - README.md says where a count that's dated by hand goes in its minute. Any other line that's dated by hand in the same minute as a count comes before that count, even if it's written afterwards.
 - A line that's entered as "just now" keeps its exact time, so two such counts can stand in one minute. Any line keeps its time if it's corrected without changing the minute, except that one that was dated by hand, at the start of its minute, and is made into a count, is placed as a count that's dated by hand.
 - The form's preview of a count says so if its minute already has one. It's blank in the minute of the book's first count, and before it.

@@ -54,7 +54,8 @@ src/reckoning.stet says what the figures mean, and src/promises.stet has the rul
 - A late entry that isn't a count changes the surplus or shortage of the stretch that it's dated in by its own amount, and no other's. So does striking it out.
 - The takings, float, payouts, banking, shortages and surpluses are totaled from just the lines that are dated in the period. Each kind of spending that's listed has the right total.
 - The stretches that are listed, settled or not, are those that don't balance, each with the right amount.
-- No money goes missing: a statement leads exactly from what was brought forward to what's left. The sums start from zero, so in the month of the first count, "Brought forward" isn't what the drawer held.
+- A statement gives a sum as brought forward, or as left, just if the drawer had been counted by then. Only the month of the first count has an opening float, which is that count, less what came in earlier in the month, plus what went out.
+- No money goes missing: once the drawer has been counted, a statement leads exactly from what was brought forward, or from its opening float, to what's left.
 - Nothing that's dated after a month changes its takings, float, payouts, banking, shortage or surplus, or what it began and ended with.
 - The shortage is exactly its miscounts, plus what's written off, plus what's unexplained, and so is the surplus. No part is negative, and what's unexplained is the sum of the stretches that are listed as unsettled.
 - A stretch is listed as settled only if a settlement that stands has its two counts and its amount, and those are the ones that the bookkeeper's page sent. How it was settled, by whom, and how much of it is a miscount are only tested.
@@ -85,7 +86,7 @@ These are compared with a plain model (src/figures.tests), as lines are added, c
 - Which stretches can be settled, which settlements lapse, that each one that stands is shown, and the spreadsheet's "Settled" and "On duty" columns.
 - The totals by who was on duty, and the miscounts that they leave out. Only the dividing of one shortage into even shares is proved.
 - Which stretches had their counts changed afterwards, and the warning about a month's last hours.
-- The ledger's lines, their names on duty and their running sums, the form's preview, whether a month's drawer had been counted, the times and order of the stretches, and that no kind of spending is left out.
+- The ledger's lines, their names on duty and their running sums, the form's preview, the times and order of the stretches, and that no kind of spending is left out.
 
 These have other tests:
 - Who is named for changing a stretch's counts, where each line goes in its minute, and that the form's preview of a count agrees, as three people write, correct and strike out lines seconds apart (src/minutes.tests).

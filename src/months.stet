@@ -36,8 +36,8 @@ pub MonthRow is fields.Fields
 pub type LastHours = uncounted(since: LocalTime) | unbalanced(Gap)
 
 // The sums that are brought and carried forward are none if the drawer hadn't been counted by then.
-// The month of the book's first count has an `opening_float` instead, which is worked back from that
-// count. `last_hours` is none unless the month is ready to close.
+// The month of the book's first count has an `opening_float` instead, which is worked back from
+// that count. `last_hours` is none unless the month is ready to close.
 pub data Statement {
   sheet: Sheet,
   status: Status,
@@ -103,9 +103,10 @@ export query statement(_: User, now: Now, db: State, month: YearMonth) -> Statem
     reckoning.saved_lines_are_a_book(db)
     figures.are_true(sums, period, saved(db), start, end)
     figures.balance(sums, period, saved(db), start, end)
+    period.opens_truly(saved(db), start, end)
   }
 
-  is_counted = period.is_counted or period.opening_float() is not none
+  opening_float = period.opening_float()
   stage = status(db, calendar, month, now)
   Statement {
     sheet: Sheet(db, calendar, month, period),
@@ -113,10 +114,14 @@ export query statement(_: User, now: Now, db: State, month: YearMonth) -> Statem
     closed: db.closings.get(month.first_day())
       .map(it => Closed { by: account.name_of(db, it.by_id), on: calendar.local(it.at).date }),
     currency: access.book(db).currency,
-    brought_forward: if is_counted { period.held_before } else { none },
-    opening_float: period.opening_float(),
+    brought_forward: if period.is_counted { period.held_before } else { none },
+    opening_float,
     figures: sums,
-    carried_forward: if is_counted { period.held_after() } else { none },
+    carried_forward: if period.is_counted or opening_float is not none {
+      period.held_after()
+    } else {
+      none
+    },
     last_hours: if stage is :ready {
       last_hours(db, calendar, calendar.end_of(month))
     } else {

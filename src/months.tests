@@ -36,7 +36,8 @@ test "a month's statement leads from what was brought forward to what's left" {
       "Counted short", "Counted over", "Left in the drawer",
     ]
     expect sums(tab) == [
-      "£0.00", "£100.00", "£60.00", "£20.00", "−£14.00", "−£30.00", "−£12.00", "£1.00", "£125.00",
+      "Not counted yet", "£100.00", "£60.00", "£20.00", "−£14.00", "−£30.00", "−£12.00", "£1.00",
+      "£125.00",
     ]
     expect tab.texts(css(".spending dd:not(.bar)")) == ["£10.00", "£4.00", "£14.00"]
     expect tab.texts(css(".to-ask .stamp")) == ["£12.00 short", "£1.00 over"]
@@ -62,14 +63,18 @@ test "the month of the first count brings nothing forward, and opens with what t
     beth = open_book()
     _ = enter(beth, "02-28 12:00", :payout(:milk), 8.40)
     _ = enter(beth, "03-01 08:00", :count, 100)
-    expect sums(beth.open_tab("/months/2027-02")) == [
+    early = beth.open_tab("/months/2027-02")
+    expect sums(early) == [
       "Not counted yet", "£0.00", "£0.00", "−£8.40", "£0.00", "£0.00", "£0.00", "Not counted yet",
     ]
-    expect sums(beth.open_tab("/months/2027-03")) == [
+    early.visit("/months/2027-03")
+    expect sums(early) == [
       "Not counted yet", "£100.00", "£0.00", "£0.00", "£0.00", "£0.00", "£0.00", "£0.00", "£100.00",
     ]
 
     _ = enter(beth, "03-01 07:00", :takings, 20)
+
+    early.close()  // An open tab would make the wait slow.
     scenarios.wait(24h * 31)
     in_april = signed_in("beth")
     if each(false, true) {

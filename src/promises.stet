@@ -125,6 +125,7 @@ pub proof fn later_lines_leave_a_month_alone(
   claim if months.statement(user, now, before, month) returns a
       and months.statement(user, now, after, month) returns b {
     (a.brought_forward, a.carried_forward) == (b.brought_forward, b.carried_forward)
+      and a.opening_float == b.opening_float
       and (a.figures.takings, a.figures.float_added) == (b.figures.takings, b.figures.float_added)
       and (a.figures.paid_out, a.figures.banked) == (b.figures.paid_out, b.figures.banked)
       and (a.figures.short, a.figures.over) == (b.figures.short, b.figures.over)

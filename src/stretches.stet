@@ -191,9 +191,11 @@ pub fn Period.held_after(self) -> Cents { @rows.last()?.held else @held_before }
 
 pub fn Period.stretches(self) -> List<Stretch> { @rows.filter_map(row => copy row.stretch) }
 
-// What the book's first count found beyond the lines before it, if that count is in this period.
+// What the drawer began this period with, going by the book's first count, if that's in it. The
+// count's own difference has the lines of earlier periods taken off too, so this puts them back.
 pub fn Period.opening_float(self) -> Cents? {
-  @rows.first_where(row => row.line.is_standing_count() and row.stretch is none)?.difference
+  first = try @rows.first_where(row => row.line.is_standing_count() and row.stretch is none)
+  first.difference + @held_before
 }
 
 fn rule_off(db: State, lines: [Line]) -> List<Row> {

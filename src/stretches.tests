@@ -107,8 +107,9 @@ test "any period agrees with the model, in whatever order the lines were written
   expect period.held_after() == model_held(standing, end - 1, end)
 
   // A month's statement relies on this.
-  differences_found = period.stretches().sum(it => it.difference) + (period.opening_float() else 0)
-  expect period.held_before + period.rows.sum(row => row.line.flow()) + differences_found
+  differences_found = period.stretches().sum(it => it.difference)
+  began_with = period.opening_float() else period.held_before
+  expect began_with + period.rows.sum(row => row.line.flow()) + differences_found
     == period.held_after()
 
   counts = standing.filter(it => it.kind is :count)

@@ -88,7 +88,7 @@ pub proof fn are_true(figures: Figures, period: Period, all: [Line], start: Mome
 pub proof fn balance(figures: Figures, period: Period, all: [Line], start: Moment, end: Moment?) {
   require reckoning.is_book(all), period.is_true_to(all, start, end), figures.add_up(period)
   claim period.rows.sum(row => row.line.flow() + row.difference)
-    == (period.opening_float() else 0)
+    == (if period.opening_float() is some(float) { float - period.held_before } else { 0 })
       + figures.takings
       + figures.float_added
       - figures.paid_out

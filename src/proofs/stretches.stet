@@ -81,3 +81,25 @@ pub proof fn Period.sums_as(self, all: [Line], start: Moment, end: Moment?, f: f
   lines = @rows.map(row => row.line)
   reckoning.same_sum(lines, all, line => if is_dated(line, start, end) { f(line) } else { 0 })
 }
+
+// A period has an opening float just if the book's first count is in it.
+pub proof fn Period.opens_truly(self, all: [Line], start: Moment, end: Moment) {
+  require reckoning.is_book(all), @is_true_to(all, start, end), start <= end
+  claim (@opening_float() is not none)
+    == (latest_count(all, (start, 0)) is none and latest_count(all, (end, 0)) is not none)
+  claim every count in all {
+    if reckoning.is_first_count(all, count) and start <= count.at < end {
+      @opening_float() == reckoning.worked_back(all, count, start)
+    }
+  }
+
+  first = @rows.first_where(row => row.line.is_standing_count()) else return
+  prove every count in all {
+    if reckoning.is_first_count(all, count) and start <= count.at < end {
+      count == first.line and first.stretch is none and latest_count(all, (start, 0)) is none
+    }
+  }
+
+  prove if latest_count(all, (start, 0)) is none { first.stretch is none }
+  reckoning.flow_splits(all, start, first.line.at)
+}
