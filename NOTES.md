@@ -1,7 +1,7 @@
 # Notes
 
 ## Open questions
-- **Should staff's spreadsheets have "On duty" and "Why settled" in full?** The ticket that added them speaks only of the bookkeeper, but staff have the same download button, and rules 8 and 14 keep other people's ticks and her notes from them. The rules win, so those cells are empty for staff, as "The spreadsheet's last two columns" says. To fill them, the owner would have to change both rules.
+- **Should "Opening float" ever be below zero?** It's the first count, less what came in earlier in that month, plus what went out. So £200 of takings and then a first count of £150 show an opening float of −£50.00, which no drawer held. It's shown as it is, since the statement has to add up.
 
 ## Who may do what
 | | A visitor | Staff | The bookkeeper |
@@ -24,7 +24,7 @@
 ## Rules that must always hold
 1. A late entry dated before the latest count never changes what should be in the drawer now.
 2. A late entry changes the surplus or shortage of the stretch that it's dated in, by its own amount, and of no other.
-3. No money goes missing from the sums: what the drawer began with, plus what came in, less what went out, plus each surplus, less each shortage, is what should be there now.
+3. No money goes missing from the sums: what the drawer began with, plus what came in, less what went out, plus each surplus, less each shortage, is what should be there now. Once the drawer has been counted, the figures that a statement shows add up exactly to what's left in it.
 4. Nobody writes a line in someone else's name, and nobody is given a name that another account has.
 5. Only its author corrects a line. Nobody else strikes it out, except a bookkeeper, in her own name, while the author's account is disabled.
 6. A line is never erased or rewritten. A corrected one stays visible, struck through.
@@ -47,7 +47,8 @@ The sample is the one exception to 4, 6, 10 and 15: it comes with lines by made-
 - The first count has no surplus or shortage, and until it's made the book doesn't say what the drawer holds.
 - In the month of the first count, even if it's closed, "Brought forward" says "Not counted yet". "Opening float" is that count, less what came in earlier in that month, plus what went out.
 - README.md says where a count that's dated by hand goes in its minute. Any other line that's dated by hand in the same minute as a count comes before that count, even if it's written afterwards.
-- A line that's entered as "just now" keeps its exact time, so two such counts can stand in one minute. Any line keeps its time if it's corrected without changing the minute, except that one that was dated by hand, at the start of its minute, and is made into a count, is placed as a count that's dated by hand.
+- "Just now" is when the line reaches the server, so one that's held up by an outage can land after someone else's count. It keeps that exact time, and two such counts can stand in one minute.
+- A line keeps its exact time if it's corrected without changing the minute. The exception is another kind of line that was dated by hand and is made into a count, which is then placed or refused as any count that's dated by hand is.
 - The form's preview of a count says so if its minute already has one. It's blank in the minute of the book's first count, and before it.
 - A typed time that the clocks repeat is taken the first time, and one that they skip moves forward.
 - "Add a receipt" dates it in the minute of the count that found the shortage. It isn't offered if that would miss the stretch, as after a recount in the same minute.
@@ -65,6 +66,7 @@ The sample is the one exception to 4, 6, 10 and 15: it comes with lines by made-
 - A count that names a disabled account or a deleted invitation is refused, unless it corrects a count that already names them. The form saves just the ticks that it shows, so someone who leaves while it's open is left off.
 - Names that differ only in case count as the same. A disabled account keeps its name, and a deleted invitation frees it. A bookkeeper who is added by ADMIN_EMAIL is called "Bookkeeper", with a number if that's taken, unless she opens the book.
 - A name can't be changed once the book is open. Inviting someone again under another name is refused, so delete their invitation first.
+- Someone whose invitation is deleted and made again is a new person, with their own totals and questions.
 - Shortages and surpluses are totaled separately, and never offset each other.
 - The live summary covers every month that's still open.
 - A stretch belongs to the month of the count that ends it.
@@ -73,6 +75,7 @@ The sample is the one exception to 4, 6, 10 and 15: it comes with lines by made-
 - A closed month refuses late receipts.
 - Closing a month saves no figures, so a release that works them out differently changes what a closed month shows.
 - The sample can only be loaded into a blank book. Throwing it away removes its staff's accounts and every line, question, answer and settlement, including any that real people added.
+- A form that's left open can outlive the sample, and then saves its line in the real book.
 
 ## Asking and settling
 - The bookkeeper asks about, or settles, a stretch of an open month that's unsettled and doesn't balance. If its amount or either of its counts has changed since she looked, or someone has settled it, nothing is saved and she's asked to look again.
@@ -83,13 +86,13 @@ The sample is the one exception to 4, 6, 10 and 15: it comes with lines by made-
 - Several stretches of one month can be written off with one note. All are settled or none, and each is then its own settlement.
 - A miscount is one settlement of two stretches of one month that share a count, one short and one over. The smaller amount is the miscount in each, and the rest of the larger is written off.
 - A settlement lapses when the amount of one of its stretches changes, a count at either end is corrected or struck out, or a late count splits it. Whoever writes that line isn't warned. A correction that leaves the amount and both counts alone doesn't make it lapse.
-- A settlement that has lapsed or been undone leaves its stretches unsettled, and stays on its month's page for bookkeepers.
+- A settlement that has lapsed or been undone leaves its stretches unsettled, and stays on its month's page for bookkeepers. Staff may be sent how many times a month's settlements have changed, but nothing of what changed.
 - A settled stretch leaves "Still unexplained" and "Stretches to ask about", and is listed under "Settled". The statement splits "Counted short" and "Counted over", unless they're zero.
 - The spreadsheet's "Settled" column is filled on the count that ends a settled stretch. Both stretches of a miscount say "Miscount", even if part of one is written off.
 - "Counted short", "Counted over", the list of months, "Was short", "Late entries have explained", the form's preview and the warning about a month's last hours ignore settlements.
 
 ## The spreadsheet's last two columns
-- "On duty" and "Why settled" follow "Settled", in closed months too. They never disagree with the month's page, and are guarded against formulas as "Note" is.
+- "On duty" and "Why settled" follow "Settled", in closed months too. They never disagree with the month's page, and are guarded against formulas as "Note" is. That guard may alter a note that's a list, so that `- milk` becomes `'- milk`.
 - "On duty" is filled on each count that ends a stretch, even one that balances. It has the names that the totals use, or "Nobody named", in alphabetical order whatever their case, with "; " between them.
 - Each name comes once, even if two accounts have had it, as when an invitation was deleted and made again.
 - "Why settled" has the note of the settlement that stands, on the count that ends each of its stretches.

@@ -42,9 +42,14 @@ These are in src/state.stet and src/settlement_rules.stet. The sample is the exc
 - Asking, answering, settling and undoing change no line.
 - Nothing is asked, answered, settled or undone in a closed month, and nothing lapses there. A question or a settlement belongs to the month in which its last stretch ended when it was saved.
 
+Two more are proved of adding and correcting a line, in src/entries.stet:
+- When a count is added with a typed time, or corrected to another time, nothing in its minute is dated after it, and no other count stands there.
+- A count is refused if it's sent with a disabled account or a deleted invitation ticked, unless it corrects a count that already names them.
+
 Those rules say what can't happen, so they'd hold even if everything were refused. Of what does get saved, it's proved that a line has the kind and the amount that were sent, and that the checks of its date and of who may change it refuse nothing that they should allow. The rest is only tested:
 - Valid lines, questions, answers, settlements and closings do go through.
-- A line has the right note and ticks, the time that was typed, and the right times of being written and struck out.
+- A line has the right note and ticks, the minute that was typed, and the right times of being written and struck out.
+- A count comes after a struck-through one that has the very same time.
 - A question is saved for the person and the stretch that she picked, under her name.
 - Questions, answers and settlements' notes have the words that were typed.
 
