@@ -5,7 +5,7 @@ import ./state { State }
 // When its minute began. Every zone's clocks are a whole number of minutes from UTC.
 pub fn start_of(at: Moment) -> Moment { at.round_down(1m) }
 
-// The last moment in its minute.
+// The last moment in its minute. It's worked out as a Duration, so that it's exact for any Moment.
 fn end_of(at: Moment) -> Moment {
   claim every other: Moment {
     (start_of(other) == start_of(at)) == (start_of(at) <= other <= result)

@@ -37,7 +37,8 @@ class Book:
     def queries(self):
         month = {"month": f"{self.start:%Y-%m}"}
         return {
-            "summary/current": {}, "ledger/week": {"last_day": str(self.last_day)}, "months/list": {},
+            "summary/current": {}, "months/list": {},
+            "ledger/week": {"last_day": str(self.last_day)},
             "outlook/at": {"when": self.start.isoformat()},
             "months/statement": month, "duty/report": month, "spreadsheet/of_month": month,
         }
