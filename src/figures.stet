@@ -56,7 +56,7 @@ pub spec fn Figures.list_the_gaps(self, all: [Line], start: Moment, end: Moment?
     }
 }
 
-// Rule 12. What's unexplained is just what the stretches that are listed as unsettled add up to.
+// Rule 11. What's unexplained is just what the stretches that are listed as unsettled add up to.
 pub spec fn Figures.are_split_exactly(self) -> Bool {
   @short_split.makes(@short)
     and @over_split.makes(@over)
@@ -75,7 +75,7 @@ spec fn Split.makes(self, whole: Int) -> Bool {
     and @unexplained >= 0
 }
 
-// Rule 13. No stretch is listed as settled at an amount that its settlement doesn't have.
+// Rule 12. No stretch is listed as settled at an amount that its settlement doesn't have.
 pub spec fn Figures.are_settled_in(self, db: State) -> Bool {
   every gap in @gaps {
     if gap.settled is not none { db.has_settled(gap.since_id, gap.id, gap.difference) }

@@ -1,4 +1,4 @@
-// Rules 1, 2, 3 and 10 of NOTES.md, proved of the saved lines. summary.stet and months.stet claim
+// Rules 1, 2, 3 and 9 of NOTES.md, proved of the saved lines. summary.stet and months.stet claim
 // that they show the figures that these are about. Nothing calls this code.
 part proofs/promises
 
@@ -110,7 +110,7 @@ spec fn brought_in(all: [Line], line: Line) -> Int {
   if line.is_standing_count() { difference(all, line) } else { line.flow() }
 }
 
-// Rule 10. State.rules keeps a closed month's lines as they are. This is why that's enough: no
+// Rule 9. State.rules keeps a closed month's lines as they are. This is why that's enough: no
 // later line has any effect on a month's sums.
 pub proof fn later_lines_leave_a_month_alone(
   user: User,

@@ -78,7 +78,7 @@ fn between(db: State, start: Moment, end: Moment) -> List<QuestionKey> {
   db.questions.all().from(start).before(end).keys()
 }
 
-// Rule 14. Staff are sent only the questions that were put to them.
+// Rule 8. Staff are sent only the questions that were put to them.
 spec fn are_for(user: User, db: State, exchanges: [Exchange]) -> Bool {
   user.role >= Role.bookkeeper.rank() or every exchange in exchanges {
     any key: QuestionKey {

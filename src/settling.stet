@@ -43,7 +43,7 @@ export mutation undo(_: Bookkeeper, edit db: State, edit tx: Tx, id: Text) {
 }
 
 pub fn settle(edit db: State, edit tx: Tx, way: Way, seen: Seen<List<Gap>>, note: Remark) {
-  // Rule 13. A settlement never covers an amount that she didn't see.
+  // Rule 12. A settlement never covers an amount that she didn't see.
   claim if succeeds {
     every id: Text {
       if db.settlements.row(id) is some(made) and (old db).settlements.row(id) != made {
