@@ -142,6 +142,18 @@ test "only the bookkeeper closes months, in order, once each, and after they end
   })
 }
 
+test "a month's page offers to close it as soon as the one before is closed" with test_tabs {
+  play(() => {
+    beth = open_book(first_day: "2027-01-15")
+    tab = beth.open_tab("/months/2027-02")
+    waiting = "You can close this month once the ones before it are closed."
+    expect tab.is_visible(waiting) and not tab.is_visible("Close February 2027")
+    close_month(beth, YearMonth { year: 2027, month: 1 })
+    expect becomes_true(3s, () => tab.is_visible("Close February 2027"))
+    expect not tab.is_visible(waiting)
+  })
+}
+
 test "a month ends on the café's clock" {
   play(() => {
     beth = open_book(zone: "Pacific/Honolulu")  // It's 23:00 on February 28 there.

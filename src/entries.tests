@@ -185,6 +185,8 @@ test "a line from the same minute as a count stays after it when it's corrected"
 
 // ## A count's place in its minute
 
+const already_counted = "The drawer was already counted at that time. Choose another minute."
+
 // Waits until some seconds into a minute of the day that the scene began on.
 fn wait_until(clock: Str, and_then: Duration = 0s) {
   wait(
@@ -276,15 +278,14 @@ test "a count can't be dated by hand in a minute that already has one" with test
   play(() => {
     (ann, _, _) = counted_at_one()
     wait_until("13:05")
-    refusal = "The drawer was already counted at that time. Choose another minute."
     other = enter(ann, "03-01 12:00", :count, 100)
     expect ann.send(Server.entries.correct(other, dated("03-01 13:00", :count, 100))) fails e
-      and e.message == refusal
+      and e.message == already_counted
 
     tab = fill_in_count(ann, "13:00", "100")
     expect outlook_in(tab) == "That minute already has a count, so this one can't go there."
     tab.click("Write it in")
-    expect tab.has_text(css("dialog"), refusal)
+    expect tab.has_text(css("dialog"), already_counted)
     tab.type("Time", "13:01")
     expect outlook_in(tab) == "The book expects £100.00, so that's balanced."
     tab.click("Write it in")
@@ -305,6 +306,64 @@ test "two counts that are \"just now\" can share a minute, and one that's correc
     tab = bo.open_tab("/")
     expect today(tab, ".what p > b") == ["Count", "Count", "Takings", "Count"]
     expect today(tab, ".stamp") == ["£1.00 short", "£1.00 over"]
+  })
+}
+
+test "a correction keeps its time in the hour that the clocks repeat" with test_tabs {
+  play(() => {
+    // London's clocks go back at 01:00 UTC, so this is the second 01:30 there.
+    wait(date("2027-10-31").start_of_day() + 90m + 10s - Clock.now())
+    beth = open_book(zone: "Europe/London", first_day: "2027-10-31")
+    _ = enter(beth, "10-31 01:45", :count, 100)
+    _ = beth.send(Server.entries.add(Entry { kind: :payout(:milk), amount: 30 }))
+    tab = beth.open_tab("/")
+    tab.click("Change Milk and dairy, £30.00, Sun Oct 31, 1:30 AM")
+    tab.click("Correct…")
+    tab.type("Amount paid (£)", "3")
+    expect tab.value("Time") == "01:30"
+    tab.click("Write it in")
+    expect tab.texts(css("li .time")) == ["1:45 AM", "1:30 AM", "1:30 AM"]
+    expect tab.texts(css("li .out")) == ["£30.00", "£3.00"] and held(tab) == "£97.00"
+  })
+}
+
+test "takings that are made a count can share another's minute, unless they were dated by hand"
+    with test_tabs {
+  play(() => {
+    (_, (ann, _), (bo, _)) = (open_book(), invited("Ann"), invited("Bo"))
+    _ = count(ann, "03-01 08:00", 100, [])
+    wait_until("13:00", 10s)
+    _ = bo.send(Server.entries.add(Entry { kind: :count, amount: 100 }))
+    wait(20s)
+    when = each(none, some(local("03-01 13:00")))
+    takings = ann.send(Server.entries.add(Entry { kind: :takings, amount: 95, when }))
+    correcting = Server.entries.correct(takings, dated("03-01 13:00", :count, 95))
+    if when is not none {
+      expect ann.send(correcting) fails e and e.message == already_counted
+      return
+    }
+
+    _ = ann.send(correcting)
+    tab = ann.open_tab("/")
+    expect today(tab, ".what p > b") == ["Count", "Count", "Count"]
+    expect today(tab, ".stamp") == ["balanced", "£5.00 short"] and held(tab) == "£95.00"
+  })
+}
+
+test "a count in the first count's minute has no preview, and is refused" with test_tabs {
+  play(() => {
+    beth = open_book()
+    _ = enter(beth, "03-01 08:00", :count, 100)
+    tab = beth.open_tab("/")
+    tab.click("Count the drawer")
+    expect outlook_in(tab) == "Count every note and coin, and enter just what you find."
+    tab.type("Cash in the drawer (£)", "100")
+    backdate(tab, "2027-03-01", "08:00")
+    expect outlook_in(tab) == ""
+    tab.click("Write it in")
+    expect tab.has_text(css("dialog"), already_counted)
+    tab.type("Time", "08:01")
+    expect outlook_in(tab) == "The book expects £100.00, so that's balanced."
   })
 }
 

@@ -93,6 +93,20 @@ test "the month of the first count brings nothing forward, and opens with what t
   })
 }
 
+test "an opening float is below zero if more had come in than the first count found" {
+  play(() => {
+    beth = open_book()
+    _ = enter(beth, "02-23 08:00", :takings, 200)
+    _ = enter(beth, "02-23 09:00", :count, 150)
+    tab = beth.open_tab("/months/2027-02")
+    expect tab.texts(css(".statement dt"))[..3] == ["Brought forward", "Opening float", "Takings"]
+    expect sums(tab) == [
+      "Not counted yet", "−£50.00", "£200.00", "£0.00", "£0.00", "£0.00", "£0.00", "£0.00",
+      "£150.00",
+    ]
+  })
+}
+
 test "no screen shows a running sum until there's a count that stands" {
   play(() => {
     beth = open_book()

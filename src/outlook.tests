@@ -123,3 +123,20 @@ test "a mistake is explained, and what was typed stays" {
     expect tab.count(css("li.line")) == 0
   })
 }
+
+test "a line can have the largest amount and the longest note, and no longer a note" {
+  play(() => {
+    beth = open_book()
+    tab = beth.open_tab("/")
+    tab.click("Add takings")
+    tab.type("Cash taken (£)", "1000000")
+    tab.type("Note", "n".repeat(201))
+    tab.click("Write it in")
+    expect tab.is_visible("Keep this to 200 characters.")
+    expect beth.open_tab("/").count(css("li.line")) == 0
+    tab.type("Note", "n".repeat(200))
+    tab.click("Write it in")
+    expect tab.texts(css("li .in")) == ["£1,000,000.00"]
+    expect tab.texts(css("li .what p")) == ["Takings {"n".repeat(200)}"]
+  })
+}

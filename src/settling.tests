@@ -370,3 +370,28 @@ test "a receipt that arrives after she has ticked makes her look again" with tes
     expect records(beth).map(it => it.gaps[0].difference) == [-20, 50, -900]
   })
 }
+
+test "a shortage that three people share stays in their totals when it's written off with a list"
+    with test_tabs {
+  play(() => {
+    (beth, (ann, ann_id)) = (open_book(), invited("Ann"))
+    _ = count(ann, "02-23 08:00", 100, [])
+    _ = count(ann, "02-23 13:00", 90, [ann_id, invited("Bo").1, invited("Cy").1])
+    tab = beth.open_tab("/months/2027-02")
+    before = duty_totals(tab)
+    expect before.chunks(6).map(row => copy row[0]).sorted() == ["Ann", "Bo", "Cy"]
+    expect before.chunks(6).map(row => "{row[3]} {row[4]}")
+      == ["£10.00 £3.34", "£10.00 £3.33", "£10.00 £3.33"]
+
+    note = "Two causes:\n- milk\n- window cleaner"
+    tick(tab, ["8:00 AM to 1:00 PM"])
+    tab.click("Write off…")
+    confirm_with(tab, note)
+    expect duty_totals(tab) == before and records(beth).map(it => copy it.note) == [note]
+
+    // `texts` gives each line break as a space.
+    expect tab.texts(css("#settled .remark")) == [note.replace("\n", " ")]
+    expect csv.rows(beth.send(Server.spreadsheet.of_month(february)), ',')[2][12..]
+      == ["Ann; Bo; Cy", "Two causes:\n'- milk\n'- window cleaner"]
+  })
+}
