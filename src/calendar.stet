@@ -28,12 +28,6 @@ pub fn Calendar.end_of(self, month: YearMonth) -> Moment {
   @start_of(days_after(month.last_day(), 1))
 }
 
-pub fn Calendar.is_same_minute(self, local: LocalTime, at: Moment) -> Bool {
-  other = @local(at)
-  (local.date, local.time.hour, local.time.minute)
-    == (other.date, other.time.hour, other.time.minute)
-}
-
 // When the clocks change, a time that they repeat is taken the first time, and one that they skip
 // moves forward.
 pub fn Calendar.moment(self, local: LocalTime) -> Moment {

@@ -9,7 +9,7 @@ import ./access
 import ./calendar { Calendar }
 import ./lapsing { lapse_around }
 import ./line { Line, Strike }
-import ./minutes
+import ./minutes { Timing }
 import ./state { Crew, State }
 
 // What a person fills in. `when` is on the café's clock, and is none for "just now". A count
@@ -38,10 +38,9 @@ export mutation add(edit db: State, edit tx: Tx, entry: Entry) -> Text {
     every person in entry.on_duty { (old tx).members.get(person)?.disabled == false }
   }
 
-  calendar = Calendar(access.book(db))
-  at = entry.when.map(local => calendar.moment(local)) else tx.now
+  timing = Timing.of_new_line(Calendar(access.book(db)), entry.when, tx.now)
   crew = crew_of(db, tx, entry, already_named: [])
-  write(edit db, edit tx, entry, crew, at, is_by_hand: entry.when is not none)
+  write(edit db, edit tx, entry, crew, timing)
 }
 
 // Strikes out a line, and writes another in its place. Returns the new one's id.
@@ -70,27 +69,18 @@ export mutation correct(user: User, edit db: State, edit tx: Tx, id: Text, entry
   claim if succeeds and (old db).is_valid() { db.is_valid() }
 
   original = access.line_to_correct(db, tx.user_id, id)
-  calendar = Calendar(access.book(db))
-
-  // The form shows only minutes. If the seconds were lost, the line could cross a count. A line
-  // that has none was dated by hand, and so is a count that it's made into.
-  (at, is_by_hand) = match entry.when {
-    some(local) if not calendar.is_same_minute(local, original.at) => (calendar.moment(local), true)
-    else =>
-      (original.at, original.kind is not :count and original.at == minutes.start_of(original.at))
-  }
-
+  timing = Timing.of_correction(Calendar(access.book(db)), entry.when, original)
   already_named = access.crew(db, user, id) else []
   crew = crew_of(db, tx, entry, already_named)
   is_same = (entry.kind, entry.amount) == (original.kind, original.amount)
     and entry.note.trim() == original.note
-  if is_same and at == original.at and crew == already_named {
+  if is_same and timing.given() == original.at and crew == already_named {
     fail calls.invalid("That's what the line already says.")
   }
 
   strike = Strike { at: stamp(edit db, tx.now), reason: "", is_replaced: true }
   db.lines.put(id, Line { ..original, struck: strike })
-  correction = write(edit db, edit tx, entry, crew, at, is_by_hand, corrects: id)
+  correction = write(edit db, edit tx, entry, crew, timing, corrects: id)
   lapse_around(edit db, original.at, tx.now)
   correction
 }
@@ -130,16 +120,15 @@ fn write(
   edit tx: Tx,
   entry: Entry,
   crew: List<Text>,
-  dated: Moment,
-  is_by_hand: Bool,
+  timing: Timing,
   corrects: Text? = none,
 ) -> Text {
   claim if succeeds and (old db).is_valid() { db.is_valid() }
 
-  at = if entry.kind is :count and is_by_hand { minutes.time_for_count(db, dated) } else { dated }
+  at = timing.time_for(db, entry.kind)
   check_date(db, at, tx.now)
   if entry.kind is :count {
-    check_no_count_at(db, at, is_by_hand)
+    timing.check_room_for_count(db)
   } else if entry.amount == 0 {
     fail calls.invalid("Enter an amount above zero.", field: "amount")
   }
@@ -192,19 +181,4 @@ fn check_date(db: State, at: Moment, now: Moment) {
   if at >= db.open_from { return }
   if db.closings.size() == 0 { fail calls.invalid("That's before the book's first day.") }
   fail calls.invalid("That month has been closed, so nothing can be added. Tell the bookkeeper.")
-}
-
-// Two counts at one moment would rule off a stretch with no time in it. One that's dated by hand
-// needs its whole minute, since nobody can tell which came first.
-fn check_no_count_at(db: State, at: Moment, is_by_hand: Bool) {
-  claim fails == any id: Text {
-    db.lines.row(id) is some(line)
-      and line.is_standing_count()
-      and (line.at == at or (is_by_hand and minutes.start_of(line.at) == minutes.start_of(at)))
-  }
-
-  if db.lines.all_with_key(it => it.counts, at).count() > 0
-      or (is_by_hand and minutes.has_standing_count(db, at)) {
-    fail calls.invalid("The drawer was already counted at that time. Choose another minute.")
-  }
 }

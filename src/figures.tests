@@ -317,7 +317,8 @@ fn Books.compare_outlook(self, hour: Int) {
   expect (shown is not none) == is_shown
   found = shown else return
   is_taken = @model.count_before(hour + 1)?.at == hour
-  expect found.held_then == if is_taken { none } else { @known_before(hour + 1) }
+  expect found.for_count
+    == if is_taken { :minute_taken } else { :expects(@model.held_before(hour + 1)) }
   expect found.held_now == @model.held_before(12)
   expect found.gap.map(verdict_of)
     == @stretches(hour, 12).first_where(it => it.since < hour).map(model_verdict)

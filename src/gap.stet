@@ -1,6 +1,6 @@
 // A stretch's surplus or shortage, as the page is given it.
-import time { TimeOfDay }
 import zone { LocalTime }
+import ../share/clock_face { without_seconds }
 import ../share/money { Cents }
 import ./calendar { Calendar }
 import ./span { Span }
@@ -34,8 +34,7 @@ pub fn Gap.new(stretch: Stretch, calendar: Calendar) -> Gap {
 // The time for the form to start with, which is the closing count's minute. It's none if typing
 // that would miss the stretch, as it can after a recount, or in the hour that the clocks repeat.
 fn receipt_time(stretch: Stretch, calendar: Calendar) -> LocalTime? {
-  until = calendar.local(stretch.count.at)
-  typed = LocalTime { ..until, time: TimeOfDay { ..until.time, second: 0, ms: 0 } }
+  typed = without_seconds(calendar.local(stretch.count.at))
   if stretch.since < calendar.moment(typed) <= stretch.count.at { typed } else { none }
 }
 

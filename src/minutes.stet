@@ -1,6 +1,77 @@
-// The screens and the form have only minutes, though a line that's "just now" has its exact time.
+// Where a line goes in its minute. People see and type only minutes, so nobody can say what came
+// first within one, and this rule decides:
+// - A line that's "just now" has its exact time, and keeps that if it's corrected where it is.
+// - A count that's dated by hand comes after whatever is already in its minute, and is refused if a
+//   count stands there. Any other line that's dated by hand goes at the start of its minute.
+import calls
+import zone { LocalTime }
+import ../share/clock_face { without_seconds }
+import ../share/kinds { Kind }
+import ./calendar { Calendar }
 import ./line { Line }
 import ./state { State }
+
+// ## The rule
+
+pub type Timing = exact(Moment) | by_hand(Moment)
+
+// `typed` is none for "just now".
+pub fn Timing.of_new_line(calendar: Calendar, typed: LocalTime?, now: Moment) -> Timing {
+  if typed is some(local) { :by_hand(calendar.moment(local)) } else { :exact(now) }
+}
+
+// If a correction that leaves the time alone lost its seconds, the line could cross a count.
+pub fn Timing.of_correction(calendar: Calendar, typed: LocalTime?, original: Line) -> Timing {
+  if typed is some(local) and not is_shown_as(calendar, original.at, local) {
+    return :by_hand(calendar.moment(local))
+  }
+
+  // A count already has its place. Another kind of line may be about to become one.
+  if original.kind is not :count and was_dated_by_hand(original) { return :by_hand(original.at) }
+  :exact(original.at)
+}
+
+// This compares what the clock reads, and not `start_of`, since an hour that the clocks repeat has
+// two minutes that read alike. A typed time means the first, so a line in the second would move.
+fn is_shown_as(calendar: Calendar, at: Moment, typed: LocalTime) -> Bool {
+  without_seconds(calendar.local(at)) == without_seconds(typed)
+}
+
+// The book doesn't save how a line was dated, but only a typed time has no seconds.
+fn was_dated_by_hand(line: Line) -> Bool { line.at == start_of(line.at) }
+
+// The time that was given, before a count is put in its place.
+pub fn Timing.given(self) -> Moment {
+  match self {
+    :exact(at) | :by_hand(at) => at
+  }
+}
+
+// The time that a line of this kind is saved with.
+pub fn Timing.time_for(self, db: State, kind: Kind) -> Moment {
+  if kind is :count and self is :by_hand(typed) { time_for_count(db, typed) } else { @given() }
+}
+
+// A count that's dated by hand needs its whole minute, since nobody can tell which came first.
+pub fn Timing.is_minute_taken(self, db: State) -> Bool {
+  self is :by_hand(typed) and has_standing_count(db, typed)
+}
+
+// Any count needs its own moment, or it would rule off a stretch with no time in it.
+pub fn Timing.check_room_for_count(self, db: State) {
+  claim fails == any id: Text {
+    db.lines.row(id) is some(line) and line.is_standing_count() and match self {
+      :exact(at) => line.at == at
+      :by_hand(typed) => start_of(line.at) == start_of(typed)
+    }
+  }
+
+  if @is_minute_taken(db) or db.lines.all_with_key(it => it.counts, @given()).count() > 0 {
+    fail calls.invalid("The drawer was already counted at that time. Choose another minute.")
+  }
+}
+
+// ## What's in a minute
 
 // When its minute began. Every zone's clocks are a whole number of minutes from UTC.
 pub fn start_of(at: Moment) -> Moment { at.round_down(1m) }
@@ -19,10 +90,9 @@ pub fn lines_in(db: State, at: Moment) -> List<Line> {
   db.lines.all_by(it => it.order).from((start_of(at), 0)).through((end_of(at), 1)).values()
 }
 
-// The exact time for a count that's dated by hand. The book can't know the order within a minute,
-// so it follows whatever is there. It may share the last line's time, and still comes after it,
-// since counts come last at any moment, in the order that they were written.
-pub fn time_for_count(db: State, typed: Moment) -> Moment {
+// The count may share the last line's time, and still comes after it, since counts come last at any
+// moment, in the order that they were written.
+fn time_for_count(db: State, typed: Moment) -> Moment {
   claim start_of(result) == start_of(typed)
   claim every id: Text {
     if db.lines.row(id) is some(line) and start_of(line.at) == start_of(typed) { line.at <= result }
@@ -51,7 +121,7 @@ fn last_time_between(db: State, start: Moment, end: Moment) -> Moment? {
   last?.at
 }
 
-pub fn has_standing_count(db: State, at: Moment) -> Bool {
+fn has_standing_count(db: State, at: Moment) -> Bool {
   claim result == any id: Text {
     db.lines.row(id) is some(line)
       and line.is_standing_count()

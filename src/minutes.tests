@@ -274,7 +274,12 @@ fn check_preview(before: Cafe, count: Written, after: Cafe) {
   stretch = stretches.read(after.db, after.db.open_from)
     .stretches()
     .first_where(it => it.count.id == saved_id)
-  expect said?.held_then == stretch.map(it => it.count.amount.units - it.difference)
+  expected = stretch.map(it => it.count.amount.units - it.difference)
+  match said?.for_count {
+    none => expect expected is none
+    some(:minute_taken) => expect saved_id is none
+    some(:expects(held)) => expect expected == held
+  }
 }
 
 test "each line goes where it should in its minute, and the form's preview of a count agrees" (

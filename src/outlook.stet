@@ -5,29 +5,30 @@ import ../share/money { Cents }
 import ./access
 import ./calendar { Calendar }
 import ./gap { Gap }
-import ./minutes
+import ./minutes { Timing }
 import ./state { State }
 import ./stretches
 
-// `held_then` is what a count should find, or none if its minute is taken. `gap` is that of the
-// stretch that any other line would be in, or none if it's after the latest count.
-pub data Outlook { held_then: Cents?, held_now: Cents, gap: Gap? }
+// What a count should find, unless it would be refused.
+pub type ForCount = expects(Cents) | minute_taken
+
+// `gap` is that of the stretch that any other line would be in, or none if it's after the latest
+// count.
+pub data Outlook { for_count: ForCount, held_now: Cents, gap: Gap? }
 
 // It's none if nothing can be dated then, or if a line dated then would come before the first
 // count.
 export query at(_: User, now: Now, db: State, when: LocalTime?) -> Outlook? {
   calendar = Calendar(access.book(db))
-  then: Moment = when.map(local => calendar.moment(local)) else now
+  timing = Timing.of_new_line(calendar, when, now)
+  then = timing.given()
   if not (db.open_from <= then <= now) { return none }
   if stretches.last_count(db, before: then) is none { return none }
 
-  // This begins just after that moment, so that what's brought forward has the lines dated at it.
-  since = stretches.read(db, then + 1us)
-  count_at = if when is none { then } else { minutes.time_for_count(db, then) }
-  is_taken = when is not none and minutes.has_standing_count(db, then)
-  held = since.rows.last_where(row => row.line.at <= count_at)?.held else since.held_before
+  // This begins just after where a count would go, so that it brings forward every line before it.
+  since = stretches.read(db, timing.time_for(db, :count) + 1us)
   Outlook {
-    held_then: if is_taken { none } else { held },
+    for_count: if timing.is_minute_taken(db) { :minute_taken } else { :expects(since.held_before) },
     held_now: since.held_after(),
     gap: stretches.around(db, then).map(stretch => Gap(stretch, calendar)),
   }

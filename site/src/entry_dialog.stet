@@ -1,10 +1,11 @@
 // The form for writing a line. Any part of the ledger's screen can open it.
 import editing { Draft }
-import time { Date, TimeOfDay }
+import time { Date }
 import zone { LocalTime }
 import widgets/dialog
 import widgets/toasts
 import ../../src/entries
+import ../../share/clock_face { without_seconds }
 import ../../share/money { Currency }
 import ../../src/ledger { LedgerLine }
 import ../../src/people { Colleague }
@@ -50,9 +51,7 @@ view EntryForm(
     new.heading.set(start.heading)
     new.on_duty.set([my_id])
     new.earlier.day.set(start.when?.date else today)
-    if start.when is some(when) {
-      new.earlier.time.set(TimeOfDay { ..when.time, second: 0, ms: 0 })
-    }
+    if start.when is some(when) { new.earlier.time.set(without_seconds(when).time) }
 
     new.earlier.switch(start.when is not none)
     if start.correcting is some(line) {

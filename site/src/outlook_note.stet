@@ -35,8 +35,8 @@ fn describe(outlook: Outlook, heading: Heading, amount: Amount?, currency: Curre
 
 // The expected sum waits until they've typed what they found.
 fn describe_count(outlook: Outlook, amount: Amount?, currency: Currency) -> Text {
-  held =
-    outlook.held_then else return "That minute already has a count, so this one can't go there."
+  :expects(held) =
+    outlook.for_count else return "That minute already has a count, so this one can't go there."
   counted = amount else return "Count every note and coin, and enter just what you find."
   difference = wording.difference(currency, counted.units - held)
   "The book expects {currency.format(held)}, so that's {difference}."
