@@ -4,17 +4,17 @@ import server/access_test { Customer }
 import server/scenarios { TestClient, anonymous }
 import server/two_worlds
 import ../share/ways { Way }
-import ./account { signed_in }
-import ./book { open_book }
-import ./closing { close_month }
-import ./entries { Entry, dated, enter }
+import ./entries { Entry }
 import ./main { play }
-import ./months { february }
-import ./people { invited }
-import ./questions { ask_about }
+import ./people
+import ./questions
 import ./sample
-import ./settling { settle_as }
-import ./unsettled { seen }
+import ./settling
+import ./support/accounts { invited, signed_in }
+import ./support/actions {
+  ask_about, close_month, dated, enter, open_book, records, seen, settle_as,
+}
+import ./support/dates { february }
 
 with scenarios
 
@@ -158,7 +158,7 @@ test "staff can't tell what a settlement's note says" {
       () => beth.post_call(Server.settling.write_off(gaps, "Wrong change")),
       () => beth.post_call(Server.settling.write_off(gaps, "Watch Ann")),
     )
-    undoing = Server.settling.undo(settling.records(beth)[0].id)
+    undoing = Server.settling.undo(records(beth)[0].id)
     expect ann.send(undoing) fails e and e.kind is :forbidden
     try_other_writes(ann)
   })

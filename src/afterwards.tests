@@ -1,12 +1,12 @@
 import test_tabs { css }
 import server/scenarios { TestClient, becomes_true }
-import ./book { open_book }
-import ./closing { close_month }
-import ./duty { count, mondays_count_entered_on_tuesday, shares }
-import ./entries { Entry, dated }
+import ./entries { Entry }
 import ./main { play }
-import ./months { february }
-import ./people { invited }
+import ./people
+import ./support/accounts { invited }
+import ./support/actions { close_month, count, dated, open_book, shares }
+import ./support/books { mondays_count_entered_on_tuesday }
+import ./support/dates { february }
 
 with scenarios, test_tabs
 

@@ -1,23 +1,10 @@
 import test_tabs { css }
-import server/scenarios { TestClient }
-import ./account { signed_in }
+import server/scenarios
 import ./main { play }
-import ./people { invited }
+import ./support/accounts { invited, signed_in }
+import ./support/actions { cover, open_book }
 
 with scenarios
-
-pub fn date(text: Str) -> Date { Date.parse(text) else panic("that isn't a date") }
-
-pub fn cover(zone: Str, first_day: Str) -> Cover {
-  Cover { cafe: "The Wren", currency: :pound, zone, first_day: date(first_day) }
-}
-
-// Has Beth open the book, and returns her.
-pub fn open_book(zone: Str = "UTC", first_day: Str = "2027-02-01") -> TestClient {
-  beth = signed_in("beth")
-  beth.send(Server.book.open("Beth", cover(zone, first_day)))
-  beth
-}
 
 test "the bookkeeper opens the book, and staff who were waiting see it" with test_tabs {
   play(() => {

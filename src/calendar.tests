@@ -1,5 +1,4 @@
-import ./book { date }
-import ./entries { local }
+import ./support/dates { date, local }
 
 fn london() -> Calendar {
   Calendar(Book {

@@ -1,27 +1,23 @@
 import test_tabs { BrowserTab, css }
 import server/scenarios { TestClient, becomes_true, kill, start }
-import ./account { signed_in }
-import ./book { date, open_book }
 import ./duty { DutyReport }
-import ./entries { Entry, dated, enter, local }
-import ./ledger { Day, tuesday }
+import ./entries { Entry }
+import ./ledger { Day }
 import ./main { play }
-import ./months { Statement, february, march, sums }
-import ./summary { held, unexplained }
+import ./months { Statement }
 import ./people
-import ./questions { ask_about }
-import ./settling { Shifts, four_counts, records, settle_as }
+import ./questions
+import ./settling
 import ./spreadsheet
+import ./support/accounts { invited, signed_in }
+import ./support/actions {
+  ask_about, close_month, dated, enter, open_book, records, settle_as, sheet_of,
+}
+import ./support/books { Shifts, four_counts, tuesday }
+import ./support/dates { date, february, local, march }
+import ./support/screens { confirm_with, held, sums, unexplained }
 
 with scenarios
-
-pub fn sheet_of(who: TestClient, month: YearMonth) -> Seen<Sheet> {
-  Seen.of(who.send(Server.months.statement(month)).sheet)
-}
-
-pub fn close_month(who: TestClient, month: YearMonth) {
-  who.send(Server.closing.close(sheet_of(who, month)))
-}
 
 test "the bookkeeper closes a month, and staff see it settled" with test_tabs {
   play(() => {
@@ -81,7 +77,7 @@ test "nobody can add to a closed month or alter it, even after a restart" {
 
 test "a closed month's statement, shortages, spreadsheet and pages outlast the next month" {
   play(() => {
-    (cafe, (cy, cy_id)) = (tuesday(), people.invited("Cy"))
+    (cafe, (cy, cy_id)) = (tuesday(), invited("Cy"))
     count = Entry { ..dated("02-28 17:00", :count, 120), on_duty: [cy_id] }
     moved = cy.send(Server.entries.add(count))
     _ = enter(cafe.ann, "02-28 12:00", :payout(:milk), 4)
@@ -132,7 +128,7 @@ test "only the bookkeeper closes months, in order, once each, and after they end
   play(() => {
     beth = open_book(first_day: "2027-01-20")
     january = YearMonth { year: 2027, month: 1 }
-    expect close_month(people.invited("Ann").0, january) fails e and e.kind is :forbidden
+    expect close_month(invited("Ann").0, january) fails e and e.kind is :forbidden
     expect close_month(beth, february) fails e and e.message == "Close January 2027 first."
     expect beth.send(Server.months.list()).rows.map(it => it.status) == [:running, :waiting, :ready]
     close_month(beth, january)
@@ -206,7 +202,7 @@ fn unbalanced(difference: Str) -> Text {
 // It's November 1, and the only count is £150.00, on October 31 at 13:00. Returns Beth and Ann.
 fn first_of_november() -> (TestClient, TestClient) {
   scenarios.wait(24h * 245)
-  (beth, ann) = (open_book(first_day: "2027-10-01"), people.invited("Ann").0)
+  (beth, ann) = (open_book(first_day: "2027-10-01"), invited("Ann").0)
   _ = enter(ann, "10-31 13:00", :count, 150)
   (beth, ann)
 }
@@ -304,7 +300,7 @@ test "closing a month freezes its questions and settlements, and the next can st
     with test_tabs {
   play(() => {
     scenarios.wait(24h * 245)
-    (beth, (ann, ann_id)) = (open_book(first_day: "2027-10-01"), people.invited("Ann"))
+    (beth, (ann, ann_id)) = (open_book(first_day: "2027-10-01"), invited("Ann"))
     _ = enter(ann, "10-31 08:00", :count, 150)
     (short, over) = (enter(ann, "10-31 17:00", :count, 130), enter(ann, "11-01 08:00", :count, 150))
     expect settle_as(beth, :miscount, [short, over]) fails e
@@ -316,7 +312,7 @@ test "closing a month freezes its questions and settlements, and the next can st
     tab.click("Cancel")
     tab.click("Tick Sun Oct 31, 8:00 AM to 5:00 PM")
     tab.click("Write off…")
-    settling.confirm_with(tab, "Probably miscounted")
+    confirm_with(tab, "Probably miscounted")
     tab.click("Close October 2027")
     expect tab.is_visible("No shortage will stay unexplained. 1 question will stay unanswered.")
     expect anns.count(css(".waiting")) == 1

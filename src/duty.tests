@@ -1,22 +1,14 @@
 import test_tabs { css }
 import server/scenarios { TestClient }
-import ../share/money { Amount }
-import ./book { open_book }
-import ./entries { Entry, dated, enter, local }
-import ./ledger { on_tuesday }
+import ./entries { Entry }
 import ./main { play }
-import ./months { february, march }
-import ./people { invited }
+import ./support/accounts { invited }
+import ./support/actions { count, dated, enter, open_book, shares }
+import ./support/books { mondays_count_entered_on_tuesday }
+import ./support/dates { february, march }
+import ./support/screens { on_tuesday }
 
 with scenarios
-
-pub fn count(who: TestClient, when: Str, amount: Amount, on_duty: List<Text>) -> Text {
-  who.send(Server.entries.add(Entry { ..dated(when, :count, amount), on_duty }))
-}
-
-pub fn shares(beth: TestClient) -> List<(Text, Cents)> {
-  beth.send(Server.duty.report(february)).totals.map(it => (copy it.name, it.share))
-}
 
 test "the bookkeeper sees shortages by who was on duty, and staff don't" with test_tabs {
   play(() => {
@@ -76,21 +68,6 @@ test "correcting who was on duty takes the wrong name off" {
 
     expect shares(beth) == [("Ann", 1_000)]
   })
-}
-
-// Ann enters Monday's count on Tuesday as "just now", and corrects its date. Bo's Tuesday is then
-// £10.00 short. Returns the bookkeeper.
-pub fn mondays_count_entered_on_tuesday() -> TestClient {
-  scenarios.wait(24h)
-  (beth, (ann, ann_id), (bo, bo_id)) = (open_book(), invited("Ann"), invited("Bo"))
-  _ = count(ann, "03-01 08:00", 100, [])
-  _ = count(bo, "03-02 08:00", 100, [])
-  just_now = Entry { kind: :count, amount: 100, on_duty: [ann_id] }
-  slip = ann.send(Server.entries.add(just_now))
-  _ = ann.send(Server.entries.correct(slip, Entry { ..just_now, when: local("03-01 17:00") }))
-  scenarios.wait(4h)
-  _ = count(bo, "03-02 13:00", 90, [bo_id])
-  beth
 }
 
 test "yesterday's staff don't share today's shortage, once their count's date is corrected" {

@@ -3,34 +3,18 @@ import test_tabs { BrowserTab, css }
 import time { YearMonth }
 import server/saved_state
 import server/scenarios { TestClient, anonymous, becomes_true, kill, start, wait }
-import ./account { signed_in }
-import ./book { date, open_book }
-import ./closing { close_month }
-import ./duty { count }
-import ./ledger { on_tuesday, tuesday }
+import ./duty
 import ./main { play }
-import ./months { february, march }
-import ./outlook { backdate, outlook_in }
-import ./people { invited }
+import ./people
 import ./spreadsheet
 import ./stretches
-import ./summary { held }
+import ./support/accounts { invited, signed_in }
+import ./support/actions { close_month, count, dated, enter, open_book }
+import ./support/books { tuesday }
+import ./support/dates { date, february, local, march, wait_until }
+import ./support/screens { backdate, held, on_tuesday, outlook_in, today }
 
 with scenarios
-
-// Reads a day and a time in 2027, such as "02-23 15:10".
-pub fn local(when: Str) -> LocalTime {
-  LocalTime.read("2027-{when.replace(" ", "T")}:00") else panic("that isn't a time")
-}
-
-pub fn dated(when: Str, kind: Kind, amount: Amount, note: Note = "") -> Entry {
-  Entry { kind, amount, note, when: local(when) }
-}
-
-// Has someone add a line, and returns its id.
-pub fn enter(who: TestClient, when: Str, kind: Kind, amount: Amount, note: Note = "") -> Text {
-  who.send(Server.entries.add(dated(when, kind, amount, note)))
-}
 
 test "only someone who is signed in can write, and only once the book is open" {
   play(() => {
@@ -186,15 +170,6 @@ test "a line from the same minute as a count stays after it when it's corrected"
 // ## A count's place in its minute
 
 const already_counted = "The drawer was already counted at that time. Choose another minute."
-
-// Waits until some seconds into a minute of the day that the scene began on.
-fn wait_until(clock: Str, and_then: Duration = 0s) {
-  wait(
-    (time.parse("2027-03-01T{clock}:00Z") else panic("that isn't a time")) + and_then - Clock.now()
-  )
-}
-
-fn today(tab: BrowserTab, part: Str) -> List<Text> { tab.texts(css("#day-2027-03-01 li {part}")) }
 
 // Opens the form, for a count that's dated today by hand.
 fn fill_in_count(who: TestClient, clock: Str, amount: Str) -> BrowserTab {

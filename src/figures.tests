@@ -9,19 +9,19 @@ import server/members { Members }
 import server/saved_state { Tx }
 import ../share/money { Amount, Money }
 import ../share/ways { Way }
-import ./book { date }
 import ./duty
-import ./entries { Entry, local }
+import ./entries { Entry }
 import ./ledger
-import ./model { first_of_march, Hour, Jotting, Model, ModelStretch, Worker }
-import ./months { february, march }
+import ./model { Hour, Jotting, Model, ModelStretch, Worker, first_of_march }
+import ./months
 import ./outlook
 import ./roles { Role }
 import ./settlement { Settlement }
 import ./settling
 import ./spreadsheet
-import ./state { Book, database, State }
+import ./state { Book, State, database }
 import ./summary
+import ./support/dates { date, february, local, march }
 
 // A number picks one of the lines that stand, or else any line. To settle, it picks a stretch, and
 // to undo, a settlement.

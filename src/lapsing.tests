@@ -1,14 +1,13 @@
 import tasks
 import server/scenarios { TestClient, kill, start }
-import ./book { open_book }
-import ./closing { close_month }
-import ./duty { count }
-import ./entries { Entry, dated, enter }
+import ./entries { Entry }
 import ./main { play }
-import ./months { february, march }
-import ./people { invited }
-import ./settling { Shifts, fates, four_counts, settle_as }
-import ./unsettled { seen }
+import ./months
+import ./settling
+import ./support/accounts { invited }
+import ./support/actions { close_month, count, dated, enter, fates, open_book, seen, settle_as }
+import ./support/books { Shifts, four_counts }
+import ./support/dates { february, march }
 
 with scenarios
 

@@ -1,34 +1,11 @@
-import test_tabs { BrowserTab, css, open_blank_tab }
-import server/scenarios { TestClient, becomes_true }
-import ./account { sign_in_by_form }
-import ./book { open_book }
-import ./entries { enter }
+import test_tabs { css, open_blank_tab }
+import server/scenarios { becomes_true }
 import ./main { play }
-import ./people { invited }
+import ./support/actions { enter, open_book }
+import ./support/books { tuesday }
+import ./support/screens { on_tuesday, sign_in_by_form }
 
 with scenarios, test_tabs
-
-pub data Cafe { beth: TestClient, ann: TestClient, bo: TestClient }
-
-// Tuesday's afternoon is £12.00 short, and its night is £1.00 over. On Wednesday, £20.00 of float
-// has been added since the last count, so the drawer should hold £129.00.
-pub fn tuesday() -> Cafe {
-  (beth, ann, bo) = (open_book(), invited("Ann").0, invited("Bo").0)
-  _ = enter(ann, "02-23 08:00", :count, 100)
-  _ = enter(ann, "02-23 11:00", :takings, 60, "Morning")
-  _ = enter(ann, "02-23 11:30", :payout(:cleaning), 10, "Windows")
-  _ = enter(ann, "02-23 13:00", :count, 150)
-  _ = enter(bo, "02-23 16:00", :banked, 30)
-  _ = enter(bo, "02-23 17:00", :count, 108)
-  _ = enter(bo, "02-24 08:00", :count, 109)
-  _ = enter(beth, "02-24 09:00", :float_added, 20)
-  Cafe { beth, ann, bo }
-}
-
-// The texts of some part of each line on Tuesday's page.
-pub fn on_tuesday(tab: BrowserTab, part: Str) -> List<Text> {
-  tab.texts(css("#day-2027-02-23 li {part}"))
-}
 
 test "a day's page has its lines in order, with a running sum and each count's verdict" {
   play(() => {

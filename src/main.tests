@@ -2,17 +2,18 @@
 // happens between people, and when the network or the server fails.
 import tasks
 import test_tabs { css }
-import server/scenarios { TestClient, becomes_true, wait }
-import ./book { open_book }
-import ./closing { close_month, sheet_of }
-import ./entries { Entry, dated, enter }
-import ./ledger { on_tuesday, tuesday }
-import ./months { february }
-import ./outlook { fill_in_payout }
-import ./people { invited }
-import ./settling
-import ./summary { Summary, held }
-import ./sample { load_sample, sample_hand }  // so that stet eval has them
+import server/scenarios { TestClient, wait }
+import ./closing
+import ./entries
+import ./ledger
+import ./months
+import ./people
+import ./summary { Summary }
+import ./support/accounts { invited }
+import ./support/actions { dated, enter, open_book, sheet_of }
+import ./support/books { four_counts, tuesday }
+import ./support/dates { february }
+import ./support/screens { fill_in_payout, held, on_tuesday }
 
 with scenarios
 
@@ -197,6 +198,6 @@ test "clicking and typing at random never breaks the page" with test_tabs {
 test "nor the bookkeeper's page for a month" with test_tabs {
   set_time_limit(2m)
   play(() => {
-    settling.four_counts().beth.open_tab("/months/2027-02").run_random_steps(60)
+    four_counts().beth.open_tab("/months/2027-02").run_random_steps(60)
   })
 }

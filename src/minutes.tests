@@ -6,15 +6,15 @@ import server/members { Members }
 import server/saved_state { Tx }
 import ../share/kinds { Kind }
 import ../share/money { Amount, Money }
-import ./book { date }
 import ./calendar { Calendar }
 import ./duty
 import ./entries { Entry }
-import ./months { february, march }
+import ./months
 import ./outlook
 import ./roles { Role }
 import ./state { Book, database }
 import ./stretches
+import ./support/dates { date, february, march }
 
 table Hand | first_name: Str {
   ann      | "Ann"

@@ -1,21 +1,14 @@
-import test_tabs { BrowserTab, css }
+import test_tabs { css }
 import server/scenarios
-import ./account { signed_in }
-import ./book { open_book }
-import ./closing { close_month }
-import ./entries { enter }
-import ./ledger { tuesday }
+import ./entries
 import ./main { play }
+import ./support/accounts { signed_in }
+import ./support/actions { close_month, enter, open_book }
+import ./support/books { tuesday }
+import ./support/dates { february, march }
+import ./support/screens { sums }
 
 with scenarios, test_tabs
-
-pub const february = YearMonth { year: 2027, month: 2 }
-pub const march = YearMonth { year: 2027, month: 3 }
-
-pub fn sums(tab: BrowserTab) -> List<Text> { tab.texts(css(".statement dd:not(.parts)")) }
-
-// The miscounts, what's written off and what's unexplained, of the shortage and then the surplus.
-pub fn splits(tab: BrowserTab) -> List<Text> { tab.texts(css(".statement .parts span")) }
 
 test "a month's statement leads from what was brought forward to what's left" {
   play(() => {

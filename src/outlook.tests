@@ -1,25 +1,12 @@
 // The entry form, and what it says before a line is saved.
-import test_tabs { BrowserTab, css }
+import test_tabs { css }
 import server/scenarios
-import ./book { open_book }
-import ./ledger { on_tuesday, tuesday }
 import ./main { play }
+import ./support/actions { open_book }
+import ./support/books { tuesday }
+import ./support/screens { backdate, fill_in_payout, on_tuesday, outlook_in }
 
 with scenarios, test_tabs
-
-pub fn fill_in_payout(tab: BrowserTab, amount: Str) {
-  tab.click("Pay out")
-  tab.type("Amount paid (£)", amount)
-  tab.type("What for", "milk")
-}
-
-pub fn backdate(tab: BrowserTab, day: Str, time: Str) {
-  tab.click("This happened earlier")
-  tab.type("Day", day)
-  tab.type("Time", time)
-}
-
-pub fn outlook_in(tab: BrowserTab) -> Text { tab.texts(css(".outlook")).join("") }
 
 test "takings, banking and a count go on today's page, in the order they were made" {
   play(() => {

@@ -1,25 +1,11 @@
-import test_tabs { open_tab }
-import server/scenarios { TestClient, anonymous, checkpoint, start }
-import ./account { mailed_code, signed_in }
-import ./book { cover }
+import test_tabs
+import server/scenarios { anonymous, checkpoint, start }
+import ./book
 import ./main { play }
 import ./people
 import ./reset
-import ./roles { Role }
-
-// Returns someone whom the bookkeeper has invited, and their account's id.
-pub fn invited(name: Str, role: Role = :staff) -> (TestClient, Text) {
-  (beth, since) = (signed_in("beth"), checkpoint())
-  beth.send(Server.people.invite(name, "{name.lower_ascii()}@example.com", role))
-  anonymous().send(Server.reset.set_password(mailed_code(name, since), "a-password"))
-  (signed_in(name), id_of(beth, name))
-}
-
-fn id_of(bookkeeper: TestClient, name: Str) -> Text {
-  everyone = bookkeeper.send(Server.people.list())
-  copy (everyone.first_where(it => it.email == "{name.lower_ascii()}@example.com")
-    else panic("not listed")).id
-}
+import ./support/accounts { id_of, invited, mailed_code, signed_in }
+import ./support/actions { cover, open_book }
 
 test "a bookkeeper invites another, demotes them, and disables them" with scenarios, test_tabs {
   play(() => {

@@ -1,21 +1,14 @@
 import json
 import test_tabs { css }
 import server/scenarios { TestClient, becomes_true, kill, start }
-import ./book { open_book }
-import ./closing { close_month }
-import ./duty { count }
-import ./entries { dated, enter }
+import ./entries
 import ./main { play }
-import ./months { february, march }
-import ./people { invited }
-import ./unsettled { seen }
+import ./people
+import ./support/accounts { invited, signed_in }
+import ./support/actions { ask_about, close_month, count, dated, enter, open_book, seen }
+import ./support/dates { february, march }
 
 with scenarios
-
-// Asks about the stretch that a count ends, and returns the question's id.
-pub fn ask_about(who: TestClient, count_id: Text, person_id: Text, text: Remark) -> Text {
-  who.send(Server.questions.ask(seen(who, [count_id]), person_id, text))
-}
 
 // Tuesday morning is £15.00 short, and `short` is the id of the count that ends it.
 data Morning {
@@ -79,7 +72,7 @@ test "she may ask several people, and each reads only their own" {
     expect beth.send(Server.questions.of_month(march)).is_empty()
 
     beth.send(Server.people.set_role(dee_id, :staff))
-    expect februarys(account.signed_in("dee")).is_empty()
+    expect februarys(signed_in("dee")).is_empty()
   })
 }
 

@@ -1,29 +1,20 @@
 import test_tabs { css }
-import server/scenarios { TestClient, anonymous, as_user }
+import server/scenarios
 import ../share/remark { Remark }
-import ./account { signed_in }
-import ./book { open_book }
-import ./main { play }
-import ./months { february }
-import ./summary { unexplained }
+import ./book
 import ./duty
-import ./people
-import ./closing
+import ./main { play }
+import ./months
 import ./questions
 import ./settling
+import ./support/accounts { invited, sample_hand, signed_in }
+import ./support/actions {
+  ask_about, close_month, fates, load_sample, open_book, records, settle_as,
+}
+import ./support/dates { february }
+import ./support/screens { unexplained }
 
 with scenarios
-
-pub fn load_sample() -> TestClient {
-  beth = signed_in("beth")
-  beth.send(Server.sample.load("UTC", "sample-password"))
-  beth
-}
-
-pub fn sample_hand(name: Str) -> TestClient {
-  signing_in = Server.account.sign_in("{name}@sample.example", "sample-password")
-  as_user(name).with_login(anonymous().post_call(signing_in))
-}
 
 test "the sample is a fortnight with a few shortages, which its staff can sign in to"
     with test_tabs {
@@ -48,23 +39,23 @@ test "the sample is a fortnight with a few shortages, which its staff can sign i
 test "the sample can't be loaded by staff, or over a book that's open" {
   play(() => {
     loading = Server.sample.load("UTC", "sample-password")
-    expect people.invited("Ann").0.send(loading) fails e and e.kind is :forbidden
+    expect invited("Ann").0.send(loading) fails e and e.kind is :forbidden
     expect open_book().send(loading) fails e and e.message == "The book has already been opened."
   })
 }
 
 test "throwing the sample away leaves a blank book, and signs its staff out" with test_tabs {
   play(() => {
-    (beth, ann) = (load_sample(), people.invited("Ann").0)
+    (beth, ann) = (load_sample(), invited("Ann").0)
     maya = sample_hand("maya")
     gaps = beth.send(Server.months.statement(february)).figures.gaps
     for who in [copy ann, copy ann, copy maya] {
-      _ = questions.ask_about(beth, gaps[1].id, who.send(Server.book.desk()).id, "Why?")
+      _ = ask_about(beth, gaps[1].id, who.send(Server.book.desk()).id, "Why?")
     }
 
     ann.send(Server.questions.answer(ann.send(Server.questions.waiting())[0].id, "Milk"))
-    settling.settle_as(beth, :written_off, [gaps[1].id])
-    closing.close_month(beth, february)
+    settle_as(beth, :written_off, [gaps[1].id])
+    close_month(beth, february)
     expect maya.send(Server.sample.discard()) fails e and e.kind is :forbidden
     expect not maya.open_tab("/").is_visible("Throw the sample away")
 
@@ -80,7 +71,7 @@ test "throwing the sample away leaves a blank book, and signs its staff out" wit
     _ = open_book()
     expect beth.send(Server.months.statement(february)).sheet.lines == 0
     expect beth.send(Server.questions.of_month(february)).is_empty()
-    expect ann.send(Server.questions.waiting()).is_empty() and settling.fates(beth).is_empty()
+    expect ann.send(Server.questions.waiting()).is_empty() and fates(beth).is_empty()
     expect beth.send(Server.sample.discard()) fails e
       and e.message == "Only the sample can be thrown away."
   })
@@ -90,9 +81,9 @@ test "every screen fits a phone" with test_tabs {
   play(() => {
     (beth, longest) = (load_sample(), Remark("w".repeat(500)))
     ids = beth.send(Server.months.statement(february)).figures.gaps.map(it => copy it.id)
-    _ = questions.ask_about(beth, ids[1], beth.send(Server.book.desk()).id, longest)
-    settling.settle_as(beth, :written_off, ids[1..3], longest)
-    beth.send(Server.settling.undo(settling.records(beth)[0].id))
+    _ = ask_about(beth, ids[1], beth.send(Server.book.desk()).id, longest)
+    settle_as(beth, :written_off, ids[1..3], longest)
+    beth.send(Server.settling.undo(records(beth)[0].id))
     tab = beth.open_tab("/")
     tab.resize(360, 740)
     for address in ["/", "/months", "/months/2027-02", "/people", "/account"] {

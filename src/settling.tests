@@ -3,52 +3,19 @@ import tasks
 import test_tabs { BrowserTab, css }
 import server/scenarios { TestClient, becomes_true }
 import ../share/money { Amount }
-import ./book { open_book }
-import ./closing { close_month }
-import ./duty { count }
-import ./entries { dated, enter }
-import ./ledger { on_tuesday }
+import ./duty
+import ./entries
 import ./main { play }
-import ./months { february, splits, sums }
-import ./people { invited }
-import ./questions { ask_about }
-import ./summary { held, unexplained }
-import ./unsettled { seen }
 import ./spreadsheet
+import ./support/accounts { invited }
+import ./support/actions {
+  ask_about, close_month, count, dated, enter, fates, open_book, records, seen, settle_as,
+}
+import ./support/books { Shifts, four_counts }
+import ./support/dates { february }
+import ./support/screens { confirm_with, held, on_tuesday, splits, sums, unexplained }
 
 with scenarios
-
-// Settles the stretches that these counts end.
-pub fn settle_as(who: TestClient, way: Way, count_ids: [Text], note: Remark = "Wrong change") {
-  gaps = seen(who, count_ids)
-  match way {
-    :written_off => who.send(Server.settling.write_off(gaps, note))
-    :miscount => who.send(Server.settling.miscount(gaps, note))
-  }
-}
-
-pub fn records(who: TestClient) -> List<Record> { who.send(Server.settling.of_month(february)) }
-
-// What has become of each of February's settlements.
-pub fn fates(who: TestClient) -> List<Text> {
-  records(who).map(it => match it.fate {
-    :stands => Text("stands")
-    :lapsed(_) => "lapsed"
-    :undone(by, _) => "undone by {by}"
-  })
-}
-
-// `ends` has the ids of the counts that end Tuesday's stretches.
-pub data Shifts { beth: TestClient, ann: TestClient, ann_id: Text, ends: List<Text> }
-
-// Ann's stretches are £0.20 short, £0.50 over and £15.00 short.
-pub fn four_counts() -> Shifts {
-  (beth, (ann, ann_id)) = (open_book(), invited("Ann"))
-  _ = count(ann, "02-23 08:00", 100, [ann_id])
-  counts: [(Str, Amount)] = [("10:00", 99.80), ("12:00", 100.30), ("17:00", 85.30)]
-  ends = counts.map(((at, amount)) => count(ann, "02-23 {at}", amount, [ann_id]))
-  Shifts { beth, ann, ann_id, ends }
-}
 
 test "stretches that are written off together are each a settlement, which any bookkeeper can undo" {
   play(() => {
@@ -272,11 +239,6 @@ test "what late entries have explained, and the warning of the last hours, ignor
 
 fn tick(tab: BrowserTab, times: [Str]) {
   for span in times { tab.click("Tick Tue Feb 23, {span}") }
-}
-
-pub fn confirm_with(tab: BrowserTab, note: Str) {
-  tab.type(css("textarea"), note)
-  tab.click("Settle")
 }
 
 test "she ticks two stretches, writes them off with one note, and undoes the first" with test_tabs {

@@ -3,18 +3,19 @@ import test_tabs
 import zone { LocalTime }
 import server/scenarios { TestClient, kill, start }
 import ../share/money { Amount, Money }
-import ./account { signed_in }
-import ./book { date, open_book }
-import ./closing { close_month }
-import ./duty { count }
-import ./entries { Entry, dated, enter }
-import ./ledger { tuesday }
+import ./duty
+import ./entries { Entry }
 import ./main { play }
-import ./months { february }
-import ./people { invited }
-import ./sample { load_sample }
-import ./settling { records, settle_as }
+import ./months
+import ./people
+import ./settling
 import ./state { Name }
+import ./support/accounts { invited, signed_in }
+import ./support/actions {
+  close_month, count, dated, enter, load_sample, open_book, records, settle_as,
+}
+import ./support/books { tuesday }
+import ./support/dates { date, february }
 
 with scenarios
 

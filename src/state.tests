@@ -1,8 +1,8 @@
 // These tests break each rule in `State.rules` on purpose. The mutations never do, so nothing else
 // would notice if a rule were weakened or removed.
 import ../share/money { Amount }
-import ./book { date }
 import ./line { Strike }
+import ./support/dates { date }
 
 fn a_book() -> Book {
   Book { cafe: "The Wren", currency: :pound, zone: "UTC", first_day: date("2027-01-01") }

@@ -1,17 +1,14 @@
-import test_tabs { BrowserTab, css }
+import test_tabs { css }
 import server/scenarios { becomes_true, wait }
 import ../share/kinds { Note }
-import ./account { signed_in }
-import ./book { open_book }
-import ./entries { Entry, dated, enter }
-import ./ledger { tuesday }
+import ./entries { Entry }
 import ./main { play }
+import ./support/accounts { signed_in }
+import ./support/actions { dated, enter, open_book }
+import ./support/books { tuesday }
+import ./support/screens { held, unexplained }
 
 with scenarios, test_tabs
-
-pub fn held(tab: BrowserTab) -> Text { tab.texts(css("#held")).join("") }
-
-pub fn unexplained(tab: BrowserTab) -> Text { tab.texts(css(".totals")).join("") }
 
 test "a new book's summary says how to begin" {
   play(() => {

@@ -1,0 +1,41 @@
+// Where a scene gets its people.
+import server/scenarios {
+  Checkpoint, TestClient, anonymous, as_user, becomes_true, checkpoint, last_as_reply,
+}
+import ../account
+import ../people
+import ../reset
+import ../roles { Role }
+
+// The settings in `play` add a bookkeeper, who is `signed_in("beth")`.
+pub fn signed_in(name: Str) -> TestClient {
+  signing_in = Server.account.sign_in("{name.lower_ascii()}@example.com", "a-password")
+  as_user(name).with_login(anonymous().post_call(signing_in))
+}
+
+// Returns someone whom the bookkeeper has invited, and their account's id.
+pub fn invited(name: Str, role: Role = :staff) -> (TestClient, Text) {
+  (beth, since) = (signed_in("beth"), checkpoint())
+  beth.send(Server.people.invite(name, "{name.lower_ascii()}@example.com", role))
+  anonymous().send(Server.reset.set_password(mailed_code(name, since), "a-password"))
+  (signed_in(name), id_of(beth, name))
+}
+
+pub fn sample_hand(name: Str) -> TestClient {
+  signing_in = Server.account.sign_in("{name}@sample.example", "sample-password")
+  as_user(name).with_login(anonymous().post_call(signing_in))
+}
+
+pub fn id_of(bookkeeper: TestClient, name: Str) -> Text {
+  everyone = bookkeeper.send(Server.people.list())
+  copy (everyone.first_where(it => it.email == "{name.lower_ascii()}@example.com")
+    else panic("not listed")).id
+}
+
+// Returns the code in the newest mail to them, which starts with a link that ends in it.
+pub fn mailed_code(name: Str, since: Checkpoint) -> Text {
+  to_them: Text = "MAIL {name.lower_ascii()}@example.com"
+  expect becomes_true(20s, () => not since.outgoing_calls(to_them).is_empty())
+  line = copy last_as_reply(since.outgoing_calls(to_them)).body.lines()[0]
+  Text(line.cut('#').1 else line)
+}
