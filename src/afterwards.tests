@@ -5,7 +5,7 @@ import ./main { play }
 import ./people
 import ./support/accounts { invited }
 import ./support/actions { close_month, count, dated, open_book, shares }
-import ./support/books { mondays_count_entered_on_tuesday }
+import ./support/books { Cafe, mondays_count_entered_on_tuesday, open_cafe }
 import ./support/dates { february }
 
 with scenarios, test_tabs
@@ -24,7 +24,7 @@ test "whoever moves a count out of a stretch is named under it" {
 
 test "whoever slips a count in before another is named, to the bookkeeper alone" {
   play(() => {
-    (beth, (ann, ann_id), (bo, _)) = (open_book(), invited("Ann"), invited("Bo"))
+    Cafe { beth, ann, ann_id, bo, .. } = open_cafe()
     _ = count(ann, "02-28 08:00", 100, [])
     _ = count(bo, "02-28 17:00", 90, [ann_id])
     tab = beth.open_tab("/months/2027-02")
@@ -43,7 +43,7 @@ test "whoever slips a count in before another is named, to the bookkeeper alone"
 
 test "so is whoever passes a shortage on by moving their count, or by changing its ticks" {
   play(() => {
-    (beth, (ann, ann_id), (bo, bo_id)) = (open_book(), invited("Ann"), invited("Bo"))
+    Cafe { beth, ann, ann_id, bo, bo_id } = open_cafe()
     _ = count(ann, "02-23 08:00", 100, [])
     anns = count(ann, "02-23 13:00", 90, [ann_id])
     _ = count(bo, "02-23 17:00", 90, [bo_id])
@@ -102,7 +102,7 @@ type Raising = corrected | rewritten | rewritten_before_bo_counts
 
 test "whoever raises their short count is named under the next shift's stretch" {
   play(() => {
-    (beth, (ann, ann_id), (bo, bo_id)) = (open_book(), invited("Ann"), invited("Bo"))
+    Cafe { beth, ann, ann_id, bo, bo_id } = open_cafe()
     _ = count(ann, "02-23 08:00", 100, [])
     short = count(ann, "02-23 13:00", 90, [ann_id])
     raising = each(Raising.all)
@@ -148,7 +148,7 @@ test "whoever strikes out a count that spreads a shortage is named, though they 
 
 test "a count that's slipped in is flagged on the stretch that it begins, and no later one" {
   play(() => {
-    (beth, (ann, ann_id), (bo, bo_id)) = (open_book(), invited("Ann"), invited("Bo"))
+    Cafe { beth, ann, ann_id, bo, bo_id } = open_cafe()
     _ = count(ann, "02-23 08:00", 100, [])
     _ = count(bo, "02-23 17:00", 90, [bo_id])
     _ = count(ann, "02-23 13:00", 100, [ann_id])

@@ -13,7 +13,7 @@ import ./support/accounts { invited, signed_in }
 import ./support/actions {
   ask_about, close_month, dated, enter, open_book, records, settle_as, sheet_of,
 }
-import ./support/books { Shifts, four_counts, tuesday }
+import ./support/books { Cafe, four_counts, tuesday }
 import ./support/dates { date, february, local, march }
 import ./support/screens { confirm_with, held, sums, unexplained }
 
@@ -265,7 +265,7 @@ test "nothing is said of the last hours if no count stands before the month's en
 
 test "a settlement that's made or undone in that month makes her look again" {
   play(() => {
-    Shifts { beth, ends, .. } = four_counts()
+    (Cafe { beth, .. }, ends) = four_counts()
     settle_as(beth, :written_off, ends[..1])
     seen = sheet_of(beth, february)
     (settles, undoes) = each((true, false), (false, true), (true, true))
@@ -282,7 +282,7 @@ test "a settlement that's made or undone in that month makes her look again" {
 test "questions and answers only update the confirmation, and a later month's change nothing"
     with test_tabs {
   play(() => {
-    Shifts { beth, ann, ann_id, ends } = four_counts()
+    (Cafe { beth, ann, ann_id, .. }, ends) = four_counts()
     in_march = enter(ann, "03-01 08:00", :count, 80)
     tab = beth.open_tab("/months/2027-02")
     tab.click("Close February 2027")

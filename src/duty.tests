@@ -1,10 +1,9 @@
 import test_tabs { css }
-import server/scenarios { TestClient }
+import server/scenarios
 import ./entries { Entry }
 import ./main { play }
-import ./support/accounts { invited }
-import ./support/actions { count, dated, enter, open_book, shares }
-import ./support/books { mondays_count_entered_on_tuesday }
+import ./support/actions { count, dated, enter, shares }
+import ./support/books { Cafe, mondays_count_entered_on_tuesday, open_cafe }
 import ./support/dates { february, march }
 import ./support/screens { on_tuesday }
 
@@ -12,7 +11,7 @@ with scenarios
 
 test "the bookkeeper sees shortages by who was on duty, and staff don't" with test_tabs {
   play(() => {
-    (beth, (ann, ann_id), (bo, bo_id)) = (open_book(), invited("Ann"), invited("Bo"))
+    Cafe { beth, ann, ann_id, bo, bo_id } = open_cafe()
     _ = count(ann, "02-23 08:00", 100, [ann_id])  // The first count ends no stretch.
     _ = count(ann, "02-23 13:00", 89.99, [bo_id, ann_id, bo_id])  // 10.01 short
     _ = count(ann, "02-23 17:00", 85.99, [bo_id])  // 4.00 short
@@ -35,7 +34,7 @@ test "the bookkeeper sees shortages by who was on duty, and staff don't" with te
 
 test "a late receipt comes off the totals of those who were on duty, whoever enters it" {
   play(() => {
-    (beth, (ann, ann_id), (bo, _)) = (open_book(), invited("Ann"), invited("Bo"))
+    Cafe { beth, ann, ann_id, bo, .. } = open_cafe()
     _ = count(ann, "02-23 08:00", 100, [])
     _ = count(ann, "02-23 13:00", 90, [ann_id])
     _ = enter(bo, "02-23 12:00", :payout(:milk), 7)
@@ -45,7 +44,7 @@ test "a late receipt comes off the totals of those who were on duty, whoever ent
 
 test "striking out your count doesn't pass your shortage to the next shift" {
   play(() => {
-    (beth, (ann, ann_id), (bo, bo_id)) = (open_book(), invited("Ann"), invited("Bo"))
+    Cafe { beth, ann, ann_id, bo, bo_id } = open_cafe()
     _ = count(ann, "02-23 08:00", 100, [])
     anns = count(ann, "02-23 13:00", 90, [ann_id])
     _ = count(bo, "02-23 17:00", 90, [bo_id])
@@ -57,7 +56,7 @@ test "striking out your count doesn't pass your shortage to the next shift" {
 
 test "correcting who was on duty takes the wrong name off" {
   play(() => {
-    (beth, (ann, ann_id), (_, bo_id)) = (open_book(), invited("Ann"), invited("Bo"))
+    Cafe { beth, ann, ann_id, bo_id, .. } = open_cafe()
     _ = count(ann, "02-23 08:00", 100, [])
     wrong = count(ann, "02-23 13:00", 90, [bo_id])
     _ = ann.send(Server.entries.correct(wrong, Entry {
@@ -78,73 +77,72 @@ test "yesterday's staff don't share today's shortage, once their count's date is
   })
 }
 
-// Ann's morning is £10.00 short, and Bo's afternoon is balanced.
-data Shifts { beth: TestClient, ann: TestClient, ann_id: Text, anns_count: Text }
-
-fn two_shifts() -> Shifts {
-  (beth, (ann, ann_id), (bo, bo_id)) = (open_book(), invited("Ann"), invited("Bo"))
+// Ann's morning is £10.00 short, and Bo's afternoon is balanced. Also returns the id of her count.
+fn two_shifts() -> (Cafe, Text) {
+  cafe = open_cafe()
+  Cafe { ann, ann_id, bo, bo_id, .. } = cafe
   _ = count(ann, "02-23 08:00", 100, [])
   anns_count = count(ann, "02-23 13:00", 90, [ann_id])
   _ = count(bo, "02-23 17:00", 90, [bo_id])
-  Shifts { beth, ann, ann_id, anns_count }
+  (cafe, anns_count)
 }
 
-fn move_count(shifts: Shifts, id: Str, when: Str) -> Text {
-  entry = Entry { ..dated(when, :count, 90), on_duty: [shifts.ann_id] }
-  shifts.ann.send(Server.entries.correct(id, entry))
+fn move_count(cafe: Cafe, id: Str, when: Str) -> Text {
+  entry = Entry { ..dated(when, :count, 90), on_duty: [cafe.ann_id] }
+  cafe.ann.send(Server.entries.correct(id, entry))
 }
 
 test "a count that's moved past another takes its names with it, even to the next month" {
   play(() => {
-    shifts = two_shifts()
-    moved = move_count(shifts, shifts.anns_count, "02-23 18:00")
-    expect shares(shifts.beth) == [("Bo", 1_000), ("Ann", 0)]
-    _ = move_count(shifts, moved, "03-01 08:00")
-    expect shares(shifts.beth) == [("Bo", 1_000)]
+    (cafe, anns_count) = two_shifts()
+    moved = move_count(cafe, anns_count, "02-23 18:00")
+    expect shares(cafe.beth) == [("Bo", 1_000), ("Ann", 0)]
+    _ = move_count(cafe, moved, "03-01 08:00")
+    expect shares(cafe.beth) == [("Bo", 1_000)]
   })
 }
 
 test "a count that's corrected into another kind of line leaves its names behind" {
   play(() => {
-    shifts = two_shifts()
+    (cafe, anns_count) = two_shifts()
     takings = dated("02-23 13:00", :takings, 0.02)
-    _ = shifts.ann.send(Server.entries.correct(shifts.anns_count, takings))
-    expect shares(shifts.beth) == [("Ann", 501), ("Bo", 501)]
+    _ = cafe.ann.send(Server.entries.correct(anns_count, takings))
+    expect shares(cafe.beth) == [("Ann", 501), ("Bo", 501)]
   })
 }
 
 test "it does so even if it was entered late, or the new line is at another time" {
   play(() => {
-    shifts = two_shifts()
-    late = count(shifts.ann, "02-23 15:00", 90, [shifts.ann_id])
+    (cafe, _) = two_shifts()
+    late = count(cafe.ann, "02-23 15:00", 90, [cafe.ann_id])
     takings = dated(each("02-23 15:00", "03-01 08:00"), :takings, 1)
-    _ = shifts.ann.send(Server.entries.correct(late, takings))
-    expect shifts.beth.send(Server.duty.report(february)).crews.values() == [["Ann"], ["Ann", "Bo"]]
+    _ = cafe.ann.send(Server.entries.correct(late, takings))
+    expect cafe.beth.send(Server.duty.report(february)).crews.values() == [["Ann"], ["Ann", "Bo"]]
   })
 }
 
 test "a count that's moved between the same two others takes its names with it" {
   play(() => {
-    shifts = two_shifts()
-    moved = move_count(shifts, shifts.anns_count, each("02-23 11:00", "02-23 14:00"))
-    _ = move_count(shifts, moved, "02-23 12:00")
-    expect shares(shifts.beth) == [("Ann", 1_000), ("Bo", 0)]
+    (cafe, anns_count) = two_shifts()
+    moved = move_count(cafe, anns_count, each("02-23 11:00", "02-23 14:00"))
+    _ = move_count(cafe, moved, "02-23 12:00")
+    expect shares(cafe.beth) == [("Ann", 1_000), ("Bo", 0)]
   })
 }
 
 test "a slip in a late count's day puts nobody on duty then, once it's corrected" {
   play(() => {
-    shifts = two_shifts()
-    slip = count(shifts.ann, "02-23 15:00", 90, [shifts.ann_id])
-    _ = move_count(shifts, slip, "03-01 08:00")
-    expect shifts.beth.send(Server.duty.report(february)).crews.values() == [["Ann"], ["Bo"]]
+    (cafe, _) = two_shifts()
+    slip = count(cafe.ann, "02-23 15:00", 90, [cafe.ann_id])
+    _ = move_count(cafe, slip, "03-01 08:00")
+    expect cafe.beth.send(Server.duty.report(february)).crews.values() == [["Ann"], ["Bo"]]
   })
 }
 
 test "the bookkeeper still sees a name that's corrected off a count, and other staff see none"
     with test_tabs {
   play(() => {
-    (beth, (ann, ann_id), (bo, bo_id)) = (open_book(), invited("Ann"), invited("Bo"))
+    Cafe { beth, ann, ann_id, bo, bo_id } = open_cafe()
     _ = count(bo, "02-23 08:00", 100, [])
     short = count(ann, "02-23 13:00", 90, [ann_id, bo_id])
     entry = Entry { kind: :count, amount: 90, on_duty: [bo_id] }

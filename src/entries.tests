@@ -10,7 +10,7 @@ import ./spreadsheet
 import ./stretches
 import ./support/accounts { invited, signed_in }
 import ./support/actions { close_month, count, dated, enter, open_book }
-import ./support/books { tuesday }
+import ./support/books { Cafe, open_cafe, tuesday }
 import ./support/dates { date, february, local, march, wait_until }
 import ./support/screens { backdate, held, on_tuesday, outlook_in, today }
 
@@ -183,7 +183,7 @@ fn fill_in_count(who: TestClient, clock: Str, amount: Str) -> BrowserTab {
 test "a count that's struck out and written again doesn't put its staff on the next shift"
     with test_tabs {
   play(() => {
-    (beth, (ann, ann_id), (bo, bo_id)) = (open_book(), invited("Ann"), invited("Bo"))
+    Cafe { beth, ann, ann_id, bo, bo_id } = open_cafe()
     _ = count(ann, "03-01 08:00", 100, [])
     wait_until("13:00", 30s)
     slip = ann.send(Server.entries.add(Entry { kind: :count, amount: 1_000, on_duty: [ann_id] }))
@@ -242,7 +242,7 @@ test "a count that's dated by hand follows the takings of its minute, and a rece
 
 // Ann counts at 08:00, and Bo as "just now" at 13:00 and 30 seconds. Returns them, and his count.
 fn counted_at_one() -> (TestClient, TestClient, Text) {
-  (_, (ann, _), (bo, _)) = (open_book(), invited("Ann"), invited("Bo"))
+  Cafe { ann, bo, .. } = open_cafe()
   _ = count(ann, "03-01 08:00", 100, [])
   wait_until("13:00", 30s)
   bos = bo.send(Server.entries.add(Entry { kind: :count, amount: 100 }))
@@ -305,7 +305,7 @@ test "a correction keeps its time in the hour that the clocks repeat" with test_
 test "takings that are made a count can share another's minute, unless they were dated by hand"
     with test_tabs {
   play(() => {
-    (_, (ann, _), (bo, _)) = (open_book(), invited("Ann"), invited("Bo"))
+    Cafe { ann, bo, .. } = open_cafe()
     _ = count(ann, "03-01 08:00", 100, [])
     wait_until("13:00", 10s)
     _ = bo.send(Server.entries.add(Entry { kind: :count, amount: 100 }))

@@ -6,7 +6,7 @@ import ./months
 import ./settling
 import ./support/accounts { invited }
 import ./support/actions { close_month, count, dated, enter, fates, open_book, seen, settle_as }
-import ./support/books { Shifts, four_counts }
+import ./support/books { Cafe, four_counts }
 import ./support/dates { february, march }
 
 with scenarios
@@ -64,7 +64,7 @@ fn correct(who: TestClient, id: Text, entry: Entry) {
 
 test "a count that's corrected ends the settlements on both sides of it, and no other" {
   play(() => {
-    Shifts { beth, ann, ends, .. } = four_counts()
+    (Cafe { beth, ann, .. }, ends) = four_counts()
     settle_as(beth, :written_off, ends)
     correct(ann, ends[0], dated("02-23 10:00", :count, 99.80))
     expect fates(beth) == ["lapsed", "lapsed", "stands"]
@@ -73,7 +73,7 @@ test "a count that's corrected ends the settlements on both sides of it, and no 
 
 test "a miscount lapses whole, and stays lapsed when its stretch goes back to what it was" {
   play(() => {
-    Shifts { beth, ann, ends, .. } = four_counts()
+    (Cafe { beth, ann, .. }, ends) = four_counts()
     settle_as(beth, :miscount, ends[..2])
     milk = enter(ann, each("02-23 09:00", "02-23 11:00"), :payout(:milk), 5)
     ann.send(Server.entries.strike_out(milk, ""))
@@ -87,7 +87,7 @@ test "a miscount lapses whole, and stays lapsed when its stretch goes back to wh
 
 test "a receipt in one month ends a settlement in the next, and never one in a closed month" {
   play(() => {
-    Shifts { beth, ann, ends, .. } = four_counts()
+    (Cafe { beth, ann, .. }, ends) = four_counts()
     overnight = enter(ann, "03-01 08:00", :count, 80)
     settle_as(beth, :written_off, ends[2..])
     settle_as(beth, :written_off, [overnight])
@@ -103,7 +103,7 @@ test "a receipt in one month ends a settlement in the next, and never one in a c
 
 test "if a receipt races a write-off, the receipt is saved and the stretch is left unsettled" {
   play(() => {
-    Shifts { beth, ann, ends, .. } = four_counts()
+    (Cafe { beth, ann, .. }, ends) = four_counts()
     writing_off = Server.settling.write_off(seen(beth, ends[2..]), "Gone")
     adding = Server.entries.add(dated("02-23 15:00", :payout(:milk), 6))
     simulate(only: [], () => {

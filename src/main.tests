@@ -198,6 +198,6 @@ test "clicking and typing at random never breaks the page" with test_tabs {
 test "nor the bookkeeper's page for a month" with test_tabs {
   set_time_limit(2m)
   play(() => {
-    four_counts().beth.open_tab("/months/2027-02").run_random_steps(60)
+    four_counts().0.beth.open_tab("/months/2027-02").run_random_steps(60)
   })
 }

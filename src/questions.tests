@@ -5,26 +5,19 @@ import ./entries
 import ./main { play }
 import ./people
 import ./support/accounts { invited, signed_in }
-import ./support/actions { ask_about, close_month, count, dated, enter, open_book, seen }
+import ./support/actions { ask_about, close_month, count, dated, enter, seen }
+import ./support/books { Cafe, open_cafe }
 import ./support/dates { february, march }
 
 with scenarios
 
-// Tuesday morning is £15.00 short, and `short` is the id of the count that ends it.
-data Morning {
-  beth: TestClient,
-  ann: TestClient,
-  bo: TestClient,
-  ann_id: Text,
-  bo_id: Text,
-  short: Text,
-}
-
-fn morning() -> Morning {
-  (beth, (ann, ann_id), (bo, bo_id)) = (open_book(), invited("Ann"), invited("Bo"))
+// Tuesday morning is £15.00 short. Also returns the id of the count that ends it.
+fn morning() -> (Cafe, Text) {
+  cafe = open_cafe()
+  Cafe { ann, ann_id, bo, bo_id, .. } = cafe
   _ = count(ann, "02-23 08:00", 100, [ann_id])
   short = count(bo, "02-23 13:00", 85, [ann_id, bo_id])
-  Morning { beth, ann, bo, ann_id, bo_id, short }
+  (cafe, short)
 }
 
 fn waiting_for(who: TestClient) -> List<Text> {
@@ -35,7 +28,7 @@ fn februarys(who: TestClient) -> List<Exchange> { who.send(Server.questions.of_m
 
 test "only a bookkeeper asks, and only the person who was asked answers, once" {
   play(() => {
-    Morning { beth, ann, bo, ann_id, short, .. } = morning()
+    (Cafe { beth, ann, ann_id, bo, .. }, short) = morning()
     cy_id = invited("Cy").1
     beth.send(Server.people.set_disabled(cy_id, true))
     id = ask_about(beth, short, ann_id, "Did the window cleaner come?")
@@ -60,7 +53,7 @@ test "only a bookkeeper asks, and only the person who was asked answers, once" {
 
 test "she may ask several people, and each reads only their own" {
   play(() => {
-    Morning { beth, ann, bo, ann_id, bo_id, short } = morning()
+    (Cafe { beth, ann, ann_id, bo, bo_id }, short) = morning()
     (dee, dee_id) = invited("Dee", :bookkeeper)
     _ = ask_about(beth, short, ann_id, "Milk?")
     _ = ask_about(dee, short, bo_id, "Bread?")
@@ -78,7 +71,7 @@ test "she may ask several people, and each reads only their own" {
 
 test "a question keeps its stretch and its month, whatever becomes of the count" {
   play(() => {
-    Morning { beth, ann, bo, ann_id, short, .. } = morning()
+    (Cafe { beth, ann, ann_id, bo, .. }, short) = morning()
     _ = ask_about(beth, short, ann_id, "Milk?")
     asked = februarys(beth)
     if each(true, false) {
@@ -93,7 +86,7 @@ test "a question keeps its stretch and its month, whatever becomes of the count"
 
 test "she can't ask about a stretch that has changed, balances or is in a closed month" {
   play(() => {
-    Morning { beth, ann, ann_id, short, .. } = morning()
+    (Cafe { beth, ann, ann_id, .. }, short) = morning()
     before = seen(beth, [short])
     _ = enter(ann, "02-23 12:00", :payout(:milk), 6)
     expect beth.send(Server.questions.ask(before, ann_id, "Why?")) fails e
@@ -113,7 +106,7 @@ test "she can't ask about a stretch that has changed, balances or is in a closed
 
 test "an answer isn't blank, and has at most 500 characters" {
   play(() => {
-    Morning { beth, ann, ann_id, short, .. } = morning()
+    (Cafe { beth, ann, ann_id, .. }, short) = morning()
     id = ask_about(beth, short, ann_id, Remark("é".repeat(500)))
     (text, is_saved) =
       each(("", false), (" \n\u{a0}", false), ("é".repeat(501), false), ("é".repeat(500), true))
@@ -130,7 +123,7 @@ const morning_span = "Tue Feb 23, 8:00 AM to 1:00 PM"
 test "a question waits above the ledger until it's answered, and the month's page keeps both"
     with test_tabs {
   play(() => {
-    Morning { beth, ann, bo, .. } = morning()
+    (Cafe { beth, ann, bo, .. }, _) = morning()
     beth.send(Server.people.set_disabled(invited("Cy").1, true))
     (office, anns, bos) = (beth.open_tab("/months/2027-02"), ann.open_tab("/"), bo.open_tab("/"))
     office.click("Ask about {morning_span}")
@@ -172,7 +165,7 @@ test "a question waits above the ledger until it's answered, and the month's pag
 test "if the stretch changes while she's typing a question, she's asked to look again"
     with test_tabs {
   play(() => {
-    Morning { beth, ann, .. } = morning()
+    (Cafe { beth, ann, .. }, _) = morning()
     tab = beth.open_tab("/months/2027-02")
     tab.click("Ask about {morning_span}")
     tab.type("Whom to ask", "Ann")

@@ -11,7 +11,7 @@ import ./support/accounts { invited }
 import ./support/actions {
   ask_about, close_month, count, dated, enter, fates, open_book, records, seen, settle_as,
 }
-import ./support/books { Shifts, four_counts }
+import ./support/books { Cafe, four_counts, open_cafe }
 import ./support/dates { february }
 import ./support/screens { confirm_with, held, on_tuesday, splits, sums, unexplained }
 
@@ -19,7 +19,7 @@ with scenarios
 
 test "stretches that are written off together are each a settlement, which any bookkeeper can undo" {
   play(() => {
-    Shifts { beth, ann, ends, .. } = four_counts()
+    (Cafe { beth, ann, .. }, ends) = four_counts()
     expect settle_as(ann, each(Way.written_off, :miscount), ends[..2]) fails e
       and e.kind is :forbidden
     settle_as(beth, :written_off, ends[..2])
@@ -40,7 +40,7 @@ test "stretches that are written off together are each a settlement, which any b
 
 test "if one of the stretches can't be written off, none is" {
   play(() => {
-    Shifts { beth, ann, ann_id, ends } = four_counts()
+    (Cafe { beth, ann, ann_id, .. }, ends) = four_counts()
     settle_as(beth, :written_off, ends[2..])
     (balanced, in_march) =
       (enter(ann, "02-23 18:00", :count, 85.30), enter(ann, "03-01 08:00", :count, 80))
@@ -62,7 +62,7 @@ test "if one of the stretches can't be written off, none is" {
 
 test "a miscount is two stretches that share a count, one short and one over" {
   play(() => {
-    Shifts { beth, ann, ends, .. } = four_counts()
+    (Cafe { beth, ann, .. }, ends) = four_counts()
     short_again = enter(ann, "02-23 18:00", :count, 80)
     wrong: List<List<Text>> = [
       [ends[0], ends[2]],
@@ -87,7 +87,7 @@ test "a miscount is two stretches that share a count, one short and one over" {
 
 test "nothing is settled if a stretch has changed since she looked" {
   play(() => {
-    Shifts { beth, ann, ends, .. } = four_counts()
+    (Cafe { beth, ann, .. }, ends) = four_counts()
     gaps = seen(beth, [ends[0], ends[2]])
     _ = match each(0..4) {
       0 => enter(ann, "02-23 15:00", :payout(:milk), 6)
@@ -105,7 +105,7 @@ test "nothing is settled if a stretch has changed since she looked" {
 
 test "of two bookkeepers who write off a stretch at once, just one does" {
   play(() => {
-    Shifts { beth, ends, .. } = four_counts()
+    (Cafe { beth, .. }, ends) = four_counts()
     bookkeepers = [copy beth, invited("Dee", :bookkeeper).0]
     writing_off = Server.settling.write_off(seen(beth, ends[2..]), "Gone")
     simulate(only: [], () => {
@@ -120,7 +120,7 @@ test "of two bookkeepers who write off a stretch at once, just one does" {
 
 test "several write-offs are saved whole and once, even if the server crashes or its disk fails" {
   play(() => {
-    Shifts { beth, ends, .. } = four_counts()
+    (Cafe { beth, .. }, ends) = four_counts()
     same_call = beth.with_header("idempotency-key", "the-write-off")
     writing_off = Server.settling.write_off(seen(beth, ends), "Gone")
     _ = simulate(() => same_call.post_call(writing_off))
@@ -131,7 +131,7 @@ test "several write-offs are saved whole and once, even if the server crashes or
 
 test "nothing is settled or undone in a closed month" {
   play(() => {
-    Shifts { beth, ends, .. } = four_counts()
+    (Cafe { beth, .. }, ends) = four_counts()
     settle_as(beth, :written_off, ends[2..])
     close_month(beth, february)
     closed = "That month has been closed"
@@ -153,7 +153,7 @@ fn duty_totals(tab: BrowserTab) -> List<Text> { tab.texts(css("#duty tbody td"))
 
 test "everyone sees what's written off leave the unexplained, and no money move" with test_tabs {
   play(() => {
-    Shifts { beth, ann, ends, .. } = four_counts()
+    (Cafe { beth, ann, .. }, ends) = four_counts()
     (ledger, month, office) =
       (ann.open_tab("/"), ann.open_tab("/months/2027-02"), beth.open_tab("/months/2027-02"))
     before = sums(month)
@@ -178,21 +178,23 @@ test "everyone sees what's written off leave the unexplained, and no money move"
   })
 }
 
-// Ann's morning is £20.00 short, and Bo counts `found` in the afternoon.
-fn miscounted_at_one(found: Amount = 149.80) -> (Shifts, TestClient) {
-  (beth, (ann, ann_id), (bo, bo_id)) = (open_book(), invited("Ann"), invited("Bo"))
+// Ann's morning is £20.00 short, and Bo counts `found` in the afternoon. Also returns the ids of
+// the counts that end those stretches.
+fn miscounted_at_one(found: Amount = 149.80) -> (Cafe, List<Text>) {
+  cafe = open_cafe()
+  Cafe { ann, ann_id, bo, bo_id, .. } = cafe
   _ = count(ann, "02-23 08:00", 150, [ann_id])
   ends: List<Text> = [
     count(ann, "02-23 13:00", 130, [ann_id]),
     count(bo, "02-23 17:00", found, [bo_id]),
   ]
-  (Shifts { beth, ann, ann_id, ends }, bo)
+  (cafe, ends)
 }
 
 test "a miscount comes off both people's totals, apart from the rest that's written off"
     with test_tabs {
   play(() => {
-    (Shifts { beth, ann, ends, .. }, _) = miscounted_at_one()
+    (Cafe { beth, ann, .. }, ends) = miscounted_at_one()
     settle_as(beth, :miscount, ends)
     (ledger, office) = (ann.open_tab("/"), beth.open_tab("/months/2027-02"))
     expect ledger.is_visible("Nothing. Whatever was short or over is settled.")
@@ -214,7 +216,7 @@ test "a miscount comes off both people's totals, apart from the rest that's writ
 test "nobody came up short if the whole shortage was a miscount" {
   play(() => {
     (found, bos_surplus) = each((Amount(150), 0), (Amount(151), 100))
-    (Shifts { beth, ends, .. }, _) = miscounted_at_one(found)
+    (Cafe { beth, .. }, ends) = miscounted_at_one(found)
     settle_as(beth, :miscount, ends)
     expect beth.send(Server.duty.report(february)).totals
         .map(it => (it.short_stretches, it.short, it.over))
@@ -225,7 +227,7 @@ test "nobody came up short if the whole shortage was a miscount" {
 test "what late entries have explained, and the warning of the last hours, ignore settlements"
     with test_tabs {
   play(() => {
-    Shifts { beth, ann, .. } = four_counts()
+    (Cafe { beth, ann, .. }, _) = four_counts()
     overnight = enter(ann, "03-01 08:00", :count, 75.30)
     _ = enter(ann, "02-28 12:00", :payout(:milk), 6)
     settle_as(beth, :written_off, [overnight])
@@ -243,7 +245,7 @@ fn tick(tab: BrowserTab, times: [Str]) {
 
 test "she ticks two stretches, writes them off with one note, and undoes the first" with test_tabs {
   play(() => {
-    Shifts { beth, ann, .. } = four_counts()
+    (Cafe { beth, ann, .. }, _) = four_counts()
     tab = beth.open_tab("/months/2027-02")
     expect tab.is_disabled("Write off…")
     tick(tab, ["8:00 AM to 10:00 AM", "12:00 PM to 5:00 PM"])
@@ -276,7 +278,7 @@ test "she ticks two stretches, writes them off with one note, and undoes the fir
 
 test "she sees both sums of a miscount first, and still sees it once it has lapsed" with test_tabs {
   play(() => {
-    (Shifts { beth, .. }, bo) = miscounted_at_one()
+    (Cafe { beth, bo, .. }, _) = miscounted_at_one()
     tab = beth.open_tab("/months/2027-02")
     tick(tab, ["8:00 AM to 1:00 PM", "1:00 PM to 5:00 PM"])
     tab.click("Miscount…")
@@ -315,7 +317,7 @@ test "she sees both sums of a miscount first, and still sees it once it has laps
 
 test "a receipt that arrives after she has ticked makes her look again" with test_tabs {
   play(() => {
-    Shifts { beth, ann, .. } = four_counts()
+    (Cafe { beth, ann, .. }, _) = four_counts()
     tab = beth.open_tab("/months/2027-02")
     tick(tab, ["8:00 AM to 10:00 AM", "10:00 AM to 12:00 PM", "12:00 PM to 5:00 PM"])
     (is_open_by_then, has_reached_her) = each((true, true), (true, false), (false, true))

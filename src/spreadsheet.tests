@@ -14,7 +14,7 @@ import ./support/accounts { invited, signed_in }
 import ./support/actions {
   close_month, count, dated, enter, load_sample, open_book, records, settle_as,
 }
-import ./support/books { tuesday }
+import ./support/books { Cafe, open_cafe, tuesday }
 import ./support/dates { date, february }
 
 with scenarios
@@ -57,30 +57,29 @@ fn endings(who: TestClient, month: YearMonth = february) -> List<Text> {
   downloaded(who, month).map(row => row[11..].join("|"))
 }
 
-// `short_id` is that of the count at 13:00.
-data Day { beth: TestClient, ann: TestClient, bo: TestClient, short_id: Text }
-
-// Ann opens, and Bo finds the drawer £10 short at 13:00, and no shorter at 17:00.
-fn short_at_one() -> Day {
+// Ann opens, and Bo finds the drawer £10 short at 13:00, and no shorter at 17:00. Also returns the
+// id of his count at 13:00.
+fn short_at_one() -> (Cafe, Text) {
+  // Bo is invited first, so that the order of their ids isn't that of their names.
   (beth, (bo, bo_id), (ann, ann_id)) = (open_book(), invited("Bo"), invited("Ann"))
   _ = count(ann, "02-23 08:00", 100, [ann_id])
   _ = enter(ann, "02-23 09:00", :payout(:milk), 5)
   short_id = count(bo, "02-23 13:00", 85, [bo_id, ann_id])
   _ = count(bo, "02-23 17:00", 85, [])
-  Day { beth, ann, bo, short_id }
+  (Cafe { beth, ann, ann_id, bo, bo_id }, short_id)
 }
 
 // ## On duty
 
 test "each count that ends a stretch says who was on duty, even if it balances" {
   play(() => {
-    expect on_duty(short_at_one().beth) == ["", "", "Ann; Bo", "Nobody named"]
+    expect on_duty(short_at_one().0.beth) == ["", "", "Ann; Bo", "Nobody named"]
   })
 }
 
 test "staff get the same sheet, but aren't told who was on duty at someone else's count" {
   play(() => {
-    Day { beth, ann, bo, .. } = short_at_one()
+    (Cafe { beth, ann, bo, .. }, _) = short_at_one()
     expect on_duty(ann) == ["", "", "", ""]
     expect on_duty(bo) == ["", "", "Ann; Bo", "Nobody named"]
     expect downloaded(ann).map(row => row[..12].join("|"))
@@ -90,7 +89,7 @@ test "staff get the same sheet, but aren't told who was on duty at someone else'
 
 test "a struck-out count leaves its names on the stretch, and a corrected one doesn't" {
   play(() => {
-    (beth, (ann, ann_id), (bo, bo_id)) = (open_book(), invited("Ann"), invited("Bo"))
+    Cafe { beth, ann, ann_id, bo, bo_id } = open_cafe()
     _ = count(ann, "02-23 08:00", 100, [])
     anns = count(ann, "02-23 13:00", 90, [ann_id])
     _ = count(bo, "02-23 17:00", 90, [bo_id])
@@ -144,7 +143,7 @@ test "names stay in their cell, in alphabetical order, and can't run as a formul
 
 test "a write-off's note is given word for word, until it's undone" {
   play(() => {
-    Day { beth, short_id, .. } = short_at_one()
+    (Cafe { beth, .. }, short_id) = short_at_one()
     expect endings(beth) == ["||", "||", "|Ann; Bo|", "|Nobody named|"]
     note: Remark = "Window cleaner, \"no receipt\"\nAsk again in March"
     settle_as(beth, :written_off, [short_id], note)
@@ -158,7 +157,7 @@ test "a write-off's note is given word for word, until it's undone" {
 
 test "both counts of a miscount have its note, until it lapses" {
   play(() => {
-    (beth, (ann, ann_id), (bo, bo_id)) = (open_book(), invited("Ann"), invited("Bo"))
+    Cafe { beth, ann, ann_id, bo, bo_id } = open_cafe()
     _ = count(ann, "02-23 08:00", 150, [])
     ends = [count(ann, "02-23 13:00", 130, [ann_id]), count(bo, "02-23 17:00", 149.80, [bo_id])]
     settle_as(beth, :miscount, ends, "Under the tray")
@@ -210,7 +209,7 @@ test "a closed month has its names and notes, even once someone has left and aft
 
 test "only a bookkeeper's sheet has the notes, whoever counted or wrote them" {
   play(() => {
-    Day { beth, ann, bo, short_id } = short_at_one()
+    (Cafe { beth, ann, bo, .. }, short_id) = short_at_one()
     (dee, dee_id) = invited("Dee", :bookkeeper)
     settle_as(dee, :written_off, [short_id], "Watch Ann")
     expect endings(dee)[2] == "Written off|Ann; Bo|Watch Ann" and endings(beth) == endings(dee)

@@ -6,12 +6,20 @@ import ./accounts { invited }
 import ./actions { count, enter, open_book }
 import ./dates { local }
 
-pub data Cafe { beth: TestClient, ann: TestClient, bo: TestClient }
+// Beth is the bookkeeper, and Ann and Bo are staff.
+pub data Cafe { beth: TestClient, ann: TestClient, ann_id: Text, bo: TestClient, bo_id: Text }
+
+// The book is open, and has no lines.
+pub fn open_cafe() -> Cafe {
+  (beth, (ann, ann_id), (bo, bo_id)) = (open_book(), invited("Ann"), invited("Bo"))
+  Cafe { beth, ann, ann_id, bo, bo_id }
+}
 
 // Tuesday's afternoon is £12.00 short, and its night is £1.00 over. On Wednesday, £20.00 of float
 // has been added since the last count, so the drawer should hold £129.00.
 pub fn tuesday() -> Cafe {
-  (beth, ann, bo) = (open_book(), invited("Ann").0, invited("Bo").0)
+  cafe = open_cafe()
+  Cafe { beth, ann, bo, .. } = cafe
   _ = enter(ann, "02-23 08:00", :count, 100)
   _ = enter(ann, "02-23 11:00", :takings, 60, "Morning")
   _ = enter(ann, "02-23 11:30", :payout(:cleaning), 10, "Windows")
@@ -20,26 +28,25 @@ pub fn tuesday() -> Cafe {
   _ = enter(bo, "02-23 17:00", :count, 108)
   _ = enter(bo, "02-24 08:00", :count, 109)
   _ = enter(beth, "02-24 09:00", :float_added, 20)
-  Cafe { beth, ann, bo }
+  cafe
 }
 
-// `ends` has the ids of the counts that end Tuesday's stretches.
-pub data Shifts { beth: TestClient, ann: TestClient, ann_id: Text, ends: List<Text> }
-
-// Ann's stretches are £0.20 short, £0.50 over and £15.00 short.
-pub fn four_counts() -> Shifts {
-  (beth, (ann, ann_id)) = (open_book(), invited("Ann"))
+// Ann's stretches on Tuesday are £0.20 short, £0.50 over and £15.00 short. Also returns the ids of
+// the counts that end them.
+pub fn four_counts() -> (Cafe, List<Text>) {
+  cafe = open_cafe()
+  Cafe { ann, ann_id, .. } = cafe
   _ = count(ann, "02-23 08:00", 100, [ann_id])
   counts: [(Str, Amount)] = [("10:00", 99.80), ("12:00", 100.30), ("17:00", 85.30)]
   ends = counts.map(((at, amount)) => count(ann, "02-23 {at}", amount, [ann_id]))
-  Shifts { beth, ann, ann_id, ends }
+  (cafe, ends)
 }
 
 // Ann enters Monday's count on Tuesday as "just now", and corrects its date. Bo's Tuesday is then
 // £10.00 short. Returns the bookkeeper.
 pub fn mondays_count_entered_on_tuesday() -> TestClient {
   scenarios.wait(24h)
-  (beth, (ann, ann_id), (bo, bo_id)) = (open_book(), invited("Ann"), invited("Bo"))
+  Cafe { beth, ann, ann_id, bo, bo_id } = open_cafe()
   _ = count(ann, "03-01 08:00", 100, [])
   _ = count(bo, "03-02 08:00", 100, [])
   just_now = Entry { kind: :count, amount: 100, on_duty: [ann_id] }
