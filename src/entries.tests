@@ -1,4 +1,3 @@
-import csv
 import test_tabs { BrowserTab, css }
 import time { YearMonth }
 import server/saved_state
@@ -6,12 +5,12 @@ import server/scenarios { TestClient, anonymous, becomes_true, kill, start, wait
 import ./duty
 import ./main { play }
 import ./people
-import ./spreadsheet
 import ./stretches
 import ./support/accounts { invited, signed_in }
 import ./support/actions { close_month, count, dated, enter, open_book }
 import ./support/books { Cafe, open_cafe, tuesday }
 import ./support/dates { date, february, local, march, wait_until }
+import ./support/downloads { downloaded }
 import ./support/screens { backdate, held, on_tuesday, outlook_in, today }
 
 with scenarios
@@ -197,8 +196,7 @@ test "a count that's struck out and written again doesn't put its staff on the n
       == ["Bo", "Counts changed afterwards by Ann"]
     expect beth.send(Server.duty.report(march)).totals.map(it => (copy it.name, it.short, it.share))
       == [("Bo", 1_000, 1_000), ("Ann", 0, 0)]
-    expect csv.rows(beth.send(Server.spreadsheet.of_month(march)), ',')[1..]
-        .map(row => "{row[1]}|{row[12]}")
+    expect downloaded(beth, march).map(row => row.joined(["Time", "On duty"]))
       == ["08:00|", "13:00|", "13:00|Ann", "17:00|Bo"]
   })
 }
@@ -344,9 +342,8 @@ test "a count in the first count's minute has no preview, and is refused" with t
 
 // ## A leaver's lines
 
-// Gives the spreadsheet's "By" and "Struck out by" for each line.
 fn by_and_struck_by(who: TestClient, month: YearMonth) -> List<Text> {
-  csv.rows(who.send(Server.spreadsheet.of_month(month)), ',')[1..].map(row => "{row[5]}|{row[10]}")
+  downloaded(who, month).map(row => row.joined(["By", "Struck out by"]))
 }
 
 test "a bookkeeper strikes out a leaver's slip, in her own name and with a reason" with test_tabs {

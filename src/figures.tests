@@ -1,7 +1,6 @@
 // Takes generated steps in the real book and in the one in model.tests, and compares all that the
 // summary, the ledger, the statements and the bookkeeper's report say after each.
 import calls { Seen }
-import csv
 import time { YearMonth }
 import zone { LocalTime }
 import server/backend { Now, User }
@@ -22,6 +21,7 @@ import ./spreadsheet
 import ./state { Book, State, database }
 import ./summary
 import ./support/dates { date, february, local, march }
+import ./support/downloads { sheet_rows }
 
 // A number picks one of the lines that stand, or else any line. To settle, it picks a stretch, and
 // to undo, a settlement.
@@ -384,10 +384,9 @@ fn Books.compare_settlements(self, month: YearMonth, start: Int, end: Int) {
 
 // Each row's cells from "Settled" on, for the counts that end a stretch. The others have none.
 fn Books.endings(self, reader: User, month: YearMonth) -> List<Text> {
-  rows = csv.rows(spreadsheet.of_month(reader, @now(), @db, month), ',')
-  (ending, others) = (rows[1..].filter(row => row[8] != ""), rows[1..].filter(row => row[8] == ""))
-  expect others.all(row => row[11..].join("|") == "||")
-  ending.map(row => row[11..].join("|"))
+  rows = sheet_rows(spreadsheet.of_month(reader, @now(), @db, month))
+  expect rows.all(row => row.ends_a_stretch() or row.ending() == "||")
+  rows.filter(row => row.ends_a_stretch()).map(row => row.ending())
 }
 
 fn on_duty_in(stretch: ModelStretch) -> Text {

@@ -1,4 +1,3 @@
-import csv
 import tasks
 import test_tabs { BrowserTab, css }
 import server/scenarios { TestClient, becomes_true }
@@ -6,13 +5,13 @@ import ../share/money { Amount }
 import ./duty
 import ./entries
 import ./main { play }
-import ./spreadsheet
 import ./support/accounts { invited }
 import ./support/actions {
   ask_about, close_month, count, dated, enter, fates, open_book, records, seen, settle_as,
 }
 import ./support/books { Cafe, four_counts, open_cafe }
 import ./support/dates { february }
+import ./support/downloads { downloaded }
 import ./support/screens { confirm_with, held, on_tuesday, splits, sums, unexplained }
 
 with scenarios
@@ -144,9 +143,8 @@ test "nothing is settled or undone in a closed month" {
 
 // ## On the page
 
-// What the spreadsheet's "Settled" column says on each line.
 fn settled_column(who: TestClient) -> List<Text> {
-  csv.rows(who.send(Server.spreadsheet.of_month(february)), ',')[1..].map(row => copy row[11])
+  downloaded(who).map(row => row.under("Settled"))
 }
 
 fn duty_totals(tab: BrowserTab) -> List<Text> { tab.texts(css("#duty tbody td")) }
@@ -355,7 +353,7 @@ test "a shortage that three people share stays in their totals when it's written
 
     // `texts` gives each line break as a space.
     expect tab.texts(css("#settled .remark")) == [note.replace("\n", " ")]
-    expect csv.rows(beth.send(Server.spreadsheet.of_month(february)), ',')[2][12..]
-      == ["Ann; Bo; Cy", "Two causes:\n'- milk\n'- window cleaner"]
+    expect downloaded(beth)[1].ending()
+      == "Written off|Ann; Bo; Cy|Two causes:\n'- milk\n'- window cleaner"
   })
 }

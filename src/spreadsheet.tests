@@ -16,6 +16,7 @@ import ./support/actions {
 }
 import ./support/books { Cafe, open_cafe, tuesday }
 import ./support/dates { date, february }
+import ./support/downloads { downloaded }
 
 with scenarios
 
@@ -43,18 +44,11 @@ test "a month downloads as a spreadsheet, in which a note can't run as a formula
   })
 }
 
-// The rows under the headings, read back as CSV.
-fn downloaded(who: TestClient, month: YearMonth = february) -> List<List<Text>> {
-  rows = csv.rows(who.send(Server.spreadsheet.of_month(month)), ',')
-  expect rows.all(row => row.size == 14)
-  rows[1..]
-}
-
-fn on_duty(who: TestClient) -> List<Text> { downloaded(who).map(row => copy row[12]) }
+fn on_duty(who: TestClient) -> List<Text> { downloaded(who).map(row => row.under("On duty")) }
 
 // Each row's "Settled", "On duty" and "Why settled".
 fn endings(who: TestClient, month: YearMonth = february) -> List<Text> {
-  downloaded(who, month).map(row => row[11..].join("|"))
+  downloaded(who, month).map(row => row.ending())
 }
 
 // Ann opens, and Bo finds the drawer £10 short at 13:00, and no shorter at 17:00. Also returns the
@@ -82,8 +76,8 @@ test "staff get the same sheet, but aren't told who was on duty at someone else'
     (Cafe { beth, ann, bo, .. }, _) = short_at_one()
     expect on_duty(ann) == ["", "", "", ""]
     expect on_duty(bo) == ["", "", "Ann; Bo", "Nobody named"]
-    expect downloaded(ann).map(row => row[..12].join("|"))
-      == downloaded(beth).map(row => row[..12].join("|"))
+    expect downloaded(ann).map(row => row.common_cells())
+      == downloaded(beth).map(row => row.common_cells())
   })
 }
 
@@ -95,7 +89,8 @@ test "a struck-out count leaves its names on the stretch, and a corrected one do
     _ = count(bo, "02-23 17:00", 90, [bo_id])
     if each(true, false) {
       ann.send(Server.entries.strike_out(anns, ""))
-      expect on_duty(beth) == ["", "", "Ann; Bo"] and downloaded(beth)[2][8] == "-10.00"
+      expect on_duty(beth) == ["", "", "Ann; Bo"]
+        and downloaded(beth)[2].under("Over or short") == "-10.00"
 
       // Each may see only their own count's names, and "Bo" alone would be wrong.
       expect on_duty(ann) == ["", "", ""] and on_duty(bo) == ["", "", ""]
@@ -275,8 +270,10 @@ fn compare_with_page(beth: TestClient) {
   crews = beth.send(Server.duty.report(february)).crews
   standing = records(beth).filter(it => it.fate is :stands)
   rows = downloaded(beth)
-  expect rows.filter(row => row[8] == "").all(row => row[12] == "" and row[13] == "")
-  expect rows.filter(row => row[8] != "").map(row => (copy row[12], csv.unescape_formula(row[13])))
+  (ending, others) =
+    (rows.filter(it => it.ends_a_stretch()), rows.filter(it => not it.ends_a_stretch()))
+  expect others.all(row => row.joined(["On duty", "Why settled"]) == "|")
+  expect ending.map(row => (row.under("On duty"), csv.unescape_formula(row.under("Why settled"))))
     == crews.map(
       (count_id, names) => (
         names.sorted().join("; "),
@@ -310,8 +307,9 @@ test "the sheet agrees with the month's page, whatever is counted, struck out or
     (full, staffs) = (downloaded(beth), downloaded(ann))
     expect staffs.size == full.size
     for i, row in staffs {
-      expect row[..12] == full[i][..12] and row[13] == ""
-      expect row[12] == "" or (row[5] == "Ann" and row[12] == full[i][12])
+      expect row.common_cells() == full[i].common_cells() and row.under("Why settled") == ""
+      names = row.under("On duty")
+      expect names == "" or (row.under("By") == "Ann" and names == full[i].under("On duty"))
     }
   })
 }

@@ -8,6 +8,7 @@ from support.served import server
 
 DAYS = 365
 LONGEST = "é" * 500
+ENDING = ["Settled", "On duty", "Why settled"]
 
 
 def write_year(client):
@@ -47,8 +48,9 @@ def check(client, settled_days=0):
     assert len(client.call("questions/waiting")) == settled_days
 
     sheets = [client.call("spreadsheet/of_month", month=month["month"]) for month in months]
-    rows = [row for sheet in sheets for row in list(csv.reader(io.StringIO(sheet)))[1:]]
-    assert collections.Counter(tuple(row[11:]) for row in rows) == collections.Counter({
+    rows = [row for sheet in sheets for row in csv.DictReader(io.StringIO(sheet))]
+    assert all(list(row)[-3:] == ENDING for row in rows)
+    assert collections.Counter(tuple(row[it] for it in ENDING) for row in rows) == collections.Counter({
         ("", "", ""): 3 * DAYS + 1,  # The first count ends no stretch.
         ("", "Nobody named", ""): 3 * DAYS - 1 - settled_days,
         ("Written off", "Nobody named", LONGEST): settled_days,
