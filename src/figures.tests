@@ -4,8 +4,6 @@ import calls { Seen }
 import time { YearMonth }
 import zone { LocalTime }
 import server/backend { Now, User }
-import server/members { Members }
-import server/saved_state { Tx }
 import ../share/money { Amount, Money }
 import ../share/ways { Way }
 import ./duty
@@ -14,17 +12,16 @@ import ./ledger
 import ./model { Hour, Jotting, Model, ModelStretch, Worker, first_of_march }
 import ./months
 import ./outlook
-import ./roles { Role }
 import ./settlement { Settlement }
 import ./settling
 import ./spreadsheet
-import ./state { Book, State, database }
 import ./summary
-import ./support/dates { date, february, local, march }
+import ./support/bench { Bench, pick_one, wren }
+import ./support/dates { february, local, march }
 import ./support/downloads { sheet_rows }
 
-// A number picks one of the lines that stand, or else any line. To settle, it picks a stretch, and
-// to undo, a settlement.
+// A number picks one of the lines that stand, or any line if it's at least `any_line`. To settle,
+// it picks a stretch, and to undo, a settlement.
 type Step =
   | count(Hour, u8, Set<Worker>)
   | add(Hour, Kind, u8)
@@ -39,12 +36,7 @@ type Step =
   | wait
   | close_february
 
-const wren = Book {
-  cafe: "The Wren",
-  currency: :pound,
-  zone: "Asia/Tokyo",
-  first_day: date("2027-02-28"),
-}
+const any_line = 250
 
 fn on_clock(hour: Int) -> LocalTime {
   local("03-01 00:00").plus(1h * (hour - first_of_march)) else panic("that's a time")
@@ -53,32 +45,11 @@ fn on_clock(hour: Int) -> LocalTime {
 fn moment(hour: Int) -> Moment { Calendar(wren).moment(on_clock(hour)) }
 
 // `ids` has the real id of each of the model's lines. Ann writes them all, so she sees each crew.
-// `worker_ids` has each Worker's account.
-data Books {
-  db: State,
-  accounts: Members,
-  worker_ids: List<Text>,
-  model: Model = Model {},
-  ids: List<Text> = [],
-}
+data Books { bench: Bench, model: Model = Model {}, ids: List<Text> = [] }
 
-fn Books.new() -> Books {
-  var db = State { book: wren, open_from: Calendar(wren).start_of(wren.first_day) }
-  var tx = saved_state.fake_tx("", moment(0)), worker_ids = List<Text>()
-  for worker in Worker.all {
-    email = "{worker.name}@example.com"
-    worker_ids.push(members.add_account(edit tx, email, members.no_password(), database).id)
-  }
+fn Books.id_of(self, worker: Worker) -> Text { @bench.id_of(worker.name) }
 
-  // A count's names are in the order of their ids, and the model's are in this one.
-  worker_ids.sort()
-  for i, name in ["Ann", "Bo", "Cy"] { db.names.put(worker_ids[i], state.Name(name)) }
-  Books { db, accounts: tx.members, worker_ids }
-}
-
-fn Books.id_of(self, worker: Worker) -> Text { @worker_ids[Int(worker)] }
-
-fn Books.ann(self) -> User { backend.fake_user(@id_of(:ann)) }
+fn Books.ann(self) -> User { @bench.user("ann") }
 
 // A fake Tx makes its ids from the time, so each change gets its own.
 fn Books.now(self) -> Now {
@@ -95,9 +66,11 @@ fn Books.take_step(edit self, step: Step) {
     :change_amount(pick, cents) => @correct(pick, it => { it.cents = cents })
     :change_kind(pick, kind) => @correct(pick, it => { it.kind = kind })
     :change_crew(pick, crew) => @correct(pick, it => { it.crew = in_order(crew) })
-    :strike_out(pick) => if @picked(pick) is some(index) {
+    :strike_out(pick) => if pick_one(@model.lines, pick, it => it.stands or pick >= any_line)
+        is some(index) {
       id = copy @ids[index]
-      is_saved = @change((db, tx) => entries.strike_out(edit db, edit tx, id, ""))
+      is_saved =
+        @bench.change("ann", @now(), (db, tx) => entries.strike_out(edit db, edit tx, id, ""))
       expect is_saved == @model.strike_out(index)
     }
     :write_off(pick, other) =>
@@ -106,28 +79,19 @@ fn Books.take_step(edit self, step: Step) {
       @settle(:miscount, [Int(pick) + (if skips_one { 2 } else { 1 }), Int(pick)])
     :undo(pick) => if not @model.settlements.is_empty() {
       index = Int(pick) % @model.settlements.size
-      id = copy @db.settlements.all().keys()[index]
-      is_saved = @change((db, tx) => settling.unsettle(edit db, edit tx, id), by: :bookkeeper)
+      id = copy @bench.db.settlements.all().keys()[index]
+      is_saved = @bench.change("beth", @now(), (db, tx) => settling.unsettle(edit db, edit tx, id))
       expect is_saved == @model.undo(index)
     }
     :wait => @model.hour = Hour.of(@model.hour + 1) else @model.hour
     :close_february => {
-      @db.open_from = moment(first_of_march)
+      @bench.db.open_from = moment(first_of_march)
       @model.open_from = first_of_march
     }
   }
 }
 
 fn in_order(crew: Set<Worker>) -> List<Worker> { Worker.all.filter(worker => crew.has(worker)) }
-
-fn Books.picked(self, pick: u8) -> Int? {
-  var choices = List<Int>()
-  for i, line in @model.lines {
-    if line.stands or pick >= 250 { choices.push(i) }
-  }
-
-  if choices.is_empty() { none } else { choices[Int(pick) % choices.size] }
-}
 
 fn Books.entry_for(self, jotting: Jotting) -> Entry {
   Entry {
@@ -141,13 +105,13 @@ fn Books.entry_for(self, jotting: Jotting) -> Entry {
 fn Books.add(edit self, jotting: Jotting) {
   var id = ""
   entry = @entry_for(jotting)
-  is_saved = @change((db, tx) => { id = entries.add(edit db, edit tx, entry) })
+  is_saved = @bench.change("ann", @now(), (db, tx) => { id = entries.add(edit db, edit tx, entry) })
   expect is_saved == @model.add(jotting)
   if is_saved { @ids.push(id) }
 }
 
 fn Books.correct(edit self, pick: u8, make_edit: fn(edit Jotting)) {
-  index = @picked(pick) else return
+  index = pick_one(@model.lines, pick, it => it.stands or pick >= any_line) else return
   var jotting = copy @model.lines[index].jotting
   make_edit(edit jotting)
   if jotting.kind is not :count { jotting.crew = [] }
@@ -157,7 +121,10 @@ fn Books.correct(edit self, pick: u8, make_edit: fn(edit Jotting)) {
 fn Books.replace(edit self, index: Int, jotting: Jotting) {
   var id = copy @ids[index]
   (ann, entry) = (@ann(), @entry_for(jotting))
-  is_saved = @change((db, tx) => { id = entries.correct(ann, edit db, edit tx, id, entry) })
+  is_saved = @bench.change("ann", @now(), (db, tx) => {
+    id = entries.correct(ann, edit db, edit tx, id, entry)
+  })
+
   expect is_saved == @model.correct(index, jotting)
   if is_saved { @ids.push(id) }
 }
@@ -168,24 +135,11 @@ fn Books.settle(edit self, way: Way, picks: [Int]) {
   gaps = @ledger_lines().filter_map(it => copy it.gap)
   seen = Seen.of(picks.map(pick => copy gaps[pick % gaps.size]))
   is_saved =
-    @change((db, tx) => settling.settle(edit db, edit tx, way, seen, "Gone"), by: :bookkeeper)
+    @bench.change("beth", @now(), (db, tx) => settling.settle(edit db, edit tx, way, seen, "Gone"))
 
   picked = picks.map(pick => untils[pick % untils.size])
   expect is_saved
     == if way is :miscount { @model.miscount(picked) } else { @model.write_off(picked) }
-}
-
-// Runs a mutation as the store would. If it's accepted, then the store's rules have to accept it
-// too.
-fn Books.change<E>(edit self, mutate: fn(edit State, edit Tx) fails E, by: Role = :staff) -> Bool {
-  who = if by is :staff { @id_of(:ann) } else { "beth" }
-  var after = copy @db, tx = saved_state.fake_tx(who, @now(), by.rank())
-  tx.members = copy @accounts
-  mutate(edit after, edit tx) catch _ { return false }
-  saved_state.run_rules(@db, after, edit tx)
-  expect tx.broken_rule is none
-  @db = after
-  true
 }
 
 // ## What the screens are sent
@@ -200,7 +154,7 @@ fn Books.stretches(self, start: Int, end: Int) -> List<ModelStretch> {
 }
 
 fn Books.ledger_lines(self) -> List<ledger.LedgerLine> {
-  week = ledger.week(@ann(), @now(), @db, none) else panic("the book is open")
+  week = ledger.week(@ann(), @now(), @bench.db, none) else panic("the book is open")
   week.days.reversed().flat_map(day => copy day.lines)
 }
 
@@ -265,7 +219,7 @@ fn total_of(lines: [Jotting], kind: Kind) -> Int {
 }
 
 fn Books.compare_summary(self) {
-  shown = summary.current(@ann(), @db) else panic("the book is open")
+  shown = summary.current(@ann(), @bench.db) else panic("the book is open")
   expect shown.drawer.map(it => (it.held, it.counted, it.counted_at))
     == @model.count_before(12).map(it => (@model.held_before(12), Int(it.cents), on_clock(it.at)))
   @compare_figures(shown.figures, @model.open_from, 12)
@@ -295,7 +249,7 @@ fn Books.compare_ledger(self) {
 // The running sum is shown from the first count on. Lines of one hour may come in any order, so
 // this reads the last of each.
 fn Books.compare_running_sums(self) {
-  week = ledger.week(@ann(), @now(), @db, none) else panic("the book is open")
+  week = ledger.week(@ann(), @now(), @bench.db, none) else panic("the book is open")
   expect week.days.map(day => day.brought_forward) == [@known_before(first_of_march), none]
   lines = week.days.reversed().flat_map(day => copy day.lines)
   expect lines.all(it => it.struck is none or it.held is none)
@@ -312,7 +266,7 @@ fn Books.known_before(self, hour: Int) -> Int? {
 }
 
 fn Books.compare_outlook(self, hour: Int) {
-  shown = outlook.at(@ann(), @now(), @db, on_clock(hour))
+  shown = outlook.at(@ann(), @now(), @bench.db, on_clock(hour))
   is_shown = @model.open_from <= hour <= @model.hour and @model.count_before(hour) is not none
   expect (shown is not none) == is_shown
   found = shown else return
@@ -326,10 +280,10 @@ fn Books.compare_outlook(self, hour: Int) {
 
 // The form says that a line changes either its stretch or the drawer, so this writes one to see.
 fn Books.try_outlook(self, hour: Hour) {
-  said = outlook.at(@ann(), @now(), @db, on_clock(hour)) else return
+  said = outlook.at(@ann(), @now(), @bench.db, on_clock(hour)) else return
   var after = copy self
   after.add(Jotting { at: hour, kind: :payout(:milk), cents: 7 })
-  held = summary.current(@ann(), after.db)?.drawer?.held
+  held = summary.current(@ann(), after.bench.db)?.drawer?.held
   gap = said.gap else {
     expect held == said.held_now - 7
     return
@@ -341,11 +295,11 @@ fn Books.try_outlook(self, hour: Hour) {
 }
 
 fn Books.report(self, month: YearMonth) -> duty.DutyReport {
-  duty.report_on(@db, @ann(), months.read(@db, Calendar(wren), month))
+  duty.report_on(@bench.db, @ann(), months.read(@bench.db, Calendar(wren), month))
 }
 
 fn Books.compare_month(self, month: YearMonth, start: Int, end: Int) {
-  shown = months.statement(@ann(), @now(), @db, month)
+  shown = months.statement(@ann(), @now(), @bench.db, month)
   Figures { takings, float_added, paid_out, banked, short, over, .. } = shown.figures
   @compare_figures(shown.figures, start, end)
   expect (shown.brought_forward, shown.carried_forward)
@@ -369,7 +323,7 @@ fn Books.compare_month(self, month: YearMonth, start: Int, end: Int) {
 }
 
 fn Books.settlements(self, month: YearMonth) -> List<Settlement> {
-  settling.in_month(@db, Calendar(wren), month).map(it => copy it.1)
+  settling.in_month(@bench.db, Calendar(wren), month).map(it => copy it.1)
 }
 
 fn Books.compare_settlements(self, month: YearMonth, start: Int, end: Int) {
@@ -384,7 +338,7 @@ fn Books.compare_settlements(self, month: YearMonth, start: Int, end: Int) {
 
 // Each row's cells from "Settled" on, for the counts that end a stretch. The others have none.
 fn Books.endings(self, reader: User, month: YearMonth) -> List<Text> {
-  rows = sheet_rows(spreadsheet.of_month(reader, @now(), @db, month))
+  rows = sheet_rows(spreadsheet.of_month(reader, @now(), @bench.db, month))
   expect rows.all(row => row.ends_a_stretch() or row.ending() == "||")
   rows.filter(row => row.ends_a_stretch()).map(row => row.ending())
 }
@@ -398,12 +352,11 @@ fn on_duty_in(stretch: ModelStretch) -> Text {
 fn Books.compare_spreadsheet(self, month: YearMonth, start: Int, end: Int) {
   stretches = @stretches(start, end)
   expect @endings(@ann(), month) == stretches.map(it => "{settled_as(it)}|{on_duty_in(it)}|")
-  expect @endings(backend.fake_user(@id_of(:bo)), month)
-    == stretches.map(it => "{settled_as(it)}||")
+  expect @endings(@bench.user("bo"), month) == stretches.map(it => "{settled_as(it)}||")
 }
 
 fn Books.compare_last_hours(self) {
-  shown = months.statement(@ann(), @now(), @db, february).last_hours
+  shown = months.statement(@ann(), @now(), @bench.db, february).last_hours
   last_count = if @model.open_from == 0 { @model.count_before(first_of_march) } else { none }
   stretch = @stretches(first_of_march, 12).first_where(it => it.since < first_of_march)
   match shown {
@@ -416,7 +369,7 @@ fn Books.compare_last_hours(self) {
     }
   }
 
-  expect months.statement(@ann(), @now(), @db, march).last_hours is none
+  expect months.statement(@ann(), @now(), @bench.db, march).last_hours is none
 }
 
 fn compare_total(totals: [duty.DutyTotal], id: Str, worked: [ModelStretch]) {
@@ -456,7 +409,7 @@ test "every figure agrees with a plain book, whatever is written, corrected, str
   steps: List<Step>,
   beginning: Beginning,
 ) {
-  var books = Books()
+  var books = Books { bench: Bench() }
   all_steps = match beginning {
     :blank => steps
     :counted => first_steps + steps
@@ -490,7 +443,7 @@ test "wherever a count was dated by mistake, the totals end up as if it never ha
   crew: Set<Worker>,
   later_counts: List<(Hour, u8, Set<Worker>)>,
 ) {
-  var careful = Books()
+  var careful = Books { bench: Bench() }
   for step in first_steps + earlier { careful.take_step(step) }
   var careless = copy careful
   count = Jotting { at: right_hour, kind: :count, cents: 100, crew: in_order(crew) }
@@ -525,10 +478,10 @@ fn Books.all_of_february(
   self,
 ) -> (months.Statement, duty.DutyReport, Text, List<ledger.Day>, List<Settlement>) {
   (
-    months.statement(@ann(), @now(), @db, february),
+    months.statement(@ann(), @now(), @bench.db, february),
     @report(february),
-    spreadsheet.of_month(@ann(), @now(), @db, february),
-    ledger.week(@ann(), @now(), @db, wren.first_day)?.days else [],
+    spreadsheet.of_month(@ann(), @now(), @bench.db, february),
+    ledger.week(@ann(), @now(), @bench.db, wren.first_day)?.days else [],
     @settlements(february),
   )
 }
@@ -538,7 +491,7 @@ test "nothing that's done later changes what a closed month shows" (
   later: List<Step>,
   is_settled: Bool,
 ) {
-  var books = Books()
+  var books = Books { bench: Bench() }
   for step in first_steps + (if is_settled { settling_steps } else { [] }) + earlier {
     books.take_step(step)
   }

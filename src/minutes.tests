@@ -1,9 +1,8 @@
 // Takes generated steps by several people, seconds apart, over the midnight that ends February. The
 // book in figures.tests has one author and whole hours, so it can't tell who did what, or what
 // happens within a minute.
-import server/backend { Now, User }
-import server/members { Members }
-import server/saved_state { Tx }
+import server/backend { Now }
+import server/members
 import ../share/kinds { Kind }
 import ../share/money { Amount, Money }
 import ./calendar { Calendar }
@@ -11,9 +10,9 @@ import ./duty
 import ./entries { Entry }
 import ./months
 import ./outlook
-import ./roles { Role }
-import ./state { Book, database }
+import ./state { database }
 import ./stretches
+import ./support/bench { Bench, pick_one, wren }
 import ./support/dates { date, february, march }
 
 table Hand | first_name: Str {
@@ -46,39 +45,21 @@ data Written {
 
 fn Written.is_standing_count(self) -> Bool { @is_count and @struck_by is none }
 
-const wren = Book { cafe: "The Wren", currency: :pound, zone: "UTC", first_day: date("2027-02-28") }
-
 // `written` is in the order that the lines were written.
-data Cafe {
-  db: State,
-  accounts: Members,
-  ids: List<Text>,
-  now: Moment,
+data Diary {
+  bench: Bench,
+  now: Moment = Calendar(wren).start_of(date("2027-03-01")) - 90s + 1ms,
   written: List<Written> = [],
 }
 
-fn Cafe.new() -> Cafe {
-  var db = State { book: wren, open_from: wren.first_day.start_of_day() }, ids = List<Text>()
-  now = date("2027-03-01").start_of_day() - 90s + 1ms
-  var tx = saved_state.fake_tx("", now)
-  for hand in Hand.all {
-    id = members.add_account(edit tx, "{hand.name}@example.com", members.no_password(), database).id
-    db.names.put(id, state.Name(hand.first_name))
-    ids.push(id)
-  }
-
-  Cafe { db, accounts: tx.members, ids, now }
-}
-
-fn Cafe.user(self, hand: Hand) -> User { backend.fake_user(@ids[Int(hand)]) }
-
-fn Cafe.minute(self, ago: MinutesAgo) -> Moment { @now.round_down(1m) - 1m * ago }
+fn Diary.minute(self, ago: MinutesAgo) -> Moment { @now.round_down(1m) - 1m * ago }
 
 // ## Steps
 
-fn Cafe.take_step(edit self, step: Step) {
+fn Diary.take_step(edit self, step: Step) {
   if @line_for(step) is some(line) { @write(line) }
-  if step is :strike_out(pick, is_by_beth) and @picked(pick) is some(index) {
+  if step is :strike_out(pick, is_by_beth)
+      and pick_one(@written, pick, it => it.struck_by is none) is some(index) {
     @strike_out(index, if is_by_beth { :beth } else { @written[index].by })
   }
 
@@ -86,7 +67,7 @@ fn Cafe.take_step(edit self, step: Step) {
 }
 
 // The line that a step tries to write.
-fn Cafe.line_for(self, step: Step) -> Written? {
+fn Diary.line_for(self, step: Step) -> Written? {
   match step {
     :count(by, ago) | :takings(by, ago) => Written {
       by,
@@ -95,7 +76,7 @@ fn Cafe.line_for(self, step: Step) -> Written? {
       is_just_now: ago is none,
     }
     :correct(pick, is_count, moved_to) => {
-      index = try @picked(pick)
+      index = try pick_one(@written, pick, it => it.struck_by is none)
       minute = moved_to.map(ago => @minute(ago)) else @written[index].minute
       Written { by: @written[index].by, is_count, minute, corrects: index }
     }
@@ -103,17 +84,8 @@ fn Cafe.line_for(self, step: Step) -> Written? {
   }
 }
 
-fn Cafe.picked(self, pick: u8) -> Int? {
-  var choices = List<Int>()
-  for i, line in @written {
-    if line.struck_by is none { choices.push(i) }
-  }
-
-  if choices.is_empty() { none } else { choices[Int(pick) % choices.size] }
-}
-
 // No two have the same amount, so a correction always changes something.
-fn Cafe.entry(self, line: Written) -> Entry {
+fn Diary.entry(self, line: Written) -> Entry {
   Entry {
     kind: if line.is_count { Kind.count } else { :takings },
     amount: Amount(Money.units(1 + @written.size)),
@@ -121,11 +93,11 @@ fn Cafe.entry(self, line: Written) -> Entry {
   }
 }
 
-fn Cafe.write(edit self, line: Written) {
+fn Diary.write(edit self, line: Written) {
   var id = ""
-  (user, entry) = (@user(line.by), @entry(line))
+  (user, entry) = (@bench.user(line.by.name), @entry(line))
   original_id = line.corrects.map(index => copy @written[index].id)
-  is_saved = @change(line.by, (db, tx) => {
+  is_saved = @bench.change(line.by.name, @now, (db, tx) => {
     id = match original_id {
       none => entries.add(edit db, edit tx, entry)
       some(original) => entries.correct(user, edit db, edit tx, original, entry)
@@ -137,10 +109,10 @@ fn Cafe.write(edit self, line: Written) {
   @written.push(Written { ..line, id })
 }
 
-fn Cafe.strike_out(edit self, index: Int, by: Hand) {
+fn Diary.strike_out(edit self, index: Int, by: Hand) {
   line = copy @written[index]
-  author_id = copy @ids[Int(line.by)]
-  expect @change(by, (db, tx) => {
+  author_id = @bench.id_of(line.by.name)
+  expect @bench.change(by.name, @now, (db, tx) => {
     if by != line.by {
       members.disable(edit tx, author_id, members.allowed_by_app(), database)
     }
@@ -157,26 +129,14 @@ fn beginning(is_counted: Bool) -> List<Step> {
   [:count(:ann, 3), :takings(:cy, none), :count(:cy, none), :wait_a_minute, :count(:ann, none)]
 }
 
-// Runs a mutation as the store would, but forgets what it does to the accounts.
-fn Cafe.change<E>(edit self, by: Hand, mutate: fn(edit State, edit Tx) fails E) -> Bool {
-  role: Role = if by is :beth { :bookkeeper } else { :staff }
-  var after = copy @db, tx = saved_state.fake_tx(@ids[Int(by)], @now, role.rank())
-  tx.members = copy @accounts
-  mutate(edit after, edit tx) catch _ { return false }
-  saved_state.run_rules(@db, after, edit tx)
-  expect tx.broken_rule is none
-  @db = after
-  true
-}
-
 // The ids of the lines, in the ledger's order.
-fn Cafe.order(self) -> List<Text> {
-  stretches.read(@db, @db.open_from).rows.map(row => copy row.line.id)
+fn Diary.order(self) -> List<Text> {
+  stretches.read(@bench.db, @bench.db.open_from).rows.map(row => copy row.line.id)
 }
 
 // ## Who changed a stretch's counts
 
-fn Cafe.changers(self, start: Written, end: Written) -> List<Text> {
+fn Diary.changers(self, start: Written, end: Written) -> List<Text> {
   var hands = Set<Hand>()
   order = @order()
   for count in [start, end] {
@@ -199,7 +159,7 @@ fn Cafe.changers(self, start: Written, end: Written) -> List<Text> {
   Hand.all.filter(hand => hands.has(hand)).map(hand => Text(hand.first_name))
 }
 
-fn Cafe.compare_hints(self) {
+fn Diary.compare_hints(self) {
   counts = @order().filter_map(id => {
     @written.first_where(it => it.id == id and it.is_standing_count())
   })
@@ -210,7 +170,8 @@ fn Cafe.compare_hints(self) {
   }
 
   for month in [february, march] {
-    report = duty.report_on(@db, @user(:beth), months.read(@db, Calendar(wren), month))
+    report =
+      duty.report_on(@bench.db, @bench.user("beth"), months.read(@bench.db, Calendar(wren), month))
     for id, names in report.changed_by { shown.push((id, names)) }
   }
 
@@ -221,26 +182,26 @@ test "a stretch's hint names just those who changed its counts, whoever does wha
   steps: List<Step>,
   is_counted: Bool,
 ) {
-  var cafe = Cafe()
+  var diary = Diary { bench: Bench() }
   for step in beginning(is_counted) + steps {
-    cafe.take_step(step)
-    cafe.compare_hints()
+    diary.take_step(step)
+    diary.compare_hints()
   }
 }
 
 // ## Where a line goes in its minute
 
-fn Cafe.time_of(self, line: Written) -> Moment? { @db.lines.get(line.id)?.at }
+fn Diary.time_of(self, line: Written) -> Moment? { @bench.db.lines.get(line.id)?.at }
 
 // The exact time that a correction keeps, if it does. A line that was dated by hand has no seconds
 // to keep when it's made into a count.
-fn Cafe.kept_time(self, line: Written) -> Moment? {
+fn Diary.kept_time(self, line: Written) -> Moment? {
   original = @written[try line.corrects]
   is_new_count = line.is_count and not original.is_count and @time_of(original) == line.minute
   if original.minute == line.minute and not is_new_count { @time_of(original) } else { none }
 }
 
-fn Cafe.refuses(self, line: Written) -> Bool {
+fn Diary.refuses(self, line: Written) -> Bool {
   if not line.is_count or line.is_just_now { return false }
   kept = @kept_time(line)
   original_id = line.corrects.map(index => copy @written[index].id)
@@ -248,7 +209,7 @@ fn Cafe.refuses(self, line: Written) -> Bool {
   rivals.any(it => if kept is none { it.minute == line.minute } else { @time_of(it) == kept })
 }
 
-fn check_place(before: Cafe, line: Written, after: Cafe) {
+fn check_place(before: Diary, line: Written, after: Diary) {
   expect (after.written.size == before.written.size) == before.refuses(line)
   saved = after.written.get(before.written.size) else return
   order = after.order()
@@ -268,10 +229,15 @@ fn check_place(before: Cafe, line: Written, after: Cafe) {
 }
 
 // The form expects what the saved count is then compared with, and nothing if it's refused.
-fn check_preview(before: Cafe, count: Written, after: Cafe) {
-  said = outlook.at(before.user(count.by), Now(before.now), before.db, before.entry(count).when)
+fn check_preview(before: Diary, count: Written, after: Diary) {
+  said = outlook.at(
+    before.bench.user(count.by.name),
+    Now(before.now),
+    before.bench.db,
+    before.entry(count).when,
+  )
   saved_id = after.written.get(before.written.size)?.id
-  stretch = stretches.read(after.db, after.db.open_from)
+  stretch = stretches.read(after.bench.db, after.bench.db.open_from)
     .stretches()
     .first_where(it => it.count.id == saved_id)
   expected = stretch.map(it => it.count.amount.units - it.difference)
@@ -286,12 +252,12 @@ test "each line goes where it should in its minute, and the form's preview of a 
   steps: List<Step>,
   is_counted: Bool,
 ) {
-  var cafe = Cafe()
+  var diary = Diary { bench: Bench() }
   for step in beginning(is_counted) + steps {
-    before = copy cafe
-    cafe.take_step(step)
+    before = copy diary
+    diary.take_step(step)
     line = before.line_for(step) else continue
-    check_place(before, line, cafe)
-    if step is :count(_, _) { check_preview(before, line, cafe) }
+    check_place(before, line, diary)
+    if step is :count(_, _) { check_preview(before, line, diary) }
   }
 }
