@@ -78,7 +78,9 @@ spec fn Split.makes(self, whole: Int) -> Bool {
 // Rule 12. No stretch is listed as settled at an amount that its settlement doesn't have.
 pub spec fn Figures.are_settled_in(self, db: State) -> Bool {
   every gap in @gaps {
-    if gap.settled is not none { db.has_settled(gap.since_id, gap.id, gap.difference) }
+    if gap.settled is not none {
+      reckoning.has_settled(db, gap.since_id, gap.id, gap.difference)
+    }
   }
 }
 

@@ -30,7 +30,7 @@ pub fn add_first_bookkeeper() {
 // Gives "Bookkeeper", or else "Bookkeeper 2" and so on.
 fn free_title(db: State, tx: Tx) -> Name {
   var title = "Bookkeeper", number = 1
-  while not db.people_called(title, tx).is_empty() {
+  while not account.people_called(db, title, tx).is_empty() {
     number += 1
     title = "Bookkeeper {number}"
   }

@@ -93,6 +93,15 @@ pub spec fn sum_dated(lines: [Line], start: Moment, end: Moment?, f: fn(Line) ->
   lines.sum(line => if is_dated(line, start, end) { f(line) } else { 0 })
 }
 
+// Whether a settlement that stands is of the stretch between these counts, at this difference.
+pub spec fn has_settled(db: State, since_id: Str, until_id: Str, difference: Int) -> Bool {
+  any id: Text {
+    db.settlements.row(id) is some(made) and made.stands() and any span in made.terms.spans() {
+      span.since_id == since_id and span.until_id == until_id and span.difference == difference
+    }
+  }
+}
+
 // ## Lists of lines
 
 pub spec fn has_no_repeats(lines: [Line]) -> Bool {

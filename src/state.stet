@@ -1,16 +1,17 @@
 // What the server saves, and the rules that every change has to follow.
-part settlement_rules
+part rules/settlements
 part validity
 
 import time { Date }
-import unicode
 import server/members
 import server/private_rows { Private }
 import server/saved_state
 import server/store
 import ../share/money { Currency }
 import ../share/remark { Remark }
+import ./account
 import ./calendar { Calendar }
+import ./lapsing
 import ./line { Line }
 import ./roles { Role }
 import ./settlement { Settlement, Terms }
@@ -170,7 +171,7 @@ pub State is saved_state.Stored {
     names_differ = loads_sample(before, after)
       or names.all_changes(before.names, (id, _, new_name) => {
         name = new_name else return true
-        after.people_called(name, tx).all(other => other == id)
+        account.people_called(after, name, tx).all(other => other == id)
       })
 
     tx.guard_rule(
@@ -223,17 +224,6 @@ fn is_bookkeeper(tx: saved_state.Tx) -> Bool { tx.role >= Role.bookkeeper.rank()
 // The sample comes with its made-up staff, and lines by them.
 fn loads_sample(before: State, after: State) -> Bool {
   before.book is none and after.book?.is_sample == true
-}
-
-// Returns their ids. A name stays when its invitation is deleted, but is then free for another.
-pub fn State.people_called(self, name: Str, tx: saved_state.Tx) -> List<Text> {
-  @names.all()
-    .to_list()
-    .filter(
-      ((id, other)) => unicode.name_key(other) == unicode.name_key(name)
-        and tx.members.get(id) is not none
-    )
-    .map(((id, _)) => copy id)
 }
 
 fn line_rules(before: State, after: State, edit tx: saved_state.Tx) {

@@ -86,7 +86,7 @@ pub spec fn Row.is_true_to(self, all: [Line]) -> Bool {
 // A stretch is only shown as settled if a settlement that stands has its counts and its amount.
 pub spec fn Row.is_settled_in(self, db: State) -> Bool {
   if @stretch is some(stretch) and stretch.settled is not none {
-    db.has_settled(stretch.since_id, stretch.count.id, stretch.difference)
+    reckoning.has_settled(db, stretch.since_id, stretch.count.id, stretch.difference)
   }
 }
 

@@ -1,4 +1,4 @@
-// The rules that every change has to follow about settlements.
+// Who may settle a stretch, what can be settled, and how a settlement ends.
 part of state
 
 fn settlement_rules(before: State, after: State, edit tx: saved_state.Tx) {
@@ -58,17 +58,20 @@ fn settlement_rules(before: State, after: State, edit tx: saved_state.Tx) {
   fits = settlements.all_new_values(
     before.settlements,
     it => it.terms,
-    terms => after.could_settle(terms),
+    terms => could_settle(after, terms),
   )
   tx.guard_rule("a settlement is of stretches that could be settled that way", fits)
 
   none_outlasts = after.lines.all_changes(before.lines, (_, _, new_line) => {
     line = new_line else return true
-    after.settlements_around(line.at).all(((_, made)) => after.bears_out(made.terms))
+    lapsing.settlements_around(after, line.at)
+      .all(((_, made)) => lapsing.bears_out(after, made.terms))
   })
 
   none_lapses_idly = settlements.all_changes(before.settlements, (_, _, new_one) => {
-    not (new_one is some(made) and made.ended is some(:lapsed(_)) and after.bears_out(made.terms))
+    not (new_one is some(made)
+      and made.ended is some(:lapsed(_))
+      and lapsing.bears_out(after, made.terms))
   })
 
   tx.guard_rule(
@@ -77,43 +80,14 @@ fn settlement_rules(before: State, after: State, edit tx: saved_state.Tx) {
   )
 }
 
-fn State.could_settle(self, terms: Terms) -> Bool {
-  if terms.spans().any(span => span.difference == 0) or not @bears_out(terms) { return false }
+fn could_settle(db: State, terms: Terms) -> Bool {
+  if terms.spans().any(span => span.difference == 0) or not lapsing.bears_out(db, terms) {
+    return false
+  }
+
   :miscount(first, second) = terms else return true
-  calendar = Calendar(@book else return false)
+  calendar = Calendar(db.book else return false)
   first.until_id == second.since_id
     and (first.difference < 0) != (second.difference < 0)
     and calendar.month_of(first.until) == calendar.month_of(second.until)
-}
-
-// The standing settlements that a line dated `at` could affect. They never overlap, so there are at
-// most two, on either side of a count.
-pub fn State.settlements_around(self, at: Moment) -> List<(Text, Settlement)> {
-  claim every found in result {
-    @settlements.row(found.0) == found.1 and found.1.stands() and found.1.terms.until() >= at
-  }
-
-  next = @settlements.all_by(it => it.standing).from(at).limit(2).to_list()
-  prove every found in next { @settlements.row(found.0) == found.1 }
-  prove every found in next { found.1.stands() and found.1.terms.until() >= at }
-  next.filter(((_, made)) => made.terms.since() <= at)
-}
-
-pub fn State.bears_out(self, terms: Terms) -> Bool { terms.spans().all(span => @has_stretch(span)) }
-
-// Whether the same two counts still stand, with none between them, and the same difference.
-fn State.has_stretch(self, span: Span) -> Bool {
-  lines = @lines.all_by(it => it.order).from((span.since, 1)).through((span.until, 1)).values()
-  [start, end] = lines.filter(it => it.is_standing_count()) else return false
-  expected = start.amount.units + lines.sum(it => it.flow())
-  (start.id, end.id, end.amount.units - expected) == (span.since_id, span.until_id, span.difference)
-}
-
-// Whether a settlement that stands is of the stretch between these counts, at this difference.
-pub spec fn State.has_settled(self, since_id: Str, until_id: Str, difference: Int) -> Bool {
-  any id: Text {
-    @settlements.row(id) is some(made) and made.stands() and any span in made.terms.spans() {
-      span.since_id == since_id and span.until_id == until_id and span.difference == difference
-    }
-  }
 }
