@@ -36,11 +36,16 @@ pub State is saved_state.Stored {
     closing_rules(before, after, edit tx)
     question_rules(before, after, edit tx)
     settlement_rules(before, after, edit tx)
+
+    // A function passes its helpers' `proved require` lines on to its callers only if it has one of
+    // its own. Without this, they'd be asked of any two states, and not of each mutation.
+    proved require true
   }
 
   // These are also tested of every saved line, when the server starts on another build's data.
   fn invariants(before: State, after: State, edit checks: saved_state.Checks) {
     line_invariants(before, after, edit checks)
+    proved require if before.is_valid() and checks.have_passed() { after.is_valid() }
   }
 }
 

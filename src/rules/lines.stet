@@ -125,5 +125,4 @@ fn line_invariants(before: State, after: State, edit checks: saved_state.Checks)
     "the saved lines have their own ids, and no two counts share a moment",
     all_valid,
   )
-  proved require if before.is_valid() and checks.have_passed() { after.is_valid() }
 }
