@@ -4,7 +4,8 @@ import ../share/money { Cents }
 import ./line { Line }
 
 // `held` is what should be in the drawer after a line. `difference` is what a count found beyond
-// that, so it's negative for a shortage, and 0 for any other line.
+// that, so it's negative for a shortage, and 0 for any other line. The sums start from zero, so
+// they mean nothing until there's a count, and stretches.stet passes on none from before that.
 pub data Tally { held: Cents, difference: Cents }
 
 // Returns a Tally for each line.

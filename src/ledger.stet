@@ -78,21 +78,15 @@ fn ends_of_week(book: Book, today: Date, last_day: Date?) -> (Date, Date) {
 
 fn day(db: State, user: User, calendar: Calendar, date: Date) -> Day {
   period = stretches.read(db, calendar.start_of(date), calendar.start_of(days_after(date, 1)))
-  first_count = period.rows.first_where(row => row.line.is_standing_count())?.line.place()
-  lines = period.rows.map(row => {
-    is_counted = period.is_counted or (first_count is some(place) and place <= row.line.place())
-    shown(db, user, calendar, row, is_counted)
-  })
-
   Day {
     date,
     is_closed: calendar.start_of(date) < db.open_from,
-    brought_forward: if period.is_counted { period.held_before } else { none },
-    lines,
+    brought_forward: period.held_before,
+    lines: period.rows.map(row => shown(db, user, calendar, row)),
   }
 }
 
-fn shown(db: State, user: User, calendar: Calendar, row: Row, is_counted: Bool) -> LedgerLine {
+fn shown(db: State, user: User, calendar: Calendar, row: Row) -> LedgerLine {
   saved = row.line
   is_late = saved.written_at - saved.at >= 1m
   LedgerLine {
@@ -104,7 +98,7 @@ fn shown(db: State, user: User, calendar: Calendar, row: Row, is_counted: Bool) 
     author: account.name_of(db, saved.author_id),
     entered_later: if is_late { calendar.local(saved.written_at) } else { none },
     flow: kinds.flow_of(saved.kind, saved.amount),
-    held: if is_counted and saved.stands() { row.held } else { none },
+    held: if saved.stands() { row.held } else { none },
     gap: row.stretch.map(stretch => Gap(stretch, calendar)),
     struck: saved.struck.map(strike => StruckOut {
       at: calendar.local(strike.at),

@@ -102,11 +102,10 @@ export query statement(_: User, now: Now, db: State, month: YearMonth) -> Statem
     (start, end) = (calendar.start_of(month.first_day()), calendar.end_of(month))
     reckoning.saved_lines_are_a_book(db)
     figures.are_true(sums, period, saved(db), start, end)
-    figures.balance(sums, period, saved(db), start, end)
+    figures.balance(sums, period)
     period.opens_truly(saved(db), start, end)
   }
 
-  opening_float = period.opening_float()
   stage = status(db, calendar, month, now)
   Statement {
     sheet: Sheet(db, calendar, month, period),
@@ -114,14 +113,10 @@ export query statement(_: User, now: Now, db: State, month: YearMonth) -> Statem
     closed: db.closings.get(month.first_day())
       .map(it => Closed { by: account.name_of(db, it.by_id), on: calendar.local(it.at).date }),
     currency: access.book(db).currency,
-    brought_forward: if period.is_counted { period.held_before } else { none },
-    opening_float,
+    brought_forward: period.held_before,
+    opening_float: period.opening_float(),
     figures: sums,
-    carried_forward: if period.is_counted or opening_float is not none {
-      period.held_after()
-    } else {
-      none
-    },
+    carried_forward: period.held_after(),
     last_hours: if stage is :ready {
       last_hours(db, calendar, calendar.end_of(month))
     } else {

@@ -27,9 +27,11 @@ export query at(_: User, now: Now, db: State, when: LocalTime?) -> Outlook? {
 
   // This begins just after where a count would go, so that it brings forward every line before it.
   since = stretches.read(db, timing.time_for(db, :count) + 1us)
+  (some(held_then), some(held_now)) =
+    (since.held_before, since.held_after()) else panic("it had been counted by then")
   Outlook {
-    for_count: if timing.is_minute_taken(db) { :minute_taken } else { :expects(since.held_before) },
-    held_now: since.held_after(),
+    for_count: if timing.is_minute_taken(db) { :minute_taken } else { :expects(held_then) },
+    held_now,
     gap: stretches.around(db, then).map(stretch => Gap(stretch, calendar)),
   }
 }

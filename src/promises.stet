@@ -8,8 +8,9 @@ import ./calendar { Calendar }
 import ./line { Line }
 import ./months
 import ./reckoning {
-  amount_if, amount_paid, comes_before, difference, flow_between, held, is_book, is_dated, is_from,
-  latest_count, Place, same_sum, saved, saved_lines_are_a_book, stretch_difference, sum_dated,
+  amount_if, amount_paid, brought_in, comes_before, difference, flow_between, held, is_book,
+  is_dated, is_from, latest_count, Place, same_sum, saved, saved_lines_are_a_book,
+  stretch_difference, sum_dated,
 }
 import ./state { State }
 import ./stretches
@@ -92,10 +93,6 @@ pub fn no_money_goes_missing(db: State, since: Moment) -> ProofOnly<Bool> {
   spec all = saved(db)
   proof if db.is_valid() {
     saved_lines_are_a_book(db)
-    prove every row in period.rows {
-      row.line.flow() + row.difference == brought_in(all, row.line)
-    }
-
     period.sums_as(all, since, none, line => brought_in(all, line))
   }
 
@@ -104,10 +101,6 @@ pub fn no_money_goes_missing(db: State, since: Moment) -> ProofOnly<Bool> {
       or held(all, none)
         == held(all, (since, 0)) + sum_dated(all, since, none, line => brought_in(all, line))
   )
-}
-
-spec fn brought_in(all: [Line], line: Line) -> Int {
-  if line.is_standing_count() { difference(all, line) } else { line.flow() }
 }
 
 // Rule 9. State.rules keeps a closed month's lines as they are. This is why that's enough: no

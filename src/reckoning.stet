@@ -75,6 +75,11 @@ pub spec fn difference(lines: [Line], count: Line) -> Int {
   count.amount.units - held(lines, count.place())
 }
 
+// What a line added to the drawer, or a count found in it.
+pub spec fn brought_in(lines: [Line], line: Line) -> Int {
+  if line.is_standing_count() { difference(lines, line) } else { line.flow() }
+}
+
 // The book's first count ends no stretch, and so is neither short nor over.
 pub spec fn stretch_difference(lines: [Line], line: Line) -> Int {
   ends_stretch = line.is_standing_count() and latest_count(lines, line.place()) is not none

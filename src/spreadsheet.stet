@@ -47,7 +47,7 @@ fn cells(db: State, user: User, calendar: Calendar, row: Row) -> List<Text> {
     account.name_of(db, line.author_id),
     sum_if(line.flow() != 0, line.flow()),
     sum_if(line.is_standing_count(), line.amount.units),
-    sum_if(row.stretch is not none, row.difference),
+    if row.stretch is some(stretch) { as_sum(stretch.difference) } else { "" },
     sum_if(not line.stands(), line.amount.units),
     if line.struck is some(strike) {
       account.name_of(db, strike.bookkeeper_id else line.author_id)
@@ -71,5 +71,7 @@ fn why_settled(db: State, user: User, row: Row) -> Remark? {
 }
 
 fn sum_if(applies: Bool, cents: Cents) -> Text {
-  if applies { Money.units(cents).text() } else { "" }
+  if applies { as_sum(cents) } else { "" }
 }
+
+fn as_sum(cents: Cents) -> Text { Money.units(cents).text() }

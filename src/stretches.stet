@@ -48,21 +48,20 @@ pub fn Stretch.span(self) -> Span {
   }
 }
 
-// A line and its Tally. A count has the stretch that it ends, unless it's struck out or is the
-// book's first.
-pub data Row { line: Line, held: Cents, difference: Cents, stretch: Stretch? }
+// `held` is what should be in the drawer after the line. Here and in a Period, such a sum is none
+// until the book's first count, since nobody knows it. A count has the stretch that it ends, unless
+// it's struck out or is the book's first.
+pub data Row { line: Line, held: Cents?, stretch: Stretch? }
 
-// `held_before` is what should have been in the drawer as the period began. `is_counted` says
-// whether there had been a count by then, since until there is, nobody knows what the drawer holds.
-pub data Period { held_before: Cents, is_counted: Bool, rows: List<Row> }
+// `held_before` is what should have been in the drawer as the period began.
+pub data Period { held_before: Cents?, rows: List<Row> }
 
 // A period has each of the lines that are dated in it, once, and its figures are what the whole
 // book gives.
 pub spec fn Period.is_true_to(self, all: [Line], start: Moment, end: Moment?) -> Bool {
   lines = @rows.map(row => row.line)
-  @held_before == reckoning.held(all, (start, 0))
-    and @held_after() == reckoning.held(all, place_of(end))
-    and @is_counted == (latest_count(all, (start, 0)) is not none)
+  @held_before == reckoning.known(all, (start, 0))
+    and @held_after() == reckoning.known(all, place_of(end))
     and has_no_repeats(lines)
     and is_in_order(lines)
     and (every line in all {
@@ -74,13 +73,25 @@ pub spec fn Period.is_true_to(self, all: [Line], start: Moment, end: Moment?) ->
 }
 
 pub spec fn Row.is_true_to(self, all: [Line]) -> Bool {
-  if not @line.is_standing_count() { return @difference == 0 and @stretch is none }
+  if not @line.is_standing_count() { return @stretch is none }
   previous = latest_count(all, @line.place())
-  @difference == reckoning.difference(all, @line)
-    and (@stretch is none) == (previous is none)
+  (@stretch is none) == (previous is none)
     and if @stretch is some(stretch) {
-      stretch.count == @line and stretch.difference == @difference and stretch.since == previous?.at
+      stretch.count == @line
+        and stretch.difference == reckoning.difference(all, @line)
+        and stretch.since == previous?.at
     }
+}
+
+// Once the drawer has been counted, a period has one sum to begin from, and its lines and stretches
+// lead exactly from that to what's left.
+pub spec fn Period.adds_up(self) -> Bool {
+  change = @rows.sum(row => row.line.flow() + (row.stretch?.difference else 0))
+  match (@held_before, @opening_float()) {
+    (some(began), none) | (none, some(began)) => @held_after() == began + change
+    (none, none) => @held_after() is none
+    (some(_), some(_)) => false
+  }
 }
 
 // A stretch is only shown as settled if a settlement that stands has its counts and its amount.
@@ -93,8 +104,13 @@ pub spec fn Row.is_settled_in(self, db: State) -> Bool {
 // Reads what's dated from `start` up to `end`, or to the end of the book.
 pub fn read(db: State, start: Moment, end: Moment? = none) -> Period {
   claim if db.is_valid() and start <= (end else start) { result.is_true_to(saved(db), start, end) }
-  claim result.held_after()
-    == result.held_before + result.rows.sum(row => row.line.flow() + row.difference)
+  claim if db.is_valid() and start <= (end else start) {
+    reckoning.held(saved(db), place_of(end))
+      == reckoning.held(saved(db), (start, 0))
+        + result.rows.sum(row => reckoning.brought_in(saved(db), row.line))
+  }
+
+  claim result.adds_up()
   claim every row in result.rows { row.is_settled_in(db) }
 
   anchor = last_count(db, before: start)
@@ -102,11 +118,11 @@ pub fn read(db: State, start: Moment, end: Moment? = none) -> Period {
   var rows = rule_off(db, lines)
   spec all_rows = rows
   first = lines.find_where(line => line.at >= start) else lines.size
-  held_before = if first > 0 { rows[first - 1].held } else { 0 }
+  held_before = if first > 0 { rows[first - 1].held } else { none }
   rows.remove_range(0, first)
-  period = Period { held_before, is_counted: anchor is not none, rows }
+  period = Period { held_before, rows }
 
-  proof rows_add_up(all_rows, lines, first, lines.size)
+  proof period_adds_up(period, all_rows, lines, first)
   proof if db.is_valid() and start <= (end else start) {
     reckoning.saved_lines_are_a_book(db)
     period_is_true(period, all_rows, lines, saved(db), anchor, first, start, end)
@@ -187,15 +203,17 @@ pub fn around(db: State, at: Moment) -> Stretch? {
   read(db, count.at, count.at + 1us).stretches().first()
 }
 
-pub fn Period.held_after(self) -> Cents { @rows.last()?.held else @held_before }
+pub fn Period.held_after(self) -> Cents? {
+  if @rows.last() is some(row) { row.held } else { @held_before }
+}
 
 pub fn Period.stretches(self) -> List<Stretch> { @rows.filter_map(row => copy row.stretch) }
 
-// What the drawer began this period with, going by the book's first count, if that's in it. The
-// count's own difference has the lines of earlier periods taken off too, so this puts them back.
+// What the drawer began this period with, worked back from the book's first count, if that's in it.
 pub fn Period.opening_float(self) -> Cents? {
-  first = try @rows.first_where(row => row.line.is_standing_count() and row.stretch is none)
-  first.difference + @held_before
+  if @held_before is not none { return none }
+  first = try @rows.find_where(row => row.line.is_standing_count())
+  @rows[first].line.amount.units - @rows[..first].sum(row => row.line.flow())
 }
 
 fn rule_off(db: State, lines: [Line]) -> List<Row> {
@@ -225,7 +243,7 @@ fn rule_off(db: State, lines: [Line]) -> List<Row> {
       previous_count = i
     }
 
-    rows.push(Row { line, held: tally.held, difference: tally.difference, stretch })
+    rows.push(Row { line, held: if previous_count is none { none } else { tally.held }, stretch })
   }
 
   rows

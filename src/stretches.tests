@@ -65,8 +65,8 @@ test "what was written on time isn't late for a count that's moved past it" {
   expect differences(db) == [(0, 0)]
 }
 
-test "an empty book holds nothing, and has no stretches" {
-  expect read(State {}, hour(0)) == Period { held_before: 0, is_counted: false, rows: [] }
+test "an empty book has no sums, and no stretches" {
+  expect read(State {}, hour(0)) == Period { held_before: none, rows: [] }
 }
 
 // ## Against a plain model, which goes by the lines' dates and never sorts them
@@ -79,10 +79,9 @@ fn Jotting.signed(self) -> Int {
 }
 
 // What should be in the drawer at the end of an hour, going by the counts made before `counted_by`.
-fn model_held(standing: [Jotting], through: Int, counted_by: Int) -> Int {
-  count = standing.filter(it => it.kind is :count and it.at < counted_by).max_by(it => it.at)
-  since = count?.at else -1
-  Int(count?.cents else 0) + standing.filter(it => since < it.at <= through).sum(it => it.signed())
+fn model_held(standing: [Jotting], through: Int, counted_by: Int) -> Int? {
+  count = try standing.filter(it => it.kind is :count and it.at < counted_by).max_by(it => it.at)
+  Int(count.cents) + standing.filter(it => count.at < it.at <= through).sum(it => it.signed())
 }
 
 test "any period agrees with the model, in whatever order the lines were written" (
@@ -107,15 +106,19 @@ test "any period agrees with the model, in whatever order the lines were written
   expect period.held_after() == model_held(standing, end - 1, end)
 
   // A month's statement relies on this.
-  differences_found = period.stretches().sum(it => it.difference)
-  began_with = period.opening_float() else period.held_before
-  expect began_with + period.rows.sum(row => row.line.flow()) + differences_found
-    == period.held_after()
+  change = period.rows.sum(row => row.line.flow()) + period.stretches().sum(it => it.difference)
+  began_with = if period.held_before is none { period.opening_float() } else { period.held_before }
+  expect began_with.map(began => began + change) == period.held_after()
 
   counts = standing.filter(it => it.kind is :count)
   ends = counts.filter(it => start <= it.at < end and counts.any(other => other.at < it.at))
   expect period.stretches().map(it => (it.count.at, it.difference))
     == ends
       .sorted_by(it => it.at)
-      .map(it => (hour(it.at), it.cents - model_held(standing, it.at, it.at)))
+      .map(
+        it => (
+          hour(it.at),
+          it.cents - (model_held(standing, it.at, it.at) else panic("one is before it")),
+        )
+      )
 }

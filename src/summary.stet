@@ -44,7 +44,7 @@ export query current(_: User, db: State) -> Summary? {
   Summary {
     since: calendar.local(db.open_from).date,
     drawer: stretches.last_count(db).map(count => Drawer {
-      held: period.held_after(),
+      held: period.held_after() else panic("it has been counted"),
       counted: count.amount.units,
       counted_at: calendar.local(count.at),
       counted_by: account.name_of(db, count.author_id),

@@ -84,12 +84,11 @@ pub proof fn are_true(figures: Figures, period: Period, all: [Line], start: Mome
   period.sums_as(all, start, end, line => max(0, stretch_difference(all, line)))
 }
 
-// No money goes missing between what a period began with and what it left.
-pub proof fn balance(figures: Figures, period: Period, all: [Line], start: Moment, end: Moment?) {
-  require reckoning.is_book(all), period.is_true_to(all, start, end), figures.add_up(period)
-  claim period.rows.sum(row => row.line.flow() + row.difference)
-    == (if period.opening_float() is some(float) { float - period.held_before } else { 0 })
-      + figures.takings
+// The figures account for all that a period's lines and stretches did to the drawer.
+pub proof fn balance(figures: Figures, period: Period) {
+  require figures.add_up(period)
+  claim period.rows.sum(row => row.line.flow() + (row.stretch?.difference else 0))
+    == figures.takings
       + figures.float_added
       - figures.paid_out
       - figures.banked
@@ -97,21 +96,11 @@ pub proof fn balance(figures: Figures, period: Period, all: [Line], start: Momen
       + figures.over
 
   rows_balance(period.rows)
-  one_opening(period.rows)
-}
-
-spec fn is_opening(row: stretches.Row) -> Bool {
-  row.line.is_standing_count() and row.stretch is none
 }
 
 proof fn rows_balance(rows: [stretches.Row]) {
-  require every row in rows {
-    is_opening(row) or row.difference == (row.stretch?.difference else 0)
-  }
-
-  claim rows.sum(row => row.line.flow() + row.difference)
-    == rows.sum(row => if is_opening(row) { row.difference } else { 0 })
-      + rows.sum(row => amount_if(row.line, :takings))
+  claim rows.sum(row => row.line.flow() + (row.stretch?.difference else 0))
+    == rows.sum(row => amount_if(row.line, :takings))
       + rows.sum(row => amount_if(row.line, :float_added))
       - rows.sum(row => amount_if(row.line, :banked))
       - rows.sum(row => amount_paid(row.line))
@@ -119,16 +108,4 @@ proof fn rows_balance(rows: [stretches.Row]) {
       + rows.sum(row => max(0, row.stretch?.difference else 0))
 
   if rows.size > 0 { rows_balance(rows[..rows.size - 1]) }
-}
-
-proof fn one_opening(rows: [stretches.Row]) {
-  require every j in 0..rows.size {
-    every i in 0..j { not (is_opening(rows[i]) and is_opening(rows[j])) }
-  }
-
-  claim rows.sum(row => if is_opening(row) { row.difference } else { 0 })
-    == (rows.first_where(row => row.line.is_standing_count() and row.stretch is none)?.difference
-      else 0)
-
-  if rows.size > 0 { one_opening(rows[..rows.size - 1]) }
 }

@@ -61,13 +61,3 @@ proof fn sums_from_last_count(run: [Line], count: Line?, place: Place?) {
     sums_from_last_count(run[..run.size - 1], count, place)
   }
 }
-
-// What has flowed up to a moment is what had by an earlier one, and what has since.
-pub proof fn flow_splits(lines: [Line], start: Moment, at: Moment) {
-  require start <= at
-  claim lines.sum(line => flow_between(line, none, (at, 1)))
-    == lines.sum(line => flow_between(line, none, (start, 0)))
-      + lines.sum(line => if start <= line.at <= at { line.flow() } else { 0 })
-
-  if lines.size > 0 { flow_splits(lines[..lines.size - 1], start, at) }
-}

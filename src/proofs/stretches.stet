@@ -5,12 +5,17 @@ spec fn Row.is_ruled_from(self, lines: [Line], i: Int) -> Bool {
   if not (0 <= i < lines.size) { return false }
   previous = lines[..i].find_last_where(it => it.is_standing_count())
   @line == lines[i]
-    and @held == drawer.should_hold(lines[..i + 1])
-    and @difference == drawer.difference_at(lines[..i], @line)
+    and @held == known_after(lines[..i + 1])
     and (@stretch is not none) == (@line.is_standing_count() and previous is not none)
     and if @stretch is some(stretch) and previous is some(at) {
-      stretch.count == @line and stretch.difference == @difference and stretch.since == lines[at].at
+      stretch.count == @line
+        and stretch.difference == drawer.difference_at(lines[..i], @line)
+        and stretch.since == lines[at].at
     }
+}
+
+spec fn known_after(lines: [Line]) -> Int? {
+  if lines.any(it => it.is_standing_count()) { drawer.should_hold(lines) } else { none }
 }
 
 // `lines` are those of `all` from the anchor up to `end`, in order.
@@ -50,9 +55,11 @@ proof fn period_is_true(
   require anchor == latest_count(all, (start, 0))
   require rows.size == lines.size, every i, row in rows { row.is_ruled_from(lines, i) }
   require 0 <= first <= lines.size, every i, line in lines { (line.at < start) == (i < first) }
-  require period.rows == rows[first..], period.is_counted == (anchor is not none)
-  require period.held_before == if first > 0 { rows[first - 1].held } else { 0 }
+  require period.rows == rows[first..]
+  require period.held_before == if first > 0 { rows[first - 1].held } else { none }
   claim period.is_true_to(all, start, end)
+  claim reckoning.held(all, place_of(end))
+    == reckoning.held(all, (start, 0)) + period.rows.sum(row => reckoning.brought_in(all, row.line))
 
   reckoning.running_sum_is_held(lines[..first], all, anchor, (start, 0))
   reckoning.running_sum_is_held(lines, all, anchor, place_of(end))
@@ -61,14 +68,59 @@ proof fn period_is_true(
   }
 
   prove period.rows.map(row => row.line) == lines[first..]
+  run_adds_up(lines, all, anchor, end, first, lines.size)
+}
+
+proof fn run_adds_up(
+  lines: [Line],
+  all: [Line],
+  anchor: Line?,
+  end: Moment?,
+  first: Int,
+  last: Int,
+) {
+  require is_window(lines, all, anchor, end), 0 <= first <= last <= lines.size
+  require every i in first..last {
+    if anchor is some(count) { count.at < lines[i].at }
+  }
+
+  claim drawer.should_hold(lines[..last])
+    == drawer.should_hold(lines[..first])
+      + lines[first..last].sum(line => reckoning.brought_in(all, line))
+
+  if first == last { return }
+  run_adds_up(lines, all, anchor, end, first, last - 1)
+  line = lines[last - 1]
+  if line.is_standing_count() {
+    reckoning.running_sum_is_held(lines[..last - 1], all, anchor, line.place())
+  }
+}
+
+proof fn period_adds_up(period: Period, rows: [Row], lines: [Line], first: Int) {
+  require rows.size == lines.size, every i, row in rows { row.is_ruled_from(lines, i) }
+  require 0 <= first <= lines.size, period.rows == rows[first..]
+  require period.held_before == if first > 0 { rows[first - 1].held } else { none }
+  claim period.adds_up()
+
+  if period.held_before is not none {
+    rows_add_up(rows, lines, first, lines.size)
+  } else if period.rows.find_where(row => row.line.is_standing_count()) is some(at) {
+    prove lines[first + at].is_standing_count()
+    prove every i in 0..first + at { not lines[i].is_standing_count() }
+    prove every row in period.rows[..at + 1] { row.stretch is none }
+    prove period.rows[..at + 1].sum(row => row.line.flow() + (row.stretch?.difference else 0))
+      == period.rows[..at].sum(row => row.line.flow())
+    prove period.rows[at + 1..] == rows[first + at + 1..]
+    rows_add_up(rows, lines, first + at + 1, lines.size)
+  }
 }
 
 proof fn rows_add_up(rows: [Row], lines: [Line], first: Int, end: Int) {
   require rows.size == lines.size, every i, row in rows { row.is_ruled_from(lines, i) }
-  require 0 <= first <= end <= lines.size
+  require 0 <= first <= end <= lines.size, lines[..first].any(it => it.is_standing_count())
   claim drawer.should_hold(lines[..end])
     == drawer.should_hold(lines[..first])
-      + rows[first..end].sum(row => row.line.flow() + row.difference)
+      + rows[first..end].sum(row => row.line.flow() + (row.stretch?.difference else 0))
 
   if first < end { rows_add_up(rows, lines, first, end - 1) }
 }
@@ -93,13 +145,23 @@ pub proof fn Period.opens_truly(self, all: [Line], start: Moment, end: Moment) {
     }
   }
 
-  first = @rows.first_where(row => row.line.is_standing_count()) else return
+  if @held_before is not none { return }
+  at = @rows.find_where(row => row.line.is_standing_count()) else return
+  first = @rows[at].line
   prove every count in all {
-    if reckoning.is_first_count(all, count) and start <= count.at < end {
-      count == first.line and first.stretch is none and latest_count(all, (start, 0)) is none
-    }
+    if reckoning.is_first_count(all, count) and start <= count.at < end { count == first }
   }
 
-  prove if latest_count(all, (start, 0)) is none { first.stretch is none }
-  reckoning.flow_splits(all, start, first.line.at)
+  prove latest_count(all, (end, 0)) is not none
+  prove every row in @rows[..at] { row.line.at <= first.at }
+  prove every row in @rows[at..] { row.line.at > first.at or row.line.flow() == 0 }
+  prove @rows.sum(row => if row.line.at <= first.at { row.line.flow() } else { 0 })
+    == @rows[..at].sum(row => row.line.flow())
+  prove reckoning.sum_dated(all, start, end, line => if line.at <= first.at {
+    line.flow()
+  } else {
+    0
+  }) == all.sum(line => if start <= line.at <= first.at { line.flow() } else { 0 })
+
+  @sums_as(all, start, end, line => if line.at <= first.at { line.flow() } else { 0 })
 }
