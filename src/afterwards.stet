@@ -31,8 +31,7 @@ pub fn changers(db: State, stretches: [Stretch]) -> Map<Text, Set<Text>> {
 
 // The ids of those who corrected or struck out a count among these lines.
 fn strikers(lines: [Line]) -> Set<Text> {
-  struck_counts = lines.filter(it => it.kind is :count and not it.stands())
-  Set.of(struck_counts.map(it => copy (it.struck?.bookkeeper_id else it.author_id)))
+  Set.of(lines.filter(it => it.kind is :count).filter_map(it => it.struck_by()))
 }
 
 // The result has the id of each of these standing counts that was written when a later-dated count,

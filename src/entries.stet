@@ -39,7 +39,7 @@ export mutation add(edit db: State, edit tx: Tx, entry: Entry) -> Text {
   }
 
   timing = Timing.of_new_line(Calendar(access.book(db)), entry.when, tx.now)
-  crew = crew_of(db, tx, entry, already_named: [])
+  crew = checked_ticks(db, tx, entry, already_named: [])
   write(edit db, edit tx, entry, crew, timing)
 }
 
@@ -71,7 +71,7 @@ export mutation correct(user: User, edit db: State, edit tx: Tx, id: Text, entry
   original = access.line_to_correct(db, tx.user_id, id)
   timing = Timing.of_correction(Calendar(access.book(db)), entry.when, original)
   already_named = access.crew(db, user, id) else []
-  crew = crew_of(db, tx, entry, already_named)
+  crew = checked_ticks(db, tx, entry, already_named)
   is_same = (entry.kind, entry.amount) == (original.kind, original.amount)
     and entry.note.trim() == original.note
   if is_same and timing.given() == original.at and crew == already_named {
@@ -161,7 +161,7 @@ fn stamp(edit db: State, now: Moment) -> Moment {
 
 // Gives each person once, in a fixed order. Someone who has left can stay on a count that's
 // corrected, but can't be added to one.
-fn crew_of(db: State, tx: Tx, entry: Entry, already_named: [Text]) -> List<Text> {
+fn checked_ticks(db: State, tx: Tx, entry: Entry, already_named: [Text]) -> List<Text> {
   if entry.kind is not :count { return [] }
   if not entry.on_duty.all(id => tx.members.get(id)?.disabled == false or already_named.has(id)) {
     fail calls.invalid("Someone who's ticked as on duty doesn't work here.")

@@ -6,6 +6,7 @@ import zone { LocalTime }
 import server/backend { Now, User }
 import ../share/money { Amount, Money }
 import ../share/ways { Way }
+import ./crews
 import ./duty
 import ./entries { Entry }
 import ./ledger
@@ -316,9 +317,9 @@ fn Books.compare_month(self, month: YearMonth, start: Int, end: Int) {
   stretches = @stretches(start, end)
   expect changed_by.values().map(names => names.join(" "))
     == stretches.map(it => Text(if it.is_changed { "Ann" } else { "" }))
-  compare_total(totals, "", stretches.filter(it => it.crew.is_empty()))
+  compare_total(totals, :nobody, stretches.filter(it => it.crew.is_empty()))
   for worker in Worker.all {
-    compare_total(totals, @id_of(worker), stretches.filter(it => it.crew.has(worker)))
+    compare_total(totals, :person(id: @id_of(worker)), stretches.filter(it => it.crew.has(worker)))
   }
 }
 
@@ -372,8 +373,8 @@ fn Books.compare_last_hours(self) {
   expect months.statement(@ann(), @now(), @bench.db, march).last_hours is none
 }
 
-fn compare_total(totals: [duty.DutyTotal], id: Str, worked: [ModelStretch]) {
-  total = totals.first_where(it => it.id == id)
+fn compare_total(totals: [duty.DutyTotal], worker: crews.Worker, worked: [ModelStretch]) {
+  total = totals.first_where(it => it.worker == worker)
   expect (total is none) == worked.is_empty()
   shown = total else return
   short = worked.filter(it => -it.difference > it.miscounted)

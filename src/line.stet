@@ -20,6 +20,12 @@ pub data Strike { at: Moment, reason: Note, is_replaced: Bool, bookkeeper_id: Te
 
 pub fn Line.stands(self) -> Bool { @struck is none }
 
+// The id of whoever corrected it or struck it out, or none if it stands.
+pub fn Line.struck_by(self) -> Text? {
+  strike = try @struck
+  strike.bookkeeper_id else @author_id
+}
+
 pub fn Line.stood_at(self, then: Moment) -> Bool {
   @written_at <= then and not (@struck is some(strike) and strike.at <= then)
 }

@@ -7,7 +7,7 @@ import server/backend { Now, User }
 import server/private_rows { Private }
 import ../share/remark { Remark }
 import ./access
-import ./duty
+import ./crews
 import ./ledger
 import ./months
 import ./outlook
@@ -110,7 +110,7 @@ pub fn a_spreadsheet_keeps_secrets(
   }
 
   prove every stretch: Stretch {
-    identical(duty.names_on(db, user, stretch), duty.names_on(old db, user, stretch))
+    identical(crews.on_duty(db, user, stretch), crews.on_duty(old db, user, stretch))
   }
 
   after = outcome(() => spreadsheet.of_month(user, now, db, month))

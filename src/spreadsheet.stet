@@ -2,13 +2,15 @@
 // only the names on duty and the settlements' notes that the reader may see.
 import csv
 import time { YearMonth }
+import unicode
+import extra/text_order
 import server/backend { Now, User }
 import ../share/money { Cents, Money }
 import ../share/remark { Remark }
 import ./access
 import ./account
 import ./calendar { Calendar }
-import ./duty
+import ./crews { OnDuty }
 import ./months
 import ./state { State }
 import ./stretches { Row }
@@ -49,19 +51,26 @@ fn cells(db: State, user: User, calendar: Calendar, row: Row) -> List<Text> {
     sum_if(line.is_standing_count(), line.amount.units),
     if row.stretch is some(stretch) { as_sum(stretch.difference) } else { "" },
     sum_if(not line.stands(), line.amount.units),
-    if line.struck is some(strike) {
-      account.name_of(db, strike.bookkeeper_id else line.author_id)
-    } else {
-      ""
-    },
+    if line.struck_by() is some(id) { account.name_of(db, id) } else { "" },
     row.stretch?.settled?.way.label else "",
     if row.stretch is some(stretch) {
-      duty.names_on(db, user, stretch)?.join("; ") else ""
+      names_cell(db, crews.on_duty(db, user, stretch))
     } else {
       ""
     },
     why_settled(db, user, row) else "",
   ]
+}
+
+// It's empty unless the reader may see every name, since a part of the list would pass for the
+// whole.
+fn names_cell(db: State, on_duty: OnDuty) -> Text {
+  if not on_duty.is_complete { return "" }
+  names = on_duty.workers.map(worker => worker.called(db))
+
+  // A deleted invitation frees its name, so two accounts can have had the same one.
+  by_key = Map.of(names, name => (unicode.name_key(name), copy name))
+  by_key.values().sorted_by(it => text_order.sort_key(it)).join("; ")
 }
 
 fn why_settled(db: State, user: User, row: Row) -> Remark? {

@@ -13,7 +13,7 @@ pub view DutyCard(totals: List<DutyTotal>, currency: Currency) {
     data_table.column("share", "Even share"),
     data_table.column("over", "Over in all"),
   ]
-  live table = data_table.table(totals, it => copy it.id, @columns, is_paged: false)
+  live table = data_table.table(totals, it => "{it.worker}", @columns, is_paged: false)
 
   <div class="card" id="duty">
     <header class="row">
