@@ -9,14 +9,14 @@ import ./settling
 import ./state { Closing, State }
 import ./stretches { Period }
 
-// A month as the bookkeeper saw it. Lines are only ever added and struck out, and settlements made
-// and ended, so if these counts are the same, then so are they. Staff are sent this too, so it
-// mustn't count questions.
-pub data Sheet { month: YearMonth, lines: Int, struck_out: Int, settlement_changes: Int }
+// Tells whether a month has changed since the bookkeeper saw it. Lines are only ever added and
+// struck out, and settlements made and ended, so if these counts are the same, then so are they.
+// Staff are sent this too, so it mustn't count questions.
+pub data Revision { month: YearMonth, lines: Int, struck_out: Int, settlement_changes: Int }
 
-pub fn Sheet.new(db: State, calendar: Calendar, month: YearMonth, period: Period) -> Sheet {
+pub fn Revision.new(db: State, calendar: Calendar, month: YearMonth, period: Period) -> Revision {
   settlements = settling.in_month(db, calendar, month)
-  Sheet {
+  Revision {
     month,
     lines: period.rows.size,
     struck_out: period.rows.count(row => not row.line.stands()),
@@ -24,7 +24,7 @@ pub fn Sheet.new(db: State, calendar: Calendar, month: YearMonth, period: Period
   }
 }
 
-export mutation close(_: Bookkeeper, edit db: State, edit tx: Tx, seen: Seen<Sheet>) {
+export mutation close(_: Bookkeeper, edit db: State, edit tx: Tx, seen: Seen<Revision>) {
   month = seen.value.month
   calendar = months.calendar_with(db, month, tx.now)
   end = calendar.end_of(month)
@@ -38,7 +38,7 @@ export mutation close(_: Bookkeeper, edit db: State, edit tx: Tx, seen: Seen<She
     fail calls.invalid("Close {time.month_names[oldest.month - 1]} {oldest.year} first.")
   }
 
-  seen.check_unchanged(Sheet(db, calendar, month, months.read(db, calendar, month)))
+  seen.check_unchanged(Revision(db, calendar, month, months.read(db, calendar, month)))
   db.closings.insert(month.first_day(), Closing { by_id: tx.user_id, at: tx.now })
   db.open_from = end
 }

@@ -11,7 +11,7 @@ import ./settling
 import ./spreadsheet
 import ./support/accounts { invited, signed_in }
 import ./support/actions {
-  ask_about, close_month, dated, enter, open_book, records, settle_as, sheet_of,
+  ask_about, close_month, dated, enter, open_book, records, settle_as, revision_of,
 }
 import ./support/books { Cafe, four_counts, tuesday }
 import ./support/dates { date, february, local, march }
@@ -163,7 +163,7 @@ test "a month isn't closed if it has changed since the bookkeeper looked" {
   play(() => {
     cafe = tuesday()
     id = enter(cafe.ann, "02-23 15:00", :payout(:milk), 8)
-    seen = sheet_of(cafe.beth, february)
+    seen = revision_of(cafe.beth, february)
     if each(true, false) {
       cafe.ann.send(Server.entries.strike_out(id, ""))
     } else {
@@ -267,7 +267,7 @@ test "a settlement that's made or undone in that month makes her look again" {
   play(() => {
     (Cafe { beth, .. }, ends) = four_counts()
     settle_as(beth, :written_off, ends[..1])
-    seen = sheet_of(beth, february)
+    seen = revision_of(beth, february)
     (settles, undoes) = each((true, false), (false, true), (true, true))
     if settles { settle_as(beth, :written_off, ends[2..]) }
     if undoes {

@@ -4,9 +4,9 @@ part proofs/figures
 import ../share/kinds { Category, Kind }
 import ../share/money { Cents }
 import ./calendar { Calendar }
-import ./gap { Gap }
 import ./line { Line }
 import ./reckoning { amount_if, amount_paid, is_dated, stretch_difference, sum_dated }
+import ./shown_stretch { ShownStretch }
 import ./state { State }
 import ./stretches { Period, Stretch }
 
@@ -28,7 +28,8 @@ pub data Figures {
   short_split: Split,
   over_split: Split,
   explained: Cents,  // how much late entries have taken off the shortages
-  gaps: List<Gap>,   // the stretches that don't balance, settled or not, largest shortage first
+  // the stretches that don't balance, settled or not, largest shortage first
+  gaps: List<ShownStretch>,
 }
 
 // Each sum is what the lines that are dated in the period give.
@@ -64,7 +65,7 @@ pub spec fn Figures.are_split_exactly(self) -> Bool {
     and @over_split.unexplained == @gaps.sum(gap => max(0, unsettled_in(gap)))
 }
 
-spec fn unsettled_in(gap: Gap) -> Int {
+spec fn unsettled_in(gap: ShownStretch) -> Int {
   if gap.settled is none { gap.difference } else { 0 }
 }
 
@@ -84,7 +85,7 @@ pub spec fn Figures.are_settled_in(self, db: State) -> Bool {
   }
 }
 
-spec fn is_gap_at(gap: Gap, count: Line, all: [Line]) -> Bool {
+spec fn is_gap_at(gap: ShownStretch, count: Line, all: [Line]) -> Bool {
   gap.id == count.id and gap.difference == stretch_difference(all, count) and gap.difference != 0
 }
 
@@ -155,14 +156,14 @@ fn spending_in(period: Period) -> List<Spent> {
   spending
 }
 
-fn gaps_in(period: Period, calendar: Calendar) -> List<Gap> {
+fn gaps_in(period: Period, calendar: Calendar) -> List<ShownStretch> {
   claim are_gaps_of(result, period)
   claim result.sum(gap => max(0, -unsettled_in(gap)))
     == period.rows.sum(row => max(0, -unsettled_at(row)))
   claim result.sum(gap => max(0, unsettled_in(gap)))
     == period.rows.sum(row => max(0, unsettled_at(row)))
 
-  var gaps = List<Gap>()
+  var gaps = List<ShownStretch>()
   for i, row in period.rows {
     invariant every gap in gaps {
       any it in period.rows { is_gap_in(gap, it) }
@@ -180,7 +181,7 @@ fn gaps_in(period: Period, calendar: Calendar) -> List<Gap> {
       == period.rows[..i].sum(it => max(0, unsettled_at(it)))
 
     if row.stretch is some(stretch) and stretch.difference != 0 {
-      gaps.push(Gap(stretch, calendar))
+      gaps.push(ShownStretch(stretch, calendar))
     }
   }
 

@@ -133,8 +133,8 @@ fn Books.replace(edit self, index: Int, jotting: Jotting) {
 fn Books.settle(edit self, way: Way, picks: [Int]) {
   untils = @stretches(0, 12).map(it => it.until)
   if untils.is_empty() { return }
-  gaps = @ledger_lines().filter_map(it => copy it.gap)
-  seen = Seen.of(picks.map(pick => copy gaps[pick % gaps.size]))
+  shown = @ledger_lines().filter_map(it => copy it.stretch)
+  seen = Seen.of(picks.map(pick => copy shown[pick % shown.size]))
   is_saved =
     @bench.change("beth", @now(), (db, tx) => settling.settle(edit db, edit tx, way, seen, "Gone"))
 
@@ -165,8 +165,14 @@ fn settled_as(stretch: ModelStretch) -> Text {
   if stretch.miscounted > 0 { "Miscount" } else if stretch.is_settled { "Written off" } else { "" }
 }
 
-fn verdict_of(gap: Gap) -> Verdict {
-  (gap.since, gap.until, gap.first_difference, gap.difference, Text(gap.settled?.way.label else ""))
+fn verdict_of(stretch: ShownStretch) -> Verdict {
+  (
+    stretch.since,
+    stretch.until,
+    stretch.first_difference,
+    stretch.difference,
+    Text(stretch.settled?.way.label else ""),
+  )
 }
 
 fn model_verdict(stretch: ModelStretch) -> Verdict {
@@ -228,7 +234,7 @@ fn Books.compare_summary(self) {
 
 fn Books.compare_ledger(self) {
   lines = @ledger_lines()
-  expect lines.filter_map(it => it.gap.map(verdict_of)) == @stretches(0, 12).map(model_verdict)
+  expect lines.filter_map(it => it.stretch.map(verdict_of)) == @stretches(0, 12).map(model_verdict)
 
   // Every line that was ever written is there, once, as it was written.
   expect lines.size == @ids.size
@@ -275,7 +281,7 @@ fn Books.compare_outlook(self, hour: Int) {
   expect found.for_count
     == if is_taken { :minute_taken } else { :expects(@model.held_before(hour + 1)) }
   expect found.held_now == @model.held_before(12)
-  expect found.gap.map(verdict_of)
+  expect found.stretch.map(verdict_of)
     == @stretches(hour, 12).first_where(it => it.since < hour).map(model_verdict)
 }
 
@@ -285,14 +291,14 @@ fn Books.try_outlook(self, hour: Hour) {
   var after = copy self
   after.add(Jotting { at: hour, kind: :payout(:milk), cents: 7 })
   held = summary.current(@ann(), after.bench.db)?.drawer?.held
-  gap = said.gap else {
+  stretch = said.stretch else {
     expect held == said.held_now - 7
     return
   }
 
   expect held == said.held_now
-  expect after.stretches(0, 12).first_where(it => on_clock(it.until) == gap.until)?.difference
-    == gap.difference + 7
+  expect after.stretches(0, 12).first_where(it => on_clock(it.until) == stretch.until)?.difference
+    == stretch.difference + 7
 }
 
 fn Books.report(self, month: YearMonth) -> duty.DutyReport {

@@ -8,9 +8,9 @@ import ../share/money { Amount, Cents }
 import ./access
 import ./account
 import ./calendar { Calendar, days_after }
-import ./gap { Gap }
 import ./people { Colleague }
 import ./roles { Bookkeeper }
+import ./shown_stretch { ShownStretch }
 import ./state { Book, database, Name, State }
 import ./stretches { Row }
 
@@ -28,7 +28,7 @@ pub data LedgerLine {
   entered_later: LocalTime?,
   flow: Cents,
   held: Cents?,
-  gap: Gap?,
+  stretch: ShownStretch?,
   struck: StruckOut?,
   is_correction: Bool,
   may_correct: Bool,
@@ -99,7 +99,7 @@ fn shown(db: State, user: User, calendar: Calendar, row: Row) -> LedgerLine {
     entered_later: if is_late { calendar.local(saved.written_at) } else { none },
     flow: kinds.flow_of(saved.kind, saved.amount),
     held: if saved.stands() { row.held } else { none },
-    gap: row.stretch.map(stretch => Gap(stretch, calendar)),
+    stretch: row.stretch.map(stretch => ShownStretch(stretch, calendar)),
     struck: saved.struck.map(strike => StruckOut {
       at: calendar.local(strike.at),
       reason: strike.reason,

@@ -10,7 +10,7 @@ import ./months
 import ./people
 import ./summary { Summary }
 import ./support/accounts { invited }
-import ./support/actions { dated, enter, open_book, sheet_of }
+import ./support/actions { dated, enter, open_book, revision_of }
 import ./support/books { four_counts, tuesday }
 import ./support/dates { february }
 import ./support/screens { fill_in_payout, held, on_tuesday }
@@ -57,7 +57,7 @@ test "a correction is saved whole and once, even if the server crashes or its di
     _ = simulate(() => same_call.post_call(correcting))
     _ = same_call.send(correcting)
     statement = beth.send(Server.months.statement(february))
-    expect (statement.sheet.lines, statement.sheet.struck_out, statement.figures.paid_out)
+    expect (statement.revision.lines, statement.revision.struck_out, statement.figures.paid_out)
       == (2, 1, 800)
   })
 }
@@ -99,7 +99,7 @@ test "of two counts for one moment that are sent at once, just one stands" {
       expect replies.count(it => it.contains("already counted at that time")) == 1
     })
 
-    expect staff[0].send(Server.months.statement(february)).sheet.lines == 1
+    expect staff[0].send(Server.months.statement(february)).revision.lines == 1
   })
 }
 
@@ -120,7 +120,7 @@ test "of two bookkeepers who strike out a leaver's line at once, the one who doe
 test "if a receipt races the month's closing, one of them is refused" {
   play(() => {
     cafe = tuesday()
-    closing = Server.closing.close(sheet_of(cafe.beth, february))
+    closing = Server.closing.close(revision_of(cafe.beth, february))
     adding = Server.entries.add(dated("02-23 15:00", :payout(:milk), 8))
     simulate(only: [], () => {
       statuses = tasks.map_index(2, i => {

@@ -9,10 +9,10 @@ import ../share/money { Cents, Currency }
 import ./access
 import ./account
 import ./calendar { Calendar }
-import ./closing { Sheet }
+import ./closing { Revision }
 import ./figures { Figures }
-import ./gap { Gap }
 import ./reckoning { saved }
+import ./shown_stretch { ShownStretch }
 import ./state { State }
 import ./stretches { Period }
 
@@ -33,13 +33,13 @@ pub data MonthRow {
 pub MonthRow is fields.Fields
 
 // The stretch that runs over a month's end, if it hasn't been ended or doesn't balance.
-pub type LastHours = uncounted(since: LocalTime) | unbalanced(Gap)
+pub type LastHours = uncounted(since: LocalTime) | unbalanced(ShownStretch)
 
 // The sums that are brought and carried forward are none if the drawer hadn't been counted by then.
 // The month of the book's first count has an `opening_float` instead, which is worked back from
 // that count. `last_hours` is none unless the month is ready to close.
 pub data Statement {
-  sheet: Sheet,
+  revision: Revision,
   status: Status,
   closed: Closed?,
   currency: Currency,
@@ -108,7 +108,7 @@ export query statement(_: User, now: Now, db: State, month: YearMonth) -> Statem
 
   stage = status(db, calendar, month, now)
   Statement {
-    sheet: Sheet(db, calendar, month, period),
+    revision: Revision(db, calendar, month, period),
     status: stage,
     closed: db.closings.get(month.first_day())
       .map(it => Closed { by: account.name_of(db, it.by_id), on: calendar.local(it.at).date }),
@@ -129,7 +129,7 @@ export query statement(_: User, now: Now, db: State, month: YearMonth) -> Statem
 fn last_hours(db: State, calendar: Calendar, end: Moment) -> LastHours? {
   last_count = try stretches.last_count(db, before: end)
   stretch = stretches.around(db, end) else return :uncounted(since: calendar.local(last_count.at))
-  if stretch.difference == 0 { none } else { :unbalanced(Gap(stretch, calendar)) }
+  if stretch.difference == 0 { none } else { :unbalanced(ShownStretch(stretch, calendar)) }
 }
 
 // Returns the book's calendar, or refuses if the month isn't in the book.

@@ -4,17 +4,16 @@ import server/backend { Now, User }
 import ../share/money { Cents }
 import ./access
 import ./calendar { Calendar }
-import ./gap { Gap }
 import ./minutes { Timing }
+import ./shown_stretch { ShownStretch }
 import ./state { State }
 import ./stretches
 
 // What a count should find, unless it would be refused.
 pub type ForCount = expects(Cents) | minute_taken
 
-// `gap` is that of the stretch that any other line would be in, or none if it's after the latest
-// count.
-pub data Outlook { for_count: ForCount, held_now: Cents, gap: Gap? }
+// `stretch` is the one that any other line would be in, or none if it's after the latest count.
+pub data Outlook { for_count: ForCount, held_now: Cents, stretch: ShownStretch? }
 
 // It's none if nothing can be dated then, or if a line dated then would come before the first
 // count.
@@ -32,6 +31,6 @@ export query at(_: User, now: Now, db: State, when: LocalTime?) -> Outlook? {
   Outlook {
     for_count: if timing.is_minute_taken(db) { :minute_taken } else { :expects(held_then) },
     held_now,
-    gap: stretches.around(db, then).map(stretch => Gap(stretch, calendar)),
+    stretch: stretches.around(db, then).map(stretch => ShownStretch(stretch, calendar)),
   }
 }

@@ -8,9 +8,9 @@ import ../share/remark { Remark }
 import ./access
 import ./account
 import ./calendar { Calendar }
-import ./gap { Gap, PastGap }
 import ./months
 import ./roles { Bookkeeper, Role }
+import ./shown_stretch { ShownStretch, ShownSpan }
 import ./state { Answer, Question, QuestionKey, State }
 import ./unsettled
 
@@ -19,7 +19,7 @@ pub data Reply { text: Text, at: LocalTime }
 // A question, as the page is given it.
 pub data Exchange {
   key id: Text,
-  gap: PastGap,
+  gap: ShownSpan,
   asked_by: Text,
   asked_of: Text,
   asked_at: LocalTime,
@@ -32,7 +32,7 @@ export mutation ask(
   _: Bookkeeper,
   edit db: State,
   edit tx: Tx,
-  seen: Seen<List<Gap>>,
+  seen: Seen<List<ShownStretch>>,
   person_id: Text,
   text: Remark,
 ) -> Text {
@@ -98,7 +98,7 @@ fn shown(db: State, user: User, calendar: Calendar, key: QuestionKey) -> Exchang
   (person_id, question) = try access.question(db, user, key)
   Exchange {
     id: key.1,
-    gap: PastGap(question.span, calendar),
+    gap: ShownSpan(question.span, calendar),
     asked_by: account.name_of(db, question.by_id),
     asked_of: account.name_of(db, person_id),
     asked_at: calendar.local(question.at),

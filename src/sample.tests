@@ -69,7 +69,7 @@ test "throwing the sample away leaves a blank book, and signs its staff out" wit
     _ = load_sample()
     beth.send(Server.sample.discard())
     _ = open_book()
-    expect beth.send(Server.months.statement(february)).sheet.lines == 0
+    expect beth.send(Server.months.statement(february)).revision.lines == 0
     expect beth.send(Server.questions.of_month(february)).is_empty()
     expect ann.send(Server.questions.waiting()).is_empty() and fates(beth).is_empty()
     expect beth.send(Server.sample.discard()) fails e

@@ -9,10 +9,10 @@ import ../share/ways { Way }
 import ./access
 import ./account
 import ./calendar { Calendar }
-import ./gap { Gap, PastGap }
 import ./months
 import ./roles { Bookkeeper }
 import ./settlement { Settlement, Terms }
+import ./shown_stretch { ShownStretch, ShownSpan }
 import ./span { Span }
 import ./state { State }
 import ./unsettled
@@ -22,7 +22,7 @@ export mutation write_off(
   _: Bookkeeper,
   edit db: State,
   edit tx: Tx,
-  seen: Seen<List<Gap>>,
+  seen: Seen<List<ShownStretch>>,
   note: Remark,
 ) {
   settle(edit db, edit tx, :written_off, seen, note)
@@ -32,7 +32,7 @@ export mutation miscount(
   _: Bookkeeper,
   edit db: State,
   edit tx: Tx,
-  seen: Seen<List<Gap>>,
+  seen: Seen<List<ShownStretch>>,
   note: Remark,
 ) {
   settle(edit db, edit tx, :miscount, seen, note)
@@ -42,7 +42,7 @@ export mutation undo(_: Bookkeeper, edit db: State, edit tx: Tx, id: Text) {
   unsettle(edit db, edit tx, id)
 }
 
-pub fn settle(edit db: State, edit tx: Tx, way: Way, seen: Seen<List<Gap>>, note: Remark) {
+pub fn settle(edit db: State, edit tx: Tx, way: Way, seen: Seen<List<ShownStretch>>, note: Remark) {
   // Rule 12. A settlement never covers an amount that she didn't see.
   claim if succeeds {
     every id: Text {
@@ -97,7 +97,7 @@ pub type Fate = stands | lapsed(at: LocalTime) | undone(by: Text, at: LocalTime)
 pub data Record {
   key id: Text,
   way: Way,
-  gaps: List<PastGap>,
+  gaps: List<ShownSpan>,
   by: Text,
   at: LocalTime,
   note: Text,
@@ -115,7 +115,7 @@ export query of_month(
   in_month(db, calendar, month).map(((id, made)) => Record {
     id,
     way: made.terms.way(),
-    gaps: made.terms.spans().map(span => PastGap(span, calendar)),
+    gaps: made.terms.spans().map(span => ShownSpan(span, calendar)),
     by: account.name_of(db, made.by_id),
     at: calendar.local(made.at),
     note: access.settlement_note(db, User.of_staff(bookkeeper), id) else panic("each has a note"),

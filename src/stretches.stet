@@ -1,4 +1,11 @@
 // Reads part of the book, and rules it off into the stretches between its counts.
+//
+// A stretch is the time from one count to the next, and one that doesn't balance is also called a
+// gap. It has a type for each place that it goes:
+// - Stretch, here, is worked out afresh from the lines, and stays on the server.
+// - Span, in span.stet, is what a question or a settlement saves of one, and never changes.
+// - ShownStretch and ShownSpan, in shown_stretch.stet, are those two on the café's clock, as the
+//   page is given them.
 part proofs/stretches
 
 import ../share/kinds
@@ -14,9 +21,9 @@ import ./span { Span }
 import ./state { State }
 import ./versions { Versions }
 
-// The time from one count to the next. `difference` is negative for a shortage, and
-// `first_difference` is what that would be without the changes since `count` was made.
-// `struck_counts` has the counts that are dated in it, and have been struck out or corrected.
+// `difference` is negative for a shortage, and `first_difference` is what that would be without the
+// changes since `count` was made. `struck_counts` has the counts that are dated in it, and have
+// been struck out or corrected.
 pub type Stretch {
   pub readonly since: Moment,
   pub readonly since_id: Text,  // the id of the count that begins it

@@ -1,13 +1,13 @@
 // Finds the stretches that the bookkeeper has picked, to ask about or to settle.
 import calls { Seen }
-import ./gap { Gap }
 import ./months
+import ./shown_stretch { ShownStretch }
 import ./span { Span }
 import ./state { State }
 
 const look_again = "A stretch has changed since you looked, so nothing was saved. Look again."
 
-pub spec fn was_seen(span: Span, gaps: [Gap]) -> Bool {
+pub spec fn was_seen(span: Span, gaps: [ShownStretch]) -> Bool {
   any gap in gaps {
     gap.since_id == span.since_id and gap.id == span.until_id and gap.difference == span.difference
   }
@@ -15,7 +15,7 @@ pub spec fn was_seen(span: Span, gaps: [Gap]) -> Bool {
 
 // Refuses unless they're all of one open month, are unsettled, don't balance, and are just as she
 // saw them.
-pub fn as_seen(db: State, now: Moment, seen: Seen<List<Gap>>) -> List<Span> {
+pub fn as_seen(db: State, now: Moment, seen: Seen<List<ShownStretch>>) -> List<Span> {
   claim if succeeds {
     every span in result { was_seen(span, seen.value) }
   }
@@ -34,7 +34,7 @@ pub fn as_seen(db: State, now: Moment, seen: Seen<List<Gap>>) -> List<Span> {
   calendar = months.calendar_with(db, month, now)
   in_month = Map.of(months.read(db, calendar, month).stretches(), it => (copy it.count.id, copy it))
   found = gaps.filter_map(gap => copy in_month.get(gap.id))
-  seen.check_unchanged(found.map(stretch => Gap(stretch, calendar)), message: look_again)
+  seen.check_unchanged(found.map(stretch => ShownStretch(stretch, calendar)), message: look_again)
 
   spans = found.map(stretch => stretch.span())
   if spans.any(it => it.until < db.open_from) { fail calls.invalid("That month has been closed.") }

@@ -3,14 +3,14 @@ import calls
 import widgets/dialog
 import widgets/toasts
 import ../../share/money { Currency }
-import ../../src/gap { Gap }
 import ../../src/people
 import ../../src/questions
+import ../../src/shown_stretch { ShownStretch }
 import ./layout { RemarkField }
 import ./picked { PickedGaps }
 
 // `gaps` has the stretch, for as long as it's one to ask about.
-pub view AskDialog(gaps: List<Gap>, currency: Currency, on.close) {
+pub view AskDialog(gaps: List<ShownStretch>, currency: Currency, on.close) {
   live colleagues = Server.people.colleagues()
   live decision = calls.deciding_on(gaps)
 

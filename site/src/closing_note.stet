@@ -23,8 +23,8 @@ pub view ClosingNote(statement: Statement, unanswered: Int, is_bookkeeper: Bool)
 
 view CloseButton(statement: Statement, unanswered: Int) {
   var is_asking = false
-  live decision = calls.deciding_on(statement.sheet)
-  live name = wording.month(statement.sheet.month)
+  live decision = calls.deciding_on(statement.revision)
+  live name = wording.month(statement.revision.month)
 
   <div class="alert warning closing">
     <div>
@@ -66,7 +66,7 @@ view LastHoursNote(statement: Statement) {
           " in case money has gone since."
         }
         :unbalanced(gap) => {
-          "The stretch from {wording.span(gap)} is "
+          "The stretch from {wording.times(gap)} is "
           <b>{wording.difference(statement.currency, gap.difference)}</b>
           ". Closing shuts out this month's receipts for it."
         }

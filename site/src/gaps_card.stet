@@ -6,8 +6,8 @@ import ../../share/money { Currency }
 import ../../share/remark { Remark }
 import ../../share/ways { Way }
 import ../../src/duty { DutyReport }
-import ../../src/gap { Gap }
 import ../../src/settling
+import ../../src/shown_stretch { ShownStretch }
 import ./ask_dialog { AskDialog }
 import ./ledger_day { Stamp }
 import ./settle_dialog { SettleDialog, are_a_pair }
@@ -15,7 +15,12 @@ import ./summary_cards { GapLink }
 import ./wording
 
 // `may_act` is true for a bookkeeper, while the month is open.
-pub view GapsCard(gaps: List<Gap>, report: DutyReport?, may_act: Bool, currency: Currency) {
+pub view GapsCard(
+  gaps: List<ShownStretch>,
+  report: DutyReport?,
+  may_act: Bool,
+  currency: Currency,
+) {
   var asking_about: Text? = none
   var ticked_ids = Set<Text>()
   var settling_as: Way? = none
@@ -46,7 +51,7 @@ pub view GapsCard(gaps: List<Gap>, report: DutyReport?, may_act: Bool, currency:
               <label class="tick">
                 <input
                   type="checkbox"
-                  aria-label="Tick {wording.span(gap)}"
+                  aria-label="Tick {wording.times(gap)}"
                   checked={@ticked_ids.has(gap.id)}
                   on.change={
                     if checked {
@@ -61,11 +66,11 @@ pub view GapsCard(gaps: List<Gap>, report: DutyReport?, may_act: Bool, currency:
             <div class="about">
               <Described gap={gap} report={report}/>
               <div class="verdict">
-                <Stamp gap={gap} currency={currency}/>
+                <Stamp stretch={gap} currency={currency}/>
                 if may_act {
                   <button
                     class="small"
-                    aria-label="Ask about {wording.span(gap)}"
+                    aria-label="Ask about {wording.times(gap)}"
                     on.click={@asking_about = gap.id}
                   >
                     "Ask…"
@@ -109,7 +114,7 @@ pub view GapsCard(gaps: List<Gap>, report: DutyReport?, may_act: Bool, currency:
   }
 }
 
-view Described(gap: Gap, report: DutyReport?) {
+view Described(gap: ShownStretch, report: DutyReport?) {
   <div>
     <GapLink gap={gap}/>
     if report?.crews.get(gap.id) is some(names) { <small>{locale.list(names)}</small> }

@@ -4,8 +4,8 @@ import locale
 import router
 import time { Date }
 import ../../share/money { Currency }
-import ../../src/gap { Gap }
 import ../../src/ledger { Day, LedgerLine }
+import ../../src/shown_stretch { ShownStretch }
 import ./line_menu { LineMenu }
 import ./wording
 
@@ -105,13 +105,13 @@ view History(line: LedgerLine) {
 // What a count found.
 view Verdict(line: LedgerLine, currency: Currency) {
   <p class="verdict">
-    if line.gap is some(gap) {
+    if line.stretch is some(stretch) {
       <span>
-        "Since {wording.clock_on(line.at.date, gap.since)}, expected "
-        {currency.format(line.amount.units - gap.difference)}
+        "Since {wording.clock_on(line.at.date, stretch.since)}, expected "
+        {currency.format(line.amount.units - stretch.difference)}
       </span>
-      <Stamp gap={gap} currency={currency}/>
-      if gap.settled is some(settled) {
+      <Stamp stretch={stretch} currency={currency}/>
+      if stretch.settled is some(settled) {
         <span class="settled">{wording.settled(settled.way, settled.by)}</span>
       }
     } else {
@@ -122,16 +122,16 @@ view Verdict(line: LedgerLine, currency: Currency) {
 
 // A stretch's difference, after what it was before any late entries. It's drawn afresh, and so
 // stamped again, whenever it changes.
-pub view Stamp(gap: Gap, currency: Currency) {
+pub view Stamp(stretch: ShownStretch, currency: Currency) {
   <span class="stamps">
-    if gap.first_difference != gap.difference {
-      <s class="was">"was {wording.difference(currency, gap.first_difference)}"</s>
+    if stretch.first_difference != stretch.difference {
+      <s class="was">"was {wording.difference(currency, stretch.first_difference)}"</s>
     }
     <b
-      class="stamp {if gap.settled is none { wording.tone(gap.difference) } else { "muted" }}"
-      key={gap.difference}
+      class="stamp {if stretch.settled is none { wording.tone(stretch.difference) } else { "muted" }}"
+      key={stretch.difference}
     >
-      {wording.difference(currency, gap.difference)}
+      {wording.difference(currency, stretch.difference)}
     </b>
   </span>
 }

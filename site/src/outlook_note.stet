@@ -24,12 +24,12 @@ fn describe(outlook: Outlook, heading: Heading, amount: Amount?, currency: Curre
   // A payout's category makes no difference to the sums.
   kind = heading.kind(:other) else panic("it has a category")
   flow = kinds.flow_of(kind, amount else 0)
-  gap = outlook.gap
+  stretch = outlook.stretch
     else return "The drawer should then hold {currency.format(outlook.held_now + flow)}."
 
-  found = "The stretch from {wording.span(gap)} is {wording.difference(currency, gap.difference)}."
+  found = "The stretch from {wording.times(stretch)} is {wording.difference(currency, stretch.difference)}."
   if flow == 0 { return found }
-  left = wording.difference(currency, gap.difference - flow)
+  left = wording.difference(currency, stretch.difference - flow)
   "{found} This leaves it {left}, and doesn't change what should be in the drawer now."
 }
 

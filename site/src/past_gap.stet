@@ -1,9 +1,9 @@
 // A stretch's times and amount, as they were when it was asked about or settled.
 import ../../share/money { Currency }
-import ../../src/gap { PastGap }
+import ../../src/shown_stretch { ShownSpan }
 import ./wording
 
-pub view PastGapLine(gap: PastGap, currency: Currency) {
+pub view PastGapLine(gap: ShownSpan, currency: Currency) {
   <p class="past-gap">
     <a href="/?to={gap.until.date}#line-{gap.id}">{wording.between(gap.since, gap.until)}</a>
     " · "

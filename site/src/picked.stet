@@ -1,10 +1,10 @@
 // The stretches that a dialog is about, as they are now.
 import ../../share/money { Currency }
-import ../../src/gap { Gap }
+import ../../src/shown_stretch { ShownStretch }
 import ./ledger_day { Stamp }
 import ./wording
 
-pub view PickedGaps(gaps: List<Gap>, currency: Currency) {
+pub view PickedGaps(gaps: List<ShownStretch>, currency: Currency) {
   if gaps.is_empty() {
     <p class="alert warning">
       "What you picked has changed, or has been settled. Cancel, and look again."
@@ -12,7 +12,7 @@ pub view PickedGaps(gaps: List<Gap>, currency: Currency) {
   } else {
     <ul class="picked">
       for gap in gaps {
-        <li><span>{wording.span(gap)}</span><Stamp gap={gap} currency={currency}/></li>
+        <li><span>{wording.times(gap)}</span><Stamp stretch={gap} currency={currency}/></li>
       }
     </ul>
   }

@@ -3,13 +3,19 @@ import widgets/dialog
 import ../../share/money { Currency }
 import ../../share/remark { Remark }
 import ../../share/ways { Way }
-import ../../src/gap { Gap }
+import ../../src/shown_stretch { ShownStretch }
 import ./layout { RemarkField }
 import ./picked { PickedGaps }
 import ./wording
 
 // `gaps` follows the book while this is open.
-pub view SettleDialog(way: Way, gaps: List<Gap>, currency: Currency, on.settle: Remark, on.close) {
+pub view SettleDialog(
+  way: Way,
+  gaps: List<ShownStretch>,
+  currency: Currency,
+  on.settle: Remark,
+  on.close,
+) {
   live title = if way is :miscount {
     "Settle as a miscount?"
   } else {
@@ -40,13 +46,13 @@ pub view SettleDialog(way: Way, gaps: List<Gap>, currency: Currency, on.settle: 
 }
 
 // Whether they could be a miscount.
-pub fn are_a_pair(gaps: [Gap]) -> Bool {
+pub fn are_a_pair(gaps: [ShownStretch]) -> Bool {
   [one, other] = gaps else return false
   (one.id == other.since_id or other.id == one.since_id)
     and ways.are_opposite(one.difference, other.difference)
 }
 
-fn outcome(way: Way, gaps: [Gap], currency: Currency) -> Text {
+fn outcome(way: Way, gaps: [ShownStretch], currency: Currency) -> Text {
   if way is :written_off {
     (short, over) = (gaps.sum(it => max(0, -it.difference)), gaps.sum(it => max(0, it.difference)))
     sums = [-short, over].filter(it => it != 0).map(it => wording.difference(currency, it))

@@ -2,14 +2,19 @@
 // the records, with their notes.
 import widgets/dialog
 import ../../share/money { Currency }
-import ../../src/gap { Gap }
 import ../../src/settling { Record }
+import ../../src/shown_stretch { ShownStretch }
 import ./ledger_day { Stamp }
 import ./past_gap { PastGapLine }
 import ./summary_cards { GapLink }
 import ./wording
 
-pub view SettledCard(gaps: List<Gap>, records: List<Record>, is_closed: Bool, currency: Currency) {
+pub view SettledCard(
+  gaps: List<ShownStretch>,
+  records: List<Record>,
+  is_closed: Bool,
+  currency: Currency,
+) {
   live standing = by_count(records)
 
   <div class="card records" id="settled">
@@ -20,7 +25,7 @@ pub view SettledCard(gaps: List<Gap>, records: List<Record>, is_closed: Bool, cu
         settled = gap.settled else continue
         <li>
           <div class="stretch">
-            <div><GapLink gap={gap}/></div><Stamp gap={gap} currency={currency}/>
+            <div><GapLink gap={gap}/></div><Stamp stretch={gap} currency={currency}/>
           </div>
           <p class="how">
             {wording.settled(settled.way, settled.by)}
@@ -35,7 +40,7 @@ pub view SettledCard(gaps: List<Gap>, records: List<Record>, is_closed: Bool, cu
               if not is_closed {
                 <button
                   class="small end"
-                  aria-label="Undo the settlement of {wording.span(gap)}"
+                  aria-label="Undo the settlement of {wording.times(gap)}"
                   on.click={await undo(record)}
                 >
                   "Undo…"

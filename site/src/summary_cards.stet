@@ -2,7 +2,7 @@
 import locale
 import ../../share/money { Currency }
 import ../../src/figures { Figures }
-import ../../src/gap { Gap }
+import ../../src/shown_stretch { ShownStretch }
 import ../../src/summary { Drawer, Summary }
 import ./entry_dialog
 import ./ledger_day { Stamp }
@@ -70,25 +70,25 @@ pub view UnexplainedCard(summary: Summary, currency: Currency) {
   </div>
 }
 
-view GapRow(gap: Gap, currency: Currency) {
+view GapRow(gap: ShownStretch, currency: Currency) {
   <li>
     <GapLink gap={gap}/>
     if gap.difference < 0 and gap.receipt_at is some(when) {
       <button
         class="small"
-        aria-label="Add a receipt for {wording.span(gap)}"
+        aria-label="Add a receipt for {wording.times(gap)}"
         on.click={entry_dialog.begin(:payout, when: when)}
       >
         "Add a receipt"
       </button>
     }
-    <Stamp gap={gap} currency={currency}/>
+    <Stamp stretch={gap} currency={currency}/>
   </li>
 }
 
 // Leads to the count that ends the stretch.
-pub view GapLink(gap: Gap) {
-  <a class="gap-link" href="/?to={gap.until.date}#line-{gap.id}">{wording.span(gap)}</a>
+pub view GapLink(gap: ShownStretch) {
+  <a class="gap-link" href="/?to={gap.until.date}#line-{gap.id}">{wording.times(gap)}</a>
 }
 
 pub view SpendingCard(figures: Figures, currency: Currency, period: Str) {

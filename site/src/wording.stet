@@ -5,7 +5,7 @@ import zone { LocalTime }
 import ../../share/kinds { Kind }
 import ../../share/money { Cents, Currency }
 import ../../share/ways { Way }
-import ../../src/gap { Gap }
+import ../../src/shown_stretch { ShownStretch }
 
 pub fn month(which: YearMonth) -> Text { locale.date(which.first_day(), :month_and_year) }
 
@@ -22,7 +22,7 @@ pub fn clock_on(day: Date, at: LocalTime) -> Text {
   if at.date == day { clock(at) } else { day_and_clock(at) }
 }
 
-pub fn span(gap: Gap) -> Text { between(gap.since, gap.until) }
+pub fn times(stretch: ShownStretch) -> Text { between(stretch.since, stretch.until) }
 
 pub fn between(since: LocalTime, until: LocalTime) -> Text {
   "{day_and_clock(since)} to {clock_on(since.date, until)}"
@@ -49,7 +49,7 @@ pub fn miscount(currency: Currency, miscounted: Cents, written_off: Cents) -> Te
 }
 
 // Says why no stretch is left to explain, given those that don't balance.
-pub fn why_none(gaps: [Gap]) -> Str {
+pub fn why_none(gaps: [ShownStretch]) -> Str {
   if gaps.is_empty() {
     "No count is short or over."
   } else {

@@ -13,7 +13,7 @@ pub spec fn Figures.add_up(self, period: Period) -> Bool {
     }
 }
 
-pub spec fn are_gaps_of(gaps: [Gap], period: Period) -> Bool {
+pub spec fn are_gaps_of(gaps: [ShownStretch], period: Period) -> Bool {
   (every gap in gaps {
     any row in period.rows { is_gap_in(gap, row) }
   })
@@ -24,7 +24,7 @@ pub spec fn are_gaps_of(gaps: [Gap], period: Period) -> Bool {
     }
 }
 
-spec fn is_gap_in(gap: Gap, row: stretches.Row) -> Bool {
+spec fn is_gap_in(gap: ShownStretch, row: stretches.Row) -> Bool {
   row.stretch is some(stretch)
     and gap.id == stretch.count.id
     and gap.difference == stretch.difference

@@ -7,15 +7,15 @@ import ../../share/money { Amount, Cents }
 import ../../share/remark { Remark }
 import ../../share/ways { Way }
 import ../book { Cover }
-import ../closing { Sheet }
+import ../closing { Revision }
 import ../duty
 import ../entries { Entry }
-import ../gap { Gap }
 import ../ledger { Week }
 import ../months
 import ../questions
 import ../sample
 import ../settling { Record }
+import ../shown_stretch { ShownStretch }
 import ./accounts { signed_in }
 import ./dates { date, february, local }
 
@@ -38,12 +38,12 @@ pub fn load_sample() -> TestClient {
   beth
 }
 
-pub fn sheet_of(who: TestClient, month: YearMonth) -> Seen<Sheet> {
-  Seen.of(who.send(Server.months.statement(month)).sheet)
+pub fn revision_of(who: TestClient, month: YearMonth) -> Seen<Revision> {
+  Seen.of(who.send(Server.months.statement(month)).revision)
 }
 
 pub fn close_month(who: TestClient, month: YearMonth) {
-  who.send(Server.closing.close(sheet_of(who, month)))
+  who.send(Server.closing.close(revision_of(who, month)))
 }
 
 // ## Lines
@@ -64,10 +64,10 @@ pub fn count(who: TestClient, when: Str, amount: Amount, on_duty: List<Text>) ->
 // ## Stretches
 
 // The stretches that these counts end, as someone sees them now.
-pub fn seen(who: TestClient, count_ids: [Text]) -> Seen<List<Gap>> {
+pub fn seen(who: TestClient, count_ids: [Text]) -> Seen<List<ShownStretch>> {
   week: Week = who.send(Server.ledger.week(none)) else panic("the book is open")
-  gaps = week.days.flat_map(day => day.lines.filter_map(line => copy line.gap))
-  Seen.of(count_ids.map(id => copy (gaps.first_where(it => it.id == id) else panic("no stretch"))))
+  shown = week.days.flat_map(day => day.lines.filter_map(line => copy line.stretch))
+  Seen.of(count_ids.map(id => copy (shown.first_where(it => it.id == id) else panic("no stretch"))))
 }
 
 pub fn shares(beth: TestClient) -> List<(Text, Cents)> {

@@ -1,4 +1,4 @@
-// A stretch's surplus or shortage, as the page is given it.
+// Stretches as the page is given them. stretches.stet says how a stretch's types differ.
 import zone { LocalTime }
 import ../share/clock_face { without_seconds }
 import ../share/money { Cents }
@@ -7,7 +7,7 @@ import ./span { Span }
 import ./stretches { Settled, Stretch }
 
 // `id` is that of the count that ends the stretch. The rest is as in a Stretch.
-pub data Gap {
+pub data ShownStretch {
   key id: Text,
   since_id: Text,
   since: LocalTime,
@@ -18,8 +18,8 @@ pub data Gap {
   settled: Settled?,
 }
 
-pub fn Gap.new(stretch: Stretch, calendar: Calendar) -> Gap {
-  Gap {
+pub fn ShownStretch.new(stretch: Stretch, calendar: Calendar) -> ShownStretch {
+  ShownStretch {
     id: stretch.count.id,
     since_id: stretch.since_id,
     since: calendar.local(stretch.since),
@@ -39,10 +39,10 @@ fn receipt_time(stretch: Stretch, calendar: Calendar) -> LocalTime? {
 }
 
 // A stretch as it was when it was asked about or settled.
-pub data PastGap { key id: Text, since: LocalTime, until: LocalTime, difference: Cents }
+pub data ShownSpan { key id: Text, since: LocalTime, until: LocalTime, difference: Cents }
 
-pub fn PastGap.new(span: Span, calendar: Calendar) -> PastGap {
-  PastGap {
+pub fn ShownSpan.new(span: Span, calendar: Calendar) -> ShownSpan {
+  ShownSpan {
     id: span.until_id,
     since: calendar.local(span.since),
     until: calendar.local(span.until),
