@@ -9,9 +9,8 @@ import ../../src/duty { DutyReport }
 import ../../src/settling
 import ../../src/shown_stretch { ShownStretch }
 import ./ask_dialog { AskDialog }
-import ./ledger_day { Stamp }
 import ./settle_dialog { SettleDialog, are_a_pair }
-import ./summary_cards { GapLink }
+import ./stretch_views { Stamp, StretchLink }
 import ./wording
 
 // `may_act` is true for a bookkeeper, while the month is open.
@@ -116,7 +115,7 @@ pub view GapsCard(
 
 view Described(gap: ShownStretch, report: DutyReport?) {
   <div>
-    <GapLink gap={gap}/>
+    <StretchLink stretch={gap}/>
     if report?.crews.get(gap.id) is some(names) { <small>{locale.list(names)}</small> }
     if report?.changed_by.get(gap.id) is some(names) and not names.is_empty() {
       <small class="changed">"Counts changed afterwards by {locale.list(names)}"</small>

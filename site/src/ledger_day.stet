@@ -5,8 +5,8 @@ import router
 import time { Date }
 import ../../share/money { Currency }
 import ../../src/ledger { Day, LedgerLine }
-import ../../src/shown_stretch { ShownStretch }
 import ./line_menu { LineMenu }
+import ./stretch_views { Stamp }
 import ./wording
 
 // `leavers_lines` has the ids of other people's lines that this person may strike out.
@@ -118,20 +118,4 @@ view Verdict(line: LedgerLine, currency: Currency) {
       <span>"The first count, which the sums start from"</span>
     }
   </p>
-}
-
-// A stretch's difference, after what it was before any late entries. It's drawn afresh, and so
-// stamped again, whenever it changes.
-pub view Stamp(stretch: ShownStretch, currency: Currency) {
-  <span class="stamps">
-    if stretch.first_difference != stretch.difference {
-      <s class="was">"was {wording.difference(currency, stretch.first_difference)}"</s>
-    }
-    <b
-      class="stamp {if stretch.settled is none { wording.tone(stretch.difference) } else { "muted" }}"
-      key={stretch.difference}
-    >
-      {wording.difference(currency, stretch.difference)}
-    </b>
-  </span>
 }

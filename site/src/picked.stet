@@ -1,7 +1,7 @@
 // The stretches that a dialog is about, as they are now.
 import ../../share/money { Currency }
 import ../../src/shown_stretch { ShownStretch }
-import ./ledger_day { Stamp }
+import ./stretch_views { Stamp }
 import ./wording
 
 pub view PickedGaps(gaps: List<ShownStretch>, currency: Currency) {

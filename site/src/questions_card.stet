@@ -1,7 +1,7 @@
 // Those of a month's questions and answers that this person may read.
 import ../../share/money { Currency }
 import ../../src/questions { Exchange }
-import ./past_gap { PastGapLine }
+import ./stretch_views { SpanLine }
 import ./wording
 
 pub view QuestionsCard(questions: List<Exchange>, is_closed: Bool, currency: Currency) {
@@ -13,7 +13,7 @@ pub view QuestionsCard(questions: List<Exchange>, is_closed: Bool, currency: Cur
     <ul>
       for question in questions {
         <li>
-          <PastGapLine gap={question.gap} currency={currency}/>
+          <SpanLine span={question.gap} currency={currency}/>
           <small>
             "{question.asked_by} asked {question.asked_of} on {wording.day_and_clock(question.asked_at)}"
           </small>

@@ -4,9 +4,7 @@ import widgets/dialog
 import ../../share/money { Currency }
 import ../../src/settling { Record }
 import ../../src/shown_stretch { ShownStretch }
-import ./ledger_day { Stamp }
-import ./past_gap { PastGapLine }
-import ./summary_cards { GapLink }
+import ./stretch_views { SpanLine, Stamp, StretchLink }
 import ./wording
 
 pub view SettledCard(
@@ -25,7 +23,7 @@ pub view SettledCard(
         settled = gap.settled else continue
         <li>
           <div class="stretch">
-            <div><GapLink gap={gap}/></div><Stamp stretch={gap} currency={currency}/>
+            <div><StretchLink stretch={gap}/></div><Stamp stretch={gap} currency={currency}/>
           </div>
           <p class="how">
             {wording.settled(settled.way, settled.by)}
@@ -81,7 +79,7 @@ pub view EndedCard(records: List<Record>, currency: Currency) {
     <ul>
       for record in records {
         <li>
-          for gap in record.gaps { <PastGapLine gap={gap} currency={currency}/> }
+          for gap in record.gaps { <SpanLine span={gap} currency={currency}/> }
           <p>"{wording.settled(record.way, record.by)} on {wording.day_and_clock(record.at)}"</p>
           <p class="remark">{record.note}</p>
           match record.fate {

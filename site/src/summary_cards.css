@@ -17,8 +17,6 @@ small { color: var(--muted-foreground) }
 .gaps { list-style: none; margin: 0; padding: 0 }
 .gaps:empty { display: none }
 .gaps li { display: flex; flex-wrap: wrap; align-items: center; gap: .35rem; margin: 0; padding: .6rem 0; border-top: 1px solid var(--rule) }
-.gap-link { flex: 100%; color: inherit; font-weight: 600; text-decoration: none }
-.gap-link:hover { text-decoration: underline }
 .gaps button { padding-inline: .5rem }
 .link { justify-self: start }
 

@@ -5,7 +5,7 @@ import ../../src/figures { Figures }
 import ../../src/shown_stretch { ShownStretch }
 import ../../src/summary { Drawer, Summary }
 import ./entry_dialog
-import ./ledger_day { Stamp }
+import ./stretch_views { Stamp, StretchLink }
 import ./wording
 
 const gaps_shown_at_first = 4
@@ -72,7 +72,7 @@ pub view UnexplainedCard(summary: Summary, currency: Currency) {
 
 view GapRow(gap: ShownStretch, currency: Currency) {
   <li>
-    <GapLink gap={gap}/>
+    <StretchLink stretch={gap}/>
     if gap.difference < 0 and gap.receipt_at is some(when) {
       <button
         class="small"
@@ -84,11 +84,6 @@ view GapRow(gap: ShownStretch, currency: Currency) {
     }
     <Stamp stretch={gap} currency={currency}/>
   </li>
-}
-
-// Leads to the count that ends the stretch.
-pub view GapLink(gap: ShownStretch) {
-  <a class="gap-link" href="/?to={gap.until.date}#line-{gap.id}">{wording.times(gap)}</a>
 }
 
 pub view SpendingCard(figures: Figures, currency: Currency, period: Str) {

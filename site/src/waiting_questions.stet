@@ -3,7 +3,7 @@ import widgets/toasts
 import ../../share/money { Currency }
 import ../../src/questions { Exchange }
 import ./layout { RemarkField }
-import ./past_gap { PastGapLine }
+import ./stretch_views { SpanLine }
 
 pub view WaitingQuestions(questions: List<Exchange>, currency: Currency) {
   for question in questions {
@@ -15,7 +15,7 @@ pub view WaitingQuestions(questions: List<Exchange>, currency: Currency) {
       }
     >
       <h2>"{question.asked_by} has a question for you"</h2>
-      <PastGapLine gap={question.gap} currency={currency}/>
+      <SpanLine span={question.gap} currency={currency}/>
       <p class="remark">{question.text}</p>
       <RemarkField label="Your answer" name="text">
         "You can answer once. Only you and the bookkeepers see this."
