@@ -7,6 +7,7 @@ import ./stretch_views { SpanLine }
 
 pub view WaitingQuestions(questions: List<Exchange>, currency: Currency) {
   for question in questions {
+    // allow(unchecked-edit): an answer is always new, and its field starts blank.
     <form
       class="card waiting"
       on.submit={
