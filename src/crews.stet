@@ -22,8 +22,12 @@ pub data OnDuty { workers: List<Worker>, is_complete: Bool }
 
 // The ticks are read apart from the rest, so that the proof in privacy.stet can follow them.
 pub fn on_duty(db: State, reader: User, stretch: Stretch) -> OnDuty {
-  counts = stretch.struck_counts.filter(it => leaves_its_names(db, it)) + [stretch.count]
-  join_ticks(counts.map(count => access.crew(db, reader, count.id)))
+  join_ticks(ticked_counts(db, stretch).map(count => access.crew(db, reader, count.id)))
+}
+
+// The counts whose ticks say who worked a stretch: the one that ends it, and some that were in it.
+fn ticked_counts(db: State, stretch: Stretch) -> List<Line> {
+  stretch.struck_counts.filter(it => leaves_its_names(db, it)) + [stretch.count]
 }
 
 // A count that's corrected into another count takes its names with it. One that's struck out, or
