@@ -119,6 +119,7 @@ fn splits_in(period: Period) -> (Split, Split) {
 
   var short = Split {}, over = Split {}
   for i, row in period.rows {
+    // The two splits account for every row so far.
     invariant are_splits_of(short, over, period.rows[..i])
 
     stretch = row.stretch else continue

@@ -94,18 +94,4 @@ pub proof fn balance(figures: Figures, period: Period) {
       - figures.banked
       - figures.short
       + figures.over
-
-  rows_balance(period.rows)
-}
-
-proof fn rows_balance(rows: [stretches.Row]) {
-  claim rows.sum(row => row.line.flow() + (row.stretch?.difference else 0))
-    == rows.sum(row => amount_if(row.line, :takings))
-      + rows.sum(row => amount_if(row.line, :float_added))
-      - rows.sum(row => amount_if(row.line, :banked))
-      - rows.sum(row => amount_paid(row.line))
-      - rows.sum(row => max(0, -(row.stretch?.difference else 0)))
-      + rows.sum(row => max(0, row.stretch?.difference else 0))
-
-  if rows.size > 0 { rows_balance(rows[..rows.size - 1]) }
 }

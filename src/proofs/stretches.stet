@@ -152,7 +152,6 @@ pub proof fn Period.opens_truly(self, all: [Line], start: Moment, end: Moment) {
     if reckoning.is_first_count(all, count) and start <= count.at < end { count == first }
   }
 
-  prove latest_count(all, (end, 0)) is not none
   prove every row in @rows[..at] { row.line.at <= first.at }
   prove every row in @rows[at..] { row.line.at > first.at or row.line.flow() == 0 }
   prove @rows.sum(row => if row.line.at <= first.at { row.line.flow() } else { 0 })
