@@ -37,7 +37,8 @@ fn is_shown_as(calendar: Calendar, at: Moment, typed: LocalTime) -> Bool {
   without_seconds(calendar.local(at)) == without_seconds(typed)
 }
 
-// The book doesn't save how a line was dated, but only a typed time has no seconds.
+// The book doesn't save how a line was dated, so this goes by its having no seconds. A line that's
+// "just now" passes for one only if it arrived in its minute's very first millisecond.
 fn was_dated_by_hand(line: Line) -> Bool { line.at == start_of(line.at) }
 
 // The time that was given, before a count is put in its place.
